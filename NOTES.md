@@ -1,0 +1,38 @@
+# Notes
+
+## Open questions
+The brief is silent on these. Each says what the app does today.
+
+- **Is a lower price a gap too?** Yes. Any difference in the price of one unit goes to a buyer, with no tolerance, since a price that's too low is often a mistyped pack size.
+- **May one person have several jobs?** Yes, which is when the rule about releasing matters. Someone who is both buyer and clerk may accept a gap and then release that invoice, and an admin may give themselves jobs.
+- **Does an invoice that's held up keep its place?** Yes. It keeps its units until it's released, rejected or voided, even if a later invoice could be paid with them.
+- **Which deliveries does an invoice rely on?** Those that its own units come from, and not those that cover the invoices ahead of it.
+- **Can a release be undone?** No, since the money may have gone. There are no credit notes.
+
+## Rules that always hold
+1. We pay only for goods that we received: every unit on a released invoice comes from a delivery.
+2. We pay only for goods that we ordered: an order's released invoices never add up to more units than it's for.
+3. No unit ever pays for two invoices.
+4. Delivered units go to an order's invoices in the order those were entered. None is released with units that an earlier one is waiting for.
+5. An invoice is released only at the order's price for one unit, or after its gap has been accepted.
+6. Only a buyer can accept a price gap, or reject an invoice.
+7. Whoever recorded a delivery can't release an invoice that relies on it, whatever jobs they have by then.
+8. Only a buyer places or changes an order. Only warehouse staff record or correct a delivery. Only a clerk enters, voids or releases an invoice. Nobody does so in another's name.
+9. Nothing is erased. An invoice's figures never change, a delivery's count only goes down, and a released invoice keeps its deliveries for good.
+10. Only an admin invites people and gives out jobs.
+11. Buyers and clerks see all orders, deliveries and invoices. Warehouse staff see orders and deliveries, and how many units invoices are waiting for, but no price and no invoice. Someone with no job, even an admin, sees none of these.
+
+## Other rules
+- Prices are in dollars and cents for one pack, from $0 to $1,000,000. A line has up to 1,000,000 packs of up to 10,000 units. There's no tax or freight.
+- Prices are compared exactly. A gap's total is rounded away from zero, so it never shows as $0.00.
+- Any buyer may settle any gap and change any order, so that work doesn't wait for someone's holiday.
+- An invoice takes its units from the deliveries that were recorded first.
+- More may be delivered than was ordered. The surplus pays for nothing unless a buyer raises the order.
+- An invoice for more than is left of the order goes to a buyer, who raises the order or rejects the invoice. The warehouse isn't asked for those units.
+- A buyer can reject only an invoice that's waiting for a buyer. A clerk can void any that's still open. Both give a reason, and a corrected invoice joins the back of the queue.
+- A supplier's invoice number can be used once, whatever its capitals, unless that invoice was rejected or voided. An invoice that covers several orders is entered once for each, as 881/1 and 881/2.
+- A delivery note's number can be used once on an order, unless that delivery's count was corrected to 0.
+- A delivery can't be dated in the future. An order or an invoice may be due on a day that has passed, and then shows as late.
+- A delivery's count can be corrected downward, with a reason, but not below what released invoices took from it. Extra units are recorded as a new delivery.
+- Once an order has a delivery or an invoice, only its number of packs and its due date can change. Voided invoices and deliveries corrected to 0 don't count.
+- A buyer can close an order that's still missing units, and reopen it. A closed order takes no deliveries, and counts as being for just what has arrived.
