@@ -14,3 +14,10 @@
 .sign-in-again > .row { order: -1 }
 .sign-in-again::backdrop { background: var(--background) }
 fieldset[name=code] { display: contents }
+
+.two-lines, .account > .wide-only { display: grid; justify-items: inherit; line-height: 1.35 }
+.two-lines > small, .account small { color: var(--muted-foreground); font-weight: 400 }
+.account { height: auto; padding: .375rem; text-align: start; white-space: normal }
+.badges { display: flex; gap: .25rem }
+.form-dialog { width: 34rem }
+.form-dialog > hgroup { margin-block-end: 1.25rem }

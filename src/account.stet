@@ -5,7 +5,7 @@ import ../share/job { Job }
 import ../share/joining { anyone_may_join }
 import ./access
 import ./account_mail
-import ./roles { Role }
+import ./roles
 import ./state { database, State }
 
 pub type UserName = state.UserName
@@ -18,11 +18,9 @@ export query profile(user: User, db: State) -> Profile {
   Profile {
     name: name_of(db, user.id),
     jobs: access.jobs_of(db, user.id),
-    is_admin: user.role >= Role.admin.rank(),
+    is_admin: roles.is_admin(user.role),
   }
 }
-
-export query is_admin(user: User) -> Bool { user.role >= Role.admin.rank() }
 
 // The page calls this twice: the first call mails a code, and the second brings it. Without that, a
 // stranger could take someone's address, and be given their records by staff who go by it. The

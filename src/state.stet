@@ -41,19 +41,16 @@ pub const store_options: saved_state.Options = saved_state.Options {
 pub State is saved_state.Stored {
   keeps_members = true
   keeps_jobs = true
-  staff_role = Role.staff.rank()  // The lowest rank for an export that takes `Staff`.
+  staff_role = Role.admin.rank()  // The lowest rank for an export that takes `Staff`.
 
   // This runs after every change, whichever mutation made it. If a rule is broken, nothing is
   // saved.
   fn rules(before: State, after: State, edit tx: saved_state.Tx) {
     State { names, jobs } = after
-    is_admin = tx.role >= Role.admin.rank()
+    is_admin = roles.is_admin(tx.role)
 
     only_own_name = names.all_changes(before.names, (member_id, _, _) => member_id == tx.user_id)
-    tx.guard_rule(
-      "only staff can set someone else's name",
-      only_own_name or tx.role >= Role.staff.rank(),
-    )
+    tx.guard_rule("only an admin can set someone else's name", only_own_name or is_admin)
 
     same_jobs = jobs.all_changes(before.jobs, (_, _, _) => false)
     tx.guard_rule("only an admin gives out jobs", same_jobs or is_admin)
