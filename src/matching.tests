@@ -1,0 +1,115 @@
+import ./records {
+  Correction, Release, decision, delivery_of, draws_of, invoice_of, order_of, released_by, stamp,
+}
+
+test "units go to invoices in the order those were entered, even past one that's held" {
+  var order = order_of(100)
+  order.deliveries = [delivery_of(30), delivery_of(40)]
+  order.invoices = [invoice_of(50, price: 1.10), invoice_of(30), invoice_of(25)]
+  expect match_invoices(order) == [
+    Match { draws: draws_of([(0, 30), (1, 20)]), has_price_gap: true },
+    Match { draws: draws_of([(1, 20)]), short_units: 10 },
+    Match { short_units: 20, unordered_units: 5 },
+  ]
+}
+
+test "a surplus pays for nothing" {
+  var order = order_of(10)
+  (order.deliveries, order.invoices) = ([delivery_of(12)], [invoice_of(12)])
+  expect match_invoices(order) == [Match { draws: draws_of([(0, 10)]), unordered_units: 2 }]
+}
+
+test "a released invoice keeps its delivery when the one ahead of it is rejected" {
+  var order = order_of(20)
+  order.deliveries = [delivery_of(10), delivery_of(10)]
+  order.invoices = [invoice_of(10), invoice_of(10), invoice_of(10)]
+  order.invoices[0].status = :rejected(decision("bea"))
+  order.invoices[1].status = released_by("cal", [(1, 10)])
+  expect match_invoices(order)
+    == [Match {}, Match { draws: draws_of([(1, 10)]) }, Match { draws: draws_of([(0, 10)]) }]
+}
+
+test "on a closed order, what hasn't arrived is no longer on order" {
+  var order = order_of(10)
+  (order.deliveries, order.invoices, order.is_closed) = ([delivery_of(6)], [invoice_of(10)], true)
+  expect match_invoices(order) == [Match { draws: draws_of([(0, 6)]), unordered_units: 4 }]
+}
+
+// ## Against a model that hands out one unit at a time
+
+type Few = Int where 1 <= it <= 6
+type Step = deliver(Few) | bill(Few) | release(Few) | void(Few) | lose_one(Few) | close_or_reopen
+
+test "any history matches as it would unit by unit" (size: Few, steps: List<Step>) {
+  var order = order_of(size * 4)
+  for step in steps {
+    take_step(edit order, step)
+    expect match_invoices(order) == match_one_by_one(order)
+  }
+}
+
+fn take_step(edit order: Order, step: Step) {
+  open =
+    List.filled_by(order.invoices.size, at => at).filter(at => order.invoices[at].status is :open)
+  match step {
+    :deliver(units) => order.deliveries.push(delivery_of(units))
+    :bill(units) => order.invoices.push(invoice_of(units))
+    :close_or_reopen => order.is_closed = not order.is_closed
+    :release(_) | :void(_) if open.is_empty() => {}
+    :void(pick) => order.invoices[open[pick % open.size]].status = :voided(decision("cal"))
+    :release(pick) => {
+      at = open[pick % open.size]
+      found = copy match_invoices(order)[at]
+      if found.is_held() { return }
+      order.invoices[at].status = :released(Release { stamp: stamp("cal"), draws: found.draws })
+    }
+    :lose_one(pick) => {
+      at = unpaid_units(order).get(pick - 1) else return
+      units = order.deliveries[at].units() - 1
+      order.deliveries[at].corrections.push(Correction { units, decision: decision("wes") })
+    }
+  }
+}
+
+// One item for each unit that hasn't paid for anything, which is its delivery's position.
+fn unpaid_units(order: Order) -> List<Int> {
+  var shelf = List<Int>()
+  for at, delivery in order.deliveries { shelf.grow_by(delivery.units(), at) }
+  for invoice in order.invoices {
+    :released(release) = invoice.status else continue
+    for draw in release.draws {
+      for _ in 0..draw.units {
+        _ = shelf.remove(shelf.find(draw.delivery) else panic("a unit paid twice"))
+      }
+    }
+  }
+
+  shelf
+}
+
+fn match_one_by_one(order: Order) -> List<Match> {
+  var shelf = unpaid_units(order), billed = order.released_units(), matches = List<Match>()
+  for invoice in order.invoices {
+    var found = Match {}
+    if invoice.status is :released(release) { found.draws = release.draws }
+    for _ in 0..invoice.open_units() {
+      billed += 1
+      if billed > order.terms.line.units() or (order.is_closed and shelf.is_empty()) {
+        found.unordered_units += 1
+      } else if shelf.is_empty() {
+        found.short_units += 1
+      } else {
+        delivery = shelf.remove(0)
+        if found.draws.last()?.delivery != delivery {
+          found.draws.push(Draw { delivery, units: 0 })
+        }
+
+        found.draws[found.draws.size - 1].units += 1
+      }
+    }
+
+    matches.push(found)
+  }
+
+  matches
+}

@@ -1,0 +1,96 @@
+// What's saved about an order. Its deliveries and invoices are kept with it, in the order they were
+// entered, and none is ever removed. So a position in either list is both an id and a place in the
+// queue.
+import time
+import unicode
+import ../share/packs { Line, Packs, Units }
+
+// A form shows the message that follows each `where`.
+pub type Name = Text
+  where not unicode.trim(it).is_empty() and it.char_count() <= 100,
+    "Enter a name of up to 100 characters."
+
+pub type Reference = Text
+  where not unicode.trim(it).is_empty() and it.char_count() <= 40,
+    "Enter its number, in up to 40 characters."
+
+pub type Reason = Text
+  where not unicode.trim(it).is_empty() and it.char_count() <= 500,
+    "Give a reason, in up to 500 characters."
+
+// Who did something, and when.
+pub data Stamp { user_id: Text, at: Moment }
+pub data Decision { stamp: Stamp, reason: Reason }
+
+// ## Deliveries
+
+// What the warehouse counted when the goods came.
+pub data Receipt { note_number: Reference, packs: Packs, arrived_on: time.Date }
+
+// `units` is the delivery's count from then on.
+pub data Correction { units: Units, decision: Decision }
+
+pub data Delivery { receipt: Receipt, recorded: Stamp, corrections: List<Correction> = [] }
+
+pub fn Delivery.units(self) -> Units { @corrections.last()?.units else @receipt.packs.units() }
+
+// ## Invoices
+
+// What the supplier asks to be paid.
+pub data Bill { number: Reference, line: Line, due_on: time.Date }
+
+// Some of one delivery's units. `delivery` is its position in the order's list.
+pub data Draw { delivery: Size, units: Units }
+
+pub data Release { stamp: Stamp, draws: List<Draw> }
+
+pub type Status = open | released(Release) | rejected(Decision) | voided(Decision)
+
+pub data Invoice {
+  bill: Bill,
+  entered: Stamp,
+  accepted_gap: Decision? = none,
+  status: Status = :open,
+}
+
+pub fn Invoice.units(self) -> Units { @bill.line.units() }
+
+pub fn Invoice.open_units(self) -> Units {
+  if @status is :open { @units() } else { 0 }
+}
+
+pub fn Invoice.released_units(self) -> Units {
+  if @status is :released(_) { @units() } else { 0 }
+}
+
+// Whether it has been paid or may yet be.
+pub fn Invoice.stands(self) -> Bool { @status is :open | :released(_) }
+
+// ## Orders
+
+pub data Terms { supplier: Name, item: Name, line: Line, due_on: time.Date }
+
+pub type OrderChange = edited(was: Terms, now: Terms) | closed | reopened
+pub data Amendment { stamp: Stamp, change: OrderChange }
+
+pub data Order {
+  number: Int,
+  terms: Terms,
+  placed: Stamp,
+  is_closed: Bool = false,
+  amendments: List<Amendment> = [],
+  deliveries: List<Delivery> = [],
+  invoices: List<Invoice> = [],
+}
+
+pub fn Order.delivered_units(self) -> Int { @deliveries.sum(delivery => Int(delivery.units())) }
+pub fn Order.open_units(self) -> Int { @invoices.sum(invoice => Int(invoice.open_units())) }
+pub fn Order.released_units(self) -> Int { @invoices.sum(invoice => Int(invoice.released_units())) }
+
+// How many units the company is willing to pay for. Closing an order gives up those that are
+// missing.
+pub fn Order.wanted_units(self) -> Int {
+  if @is_closed { min(@terms.line.units(), @delivered_units()) } else { @terms.line.units() }
+}
+
+pub fn Order.missing_units(self) -> Int { max(0, @wanted_units() - @delivered_units()) }

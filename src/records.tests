@@ -1,0 +1,34 @@
+// Builds orders for the tests that don't start a server. Each unit costs $1 unless it says
+// otherwise.
+import ../share/packs { line, Price }
+
+const day = time.date(Moment.epoch())
+
+pub fn stamp(user_id: Str) -> Stamp { Stamp { user_id, at: Moment.epoch() } }
+pub fn decision(user_id: Str) -> Decision { Decision { stamp: stamp(user_id), reason: "Agreed" } }
+
+pub fn order_of(units: Int, buyer: Str = "bea") -> Order {
+  terms = Terms { supplier: "Acme", item: "Bolts", line: line(units, 1, 1.00), due_on: day }
+  Order { number: 1, terms, placed: stamp(buyer) }
+}
+
+pub fn delivery_of(units: Int, recorder: Str = "wes") -> Delivery {
+  receipt = Receipt { note_number: "DN", packs: Packs { count: units, size: 1 }, arrived_on: day }
+  Delivery { receipt, recorded: stamp(recorder) }
+}
+
+pub fn invoice_of(units: Int, price: Price = 1.00, clerk: Str = "cal") -> Invoice {
+  Invoice {
+    bill: Bill { number: "A", line: line(units, 1, price), due_on: day },
+    entered: stamp(clerk),
+  }
+}
+
+// Each pair is a delivery's position and a number of its units.
+pub fn draws_of(pairs: [(Int, Int)]) -> List<Draw> {
+  pairs.map(((delivery, units)) => Draw { delivery, units })
+}
+
+pub fn released_by(user_id: Str, pairs: [(Int, Int)]) -> Status {
+  :released(Release { stamp: stamp(user_id), draws: draws_of(pairs) })
+}
