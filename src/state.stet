@@ -1,9 +1,12 @@
 // What the server saves, and the rules that it follows. Rows are held in memory, and each change is
 // synced to a log on disk before the reply is sent.
 import server/members
+import server/private_rows { Private, Reader }
 import server/saved_state
 import server/store
 import ../share/job { Job }
+import ./order_rules { Actor }
+import ./records { Order }
 import ./roles { Role }
 
 // A form shows the message that follows each `where`.
@@ -14,7 +17,13 @@ pub type State {
   // By user id. Show these to others, and not email addresses.
   pub names: store.Table<Text, UserName> = store.Table(),
   pub jobs: store.Table<Text, List<Job>> = store.Table(),  // by user id
+
+  // By number. An order has prices and invoices, so only access.stet can look inside one.
+  pub orders: store.Table<Int, Private<Order>> = store.Table(),
 }
+
+// The owner of every order.
+pub const company = "company"
 
 pub State is store.Tables
 
@@ -46,7 +55,7 @@ pub State is saved_state.Stored {
   // This runs after every change, whichever mutation made it. If a rule is broken, nothing is
   // saved.
   fn rules(before: State, after: State, edit tx: saved_state.Tx) {
-    State { names, jobs } = after
+    State { names, jobs, orders } = after
     is_admin = roles.is_admin(tx.role)
 
     only_own_name = names.all_changes(before.names, (member_id, _, _) => member_id == tx.user_id)
@@ -54,5 +63,101 @@ pub State is saved_state.Stored {
 
     same_jobs = jobs.all_changes(before.jobs, (_, _, _) => false)
     tx.guard_rule("only an admin gives out jobs", same_jobs or is_admin)
+
+    (reader, actor) = (private_rows.read_as(company), before.actor(tx.user_id))
+
+    by_buyer = orders.all_changes(before.orders, (_, was, now) => {
+      now?.read(reader) is some(order)
+        and order_rules.only_buyers_order(was?.read(reader), order, actor)
+    })
+
+    tx.guard_rule("only a buyer places or changes an order, and nobody removes one", by_buyer)
+
+    gaps_by_buyer = all_order_changes(
+      before,
+      after,
+      reader,
+      (was, now) => order_rules.only_buyers_settle_gaps(was, now, actor),
+    )
+    tx.guard_rule("only a buyer accepts a price gap or rejects an invoice", gaps_by_buyer)
+
+    by_warehouse = all_order_changes(
+      before,
+      after,
+      reader,
+      (was, now) => order_rules.only_the_warehouse_counts(was, now, actor),
+    )
+    tx.guard_rule("only the warehouse records or corrects a delivery", by_warehouse)
+
+    by_clerk = all_order_changes(
+      before,
+      after,
+      reader,
+      (was, now) => order_rules.only_clerks_handle_invoices(was, now, actor),
+    )
+    tx.guard_rule("only a clerk enters, voids or releases an invoice", by_clerk)
+
+    by_another = all_order_changes(
+      before,
+      after,
+      reader,
+      (was, now) => order_rules.recorder_does_not_release(was, now, actor),
+    )
+    tx.guard_rule(
+      "whoever recorded a delivery can't release an invoice that relies on it",
+      by_another,
+    )
+
+    in_turn = all_order_changes(before, after, reader, order_rules.nobody_jumps_the_queue)
+    tx.guard_rule("units go to invoices in the order those were entered", in_turn)
+
+    is_intact = all_order_changes(before, after, reader, order_rules.nothing_is_erased)
+    tx.guard_rule("nothing is erased", is_intact)
   }
+
+  // These run after every change too, and on all the saved orders when a new release starts.
+  fn invariants(before: State, after: State, edit checks: saved_state.Checks) {
+    reader = private_rows.read_as(company)
+
+    is_ordered =
+      all_order_changes(before, after, reader, (_, now) => order_rules.pays_only_for_ordered(now))
+    checks.guard_rule("we pay only for what we ordered", is_ordered)
+
+    is_received =
+      all_order_changes(before, after, reader, (_, now) => order_rules.pays_only_for_received(now))
+    checks.guard_rule("we pay only for what we received", is_received)
+
+    pays_once =
+      all_order_changes(before, after, reader, (_, now) => order_rules.no_unit_pays_twice(now))
+    checks.guard_rule("no unit pays for two invoices", pays_once)
+
+    is_agreed =
+      all_order_changes(before, after, reader, (_, now) => order_rules.pays_only_agreed_prices(now))
+    checks.guard_rule("we pay only a price that a buyer agreed to", is_agreed)
+  }
+}
+
+fn State.actor(self, id: Str) -> Actor {
+  Actor {
+    id,
+    is_buyer: @has_job(id, :buyer),
+    is_warehouse: @has_job(id, :warehouse),
+    is_clerk: @has_job(id, :clerk),
+  }
+}
+
+// Tests `rule` on each order that changed, as it was and as it is. A new order is compared with an
+// empty one, so that it can't arrive with deliveries or invoices that skip the rules.
+fn all_order_changes(
+  before: State,
+  after: State,
+  reader: Reader,
+  rule: fn(Order, Order) -> Bool,
+) -> Bool {
+  after.orders.all_changes(before.orders, (_, old_row, new_row) => {
+    now = new_row?.read(reader) else return false
+    was = old_row?.read(reader)
+      else return rule(Order { number: now.number, terms: now.terms, placed: now.placed }, now)
+    rule(was, now)
+  })
 }

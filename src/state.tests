@@ -1,5 +1,8 @@
 // These tests break each rule in `State.rules` on purpose. The mutations never do, so nothing else
 // would notice if a rule were weakened or removed. The same works for a rule that you add.
+import ./records {
+  Amendment, Correction, decision, delivery_of, invoice_of, order_of, released_by, stamp,
+}
 
 // Returns whether the rules let `user_id` make this edit to an empty State.
 fn is_allowed(user_id: Str, role: Int = 0, make_edit: fn(edit State)) -> Bool {
@@ -19,4 +22,155 @@ test "only an admin can set someone else's name" {
 test "only an admin gives out jobs" {
   expect not is_allowed("ann", current => current.jobs.put("ann", [:buyer]))
   expect is_allowed("bo", Role.admin.rank(), current => current.jobs.put("ann", [:buyer]))
+}
+
+// ## Orders
+
+// Bea is a buyer, Wes is in the warehouse, Cal is a clerk, and Max has both of those last jobs. Of
+// 30 units ordered, Wes and then Max have each recorded 10, and two invoices each ask for 10.
+fn sample_order() -> Order {
+  var order = order_of(30)
+  order.deliveries = [delivery_of(10, recorder: "wes"), delivery_of(10, recorder: "max")]
+  order.invoices = [invoice_of(10), invoice_of(10)]
+  order
+}
+
+// Returns the name of the rule that `user_id` would break by this edit, or "" if there's none.
+fn broken_by(user_id: Str, was: Order? = sample_order(), make_edit: fn(edit Order)) -> Text {
+  var before = State {}, order = was else order_of(30)
+  before.jobs.put("bea", [:buyer])
+  before.jobs.put("wes", [:warehouse])
+  before.jobs.put("cal", [:clerk])
+  before.jobs.put("max", [:warehouse, :clerk])
+  if was is not none { before.orders.put(1, Private(company, order)) }
+
+  var after = copy before, tx = saved_state.fake_tx(user_id, Moment.epoch())
+  make_edit(edit order)
+  after.orders.put(1, Private(company, order))
+  saved_state.run_rules(before, after, edit tx)
+  if tx.broken_rule is some(broken) { "{broken.text()}" } else { "" }
+}
+
+fn releasing(user_id: Str, at: Int, draws: [(Int, Int)], was: Order = sample_order()) -> Text {
+  broken_by(user_id, was, order => { order.invoices[at].status = released_by(user_id, draws) })
+}
+
+test "only a buyer places or changes an order, in their own name" {
+  rule = "only a buyer places or changes an order, and nobody removes one"
+  expect broken_by("bea", none, _ => {}) == ""
+  expect broken_by("cal", none, order => { order.placed = stamp(each("cal", "bea")) }) == rule
+  expect broken_by("bea", order => { order.is_closed = true }) == rule
+  for (user_id, signer, broken) in [
+    ("bea", "bea", ""),
+    ("bea", "cal", rule),
+    ("cal", "cal", rule),
+  ] {
+    expect broken_by(user_id, order => order.amendments.push(Amendment {
+      stamp: stamp(signer),
+      change: :closed,
+    })) == broken
+  }
+}
+
+test "only a buyer accepts a gap or rejects an invoice, in their own name" {
+  rule = "only a buyer accepts a price gap or rejects an invoice"
+  for (user_id, signer, broken) in [
+    ("bea", "bea", ""),
+    ("bea", "cal", rule),
+    ("max", "max", rule),
+    ("cal", "bea", rule),
+  ] {
+    expect broken_by(user_id, order => { order.invoices[0].accepted_gap = decision(signer) })
+      == broken
+    expect broken_by(user_id, order => { order.invoices[0].status = :rejected(decision(signer)) })
+      == broken
+  }
+
+  var accepted = invoice_of(1, price: 2.00)
+  accepted.accepted_gap = decision("cal")
+  expect broken_by("cal", order => order.invoices.push(accepted)) == rule
+}
+
+test "only the warehouse records or corrects a delivery, in their own name" {
+  rule = "only the warehouse records or corrects a delivery"
+  for (user_id, signer, broken) in [
+    ("wes", "wes", ""),
+    ("max", "wes", rule),
+    ("cal", "cal", rule),
+  ] {
+    correction = Correction { units: 9, decision: decision(signer) }
+    expect broken_by(user_id, order => order.deliveries.push(delivery_of(1, signer))) == broken
+    expect broken_by(user_id, order => order.deliveries[0].corrections.push(correction)) == broken
+  }
+}
+
+test "only a clerk enters, voids or releases an invoice, in their own name" {
+  rule = "only a clerk enters, voids or releases an invoice"
+  for (user_id, signer, broken) in [
+    ("cal", "cal", ""),
+    ("max", "cal", rule),
+    ("bea", "bea", rule),
+  ] {
+    expect broken_by(user_id, order => order.invoices.push(invoice_of(1, clerk: signer))) == broken
+    status = each(released_by(signer, [(0, 10)]), :voided(decision(signer)))
+    expect broken_by(user_id, order => { order.invoices[0].status = status }) == broken
+  }
+}
+
+test "whoever recorded a delivery can't release an invoice that relies on any of it" {
+  expect releasing("max", 0, [(0, 10)]) == ""
+  expect releasing("max", 0, [(0, 9), (1, 1)]).starts_with("whoever recorded a delivery")
+}
+
+test "an invoice can't be released with units that an earlier one is waiting for" {
+  expect releasing("cal", 1, [(1, 10)]) == ""
+  var short = sample_order()
+  short.deliveries[0] = delivery_of(9)
+  expect releasing("cal", 1, [(1, 10)], short).starts_with("units go to invoices in the order")
+}
+
+test "no unit pays for two invoices" {
+  var paid = sample_order()
+  paid.invoices[0].status = released_by("cal", [(0, 10)])
+  expect releasing("cal", 1, [(1, 10)], paid) == ""
+  expect releasing("cal", 1, [(0, 1), (1, 9)], paid) == "no unit pays for two invoices"
+
+  correction = Correction { units: 9, decision: decision("wes") }
+  expect broken_by("wes", paid, order => order.deliveries[0].corrections.push(correction))
+    == "no unit pays for two invoices"
+}
+
+test "we pay only for what we ordered and received, at an agreed price" {
+  expect releasing("cal", 0, [each((0, 9), (2, 10))]) == "we pay only for what we received"
+
+  var order = sample_order()
+  order.invoices[1] = invoice_of(10, price: each(0.99, 1.01))
+  expect releasing("cal", 1, [(1, 10)], order) == "we pay only a price that a buyer agreed to"
+  order.invoices[1].accepted_gap = decision("bea")
+  expect releasing("cal", 1, [(1, 10)], order) == ""
+
+  order.invoices[0].status = released_by("cal", [(0, 10)])
+  expect broken_by("bea", order, changed => {
+    changed.terms.line.packs.count = 9
+    changed.amendments.push(Amendment {
+      stamp: stamp("bea"),
+      change: :edited(order.terms, changed.terms),
+    })
+  }) == "we pay only for what we ordered"
+}
+
+test "nothing is erased" {
+  rule = "nothing is erased"
+  expect broken_by("cal", order => order.invoices.truncate(1)) == rule
+  expect broken_by("wes", order => order.deliveries.truncate(1)) == rule
+  expect broken_by("cal", order => { order.invoices[0].bill.line.price = 2.00 }) == rule
+  expect broken_by("max", order => { order.deliveries[1].recorded = stamp("wes") }) == rule
+
+  raised = Correction { units: 11, decision: decision("max") }
+  expect broken_by("max", order => order.deliveries[0].corrections.push(raised)) == rule
+
+  var paid = sample_order()
+  paid.invoices[0].status = released_by("cal", [(0, 10)])
+  status = each(released_by("cal", [(1, 10)]), :open)
+  expect broken_by("cal", paid, order => { order.invoices[0].status = status }) == rule
 }
