@@ -21,3 +21,11 @@ fieldset[name=code] { display: contents }
 .badges { display: flex; gap: .25rem }
 .form-dialog { width: 34rem }
 .form-dialog > hgroup { margin-block-end: 1.25rem }
+.side-by-side { display: grid; grid-auto-flow: column; grid-auto-columns: minmax(0, 1fr); gap: .75rem; align-items: start }
+.conversion { display: flex; justify-content: space-between; gap: 1rem; padding: .625rem .75rem; border-radius: var(--radius); background: var(--secondary) }
+.two-lines > .late { color: var(--destructive) }
+
+.units-bar { display: inline-grid; gap: .25rem; min-width: 7rem; font-variant-numeric: tabular-nums }
+.track { height: .3rem; border-radius: 1rem; background: var(--accent); overflow: hidden }
+.track > span { display: block; height: 100%; background: var(--chart-1) }
+.track.full > span { background: var(--success-mark) }

@@ -1,8 +1,67 @@
-// Who may see and do what. Queries and mutations get their rows from these functions, and don't
-// test the user themselves.
+// Who may see and do what. Orders are private, so queries and mutations get them from these
+// functions, and don't test the user themselves.
+import calls
+import server/backend { Tx, User }
+import server/private_rows { Private, Reader }
 import ../share/job { Job }
-import ./state { State }
+import ./goods { OrderSummary }
+import ./records { Order, Stamp }
+import ./state { company, State }
+
+pub table Action  | job: Job   | refusal: Str {
+  manage_orders   | :buyer     | "Only a buyer can place or change an order."
+  settle_gaps     | :buyer     | "Only a buyer can accept a price gap or reject an invoice."
+  receive_goods   | :warehouse | "Only warehouse staff can record or correct a delivery."
+  handle_invoices | :clerk     | "Only a clerk can enter, void or release an invoice."
+}
 
 pub fn jobs_of(db: State, user_id: Str) -> List<Job> {
   Job.all.filter(job => db.has_job(user_id, job))
+}
+
+pub fn allowed(db: State, user: User) -> List<Action> {
+  Action.all.filter(action => db.has_job(user.id, action.job))
+}
+
+// ## Reading
+
+// Prices and invoices are kept from the warehouse, who count what arrives and not what was billed.
+pub fn may_see_money(db: State, user: User) -> Bool {
+  db.has_job(user.id, :buyer) or db.has_job(user.id, :clerk)
+}
+
+// Someone who has a job here. Only this module can make one, or use its Reader.
+pub check Viewer { reader: Reader, pub readonly id: Text, pub readonly sees_money: Bool }
+
+pub fn viewer(db: State, user: User) -> Viewer {
+  claim succeeds == (any job: Job { db.has_job(user.id, job) })
+  claim if succeeds and result.sees_money {
+    db.has_job(user.id, :buyer) or db.has_job(user.id, :clerk)
+  }
+
+  sees_money = may_see_money(db, user)
+  if not sees_money and not db.has_job(user.id, :warehouse) {
+    fail calls.forbidden("You don't have a job here yet. Ask an admin to give you one.")
+  }
+
+  Viewer { reader: private_rows.read_as(company), id: user.id, sees_money }
+}
+
+pub fn Viewer.summary(self, db: State, number: Int) -> OrderSummary {
+  claim if succeeds and not @sees_money { result.price is none }
+
+  goods.summarize(open_order(db, @reader, number), with_price: @sees_money)
+}
+
+fn open_order(db: State, reader: Reader, number: Int) -> Order {
+  stored = db.orders.get(number) else fail calls.not_found("There's no such order.")
+  stored.read(reader) else panic("the company owns every order")
+}
+
+// ## Changing
+
+// Returns the stamp to put on what the caller does, or refuses if it isn't their job.
+pub fn permit(db: State, tx: Tx, action: Action) -> Stamp {
+  if not db.has_job(tx.user_id, action.job) { fail calls.forbidden(action.refusal) }
+  Stamp { user_id: tx.user_id, at: tx.now }
 }

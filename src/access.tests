@@ -1,19 +1,17 @@
 import server/access_test { Customer }
 import server/scenarios { anonymous }
 import server/two_worlds
+import ../share/job { Job }
 import ./account { joined, signed_in }
 import ./main { play }
 import ./people { invited }
+import ./team { Team, terms }
 
-// This fails if a user can see or change what's another's, or use what's only for staff. It finds
-// each export by itself, so keep it when you replace the example. If the app is meant to share
-// something, list that here.
-test "each route keeps users apart" with scenarios {
+// This finds each export by itself, including any that's added later, and fails if someone can use
+// one that isn't for their job. Everyone works on the same orders, so all routes are shared.
+test "each route refuses those whose job it isn't" with scenarios {
   set_time_limit(5m)
-  access_test.run(play, set_up_users, [
-    :shared("/_calls/account/join"),
-    :shared("/_calls/reset/*"),
-  ])
+  access_test.run(play, set_up_users, [:shared("/*")])
 }
 
 // The test above lets a `:shared` route send anything. This one plays a scene twice, changing only
@@ -32,17 +30,43 @@ test "only an admin can tell what a member's email address is" with scenarios {
   })
 }
 
-// This is called for each of two users, on one server. If the test can't make an export work, it
-// prints a line to add here, and a release waits for that.
+// Each job is refused everything but what's listed for it, so a new route is tested too.
+const own_account =
+  "/_calls/account/* /_calls/reset/* /_calls/session /_calls/sign_out /_calls/changes"
+
+const see_goods = "/_calls/orders/list"
+
+fn all_but(routes: [Str]) -> Text { "/_calls/* except {own_account} {routes.join(" ")}" }
+
+// This is called for each of two names, on one server. If the test can't make an export work, it
+// prints a line to add here.
 fn set_up_users(name: Str) -> Customer {
-  (user, signed_out, admin) = (joined(name), joined("old-{name}"), signed_in("admin"))
+  team = Team {
+    buyer: invited("buyer-{name}", [:buyer]).0,
+    warehouse: invited("warehouse-{name}", [:warehouse]).0,
+    clerk: invited("clerk-{name}", [:clerk]).0,
+  }
+
+  (admin, jobless, signed_out) = (signed_in("admin"), joined(name), joined("old-{name}"))
   expect signed_out.post("/_calls/sign_out", "").status() == 204
-  (leaver, leaver_id) = invited("left-{name}", [:clerk])
+  (leaver, leaver_id) = invited("left-{name}", Job.all)
+  admin.send(Server.people.set_disabled(leaver_id, true))
+  do_some_work(team, name)
+
   Customer {
-    people: [user],
-    staff: [copy admin],  // They may see every user's data.
+    people: [copy team.buyer, copy team.clerk, copy team.warehouse],
+    staff: [copy admin],
     staff_only: ["/_calls/people/*"],
-    refused: [(signed_out, "/_calls/account/profile")],
-    leavers: [(leaver, admin.new_call(Server.people.set_disabled(leaver_id, true)))],
+    refused: [
+      (copy team.buyer, all_but([see_goods, "/_calls/orders/*"])),
+      (copy team.clerk, all_but([see_goods])),
+      (copy team.warehouse, all_but([see_goods])),
+      (admin, all_but(["/_calls/people/*"])),
+      (jobless, all_but([])),
+      (leaver, all_but([])),
+      (signed_out, "/_calls/account/profile"),
+    ],
   }
 }
+
+fn do_some_work(team: Team, name: Str) { _ = team.order(terms(supplier: name)) }

@@ -12,12 +12,20 @@ pub type UserName = state.UserName
 
 pub fn name_of(db: State, user_id: Str) -> Text { db.names.get(user_id) else "" }
 
-pub data Profile { name: Text, jobs: List<Job>, is_admin: Bool }
+pub data Profile {
+  name: Text,
+  jobs: List<Job>,
+  may: List<access.Action>,
+  sees_money: Bool,
+  is_admin: Bool,
+}
 
 export query profile(user: User, db: State) -> Profile {
   Profile {
     name: name_of(db, user.id),
     jobs: access.jobs_of(db, user.id),
+    may: access.allowed(db, user),
+    sees_money: access.may_see_money(db, user),
     is_admin: roles.is_admin(user.role),
   }
 }

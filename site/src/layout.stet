@@ -40,20 +40,29 @@ pub view Shell(children: view()) in Layout {
   <div class="shell side">
     <header>
       <a class="brand" href="/"><Icon name={icons.tally_5}/>"Tally"</a>
-      <nav>
-        if @profile.is_admin {
-          <a href="/people" aria-current={if is_in("people") { "page" }}>
-            <Icon name={icons.users}/>"People"
-          </a>
-        }
-      </nav>
+      <Navigation profile={@profile}/>
       <div class="row"><AccountMenu profile={@profile}/></div>
     </header>
     <main class="flow">children()</main>
   </div>
 }
 
-fn is_in(section: Str) -> Bool { router.segments().first() == section }
+view Navigation(profile: Profile) {
+  <nav>
+    if not profile.jobs.is_empty() {
+      <NavLink section="orders"><Icon name={icons.clipboard_list}/>"Orders"</NavLink>
+    }
+    if profile.is_admin {
+      <NavLink section="people"><Icon name={icons.users}/>"People"</NavLink>
+    }
+  </nav>
+}
+
+view NavLink(section: Str, children: view()) {
+  <a href="/{section}" aria-current={if router.segments().first() == section { "page" }}>
+    children()
+  </a>
+}
 
 view AccountMenu(profile: Profile) {
   <menus.Menu class="ghost account" aria-label="Your account">

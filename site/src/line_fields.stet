@@ -1,0 +1,25 @@
+// The fields for packs and their price, which show what those come to in single units.
+import editing { Draft }
+import ../../share/packs { Line, Packs }
+import ./forms { Field }
+import ./words
+
+view PackInputs(edit packs: Draft<Packs>) {
+  <Field label="Packs" inputmode="numeric" value={edit @packs.count} required/>
+  <Field label="Units per pack" inputmode="numeric" value={edit @packs.size} required/>
+}
+
+pub view LineFields(edit line: Draft<Line>) {
+  <div class="side-by-side">
+    <PackInputs packs={edit @line.packs}/>
+    <Field label="Price per pack ($)" inputmode="decimal" value={edit @line.price} required/>
+  </div>
+  <output class="conversion">
+    if @line.value() is some(typed) {
+      <span>"{words.units(typed.units())} at {words.unit_price(typed)} each"</span>
+      <strong>{words.money(typed.total())}</strong>
+    } else {
+      <span class="muted">"For loose items, enter 1 unit per pack."</span>
+    }
+  </output>
+}

@@ -1,0 +1,48 @@
+// The side of an order that everyone with a job may see, including the warehouse.
+import fields
+import time
+import ../share/packs { Packs, Price }
+import ./matching
+import ./records { Order }
+
+// What someone goes by when they pick an order for a delivery or an invoice.
+pub data OrderLabel { number: Int, supplier: Text, item: Text }
+
+pub fn label_of(order: Order) -> OrderLabel {
+  OrderLabel { number: order.number, supplier: order.terms.supplier, item: order.terms.item }
+}
+
+pub type Progress = awaited | partial | complete | closed
+
+pub data OrderSummary {
+  label: OrderLabel,
+  packs: Packs,
+  price: Price?,
+  due_on: time.Date,
+  progress: Progress,
+  delivered_units: Int,
+  missing_units: Int,
+  short_units: Int,  // the missing ones that invoices are waiting for
+}
+
+pub OrderSummary is fields.Fields
+
+pub fn summarize(order: Order, with_price: Bool) -> OrderSummary {
+  OrderSummary {
+    label: label_of(order),
+    packs: order.terms.line.packs,
+    price: if with_price { order.terms.line.price } else { none },
+    due_on: order.terms.due_on,
+    progress: progress_of(order.is_closed, order.delivered_units(), order.missing_units()),
+    delivered_units: order.delivered_units(),
+    missing_units: order.missing_units(),
+    short_units: matching.match_invoices(order).sum(found => found.short_units),
+  }
+}
+
+table progress_of(is_closed: Bool, delivered: Int, missing: Int) -> Progress {
+  true | _ | _ => :closed
+  _    | 0 | _ => :awaited
+  _    | _ | 0 => :complete
+  _    | _ | _ => :partial
+}

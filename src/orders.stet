@@ -1,0 +1,54 @@
+// Finding orders, and what buyers do to them.
+import text_search
+import unicode
+import extra/data_table { Query, ServerPage }
+import extra/text_order
+import server/backend { Tx, User }
+import server/private_rows { Private }
+import ../share/names { order_name }
+import ./access
+import ./goods { OrderLabel, OrderSummary }
+import ./records { Order, Terms }
+import ./state { company, State }
+
+const first_number = 1001
+
+export query list(user: User, db: State, query: Query) -> ServerPage<OrderSummary> {
+  viewer = access.viewer(db, user)
+  (words, wanted) = (query.search_words(), query.filter_values("progress"))
+  var found = db.orders.all().keys().map(number => viewer.summary(db, number))
+  found.retain(
+    order => has_words(order.label, words)
+      and (wanted.is_empty() or wanted.has(order.progress.name))
+  )
+
+  sort = query.order("-number")
+  match sort.field {
+    "item" => text_order.sort_by(edit found, order => order.label.item)
+    "due_on" => found.sort_by(order => order.due_on)
+    "progress" => found.sort_by(order => Int(order.progress))
+    "total" => found.sort_by(order => (order.price else 0) * order.packs.count)
+    else => {}
+  }
+
+  if sort.is_descending { found.reverse() }
+  query.page_of(found)
+}
+
+fn has_words(label: OrderLabel, words: [Text]) -> Bool {
+  words.all(
+    word => text_search.contains("{order_name(label.number)} {label.supplier} {label.item}", word)
+  )
+}
+
+// Returns the new order's number.
+export mutation place(edit db: State, edit tx: Tx, terms: Terms) -> Int {
+  placed = access.permit(db, tx, :manage_orders)
+  number = first_number + db.orders.size()
+  db.orders.insert(number, Private(company, Order { number, terms: trimmed(terms), placed }))
+  number
+}
+
+fn trimmed(terms: Terms) -> Terms {
+  Terms { ..terms, supplier: unicode.trim(terms.supplier), item: unicode.trim(terms.item) }
+}
