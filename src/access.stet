@@ -2,10 +2,10 @@
 // functions, and don't test the user themselves.
 import calls
 import server/backend { Tx, User }
-import server/private_rows { Private, Reader }
+import server/private_rows { Reader }
 import ../share/job { Job }
-import ./goods { OrderSummary }
-import ./records { Order, Stamp }
+import ./goods { DeliveryRow, OrderSummary }
+import ./records { Order }
 import ./state { company, State }
 
 pub table Action  | job: Job   | refusal: Str {
@@ -53,6 +53,10 @@ pub fn Viewer.summary(self, db: State, number: Int) -> OrderSummary {
   goods.summarize(open_order(db, @reader, number), with_price: @sees_money)
 }
 
+pub fn Viewer.deliveries(self, db: State, number: Int) -> List<DeliveryRow> {
+  goods.delivery_rows(db, open_order(db, @reader, number))
+}
+
 fn open_order(db: State, reader: Reader, number: Int) -> Order {
   stored = db.orders.get(number) else fail calls.not_found("There's no such order.")
   stored.read(reader) else panic("the company owns every order")
@@ -60,8 +64,14 @@ fn open_order(db: State, reader: Reader, number: Int) -> Order {
 
 // ## Changing
 
-// Returns the stamp to put on what the caller does, or refuses if it isn't their job.
-pub fn permit(db: State, tx: Tx, action: Action) -> Stamp {
+pub fn permit(db: State, tx: Tx, action: Action) {
   if not db.has_job(tx.user_id, action.job) { fail calls.forbidden(action.refusal) }
-  Stamp { user_id: tx.user_id, at: tx.now }
+}
+
+// This takes a Tx so that no query can call it, since it gives the warehouse a whole order too.
+pub fn order_to_change(db: State, tx: Tx, action: Action, number: Int) -> Order {
+  claim if succeeds { db.has_job(tx.user_id, action.job) }
+
+  permit(db, tx, action)
+  open_order(db, private_rows.read_as(company), number)
 }

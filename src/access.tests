@@ -34,7 +34,7 @@ test "only an admin can tell what a member's email address is" with scenarios {
 const own_account =
   "/_calls/account/* /_calls/reset/* /_calls/session /_calls/sign_out /_calls/changes"
 
-const see_goods = "/_calls/orders/list"
+const see_goods = "/_calls/orders/list /_calls/orders/one /_calls/deliveries/on_order"
 
 fn all_but(routes: [Str]) -> Text { "/_calls/* except {own_account} {routes.join(" ")}" }
 
@@ -60,7 +60,7 @@ fn set_up_users(name: Str) -> Customer {
     refused: [
       (copy team.buyer, all_but([see_goods, "/_calls/orders/*"])),
       (copy team.clerk, all_but([see_goods])),
-      (copy team.warehouse, all_but([see_goods])),
+      (copy team.warehouse, all_but([see_goods, "/_calls/deliveries/*"])),
       (admin, all_but(["/_calls/people/*"])),
       (jobless, all_but([])),
       (leaver, all_but([])),
@@ -69,4 +69,7 @@ fn set_up_users(name: Str) -> Customer {
   }
 }
 
-fn do_some_work(team: Team, name: Str) { _ = team.order(terms(supplier: name)) }
+fn do_some_work(team: Team, name: Str) {
+  number = team.order(terms(supplier: name))
+  team.deliver(number, name, 100)
+}

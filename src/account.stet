@@ -10,8 +10,6 @@ import ./state { database, State }
 
 pub type UserName = state.UserName
 
-pub fn name_of(db: State, user_id: Str) -> Text { db.names.get(user_id) else "" }
-
 pub data Profile {
   name: Text,
   jobs: List<Job>,
@@ -22,7 +20,7 @@ pub data Profile {
 
 export query profile(user: User, db: State) -> Profile {
   Profile {
-    name: name_of(db, user.id),
+    name: db.name_of(user.id),
     jobs: access.jobs_of(db, user.id),
     may: access.allowed(db, user),
     sees_money: access.may_see_money(db, user),

@@ -3,7 +3,8 @@ import fields
 import time
 import ../share/packs { Packs, Price }
 import ./matching
-import ./records { Order }
+import ./records { Order, Receipt }
+import ./state { State }
 
 // What someone goes by when they pick an order for a delivery or an invoice.
 pub data OrderLabel { number: Int, supplier: Text, item: Text }
@@ -45,4 +46,20 @@ table progress_of(is_closed: Bool, delivered: Int, missing: Int) -> Progress {
   _    | 0 | _ => :awaited
   _    | _ | 0 => :complete
   _    | _ | _ => :partial
+}
+
+pub data DeliveryRow { key position: Int, receipt: Receipt, recorded_by: Text, units: Int }
+
+pub DeliveryRow is fields.Fields
+
+pub fn delivery_rows(db: State, order: Order) -> List<DeliveryRow> {
+  List.filled_by(order.deliveries.size, position => {
+    delivery = order.deliveries[position]
+    DeliveryRow {
+      position,
+      receipt: delivery.receipt,
+      recorded_by: db.name_of(delivery.recorded.user_id),
+      units: delivery.units(),
+    }
+  })
 }

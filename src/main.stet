@@ -20,6 +20,7 @@ import ./state { database }
 // Only these can look inside a saved order.
 claim never uses private_rows.read_as except [
   access.viewer,
+  access.order_to_change,
   state.State.rules,
   state.State.invariants,
 ]

@@ -9,9 +9,13 @@ import ../share/names { order_name }
 import ./access
 import ./goods { OrderLabel, OrderSummary }
 import ./records { Order, Terms }
-import ./state { company, State }
+import ./state { company, stamp_of, State }
 
 const first_number = 1001
+
+export query one(user: User, db: State, number: Int) -> OrderSummary {
+  access.viewer(db, user).summary(db, number)
+}
 
 export query list(user: User, db: State, query: Query) -> ServerPage<OrderSummary> {
   viewer = access.viewer(db, user)
@@ -43,9 +47,14 @@ fn has_words(label: OrderLabel, words: [Text]) -> Bool {
 
 // Returns the new order's number.
 export mutation place(edit db: State, edit tx: Tx, terms: Terms) -> Int {
-  placed = access.permit(db, tx, :manage_orders)
+  access.permit(db, tx, :manage_orders)
   number = first_number + db.orders.size()
-  db.orders.insert(number, Private(company, Order { number, terms: trimmed(terms), placed }))
+  db.orders.insert(number, Private(company, Order {
+    number,
+    terms: trimmed(terms),
+    placed: stamp_of(tx),
+  }))
+
   number
 }
 

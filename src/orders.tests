@@ -2,7 +2,7 @@ import test_tabs { css }
 import server/scenarios
 import ../share/packs { line }
 import ./main { play }
-import ./team { hired, rows, terms, type_line }
+import ./team { hired, rows, stats, terms, type_line }
 
 with scenarios
 
@@ -21,6 +21,12 @@ test "a buyer sees an order in single units as they type it, and places it" with
     tab.type("Packs", "100")
     expect tab.texts(css("output > *")) == ["1,200 units at $0.8333 each", "$1,000.00"]
     tab.click("Place order")
+    expect stats(tab) == [
+      "Units ordered 1,200 100 packs of 12",
+      "Delivered 0",
+      "Still missing 1,200 Was due Feb 26, 2027",
+      "Order value $1,000.00 $0.8333 a unit",
+    ]
     tab.visit("/orders")
     expect rows(tab, "Orders")
       == ["PO-1001 Gloves Acme Awaited 0 of 1,200 Feb 26, 2027 3 days late $1,000.00"]

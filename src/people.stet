@@ -43,7 +43,7 @@ pub Person is fields.Fields
 export query list(staff: Staff) -> List<Person> {
   database.members().list().items.map(member => Person {
     id: member.id,
-    name: account.name_of(database.state(), member.id),
+    name: database.state().name_of(member.id),
     email: member.name,
     jobs: access.jobs_of(database.state(), member.id),
     is_admin: roles.is_admin(member.role),

@@ -6,7 +6,7 @@ import server/saved_state
 import server/store
 import ../share/job { Job }
 import ./order_rules { Actor }
-import ./records { Order }
+import ./records { Order, Stamp }
 import ./roles { Role }
 
 // A form shows the message that follows each `where`.
@@ -33,6 +33,14 @@ pub fn State.has_job(self, user_id: Str, job: Job) -> Bool {
 
   @jobs.get(user_id)?.has(job) else false
 }
+
+pub fn State.name_of(self, user_id: Str) -> Text { @names.get(user_id) else "" }
+
+pub fn State.save_order(edit self, number: Int, take order: Order) {
+  @orders.put(number, Private(company, order))
+}
+
+pub fn stamp_of(tx: saved_state.Tx) -> Stamp { Stamp { user_id: tx.user_id, at: tx.now } }
 
 pub const database = saved_state.Database<State>.new()
 

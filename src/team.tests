@@ -1,11 +1,14 @@
 // The people and the paperwork that scenes are made from.
+import calls { Seen }
 import test_tabs { BrowserTab, css }
 import time
 import server/scenarios { TestClient }
-import ../share/packs { line, Line }
+import ../share/packs { line, Line, Packs }
+import ./deliveries
+import ./goods { OrderLabel }
 import ./orders
 import ./people { invited }
-import ./records { Terms }
+import ./records { Receipt, Terms }
 
 pub data Team { buyer: TestClient, warehouse: TestClient, clerk: TestClient }
 
@@ -36,6 +39,26 @@ pub fn Team.order(self, ordered: Terms = terms()) -> Int {
   @buyer.send(Server.orders.place(ordered))
 }
 
+pub fn Team.label(self, number: Int) -> Seen<OrderLabel> {
+  Seen.of(@buyer.send(Server.orders.one(number)).label)
+}
+
+pub fn receipt(note_number: Str, units: Int) -> Receipt {
+  Receipt { note_number, packs: Packs { count: units, size: 1 }, arrived_on: day(0) }
+}
+
+pub fn Team.deliver(self, number: Int, note_number: Str, units: Int) {
+  @warehouse.send(Server.deliveries.record(@label(number), receipt(note_number, units)))
+}
+
+// ## On the page
+
+pub fn type_delivery(tab: BrowserTab, note_number: Str, packs: Str, size: Str) {
+  tab.type("Delivery note number", note_number)
+  tab.type("Packs", packs)
+  tab.type("Units per pack", size)
+}
+
 pub fn type_line(tab: BrowserTab, packs: Str, size: Str, price: Str) {
   tab.type("Packs", packs)
   tab.type("Units per pack", size)
@@ -46,3 +69,5 @@ pub fn type_line(tab: BrowserTab, packs: Str, size: Str, price: Str) {
 pub fn rows(tab: BrowserTab, label: Str) -> List<Text> {
   tab.texts(css("table[aria-label='{label}'] tbody tr"))
 }
+
+pub fn stats(tab: BrowserTab) -> List<Text> { tab.texts(css(".stats > div")) }

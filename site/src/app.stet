@@ -5,6 +5,7 @@ import site
 import ./account_screen
 import ./home_screen
 import ./layout { Lobby }
+import ./order_screen
 import ./orders_screen
 import ./people_screen
 import ./reset_screens

@@ -4,7 +4,7 @@ import ../../share/packs { Line, Packs }
 import ./forms { Field }
 import ./words
 
-view PackInputs(edit packs: Draft<Packs>) {
+pub view PackInputs(edit packs: Draft<Packs>) {
   <Field label="Packs" inputmode="numeric" value={edit @packs.count} required/>
   <Field label="Units per pack" inputmode="numeric" value={edit @packs.size} required/>
 }

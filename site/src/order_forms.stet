@@ -1,6 +1,7 @@
 // A buyer's forms for an order.
 import editing { Draft }
 import icons { Icon }
+import router
 import ../../src/orders
 import ../../src/records { Terms }
 import ./forms { Field, FormDialog, FormFooter }
@@ -25,8 +26,8 @@ view NewOrderDialog(on.close) {
       edits={edit @draft}
       key={1}
       on.submit={
-        _ = await Server.orders.place(form)
-        await on.close()
+        number = await Server.orders.place(form)
+        router.push("/orders/{number}")
       }
     >
       <TermsFields terms={edit @draft}/>

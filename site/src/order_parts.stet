@@ -26,3 +26,12 @@ pub view UnitsBar(have: Int, of: Int) {
 pub view TwoLines(main: Str, detail: Str) {
   <span class="two-lines">{main}<small>{detail}</small></span>
 }
+
+// One figure in a `<dl class="stats">`.
+pub view Stat(label: Str, figure: Str, note: Str = "", is_alarming: Bool = false) {
+  <div>
+    <dt>{label}</dt>
+    <dd>{figure}</dd>
+    if not note.is_empty() { <dd class.danger={is_alarming}>{note}</dd> }
+  </div>
+}

@@ -2,7 +2,7 @@
 import locale
 import time
 
-var today = locale.local_date(Clock.now())
+pub var today = locale.local_date(Clock.now())
 
 // A desk is often left open overnight.
 task follow_the_clock {

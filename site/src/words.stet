@@ -1,6 +1,8 @@
-// How quantities, prices and dates are written.
+// How quantities, prices and orders are written.
 import locale
+import ../../share/names { order_name }
 import ../../share/packs { currency, Line, Money, Packs }
+import ../../src/goods { OrderLabel }
 
 pub fn money(amount: Money) -> Text { locale.money(amount, currency) }
 
@@ -12,6 +14,10 @@ pub fn in_packs(packs: Packs) -> Text {
   plural = if packs.count == 1 { "" } else { "s" }
   if packs.size == 1 { return "{packs.count.with_commas()} single{plural}" }
   "{packs.count.with_commas()} pack{plural} of {packs.size.with_commas()}"
+}
+
+pub fn order_title(label: OrderLabel) -> Text {
+  "{order_name(label.number)} · {label.supplier} · {label.item}"
 }
 
 type UnitPrice = Decimal(6)

@@ -1,0 +1,65 @@
+// The warehouse's forms.
+import calls
+import editing { Draft }
+import widgets/toasts
+import ../../share/names { order_name }
+import ../../src/deliveries
+import ../../src/goods { OrderSummary }
+import ../../src/records { Receipt }
+import ./forms { Field, FormDialog, FormFooter }
+import ./line_fields { PackInputs }
+import ./today
+import ./words
+
+pub view RecordDeliveryDialog(order: OrderSummary, on.close) {
+  live decision = calls.deciding_on(order.label)
+
+  // The packs start out blank, so that people enter what they counted and not what was expected.
+  var draft = Draft<Receipt>.blank()
+    .preset((edit new) => if today.today is some(day) { new.arrived_on.set(day) })
+
+  <FormDialog
+    title="Record a delivery"
+    about={words.order_title(order.label)}
+    on.close={on.close()}
+  >
+    <form
+      edits={edit @draft}
+      key={order.label.number}
+      on.submit={
+        await Server.deliveries.record(@decision.seen, form)
+        toasts.show("Delivery recorded on {order_name(order.label.number)}", kind: :success)
+        await on.close()
+      }
+    >
+      <div class="side-by-side">
+        <Field
+          label="Delivery note number"
+          value={edit @draft.note_number}
+          required
+          autocomplete="off"
+        />
+        <Field label="Arrived on" type="date" value={edit @draft.arrived_on} required/>
+      </div>
+      <div class="side-by-side"><PackInputs packs={edit @draft.packs}/></div>
+      <output class="conversion">
+        if @draft.packs.value() is some(packs) {
+          <strong>{words.units(packs.units())}</strong>
+          <span>{outcome(order.missing_units - packs.units())}</span>
+        } else {
+          <span class="muted">"{words.units(order.missing_units)} still to come."</span>
+        }
+      </output>
+      <FormFooter submit="Save delivery" on.close={on.close()}/>
+    </form>
+  </FormDialog>
+}
+
+fn outcome(left: Int) -> Text {
+  if left > 0 { return "{words.units(left)} will still be missing" }
+  if left < 0 {
+    "{words.units(-left)} more than the order needs"
+  } else {
+    "This completes the order"
+  }
+}

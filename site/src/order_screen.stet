@@ -1,0 +1,77 @@
+// One order, with everything that has been recorded against it.
+import icons { Icon }
+import locale
+import ../../share/names { order_name }
+import ../../share/packs { Line }
+import ../../src/account
+import ../../src/deliveries
+import ../../src/goods { OrderSummary }
+import ../../src/orders
+import ./delivery_forms { RecordDeliveryDialog }
+import ./delivery_table { DeliveryTable }
+import ./layout { Shell }
+import ./order_parts { ProgressBadge, Stat }
+import ./today { days_late }
+import ./words
+
+view OrderScreen(number: Int) at "/orders/{number}" in Shell {
+  live profile = await Server.account.profile()
+  live order = await Server.orders.one(number)
+  live arrivals = await Server.deliveries.on_order(number)
+  var is_recording = false
+
+  <title>{order_name(number)}</title>
+  <header>
+    <hgroup>
+      <h1>{@order.label.item}</h1>
+      <p class="row">
+        "{order_name(number)} from {@order.label.supplier}"
+        <ProgressBadge progress={@order.progress}/>
+      </p>
+    </hgroup>
+    if @profile.may.has(:receive_goods) and @order.progress is not :closed {
+      <button class="primary" on.click={@is_recording = true}>
+        <Icon name={icons.package_plus}/>"Record delivery"
+      </button>
+    }
+  </header>
+  <dl class="stats"><GoodsStats order={@order}/></dl>
+  <section>
+    <h2>"Deliveries"</h2>
+    <DeliveryTable deliveries={@arrivals}/>
+  </section>
+  if @is_recording {
+    <RecordDeliveryDialog order={@order} on.close={@is_recording = false}/>
+  }
+}
+
+view GoodsStats(order: OrderSummary) {
+  live surplus = order.delivered_units - order.packs.units()
+  live is_late = order.missing_units > 0 and days_late(order.due_on) > 0
+
+  <Stat
+    label="Units ordered"
+    figure={order.packs.units().with_commas()}
+    note={words.in_packs(order.packs)}
+  />
+  <Stat
+    label="Delivered"
+    figure={order.delivered_units.with_commas()}
+    note={if @surplus > 0 { "{@surplus.with_commas()} more than ordered" } else { "" }}
+    is_alarming={true}
+  />
+  <Stat
+    label="Still missing"
+    figure={order.missing_units.with_commas()}
+    note="{if @is_late { "Was due" } else { "Due" }} {locale.date(order.due_on)}"
+    is_alarming={@is_late}
+  />
+  if order.price is some(price) {
+    line = Line { packs: order.packs, price }
+    <Stat
+      label="Order value"
+      figure={words.money(line.total())}
+      note="{words.unit_price(line)} a unit"
+    />
+  }
+}

@@ -1,0 +1,48 @@
+// What the warehouse does.
+import calls { Seen }
+import time
+import unicode
+import server/backend { Tx, User }
+import ../share/names { order_name }
+import ./access
+import ./goods { DeliveryRow, OrderLabel }
+import ./records { Delivery, Order, Receipt }
+import ./state { stamp_of, State }
+
+export query on_order(user: User, db: State, number: Int) -> List<DeliveryRow> {
+  access.viewer(db, user).deliveries(db, number)
+}
+
+export mutation record(edit db: State, edit tx: Tx, seen: Seen<OrderLabel>, receipt: Receipt) {
+  var order = access.order_to_change(db, tx, :receive_goods, seen.value.number)
+  seen.check_unchanged(goods.label_of(order))
+  check_receipt(db, order, receipt, tx.now)
+  order.deliveries.push(Delivery { receipt, recorded: stamp_of(tx) })
+  db.save_order(seen.value.number, order)
+}
+
+// The server doesn't know the warehouse's time zone, and none is further ahead of UTC than this.
+const earliest_zone = 14h
+
+fn check_receipt(db: State, order: Order, receipt: Receipt, now: Moment) {
+  if order.is_closed {
+    fail calls.invalid("{order_name(order.number)} has been closed. Ask a buyer to reopen it.")
+  }
+
+  if receipt.arrived_on > time.date(now + earliest_zone) {
+    fail calls.invalid(
+      "That day hasn't come yet. Record the delivery when it arrives.",
+      field: "arrived_on",
+    )
+  }
+
+  // If two people recorded the same truck, its units could pay twice.
+  note = unicode.name_key(receipt.note_number)
+  twin = order.deliveries.first_where(
+    it => it.units() > 0 and unicode.name_key(it.receipt.note_number) == note
+  ) else return
+  fail calls.invalid(
+    "{db.name_of(twin.recorded.user_id)} has already recorded that delivery note on this order.",
+    field: "note_number",
+  )
+}

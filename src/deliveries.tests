@@ -1,0 +1,62 @@
+import test_tabs { css }
+import server/scenarios
+import ./main { play }
+import ./team { hired, receipt, rows, stats, type_delivery }
+
+with scenarios
+
+test "deliveries in other pack sizes add up in single units" with test_tabs {
+  play(() => {
+    team = hired()
+    tab = team.warehouse.open_tab("/orders/{team.order()}")
+    expect tab.is_visible("Nothing has arrived yet.")
+    tab.click("Record delivery")
+    type_delivery(tab, "DN-1", "15", "10")
+    expect tab.texts(css("output > *")) == ["150 units", "90 units will still be missing"]
+    tab.click("Save delivery")
+    expect tab.is_visible("Part delivered")
+    expect stats(tab)
+      == ["Units ordered 240 10 packs of 24", "Delivered 150", "Still missing 90 Due Mar 8, 2027"]
+
+    tab.click("Record delivery")
+    type_delivery(tab, "DN-2", "95", "1")
+    expect tab.texts(css("output > *")) == ["95 units", "5 units more than the order needs"]
+    tab.click("Save delivery")
+    expect stats(tab)[1..]
+      == ["Delivered 245 5 more than ordered", "Still missing 0 Due Mar 8, 2027"]
+    expect rows(tab, "Deliveries")
+      == ["DN-1 Mar 1, 2027 Wes 15 packs of 10 150", "DN-2 Mar 1, 2027 Wes 95 singles 95"]
+  })
+}
+
+test "a delivery can't be recorded twice, or before it has come" with test_tabs {
+  play(() => {
+    team = hired()
+    team.deliver(team.order(), "DN-1", 100)
+    tab = team.warehouse.open_tab("/orders/1001")
+    tab.click("Record delivery")
+    type_delivery(tab, " dn-1", "10", "10")
+    tab.click("Save delivery")
+    expect tab.texts(css(".field-error"))
+      == ["Wes has already recorded that delivery note on this order."]
+
+    tab.type("Delivery note number", "DN-2")
+    tab.type("Arrived on", "2027-03-02")
+    tab.click("Save delivery")
+    expect tab.has_text(css(".field-error"), "That day hasn't come yet.")
+    tab.type("Arrived on", "2027-02-20")
+    tab.click("Save delivery")
+    expect rows(tab, "Deliveries").size == 2
+  })
+}
+
+test "only the warehouse is offered a delivery to record, or can record one" with test_tabs {
+  play(() => {
+    team = hired()
+    recording = Server.deliveries.record(team.label(team.order()), receipt("DN-1", 5))
+    for other in [copy team.buyer, copy team.clerk] {
+      expect not other.open_tab("/orders/1001").is_visible("Record delivery")
+      expect other.send(recording) fails e and e.message.starts_with("Only warehouse staff")
+    }
+  })
+}
