@@ -47,6 +47,25 @@ pub fn viewer(db: State, user: User) -> Viewer {
   Viewer { reader: private_rows.read_as(company), id: user.id, sees_money }
 }
 
+pub fn money_viewer(db: State, user: User) -> Viewer {
+  asker = viewer(db, user)
+  asker.check_sees_money()
+  asker
+}
+
+fn Viewer.check_sees_money(self) {
+  if not @sees_money {
+    fail calls.forbidden("Only buyers and clerks can see invoices and prices.")
+  }
+}
+
+pub fn Viewer.order(self, db: State, number: Int) -> Order {
+  claim if succeeds { @sees_money }
+
+  @check_sees_money()
+  open_order(db, @reader, number)
+}
+
 pub fn Viewer.summary(self, db: State, number: Int) -> OrderSummary {
   claim if succeeds and not @sees_money { result.price is none }
 

@@ -2,6 +2,7 @@ import server/access_test { Customer }
 import server/scenarios { anonymous }
 import server/two_worlds
 import ../share/job { Job }
+import ../share/packs { line }
 import ./account { joined, signed_in }
 import ./main { play }
 import ./people { invited }
@@ -35,6 +36,7 @@ const own_account =
   "/_calls/account/* /_calls/reset/* /_calls/session /_calls/sign_out /_calls/changes"
 
 const see_goods = "/_calls/orders/list /_calls/orders/one /_calls/deliveries/on_order"
+const see_money = "/_calls/invoices/*"
 
 fn all_but(routes: [Str]) -> Text { "/_calls/* except {own_account} {routes.join(" ")}" }
 
@@ -58,8 +60,8 @@ fn set_up_users(name: Str) -> Customer {
     staff: [copy admin],
     staff_only: ["/_calls/people/*"],
     refused: [
-      (copy team.buyer, all_but([see_goods, "/_calls/orders/*"])),
-      (copy team.clerk, all_but([see_goods])),
+      (copy team.buyer, all_but([see_goods, see_money, "/_calls/orders/*"])),
+      (copy team.clerk, all_but([see_goods, see_money, "/_calls/payables/*"])),
       (copy team.warehouse, all_but([see_goods, "/_calls/deliveries/*"])),
       (admin, all_but(["/_calls/people/*"])),
       (jobless, all_but([])),
@@ -72,4 +74,5 @@ fn set_up_users(name: Str) -> Customer {
 fn do_some_work(team: Team, name: Str) {
   number = team.order(terms(supplier: name))
   team.deliver(number, name, 100)
+  _ = team.bill(number, "{name}-1", line(10, 1, 2.00))
 }

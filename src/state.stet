@@ -1,5 +1,6 @@
 // What the server saves, and the rules that it follows. Rows are held in memory, and each change is
 // synced to a log on disk before the reply is sent.
+import unicode
 import server/members
 import server/private_rows { Private, Reader }
 import server/saved_state
@@ -19,7 +20,24 @@ pub type State {
   pub jobs: store.Table<Text, List<Job>> = store.Table(),  // by user id
 
   // By number. An order has prices and invoices, so only access.stet can look inside one.
-  pub orders: store.Table<Int, Private<Order>> = store.Table(),
+  pub orders: store.Table<Int, Private<Order>, store.InMemory, OrderIndexes> = store.Table(),
+}
+
+pub data OrderIndexes { invoice: store.Index<(Text, Text)> }
+
+pub OrderIndexes is store.Indexes<Int, Private<Order>> {
+  fn add_keys(edit self, _number: Int, stored: Private<Order>) {
+    order = stored.read_for_index(@invoice)
+    for invoice in order.invoices {
+      if invoice.stands() {
+        @invoice.add_unique(invoice_key(order.terms.supplier, invoice.bill.number))
+      }
+    }
+  }
+}
+
+pub fn invoice_key(supplier: Str, number: Str) -> (Text, Text) {
+  (unicode.name_key(supplier), unicode.name_key(number))
 }
 
 // The owner of every order.

@@ -4,11 +4,13 @@ import test_tabs { BrowserTab, css }
 import time
 import server/scenarios { TestClient }
 import ../share/packs { line, Line, Packs }
+import ./billing { InvoiceId }
 import ./deliveries
 import ./goods { OrderLabel }
 import ./orders
+import ./payables
 import ./people { invited }
-import ./records { Receipt, Terms }
+import ./records { Bill, Receipt, Terms }
 
 pub data Team { buyer: TestClient, warehouse: TestClient, clerk: TestClient }
 
@@ -51,6 +53,14 @@ pub fn Team.deliver(self, number: Int, note_number: Str, units: Int) {
   @warehouse.send(Server.deliveries.record(@label(number), receipt(note_number, units)))
 }
 
+pub fn Team.bill(self, order: Int, number: Str, billed: Line, due_in: Int = 30) -> InvoiceId {
+  @clerk.send(Server.payables.enter(@label(order), Bill {
+    number,
+    line: billed,
+    due_on: day(due_in),
+  }))
+}
+
 // ## On the page
 
 pub fn type_delivery(tab: BrowserTab, note_number: Str, packs: Str, size: Str) {
@@ -71,3 +81,4 @@ pub fn rows(tab: BrowserTab, label: Str) -> List<Text> {
 }
 
 pub fn stats(tab: BrowserTab) -> List<Text> { tab.texts(css(".stats > div")) }
+pub fn checks(tab: BrowserTab) -> List<Text> { tab.texts(css(".checks > li")) }

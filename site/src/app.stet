@@ -4,6 +4,7 @@ import calls { CallError }
 import site
 import ./account_screen
 import ./home_screen
+import ./invoice_screen
 import ./layout { Lobby }
 import ./order_screen
 import ./orders_screen

@@ -1,6 +1,5 @@
 // One order, with everything that has been recorded against it.
 import icons { Icon }
-import locale
 import ../../share/names { order_name }
 import ../../share/packs { Line }
 import ../../src/account
@@ -63,7 +62,7 @@ view GoodsStats(order: OrderSummary) {
   <Stat
     label="Still missing"
     figure={order.missing_units.with_commas()}
-    note="{if @is_late { "Was due" } else { "Due" }} {locale.date(order.due_on)}"
+    note={words.due(order.due_on, @is_late)}
     is_alarming={@is_late}
   />
   if order.price is some(price) {

@@ -1,5 +1,6 @@
 // How quantities, prices and orders are written.
 import locale
+import time
 import ../../share/names { order_name }
 import ../../share/packs { currency, Line, Money, Packs }
 import ../../src/goods { OrderLabel }
@@ -14,6 +15,16 @@ pub fn in_packs(packs: Packs) -> Text {
   plural = if packs.count == 1 { "" } else { "s" }
   if packs.size == 1 { return "{packs.count.with_commas()} single{plural}" }
   "{packs.count.with_commas()} pack{plural} of {packs.size.with_commas()}"
+}
+
+pub fn priced_packs(line: Line) -> Text { "{in_packs(line.packs)} at {money(line.price)}" }
+
+pub fn gap(amount: Money) -> Text {
+  if amount < 0 { "{money(-amount)} less" } else { "{money(amount)} more" }
+}
+
+pub fn due(day: time.Date, is_late: Bool) -> Text {
+  if is_late { "Was due {locale.date(day)}" } else { "Due {locale.date(day)}" }
 }
 
 pub fn order_title(label: OrderLabel) -> Text {

@@ -1,0 +1,30 @@
+// The small views of an invoice that several screens show.
+import ../../src/billing { InvoiceId, Stage }
+
+pub fn invoice_address(id: InvoiceId) -> Href { "/invoices/{id.order}/{id.position}" }
+
+pub table stage_label(stage: Stage) -> Str {
+  :ready      => "Ready to release"
+  :price_gap  => "Price gap"
+  :over_order => "Over the order"
+  :short      => "Goods missing"
+  :released   => "Released"
+  :rejected   => "Rejected"
+  :voided     => "Voided"
+}
+
+table stage_tone(stage: Stage) -> Literal {
+  :ready                    => "primary"
+  :price_gap or :over_order => "danger"
+  :short                    => "warning"
+  :released                 => "success"
+  :rejected or :voided      => "muted"
+}
+
+pub view StageBadges(stages: [Stage]) {
+  <span class="badges">
+    for stage in stages key stage {
+      <span class="badge {stage_tone(stage)}">{stage_label(stage)}</span>
+    }
+  </span>
+}

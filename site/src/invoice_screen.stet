@@ -1,0 +1,90 @@
+// One invoice: how it compares with its order, and the deliveries behind it.
+import locale
+import extra/data_table { column }
+import ../../share/names { order_name }
+import ../../src/billing { InvoiceId, InvoiceRow }
+import ../../src/invoices { Source }
+import ./invoice_parts { StageBadges }
+import ./layout { Shell }
+import ./match_checks { MatchChecks }
+import ./order_parts { Stat }
+import ./today { days_late }
+import ./words
+
+view InvoiceScreen(order: Int, position: Int) at "/invoices/{order}/{position}" in Shell {
+  live sheet = await Server.invoices.one(InvoiceId { order, position })
+  live invoice = @sheet.invoice
+  live stands = not @invoice.stages.any(stage => stage is :rejected | :voided)
+
+  <title>"Invoice {@invoice.bill.number}"</title>
+  <header>
+    <hgroup>
+      <h1>"Invoice {@invoice.bill.number}"</h1>
+      <p class="row">
+        <a href="/orders/{order}">{words.order_title(@invoice.label)}</a>
+        <StageBadges stages={@invoice.stages}/>
+      </p>
+    </hgroup>
+  </header>
+  <InvoiceStats invoice={@invoice}/>
+  if @stands {
+    <MatchChecks ordered={@invoice.ordered} billed={@invoice.bill.line} found={@invoice.found}/>
+    <section>
+      <h2>"Deliveries behind this invoice"</h2>
+      <SourceTable sources={@sheet.sources}/>
+    </section>
+  }
+}
+
+view InvoiceStats(invoice: InvoiceRow) {
+  live is_late = invoice.is_open and days_late(invoice.bill.due_on) > 0
+
+  <dl class="stats">
+    <Stat
+      label="Invoice total"
+      figure={words.money(invoice.total)}
+      note={words.due(invoice.bill.due_on, @is_late)}
+      is_alarming={@is_late}
+    />
+    <Stat
+      label="Units billed"
+      figure={invoice.bill.line.units().with_commas()}
+      note={words.priced_packs(invoice.bill.line)}
+    />
+    <Stat
+      label="Units on {order_name(invoice.id.order)}"
+      figure={invoice.ordered.units().with_commas()}
+      note={words.priced_packs(invoice.ordered)}
+    />
+  </dl>
+}
+
+view SourceTable(sources: List<Source>) {
+  live columns = [
+    column("delivery.receipt.note_number", "Delivery note"),
+    column("delivery.receipt.arrived_on", "Arrived"),
+    column("delivery.recorded_by", "Recorded by"),
+    column("packs", "Packed as", has_data: false),
+    column("units", "Units for this invoice"),
+  ]
+  live table = data_table.table(sources, source => "{source.delivery.position}", @columns)
+
+  <data_table.Table
+    table={@table}
+    label="Deliveries"
+    empty="No delivered units have reached this invoice yet."
+  >
+    view cell(source, field) {
+      match field {
+        "delivery.receipt.arrived_on" => "{locale.date(source.delivery.receipt.arrived_on)}"
+        "packs" => "{words.in_packs(source.delivery.receipt.packs)}"
+        "units" => <span>
+          <strong>{source.units.with_commas()}</strong>
+          <span class="muted">" of {source.delivery.units.with_commas()}"</span>
+        </span>
+        else => "{@table.cell_text(source, field)}"
+      }
+    }
+  </data_table.Table>
+  if @table.page_count > 1 { <data_table.Footer table={@table}/> }
+}

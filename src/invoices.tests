@@ -1,0 +1,44 @@
+import test_tabs
+import server/scenarios
+import ../share/packs { line }
+import ./main { play }
+import ./team { checks, hired, rows, stats }
+
+with scenarios
+
+test "an invoice shows its share of each delivery, after those ahead of it" with test_tabs {
+  play(() => {
+    team = hired()
+    team.deliver(team.order(), "DN-1", 100)
+    team.deliver(1001, "DN-2", 50)
+    _ = team.bill(1001, "A-1", line(5, 12, 24.00))
+    _ = team.bill(1001, "A-2", line(20, 10, 21.00))
+
+    tab = team.clerk.open_tab("/invoices/1001/0")
+    expect rows(tab, "Deliveries") == ["DN-1 Mar 1, 2027 Wes 100 singles 60 of 100"]
+    expect checks(tab) == [
+      "Price matches $2.00 a unit, as ordered.",
+      "Within the order The order has room for its 60 units.",
+      "Goods received Deliveries cover 60 of its 60 units on order.",
+    ]
+
+    tab.visit("/invoices/1001/1")
+    expect stats(tab) == [
+      "Invoice total $420.00 Due Mar 31, 2027",
+      "Units billed 200 20 packs of 10 at $21.00",
+      "Units on PO-1001 240 10 packs of 24 at $48.00",
+    ]
+    expect rows(tab, "Deliveries")
+      == ["DN-1 Mar 1, 2027 Wes 100 singles 40 of 100", "DN-2 Mar 1, 2027 Wes 50 singles 50 of 50"]
+    expect checks(tab) == [
+      "Price gap $2.10 a unit, but ordered at $2.00. That's $20.00 more in all. For a buyer to settle",
+      "Over the order It bills 200 units, and the order has 180 left. That's 20 too many. For a buyer to settle",
+      "Goods missing Deliveries cover 90 of its 180 units on order. That's 90 short. For the warehouse to settle",
+    ]
+
+    tab.visit("/invoices/1001/2")
+    expect tab.is_visible("There's no such invoice.")
+    expect team.warehouse.open_tab("/invoices/1001/0")
+      .is_visible("Only buyers and clerks can see invoices and prices.")
+  })
+}
