@@ -47,6 +47,12 @@ pub fn viewer(db: State, user: User) -> Viewer {
   Viewer { reader: private_rows.read_as(company), id: user.id, sees_money }
 }
 
+// For the screens that are only of use to one job.
+pub fn viewer_for(db: State, user: User, action: Action) -> Viewer {
+  if not db.has_job(user.id, action.job) { fail calls.forbidden(action.refusal) }
+  viewer(db, user)
+}
+
 pub fn money_viewer(db: State, user: User) -> Viewer {
   asker = viewer(db, user)
   asker.check_sees_money()

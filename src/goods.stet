@@ -1,6 +1,8 @@
 // The side of an order that everyone with a job may see, including the warehouse.
 import fields
+import text_search
 import time
+import ../share/names { order_name }
 import ../share/packs { Packs, Price }
 import ./matching
 import ./records { Order, Receipt }
@@ -11,6 +13,11 @@ pub data OrderLabel { number: Int, supplier: Text, item: Text }
 
 pub fn label_of(order: Order) -> OrderLabel {
   OrderLabel { number: order.number, supplier: order.terms.supplier, item: order.terms.item }
+}
+
+// Whether each word of a search is in this label, or in `also`.
+pub fn OrderLabel.has_words(self, words: [Text], also: Str = "") -> Bool {
+  words.all(word => text_search.contains("{order_name(@number)} {@supplier} {@item} {also}", word))
 }
 
 pub type Progress = awaited | partial | complete | closed

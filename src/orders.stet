@@ -1,13 +1,11 @@
 // Finding orders, and what buyers do to them.
-import text_search
 import unicode
 import extra/data_table { Query, ServerPage }
 import extra/text_order
 import server/backend { Tx, User }
 import server/private_rows { Private }
-import ../share/names { order_name }
 import ./access
-import ./goods { OrderLabel, OrderSummary }
+import ./goods { OrderSummary }
 import ./records { Order, Terms }
 import ./state { company, stamp_of, State }
 
@@ -22,8 +20,7 @@ export query list(user: User, db: State, query: Query) -> ServerPage<OrderSummar
   (words, wanted) = (query.search_words(), query.filter_values("progress"))
   var found = db.orders.all().keys().map(number => viewer.summary(db, number))
   found.retain(
-    order => has_words(order.label, words)
-      and (wanted.is_empty() or wanted.has(order.progress.name))
+    order => order.label.has_words(words) and (wanted.is_empty() or wanted.has(order.progress.name))
   )
 
   sort = query.order("-number")
@@ -37,12 +34,6 @@ export query list(user: User, db: State, query: Query) -> ServerPage<OrderSummar
 
   if sort.is_descending { found.reverse() }
   query.page_of(found)
-}
-
-fn has_words(label: OrderLabel, words: [Text]) -> Bool {
-  words.all(
-    word => text_search.contains("{order_name(label.number)} {label.supplier} {label.item}", word)
-  )
 }
 
 // Returns the new order's number.

@@ -1,12 +1,52 @@
 // What clerks do.
 import calls { Seen }
+import extra/data_table { Query }
 import server/backend { Tx, User }
 import ../share/names { order_name }
+import ../share/packs { Line }
 import ./access
 import ./billing { InvoiceId }
 import ./goods { OrderLabel }
-import ./records { Bill, Invoice }
+import ./matching { Match }
+import ./records { Bill, Invoice, Order }
 import ./state { invoice_key, stamp_of, State }
+
+// ## Entering an invoice
+
+pub data BillableOrder { label: OrderLabel, line: Line, unbilled_units: Int }
+
+fn billable(order: Order) -> BillableOrder {
+  BillableOrder {
+    label: goods.label_of(order),
+    line: order.terms.line,
+    unbilled_units: order.unbilled_units(),
+  }
+}
+
+const most_suggestions = 10
+
+// The newest come first, but those that are fully billed go last.
+export query find_orders(user: User, db: State, search: Text) -> List<BillableOrder> {
+  viewer = access.viewer_for(db, user, :handle_invoices)
+  words = Query { search }.search_words()
+  var found = db.orders.all().keys().map(number => billable(viewer.order(db, number)))
+  found.retain(order => order.label.has_words(words))
+  found.sort_by(order => (order.unbilled_units == 0, -order.label.number))
+  found.truncate(most_suggestions)
+  found
+}
+
+export query order_to_bill(user: User, db: State, number: Int) -> BillableOrder {
+  billable(access.viewer_for(db, user, :handle_invoices).order(db, number))
+}
+
+// How an invoice for `line` would match if it were entered now.
+export query preview(user: User, db: State, number: Int, line: Line) -> Match {
+  var order = access.viewer_for(db, user, :handle_invoices).order(db, number)
+  trial = Bill { number: "trial", line, due_on: order.terms.due_on }
+  order.invoices.push(Invoice { bill: trial, entered: order.placed })
+  matching.match_invoices(order)[order.invoices.size - 1]
+}
 
 export mutation enter(
   edit db: State,

@@ -93,4 +93,8 @@ pub fn Order.wanted_units(self) -> Int {
   if @is_closed { min(@terms.line.units(), @delivered_units()) } else { @terms.line.units() }
 }
 
+pub fn Order.unbilled_units(self) -> Int {
+  max(0, @wanted_units() - @released_units() - @open_units())
+}
+
 pub fn Order.missing_units(self) -> Int { max(0, @wanted_units() - @delivered_units()) }

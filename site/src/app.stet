@@ -6,6 +6,7 @@ import ./account_screen
 import ./home_screen
 import ./invoice_screen
 import ./layout { Lobby }
+import ./new_invoice_screen
 import ./order_screen
 import ./orders_screen
 import ./people_screen
