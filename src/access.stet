@@ -5,7 +5,7 @@ import server/backend { Tx, User }
 import server/private_rows { Reader }
 import ../share/job { Job }
 import ./goods { DeliveryRow, OrderSummary }
-import ./records { Order }
+import ./records { Delivery, Draw, Order }
 import ./state { company, State }
 
 pub table Action  | job: Job   | refusal: Str {
@@ -99,4 +99,10 @@ pub fn order_to_change(db: State, tx: Tx, action: Action, number: Int) -> Order 
 
   permit(db, tx, action)
   open_order(db, private_rows.read_as(company), number)
+}
+
+// Returns a delivery behind `draws` that this person recorded, which bars them from releasing.
+pub fn own_delivery(order: Order, draws: [Draw], user_id: Str) -> Delivery? {
+  draw = try draws.first_where(it => order.deliveries[it.delivery].recorded.user_id == user_id)
+  order.deliveries[draw.delivery]
 }

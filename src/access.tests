@@ -74,5 +74,6 @@ fn set_up_users(name: Str) -> Customer {
 fn do_some_work(team: Team, name: Str) {
   number = team.order(terms(supplier: name))
   team.deliver(number, name, 100)
-  _ = team.bill(number, "{name}-1", line(10, 1, 2.00))
+  team.release(team.bill(number, "{name}-1", line(10, 1, 2.00)))
+  _ = team.bill(number, "{name}-2", line(10, 1, 2.00))
 }

@@ -2,11 +2,16 @@
 import calls
 import fields
 import ../share/packs { Line, Money, price_gap }
+import ./access
 import ./goods { OrderLabel }
 import ./matching { Match }
 import ./records { Bill, Invoice, Order }
+import ./state { State }
 
 pub data InvoiceId { order: Int, position: Int }
+
+// An invoice's own figures never change, so this is all that a decision about it depends on.
+pub data Standing { id: InvoiceId, found: Match }
 
 pub type Stage = ready | price_gap | over_order | short | released | rejected | voided
 
@@ -19,6 +24,7 @@ pub data InvoiceRow {
   gap: Money,
   found: Match,
   is_open: Bool,
+  relies_on_own_delivery: Bool,
   stages: List<Stage>,  // There are several if it's held up for several reasons.
 }
 
@@ -28,7 +34,22 @@ pub fn invoice_at(order: Order, position: Int) -> Invoice {
   order.invoices.get(position) else fail calls.not_found("There's no such invoice.")
 }
 
-pub fn invoice_rows(order: Order) -> List<InvoiceRow> {
+// Refuses if someone has already dealt with the invoice, and says who.
+pub fn check_open(db: State, order: Order, position: Int) {
+  invoice = invoice_at(order, position)
+  (done, stamp) = match invoice.status {
+    :open => return
+    :released(release) => ("released", release.stamp)
+    :rejected(decision) => ("rejected", decision.stamp)
+    :voided(decision) => ("voided", decision.stamp)
+  }
+
+  fail calls.invalid(
+    "{db.name_of(stamp.user_id)} has already {done} invoice {invoice.bill.number}."
+  )
+}
+
+pub fn invoice_rows(order: Order, viewer_id: Str) -> List<InvoiceRow> {
   matches = matching.match_invoices(order)
   List.filled_by(order.invoices.size, position => {
     (invoice, found) = (order.invoices[position], matches[position])
@@ -40,6 +61,7 @@ pub fn invoice_rows(order: Order) -> List<InvoiceRow> {
       ordered: order.terms.line,
       gap: price_gap(order.terms.line, invoice.bill.line),
       is_open: invoice.status is :open,
+      relies_on_own_delivery: access.own_delivery(order, found.draws, viewer_id) is not none,
       stages: stages_of(invoice, found),
       found,
     }

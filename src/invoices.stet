@@ -16,7 +16,7 @@ pub data InvoiceSheet { invoice: InvoiceRow, sources: List<Source> }
 export query one(user: User, db: State, id: InvoiceId) -> InvoiceSheet {
   order = access.money_viewer(db, user).order(db, id.order)
   _ = billing.invoice_at(order, id.position)
-  (rows, deliveries) = (billing.invoice_rows(order), goods.delivery_rows(db, order))
+  (rows, deliveries) = (billing.invoice_rows(order, user.id), goods.delivery_rows(db, order))
   invoice = rows[id.position]
   InvoiceSheet {
     invoice,

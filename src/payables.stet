@@ -5,10 +5,10 @@ import server/backend { Tx, User }
 import ../share/names { order_name }
 import ../share/packs { Line }
 import ./access
-import ./billing { InvoiceId }
+import ./billing { InvoiceId, Standing }
 import ./goods { OrderLabel }
 import ./matching { Match }
-import ./records { Bill, Invoice, Order }
+import ./records { Bill, Invoice, Order, Release }
 import ./state { invoice_key, stamp_of, State }
 
 // ## Entering an invoice
@@ -69,4 +69,42 @@ fn check_not_entered(db: State, supplier: Str, bill: Bill) {
     "That invoice from {supplier} has already been entered, on {order_name(number)}.",
     field: "number",
   )
+}
+
+// ## Releasing
+
+export mutation release(edit db: State, edit tx: Tx, seen: Seen<Standing>) {
+  id = seen.value.id
+  var order = access.order_to_change(db, tx, :handle_invoices, id.order)
+  billing.check_open(db, order, id.position)
+  found = matching.match_invoices(order)[id.position]
+  check_releasable(order, found, tx.user_id)
+  seen.check_unchanged(Standing { id, found })
+  order.invoices[id.position].status =
+    :released(Release { stamp: stamp_of(tx), draws: found.draws })
+  db.save_order(id.order, order)
+}
+
+fn check_releasable(order: Order, found: Match, user_id: Str) {
+  if found.has_price_gap {
+    fail calls.invalid("A buyer has to accept this invoice's price gap first.")
+  }
+
+  if found.unordered_units > 0 {
+    fail calls.invalid(
+      "This invoice is for more than is left of its order. A buyer has to settle that first."
+    )
+  }
+
+  if found.short_units > 0 {
+    fail calls.invalid(
+      "Deliveries don't cover this invoice. It's {found.short_units.with_commas()} short."
+    )
+  }
+
+  if access.own_delivery(order, found.draws, user_id) is some(delivery) {
+    fail calls.forbidden(
+      "You recorded delivery {delivery.receipt.note_number}, so another clerk has to release this invoice."
+    )
+  }
 }

@@ -1,8 +1,11 @@
 import test_tabs { css }
 import server/scenarios
 import ../share/packs { line }
+import ./account { signed_in }
+import ./deliveries
 import ./main { play }
-import ./team { checks, hired, stats, terms, type_line }
+import ./people { invited }
+import ./team { checks, hired, receipt, stats, terms, type_line }
 
 with scenarios
 
@@ -60,5 +63,71 @@ test "an invoice with the longest names and the largest figures can be entered" 
     team = hired()
     number = team.order(terms(supplier: "𝔸".repeat(100), ordered: line(1_000_000, 1, 1_000_000)))
     _ = team.bill(number, "𝔹".repeat(40), line(1_000_000, 10_000, each(0, 1_000_000)))
+  })
+}
+
+// ## Releasing
+
+test "a clerk releases a matched invoice, once" with test_tabs {
+  play(() => {
+    team = hired()
+    team.deliver(team.order(), "DN-1", 60)
+    id = team.bill(1001, "A-1", line(5, 12, 24.00))
+    expect not team.buyer.open_tab("/invoices/1001/0").is_visible("Release A-1")
+    expect team.buyer.send(Server.payables.release(team.seen(id))) fails e
+      and e.message.starts_with("Only a clerk")
+
+    tab = team.clerk.open_tab("/invoices/1001/0")
+    tab.click("Release A-1")
+    expect tab.is_visible("Release $120.00 to Acme?")
+    tab.click("Release for payment")
+    expect tab.is_visible("Released") and not tab.is_visible("Release A-1")
+    expect team.release(id) fails e and e.message == "Cal has already released invoice A-1."
+  })
+}
+
+test "an invoice that doesn't match can't be released" with test_tabs {
+  play(() => {
+    team = hired()
+    (delivered, billed, why) = each(
+      (240, line(1, 1, 2.01), "accept this invoice's price gap"),
+      (300, line(241, 1, 2.00), "more than is left of its order"),
+      (59, line(5, 12, 24.00), "It's 1 short."),
+    )
+    team.deliver(team.order(), "DN-1", delivered)
+    expect team.release(team.bill(1001, "A-1", billed)) fails e and e.message.contains(why)
+    expect not team.clerk.open_tab("/invoices/1001/0").is_visible("Release A-1")
+  })
+}
+
+test "a small invoice doesn't overtake a larger one that's still waiting" {
+  play(() => {
+    team = hired()
+    team.deliver(team.order(), "DN-1", 50)
+    _ = team.bill(1001, "A-1", line(100, 1, 2.00))
+    small = team.bill(1001, "A-2", line(10, 1, 2.00))
+    expect team.release(small) fails e and e.message.contains("It's 10 short.")
+    team.deliver(1001, "DN-2", 60)
+    team.release(small)
+  })
+}
+
+test "whoever recorded a delivery can't release what relies on it, even after changing jobs"
+    with test_tabs {
+  play(() => {
+    (team, (mo, mo_id)) = (hired(), invited("Mo", [:warehouse, :clerk]))
+    team.deliver(team.order(), "DN-1", 19)
+    mo.send(Server.deliveries.record(team.label(1001), receipt("DN-2", 1)))
+    (first, second) =
+      (team.bill(1001, "A-1", line(10, 1, 2.00)), team.bill(1001, "A-2", line(10, 1, 2.00)))
+    signed_in("admin").send(Server.people.set_job(mo_id, :warehouse, each(true, false)))
+
+    tab = mo.open_tab("/invoices/1001/1")
+    expect tab.has_text(css(".alert"), "another clerk has to release it")
+      and not tab.is_visible("Release A-2")
+    expect mo.send(Server.payables.release(team.seen(second))) fails e
+      and e.message.starts_with("You recorded delivery DN-2")
+    mo.send(Server.payables.release(team.seen(first)))
+    team.release(second)
   })
 }

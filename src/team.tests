@@ -4,9 +4,10 @@ import test_tabs { BrowserTab, css }
 import time
 import server/scenarios { TestClient }
 import ../share/packs { line, Line, Packs }
-import ./billing { InvoiceId }
+import ./billing { InvoiceId, InvoiceRow, Standing }
 import ./deliveries
 import ./goods { OrderLabel }
+import ./invoices
 import ./orders
 import ./payables
 import ./people { invited }
@@ -60,6 +61,16 @@ pub fn Team.bill(self, order: Int, number: Str, billed: Line, due_in: Int = 30) 
     due_on: day(due_in),
   }))
 }
+
+pub fn Team.invoice(self, id: InvoiceId) -> InvoiceRow {
+  @clerk.send(Server.invoices.one(id)).invoice
+}
+
+pub fn Team.seen(self, id: InvoiceId) -> Seen<Standing> {
+  Seen.of(Standing { id, found: @invoice(id).found })
+}
+
+pub fn Team.release(self, id: InvoiceId) { @clerk.send(Server.payables.release(@seen(id))) }
 
 // ## On the page
 

@@ -2,8 +2,10 @@
 import locale
 import extra/data_table { column }
 import ../../share/names { order_name }
+import ../../src/account
 import ../../src/billing { InvoiceId, InvoiceRow }
 import ../../src/invoices { Source }
+import ./invoice_actions { ReleaseButton }
 import ./invoice_parts { StageBadges }
 import ./layout { Shell }
 import ./match_checks { MatchChecks }
@@ -12,8 +14,10 @@ import ./today { days_late }
 import ./words
 
 view InvoiceScreen(order: Int, position: Int) at "/invoices/{order}/{position}" in Shell {
+  live profile = await Server.account.profile()
   live sheet = await Server.invoices.one(InvoiceId { order, position })
   live invoice = @sheet.invoice
+  live is_for_clerk = @profile.may.has(:handle_invoices) and @invoice.stages.has(:ready)
   live stands = not @invoice.stages.any(stage => stage is :rejected | :voided)
 
   <title>"Invoice {@invoice.bill.number}"</title>
@@ -25,7 +29,17 @@ view InvoiceScreen(order: Int, position: Int) at "/invoices/{order}/{position}" 
         <StageBadges stages={@invoice.stages}/>
       </p>
     </hgroup>
+    <div class="row">
+      if @is_for_clerk and not @invoice.relies_on_own_delivery {
+        <ReleaseButton invoice={@invoice} class="primary"/>
+      }
+    </div>
   </header>
+  if @is_for_clerk and @invoice.relies_on_own_delivery {
+    <p class="alert warning">
+      "You recorded a delivery behind this invoice, so another clerk has to release it."
+    </p>
+  }
   <InvoiceStats invoice={@invoice}/>
   if @stands {
     <MatchChecks ordered={@invoice.ordered} billed={@invoice.bill.line} found={@invoice.found}/>
