@@ -2,7 +2,7 @@
 import calls
 import fields
 import ../share/packs { Line, Money, price_gap }
-import ./access
+import ./access { Viewer }
 import ./goods { OrderLabel }
 import ./matching { Match }
 import ./records { Bill, Invoice, Order }
@@ -47,6 +47,12 @@ pub fn check_open(db: State, order: Order, position: Int) {
   fail calls.invalid(
     "{db.name_of(stamp.user_id)} has already {done} invoice {invoice.bill.number}."
   )
+}
+
+// The most urgent come first.
+pub fn open_invoices(db: State, viewer: Viewer) -> List<InvoiceRow> {
+  rows = db.active_orders().flat_map(number => invoice_rows(viewer.order(db, number), viewer.id))
+  rows.filter(row => row.is_open).sorted_by(row => row.bill.due_on)
 }
 
 pub fn invoice_rows(order: Order, viewer_id: Str) -> List<InvoiceRow> {

@@ -5,11 +5,15 @@ import server/backend { Tx, User }
 import ../share/names { order_name }
 import ../share/packs { Line }
 import ./access
-import ./billing { InvoiceId, Standing }
+import ./billing { InvoiceId, InvoiceRow, Standing }
 import ./goods { OrderLabel }
 import ./matching { Match }
 import ./records { Bill, Invoice, Order, Release }
 import ./state { invoice_key, stamp_of, State }
+
+export query open_invoices(user: User, db: State) -> List<InvoiceRow> {
+  billing.open_invoices(db, access.viewer_for(db, user, :handle_invoices))
+}
 
 // ## Entering an invoice
 

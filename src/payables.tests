@@ -5,7 +5,7 @@ import ./account { signed_in }
 import ./deliveries
 import ./main { play }
 import ./people { invited }
-import ./team { checks, hired, receipt, stats, terms, type_line }
+import ./team { checks, hired, receipt, rows, stats, terms, type_line }
 
 with scenarios
 
@@ -129,5 +129,59 @@ test "whoever recorded a delivery can't release what relies on it, even after ch
       and e.message.starts_with("You recorded delivery DN-2")
     mo.send(Server.payables.release(team.seen(first)))
     team.release(second)
+  })
+}
+
+// ## The desk
+
+test "the desk adds up open invoices by who has them, most urgent first" with test_tabs {
+  play(() => {
+    team = hired()
+    tab = team.clerk.open_tab("/payables")
+    expect tab.is_visible("Nothing is ready to release.") and tab.is_visible("Nothing is held up.")
+
+    team.deliver(team.order(), "DN-1", 40)
+    team.release(team.bill(1001, "A-1", line(1, 1, 2.00), due_in: -9))
+    _ = team.bill(1001, "A-2", line(2, 1, 2.00), due_in: 0)
+    _ = team.bill(1001, "A-3", line(4, 1, 2.00), due_in: -1)
+    _ = team.bill(1001, "A-4", line(8, 1, 3.00), due_in: -2)
+    _ = team.bill(1001, "A-5", line(32, 1, 2.00))
+    _ = team.bill(1001, "A-6", line(200, 1, 2.00))
+    tab.reload()
+    expect stats(tab) == [
+      "Ready to release $12.00 2 invoices",
+      "With buyers $424.00 2 invoices",
+      "With the warehouse $464.00 2 invoices",
+      "Past due $32.00 2 invoices",
+    ]
+    expect rows(tab, "Ready to release") == [
+      "A-3 Acme Gloves PO-1001 Feb 28, 2027 1 day late $8.00 Release",
+      "A-2 Acme Gloves PO-1001 Mar 1, 2027 $4.00 Release",
+    ]
+    expect rows(tab, "Held up") == [
+      "A-4 Acme Gloves PO-1001 Price gap 8 of 8 Feb 27, 2027 2 days late $24.00",
+      "A-5 Acme Gloves PO-1001 Goods missing 25 of 32 Mar 31, 2027 $64.00",
+      "A-6 Acme Gloves PO-1001 Over the order Goods missing 0 of 200 Mar 31, 2027 $400.00",
+    ]
+  })
+}
+
+test "releasing a selection leaves out what relies on the clerk's own delivery" with test_tabs {
+  play(() => {
+    (team, (mo, _)) = (hired(), invited("Mo", [:warehouse, :clerk]))
+    team.deliver(team.order(), "DN-1", 30)
+    mo.send(Server.deliveries.record(team.label(1001), receipt("DN-2", 30)))
+    for number in 1..=3 {
+      _ = team.bill(1001, "A-{number}", line(number * 10, 1, 2.00))
+    }
+
+    tab = mo.open_tab("/payables")
+    tab.click(css("thead input"))
+    tab.click("Release selected")
+    expect tab.is_visible("Release 2 invoices for $60.00?")
+    tab.click("Release for payment")
+    expect tab.is_visible("2 invoices released")
+    expect rows(tab, "Ready to release")
+      == ["A-3 Acme Gloves PO-1001 Mar 31, 2027 $60.00 For another clerk You received it"]
   })
 }

@@ -23,11 +23,13 @@ pub type State {
   pub orders: store.Table<Int, Private<Order>, store.InMemory, OrderIndexes> = store.Table(),
 }
 
-pub data OrderIndexes { invoice: store.Index<(Text, Text)> }
+// `is_active` lets the desks skip the orders that need nothing more, which in time are nearly all.
+pub data OrderIndexes { is_active: store.Index<Bool>, invoice: store.Index<(Text, Text)> }
 
 pub OrderIndexes is store.Indexes<Int, Private<Order>> {
   fn add_keys(edit self, _number: Int, stored: Private<Order>) {
     order = stored.read_for_index(@invoice)
+    @is_active.add(order.missing_units() > 0 or order.open_units() > 0)
     for invoice in order.invoices {
       if invoice.stands() {
         @invoice.add_unique(invoice_key(order.terms.supplier, invoice.bill.number))
@@ -53,6 +55,10 @@ pub fn State.has_job(self, user_id: Str, job: Job) -> Bool {
 }
 
 pub fn State.name_of(self, user_id: Str) -> Text { @names.get(user_id) else "" }
+
+pub fn State.active_orders(self) -> List<Int> {
+  @orders.all_with_key(it => it.is_active, true).keys()
+}
 
 pub fn State.save_order(edit self, number: Int, take order: Order) {
   @orders.put(number, Private(company, order))

@@ -9,6 +9,7 @@ import ./layout { Lobby }
 import ./new_invoice_screen
 import ./order_screen
 import ./orders_screen
+import ./payables_screen
 import ./people_screen
 import ./reset_screens
 import ./sign_in { SignInForm }

@@ -49,6 +49,9 @@ pub view Shell(children: view()) in Layout {
 
 view Navigation(profile: Profile) {
   <nav>
+    if profile.may.has(:handle_invoices) {
+      <NavLink section="payables"><Icon name={icons.banknote}/>"Payables"</NavLink>
+    }
     if not profile.jobs.is_empty() {
       <NavLink section="orders"><Icon name={icons.clipboard_list}/>"Orders"</NavLink>
     }

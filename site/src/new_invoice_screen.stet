@@ -83,7 +83,7 @@ view NewInvoiceScreen(number: Int) at "/payables/new/{number}" in Shell {
         <Field label="Payment due" type="date" value={edit @draft.due_on} required/>
       </div>
       <LineFields line={edit @draft.line}/>
-      <FormFooter submit="Save invoice" on.close={router.push("/")}/>
+      <FormFooter submit="Save invoice" on.close={router.push("/payables")}/>
     </form>
     <aside class="stack" aria-label="How it will match">
       <h2>"How it will match"</h2>

@@ -1,0 +1,51 @@
+// The columns and cells that every table of invoices is made from.
+import extra/data_table { column, Column }
+import ../../share/names { order_name }
+import ../../src/billing { InvoiceRow }
+import ./invoice_parts { invoice_address, StageBadges }
+import ./order_parts { TwoLines, UnitsBar }
+import ./today { DueDate }
+import ./words
+
+pub fn row_id(invoice: InvoiceRow) -> Text { "{invoice.id.order}/{invoice.id.position}" }
+
+// Returns the columns for these fields.
+pub fn invoice_columns(fields: [Str]) -> List<Column> {
+  [
+    column("bill.number", "Invoice", cell_class: "wrap"),
+    column("label.item", "Goods", cell_class: "wrap"),
+    column("bill.line", "Billed as", has_data: false),
+    column("stages", "Status", sortable: false),
+    column("found", "Units covered", has_data: false),
+    column("bill.due_on", "Due"),
+    column("total", "Total", numeric: true),
+    data_table.actions_column("Actions", width: 150),
+  ].filter(it => fields.has(it.field))
+}
+
+pub view InvoiceCell(invoice: InvoiceRow, field: Text) {
+  match field {
+    "bill.number" => <span class="two-lines">
+      <a class="row-link" href={invoice_address(invoice.id)}>{invoice.bill.number}</a>
+      <small>{invoice.label.supplier}</small>
+    </span>
+    "label.item" => <TwoLines main={invoice.label.item} detail={order_name(invoice.id.order)}/>
+    "bill.line" => "{words.priced_packs(invoice.bill.line)}"
+    "stages" => <StageBadges stages={invoice.stages}/>
+    "found" => <UnitsBar
+      have={invoice.found.draws.sum(draw => Int(draw.units))}
+      of={invoice.bill.line.units()}
+    />
+    "bill.due_on" => <DueDate due_on={invoice.bill.due_on} is_outstanding={invoice.is_open}/>
+    else => "{words.money(invoice.total)}"
+  }
+}
+
+pub view InvoiceTable(invoices: List<InvoiceRow>, fields: [Str], label: Str, empty: Str) {
+  live table = data_table.table(invoices, row_id, invoice_columns(fields))
+
+  <data_table.Table table={@table} label={label} empty={empty} cell={InvoiceCell}/>
+  if @table.page_count > 1 {
+    <data_table.Footer table={@table} label="Pages of {label}"/>
+  }
+}
