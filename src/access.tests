@@ -60,7 +60,7 @@ fn set_up_users(name: Str) -> Customer {
     staff: [copy admin],
     staff_only: ["/_calls/people/*"],
     refused: [
-      (copy team.buyer, all_but([see_goods, see_money, "/_calls/orders/*"])),
+      (copy team.buyer, all_but([see_goods, see_money, "/_calls/orders/* /_calls/gaps/*"])),
       (copy team.clerk, all_but([see_goods, see_money, "/_calls/payables/*"])),
       (copy team.warehouse, all_but([see_goods, "/_calls/deliveries/*"])),
       (admin, all_but(["/_calls/people/*"])),
@@ -76,4 +76,5 @@ fn do_some_work(team: Team, name: Str) {
   team.deliver(number, name, 100)
   team.release(team.bill(number, "{name}-1", line(10, 1, 2.00)))
   _ = team.bill(number, "{name}-2", line(10, 1, 2.00))
+  _ = team.bill(number, "{name}-3", line(10, 1, 3.00))
 }

@@ -3,6 +3,7 @@
 import calls { CallError }
 import site
 import ./account_screen
+import ./gaps_screen
 import ./home_screen
 import ./invoice_screen
 import ./layout { Lobby }

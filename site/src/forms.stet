@@ -1,5 +1,6 @@
 // The pieces that forms are made of.
 import widgets/dialog
+import ../../src/records { Reason }
 
 // An input and its label. If what's typed is refused, Stet puts the reason after the label, inside
 // the div.
@@ -20,4 +21,26 @@ pub view FormFooter(submit: Str, is_destructive: Bool = false, on.close) {
       {submit}
     </button>
   </footer>
+}
+
+// Asks why, before a decision that goes on the record.
+pub view ReasonDialog(
+  title: Str,
+  about: Str,
+  submit: Str,
+  is_destructive: Bool = false,
+  on.decide: Reason,
+  on.close,
+) {
+  fn decide(reason: Reason) {
+    await on.decide(reason)
+    await on.close()
+  }
+
+  <FormDialog title={title} about={about} on.close={on.close()}>
+    <form on.submit={await decide(form)}>
+      <div><label>"Reason" <textarea name="reason" required></textarea></label></div>
+      <FormFooter submit={submit} is_destructive={is_destructive} on.close={on.close()}/>
+    </form>
+  </FormDialog>
 }

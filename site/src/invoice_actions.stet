@@ -1,12 +1,15 @@
-// The buttons that move an invoice on. Each passes the invoice as the person saw it, so a decision
-// made on a screen that's out of date is refused.
+// The buttons that move an invoice on.
 import calls
 import widgets/dialog
 import widgets/toasts
 import ../../src/billing { InvoiceRow, Standing }
+import ../../src/gaps
 import ../../src/payables
+import ./forms { ReasonDialog }
 import ./words
 
+// A decision passes the invoice as the person saw it, and is refused if their screen was out of
+// date.
 pub fn standing_of(invoice: InvoiceRow) -> Standing {
   Standing { id: invoice.id, found: invoice.found }
 }
@@ -31,4 +34,46 @@ pub view ReleaseButton(invoice: InvoiceRow, ...button) {
   >
     "Release"
   </button>
+}
+
+pub view AcceptButton(invoice: InvoiceRow, ...button) {
+  var is_asking = false
+
+  <button aria-label="Accept the price of {invoice.bill.number}" on.click={@is_asking = true} ...>
+    "Accept the price"
+  </button>
+  if @is_asking {
+    <ReasonDialog
+      title="Pay {words.gap(invoice.gap)} than agreed?"
+      about="Invoice {invoice.bill.number} will be paid at {words.unit_price(invoice.bill.line)} a unit. Other invoices are still held to {words.unit_price(invoice.ordered)}."
+      submit="Accept this price"
+      on.decide={
+        await Server.gaps.accept(invoice.id, value)
+        toasts.show("Price accepted on invoice {invoice.bill.number}", kind: :success)
+      }
+      on.close={@is_asking = false}
+    />
+  }
+}
+
+pub view RejectButton(invoice: InvoiceRow) {
+  live decision = calls.deciding_on(standing_of(invoice))
+  var is_asking = false
+
+  <button class="ghost" aria-label="Reject {invoice.bill.number}" on.click={@is_asking = true}>
+    "Reject"
+  </button>
+  if @is_asking {
+    <ReasonDialog
+      title="Reject invoice {invoice.bill.number}?"
+      about="It will never be paid, and its units go to the next invoice in line. Ask {invoice.label.supplier} for a corrected one."
+      submit="Reject invoice"
+      is_destructive={true}
+      on.decide={
+        await Server.gaps.reject(@decision.seen, value)
+        toasts.show("Invoice {invoice.bill.number} rejected")
+      }
+      on.close={@is_asking = false}
+    />
+  }
 }

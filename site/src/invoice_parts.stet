@@ -1,7 +1,11 @@
 // The small views of an invoice that several screens show.
-import ../../src/billing { InvoiceId, Stage }
+import ../../src/billing { InvoiceId, InvoiceRow, Stage }
 
 pub fn invoice_address(id: InvoiceId) -> Href { "/invoices/{id.order}/{id.position}" }
+
+pub fn is_with_buyer(invoice: InvoiceRow) -> Bool {
+  invoice.stages.any(stage => stage is :price_gap | :over_order)
+}
 
 pub table stage_label(stage: Stage) -> Str {
   :ready      => "Ready to release"

@@ -5,8 +5,8 @@ import ../../share/names { order_name }
 import ../../src/account
 import ../../src/billing { InvoiceId, InvoiceRow }
 import ../../src/invoices { Source }
-import ./invoice_actions { ReleaseButton }
-import ./invoice_parts { StageBadges }
+import ./invoice_actions { AcceptButton, RejectButton, ReleaseButton }
+import ./invoice_parts { is_with_buyer, StageBadges }
 import ./layout { Shell }
 import ./match_checks { MatchChecks }
 import ./order_parts { Stat }
@@ -30,6 +30,10 @@ view InvoiceScreen(order: Int, position: Int) at "/invoices/{order}/{position}" 
       </p>
     </hgroup>
     <div class="row">
+      if @profile.may.has(:settle_gaps) and is_with_buyer(@invoice) {
+        <RejectButton invoice={@invoice}/>
+        if @invoice.found.has_price_gap { <AcceptButton invoice={@invoice} class="primary"/> }
+      }
       if @is_for_clerk and not @invoice.relies_on_own_delivery {
         <ReleaseButton invoice={@invoice} class="primary"/>
       }

@@ -52,6 +52,9 @@ view Navigation(profile: Profile) {
     if profile.may.has(:handle_invoices) {
       <NavLink section="payables"><Icon name={icons.banknote}/>"Payables"</NavLink>
     }
+    if profile.may.has(:settle_gaps) {
+      <NavLink section="gaps"><Icon name={icons.scale}/>"Price gaps"</NavLink>
+    }
     if not profile.jobs.is_empty() {
       <NavLink section="orders"><Icon name={icons.clipboard_list}/>"Orders"</NavLink>
     }

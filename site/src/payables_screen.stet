@@ -7,6 +7,7 @@ import widgets/toasts
 import ../../src/billing { InvoiceRow }
 import ../../src/payables
 import ./invoice_actions { ReleaseButton, standing_of }
+import ./invoice_parts { is_with_buyer }
 import ./invoice_table { invoice_columns, InvoiceCell, InvoiceTable, row_id }
 import ./layout { Shell }
 import ./order_parts { Stat }
@@ -27,12 +28,7 @@ view PayablesScreen() at "/payables" in Shell {
   </header>
   <dl class="stats">
     <Subtotal label="Ready to release" invoices={@ready}/>
-    <Subtotal
-      label="With buyers"
-      invoices={@open.filter(
-        invoice => invoice.stages.any(stage => stage is :price_gap | :over_order)
-      )}
-    />
+    <Subtotal label="With buyers" invoices={@open.filter(is_with_buyer)}/>
     <Subtotal
       label="With the warehouse"
       invoices={@open.filter(invoice => invoice.stages.has(:short))}

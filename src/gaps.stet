@@ -1,0 +1,46 @@
+// The invoices that wait for a buyer, because of their price or because they're over the order.
+import calls { Seen }
+import server/backend { Tx, User }
+import ./access
+import ./billing { InvoiceId, InvoiceRow, Standing }
+import ./matching
+import ./records { Decision, Reason }
+import ./state { stamp_of, State }
+
+export query waiting(user: User, db: State) -> List<InvoiceRow> {
+  viewer = access.viewer_for(db, user, :settle_gaps)
+  billing.open_invoices(db, viewer).filter(invoice => invoice.found.needs_buyer())
+}
+
+// This needs no Seen, since neither price can change while the invoice is open.
+export mutation accept(edit db: State, edit tx: Tx, id: InvoiceId, reason: Reason) {
+  var order = access.order_to_change(db, tx, :settle_gaps, id.order)
+  billing.check_open(db, order, id.position)
+  invoice = order.invoices[id.position]
+  if invoice.accepted_gap is some(earlier) {
+    fail calls.invalid("{db.name_of(earlier.stamp.user_id)} has already accepted this price.")
+  }
+
+  if invoice.bill.line.has_same_unit_price(order.terms.line) {
+    fail calls.invalid("This invoice is at the order's price, so there's no gap to accept.")
+  }
+
+  order.invoices[id.position].accepted_gap = Decision { stamp: stamp_of(tx), reason }
+  db.save_order(id.order, order)
+}
+
+export mutation reject(edit db: State, edit tx: Tx, seen: Seen<Standing>, reason: Reason) {
+  id = seen.value.id
+  var order = access.order_to_change(db, tx, :settle_gaps, id.order)
+  billing.check_open(db, order, id.position)
+  found = matching.match_invoices(order)[id.position]
+  if not found.needs_buyer() {
+    fail calls.invalid(
+      "This invoice isn't waiting for a buyer. If it's wrong, ask a clerk to void it."
+    )
+  }
+
+  seen.check_unchanged(Standing { id, found })
+  order.invoices[id.position].status = :rejected(Decision { stamp: stamp_of(tx), reason })
+  db.save_order(id.order, order)
+}

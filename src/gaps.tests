@@ -1,0 +1,87 @@
+import test_tabs { css }
+import server/scenarios
+import ../share/packs { line }
+import ./main { play }
+import ./team { checks, hired, stats, terms }
+
+with scenarios
+
+test "a buyer sees each gap by the unit, accepts one, and it can then be released" with test_tabs {
+  play(() => {
+    team = hired()
+    team.deliver(team.order(), "DN-1", 100)
+    dearer = team.bill(1001, "A-1", line(5, 12, 25.20))
+    _ = team.bill(1001, "A-2", line(10, 1, 1.90))
+    _ = team.bill(1001, "A-3", line(100, 1, 2.00))
+    _ = team.bill(team.order(terms("Tape")), "A-4", line(25, 10, 20.00))
+
+    tab = team.buyer.open_tab("/gaps")
+    expect stats(tab)
+      == ["Payments held $645.00 3 invoices", "Billed above agreed prices $6.00 1 invoice"]
+    ordered = "Ordered $2.00 a unit 10 packs of 24 at $48.00"
+    expect tab.texts(css(".comparison")) == [
+      "{ordered} Billed $2.10 a unit 5 packs of 12 at $25.20 Price gap $6.00 more on a total of $126.00",
+      "{ordered} Billed $1.90 a unit 10 singles at $1.90 Price gap $1.00 less on a total of $19.00",
+      "{ordered} Billed $2.00 a unit 25 packs of 10 at $20.00 Price gap None on a total of $500.00",
+    ]
+    expect tab.has_text(css(".alert"), "It bills 10 units more")
+      and not tab.is_visible("Accept the price of A-4")
+
+    tab.click("Accept the price of A-1")
+    tab.type("Reason", "New price list")
+    tab.click("Accept this price")
+    expect stats(tab)[0] == "Payments held $519.00 2 invoices"
+    team.release(dearer)
+    tab.visit("/invoices/1001/0")
+    expect checks(tab)[0].starts_with("Price gap accepted $2.10 a unit")
+  })
+}
+
+test "a rejected invoice passes its units on, and its number can be used again" with test_tabs {
+  play(() => {
+    team = hired()
+    team.deliver(team.order(), "DN-1", 60)
+    (wrong, next) =
+      (team.bill(1001, "A-1", line(5, 12, 30.00)), team.bill(1001, "A-2", line(50, 1, 2.00)))
+    tab = team.buyer.open_tab(each("/gaps", "/invoices/1001/0"))
+    tab.click("Reject A-1")
+    tab.type("Reason", "Not what we agreed")
+    tab.click("Reject invoice")
+    expect team.invoice(wrong).stages == [:rejected] and team.invoice(next).stages == [:ready]
+    expect team.invoice(team.bill(1001, "A-1", line(5, 12, 24.00))).found.short_units == 50
+    expect team.buyer.send(Server.gaps.accept(wrong, "Fine")) fails e
+      and e.message == "Bea has already rejected invoice A-1."
+  })
+}
+
+test "only a buyer is offered a gap to settle, or can settle one" with test_tabs {
+  play(() => {
+    team = hired()
+    id = team.bill(team.order(), "A-1", line(1, 1, 3.00))
+    tab = team.clerk.open_tab("/invoices/1001/0")
+    expect not tab.is_visible("Accept the price of A-1") and not tab.is_visible("Reject A-1")
+    for other in [copy team.clerk, copy team.warehouse] {
+      for call in [Server.gaps.accept(id, "Fine"), Server.gaps.reject(team.seen(id), "No")] {
+        expect other.send(call) fails e and e.message.starts_with("Only a buyer can accept")
+      }
+    }
+  })
+}
+
+test "a gap is settled once, and only for that invoice" {
+  play(() => {
+    team = hired()
+    (id, later) =
+      (team.bill(team.order(), "A-1", line(1, 1, 3.00)), team.bill(1001, "A-2", line(1, 1, 3.00)))
+    rejecting = Server.gaps.reject(team.seen(id), "No")
+    team.buyer.send(Server.gaps.accept(id, "Fine"))
+    expect team.buyer.send(Server.gaps.accept(id, "Again")) fails e
+      and e.message == "Bea has already accepted this price."
+    expect team.buyer.send(rejecting) fails e and e.message.contains("isn't waiting for a buyer")
+    expect team.invoice(later).found.has_price_gap
+
+    exact = team.bill(1001, "A-3", line(1, 1, 2.00))
+    expect team.buyer.send(Server.gaps.accept(exact, "Fine")) fails e
+      and e.message.contains("no gap to accept")
+  })
+}
