@@ -23,6 +23,7 @@ fieldset[name=code] { display: contents }
 .form-dialog > hgroup { margin-block-end: 1.25rem }
 .side-by-side { display: grid; grid-auto-flow: column; grid-auto-columns: minmax(0, 1fr); gap: .75rem; align-items: start }
 .conversion { display: flex; justify-content: space-between; gap: 1rem; padding: .625rem .75rem; border-radius: var(--radius); background: var(--secondary) }
+.two-lines > .waited-for { color: var(--warning); font-weight: 600 }
 .two-lines > .late { color: var(--destructive) }
 
 .units-bar { display: inline-grid; gap: .25rem; min-width: 7rem; font-variant-numeric: tabular-nums }

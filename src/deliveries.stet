@@ -5,9 +5,17 @@ import unicode
 import server/backend { Tx, User }
 import ../share/names { order_name }
 import ./access
-import ./goods { DeliveryRow, OrderLabel }
+import ./goods { DeliveryRow, OrderLabel, OrderSummary }
 import ./records { Delivery, Order, Receipt }
 import ./state { stamp_of, State }
+
+export query awaited(user: User, db: State) -> List<OrderSummary> {
+  viewer = access.viewer_for(db, user, :receive_goods)
+  active = db.active_orders().map(number => viewer.summary(db, number))
+  active
+    .filter(order => order.missing_units > 0)
+    .sorted_by(order => (order.short_units == 0, order.due_on))
+}
 
 export query on_order(user: User, db: State, number: Int) -> List<DeliveryRow> {
   access.viewer(db, user).deliveries(db, number)

@@ -1,7 +1,8 @@
 import test_tabs { css }
-import server/scenarios
+import server/scenarios { wait }
+import ../share/packs { line }
 import ./main { play }
-import ./team { hired, receipt, rows, stats, type_delivery }
+import ./team { hired, receipt, rows, stats, terms, type_delivery }
 
 with scenarios
 
@@ -58,5 +59,41 @@ test "only the warehouse is offered a delivery to record, or can record one" wit
       expect not other.open_tab("/orders/1001").is_visible("Record delivery")
       expect other.send(recording) fails e and e.message.starts_with("Only warehouse staff")
     }
+  })
+}
+
+test "the warehouse sees what's missing, with billed shortages first" with test_tabs {
+  play(() => {
+    team = hired()
+    tab = team.warehouse.open_tab("/receiving")
+    expect tab.is_visible("Everything that was ordered has arrived.")
+
+    _ = team.order(terms("Tape", due_in: 0))
+    team.deliver(team.order(terms("Bolts", due_in: -2)), "DN-1", 200)
+    team.deliver(team.order(), "DN-2", 100)
+    team.deliver(team.order(terms("Rope")), "DN-3", 240)
+    id = team.bill(1003, "A-1", line(13, 10, 20.00))
+    tab.reload()
+    expect stats(tab) == [
+      "Orders still to come 3 420 units missing",
+      "Holding up invoices 1 30 units billed but not here",
+      "Late 1 40 units overdue",
+    ]
+    expect rows(tab, "Still to come") == [
+      "PO-1003 Gloves Acme Mar 8, 2027 100 of 240 140 30 already billed Record",
+      "PO-1002 Bolts Acme Feb 27, 2027 2 days late 200 of 240 40 Record",
+      "PO-1001 Tape Acme Mar 1, 2027 0 of 240 240 Record",
+    ]
+
+    tab.click("Record a delivery on PO-1003")
+    type_delivery(tab, "DN-4", "5", "6")
+    tab.click("Save delivery")
+    expect rows(tab, "Still to come")[2] == "PO-1003 Gloves Acme Mar 8, 2027 130 of 240 110 Record"
+    expect team.invoice(id).stages == [:ready]
+
+    tab.hide()
+    wait(24h)
+    tab.show()
+    expect stats(tab)[2] == "Late 2 280 units overdue"
   })
 }

@@ -23,6 +23,7 @@ pub fn OrderLabel.has_words(self, words: [Text], also: Str = "") -> Bool {
 pub type Progress = awaited | partial | complete | closed
 
 pub data OrderSummary {
+  name: Text,
   label: OrderLabel,
   packs: Packs,
   price: Price?,
@@ -37,6 +38,7 @@ pub OrderSummary is fields.Fields
 
 pub fn summarize(order: Order, with_price: Bool) -> OrderSummary {
   OrderSummary {
+    name: order_name(order.number),
     label: label_of(order),
     packs: order.terms.line.packs,
     price: if with_price { order.terms.line.price } else { none },

@@ -12,6 +12,7 @@ import ./order_screen
 import ./orders_screen
 import ./payables_screen
 import ./people_screen
+import ./receiving_screen
 import ./reset_screens
 import ./sign_in { SignInForm }
 

@@ -55,6 +55,9 @@ view Navigation(profile: Profile) {
     if profile.may.has(:settle_gaps) {
       <NavLink section="gaps"><Icon name={icons.scale}/>"Price gaps"</NavLink>
     }
+    if profile.may.has(:receive_goods) {
+      <NavLink section="receiving"><Icon name={icons.truck}/>"Receiving"</NavLink>
+    }
     if not profile.jobs.is_empty() {
       <NavLink section="orders"><Icon name={icons.clipboard_list}/>"Orders"</NavLink>
     }

@@ -1,6 +1,5 @@
 // Every order, a page at a time. The search, the filter and the sort are kept in the address.
 import extra/data_table { column, FilterOption, Query }
-import ../../share/names { order_name }
 import ../../src/account
 import ../../src/goods { OrderSummary, Progress }
 import ../../src/orders
@@ -36,7 +35,7 @@ view OrdersScreen(
 
   live table = data_table.table(
     @found.rows,
-    order => "{order.label.number}",
+    order => order.name,
     columns(@profile.sees_money),
     @query,
     default_sort: "-number",
@@ -74,9 +73,7 @@ fn columns(sees_money: Bool) -> List<data_table.Column> {
 
 view OrderCell(order: OrderSummary, field: Text) {
   match field {
-    "number" => <a class="row-link" href="/orders/{order.label.number}">
-      {order_name(order.label.number)}
-    </a>
+    "number" => <a class="row-link" href="/orders/{order.label.number}">{order.name}</a>
     "item" => <TwoLines main={order.label.item} detail={order.label.supplier}/>
     "progress" => <ProgressBadge progress={order.progress}/>
     "delivered" => <UnitsBar have={order.delivered_units} of={order.packs.units()}/>
