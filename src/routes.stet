@@ -4,6 +4,7 @@ import server/http
 import ./account
 import ./account_mail
 import ./deliveries
+import ./desks
 import ./gaps
 import ./invoices
 import ./orders
@@ -23,6 +24,7 @@ pub fn config() -> http.Config {
 pub fn add(edit router: backend.Router) {
   account.add_routes(edit router)
   deliveries.add_routes(edit router)
+  desks.add_routes(edit router)
   gaps.add_routes(edit router)
   invoices.add_routes(edit router)
   orders.add_routes(edit router)

@@ -1,11 +1,12 @@
 // The frames that go around the screens.
 import avatar { Avatar }
 import icons { Icon }
-import router
 import widgets/dialog
 import widgets/menus
 import widgets/toasts
 import ../../src/account { Profile }
+import ../../src/desks
+import ./navigation { Navigation }
 import ./sign_in { SignInAgain }
 
 // Goes around every screen.
@@ -33,6 +34,7 @@ pub view Lobby(children: view()) in Layout {
 // Goes around the screens that need an account.
 pub view Shell(children: view()) in Layout {
   live profile = await Server.account.profile()
+  live waiting = await Server.desks.workload()
 
   // Three desks work on the same orders, so each screen follows what the others do.
   task live { await Server.follow_changes() }
@@ -40,37 +42,11 @@ pub view Shell(children: view()) in Layout {
   <div class="shell side">
     <header>
       <a class="brand" href="/"><Icon name={icons.tally_5}/>"Tally"</a>
-      <Navigation profile={@profile}/>
+      <Navigation profile={@profile} waiting={@waiting}/>
       <div class="row"><AccountMenu profile={@profile}/></div>
     </header>
     <main class="flow">children()</main>
   </div>
-}
-
-view Navigation(profile: Profile) {
-  <nav>
-    if profile.may.has(:handle_invoices) {
-      <NavLink section="payables"><Icon name={icons.banknote}/>"Payables"</NavLink>
-    }
-    if profile.may.has(:settle_gaps) {
-      <NavLink section="gaps"><Icon name={icons.scale}/>"Price gaps"</NavLink>
-    }
-    if profile.may.has(:receive_goods) {
-      <NavLink section="receiving"><Icon name={icons.truck}/>"Receiving"</NavLink>
-    }
-    if not profile.jobs.is_empty() {
-      <NavLink section="orders"><Icon name={icons.clipboard_list}/>"Orders"</NavLink>
-    }
-    if profile.is_admin {
-      <NavLink section="people"><Icon name={icons.users}/>"People"</NavLink>
-    }
-  </nav>
-}
-
-view NavLink(section: Str, children: view()) {
-  <a href="/{section}" aria-current={if router.segments().first() == section { "page" }}>
-    children()
-  </a>
 }
 
 view AccountMenu(profile: Profile) {

@@ -1,0 +1,1 @@
+.waiting { margin-inline-start: auto }
