@@ -23,7 +23,9 @@ pub data InvoiceRow {
   ordered: Line,
   gap: Money,
   found: Match,
+  entered_at: Moment,
   is_open: Bool,
+  stands: Bool,
   relies_on_own_delivery: Bool,
   stages: List<Stage>,  // There are several if it's held up for several reasons.
 }
@@ -66,7 +68,9 @@ pub fn invoice_rows(order: Order, viewer_id: Str) -> List<InvoiceRow> {
       total: invoice.bill.line.total(),
       ordered: order.terms.line,
       gap: price_gap(order.terms.line, invoice.bill.line),
+      entered_at: invoice.entered.at,
       is_open: invoice.status is :open,
+      stands: invoice.stands(),
       relies_on_own_delivery: access.own_delivery(order, found.draws, viewer_id) is not none,
       stages: stages_of(invoice, found),
       found,

@@ -20,8 +20,8 @@ test "each person lands on their desk, whose count follows what the others do" w
     for number in 1..=3 { _ = team.bill(1001, "A-{number}", line(1, 1, 2.00)) }
     for number in 4..=5 { _ = team.bill(1001, "A-{number}", line(1, 1, 3.00)) }
     wait(15s)
-    expect clerk.texts(css(".shell > header nav a")) == ["Payables 3", "Orders"]
-    expect buyer.texts(css(".shell > header nav a")) == ["Price gaps 2", "Orders"]
+    expect clerk.texts(css(".shell > header nav a")) == ["Payables 3", "Orders", "Invoices"]
+    expect buyer.texts(css(".shell > header nav a")) == ["Price gaps 2", "Orders", "Invoices"]
     expect warehouse.texts(css(".shell > header nav a")) == ["Receiving 1", "Orders"]
   })
 }

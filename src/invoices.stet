@@ -1,10 +1,34 @@
 // Looking invoices up, which buyers and clerks both do.
 import fields
+import extra/data_table { Query, ServerPage }
+import extra/text_order
 import server/backend { User }
 import ./access
 import ./billing { InvoiceId, InvoiceRow }
 import ./goods { DeliveryRow }
 import ./state { State }
+
+export query list(user: User, db: State, query: Query) -> ServerPage<InvoiceRow> {
+  viewer = access.money_viewer(db, user)
+  (words, wanted) = (query.search_words(), query.filter_values("stages"))
+  var found = db.orders.all()
+    .keys()
+    .flat_map(number => billing.invoice_rows(viewer.order(db, number), user.id))
+  found.retain(row => row.label.has_words(words, also: row.bill.number))
+  found.retain(row => wanted.is_empty() or row.stages.any(stage => wanted.has(stage.name)))
+
+  sort = query.order("-entered_at")
+  match sort.field {
+    "bill.number" => text_order.sort_by(edit found, row => row.bill.number)
+    "label.item" => text_order.sort_by(edit found, row => row.label.item)
+    "bill.due_on" => found.sort_by(row => row.bill.due_on)
+    "total" => found.sort_by(row => row.total)
+    else => found.sort_by(row => row.entered_at)
+  }
+
+  if sort.is_descending { found.reverse() }
+  query.page_of(found)
+}
 
 // A delivery behind an invoice, and how many of its units the invoice has.
 pub data Source { delivery: DeliveryRow, units: Int }

@@ -2,7 +2,7 @@ import test_tabs
 import server/scenarios
 import ../share/packs { line }
 import ./main { play }
-import ./team { checks, hired, rows, stats }
+import ./team { checks, hired, rows, stats, terms }
 
 with scenarios
 
@@ -40,5 +40,45 @@ test "an invoice shows its share of each delivery, after those ahead of it" with
     expect tab.is_visible("There's no such invoice.")
     expect team.warehouse.open_tab("/invoices/1001/0")
       .is_visible("Only buyers and clerks can see invoices and prices.")
+  })
+}
+
+test "invoices are listed newest first, and on their order in the order entered" with test_tabs {
+  play(() => {
+    team = hired()
+    tab = team.buyer.open_tab("/invoices")
+    expect tab.is_visible("No invoices have been entered yet.")
+      and not tab.is_visible("Enter invoice")
+
+    team.deliver(team.order(), "DN-1", 70)
+    team.release(team.bill(1001, "A-9", line(5, 12, 24.00), due_in: -3))
+    _ = team.bill(team.order(terms("Tape", "Birch")), "B-1", line(1, 1, 3.00))
+    _ = team.bill(1001, "A-1", line(30, 1, 2.00), due_in: -1)
+    tab.reload()
+    expect rows(tab, "Invoices") == [
+      "A-1 Acme Gloves PO-1001 Goods missing Mar 1, 2027 Feb 28, 2027 1 day late $60.00",
+      "B-1 Birch Tape PO-1002 Price gap Goods missing Mar 1, 2027 Mar 31, 2027 $3.00",
+      "A-9 Acme Gloves PO-1001 Released Mar 1, 2027 Feb 26, 2027 $120.00",
+    ]
+    tab.visit("/orders/1001")
+    expect rows(tab, "Invoices") == [
+      "A-9 Acme 5 packs of 12 at $24.00 Released 60 of 60 $120.00",
+      "A-1 Acme 30 singles at $2.00 Goods missing 10 of 30 $60.00",
+    ]
+
+    cases: List<(Query, Text)> = [
+      (Query { search: "a-9" }, "A-9"),
+      (Query { search: "gloves" }, "A-1 A-9"),
+      (Query {}.with_filter("stages", "short", true), "A-1 B-1"),
+      (Query { sort: "total" }, "B-1 A-1 A-9"),
+      (Query { sort: "bill.number" }, "A-1 A-9 B-1"),
+      (Query { sort: "bill.due_on" }, "A-9 A-1 B-1"),
+    ]
+    for (query, numbers) in cases {
+      expect team.clerk.send(Server.invoices.list(query)).rows
+          .map(row => Text(row.bill.number))
+          .join(" ")
+        == numbers
+    }
   })
 }

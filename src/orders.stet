@@ -5,6 +5,7 @@ import extra/text_order
 import server/backend { Tx, User }
 import server/private_rows { Private }
 import ./access
+import ./billing { InvoiceRow }
 import ./goods { OrderSummary }
 import ./records { Order, Terms }
 import ./state { company, stamp_of, State }
@@ -13,6 +14,16 @@ const first_number = 1001
 
 export query one(user: User, db: State, number: Int) -> OrderSummary {
   access.viewer(db, user).summary(db, number)
+}
+
+pub data OrderBooks { invoices: List<InvoiceRow> }
+
+// This is none for the warehouse, whose screen for an order leaves it out.
+export query books(user: User, db: State, number: Int) -> OrderBooks? {
+  viewer = access.viewer(db, user)
+  if not viewer.sees_money { return none }
+  order = viewer.order(db, number)
+  OrderBooks { invoices: billing.invoice_rows(order, user.id) }
 }
 
 export query list(user: User, db: State, query: Query) -> ServerPage<OrderSummary> {

@@ -6,6 +6,7 @@ import ./account_screen
 import ./gaps_screen
 import ./home_screen
 import ./invoice_screen
+import ./invoices_screen
 import ./layout { Lobby }
 import ./new_invoice_screen
 import ./order_screen

@@ -18,7 +18,6 @@ view InvoiceScreen(order: Int, position: Int) at "/invoices/{order}/{position}" 
   live sheet = await Server.invoices.one(InvoiceId { order, position })
   live invoice = @sheet.invoice
   live is_for_clerk = @profile.may.has(:handle_invoices) and @invoice.stages.has(:ready)
-  live stands = not @invoice.stages.any(stage => stage is :rejected | :voided)
 
   <title>"Invoice {@invoice.bill.number}"</title>
   <header>
@@ -45,7 +44,7 @@ view InvoiceScreen(order: Int, position: Int) at "/invoices/{order}/{position}" 
     </p>
   }
   <InvoiceStats invoice={@invoice}/>
-  if @stands {
+  if @invoice.stands {
     <MatchChecks ordered={@invoice.ordered} billed={@invoice.bill.line} found={@invoice.found}/>
     <section>
       <h2>"Deliveries behind this invoice"</h2>

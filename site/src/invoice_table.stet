@@ -1,8 +1,9 @@
 // The columns and cells that every table of invoices is made from.
-import extra/data_table { column, Column }
+import locale
+import extra/data_table { column, Column, FilterOption }
 import ../../share/names { order_name }
-import ../../src/billing { InvoiceRow }
-import ./invoice_parts { invoice_address, StageBadges }
+import ../../src/billing { InvoiceRow, Stage }
+import ./invoice_parts { invoice_address, stage_label, StageBadges }
 import ./order_parts { TwoLines, UnitsBar }
 import ./today { DueDate }
 import ./words
@@ -11,12 +12,14 @@ pub fn row_id(invoice: InvoiceRow) -> Text { "{invoice.id.order}/{invoice.id.pos
 
 // Returns the columns for these fields.
 pub fn invoice_columns(fields: [Str]) -> List<Column> {
+  stages = Stage.all.map(stage => FilterOption { value: stage.name, label: stage_label(stage) })
   [
     column("bill.number", "Invoice", cell_class: "wrap"),
     column("label.item", "Goods", cell_class: "wrap"),
     column("bill.line", "Billed as", has_data: false),
-    column("stages", "Status", sortable: false),
+    column("stages", "Status", sortable: false, options: stages),
     column("found", "Units covered", has_data: false),
+    column("entered_at", "Entered"),
     column("bill.due_on", "Due"),
     column("total", "Total", numeric: true),
     data_table.actions_column("Actions", width: 150),
@@ -32,10 +35,13 @@ pub view InvoiceCell(invoice: InvoiceRow, field: Text) {
     "label.item" => <TwoLines main={invoice.label.item} detail={order_name(invoice.id.order)}/>
     "bill.line" => "{words.priced_packs(invoice.bill.line)}"
     "stages" => <StageBadges stages={invoice.stages}/>
-    "found" => <UnitsBar
-      have={invoice.found.draws.sum(draw => Int(draw.units))}
-      of={invoice.bill.line.units()}
-    />
+    "found" => if invoice.stands {
+      <UnitsBar
+        have={invoice.found.draws.sum(draw => Int(draw.units))}
+        of={invoice.bill.line.units()}
+      />
+    }
+    "entered_at" => "{locale.moment_date(invoice.entered_at)}"
     "bill.due_on" => <DueDate due_on={invoice.bill.due_on} is_outstanding={invoice.is_open}/>
     else => "{words.money(invoice.total)}"
   }

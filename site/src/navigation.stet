@@ -24,6 +24,9 @@ pub view Navigation(profile: Profile, waiting: Workload) {
     if not profile.jobs.is_empty() {
       <NavLink section="orders"><Icon name={icons.clipboard_list}/>"Orders"</NavLink>
     }
+    if profile.sees_money {
+      <NavLink section="invoices"><Icon name={icons.receipt_text}/>"Invoices"</NavLink>
+    }
     if profile.is_admin {
       <NavLink section="people"><Icon name={icons.users}/>"People"</NavLink>
     }

@@ -8,6 +8,7 @@ import ../../src/goods { OrderSummary }
 import ../../src/orders
 import ./delivery_forms { RecordDeliveryDialog }
 import ./delivery_table { DeliveryTable }
+import ./invoice_table { InvoiceTable }
 import ./layout { Shell }
 import ./order_parts { ProgressBadge, Stat }
 import ./today { days_late }
@@ -17,6 +18,7 @@ view OrderScreen(number: Int) at "/orders/{number}" in Shell {
   live profile = await Server.account.profile()
   live order = await Server.orders.one(number)
   live arrivals = await Server.deliveries.on_order(number)
+  live books = await Server.orders.books(number)
   var is_recording = false
 
   <title>{order_name(number)}</title>
@@ -39,6 +41,24 @@ view OrderScreen(number: Int) at "/orders/{number}" in Shell {
     <h2>"Deliveries"</h2>
     <DeliveryTable deliveries={@arrivals}/>
   </section>
+  if @books is some(books) {
+    <section>
+      <header>
+        <h2>"Invoices, in the order entered"</h2>
+        if @profile.may.has(:handle_invoices) {
+          <a class="button" href="/payables/new/{number}">
+            <Icon name={icons.plus}/>"Enter invoice"
+          </a>
+        }
+      </header>
+      <InvoiceTable
+        invoices={books.invoices}
+        fields={["bill.number", "bill.line", "stages", "found", "total"]}
+        label="Invoices"
+        empty="Nothing has been billed yet."
+      />
+    </section>
+  }
   if @is_recording {
     <RecordDeliveryDialog order={@order} on.close={@is_recording = false}/>
   }
