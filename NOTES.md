@@ -20,11 +20,12 @@ The brief is silent on these. Each says what the app does today.
 8. Only a buyer places or changes an order. Only warehouse staff record or correct a delivery. Only a clerk enters, voids or releases an invoice. Nobody does so in another's name.
 9. Nothing is erased. An invoice's figures never change, a delivery's count only goes down, and a released invoice keeps its deliveries for good.
 10. Only an admin invites people and gives out jobs.
-11. Buyers and clerks see all orders, deliveries and invoices. Warehouse staff see orders and deliveries, and how many units invoices are waiting for, but no price and no invoice. Someone with no job, even an admin, sees none of these.
+11. Buyers and clerks see all orders, deliveries and invoices. Warehouse staff see orders and deliveries, and how many units invoices are waiting for or have used, but no price and no invoice. Someone with no job, even an admin, sees none of these.
 
 ## Other rules
 - Prices are in dollars and cents for one pack, from $0 to $1,000,000. A line has up to 1,000,000 packs of up to 10,000 units. There's no tax or freight.
 - Prices are compared exactly. A gap's total is rounded away from zero, so it never shows as $0.00.
+- A buyer gives a reason for accepting a gap, and accepts it for that invoice alone.
 - Any buyer may settle any gap and change any order, so that work doesn't wait for someone's holiday.
 - An invoice takes its units from the deliveries that were recorded first.
 - More may be delivered than was ordered. The surplus pays for nothing unless a buyer raises the order.
@@ -33,6 +34,6 @@ The brief is silent on these. Each says what the app does today.
 - A supplier's invoice number can be used once, whatever its capitals, unless that invoice was rejected or voided. An invoice that covers several orders is entered once for each, as 881/1 and 881/2.
 - A delivery note's number can be used once on an order, unless that delivery's count was corrected to 0.
 - A delivery can't be dated in the future. An order or an invoice may be due on a day that has passed, and then shows as late.
-- A delivery's count can be corrected downward, with a reason, but not below what released invoices took from it. Extra units are recorded as a new delivery.
+- A delivery's count can be corrected downward, with a reason, but not below what released invoices took from it. Extra units are recorded as a new delivery. A correction can leave an invoice short after a later one was released.
 - Once an order has a delivery or an invoice, only its number of packs and its due date can change. Voided invoices and deliveries corrected to 0 don't count.
 - A buyer can close an order that's still missing units, and reopen it. A closed order takes no deliveries, and counts as being for just what has arrived.

@@ -4,9 +4,11 @@ import time
 import unicode
 import server/backend { Tx, User }
 import ../share/names { order_name }
+import ../share/packs { Units }
 import ./access
 import ./goods { DeliveryRow, OrderLabel, OrderSummary }
-import ./records { Delivery, Order, Receipt }
+import ./matching
+import ./records { Correction, Decision, Delivery, Order, Reason, Receipt }
 import ./state { stamp_of, State }
 
 export query awaited(user: User, db: State) -> List<OrderSummary> {
@@ -53,4 +55,45 @@ fn check_receipt(db: State, order: Order, receipt: Receipt, now: Moment) {
     "{db.name_of(twin.recorded.user_id)} has already recorded that delivery note on this order.",
     field: "note_number",
   )
+}
+
+// A delivery's count, as someone saw it when they chose to correct it.
+pub data Count { order: Int, position: Int, units: Int }
+
+// For a miscount, or goods that were damaged or sent back.
+export mutation correct(
+  edit db: State,
+  edit tx: Tx,
+  seen: Seen<Count>,
+  units: Units,
+  reason: Reason,
+) {
+  (number, position) = (seen.value.order, seen.value.position)
+  var order = access.order_to_change(db, tx, :receive_goods, number)
+  counted =
+    order.deliveries.get(position)?.units() else fail calls.not_found("There's no such delivery.")
+  seen.check_unchanged(Count { order: number, position, units: counted })
+
+  // Raising a count would add units under the name of whoever recorded it.
+  if units >= counted {
+    fail calls.invalid(
+      "Enter fewer than {counted.with_commas()}. If more came, record another delivery.",
+      field: "units",
+    )
+  }
+
+  paid = matching.paid_from(order, position)
+  if units < paid {
+    fail calls.invalid(
+      "Released invoices have used {paid.with_commas()} of these units, so the count can't go below that.",
+      field: "units",
+    )
+  }
+
+  order.deliveries[position].corrections.push(Correction {
+    units,
+    decision: Decision { stamp: stamp_of(tx), reason },
+  })
+
+  db.save_order(number, order)
 }

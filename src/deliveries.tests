@@ -3,6 +3,7 @@ import server/scenarios { wait }
 import ../share/packs { line }
 import ./main { play }
 import ./team { hired, receipt, rows, stats, terms, type_delivery }
+import ./orders
 
 with scenarios
 
@@ -25,8 +26,10 @@ test "deliveries in other pack sizes add up in single units" with test_tabs {
     tab.click("Save delivery")
     expect stats(tab)[1..]
       == ["Delivered 245 5 more than ordered", "Still missing 0 Due Mar 8, 2027"]
-    expect rows(tab, "Deliveries")
-      == ["DN-1 Mar 1, 2027 Wes 15 packs of 10 150", "DN-2 Mar 1, 2027 Wes 95 singles 95"]
+    expect rows(tab, "Deliveries") == [
+      "DN-1 Mar 1, 2027 Wes 15 packs of 10 150 0 Correct",
+      "DN-2 Mar 1, 2027 Wes 95 singles 95 0 Correct",
+    ]
   })
 }
 
@@ -95,5 +98,50 @@ test "the warehouse sees what's missing, with billed shortages first" with test_
     wait(24h)
     tab.show()
     expect stats(tab)[2] == "Late 2 280 units overdue"
+  })
+}
+
+test "a count can be lowered as far as what's been paid, and open invoices then go short"
+    with test_tabs {
+  play(() => {
+    team = hired()
+    team.deliver(team.order(), "DN-1", 100)
+    team.release(team.bill(1001, "A-1", line(50, 1, 2.00)))
+    second = team.bill(1001, "A-2", line(50, 1, 2.00))
+
+    tab = team.warehouse.open_tab("/orders/1001")
+    tab.click("Correct DN-1")
+    tab.type("Reason", "Water damage")
+    for (units, problem) in [
+      ("100", "Enter fewer than 100."),
+      ("49", "Released invoices have used 50"),
+    ] {
+      tab.type("Good units received", units)
+      tab.click("Save correction")
+      expect tab.has_text(css(".field-error"), problem)
+    }
+
+    tab.type("Good units received", "50")
+    tab.click("Save correction")
+    expect rows(tab, "Deliveries")
+      == ["DN-1 Mar 1, 2027 Wes 100 singles Corrected from 100: Water damage 50 50"]
+    expect team.invoice(second).found.short_units == 50
+  })
+}
+
+test "a delivery that was recorded by mistake is corrected to 0, by the warehouse alone"
+    with test_tabs {
+  play(() => {
+    team = hired()
+    team.deliver(team.order(), "DN-1", 100)
+    seen = Seen.of(Count { order: 1001, position: 0, units: 100 })
+    expect not team.clerk.open_tab("/orders/1001").is_visible("Correct DN-1")
+    expect team.clerk.send(Server.deliveries.correct(seen, 0, "Typo")) fails e
+      and e.kind is :forbidden
+    team.warehouse.send(Server.deliveries.correct(seen, 0, "Typo"))
+    expect team.warehouse.send(Server.deliveries.correct(seen, 90, "Late")) fails e
+      and e.code == "changed_elsewhere"
+    team.deliver(1001, "DN-1", 10)
+    expect team.buyer.send(Server.orders.one(1001)).delivered_units == 10
   })
 }

@@ -57,7 +57,14 @@ table progress_of(is_closed: Bool, delivered: Int, missing: Int) -> Progress {
   _    | _ | _ => :partial
 }
 
-pub data DeliveryRow { key position: Int, receipt: Receipt, recorded_by: Text, units: Int }
+pub data DeliveryRow {
+  key position: Int,
+  receipt: Receipt,
+  recorded_by: Text,
+  units: Int,
+  paid_units: Int,
+  correction: Text?,
+}
 
 pub DeliveryRow is fields.Fields
 
@@ -69,6 +76,8 @@ pub fn delivery_rows(db: State, order: Order) -> List<DeliveryRow> {
       receipt: delivery.receipt,
       recorded_by: db.name_of(delivery.recorded.user_id),
       units: delivery.units(),
+      paid_units: matching.paid_from(order, position),
+      correction: delivery.corrections.last()?.decision.reason,
     }
   })
 }

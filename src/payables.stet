@@ -8,7 +8,7 @@ import ./access
 import ./billing { InvoiceId, InvoiceRow, Standing }
 import ./goods { OrderLabel }
 import ./matching { Match }
-import ./records { Bill, Invoice, Order, Release }
+import ./records { Bill, Decision, Invoice, Order, Reason, Release }
 import ./state { invoice_key, stamp_of, State }
 
 export query open_invoices(user: User, db: State) -> List<InvoiceRow> {
@@ -73,6 +73,14 @@ fn check_not_entered(db: State, supplier: Str, bill: Bill) {
     "That invoice from {supplier} has already been entered, on {order_name(number)}.",
     field: "number",
   )
+}
+
+// For an invoice that was mistyped, or that its supplier has withdrawn.
+export mutation void(edit db: State, edit tx: Tx, id: InvoiceId, reason: Reason) {
+  var order = access.order_to_change(db, tx, :handle_invoices, id.order)
+  billing.check_open(db, order, id.position)
+  order.invoices[id.position].status = :voided(Decision { stamp: stamp_of(tx), reason })
+  db.save_order(id.order, order)
 }
 
 // ## Releasing

@@ -66,6 +66,29 @@ test "an invoice with the longest names and the largest figures can be entered" 
   })
 }
 
+test "a clerk voids a mistyped invoice, and enters it again at the back of the queue"
+    with test_tabs {
+  play(() => {
+    team = hired()
+    team.deliver(team.order(), "DN-1", 30)
+    (mistyped, next) =
+      (team.bill(1001, "A-1", line(200, 1, 2.00)), team.bill(1001, "A-2", line(25, 1, 2.00)))
+    expect not team.buyer.open_tab("/invoices/1001/0").is_visible("Void A-1")
+    expect team.buyer.send(Server.payables.void(mistyped, "No")) fails e and e.kind is :forbidden
+
+    tab = team.clerk.open_tab("/invoices/1001/0")
+    tab.click("Void A-1")
+    tab.type("Reason", "An extra zero")
+    tab.click("Void invoice")
+    expect tab.is_visible("Voided") and checks(tab).is_empty()
+    expect team.invoice(team.bill(1001, "A-1", line(20, 1, 2.00))).found.short_units == 15
+
+    team.release(next)
+    expect team.clerk.send(Server.payables.void(next, "Oops")) fails e
+      and e.message == "Cal has already released invoice A-2."
+  })
+}
+
 // ## Releasing
 
 test "a clerk releases a matched invoice, once" with test_tabs {

@@ -3,10 +3,10 @@ import calls
 import editing { Draft }
 import widgets/toasts
 import ../../share/names { order_name }
-import ../../src/deliveries
-import ../../src/goods { OrderSummary }
+import ../../src/deliveries { Count }
+import ../../src/goods { DeliveryRow, OrderSummary }
 import ../../src/records { Receipt }
-import ./forms { Field, FormDialog, FormFooter }
+import ./forms { Field, FormDialog, FormFooter, ReasonField }
 import ./line_fields { PackInputs }
 import ./today
 import ./words
@@ -61,5 +61,34 @@ fn outcome(left: Int) -> Text {
     "{words.units(-left)} more than the order needs"
   } else {
     "This completes the order"
+  }
+}
+
+pub view CorrectButton(order: Int, delivery: DeliveryRow) {
+  live decision =
+    calls.deciding_on(Count { order, position: delivery.position, units: delivery.units })
+  live note = delivery.receipt.note_number
+  var is_open = false
+
+  <button class="ghost small" aria-label="Correct {@note}" on.click={@is_open = true}>
+    "Correct"
+  </button>
+  if @is_open {
+    <FormDialog
+      title="Correct delivery {@note}"
+      about="It counts as {words.units(delivery.units)}. Lower that if goods were miscounted, damaged or sent back, or enter 0 if it was recorded by mistake."
+      on.close={@is_open = false}
+    >
+      <form
+        on.submit={
+          await Server.deliveries.correct(@decision.seen, form)
+          @is_open = false
+        }
+      >
+        <Field label="Good units received" name="units" inputmode="numeric" required/>
+        <ReasonField/>
+        <FormFooter submit="Save correction" on.close={@is_open = false}/>
+      </form>
+    </FormDialog>
   }
 }

@@ -2,24 +2,36 @@
 import locale
 import extra/data_table { column }
 import ../../src/goods { DeliveryRow }
+import ./delivery_forms { CorrectButton }
 import ./words
 
-pub view DeliveryTable(deliveries: List<DeliveryRow>) {
+pub view DeliveryTable(order: Int, deliveries: List<DeliveryRow>, may_correct: Bool) {
   live columns = [
     column("receipt.note_number", "Delivery note"),
     column("receipt.arrived_on", "Arrived"),
     column("recorded_by", "Recorded by"),
-    column("packs", "Packed as", has_data: false),
+    column("packs", "Packed as", cell_class: "wrap", has_data: false),
     column("units", "Units"),
-  ]
+    column("paid_units", "Paid for"),
+    data_table.actions_column("Actions", width: 100),
+  ].filter(it => may_correct or not it.is_actions)
   live table = data_table.table(deliveries, delivery => "{delivery.position}", @columns)
 
   <data_table.Table table={@table} label="Deliveries" empty="Nothing has arrived yet.">
     view cell(delivery, field) {
       match field {
         "receipt.arrived_on" => "{locale.date(delivery.receipt.arrived_on)}"
-        "packs" => "{words.in_packs(delivery.receipt.packs)}"
+        "packs" => <span class="two-lines">
+          {words.in_packs(delivery.receipt.packs)}
+          if delivery.correction is some(reason) {
+            <small>"Corrected from {delivery.receipt.packs.units().with_commas()}: {reason}"</small>
+          }
+        </span>
         "units" => "{delivery.units.with_commas()}"
+        "paid_units" => "{delivery.paid_units.with_commas()}"
+        "actions" => if delivery.units > delivery.paid_units {
+          <CorrectButton order={order} delivery={delivery}/>
+        }
         else => "{@table.cell_text(delivery, field)}"
       }
     }

@@ -6,6 +6,10 @@ import ../../src/records { Reason }
 // the div.
 pub view Field(label: Str, ...input) {<div><label>{label} <input .../></label></div>}
 
+pub view ReasonField() {
+  <div><label>"Reason" <textarea name="reason" required></textarea></label></div>
+}
+
 // A stray click outside doesn't close this, so that it can't cost someone their typing.
 pub view FormDialog(title: Str, about: Str, on.close, children: view()) {
   <dialog.AlertDialog class="form-dialog" aria-label={title} on.close={on.close()}>
@@ -39,7 +43,7 @@ pub view ReasonDialog(
 
   <FormDialog title={title} about={about} on.close={on.close()}>
     <form on.submit={await decide(form)}>
-      <div><label>"Reason" <textarea name="reason" required></textarea></label></div>
+      <ReasonField/>
       <FormFooter submit={submit} is_destructive={is_destructive} on.close={on.close()}/>
     </form>
   </FormDialog>

@@ -77,3 +77,21 @@ pub view RejectButton(invoice: InvoiceRow) {
     />
   }
 }
+
+pub view VoidButton(invoice: InvoiceRow) {
+  var is_asking = false
+
+  <button class="ghost" aria-label="Void {invoice.bill.number}" on.click={@is_asking = true}>
+    "Void"
+  </button>
+  if @is_asking {
+    <ReasonDialog
+      title="Void invoice {invoice.bill.number}?"
+      about="Its units go to the next invoice in line. If you enter it again, it joins the back of the queue."
+      submit="Void invoice"
+      is_destructive={true}
+      on.decide={await Server.payables.void(invoice.id, value)}
+      on.close={@is_asking = false}
+    />
+  }
+}

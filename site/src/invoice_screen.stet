@@ -5,7 +5,7 @@ import ../../share/names { order_name }
 import ../../src/account
 import ../../src/billing { InvoiceId, InvoiceRow }
 import ../../src/invoices { Source }
-import ./invoice_actions { AcceptButton, RejectButton, ReleaseButton }
+import ./invoice_actions { AcceptButton, RejectButton, ReleaseButton, VoidButton }
 import ./invoice_parts { is_with_buyer, StageBadges }
 import ./layout { Shell }
 import ./match_checks { MatchChecks }
@@ -29,6 +29,9 @@ view InvoiceScreen(order: Int, position: Int) at "/invoices/{order}/{position}" 
       </p>
     </hgroup>
     <div class="row">
+      if @profile.may.has(:handle_invoices) and @invoice.is_open {
+        <VoidButton invoice={@invoice}/>
+      }
       if @profile.may.has(:settle_gaps) and is_with_buyer(@invoice) {
         <RejectButton invoice={@invoice}/>
         if @invoice.found.has_price_gap { <AcceptButton invoice={@invoice} class="primary"/> }

@@ -39,7 +39,11 @@ view OrderScreen(number: Int) at "/orders/{number}" in Shell {
   <dl class="stats"><GoodsStats order={@order}/></dl>
   <section>
     <h2>"Deliveries"</h2>
-    <DeliveryTable deliveries={@arrivals}/>
+    <DeliveryTable
+      order={number}
+      deliveries={@arrivals}
+      may_correct={@profile.may.has(:receive_goods)}
+    />
   </section>
   if @books is some(books) {
     <section>
