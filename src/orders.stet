@@ -1,4 +1,5 @@
 // Finding orders, and what buyers do to them.
+import calls { Edit, Seen }
 import unicode
 import extra/data_table { Query, ServerPage }
 import extra/text_order
@@ -7,7 +8,7 @@ import server/private_rows { Private }
 import ./access
 import ./billing { InvoiceRow }
 import ./goods { OrderSummary }
-import ./records { Order, Terms }
+import ./records { Amendment, Order, Terms }
 import ./state { company, stamp_of, State }
 
 const first_number = 1001
@@ -16,14 +17,19 @@ export query one(user: User, db: State, number: Int) -> OrderSummary {
   access.viewer(db, user).summary(db, number)
 }
 
-pub data OrderBooks { invoices: List<InvoiceRow> }
+pub data OrderBooks { terms: Terms, is_in_use: Bool, balance: Balance, invoices: List<InvoiceRow> }
 
 // This is none for the warehouse, whose screen for an order leaves it out.
 export query books(user: User, db: State, number: Int) -> OrderBooks? {
   viewer = access.viewer(db, user)
   if not viewer.sees_money { return none }
   order = viewer.order(db, number)
-  OrderBooks { invoices: billing.invoice_rows(order, user.id) }
+  OrderBooks {
+    terms: order.terms,
+    is_in_use: is_in_use(order),
+    balance: balance_of(order),
+    invoices: billing.invoice_rows(order, user.id),
+  }
 }
 
 export query list(user: User, db: State, query: Query) -> ServerPage<OrderSummary> {
@@ -47,6 +53,8 @@ export query list(user: User, db: State, query: Query) -> ServerPage<OrderSummar
   query.page_of(found)
 }
 
+// ## Changing orders
+
 // Returns the new order's number.
 export mutation place(edit db: State, edit tx: Tx, terms: Terms) -> Int {
   access.permit(db, tx, :manage_orders)
@@ -62,4 +70,69 @@ export mutation place(edit db: State, edit tx: Tx, terms: Terms) -> Int {
 
 fn trimmed(terms: Terms) -> Terms {
   Terms { ..terms, supplier: unicode.trim(terms.supplier), item: unicode.trim(terms.item) }
+}
+
+export mutation amend(edit db: State, edit tx: Tx, number: Int, change: Edit<Terms>) -> Terms {
+  var order = access.order_to_change(db, tx, :manage_orders, number)
+  terms = trimmed(change.over(order.terms))
+  if terms == order.terms { return terms }
+
+  check_new_terms(order, terms)
+  order.amendments.push(Amendment { stamp: stamp_of(tx), change: :edited(order.terms, terms) })
+  order.terms = terms
+  db.save_order(number, order)
+  terms
+}
+
+fn check_new_terms(order: Order, terms: Terms) {
+  is_same_deal = terms.supplier == order.terms.supplier
+    and terms.item == order.terms.item
+    and terms.line.packs.size == order.terms.line.packs.size
+    and terms.line.price == order.terms.line.price
+  if is_in_use(order) and not is_same_deal {
+    fail calls.invalid(
+      "This order has a delivery or an invoice, so only its number of packs and its due date can change."
+    )
+  }
+
+  released = order.released_units()
+  if terms.line.units() < released {
+    fail calls.invalid(
+      "Invoices for {released.with_commas()} of its units have been released, so it can't be for fewer."
+    )
+  }
+}
+
+fn is_in_use(order: Order) -> Bool {
+  order.delivered_units() > 0 or order.invoices.any(invoice => invoice.status is not :voided(_))
+}
+
+// What a buyer goes by when they close or reopen an order. `revision` keeps a late Close from
+// undoing a newer Reopen.
+pub data Balance { number: Int, revision: Int, is_closed: Bool, missing_units: Int }
+
+fn balance_of(order: Order) -> Balance {
+  Balance {
+    number: order.number,
+    revision: order.amendments.size,
+    is_closed: order.is_closed,
+    missing_units: order.missing_units(),
+  }
+}
+
+export mutation set_closed(edit db: State, edit tx: Tx, seen: Seen<Balance>, is_closed: Bool) {
+  var order = access.order_to_change(db, tx, :manage_orders, seen.value.number)
+  seen.check_unchanged(balance_of(order))
+  if is_closed == order.is_closed { return }
+  if is_closed and order.missing_units() == 0 {
+    fail calls.invalid("Everything has arrived, so there's nothing to close.")
+  }
+
+  order.is_closed = is_closed
+  order.amendments.push(Amendment {
+    stamp: stamp_of(tx),
+    change: if is_closed { :closed } else { :reopened },
+  })
+
+  db.save_order(seen.value.number, order)
 }

@@ -1,8 +1,9 @@
 import test_tabs { css }
 import server/scenarios
 import ../share/packs { line }
+import ./deliveries
 import ./main { play }
-import ./team { hired, rows, stats, terms, type_line }
+import ./team { hired, receipt, rows, stats, terms, type_line }
 
 with scenarios
 
@@ -63,5 +64,86 @@ test "only a buyer is offered a new order, or can place one" with test_tabs {
       expect other.send(Server.orders.place(terms())) fails e
         and e.message == "Only a buyer can place or change an order."
     }
+  })
+}
+
+test "raising an order lets a surplus be paid for, and it can't then be lowered again"
+    with test_tabs {
+  play(() => {
+    team = hired()
+    team.deliver(team.order(), "DN-1", 250)
+    id = team.bill(1001, "A-1", line(25, 10, 20.00))
+    expect team.invoice(id).stages == [:over_order]
+
+    tab = team.buyer.open_tab("/orders/1001")
+    tab.click("Edit order")
+    expect tab.is_disabled("Price per pack ($)") and tab.is_disabled("Supplier")
+    tab.type("Packs", "11")
+    tab.click("Save order")
+    team.release(id)
+
+    tab.click("Edit order")
+    tab.type("Packs", "10")
+    tab.click("Save order")
+    expect tab.has_text(css(".form-error"), "Invoices for 250 of its units have been released")
+  })
+}
+
+test "an order's deal can change only until something is recorded against it" {
+  play(() => {
+    team = hired()
+    other = each(
+      terms("Tape"),
+      terms(supplier: "Birch"),
+      terms(ordered: line(10, 12, 48.00)),
+      terms(ordered: line(10, 24, 50.00)),
+    )
+    _ = team.buyer.send(Server.orders.amend(team.order(), Edit.of(terms(), other)))
+    if each(true, false) {
+      team.deliver(1001, "DN-1", 1)
+    } else {
+      _ = team.bill(1001, "A-1", line(1, 1, 2.00))
+    }
+
+    expect team.buyer.send(Server.orders.amend(1001, Edit.of(other, terms()))) fails e
+      and e.message.contains("only its number of packs")
+  })
+}
+
+test "a delivery isn't recorded on an order that has become one for other goods" {
+  play(() => {
+    team = hired()
+    recording = Server.deliveries.record(team.label(team.order()), receipt("DN-1", 5))
+    _ = team.buyer.send(Server.orders.amend(1001, Edit.of(terms(), terms("Tape"))))
+    expect team.warehouse.send(recording) fails e and e.code == "changed_elsewhere"
+  })
+}
+
+test "closing an order moves its shortage from the warehouse to the buyers" with test_tabs {
+  play(() => {
+    team = hired()
+    team.deliver(team.order(), "DN-1", 200)
+    id = team.bill(1001, "A-1", line(10, 24, 48.00))
+    balance = Seen.of(Balance { number: 1001, revision: 0, is_closed: false, missing_units: 40 })
+    clerk = team.clerk.open_tab("/orders/1001")
+    expect not clerk.is_visible("Close order") and not clerk.is_visible("Edit order")
+    expect team.clerk.send(Server.orders.set_closed(balance, true)) fails e and e.kind is :forbidden
+    expect team.clerk.send(Server.orders.amend(1001, Edit.of(terms(), terms(due_in: 9)))) fails e
+      and e.kind is :forbidden
+
+    tab = team.buyer.open_tab("/orders/1001")
+    tab.click("Close order")
+    expect tab.has_text(css("dialog"), "the missing 40 units")
+    tab.click("Close it")
+    expect team.invoice(id).stages == [:over_order]
+      and team.warehouse.send(Server.deliveries.awaited()).is_empty()
+    expect not team.warehouse.open_tab("/orders/1001").is_visible("Record delivery")
+    expect team.deliver(1001, "DN-2", 40) fails e
+      and e.message == "PO-1001 has been closed. Ask a buyer to reopen it."
+
+    tab.click("Reopen order")
+    expect team.buyer.send(Server.orders.set_closed(balance, true)) fails e
+      and e.code == "changed_elsewhere"
+    expect team.invoice(id).stages == [:short]
   })
 }

@@ -1,11 +1,15 @@
 // A buyer's forms for an order.
+import calls
 import editing { Draft }
 import icons { Icon }
 import router
-import ../../src/orders
+import widgets/dialog
+import ../../share/names { order_name }
+import ../../src/orders { Balance, OrderBooks }
 import ../../src/records { Terms }
 import ./forms { Field, FormDialog, FormFooter }
 import ./line_fields { LineFields }
+import ./words
 
 pub view NewOrderButton() {
   var is_open = false
@@ -36,9 +40,66 @@ view NewOrderDialog(on.close) {
   </FormDialog>
 }
 
-view TermsFields(edit terms: Draft<Terms>) {
-  <Field label="Supplier" value={edit @terms.supplier} required/>
-  <Field label="Item" value={edit @terms.item} required/>
-  <LineFields line={edit @terms.line}/>
+pub view EditOrderButton(books: OrderBooks) {
+  var is_open = false
+
+  <button on.click={@is_open = true}><Icon name={icons.pencil}/>"Edit order"</button>
+  if @is_open {
+    <EditOrderDialog books={books} on.close={@is_open = false}/>
+  }
+}
+
+view EditOrderDialog(books: OrderBooks, on.close) {
+  live number = books.balance.number
+  live about = if books.is_in_use {
+    "It has a delivery or an invoice, so only the packs and the date can change."
+  } else {
+    "Nothing has been delivered or billed, so you can change any of it."
+  }
+
+  var draft = Draft.of(books.terms)
+
+  <FormDialog title="Edit {order_name(@number)}" about={@about} on.close={on.close()}>
+    <form
+      edits={edit @draft}
+      key={@number}
+      on.submit={
+        await Server.orders.amend(@number, form)
+        await on.close()
+      }
+    >
+      <TermsFields terms={edit @draft} is_locked={books.is_in_use}/>
+      <FormFooter submit="Save order" on.close={on.close()}/>
+    </form>
+  </FormDialog>
+}
+
+view TermsFields(edit terms: Draft<Terms>, is_locked: Bool = false) {
+  <Field label="Supplier" value={edit @terms.supplier} required disabled={is_locked}/>
+  <Field label="Item" value={edit @terms.item} required disabled={is_locked}/>
+  <LineFields line={edit @terms.line} is_locked={is_locked}/>
   <Field label="Delivery due" type="date" value={edit @terms.due_on} required/>
+}
+
+pub view CloseOrderButton(balance: Balance) {
+  live decision = calls.deciding_on(balance)
+
+  fn close() {
+    detail = "The warehouse will stop expecting the missing {words.units(balance.missing_units)}, and no invoice will be paid for them."
+    if await dialog.confirm(
+      "Close {order_name(balance.number)}?",
+      detail: detail,
+      accept: "Close it",
+    ) {
+      await Server.orders.set_closed(@decision.seen, true)
+    }
+  }
+
+  if balance.is_closed {
+    <button class="ghost" on.click={await Server.orders.set_closed(@decision.seen, false)}>
+      "Reopen order"
+    </button>
+  } else if balance.missing_units > 0 {
+    <button class="ghost" on.click={await close()}>"Close order"</button>
+  }
 }

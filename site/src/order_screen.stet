@@ -10,6 +10,7 @@ import ./delivery_forms { RecordDeliveryDialog }
 import ./delivery_table { DeliveryTable }
 import ./invoice_table { InvoiceTable }
 import ./layout { Shell }
+import ./order_forms { CloseOrderButton, EditOrderButton }
 import ./order_parts { ProgressBadge, Stat }
 import ./today { days_late }
 import ./words
@@ -30,11 +31,17 @@ view OrderScreen(number: Int) at "/orders/{number}" in Shell {
         <ProgressBadge progress={@order.progress}/>
       </p>
     </hgroup>
-    if @profile.may.has(:receive_goods) and @order.progress is not :closed {
-      <button class="primary" on.click={@is_recording = true}>
-        <Icon name={icons.package_plus}/>"Record delivery"
-      </button>
-    }
+    <div class="row">
+      if @profile.may.has(:manage_orders) and @books is some(books) {
+        <CloseOrderButton balance={books.balance}/>
+        <EditOrderButton books={books}/>
+      }
+      if @profile.may.has(:receive_goods) and @order.progress is not :closed {
+        <button class="primary" on.click={@is_recording = true}>
+          <Icon name={icons.package_plus}/>"Record delivery"
+        </button>
+      }
+    </div>
   </header>
   <dl class="stats"><GoodsStats order={@order}/></dl>
   <section>
