@@ -6,6 +6,7 @@ import server/backend { User }
 import ./access
 import ./billing { InvoiceId, InvoiceRow }
 import ./goods { DeliveryRow }
+import ./history { Event }
 import ./state { State }
 
 export query list(user: User, db: State, query: Query) -> ServerPage<InvoiceRow> {
@@ -35,11 +36,11 @@ pub data Source { delivery: DeliveryRow, units: Int }
 
 pub Source is fields.Fields
 
-pub data InvoiceSheet { invoice: InvoiceRow, sources: List<Source> }
+pub data InvoiceSheet { invoice: InvoiceRow, sources: List<Source>, events: List<Event> }
 
 export query one(user: User, db: State, id: InvoiceId) -> InvoiceSheet {
   order = access.money_viewer(db, user).order(db, id.order)
-  _ = billing.invoice_at(order, id.position)
+  events = history.of_invoice(db, billing.invoice_at(order, id.position))
   (rows, deliveries) = (billing.invoice_rows(order, user.id), goods.delivery_rows(db, order))
   invoice = rows[id.position]
   InvoiceSheet {
@@ -48,5 +49,6 @@ export query one(user: User, db: State, id: InvoiceId) -> InvoiceSheet {
       delivery: deliveries[draw.delivery],
       units: draw.units,
     }),
+    events,
   }
 }

@@ -8,6 +8,7 @@ import server/private_rows { Private }
 import ./access
 import ./billing { InvoiceRow }
 import ./goods { OrderSummary }
+import ./history { Event }
 import ./records { Amendment, Order, Terms }
 import ./state { company, stamp_of, State }
 
@@ -17,7 +18,13 @@ export query one(user: User, db: State, number: Int) -> OrderSummary {
   access.viewer(db, user).summary(db, number)
 }
 
-pub data OrderBooks { terms: Terms, is_in_use: Bool, balance: Balance, invoices: List<InvoiceRow> }
+pub data OrderBooks {
+  terms: Terms,
+  is_in_use: Bool,
+  balance: Balance,
+  invoices: List<InvoiceRow>,
+  events: List<Event>,
+}
 
 // This is none for the warehouse, whose screen for an order leaves it out.
 export query books(user: User, db: State, number: Int) -> OrderBooks? {
@@ -29,6 +36,7 @@ export query books(user: User, db: State, number: Int) -> OrderBooks? {
     is_in_use: is_in_use(order),
     balance: balance_of(order),
     invoices: billing.invoice_rows(order, user.id),
+    events: history.of_order(db, order),
   }
 }
 

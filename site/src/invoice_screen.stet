@@ -10,6 +10,7 @@ import ./invoice_parts { is_with_buyer, StageBadges }
 import ./layout { Shell }
 import ./match_checks { MatchChecks }
 import ./order_parts { Stat }
+import ./timeline { Timeline }
 import ./today { days_late }
 import ./words
 
@@ -54,6 +55,7 @@ view InvoiceScreen(order: Int, position: Int) at "/invoices/{order}/{position}" 
       <SourceTable sources={@sheet.sources}/>
     </section>
   }
+  <Timeline events={@sheet.events}/>
 }
 
 view InvoiceStats(invoice: InvoiceRow) {

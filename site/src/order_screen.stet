@@ -12,6 +12,7 @@ import ./invoice_table { InvoiceTable }
 import ./layout { Shell }
 import ./order_forms { CloseOrderButton, EditOrderButton }
 import ./order_parts { ProgressBadge, Stat }
+import ./timeline { Timeline }
 import ./today { days_late }
 import ./words
 
@@ -69,6 +70,7 @@ view OrderScreen(number: Int) at "/orders/{number}" in Shell {
         empty="Nothing has been billed yet."
       />
     </section>
+    <Timeline events={books.events}/>
   }
   if @is_recording {
     <RecordDeliveryDialog order={@order} on.close={@is_recording = false}/>
