@@ -34,8 +34,7 @@ test "only an admin can tell what a member's email address is" with scenarios {
 // Each job is refused everything but what's listed for it, so a new route is tested too.
 const own_account = "/_calls/account/* /_calls/reset/* /_calls/session /_calls/sign_out /_calls/changes /_calls/desks/workload"
 
-const see_goods =
-  "/_calls/orders/list /_calls/orders/one /_calls/orders/books /_calls/deliveries/on_order"
+const see_goods = "/_calls/orders/list /_calls/orders/one"
 
 const see_money = "/_calls/invoices/*"
 

@@ -6,7 +6,7 @@ import server/backend { Tx, User }
 import ../share/names { order_name }
 import ../share/packs { Units }
 import ./access
-import ./goods { DeliveryRow, OrderLabel, OrderSummary }
+import ./goods { OrderLabel, OrderSummary }
 import ./matching
 import ./records { Correction, Decision, Delivery, Order, Reason, Receipt }
 import ./state { stamp_of, State }
@@ -17,10 +17,6 @@ export query awaited(user: User, db: State) -> List<OrderSummary> {
   active
     .filter(order => order.missing_units > 0)
     .sorted_by(order => (order.short_units == 0, order.due_on))
-}
-
-export query on_order(user: User, db: State, number: Int) -> List<DeliveryRow> {
-  access.viewer(db, user).deliveries(db, number)
 }
 
 export mutation record(edit db: State, edit tx: Tx, seen: Seen<OrderLabel>, receipt: Receipt) {

@@ -142,6 +142,6 @@ test "a delivery that was recorded by mistake is corrected to 0, by the warehous
     expect team.warehouse.send(Server.deliveries.correct(seen, 90, "Late")) fails e
       and e.code == "changed_elsewhere"
     team.deliver(1001, "DN-1", 10)
-    expect team.buyer.send(Server.orders.one(1001)).delivered_units == 10
+    expect team.buyer.send(Server.orders.one(1001)).summary.delivered_units == 10
   })
 }

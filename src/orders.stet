@@ -7,17 +7,14 @@ import server/backend { Tx, User }
 import server/private_rows { Private }
 import ./access
 import ./billing { InvoiceRow }
-import ./goods { OrderSummary }
+import ./goods { DeliveryRow, OrderSummary }
 import ./history { Event }
 import ./records { Amendment, Order, Terms }
 import ./state { company, stamp_of, State }
 
 const first_number = 1001
 
-export query one(user: User, db: State, number: Int) -> OrderSummary {
-  access.viewer(db, user).summary(db, number)
-}
-
+// The side of an order that only buyers and clerks see.
 pub data OrderBooks {
   terms: Terms,
   is_in_use: Bool,
@@ -26,16 +23,23 @@ pub data OrderBooks {
   events: List<Event>,
 }
 
-// This is none for the warehouse, whose screen for an order leaves it out.
-export query books(user: User, db: State, number: Int) -> OrderBooks? {
+pub data OrderSheet { summary: OrderSummary, deliveries: List<DeliveryRow>, books: OrderBooks? }
+
+export query one(user: User, db: State, number: Int) -> OrderSheet {
   viewer = access.viewer(db, user)
-  if not viewer.sees_money { return none }
-  order = viewer.order(db, number)
+  OrderSheet {
+    summary: viewer.summary(db, number),
+    deliveries: viewer.deliveries(db, number),
+    books: if viewer.sees_money { books_of(db, viewer.order(db, number), user.id) } else { none },
+  }
+}
+
+fn books_of(db: State, order: Order, viewer_id: Str) -> OrderBooks {
   OrderBooks {
     terms: order.terms,
     is_in_use: is_in_use(order),
     balance: balance_of(order),
-    invoices: billing.invoice_rows(order, user.id),
+    invoices: billing.invoice_rows(order, viewer_id),
     events: history.of_order(db, order),
   }
 }

@@ -3,6 +3,7 @@ import server/scenarios
 import ../share/packs { line }
 import ./deliveries
 import ./main { play }
+import ./payables
 import ./team { hired, receipt, rows, stats, terms, type_line }
 
 with scenarios
@@ -145,5 +146,29 @@ test "closing an order moves its shortage from the warehouse to the buyers" with
     expect team.buyer.send(Server.orders.set_closed(balance, true)) fails e
       and e.code == "changed_elsewhere"
     expect team.invoice(id).stages == [:short]
+  })
+}
+
+test "the picture of an order joins each invoice to its own units" with test_tabs {
+  play(() => {
+    team = hired()
+    team.deliver(team.order(terms(ordered: line(200, 1, 2.00))), "DN-1", 50)
+    team.deliver(1001, "DN-2", 100)
+    mistyped = team.bill(1001, "A-1", line(50, 1, 2.00))
+    team.release(team.bill(1001, "A-2", line(2, 10, 20.00)))
+    team.clerk.send(Server.payables.void(mistyped, "Typo"))
+    _ = team.bill(1001, "A-3", line(160, 1, 2.00))
+
+    tab = team.buyer.open_tab("/orders/1001")
+    expect tab.texts(css(".block")) == ["DN-1 50", "DN-2 100", "Missing 50", "A-2 20", "A-3 160"]
+    expect tab.texts(css(".block.paid")) == ["A-2 20"] and tab.count(css(".unit-flow path")) == 3
+    expect tab.attribute(css(".block.paid"), "style")?.contains("10%") == true
+    for (tip, outline) in [
+      ("20 units from DN-2 to A-2", "M25 0 C25 5 0 5 0 10 H10 C10 5 35 5 35 0 Z"),
+      ("50 units from DN-1 to A-3", "M0 0 C0 5 10 5 10 10 H35 C35 5 25 5 25 0 Z"),
+      ("80 units from DN-2 to A-3", "M35 0 C35 5 35 5 35 10 H75 C75 5 75 5 75 0 Z"),
+    ] {
+      expect tab.attribute(css("path[data-tip='{tip}']"), "d") == outline
+    }
   })
 }

@@ -43,7 +43,7 @@ pub fn Team.order(self, ordered: Terms = terms()) -> Int {
 }
 
 pub fn Team.label(self, number: Int) -> Seen<OrderLabel> {
-  Seen.of(@buyer.send(Server.orders.one(number)).label)
+  Seen.of(@buyer.send(Server.orders.one(number)).summary.label)
 }
 
 pub fn receipt(note_number: Str, units: Int) -> Receipt {

@@ -3,7 +3,6 @@ import icons { Icon }
 import ../../share/names { order_name }
 import ../../share/packs { Line }
 import ../../src/account
-import ../../src/deliveries
 import ../../src/goods { OrderSummary }
 import ../../src/orders
 import ./delivery_forms { RecordDeliveryDialog }
@@ -14,13 +13,13 @@ import ./order_forms { CloseOrderButton, EditOrderButton }
 import ./order_parts { ProgressBadge, Stat }
 import ./timeline { Timeline }
 import ./today { days_late }
+import ./unit_flow { UnitFlow }
 import ./words
 
 view OrderScreen(number: Int) at "/orders/{number}" in Shell {
   live profile = await Server.account.profile()
-  live order = await Server.orders.one(number)
-  live arrivals = await Server.deliveries.on_order(number)
-  live books = await Server.orders.books(number)
+  live sheet = await Server.orders.one(number)
+  live order = @sheet.summary
   var is_recording = false
 
   <title>{order_name(number)}</title>
@@ -33,7 +32,7 @@ view OrderScreen(number: Int) at "/orders/{number}" in Shell {
       </p>
     </hgroup>
     <div class="row">
-      if @profile.may.has(:manage_orders) and @books is some(books) {
+      if @profile.may.has(:manage_orders) and @sheet.books is some(books) {
         <CloseOrderButton balance={books.balance}/>
         <EditOrderButton books={books}/>
       }
@@ -45,15 +44,25 @@ view OrderScreen(number: Int) at "/orders/{number}" in Shell {
     </div>
   </header>
   <dl class="stats"><GoodsStats order={@order}/></dl>
+  if @sheet.books is some(books) and books.invoices.any(invoice => invoice.stands) {
+    <section>
+      <h2>"Where the units go"</h2>
+      <UnitFlow
+        deliveries={@sheet.deliveries}
+        invoices={books.invoices}
+        missing_units={@order.missing_units}
+      />
+    </section>
+  }
   <section>
     <h2>"Deliveries"</h2>
     <DeliveryTable
       order={number}
-      deliveries={@arrivals}
+      deliveries={@sheet.deliveries}
       may_correct={@profile.may.has(:receive_goods)}
     />
   </section>
-  if @books is some(books) {
+  if @sheet.books is some(books) {
     <section>
       <header>
         <h2>"Invoices, in the order entered"</h2>

@@ -1,0 +1,99 @@
+// A picture of where an order's units go. Deliveries lie end to end along the top, and invoices
+// along the bottom, each as wide as its units. A ribbon joins the units that pay for an invoice.
+import ../../src/billing { InvoiceRow }
+import ../../src/goods { DeliveryRow }
+import ./invoice_parts { invoice_address }
+import ./words
+
+// `from` and `to` are where it starts along each lane, in units.
+data Ribbon { from: Int, to: Int, units: Int, is_paid: Bool, label: Text }
+
+fn ribbons(deliveries: [DeliveryRow], invoices: [InvoiceRow]) -> List<Ribbon> {
+  var next_unit = List.filled_by(deliveries.size, at => deliveries[..at].sum(it => it.units))
+  var drawn = List<Ribbon>(), invoice_start = 0
+  for invoice in invoices {
+    var to = invoice_start
+    for draw in invoice.found.draws {
+      drawn.push(Ribbon {
+        from: next_unit[draw.delivery],
+        to,
+        units: draw.units,
+        is_paid: not invoice.is_open,
+        label: "{words.units(draw.units)} from {deliveries[draw.delivery].receipt.note_number} to {invoice.bill.number}",
+      })
+
+      next_unit[draw.delivery] += draw.units
+      to += draw.units
+    }
+
+    invoice_start += invoice.bill.line.units()
+  }
+
+  drawn
+}
+
+// Both lists have to come from one query, so that each draw's delivery is there.
+pub view UnitFlow(deliveries: [DeliveryRow], invoices: [InvoiceRow], missing_units: Int) {
+  live billed = invoices.filter(invoice => invoice.stands)
+  live whole = max(
+    1,
+    max(
+      deliveries.sum(it => it.units) + missing_units,
+      @billed.sum(it => Int(it.bill.line.units())),
+    ),
+  )
+
+  <figure class="unit-flow">
+    <span class="lane-name">"Delivered"</span>
+    <div class="lane">
+      for delivery in deliveries if delivery.units > 0 {
+        <span class="block" style.width="{percent(delivery.units, @whole)}%">
+          <Caption name={delivery.receipt.note_number} units={delivery.units}/>
+        </span>
+      }
+      if missing_units > 0 {
+        <span class="block missing" style.width="{percent(missing_units, @whole)}%">
+          <Caption name="Missing" units={missing_units}/>
+        </span>
+      }
+    </div>
+    <svg viewBox="0 0 100 10" preserveAspectRatio="none" aria-hidden="true">
+      for position, ribbon in ribbons(deliveries, @billed) key position {
+        <path d={outline(ribbon, @whole)} class.paid={ribbon.is_paid} data-tip={ribbon.label}/>
+      }
+    </svg>
+    <span class="lane-name">"Billed"</span>
+    <div class="lane">
+      for invoice in @billed key invoice.id.position {
+        units = invoice.bill.line.units()
+        <a
+          class="block invoice"
+          class.paid={not invoice.is_open}
+          href={invoice_address(invoice.id)}
+          style.width="{percent(units, @whole)}%"
+        >
+          <Caption name={invoice.bill.number} units={units}/>
+        </a>
+      }
+    </div>
+    <figcaption class="row">
+      <span class="status success">"Released"</span>
+      <span class="status primary">"Set aside for an open invoice"</span>
+    </figcaption>
+  </figure>
+}
+
+view Caption(name: Str, units: Int) {
+  <span class="caption" data-tip="{name}: {words.units(units)}">
+    <strong>{name}</strong>" "<small>{units.with_commas()}</small>
+  </span>
+}
+
+fn percent(units: Int, whole: Int) -> F64 { F64(units) * 100.0 / F64(whole) }
+
+fn outline(ribbon: Ribbon, whole: Int) -> Text {
+  (top, bottom) = (percent(ribbon.from, whole), percent(ribbon.to, whole))
+  (top_end, bottom_end) =
+    (percent(ribbon.from + ribbon.units, whole), percent(ribbon.to + ribbon.units, whole))
+  "M{top} 0 C{top} 5 {bottom} 5 {bottom} 10 H{bottom_end} C{bottom_end} 5 {top_end} 5 {top_end} 0 Z"
+}
