@@ -15,10 +15,13 @@
 .sign-in-again::backdrop { background: var(--background) }
 fieldset[name=code] { display: contents }
 
-.two-lines, .account > .wide-only { display: grid; justify-items: inherit; line-height: 1.35 }
+.two-lines { display: grid; justify-items: inherit; line-height: 1.35 }
 .two-lines > small, .account small { color: var(--muted-foreground); font-weight: 400 }
 .account { height: auto; padding: .375rem; text-align: start; white-space: normal }
-.badges { display: flex; gap: .25rem }
+.account small { display: block }
+.stats { margin-block-end: 1.75rem }
+.row-link { font-weight: 600 }
+.badges { display: flex; flex-wrap: wrap; gap: .25rem }
 .form-dialog { width: 34rem }
 .form-dialog > hgroup { margin-block-end: 1.25rem }
 .side-by-side { display: grid; grid-auto-flow: column; grid-auto-columns: minmax(0, 1fr); gap: .75rem; align-items: start }

@@ -19,7 +19,7 @@ test "an invoice shows its share of each delivery, after those ahead of it" with
     expect checks(tab) == [
       "Price matches $2.00 a unit, as ordered.",
       "Within the order The order has room for its 60 units.",
-      "Goods received Deliveries cover 60 of its 60 units on order.",
+      "Goods received Deliveries cover 60 of its 60 units.",
     ]
 
     tab.visit("/invoices/1001/1")
@@ -33,7 +33,7 @@ test "an invoice shows its share of each delivery, after those ahead of it" with
     expect checks(tab) == [
       "Price gap $2.10 a unit, but ordered at $2.00. That's $20.00 more in all. For a buyer to settle",
       "Over the order It bills 200 units, and the order has 180 left. That's 20 too many. For a buyer to settle",
-      "Goods missing Deliveries cover 90 of its 180 units on order. That's 90 short. For the warehouse to settle",
+      "Goods missing Deliveries cover 90 of the 180 units on order. That's 90 short. For the warehouse to settle",
     ]
 
     tab.visit("/invoices/1001/2")

@@ -31,7 +31,7 @@ test "a clerk finds the order, sees how the invoice will match, and enters it" w
     expected: List<Text> = [
       "Price gap $1.95 a unit, but ordered at $2.00. That's $4.00 less in all. For a buyer to settle",
       "Within the order The order has room for its 80 units.",
-      "Goods missing Deliveries cover 60 of its 80 units on order. That's 20 short. For the warehouse to settle",
+      "Goods missing Deliveries cover 60 of its 80 units. That's 20 short. For the warehouse to settle",
     ]
     expect checks(tab) == expected
     tab.click("Save invoice")

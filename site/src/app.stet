@@ -7,7 +7,7 @@ import ./gaps_screen
 import ./home_screen
 import ./invoice_screen
 import ./invoices_screen
-import ./layout { Lobby }
+import ./layout { LobbyFrame, Shell }
 import ./new_invoice_screen
 import ./order_screen
 import ./orders_screen
@@ -22,12 +22,13 @@ const config = site.Config {}
 
 // This takes a screen's place if there's no such address, or if a query that the screen awaits is
 // refused.
-view ErrorPage(error: CallError) at else in Lobby {
+view ErrorPage(error: CallError) at else in Shell {
   // If a session has just ended, the layout is already offering a sign-in.
   if error.kind is :signed_out and not Server.session_ended {
-    <SignInForm/>
+    <LobbyFrame><SignInForm/></LobbyFrame>
   } else {
-    <h1>{error.message}</h1>
-    <a href="/">"Back to your desk"</a>
+    <div class="empty">
+      <h2>{error.message}</h2><a class="button" href="/">"Back to your desk"</a>
+    </div>
   }
 }

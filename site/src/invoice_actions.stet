@@ -60,9 +60,7 @@ pub view RejectButton(invoice: InvoiceRow) {
   live decision = calls.deciding_on(standing_of(invoice))
   var is_asking = false
 
-  <button class="ghost" aria-label="Reject {invoice.bill.number}" on.click={@is_asking = true}>
-    "Reject"
-  </button>
+  <button aria-label="Reject {invoice.bill.number}" on.click={@is_asking = true}>"Reject"</button>
   if @is_asking {
     <ReasonDialog
       title="Reject invoice {invoice.bill.number}?"
@@ -81,9 +79,7 @@ pub view RejectButton(invoice: InvoiceRow) {
 pub view VoidButton(invoice: InvoiceRow) {
   var is_asking = false
 
-  <button class="ghost" aria-label="Void {invoice.bill.number}" on.click={@is_asking = true}>
-    "Void"
-  </button>
+  <button aria-label="Void {invoice.bill.number}" on.click={@is_asking = true}>"Void"</button>
   if @is_asking {
     <ReasonDialog
       title="Void invoice {invoice.bill.number}?"

@@ -26,7 +26,9 @@ pub view Layout(children: view()) {
 }
 
 // Goes around the screens that a visitor may see.
-pub view Lobby(children: view()) in Layout {
+pub view Lobby(children: view()) in Layout { <LobbyFrame>children()</LobbyFrame> }
+
+pub view LobbyFrame(children: view()) {
   <main class="flow narrow lobby">
     <p class="brand"><Icon name={icons.tally_5}/>"Tally"</p>
     children()

@@ -7,6 +7,11 @@ import ./words { unit_price, units }
 pub view MatchChecks(ordered: Line, billed: Line, found: Match) {
   live gap = price_gap(ordered, billed)
   live on_order = billed.units() - found.unordered_units
+  live which_units = if found.unordered_units == 0 {
+    "its {units(@on_order)}"
+  } else {
+    "the {units(@on_order)} on order"
+  }
 
   <ul class="checks">
     <Check
@@ -46,7 +51,7 @@ pub view MatchChecks(ordered: Line, billed: Line, found: Match) {
         title={if found.short_units == 0 { "Goods received" } else { "Goods missing" }}
         waits_for="the warehouse"
       >
-        "Deliveries cover {(@on_order - found.short_units).with_commas()} of its {units(@on_order)} on order."
+        "Deliveries cover {(@on_order - found.short_units).with_commas()} of {@which_units}."
         if found.short_units > 0 { " That's {found.short_units.with_commas()} short." }
       </Check>
     }

@@ -2,6 +2,7 @@
 import calls
 import editing { Draft }
 import router
+import text_search
 import widgets/combobox { Combobox }
 import ../../share/packs { Line }
 import ../../src/payables { BillableOrder }
@@ -17,16 +18,24 @@ import ./words
 view PickOrderScreen(edit search: Text = "") at "/payables/new" in Shell {
   live found = await Server.payables.find_orders(@search)
 
+  // A quick typist can press Enter before the server answers, and mustn't get an earlier search's
+  // order.
+  live offered = @found.filter(
+    order => @search.words()
+      .list()
+      .all(word => text_search.contains(words.order_title(order.label), word))
+  )
+
   <title>"Enter an invoice"</title>
   <header><hgroup><h1>"Enter an invoice"</h1><p>"Which order is it for?"</p></hgroup></header>
-  <div class="card stack order-picker">
+  <div class="stack order-picker">
     <Combobox
       aria-label="Find the order"
       placeholder="Order number, supplier or item"
       autofocus
       mode={:always_open}
       text={@search}
-      options={@found}
+      options={@offered}
       no_options="No order matches that."
       on.input={@search = value}
       on.pick={router.push("/payables/new/{value.label.number}")}

@@ -96,10 +96,8 @@ pub view CloseOrderButton(balance: Balance) {
   }
 
   if balance.is_closed {
-    <button class="ghost" on.click={await Server.orders.set_closed(@decision.seen, false)}>
-      "Reopen order"
-    </button>
+    <button on.click={await Server.orders.set_closed(@decision.seen, false)}>"Reopen order"</button>
   } else if balance.missing_units > 0 {
-    <button class="ghost" on.click={await close()}>"Close order"</button>
+    <button on.click={await close()}>"Close order"</button>
   }
 }

@@ -36,7 +36,7 @@ view PeopleScreen() at "/people" in Shell {
           <Avatar name={person.name}/>
           <div class="two-lines">{person.name}<small>{person.email}</small></div>
         </div>
-        "jobs" => <div class="row">
+        "jobs" => <div class="row jobs">
           for job in Job.all key job { <JobBox person={person} job={job}/> }
         </div>
         "account" => <AccountBadges person={person}/>

@@ -57,11 +57,7 @@ pub view UnitFlow(deliveries: [DeliveryRow], invoices: [InvoiceRow], missing_uni
         </span>
       }
     </div>
-    <svg viewBox="0 0 100 10" preserveAspectRatio="none" aria-hidden="true">
-      for position, ribbon in ribbons(deliveries, @billed) key position {
-        <path d={outline(ribbon, @whole)} class.paid={ribbon.is_paid} data-tip={ribbon.label}/>
-      }
-    </svg>
+    <Ribbons drawn={ribbons(deliveries, @billed)} whole={@whole}/>
     <span class="lane-name">"Billed"</span>
     <div class="lane">
       for invoice in @billed key invoice.id.position {
@@ -81,6 +77,27 @@ pub view UnitFlow(deliveries: [DeliveryRow], invoices: [InvoiceRow], missing_uni
       <span class="status primary">"Set aside for an open invoice"</span>
     </figcaption>
   </figure>
+}
+
+view Ribbons(drawn: [Ribbon], whole: Int) {
+  <div class="ribbons" aria-hidden="true">
+    <svg viewBox="0 0 100 10" preserveAspectRatio="none">
+      for position, ribbon in drawn key position {
+        <path d={outline(ribbon, whole)} class.paid={ribbon.is_paid} data-tip={ribbon.label}/>
+      }
+    </svg>
+    // A ribbon that's narrow, or that crosses others, has only its tooltip.
+    for position, ribbon in drawn key position {
+      if ribbon.from == ribbon.to and ribbon.units * 8 >= whole {
+        <small
+          style.left="{percent(ribbon.from, whole)}%"
+          style.width="{percent(ribbon.units, whole)}%"
+        >
+          "↓ {ribbon.units.with_commas()}"
+        </small>
+      }
+    }
+  </div>
 }
 
 view Caption(name: Str, units: Int) {

@@ -1,0 +1,1 @@
+.jobs { --gap: .5rem 1.5rem }
