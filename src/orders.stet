@@ -1,5 +1,6 @@
 // Finding orders, and what buyers do to them.
 import calls { Edit, Seen }
+import text_search
 import unicode
 import extra/data_table { Query, ServerPage }
 import extra/text_order
@@ -13,6 +14,7 @@ import ./records { Amendment, Order, Terms }
 import ./state { company, stamp_of, State }
 
 const first_number = 1001
+const most_suggestions = 8
 
 // The side of an order that only buyers and clerks see.
 pub data OrderBooks {
@@ -63,6 +65,20 @@ export query list(user: User, db: State, query: Query) -> ServerPage<OrderSummar
 
   if sort.is_descending { found.reverse() }
   query.page_of(found)
+}
+
+// Earlier orders' suppliers. A duplicate invoice is only caught if the name is spelled the same
+// way.
+export query suppliers(user: User, db: State, typed: Text) -> List<Text> {
+  viewer = access.viewer_for(db, user, :manage_orders)
+  var found = Map<Text, Text>()
+  for number in db.orders.all().reversed().keys() {
+    name = copy viewer.order(db, number).terms.supplier
+    if text_search.contains(name, typed) { _ = found.get_or_insert(unicode.name_key(name), name) }
+    if found.size == most_suggestions { break }
+  }
+
+  found.values()
 }
 
 // ## Changing orders

@@ -35,6 +35,19 @@ test "a buyer sees an order in single units as they type it, and places it" with
   })
 }
 
+test "a buyer is offered each earlier supplier once" with test_tabs {
+  play(() => {
+    team = hired()
+    for supplier in ["NORDPACK", "Acme", "Nordpack"] { _ = team.order(terms(supplier: supplier)) }
+    tab = team.buyer.open_tab("/orders")
+    tab.click("New order")
+    tab.type("Supplier", "nor")
+    expect tab.texts(css("[role=option]")) == ["Nordpack"]
+    tab.click(css("[role=option]"))
+    expect tab.value("Supplier") == "Nordpack"
+  })
+}
+
 test "orders can be searched, sorted and paged" {
   play(() => {
     team = hired()

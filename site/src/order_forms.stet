@@ -3,10 +3,11 @@ import calls
 import editing { Draft }
 import icons { Icon }
 import router
+import widgets/combobox { Combobox }
 import widgets/dialog
 import ../../share/names { order_name }
 import ../../src/orders { Balance, OrderBooks }
-import ../../src/records { Terms }
+import ../../src/records { Name, Terms }
 import ./forms { Field, FormDialog, FormFooter }
 import ./line_fields { LineFields }
 import ./words
@@ -75,10 +76,34 @@ view EditOrderDialog(books: OrderBooks, on.close) {
 }
 
 view TermsFields(edit terms: Draft<Terms>, is_locked: Bool = false) {
-  <Field label="Supplier" value={edit @terms.supplier} required disabled={is_locked}/>
+  if is_locked {
+    <Field label="Supplier" value={edit @terms.supplier} disabled/>
+  } else {
+    <SupplierField supplier={edit @terms.supplier}/>
+  }
   <Field label="Item" value={edit @terms.item} required disabled={is_locked}/>
   <LineFields line={edit @terms.line} is_locked={is_locked}/>
   <Field label="Delivery due" type="date" value={edit @terms.due_on} required/>
+}
+
+view SupplierField(edit supplier: Draft<Name>) {
+  live known = Server.orders.suppliers(@supplier.text())
+
+  <div>
+    <label>
+      "Supplier"
+      <Combobox
+        text={@supplier.text()}
+        options={@known else []}
+        no_options=""
+        form-part={edit @supplier}
+        on.input={editing.enter(edit @supplier, value)}
+        on.pick={editing.enter(edit @supplier, value)}
+      >
+        view row(name) { {name} }
+      </Combobox>
+    </label>
+  </div>
 }
 
 pub view CloseOrderButton(balance: Balance) {
