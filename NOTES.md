@@ -37,3 +37,4 @@ The brief is silent on these. Each says what the app does today.
 - A delivery's count can be corrected downward, with a reason, but not below what released invoices took from it. Extra units are recorded as a new delivery. A correction can leave an invoice short after a later one was released.
 - Once an order has a delivery or an invoice, only its number of packs and its due date can change. Voided invoices and deliveries corrected to 0 don't count.
 - A buyer can close an order that's still missing units, and reopen it. A closed order takes no deliveries, and counts as being for just what has arrived.
+- The download lists every invoice that was ever released, oldest release first, with times in UTC. An apostrophe before an invoice's number keeps a spreadsheet from changing it.

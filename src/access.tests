@@ -36,7 +36,7 @@ const own_account = "/_calls/account/* /_calls/reset/* /_calls/session /_calls/s
 
 const see_goods = "/_calls/orders/list /_calls/orders/one"
 
-const see_money = "/_calls/invoices/*"
+const see_money = "/_calls/invoices/* /_calls/register/*"
 
 fn all_but(routes: [Str]) -> Text { "/_calls/* except {own_account} {routes.join(" ")}" }
 

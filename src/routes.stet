@@ -10,6 +10,7 @@ import ./invoices
 import ./orders
 import ./payables
 import ./people
+import ./register
 import ./reset
 import ./state { database }
 
@@ -30,6 +31,7 @@ pub fn add(edit router: backend.Router) {
   orders.add_routes(edit router)
   payables.add_routes(edit router)
   people.add_routes(edit router)
+  register.add_routes(edit router)
   reset.add_routes(edit router)
   backend.add_sign_out(edit router, database)
   router.background(() => account_mail.send_codes(database))

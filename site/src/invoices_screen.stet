@@ -1,8 +1,10 @@
 // Every invoice, a page at a time. The search, the filter and the sort are kept in the address.
+import browser
 import icons { Icon }
 import extra/data_table { Query }
 import ../../src/account
 import ../../src/invoices
+import ../../src/register
 import ./invoice_table { invoice_columns, InvoiceCell, row_id }
 import ./layout { Shell }
 
@@ -48,11 +50,14 @@ view InvoicesScreen(
     <hgroup>
       <h1>"Invoices"</h1><p>"Everything that suppliers have billed, and where it stands."</p>
     </hgroup>
-    if @profile.may.has(:handle_invoices) {
-      <div class="row">
+    <div class="row">
+      <button on.click={await download_register()}>
+        <Icon name={icons.download}/>"Download released"
+      </button>
+      if @profile.may.has(:handle_invoices) {
         <a class="button primary" href="/payables/new"><Icon name={icons.plus}/>"Enter invoice"</a>
-      </div>
-    }
+      }
+    </div>
   </header>
   <data_table.DataTable
     table={@table}
@@ -60,4 +65,9 @@ view InvoicesScreen(
     empty="No invoices have been entered yet."
     cell={InvoiceCell}
   />
+}
+
+fn download_register() {
+  text = await Server.register.as_csv()
+  Files.download(File([text], "released-invoices.csv"))
 }
