@@ -1,3 +1,5 @@
+import calls { Edit }
+import extra/data_table { Query }
 import server/access_test { Customer }
 import server/scenarios { anonymous }
 import server/two_worlds
@@ -5,8 +7,11 @@ import ../share/job { Job }
 import ../share/packs { line }
 import ./account { joined, signed_in }
 import ./main { play }
+import ./orders
+import ./payables
 import ./people { invited }
-import ./team { Team, terms }
+import ./records { Bill }
+import ./team { day, hired, Team, terms }
 
 // This finds each export by itself, including any that's added later, and fails if someone can use
 // one that isn't for their job. Everyone works on the same orders, so all routes are shared.
@@ -15,9 +20,8 @@ test "each route refuses those whose job it isn't" with scenarios {
   access_test.run(play, set_up_users, [:shared("/*")])
 }
 
-// The test above lets a `:shared` route send anything. This one plays a scene twice, changing only
-// a secret, and fails if any route then sends an outsider something different. Copy it for each
-// thing that your app hides, such as a private title or a bid.
+// Each of these plays a scene twice, changing only a secret, and fails if any route then sends an
+// outsider something different.
 test "only an admin can tell what a member's email address is" with scenarios {
   set_time_limit(5m)
   two_worlds.run(play, worlds => {
@@ -27,6 +31,44 @@ test "only an admin can tell what a member's email address is" with scenarios {
       outsiders: [bo, anonymous()],
       () => admin.post_call(Server.people.invite("Ann", "ann@example.com", [])),
       () => admin.post_call(Server.people.invite("Ann", "amy@example.com", [])),
+    )
+  })
+}
+
+test "the warehouse can't tell an order's price" with scenarios {
+  set_time_limit(5m)
+  two_worlds.run(play, worlds => {
+    team = hired()
+    _ = team.order()
+    _ = worlds.secretly_either(
+      owner: team.buyer,
+      outsiders: [team.warehouse],
+      () => team.buyer.post_call(Server.orders.place(terms(ordered: line(10, 24, 24.00)))),
+      () => team.buyer.post_call(Server.orders.place(terms(ordered: line(10, 24, 96.00)))),
+    )
+    _ = team.bill(1002, "A-1", line(5, 1, 1.00))
+
+    // The order of a list could give the price away too.
+    _ = team.warehouse.send(Server.orders.list(Query { sort: "total" }))
+
+    // So could an edit that guesses at it.
+    guess = terms(ordered: line(10, 24, 24.00))
+    _ = team.warehouse.post_call(Server.orders.amend(1002, Edit.of(guess, guess)))
+  })
+}
+
+test "the warehouse can't tell an invoice's number, price or date" with scenarios {
+  set_time_limit(5m)
+  two_worlds.run(play, worlds => {
+    team = hired()
+    order = team.label(team.order())
+    exact = Bill { number: "A-1", line: line(5, 2, 4.00), due_on: day(1) }
+    dearer = Bill { number: "B-2", line: line(10, 1, 3.00), due_on: day(2) }
+    _ = worlds.secretly_either(
+      owner: team.clerk,
+      outsiders: [team.warehouse],
+      () => team.clerk.post_call(Server.payables.enter(order, exact)),
+      () => team.clerk.post_call(Server.payables.enter(order, dearer)),
     )
   })
 }
