@@ -1,0 +1,95 @@
+// Two people who each have every job do things at random, through the real server. A mutation that
+// misses a check would be stopped by `State.rules` with a 500, which this notices.
+import calls { Edit, Seen }
+import server/scenarios { Reply, TestClient }
+import ../share/job { Job }
+import ../share/packs { line }
+import ./billing { Standing }
+import ./deliveries { Count }
+import ./gaps
+import ./main { play }
+import ./orders { OrderBooks, OrderSheet }
+import ./payables
+import ./people { invited }
+import ./records { Bill }
+import ./team { day, receipt, terms }
+
+type Few = Int where 1 <= it <= 4
+type Verdict = release | accept | reject | void
+
+type Move =
+  | deliver(Few)
+  | bill(Few, is_dearer: Bool)
+  | decide(Few, Verdict)
+  | lose_one(Few)
+  | resize(Few)
+  | close_or_reopen
+
+test "every move is either made or refused with a reason" (moves: [(Bool, Move); 24])
+    with scenarios {
+  set_time_limit(10m)
+  play(() => {
+    pair = ["Ann", "Bo"].map(name => invited(name, Job.all).0)
+    number = pair[0].send(Server.orders.place(terms(ordered: line(3, 4, 4.00))))
+    for turn, (is_bo, move) in moves {
+      person = pair[if is_bo { 1 } else { 0 }]
+      reply = make(person, move, "N-{turn}", person.send(Server.orders.one(number))) else continue
+      expect reply.status() == 200
+        or reply.contains(`"kind":"invalid"`)
+        or reply.contains("You recorded delivery")
+    }
+
+    // Just what a person's screen offers to release can be released by them.
+    for person in pair {
+      for invoice in books(person.send(Server.orders.one(number))).invoices {
+        releasing =
+          Server.payables.release(Seen.of(Standing { id: invoice.id, found: invoice.found }))
+        is_offered = invoice.stages == [:ready] and not invoice.relies_on_own_delivery
+        expect (person.post_call(releasing).status() == 200) == is_offered
+      }
+    }
+  })
+}
+
+fn books(sheet: OrderSheet) -> OrderBooks { sheet.books else panic("a clerk sees the books") }
+
+// Returns none if the move is about a record that isn't there.
+fn make(person: TestClient, move: Move, new_number: Str, sheet: OrderSheet) -> Reply? {
+  (order, seen) = (Seen.of(sheet.summary.label), books(sheet))
+  number = sheet.summary.label.number
+  match move {
+    :deliver(pairs) =>
+      person.post_call(Server.deliveries.record(order, receipt(new_number, pairs * 2)))
+    :bill(units, is_dearer) => {
+      billed = line(units, 1, if is_dearer { 1.10 } else { 1.00 })
+      person.post_call(Server.payables.enter(order, Bill {
+        number: new_number,
+        line: billed,
+        due_on: day(1),
+      }))
+    }
+    :decide(place, verdict) => {
+      invoice = try seen.invoices.get(place - 1)
+      decide(person, verdict, Standing { id: invoice.id, found: invoice.found })
+    }
+    :lose_one(place) => {
+      units = (try sheet.deliveries.get(place - 1)).units
+      counted = Seen.of(Count { order: number, position: place - 1, units })
+      person.post_call(Server.deliveries.correct(counted, max(0, units - 1), "Lost"))
+    }
+    :resize(packs) => person.post_call(
+      Server.orders.amend(number, Edit.of(seen.terms, terms(ordered: line(packs, 4, 4.00))))
+    )
+    :close_or_reopen =>
+      person.post_call(Server.orders.set_closed(Seen.of(seen.balance), not seen.balance.is_closed))
+  }
+}
+
+fn decide(person: TestClient, verdict: Verdict, standing: Standing) -> Reply {
+  person.post_call(match verdict {
+    :release => Server.payables.release(Seen.of(standing))
+    :accept => Server.gaps.accept(standing.id, "Fine")
+    :reject => Server.gaps.reject(Seen.of(standing), "No")
+    :void => Server.payables.void(standing.id, "Typo")
+  })
+}
