@@ -108,6 +108,7 @@ fn release_all(invoices: List<InvoiceRow>) -> Bool {
 
   var released = 0
   for invoice in invoices {
+    // allow(unchecked-edit): these are the rows as they were when they were ticked.
     await Server.payables.release(Seen.of(standing_of(invoice))) catch refusal {
       toasts.show("{invoice.bill.number}: {refusal.message}", kind: :error, duration: 0s)
       if refusal.kind is :unreachable | :uncertain | :signed_out { break }
