@@ -106,3 +106,10 @@ pub fn own_delivery(order: Order, draws: [Draw], user_id: Str) -> Delivery? {
   draw = try draws.first_where(it => order.deliveries[it.delivery].recorded.user_id == user_id)
   order.deliveries[draw.delivery]
 }
+
+pub fn check_may_release(order: Order, draws: [Draw], user_id: Str) {
+  delivery = own_delivery(order, draws, user_id) else return
+  fail calls.forbidden(
+    "You recorded delivery {delivery.receipt.note_number}, so another clerk has to release this invoice."
+  )
+}

@@ -7,9 +7,9 @@ import ../share/names { order_name }
 import ../share/packs { Units }
 import ./access
 import ./goods { OrderLabel, OrderSummary }
-import ./matching
-import ./records { Correction, Decision, Delivery, Order, Reason, Receipt }
-import ./state { stamp_of, State }
+import ./order_changes
+import ./records { Order, Reason, Receipt }
+import ./state { State }
 
 export query awaited(user: User, db: State) -> List<OrderSummary> {
   viewer = access.viewer_for(db, user, :receive_goods)
@@ -23,7 +23,7 @@ export mutation record(edit db: State, edit tx: Tx, seen: Seen<OrderLabel>, rece
   var order = access.order_to_change(db, tx, :receive_goods, seen.value.number)
   seen.check_unchanged(goods.label_of(order))
   check_receipt(db, order, receipt, tx.now)
-  order.deliveries.push(Delivery { receipt, recorded: stamp_of(tx) })
+  order_changes.add_delivery(edit order, db.actor(tx), receipt)
   db.save_order(seen.value.number, order)
 }
 
@@ -69,27 +69,6 @@ export mutation correct(
   counted =
     order.deliveries.get(position)?.units() else fail calls.not_found("There's no such delivery.")
   seen.check_unchanged(Count { order: number, position, units: counted })
-
-  // Raising a count would add units under the name of whoever recorded it.
-  if units >= counted {
-    fail calls.invalid(
-      "Enter fewer than {counted.with_commas()}. If more came, record another delivery.",
-      field: "units",
-    )
-  }
-
-  paid = matching.paid_from(order, position)
-  if units < paid {
-    fail calls.invalid(
-      "Released invoices have used {paid.with_commas()} of these units, so the count can't go below that.",
-      field: "units",
-    )
-  }
-
-  order.deliveries[position].corrections.push(Correction {
-    units,
-    decision: Decision { stamp: stamp_of(tx), reason },
-  })
-
+  order_changes.correct(edit order, db.actor(tx), position, units, reason)
   db.save_order(number, order)
 }

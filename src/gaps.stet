@@ -4,8 +4,9 @@ import server/backend { Tx, User }
 import ./access
 import ./billing { InvoiceId, InvoiceRow, Standing }
 import ./matching
-import ./records { Decision, Reason }
-import ./state { stamp_of, State }
+import ./order_changes
+import ./records { Reason }
+import ./state { State }
 
 export query waiting(user: User, db: State) -> List<InvoiceRow> {
   viewer = access.viewer_for(db, user, :settle_gaps)
@@ -25,7 +26,7 @@ export mutation accept(edit db: State, edit tx: Tx, id: InvoiceId, reason: Reaso
     fail calls.invalid("This invoice is at the order's price, so there's no gap to accept.")
   }
 
-  order.invoices[id.position].accepted_gap = Decision { stamp: stamp_of(tx), reason }
+  order_changes.accept_gap(edit order, db.actor(tx), id.position, reason)
   db.save_order(id.order, order)
 }
 
@@ -41,6 +42,6 @@ export mutation reject(edit db: State, edit tx: Tx, seen: Seen<Standing>, reason
   }
 
   seen.check_unchanged(Standing { id, found })
-  order.invoices[id.position].status = :rejected(Decision { stamp: stamp_of(tx), reason })
+  order_changes.reject(edit order, db.actor(tx), id.position, reason)
   db.save_order(id.order, order)
 }

@@ -1,10 +1,12 @@
 // The rules about an order, which state.stet holds every change to. `was` and `now` are the order
 // before and after one. Nothing here calls matching.stet, so that a mistake there can't excuse
 // itself.
-import ./records { Delivery, Draw, Invoice, Order }
+import ./records { Delivery, Invoice, Order, Stamp }
 
-// Whoever is making a change, with the jobs that they had before it.
-pub data Actor { id: Text, is_buyer: Bool, is_warehouse: Bool, is_clerk: Bool }
+// Whoever is making a change and when, with the jobs that they had before it.
+pub data Actor { stamp: Stamp, is_buyer: Bool, is_warehouse: Bool, is_clerk: Bool }
+
+fn Actor.signed(self, stamp: Stamp) -> Bool { stamp == @stamp }
 
 // ## What's true of every order
 
@@ -42,13 +44,13 @@ pub fn pays_only_agreed_prices(order: Order) -> Bool {
 // ## Releasing
 
 pub fn recorder_does_not_release(was: Order, now: Order, actor: Actor) -> Bool {
-  every at, invoice in now.invoices {
-    match invoice.status {
-      :released(release) if was_open(was, at) =>
-        release.draws.all(draw => now.deliveries.get(draw.delivery)?.recorded.user_id != actor.id)
-      else => true
-    }
-  }
+  all_invoice_changes(was, now, (before, after) => {
+    :released(release) = after.status else return true
+    before.status is not :open
+      or release.draws.all(
+        draw => now.deliveries.get(draw.delivery)?.recorded.user_id != actor.stamp.user_id
+      )
+  })
 }
 
 // After a release, what was both ordered and delivered still covers each open invoice ahead of it.
@@ -68,58 +70,56 @@ fn was_open(was: Order, at: Int) -> Bool { (was.invoices.get(at)?.status else :o
 
 pub fn only_buyers_order(was: Order?, now: Order, actor: Actor) -> Bool {
   earlier =
-    was else return actor.is_buyer and now.placed.user_id == actor.id and now.amendments.is_empty()
+    was else return actor.is_buyer and actor.signed(now.placed) and now.amendments.is_empty()
   if now.amendments.size == earlier.amendments.size {
     return now.terms == earlier.terms and now.is_closed == earlier.is_closed
   }
 
   actor.is_buyer and every at in earlier.amendments.size..now.amendments.size {
-    now.amendments[at].stamp.user_id == actor.id
+    actor.signed(now.amendments[at].stamp)
   }
 }
 
 pub fn only_buyers_settle_gaps(was: Order, now: Order, actor: Actor) -> Bool {
-  are_accepted_by_buyer = every at, invoice in now.invoices {
-    invoice.accepted_gap == was.invoices.get(at)?.accepted_gap
-      or (actor.is_buyer and invoice.accepted_gap?.stamp.user_id == actor.id)
-  }
-
-  are_accepted_by_buyer and every at, invoice in now.invoices {
-    match invoice.status {
-      :rejected(rejection) if was_open(was, at) =>
-        actor.is_buyer and rejection.stamp.user_id == actor.id
-      else => true
+  all_invoice_changes(was, now, (before, after) => {
+    if before.accepted_gap is none and after.accepted_gap is some(acceptance) {
+      if not actor.is_buyer or not actor.signed(acceptance.stamp) { return false }
     }
-  }
+
+    :rejected(rejection) = after.status else return true
+    before.status is not :open or (actor.is_buyer and actor.signed(rejection.stamp))
+  })
 }
 
 pub fn only_the_warehouse_counts(was: Order, now: Order, actor: Actor) -> Bool {
   every at, delivery in now.deliveries {
-    was.deliveries.get(at) == delivery
-      or (actor.is_warehouse and is_counted_by(was.deliveries.get(at), delivery, actor.id))
+    if at < was.deliveries.size {
+      made_corrections(actor, delivery, was.deliveries[at].corrections.size)
+    } else {
+      actor.is_warehouse and actor.signed(delivery.recorded) and delivery.corrections.is_empty()
+    }
   }
 }
 
-fn is_counted_by(was: Delivery?, now: Delivery, user_id: Str) -> Bool {
-  (was is not none or now.recorded.user_id == user_id)
-    and every at in (was?.corrections.size else 0)..now.corrections.size {
-      now.corrections[at].decision.stamp.user_id == user_id
-    }
+fn made_corrections(actor: Actor, delivery: Delivery, first_new: Size) -> Bool {
+  every at in first_new..delivery.corrections.size {
+    actor.is_warehouse and actor.signed(delivery.corrections[at].decision.stamp)
+  }
 }
 
 pub fn only_clerks_handle_invoices(was: Order, now: Order, actor: Actor) -> Bool {
-  are_entered_by_clerk = every at, invoice in now.invoices {
-    at < was.invoices.size or (actor.is_clerk and invoice.entered.user_id == actor.id)
+  are_entered_by_clerk = every at in was.invoices.size..now.invoices.size {
+    actor.is_clerk and actor.signed(now.invoices[at].entered)
   }
 
-  are_entered_by_clerk and every at, invoice in now.invoices {
-    match invoice.status {
-      :released(release) if was_open(was, at) =>
-        actor.is_clerk and release.stamp.user_id == actor.id
-      :voided(voiding) if was_open(was, at) => actor.is_clerk and voiding.stamp.user_id == actor.id
-      else => true
+  are_entered_by_clerk and all_invoice_changes(was, now, (before, after) => {
+    if before.status is not :open { return true }
+    match after.status {
+      :released(release) => actor.is_clerk and actor.signed(release.stamp)
+      :voided(voiding) => actor.is_clerk and actor.signed(voiding.stamp)
+      :open | :rejected(_) => true
     }
-  }
+  })
 }
 
 // ## The record
@@ -130,9 +130,8 @@ pub fn nothing_is_erased(was: Order, now: Order) -> Bool {
     and every at, delivery in was.deliveries {
       now.deliveries.get(at) is some(kept) and keeps_delivery(delivery, kept)
     }
-    and every at, invoice in was.invoices {
-      now.invoices.get(at) is some(kept) and keeps_invoice(invoice, kept)
-    }
+    and now.invoices.size >= was.invoices.size
+    and all_invoice_changes(was, now, keeps_invoice)
 }
 
 fn keeps_delivery(was: Delivery, now: Delivery) -> Bool {
@@ -147,4 +146,16 @@ fn keeps_invoice(was: Invoice, now: Invoice) -> Bool {
   now.bill == was.bill
     and now.entered == was.entered
     and (was.accepted_gap is none or now.accepted_gap == was.accepted_gap)
+}
+
+// Tests `rule` on each invoice, as it was and as it is. A new one is compared with itself as it
+// should have begun.
+fn all_invoice_changes(was: Order, now: Order, rule: fn(Invoice, Invoice) -> Bool) -> Bool {
+  every at, invoice in now.invoices {
+    if at < was.invoices.size {
+      rule(was.invoices[at], invoice)
+    } else {
+      rule(Invoice { bill: invoice.bill, entered: invoice.entered }, invoice)
+    }
+  }
 }

@@ -10,8 +10,9 @@ import ./access
 import ./billing { InvoiceRow }
 import ./goods { DeliveryRow, OrderSummary }
 import ./history { Event }
-import ./records { Amendment, Order, Terms }
-import ./state { company, stamp_of, State }
+import ./order_changes
+import ./records { Order, Terms }
+import ./state { company, State }
 
 const first_number = 1001
 const most_suggestions = 8
@@ -39,7 +40,7 @@ export query one(user: User, db: State, number: Int) -> OrderSheet {
 fn books_of(db: State, order: Order, viewer_id: Str) -> OrderBooks {
   OrderBooks {
     terms: order.terms,
-    is_in_use: is_in_use(order),
+    is_in_use: order.is_in_use(),
     balance: balance_of(order),
     invoices: billing.invoice_rows(order, viewer_id),
     events: history.of_order(db, order),
@@ -87,12 +88,8 @@ export query suppliers(user: User, db: State, typed: Text) -> List<Text> {
 export mutation place(edit db: State, edit tx: Tx, terms: Terms) -> Int {
   access.permit(db, tx, :manage_orders)
   number = first_number + db.orders.size()
-  db.orders.insert(number, Private(company, Order {
-    number,
-    terms: trimmed(terms),
-    placed: stamp_of(tx),
-  }))
-
+  order = order_changes.place(db.actor(tx), number, trimmed(terms))
+  db.orders.insert(number, Private(company, order))
   number
 }
 
@@ -105,34 +102,9 @@ export mutation amend(edit db: State, edit tx: Tx, number: Int, change: Edit<Ter
   terms = trimmed(change.over(order.terms))
   if terms == order.terms { return terms }
 
-  check_new_terms(order, terms)
-  order.amendments.push(Amendment { stamp: stamp_of(tx), change: :edited(order.terms, terms) })
-  order.terms = terms
+  order_changes.amend(edit order, db.actor(tx), terms)
   db.save_order(number, order)
   terms
-}
-
-fn check_new_terms(order: Order, terms: Terms) {
-  is_same_deal = terms.supplier == order.terms.supplier
-    and terms.item == order.terms.item
-    and terms.line.packs.size == order.terms.line.packs.size
-    and terms.line.price == order.terms.line.price
-  if is_in_use(order) and not is_same_deal {
-    fail calls.invalid(
-      "This order has a delivery or an invoice, so only its number of packs and its due date can change."
-    )
-  }
-
-  released = order.released_units()
-  if terms.line.units() < released {
-    fail calls.invalid(
-      "Invoices for {released.with_commas()} of its units have been released, so it can't be for fewer."
-    )
-  }
-}
-
-fn is_in_use(order: Order) -> Bool {
-  order.delivered_units() > 0 or order.invoices.any(invoice => invoice.status is not :voided(_))
 }
 
 // What a buyer goes by when they close or reopen an order. `revision` keeps a late Close from
@@ -152,15 +124,6 @@ export mutation set_closed(edit db: State, edit tx: Tx, seen: Seen<Balance>, is_
   var order = access.order_to_change(db, tx, :manage_orders, seen.value.number)
   seen.check_unchanged(balance_of(order))
   if is_closed == order.is_closed { return }
-  if is_closed and order.missing_units() == 0 {
-    fail calls.invalid("Everything has arrived, so there's nothing to close.")
-  }
-
-  order.is_closed = is_closed
-  order.amendments.push(Amendment {
-    stamp: stamp_of(tx),
-    change: if is_closed { :closed } else { :reopened },
-  })
-
+  order_changes.set_closed(edit order, db.actor(tx), is_closed)
   db.save_order(seen.value.number, order)
 }

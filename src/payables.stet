@@ -8,8 +8,9 @@ import ./access
 import ./billing { InvoiceId, InvoiceRow, Standing }
 import ./goods { OrderLabel }
 import ./matching { Match }
-import ./records { Bill, Decision, Invoice, Order, Reason, Release }
-import ./state { invoice_key, stamp_of, State }
+import ./order_changes
+import ./records { Bill, Invoice, Order, Reason }
+import ./state { invoice_key, State }
 
 export query open_invoices(user: User, db: State) -> List<InvoiceRow> {
   billing.open_invoices(db, access.viewer_for(db, user, :handle_invoices))
@@ -62,7 +63,7 @@ export mutation enter(
   seen.check_unchanged(goods.label_of(order))
   check_not_entered(db, order.terms.supplier, bill)
   id = InvoiceId { order: seen.value.number, position: order.invoices.size }
-  order.invoices.push(Invoice { bill, entered: stamp_of(tx) })
+  order_changes.add_invoice(edit order, db.actor(tx), bill)
   db.save_order(id.order, order)
   id
 }
@@ -79,7 +80,7 @@ fn check_not_entered(db: State, supplier: Str, bill: Bill) {
 export mutation void(edit db: State, edit tx: Tx, id: InvoiceId, reason: Reason) {
   var order = access.order_to_change(db, tx, :handle_invoices, id.order)
   billing.check_open(db, order, id.position)
-  order.invoices[id.position].status = :voided(Decision { stamp: stamp_of(tx), reason })
+  order_changes.void(edit order, db.actor(tx), id.position, reason)
   db.save_order(id.order, order)
 }
 
@@ -89,34 +90,9 @@ export mutation release(edit db: State, edit tx: Tx, seen: Seen<Standing>) {
   id = seen.value.id
   var order = access.order_to_change(db, tx, :handle_invoices, id.order)
   billing.check_open(db, order, id.position)
-  found = matching.match_invoices(order)[id.position]
-  check_releasable(order, found, tx.user_id)
+  found = order_changes.release(edit order, db.actor(tx), id.position)
+
+  // This comes last, since the other refusals say more about what has changed.
   seen.check_unchanged(Standing { id, found })
-  order.invoices[id.position].status =
-    :released(Release { stamp: stamp_of(tx), draws: found.draws })
   db.save_order(id.order, order)
-}
-
-fn check_releasable(order: Order, found: Match, user_id: Str) {
-  if found.has_price_gap {
-    fail calls.invalid("A buyer has to accept this invoice's price gap first.")
-  }
-
-  if found.unordered_units > 0 {
-    fail calls.invalid(
-      "This invoice is for more than is left of its order. A buyer has to settle that first."
-    )
-  }
-
-  if found.short_units > 0 {
-    fail calls.invalid(
-      "Deliveries don't cover this invoice. It's {found.short_units.with_commas()} short."
-    )
-  }
-
-  if access.own_delivery(order, found.draws, user_id) is some(delivery) {
-    fail calls.forbidden(
-      "You recorded delivery {delivery.receipt.note_number}, so another clerk has to release this invoice."
-    )
-  }
 }

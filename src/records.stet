@@ -98,3 +98,8 @@ pub fn Order.unbilled_units(self) -> Int {
 }
 
 pub fn Order.missing_units(self) -> Int { max(0, @wanted_units() - @delivered_units()) }
+
+// Whether anything has been recorded against it, other than by mistake.
+pub fn Order.is_in_use(self) -> Bool {
+  @delivered_units() > 0 or @invoices.any(invoice => invoice.status is not :voided(_))
+}

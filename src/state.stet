@@ -64,8 +64,6 @@ pub fn State.save_order(edit self, number: Int, take order: Order) {
   @orders.put(number, Private(company, order))
 }
 
-pub fn stamp_of(tx: saved_state.Tx) -> Stamp { Stamp { user_id: tx.user_id, at: tx.now } }
-
 pub const database = saved_state.Database<State>.new()
 
 // Users sign in with an email address that they've shown is theirs. Their session is in a cookie.
@@ -96,7 +94,7 @@ pub State is saved_state.Stored {
     same_jobs = jobs.all_changes(before.jobs, (_, _, _) => false)
     tx.guard_rule("only an admin gives out jobs", same_jobs or is_admin)
 
-    (reader, actor) = (private_rows.read_as(company), before.actor(tx.user_id))
+    (reader, actor) = (private_rows.read_as(company), before.actor(tx))
 
     by_buyer = orders.all_changes(before.orders, (_, was, now) => {
       now?.read(reader) is some(order)
@@ -169,9 +167,10 @@ pub State is saved_state.Stored {
   }
 }
 
-fn State.actor(self, id: Str) -> Actor {
+pub fn State.actor(self, tx: saved_state.Tx) -> Actor {
+  id = tx.user_id
   Actor {
-    id,
+    stamp: Stamp { user_id: id, at: tx.now },
     is_buyer: @has_job(id, :buyer),
     is_warehouse: @has_job(id, :warehouse),
     is_clerk: @has_job(id, :clerk),
