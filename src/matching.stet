@@ -2,6 +2,10 @@
 // were saved with it. The rest are shared out afresh each time, so a new delivery, a correction or
 // a voided invoice can't leave a stale match behind.
 import ../share/packs { Units }
+import ./matching_spec {
+  all_units_from, all_unpaid_units, is_drawn, is_fair_match, is_in_turn, is_used_up, released_from,
+  units_ahead, units_in, units_released, unpaid_units,
+}
 import ./records { Draw, Invoice, Order }
 
 // How one invoice stands against its order and the deliveries.
@@ -46,6 +50,7 @@ pub fn match_invoices(order: Order) -> List<Match> {
   }
 
   claim is_in_turn(order, result)
+  claim every position, found in result { is_fair_match(order, position, found) }
 
   var stock = unpaid_stock(order)
   var unbilled = max(0, order.wanted_units() - order.released_units())
@@ -56,7 +61,7 @@ pub fn match_invoices(order: Order) -> List<Match> {
       left
           + all_units_from(matches, at)
           - order.invoices[..position].sum(it => released_from(it, at))
-        == order.deliveries[at].units() - order.invoices.sum(it => released_from(it, at))
+        == unpaid_units(order, at)
     }
 
     invariant every found in matches {
@@ -65,6 +70,13 @@ pub fn match_invoices(order: Order) -> List<Match> {
     }
 
     invariant is_in_turn(order, matches)
+    invariant every at, left in stock { left <= unpaid_units(order, at) }
+    invariant unbilled == 0
+      or unbilled + units_ahead(order, position) <= order.terms.line.units() - units_released(order)
+    invariant unbilled == 0
+      or is_used_up(stock)
+      or stock.sum() + units_ahead(order, position) == all_unpaid_units(order)
+    invariant every earlier, found in matches { is_fair_match(order, earlier, found) }
 
     match invoice.status {
       :open => matches.push(match_open(order, invoice, edit stock, edit unbilled))
@@ -109,44 +121,4 @@ fn draw_from(edit stock: List<Size>, wanted: Units) -> List<Draw> {
   }
 
   draws
-}
-
-// ## What the claims above are made of
-
-spec fn units_in(draws: [Draw]) -> Int { draws.sum(draw => Int(draw.units)) }
-
-spec fn units_from(draws: [Draw], delivery: Int) -> Int {
-  draws.sum(draw => if draw.delivery == delivery { Int(draw.units) } else { 0 })
-}
-
-spec fn released_from(invoice: Invoice, delivery: Int) -> Int {
-  if invoice.status is :released(release) { units_from(release.draws, delivery) } else { 0 }
-}
-
-spec fn all_units_from(matches: [Match], delivery: Int) -> Int {
-  matches.sum(found => units_from(found.draws, delivery))
-}
-
-// An open invoice gets nothing while one ahead of it lacks anything.
-spec fn is_in_turn(order: Order, matches: [Match]) -> Bool {
-  every later, found in matches {
-    every earlier in 0..later {
-      if order.invoices[later].status is :open and matches[earlier].lacks_units() {
-        found.draws.is_empty()
-      }
-    }
-  }
-}
-
-spec fn Match.lacks_units(self) -> Bool { @short_units > 0 or @unordered_units > 0 }
-
-spec fn is_used_up(stock: [Size]) -> Bool {
-  every left in stock { left == 0 }
-}
-
-// `draws` are just the units that left the stock.
-spec fn is_drawn(before: [Size], after: [Size], draws: [Draw]) -> Bool {
-  after.size == before.size and every at, left in after {
-    left <= before[at] and left + units_from(draws, at) == before[at]
-  }
 }

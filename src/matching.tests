@@ -64,7 +64,7 @@ fn take_step(edit order: Order, step: Step) {
       order.invoices[at].status = :released(Release { stamp: stamp("cal"), draws: found.draws })
     }
     :lose_one(pick) => {
-      at = unpaid_units(order).get(pick - 1) else return
+      at = shelf_of(order).get(pick - 1) else return
       units = order.deliveries[at].units() - 1
       order.deliveries[at].corrections.push(Correction { units, decision: decision("wes") })
     }
@@ -72,7 +72,7 @@ fn take_step(edit order: Order, step: Step) {
 }
 
 // One item for each unit that hasn't paid for anything, which is its delivery's position.
-fn unpaid_units(order: Order) -> List<Int> {
+fn shelf_of(order: Order) -> List<Int> {
   var shelf = List<Int>()
   for at, delivery in order.deliveries { shelf.grow_by(delivery.units(), at) }
   for invoice in order.invoices {
@@ -88,7 +88,7 @@ fn unpaid_units(order: Order) -> List<Int> {
 }
 
 fn match_one_by_one(order: Order) -> List<Match> {
-  var shelf = unpaid_units(order), billed = order.released_units(), matches = List<Match>()
+  var shelf = shelf_of(order), billed = order.released_units(), matches = List<Match>()
   for invoice in order.invoices {
     var found = Match {}
     if invoice.status is :released(release) { found.draws = release.draws }

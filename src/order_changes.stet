@@ -4,7 +4,11 @@ import calls
 import ../share/packs { Units }
 import ./access
 import ./matching { Match }
+import ./matching_spec {
+  all_unpaid_units, draws_add_up, units_ahead, units_from, units_in, unpaid_units,
+}
 import ./order_rules { Actor }
+import ./order_rules_spec { follows_rules }
 import ./records {
   Amendment, Bill, Correction, Decision, Delivery, Invoice, Order, Reason, Receipt, Release, Terms,
 }
@@ -16,6 +20,9 @@ pub fn place(actor: Actor, number: Int, terms: Terms) -> Order {
 }
 
 pub fn amend(edit order: Order, actor: Actor, terms: Terms) {
+  proved require actor.is_buyer
+  claim if succeeds { follows_rules(old order, order, actor) }
+
   if order.is_in_use() and not is_same_deal(order.terms, terms) {
     fail calls.invalid(
       "This order has a delivery or an invoice, so only its number of packs and its due date can change."
@@ -41,6 +48,9 @@ fn is_same_deal(was: Terms, now: Terms) -> Bool {
 }
 
 pub fn set_closed(edit order: Order, actor: Actor, is_closed: Bool) {
+  proved require actor.is_buyer
+  claim if succeeds { follows_rules(old order, order, actor) }
+
   if is_closed and order.missing_units() == 0 {
     fail calls.invalid("Everything has arrived, so there's nothing to close.")
   }
@@ -53,20 +63,33 @@ pub fn set_closed(edit order: Order, actor: Actor, is_closed: Bool) {
 }
 
 pub fn accept_gap(edit order: Order, actor: Actor, position: Size, reason: Reason) {
+  proved require actor.is_buyer and is_open(order, position)
+  proved require order.invoices[position].accepted_gap is none
+  claim if succeeds { follows_rules(old order, order, actor) }
+
   order.invoices[position].accepted_gap = Decision { stamp: actor.stamp, reason }
 }
 
 pub fn reject(edit order: Order, actor: Actor, position: Size, reason: Reason) {
+  proved require actor.is_buyer and is_open(order, position)
+  claim if succeeds { follows_rules(old order, order, actor) }
+
   order.invoices[position].status = :rejected(Decision { stamp: actor.stamp, reason })
 }
 
 // ## By the warehouse
 
 pub fn add_delivery(edit order: Order, actor: Actor, receipt: Receipt) {
+  proved require actor.is_warehouse
+  claim if succeeds { follows_rules(old order, order, actor) }
+
   order.deliveries.push(Delivery { receipt, recorded: actor.stamp })
 }
 
 pub fn correct(edit order: Order, actor: Actor, position: Size, units: Units, reason: Reason) {
+  proved require actor.is_warehouse
+  claim if succeeds { follows_rules(old order, order, actor) }
+
   // Raising a count would add units under the name of whoever recorded it.
   counted = order.deliveries[position].units()
   if units >= counted {
@@ -91,19 +114,35 @@ pub fn correct(edit order: Order, actor: Actor, position: Size, units: Units, re
 // ## By a clerk
 
 pub fn add_invoice(edit order: Order, actor: Actor, bill: Bill) {
+  proved require actor.is_clerk
+  claim if succeeds { follows_rules(old order, order, actor) }
+
   order.invoices.push(Invoice { bill, entered: actor.stamp })
 }
 
 pub fn void(edit order: Order, actor: Actor, position: Size, reason: Reason) {
+  proved require actor.is_clerk and is_open(order, position)
+  claim if succeeds { follows_rules(old order, order, actor) }
+
   order.invoices[position].status = :voided(Decision { stamp: actor.stamp, reason })
 }
 
 // Returns the match that it was released on.
 pub fn release(edit order: Order, actor: Actor, position: Size) -> Match {
+  proved require actor.is_clerk and is_open(order, position)
+  claim if succeeds { follows_rules(old order, order, actor) }
+
   found = matching.match_invoices(order)[position]
   check_matched(found)
   access.check_may_release(order, found.draws, actor.stamp.user_id)
   order.invoices[position].status = :released(Release { stamp: actor.stamp, draws: found.draws })
+  prove every at in 0..order.deliveries.size {
+    unpaid_units(order, at) == unpaid_units(old order, at) - units_from(found.draws, at)
+  }
+
+  proof draws_add_up(old order, order, found.draws, order.deliveries.size)
+  prove all_unpaid_units(order) == all_unpaid_units(old order) - units_in(found.draws)
+  prove units_ahead(order, position) == units_ahead(old order, position)
   found
 }
 
@@ -123,4 +162,8 @@ fn check_matched(found: Match) {
       "Deliveries don't cover this invoice. It's {found.short_units.with_commas()} short."
     )
   }
+}
+
+spec fn is_open(order: Order, position: Int) -> Bool {
+  order.invoices.get(position) is some(invoice) and invoice.status is :open
 }

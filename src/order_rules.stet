@@ -1,6 +1,10 @@
 // The rules about an order, which state.stet holds every change to. `was` and `now` are the order
 // before and after one. Nothing here calls matching.stet, so that a mistake there can't excuse
 // itself.
+import ./matching_spec { all_unpaid_units, unpaid_units }
+import ./order_rules_spec {
+  is_backed_by_deliveries, is_within_order, keeps_the_queue, spends_units_once,
+}
 import ./records { Delivery, Invoice, Order, Stamp }
 
 // Whoever is making a change and when, with the jobs that they had before it.
@@ -11,10 +15,14 @@ fn Actor.signed(self, stamp: Stamp) -> Bool { stamp == @stamp }
 // ## What's true of every order
 
 pub fn pays_only_for_ordered(order: Order) -> Bool {
+  claim result == is_within_order(order)
+
   order.released_units() <= order.terms.line.units()
 }
 
 pub fn pays_only_for_received(order: Order) -> Bool {
+  claim result == is_backed_by_deliveries(order)
+
   order.invoices.all(invoice => {
     :released(release) = invoice.status else return true
     release.draws.sum(draw => Int(draw.units)) == invoice.units()
@@ -23,9 +31,21 @@ pub fn pays_only_for_received(order: Order) -> Bool {
 }
 
 pub fn no_unit_pays_twice(order: Order) -> Bool {
-  every at, delivery in order.deliveries {
-    order.invoices.sum(invoice => units_spent(invoice, at)) <= delivery.units()
-  }
+  claim result == spends_units_once(order)
+
+  every at in 0..order.deliveries.size { units_left(order, at) >= 0 }
+}
+
+fn units_left(order: Order, delivery: Int) -> Int {
+  claim result == unpaid_units(order, delivery)
+
+  order.deliveries[delivery].units() - order.invoices.sum(invoice => units_spent(invoice, delivery))
+}
+
+fn all_units_left(order: Order) -> Int {
+  claim result == all_unpaid_units(order)
+
+  List.filled_by(order.deliveries.size, at => units_left(order, at)).sum()
 }
 
 fn units_spent(invoice: Invoice, delivery: Int) -> Int {
@@ -55,12 +75,16 @@ pub fn recorder_does_not_release(was: Order, now: Order, actor: Actor) -> Bool {
 
 // After a release, what was both ordered and delivered still covers each open invoice ahead of it.
 pub fn nobody_jumps_the_queue(was: Order, now: Order) -> Bool {
-  unpaid = min(now.terms.line.units(), now.delivered_units()) - now.released_units()
+  claim result == keeps_the_queue(was, now)
+
   every at, invoice in now.invoices {
-    not was_open(was, at)
-      or invoice.status is not :released(_)
-      or now.invoices[..at].sum(earlier => Int(earlier.open_units())) <= unpaid
+    not was_open(was, at) or invoice.status is not :released(_) or covers_those_ahead(now, at)
   }
+}
+
+fn covers_those_ahead(order: Order, position: Int) -> Bool {
+  waiting = order.invoices[..position].sum(earlier => Int(earlier.open_units()))
+  waiting <= order.terms.line.units() - order.released_units() and waiting <= all_units_left(order)
 }
 
 // An invoice that this change adds counts as having been open.

@@ -7,6 +7,7 @@ import server/saved_state
 import server/store
 import ../share/job { Job }
 import ./order_rules { Actor }
+import ./order_rules_spec { follows_rules, is_newly_placed }
 import ./records { Order, Stamp }
 import ./roles { Role }
 
@@ -92,7 +93,8 @@ pub State is saved_state.Stored {
     tx.guard_rule("only an admin can set someone else's name", only_own_name or is_admin)
 
     same_jobs = jobs.all_changes(before.jobs, (_, _, _) => false)
-    tx.guard_rule("only an admin gives out jobs", same_jobs or is_admin)
+    kept_jobs = tx.keeps_rule("only an admin gives out jobs", same_jobs or is_admin)
+    proved require kept_jobs
 
     (reader, actor) = (private_rows.read_as(company), before.actor(tx))
 
@@ -143,6 +145,12 @@ pub State is saved_state.Stored {
 
     is_intact = all_order_changes(before, after, reader, order_rules.nothing_is_erased)
     tx.guard_rule("nothing is erased", is_intact)
+
+    // No mutation breaks one of those rules about orders, or one of the invariants below.
+    // `stet prove` shows that, for any that's added later too.
+    if not tx.skips_proof {
+      proved require orders_follow_rules(before, after, reader, actor)
+    }
   }
 
   // These run after every change too, and on all the saved orders when a new release starts.
@@ -191,4 +199,18 @@ fn all_order_changes(
       else return rule(Order { number: now.number, terms: now.terms, placed: now.placed }, now)
     rule(was, now)
   })
+}
+
+spec fn orders_follow_rules(before: State, after: State, reader: Reader, actor: Actor) -> Bool {
+  every number: Int {
+    (old_row, new_row) = (before.orders.row(number), after.orders.row(number))
+    identical(old_row, new_row)
+      or (new_row is some(saved)
+        and saved.read(reader) is some(now)
+        and if old_row is some(stored) {
+          stored.read(reader) is some(was) and follows_rules(was, now, actor)
+        } else {
+          is_newly_placed(now, actor)
+        })
+  }
 }

@@ -1,0 +1,58 @@
+// The rules of order_rules.stet, gathered for the proof that no mutation breaks them. Those that
+// add things up are restated, since a sum in a spec function can't overflow. None of this is built
+// or run.
+import ./matching_spec { all_unpaid_units, units_ahead, units_in, units_released, unpaid_units }
+import ./order_rules { Actor }
+import ./records { Order }
+
+pub spec fn follows_rules(was: Order, now: Order, actor: Actor) -> Bool {
+  opaque
+
+  (if is_sound(was) { is_sound(now) })
+    and keeps_the_queue(was, now)
+    and order_rules.recorder_does_not_release(was, now, actor)
+    and order_rules.only_buyers_order(was, now, actor)
+    and order_rules.only_buyers_settle_gaps(was, now, actor)
+    and order_rules.only_the_warehouse_counts(was, now, actor)
+    and order_rules.only_clerks_handle_invoices(was, now, actor)
+    and order_rules.nothing_is_erased(was, now)
+}
+
+pub spec fn is_newly_placed(order: Order, actor: Actor) -> Bool {
+  order_rules.only_buyers_order(none, order, actor)
+    and order.deliveries.is_empty()
+    and order.invoices.is_empty()
+}
+
+spec fn is_sound(order: Order) -> Bool {
+  is_within_order(order)
+    and is_backed_by_deliveries(order)
+    and spends_units_once(order)
+    and order_rules.pays_only_agreed_prices(order)
+}
+
+pub spec fn is_within_order(order: Order) -> Bool {
+  units_released(order) <= order.terms.line.units()
+}
+
+pub spec fn is_backed_by_deliveries(order: Order) -> Bool {
+  every invoice in order.invoices {
+    if invoice.status is :released(release) {
+      units_in(release.draws) == invoice.units()
+        and every draw in release.draws { draw.delivery < order.deliveries.size }
+    }
+  }
+}
+
+pub spec fn spends_units_once(order: Order) -> Bool {
+  every at in 0..order.deliveries.size { unpaid_units(order, at) >= 0 }
+}
+
+pub spec fn keeps_the_queue(was: Order, now: Order) -> Bool {
+  every at, invoice in now.invoices {
+    if invoice.status is :released(_) and (was.invoices.get(at)?.status else :open) is :open {
+      units_ahead(now, at)
+        <= min(now.terms.line.units() - units_released(now), all_unpaid_units(now))
+    }
+  }
+}
