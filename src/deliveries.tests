@@ -27,8 +27,8 @@ test "deliveries in other pack sizes add up in single units" with test_tabs {
     expect stats(tab)[1..]
       == ["Delivered 245 5 more than ordered", "Still missing 0 Due Mar 8, 2027"]
     expect rows(tab, "Deliveries") == [
-      "DN-1 Mar 1, 2027 Wes 15 packs of 10 150 0 Correct",
-      "DN-2 Mar 1, 2027 Wes 95 singles 95 0 Correct",
+      "DN-1 Mar 1, 2027 Wes 15 packs of 10 150 0 Fix count",
+      "DN-2 Mar 1, 2027 Wes 95 singles 95 0 Fix count",
     ]
   })
 }
@@ -110,7 +110,7 @@ test "a count can be lowered as far as what's been paid, and open invoices then 
     second = team.bill(1001, "A-2", line(50, 1, 2.00))
 
     tab = team.warehouse.open_tab("/orders/1001")
-    tab.click("Correct DN-1")
+    tab.click("Fix count of DN-1")
     tab.type("Reason", "Water damage")
     for (units, problem) in [
       ("100", "Enter fewer than 100."),
@@ -135,7 +135,7 @@ test "a delivery that was recorded by mistake is corrected to 0, by the warehous
     team = hired()
     team.deliver(team.order(), "DN-1", 100)
     seen = Seen.of(Count { order: 1001, position: 0, units: 100 })
-    expect not team.clerk.open_tab("/orders/1001").is_visible("Correct DN-1")
+    expect not team.clerk.open_tab("/orders/1001").is_visible("Fix count of DN-1")
     expect team.clerk.send(Server.deliveries.correct(seen, 0, "Typo")) fails e
       and e.kind is :forbidden
     team.warehouse.send(Server.deliveries.correct(seen, 0, "Typo"))

@@ -1,8 +1,9 @@
 import test_tabs { css }
 import server/scenarios
-import ../share/packs { line }
+import ../share/packs { line, Price }
 import ./account { signed_in }
-import ./deliveries
+import ./deliveries { Count }
+import ./gaps
 import ./main { play }
 import ./people { invited }
 import ./team { checks, hired, receipt, rows, stats, terms, type_line }
@@ -58,11 +59,34 @@ test "a supplier's invoice can't be entered twice, even on another order" {
   })
 }
 
-test "an invoice with the longest names and the largest figures can be entered" {
+test "an invoice with the longest names and the largest figures is shown exactly" with test_tabs {
   play(() => {
     team = hired()
     number = team.order(terms(supplier: "𝔸".repeat(100), ordered: line(1_000_000, 1, 1_000_000)))
-    _ = team.bill(number, "𝔹".repeat(40), line(1_000_000, 10_000, each(0, 1_000_000)))
+    (price, gap) = each(
+      (Price(0), "$10,000,000,000,000,000.00"),
+      (Price(1_000_000), "$9,999,000,000,000,000.00"),
+    )
+    _ = team.bill(number, "𝔹".repeat(40), line(1_000_000, 10_000, price), due_in: 2_000_000)
+    expect checks(team.clerk.open_tab("/invoices/1001/0"))[0].contains("That's {gap} less")
+  })
+}
+
+test "acting on an invoice or a delivery that doesn't exist is refused" {
+  play(() => {
+    team = hired()
+    id = InvoiceId { order: team.order(), position: each(-1, 0, Int.max_value()) }
+    seen = Seen.of(Standing { id, found: Match {} })
+    counted = Seen.of(Count { order: id.order, position: id.position, units: 1 })
+    for (caller, call) in [
+      (copy team.clerk, Server.payables.release(seen)),
+      (copy team.clerk, Server.payables.void(id, "No")),
+      (copy team.buyer, Server.gaps.accept(id, "Fine")),
+      (copy team.buyer, Server.gaps.reject(seen, "No")),
+      (copy team.warehouse, Server.deliveries.correct(counted, 0, "Lost")),
+    ] {
+      expect caller.send(call) fails e and e.kind is :not_found
+    }
   })
 }
 
@@ -206,5 +230,20 @@ test "releasing a selection leaves out what relies on the clerk's own delivery" 
     expect tab.is_visible("2 invoices released")
     expect rows(tab, "Ready to release")
       == ["A-3 Acme Gloves PO-1001 Mar 31, 2027 $60.00 For another clerk You received it"]
+  })
+}
+
+test "a ticked invoice that someone else releases leaves the selection" with test_tabs {
+  play(() => {
+    team = hired()
+    team.deliver(team.order(), "DN-1", 30)
+    first = team.bill(1001, "A-1", line(10, 1, 2.00))
+    _ = team.bill(1001, "A-2", line(20, 1, 2.00))
+    tab = team.clerk.open_tab("/payables")
+    tab.click(css("thead input"))
+    team.release(first)
+    scenarios.wait(15s)
+    tab.click("Release selected")
+    expect tab.is_visible("Release 1 invoice for $40.00?")
   })
 }

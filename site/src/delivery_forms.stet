@@ -64,31 +64,24 @@ fn outcome(left: Int) -> Text {
   }
 }
 
-pub view CorrectButton(order: Int, delivery: DeliveryRow) {
+pub view CorrectionDialog(order: Int, delivery: DeliveryRow, on.close) {
   live decision =
     calls.deciding_on(Count { order, position: delivery.position, units: delivery.units })
-  live note = delivery.receipt.note_number
-  var is_open = false
 
-  <button class="ghost small" aria-label="Correct {@note}" on.click={@is_open = true}>
-    "Correct"
-  </button>
-  if @is_open {
-    <FormDialog
-      title="Correct delivery {@note}"
-      about="It counts as {words.units(delivery.units)}. Lower that if goods were miscounted, damaged or sent back, or enter 0 if it was recorded by mistake."
-      on.close={@is_open = false}
+  <FormDialog
+    title="Correct delivery {delivery.receipt.note_number}"
+    about="It counts as {words.units(delivery.units)}. Lower that if goods were miscounted, damaged or sent back, or enter 0 if it was recorded by mistake."
+    on.close={on.close()}
+  >
+    <form
+      on.submit={
+        await Server.deliveries.correct(@decision.seen, form)
+        await on.close()
+      }
     >
-      <form
-        on.submit={
-          await Server.deliveries.correct(@decision.seen, form)
-          @is_open = false
-        }
-      >
-        <Field label="Good units received" name="units" inputmode="numeric" required/>
-        <ReasonField/>
-        <FormFooter submit="Save correction" on.close={@is_open = false}/>
-      </form>
-    </FormDialog>
-  }
+      <Field label="Good units received" name="units" inputmode="numeric" required/>
+      <ReasonField/>
+      <FormFooter submit="Save correction" on.close={on.close()}/>
+    </form>
+  </FormDialog>
 }

@@ -2,7 +2,7 @@
 import locale
 import extra/data_table { column }
 import ../../src/goods { DeliveryRow }
-import ./delivery_forms { CorrectButton }
+import ./delivery_forms { CorrectionDialog }
 import ./words
 
 pub view DeliveryTable(order: Int, deliveries: List<DeliveryRow>, may_correct: Bool) {
@@ -16,6 +16,7 @@ pub view DeliveryTable(order: Int, deliveries: List<DeliveryRow>, may_correct: B
     data_table.actions_column("Actions", width: 100),
   ].filter(it => may_correct or not it.is_actions)
   live table = data_table.table(deliveries, delivery => "{delivery.position}", @columns)
+  var correcting: Int? = none
 
   <data_table.Table table={@table} label="Deliveries" empty="Nothing has arrived yet.">
     view cell(delivery, field) {
@@ -30,12 +31,21 @@ pub view DeliveryTable(order: Int, deliveries: List<DeliveryRow>, may_correct: B
         "units" => "{delivery.units.with_commas()}"
         "paid_units" => "{delivery.paid_units.with_commas()}"
         "actions" => if delivery.units > delivery.paid_units {
-          <CorrectButton order={order} delivery={delivery}/>
+          <button
+            class="small"
+            aria-label="Fix count of {delivery.receipt.note_number}"
+            on.click={@correcting = delivery.position}
+          >
+            "Fix count"
+          </button>
         }
         else => "{@table.cell_text(delivery, field)}"
       }
     }
   </data_table.Table>
+  if @correcting is some(position) and deliveries.get(position) is some(delivery) {
+    <CorrectionDialog order={order} delivery={delivery} on.close={@correcting = none}/>
+  }
   if @table.page_count > 1 {
     <data_table.Footer table={@table} label="Pages of deliveries"/>
   }
