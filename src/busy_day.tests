@@ -9,7 +9,7 @@ import ./gaps
 import ./main { play }
 import ./people { invited }
 import ./records { Receipt }
-import ./team { day, stats, Team, terms }
+import ./team { checks, day, stats, Team, terms }
 
 pub fn busy_team() -> Team {
   team = Team {
@@ -74,6 +74,8 @@ test "the three desks agree about a busy day" with scenarios, test_tabs {
       == ["Payments held $2,035.60 2 invoices", "Billed above agreed prices $9.60 1 invoice"]
     expect stats(team.warehouse.open_tab("/"))[1]
       == "Holding up invoices 1 1,300 units billed but not here"
+    expect checks(team.clerk.open_tab("/invoices/1001/1"))[0]
+      .contains("$0.091 a unit, but ordered at $0.085.")
 
     // The clerk recorded the toner's delivery, so that invoice isn't theirs to release.
     expect team.clerk.send(Server.desks.workload()) == Workload { to_release: 2, shortages: 1 }

@@ -21,9 +21,11 @@ test "deliveries in other pack sizes add up in single units" with test_tabs {
       == ["Units ordered 240 10 packs of 24", "Delivered 150", "Still missing 90 Due Mar 8, 2027"]
 
     tab.click("Record delivery")
+    expect tab.is_visible("90 units still to come.")
     type_delivery(tab, "DN-2", "95", "1")
     expect tab.texts(css("output > *")) == ["95 units", "5 units more than the order needs"]
     tab.click("Save delivery")
+    expect tab.texts(css("hgroup .badge")) == ["Delivered"]
     expect stats(tab)[1..]
       == ["Delivered 245 5 more than ordered", "Still missing 0 Due Mar 8, 2027"]
     expect rows(tab, "Deliveries") == [
@@ -87,6 +89,8 @@ test "the warehouse sees what's missing, with billed shortages first" with test_
       "PO-1002 Bolts Acme Feb 27, 2027 2 days late 200 of 240 40 Record",
       "PO-1001 Tape Acme Mar 1, 2027 0 of 240 240 Record",
     ]
+    expect tab.attribute(css("tbody tr:first-child .track > span"), "style")?.contains("41%")
+      == true
 
     tab.click("Record a delivery on PO-1003")
     type_delivery(tab, "DN-4", "5", "6")

@@ -28,6 +28,7 @@ test "a buyer sees each gap by the unit, accepts one, and it can then be release
       and not tab.is_visible("Accept the price of A-4")
 
     tab.click("Accept the price of A-1")
+    expect tab.is_visible("Pay $6.00 more than agreed?")
     tab.type("Reason", "New price list")
     tab.click("Accept this price")
     expect stats(tab)[0] == "Payments held $519.00 2 invoices"

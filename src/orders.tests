@@ -176,6 +176,7 @@ test "the picture of an order joins each invoice to its own units" with test_tab
     expect tab.texts(css(".block")) == ["DN-1 50", "DN-2 100", "Missing 50", "A-2 20", "A-3 160"]
     expect tab.texts(css(".block.paid")) == ["A-2 20"] and tab.count(css(".unit-flow path")) == 3
     expect tab.attribute(css(".block.paid"), "style")?.contains("10%") == true
+    expect tab.texts(css(".ribbons > small")) == ["↓ 80"]
     for (tip, outline) in [
       ("20 units from DN-2 to A-2", "M25 0 C25 5 0 5 0 10 H10 C10 5 35 5 35 0 Z"),
       ("50 units from DN-1 to A-3", "M0 0 C0 5 10 5 10 10 H35 C35 5 25 5 25 0 Z"),
