@@ -4,7 +4,7 @@
 The brief is silent on these. Each says what the app does today.
 
 - **Is a lower price a gap too?** Yes. Any difference in the price of one unit goes to a buyer, with no tolerance, since a price that's too low is often a mistyped pack size.
-- **May one person have several jobs?** Yes, which is when the rule about releasing matters. Someone who is both buyer and clerk may accept a gap and then release that invoice, and an admin may give themselves jobs.
+- **May one person have several jobs?** Yes, which is when the rule about releasing matters. Someone who is both buyer and clerk may accept a gap and then release that invoice, and an admin may give themselves jobs. The rules go by accounts, so an admin has to see that nobody gets two.
 - **Does an invoice that's held up keep its place?** Yes. It keeps its units until it's released, rejected or voided, even if a later invoice could be paid with them.
 - **Which deliveries does an invoice rely on?** Those that its own units come from, and not those that cover the invoices ahead of it.
 - **Can a release be undone?** No, since the money may have gone. There are no credit notes.
@@ -38,3 +38,4 @@ The brief is silent on these. Each says what the app does today.
 - Once an order has a delivery or an invoice, only its number of packs and its due date can change. Voided invoices and deliveries corrected to 0 don't count.
 - A buyer can close an order that's still missing units, and reopen it. A closed order takes no deliveries, and counts as being for just what has arrived.
 - The download lists every invoice that was ever released, oldest release first, with times in UTC. An apostrophe before an invoice's number keeps a spreadsheet from changing it.
+- An invoice that's held up for both a buyer and the warehouse counts in both totals on the clerks' desk.
