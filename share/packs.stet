@@ -13,15 +13,33 @@ pub type Units = Int where 0 <= it <= 10_000_000_000, "Enter a number from 0 to 
 
 pub data Packs { count: PackCount, size: PackSize }
 
-pub fn Packs.units(self) -> Units { @count * @size }
+// The rules and the code that they judge both count with these helpers, so a slip in one would
+// change both sides. Each has a claim in terms of its fields alone, which would notice.
+pub fn Packs.units(self) -> Units {
+  // The units fill just that many packs, with none left over.
+  claim result / @size == @count and result % @size == 0
+
+  @count * @size
+}
 
 // What an order or an invoice is for. The price is for one pack.
 pub data Line { packs: Packs, price: Price }
 
-pub fn Line.units(self) -> Units { @packs.units() }
-pub fn Line.total(self) -> Money { @price * @packs.count }
+pub fn Line.units(self) -> Units {
+  claim result == @packs.count * @packs.size and result > 0
+
+  @packs.units()
+}
+
+pub fn Line.total(self) -> Money {
+  claim result.units == @price.units * @packs.count
+
+  @price * @packs.count
+}
 
 pub fn Line.has_same_unit_price(self, other: Line) -> Bool {
+  claim result == (@price.units * other.packs.size == other.price.units * @packs.size)
+
   @price * other.packs.size == other.price * @packs.size
 }
 

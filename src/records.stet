@@ -1,6 +1,9 @@
 // What's saved about an order. Its deliveries and invoices are kept with it, in the order they were
 // entered, and none is ever removed. So a position in either list is both an id and a place in the
 // queue.
+//
+// The rules and the code that they judge both count with the helpers here, so a slip in one would
+// change both sides. Their claims are there to notice that.
 import time
 import unicode
 import ../share/packs { Line, Packs, Units }
@@ -32,7 +35,16 @@ pub data Correction { units: Units, decision: Decision }
 
 pub data Delivery { receipt: Receipt, recorded: Stamp, corrections: List<Correction> = [] }
 
-pub fn Delivery.units(self) -> Units { @corrections.last()?.units else @receipt.packs.units() }
+pub fn Delivery.units(self) -> Units {
+  // It's what was counted on arrival, until the latest correction replaces that.
+  claim if @corrections.is_empty() {
+    result == @receipt.packs.count * @receipt.packs.size
+  } else {
+    result == @corrections[@corrections.size - 1].units
+  }
+
+  @corrections.last()?.units else @receipt.packs.units()
+}
 
 // ## Invoices
 
@@ -53,18 +65,37 @@ pub data Invoice {
   status: Status = :open,
 }
 
-pub fn Invoice.units(self) -> Units { @bill.line.units() }
+pub fn Invoice.units(self) -> Units {
+  claim result == @bill.line.packs.count * @bill.line.packs.size and result > 0
+
+  @bill.line.units()
+}
 
 pub fn Invoice.open_units(self) -> Units {
+  claim match @status {
+    :open => result == @units()
+    :released(_) | :rejected(_) | :voided(_) => result == 0
+  }
+
   if @status is :open { @units() } else { 0 }
 }
 
 pub fn Invoice.released_units(self) -> Units {
+  claim match @status {
+    :released(_) => result == @units()
+    :open | :rejected(_) | :voided(_) => result == 0
+  }
+
   if @status is :released(_) { @units() } else { 0 }
 }
 
 // Whether it has been paid or may yet be.
-pub fn Invoice.stands(self) -> Bool { @status is :open | :released(_) }
+pub fn Invoice.stands(self) -> Bool {
+  // Its units count just once if it stands, and otherwise not at all.
+  claim @open_units() + @released_units() == if result { @units() } else { 0 }
+
+  @status is :open | :released(_)
+}
 
 // ## Orders
 

@@ -32,3 +32,22 @@ pub fn draws_of(pairs: [(Int, Int)]) -> List<Draw> {
 pub fn released_by(user_id: Str, pairs: [(Int, Int)]) -> Status {
   :released(Release { stamp: stamp(user_id), draws: draws_of(pairs) })
 }
+
+test "a delivery counts as its packs, and then as its latest correction" {
+  var delivery = delivery_of(3)
+  delivery.receipt.packs.size = 12
+  expect delivery.units() == 36
+  for units in [30, 7, 0] {
+    delivery.corrections.push(Correction { units, decision: decision("wes") })
+    expect delivery.units() == units
+  }
+}
+
+test "a rejected or voided invoice counts as neither open nor released" {
+  var order = order_of(20)
+  order.invoices = [invoice_of(1), invoice_of(2), invoice_of(4), invoice_of(8)]
+  order.invoices[1].status = released_by("cal", [(0, 2)])
+  order.invoices[2].status = :rejected(decision("bea"))
+  order.invoices[3].status = :voided(decision("cal"))
+  expect (order.open_units(), order.released_units(), order.unbilled_units()) == (1, 2, 17)
+}

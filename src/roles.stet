@@ -9,3 +9,6 @@ pub table Role.rank(self) -> Int {
 }
 
 pub fn is_admin(rank: Int) -> Bool { rank >= Role.admin.rank() }
+
+// The rule that only an admin gives out jobs would mean nothing if a member counted as one.
+claim every role: Role { is_admin(role.rank()) == (role is :admin) }

@@ -176,6 +176,13 @@ pub State is saved_state.Stored {
 }
 
 pub fn State.actor(self, tx: saved_state.Tx) -> Actor {
+  // The rules and the code share this too. It's the caller, with just the jobs that they were given.
+  claim result.stamp.user_id == tx.user_id and result.stamp.at == tx.now
+  spec given = @jobs.row(tx.user_id) else []
+  claim result.is_buyer == given.has(:buyer)
+  claim result.is_warehouse == given.has(:warehouse)
+  claim result.is_clerk == given.has(:clerk)
+
   id = tx.user_id
   Actor {
     stamp: Stamp { user_id: id, at: tx.now },
