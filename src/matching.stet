@@ -3,8 +3,9 @@
 // a voided invoice can't leave a stale match behind.
 import ../share/packs { Units }
 import ./matching_spec {
-  all_units_from, all_unpaid_units, is_drawn, is_fair_match, is_in_turn, is_used_up, released_from,
-  units_ahead, units_in, units_released, unpaid_units,
+  all_units_from, all_unpaid_units, is_drawn, is_exact_match, is_left_after, is_its_share,
+  left_on_order, stretch_start, unpaid_before, share_of, is_fair_match, is_in_turn, is_used_up,
+  released_from, units_ahead, units_from, units_in, units_released, unpaid_units,
 }
 import ./records { Draw, Invoice, Order }
 
@@ -31,15 +32,24 @@ fn paid_by(invoice: Invoice, delivery: Int) -> Int {
 
 // How many of each delivery's units haven't paid for anything.
 fn unpaid_stock(order: Order) -> List<Size> {
-  List.filled_by(
+  claim is_left_after(order, 0, result)
+  claim every at, left in result { left == unpaid_units(order, at) }
+
+  stock = List.filled_by(
     order.deliveries.size,
     at => Size(order.deliveries[at].units() - paid_from(order, at)),
   )
+  prove every at, left in stock { left == unpaid_units(order, at) }
+  prove every count in 0..=stock.size { stock[..count].sum() == unpaid_before(order, count) }
+  stock
 }
 
 // Returns a Match for each of the order's invoices, in the same order.
 pub fn match_invoices(order: Order) -> List<Match> {
   claim result.size == order.invoices.size
+
+  // Each invoice gets just the units that the queue gives it, from just those deliveries.
+  claim every position, found in result { is_exact_match(order, position, found) }
 
   // No unit goes to two invoices.
   claim every at, delivery in order.deliveries { all_units_from(result, at) <= delivery.units() }
@@ -77,6 +87,9 @@ pub fn match_invoices(order: Order) -> List<Match> {
       or is_used_up(stock)
       or stock.sum() + units_ahead(order, position) == all_unpaid_units(order)
     invariant every earlier, found in matches { is_fair_match(order, earlier, found) }
+    invariant unbilled == left_on_order(order) - stretch_start(order, position)
+    invariant is_left_after(order, stretch_start(order, position), stock)
+    invariant every earlier, found in matches { is_exact_match(order, earlier, found) }
 
     match invoice.status {
       :open => matches.push(match_open(order, invoice, edit stock, edit unbilled))
@@ -107,17 +120,39 @@ fn draw_from(edit stock: List<Size>, wanted: Units) -> List<Draw> {
   claim is_drawn(old stock, stock, result)
   claim units_in(result) == wanted or (units_in(result) < wanted and is_used_up(stock))
   claim if wanted == 0 or is_used_up(old stock) { result.is_empty() }
+  claim every draw in result { draw.units > 0 }
+
+  // It takes from the front, so no delivery is touched until those before it are used up.
+  claim every count in 0..=stock.size {
+    stock[..count].sum() == max(0, (old stock)[..count].sum() - wanted)
+  }
+
+  claim every at in 0..stock.size {
+    units_from(result, at)
+      == min(wanted, (old stock)[..at + 1].sum()) - min(wanted, (old stock)[..at].sum())
+  }
 
   var draws = List<Draw>(), needed = wanted
   for delivery in 0..stock.size {
     invariant is_drawn(old stock, stock, draws) and units_in(draws) + needed == wanted
     invariant needed == 0 or every at in 0..delivery { stock[at] == 0 }
+    invariant every draw in draws { draw.units > 0 }
+    invariant needed == max(0, wanted - (old stock)[..delivery].sum())
+    invariant every at in delivery..stock.size { stock[at] == (old stock)[at] }
+    invariant every at in 0..delivery {
+      stock[at]
+        == max(0, (old stock)[..at + 1].sum() - wanted) - max(0, (old stock)[..at].sum() - wanted)
+    }
 
     units = min(stock[delivery], needed)
     if units == 0 { continue }
     stock[delivery] -= units
     needed -= units
     draws.push(Draw { delivery, units })
+  }
+
+  prove every count in 0..=stock.size {
+    stock[..count].sum() == max(0, (old stock)[..count].sum() - wanted)
   }
 
   draws

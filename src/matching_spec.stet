@@ -33,6 +33,77 @@ pub spec fn units_ahead(order: Order, position: Int) -> Int {
   order.invoices[..position].sum(invoice => Int(invoice.open_units()))
 }
 
+// ## What the queue gives each invoice
+// Picture an order's unpaid units in one row, in the order that their deliveries were recorded. Each
+// open invoice takes the next stretch of that row, for as long as the order lasts.
+
+// Where a delivery's units begin in the row.
+pub spec fn unpaid_before(order: Order, delivery: Int) -> Int {
+  range_list(0, delivery).sum(at => unpaid_units(order, at))
+}
+
+pub spec fn units_delivered(order: Order) -> Int {
+  order.deliveries.sum(delivery => Int(delivery.units()))
+}
+
+// A closed order is for just what has arrived.
+pub spec fn units_wanted(order: Order) -> Int {
+  ordered = order.terms.line.units()
+  if order.is_closed and units_delivered(order) < ordered { units_delivered(order) } else { ordered }
+}
+
+pub spec fn left_on_order(order: Order) -> Int { max(0, units_wanted(order) - units_released(order)) }
+
+// Where an invoice's stretch begins, which is where the one before it ends.
+pub spec fn stretch_start(order: Order, position: Int) -> Int {
+  min(units_ahead(order, position), left_on_order(order))
+}
+
+// How many of a delivery's units lie in an invoice's stretch.
+pub spec fn share_of(order: Order, position: Int, delivery: Int) -> Int {
+  start = max(stretch_start(order, position), unpaid_before(order, delivery))
+  end = min(stretch_start(order, position + 1), unpaid_before(order, delivery + 1))
+  max(0, end - start)
+}
+
+// `draws` are just the invoice's share of each delivery, and name no other delivery.
+pub spec fn is_its_share(order: Order, position: Int, draws: [Draw]) -> Bool {
+  every draw in draws { draw.delivery < order.deliveries.size and draw.units > 0 }
+    and every at in 0..order.deliveries.size { units_from(draws, at) == share_of(order, position, at) }
+}
+
+// The part of an invoice's stretch that's past the end of the row.
+pub spec fn units_short(order: Order, position: Int) -> Int {
+  max(0, stretch_start(order, position + 1) - max(stretch_start(order, position), all_unpaid_units(order)))
+}
+
+pub spec fn has_agreed_price(order: Order, invoice: Invoice) -> Bool {
+  invoice.accepted_gap is not none or invoice.bill.line.has_same_unit_price(order.terms.line)
+}
+
+// This leaves no choice in any of a Match's figures.
+pub spec fn is_exact_match(order: Order, position: Int, found: Match) -> Bool {
+  invoice = order.invoices[position]
+  match invoice.status {
+    :open => is_its_share(order, position, found.draws)
+      and found.short_units == units_short(order, position)
+      and found.unordered_units >= 0
+      and units_in(found.draws) + found.short_units == stretch_start(order, position + 1) - stretch_start(order, position)
+      and units_in(found.draws) + found.short_units + found.unordered_units == invoice.units()
+      and found.has_price_gap != has_agreed_price(order, invoice)
+    :released(release) => found == Match { draws: release.draws }
+    :rejected(_) | :voided(_) => found == Match {}
+  }
+}
+
+// `stock` is what's left of each delivery once the first `taken` units of the row have gone.
+pub spec fn is_left_after(order: Order, taken: Int, stock: [Size]) -> Bool {
+  stock.size == order.deliveries.size
+    and every count in 0..=stock.size { stock[..count].sum() == max(0, unpaid_before(order, count) - taken) }
+}
+
+// ## What makes a match fair
+
 // An open invoice that isn't held has an agreed price and all its units. Those are unpaid, and
 // leave enough for the invoices ahead of it.
 pub spec fn is_fair_match(order: Order, position: Int, found: Match) -> Bool {
