@@ -34,8 +34,8 @@ pub spec fn units_ahead(order: Order, position: Int) -> Int {
 }
 
 // ## What the queue gives each invoice
-// Picture an order's unpaid units in one row, in the order that their deliveries were recorded. Each
-// open invoice takes the next stretch of that row, for as long as the order lasts.
+// Picture an order's unpaid units in one row, in the order that their deliveries were recorded.
+// Each open invoice takes the next stretch of that row, for as long as the order lasts.
 
 // Where a delivery's units begin in the row.
 pub spec fn unpaid_before(order: Order, delivery: Int) -> Int {
@@ -49,10 +49,16 @@ pub spec fn units_delivered(order: Order) -> Int {
 // A closed order is for just what has arrived.
 pub spec fn units_wanted(order: Order) -> Int {
   ordered = order.terms.line.units()
-  if order.is_closed and units_delivered(order) < ordered { units_delivered(order) } else { ordered }
+  if order.is_closed and units_delivered(order) < ordered {
+    units_delivered(order)
+  } else {
+    ordered
+  }
 }
 
-pub spec fn left_on_order(order: Order) -> Int { max(0, units_wanted(order) - units_released(order)) }
+pub spec fn left_on_order(order: Order) -> Int {
+  max(0, units_wanted(order) - units_released(order))
+}
 
 // Where an invoice's stretch begins, which is where the one before it ends.
 pub spec fn stretch_start(order: Order, position: Int) -> Int {
@@ -69,12 +75,18 @@ pub spec fn share_of(order: Order, position: Int, delivery: Int) -> Int {
 // `draws` are just the invoice's share of each delivery, and name no other delivery.
 pub spec fn is_its_share(order: Order, position: Int, draws: [Draw]) -> Bool {
   every draw in draws { draw.delivery < order.deliveries.size and draw.units > 0 }
-    and every at in 0..order.deliveries.size { units_from(draws, at) == share_of(order, position, at) }
+    and every at in 0..order.deliveries.size {
+      units_from(draws, at) == share_of(order, position, at)
+    }
 }
 
 // The part of an invoice's stretch that's past the end of the row.
 pub spec fn units_short(order: Order, position: Int) -> Int {
-  max(0, stretch_start(order, position + 1) - max(stretch_start(order, position), all_unpaid_units(order)))
+  max(
+    0,
+    stretch_start(order, position + 1)
+      - max(stretch_start(order, position), all_unpaid_units(order)),
+  )
 }
 
 pub spec fn has_agreed_price(order: Order, invoice: Invoice) -> Bool {
@@ -88,7 +100,8 @@ pub spec fn is_exact_match(order: Order, position: Int, found: Match) -> Bool {
     :open => is_its_share(order, position, found.draws)
       and found.short_units == units_short(order, position)
       and found.unordered_units >= 0
-      and units_in(found.draws) + found.short_units == stretch_start(order, position + 1) - stretch_start(order, position)
+      and units_in(found.draws) + found.short_units
+        == stretch_start(order, position + 1) - stretch_start(order, position)
       and units_in(found.draws) + found.short_units + found.unordered_units == invoice.units()
       and found.has_price_gap != has_agreed_price(order, invoice)
     :released(release) => found == Match { draws: release.draws }
@@ -98,8 +111,9 @@ pub spec fn is_exact_match(order: Order, position: Int, found: Match) -> Bool {
 
 // `stock` is what's left of each delivery once the first `taken` units of the row have gone.
 pub spec fn is_left_after(order: Order, taken: Int, stock: [Size]) -> Bool {
-  stock.size == order.deliveries.size
-    and every count in 0..=stock.size { stock[..count].sum() == max(0, unpaid_before(order, count) - taken) }
+  stock.size == order.deliveries.size and every count in 0..=stock.size {
+    stock[..count].sum() == max(0, unpaid_before(order, count) - taken)
+  }
 }
 
 // ## What makes a match fair
@@ -173,4 +187,20 @@ proof fn one_more_delivery(draws: [Draw], at: Int) {
   claim units_below(draws, at + 1) == units_below(draws, at) + units_from(draws, at)
 
   if draws.size > 0 { one_more_delivery(draws[1..], at) }
+}
+
+// Taking an invoice's share from each delivery cuts its stretch out of the row, and the rest close
+// up.
+pub proof fn share_is_cut_out(was: Order, now: Order, position: Int) {
+  require 0 <= position < was.invoices.size and now.deliveries.size == was.deliveries.size
+  require every at in 0..was.deliveries.size {
+    unpaid_units(was, at) >= 0
+      and unpaid_units(now, at) == unpaid_units(was, at) - share_of(was, position, at)
+  }
+
+  claim every at in 0..=was.deliveries.size {
+    unpaid_before(now, at)
+      == min(unpaid_before(was, at), stretch_start(was, position))
+        + max(0, unpaid_before(was, at) - stretch_start(was, position + 1))
+  }
 }

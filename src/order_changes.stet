@@ -5,10 +5,11 @@ import ../share/packs { Units }
 import ./access
 import ./matching { Match }
 import ./matching_spec {
-  all_unpaid_units, draws_add_up, units_ahead, units_from, units_in, unpaid_units,
+  all_unpaid_units, draws_add_up, is_its_share, left_on_order, share_is_cut_out, stretch_start,
+  unpaid_before, share_of, units_ahead, units_from, units_in, unpaid_units,
 }
 import ./order_rules { Actor }
-import ./order_rules_spec { follows_rules }
+import ./order_rules_spec { come_next, follows_rules }
 import ./records {
   Amendment, Bill, Correction, Decision, Delivery, Invoice, Order, Reason, Receipt, Release, Terms,
 }
@@ -143,6 +144,10 @@ pub fn release(edit order: Order, actor: Actor, position: Size) -> Match {
   proof draws_add_up(old order, order, found.draws, order.deliveries.size)
   prove all_unpaid_units(order) == all_unpaid_units(old order) - units_in(found.draws)
   prove units_ahead(order, position) == units_ahead(old order, position)
+  prove is_its_share(old order, position, found.draws)
+  prove stretch_start(old order, position) == units_ahead(old order, position)
+  proof share_is_cut_out(old order, order, position)
+  prove come_next(order, position, found.draws)
   found
 }
 

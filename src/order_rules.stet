@@ -1,11 +1,12 @@
 // The rules about an order, which state.stet holds every change to. `was` and `now` are the order
 // before and after one. Nothing here calls matching.stet, so that a mistake there can't excuse
 // itself.
-import ./matching_spec { all_unpaid_units, unpaid_units }
+import ./matching_spec { all_unpaid_units, units_from, unpaid_before, unpaid_units }
 import ./order_rules_spec {
-  is_backed_by_deliveries, is_within_order, keeps_the_queue, spends_units_once,
+  come_next, is_backed_by_deliveries, is_within_order, keeps_the_queue, spends_units_once,
+  uses_deliveries_in_turn,
 }
-import ./records { Delivery, Invoice, Order, Stamp }
+import ./records { Delivery, Draw, Invoice, Order, Stamp }
 
 // Whoever is making a change and when, with the jobs that they had before it.
 pub data Actor { stamp: Stamp, is_buyer: Bool, is_warehouse: Bool, is_clerk: Bool }
@@ -50,7 +51,11 @@ fn all_units_left(order: Order) -> Int {
 
 fn units_spent(invoice: Invoice, delivery: Int) -> Int {
   :released(release) = invoice.status else return 0
-  release.draws.sum(draw => if draw.delivery == delivery { Int(draw.units) } else { 0 })
+  units_drawn(release.draws, delivery)
+}
+
+fn units_drawn(draws: [Draw], delivery: Int) -> Int {
+  draws.sum(draw => if draw.delivery == delivery { Int(draw.units) } else { 0 })
 }
 
 pub fn pays_only_agreed_prices(order: Order) -> Bool {
@@ -83,8 +88,54 @@ pub fn nobody_jumps_the_queue(was: Order, now: Order) -> Bool {
 }
 
 fn covers_those_ahead(order: Order, position: Int) -> Bool {
-  waiting = order.invoices[..position].sum(earlier => Int(earlier.open_units()))
+  waiting = units_waiting(order, position)
   waiting <= order.terms.line.units() - order.released_units() and waiting <= all_units_left(order)
+}
+
+// A release takes the units that come next after those of the open invoices ahead of it. If it
+// could pick others, a clerk could get round having recorded its delivery, or pass theirs to
+// another.
+pub fn no_delivery_is_skipped(was: Order, now: Order) -> Bool {
+  claim result == uses_deliveries_in_turn(was, now)
+
+  every at, invoice in now.invoices {
+    match invoice.status {
+      :released(release) if was_open(was, at) => are_next_in_line(now, at, release.draws)
+      else => true
+    }
+  }
+}
+
+// The invoices ahead need all that's left of the deliveries before each one that's drawn on, and
+// nothing from those after it. One that's overdrawn is for `no_unit_pays_twice` to refuse.
+fn are_next_in_line(order: Order, position: Int, draws: [Draw]) -> Bool {
+  claim result == come_next(order, position, draws)
+
+  waiting = units_waiting(order, position)
+  var left_before = 0
+  for at in 0..order.deliveries.size {
+    invariant left_before == unpaid_before(order, at)
+    invariant every earlier in 0..at {
+      if units_from(draws, earlier) > 0 and unpaid_units(order, earlier) >= 0 {
+        unpaid_before(order, earlier) <= waiting <= unpaid_before(order, earlier + 1)
+      }
+    }
+
+    left = units_left(order, at)
+    if units_drawn(draws, at) > 0
+        and left >= 0
+        and not (left_before <= waiting <= left_before + left) {
+      return false
+    }
+
+    left_before += left
+  }
+
+  true
+}
+
+fn units_waiting(order: Order, position: Int) -> Int {
+  order.invoices[..position].sum(earlier => Int(earlier.open_units()))
 }
 
 // An invoice that this change adds counts as having been open.

@@ -1,15 +1,18 @@
 // The rules of order_rules.stet, gathered for the proof that no mutation breaks them. Those that
 // add things up are restated, since a sum in a spec function can't overflow. None of this is built
 // or run.
-import ./matching_spec { all_unpaid_units, units_ahead, units_in, units_released, unpaid_units }
+import ./matching_spec {
+  all_unpaid_units, units_ahead, units_from, units_in, units_released, unpaid_before, unpaid_units,
+}
 import ./order_rules { Actor }
-import ./records { Order }
+import ./records { Draw, Order }
 
 pub spec fn follows_rules(was: Order, now: Order, actor: Actor) -> Bool {
   opaque
 
   (if is_sound(was) { is_sound(now) })
     and keeps_the_queue(was, now)
+    and uses_deliveries_in_turn(was, now)
     and order_rules.recorder_does_not_release(was, now, actor)
     and order_rules.only_buyers_order(was, now, actor)
     and order_rules.only_buyers_settle_gaps(was, now, actor)
@@ -53,6 +56,23 @@ pub spec fn keeps_the_queue(was: Order, now: Order) -> Bool {
     if invoice.status is :released(_) and (was.invoices.get(at)?.status else :open) is :open {
       units_ahead(now, at)
         <= min(now.terms.line.units() - units_released(now), all_unpaid_units(now))
+    }
+  }
+}
+
+pub spec fn uses_deliveries_in_turn(was: Order, now: Order) -> Bool {
+  every at, invoice in now.invoices {
+    if invoice.status is :released(release) and (was.invoices.get(at)?.status else :open) is :open {
+      come_next(now, at, release.draws)
+    }
+  }
+}
+
+// `order` is as it is after the release, so `draws` are no longer among its unpaid units.
+pub spec fn come_next(order: Order, position: Int, draws: [Draw]) -> Bool {
+  every at in 0..order.deliveries.size {
+    if units_from(draws, at) > 0 and unpaid_units(order, at) >= 0 {
+      unpaid_before(order, at) <= units_ahead(order, position) <= unpaid_before(order, at + 1)
     }
   }
 }

@@ -143,6 +143,9 @@ pub State is saved_state.Stored {
     in_turn = all_order_changes(before, after, reader, order_rules.nobody_jumps_the_queue)
     tx.guard_rule("units go to invoices in the order those were entered", in_turn)
 
+    none_skipped = all_order_changes(before, after, reader, order_rules.no_delivery_is_skipped)
+    tx.guard_rule("deliveries are used in the order they were recorded", none_skipped)
+
     is_intact = all_order_changes(before, after, reader, order_rules.nothing_is_erased)
     tx.guard_rule("nothing is erased", is_intact)
 
@@ -176,7 +179,8 @@ pub State is saved_state.Stored {
 }
 
 pub fn State.actor(self, tx: saved_state.Tx) -> Actor {
-  // The rules and the code share this too. It's the caller, with just the jobs that they were given.
+  // The rules and the code share this too. It's the caller, with just the jobs that they were
+  // given.
   claim result.stamp.user_id == tx.user_id and result.stamp.at == tx.now
   spec given = @jobs.row(tx.user_id) else []
   claim result.is_buyer == given.has(:buyer)

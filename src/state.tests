@@ -129,6 +129,30 @@ test "an invoice can't be released with units that an earlier one is waiting for
   expect releasing("cal", 1, [(1, 10)], short).starts_with("units go to invoices in the order")
 }
 
+test "a release can't pick other deliveries than those that come next" {
+  rule = "deliveries are used in the order they were recorded"
+  expect releasing("cal", 0, [(1, 10)]) == rule
+  expect releasing("cal", 0, [(0, 9), (1, 1)]) == rule
+  expect releasing("cal", 1, [(0, 1), (1, 9)]) == rule
+
+  // The second invoice relies on Max's delivery, and he can't swap that for Wes's.
+  expect releasing("max", 1, [(0, 10)]) == rule
+
+  // Once the first is voided, the second moves up to Wes's.
+  var order = sample_order()
+  order.invoices[0].status = :voided(decision("cal"))
+  expect releasing("max", 1, [(0, 10)], order) == ""
+  expect releasing("cal", 1, [(1, 10)], order) == rule
+}
+
+test "there's just one way to split an invoice between two deliveries" {
+  var order = sample_order()
+  order.invoices[0] = invoice_of(4)
+  for first in 0..=10 {
+    expect (releasing("cal", 1, [(0, first), (1, 10 - first)], order) == "") == (first == 6)
+  }
+}
+
 test "no unit pays for two invoices" {
   var paid = sample_order()
   paid.invoices[0].status = released_by("cal", [(0, 10)])
