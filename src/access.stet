@@ -103,6 +103,10 @@ pub fn order_to_change(db: State, tx: Tx, action: Action, number: Int) -> Order 
 
 // Returns a delivery behind `draws` that this person recorded, which bars them from releasing.
 pub fn own_delivery(order: Order, draws: [Draw], user_id: Str) -> Delivery? {
+  claim (result is not none) == any draw in draws {
+    order.deliveries.get(draw.delivery)?.recorded.user_id == user_id
+  }
+
   draw = try draws.first_where(it => order.deliveries[it.delivery].recorded.user_id == user_id)
   order.deliveries[draw.delivery]
 }

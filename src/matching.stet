@@ -4,8 +4,9 @@
 import ../share/packs { Units }
 import ./matching_spec {
   all_units_from, all_unpaid_units, is_drawn, is_exact_match, is_left_after, is_its_share,
-  left_on_order, stretch_start, unpaid_before, share_of, is_fair_match, is_in_turn, is_used_up,
-  released_from, units_ahead, units_from, units_in, units_released, unpaid_units,
+  left_on_order, stretch_start, unpaid_before, share_of, is_fair_match, is_fully_matched,
+  is_in_turn, is_used_up, released_from, units_ahead, units_from, units_in, units_released,
+  unpaid_units,
 }
 import ./records { Draw, Invoice, Order }
 
@@ -50,6 +51,16 @@ pub fn match_invoices(order: Order) -> List<Match> {
 
   // Each invoice gets just the units that the queue gives it, from just those deliveries.
   claim every position, found in result { is_exact_match(order, position, found) }
+
+  // Each unit on an open invoice is drawn, short or unordered. It's held unless it's fully matched,
+  // and only then.
+  claim every position, found in result {
+    invoice = order.invoices[position]
+    if invoice.status is :open {
+      units_in(found.draws) + found.short_units + found.unordered_units == invoice.units()
+        and found.is_held() != is_fully_matched(order, position)
+    }
+  }
 
   // No unit goes to two invoices.
   claim every at, delivery in order.deliveries { all_units_from(result, at) <= delivery.units() }

@@ -116,6 +116,28 @@ pub spec fn is_left_after(order: Order, taken: Int, stock: [Size]) -> Bool {
   }
 }
 
+// ## When an invoice may be released
+
+// It's open, its price is agreed, and enough was both ordered and delivered for it and those ahead
+// of it.
+pub spec fn is_fully_matched(order: Order, position: Int) -> Bool {
+  order.invoices.get(position) is some(invoice)
+    and invoice.status is :open
+    and has_agreed_price(order, invoice)
+    and units_ahead(order, position) + invoice.units()
+      <= min(left_on_order(order), all_unpaid_units(order))
+}
+
+pub spec fn relies_on_delivery_by(order: Order, position: Int, user_id: Str) -> Bool {
+  any at, delivery in order.deliveries {
+    delivery.recorded.user_id == user_id and share_of(order, position, at) > 0
+  }
+}
+
+pub spec fn may_release(order: Order, position: Int, user_id: Str) -> Bool {
+  is_fully_matched(order, position) and not relies_on_delivery_by(order, position, user_id)
+}
+
 // ## What makes a match fair
 
 // An open invoice that isn't held has an agreed price and all its units. Those are unpaid, and

@@ -5,8 +5,8 @@ import ../share/packs { Units }
 import ./access
 import ./matching { Match }
 import ./matching_spec {
-  all_unpaid_units, draws_add_up, is_its_share, left_on_order, share_is_cut_out, stretch_start,
-  unpaid_before, share_of, units_ahead, units_from, units_in, unpaid_units,
+  all_unpaid_units, draws_add_up, is_its_share, left_on_order, may_release, share_is_cut_out,
+  stretch_start, unpaid_before, share_of, units_ahead, units_from, units_in, unpaid_units,
 }
 import ./order_rules { Actor }
 import ./order_rules_spec { come_next, follows_rules }
@@ -132,6 +132,14 @@ pub fn void(edit order: Order, actor: Actor, position: Size, reason: Reason) {
 pub fn release(edit order: Order, actor: Actor, position: Size) -> Match {
   proved require actor.is_clerk and is_open(order, position)
   claim if succeeds { follows_rules(old order, order, actor) }
+  claim succeeds == may_release(old order, position, actor.stamp.user_id)
+
+  // What's saved is the invoice's own share of each delivery.
+  claim if succeeds {
+    is_its_share(old order, position, result.draws)
+      and order.invoices[position].status
+        == :released(Release { stamp: actor.stamp, draws: result.draws })
+  }
 
   found = matching.match_invoices(order)[position]
   check_matched(found)

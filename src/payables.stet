@@ -8,6 +8,7 @@ import ./access
 import ./billing { InvoiceId, InvoiceRow, Standing }
 import ./goods { OrderLabel }
 import ./matching { Match }
+import ./matching_spec { may_release }
 import ./order_changes
 import ./records { Bill, Invoice, Order, Reason }
 import ./state { invoice_key, State }
@@ -87,6 +88,19 @@ export mutation void(edit db: State, edit tx: Tx, id: InvoiceId, reason: Reason)
 // ## Releasing
 
 export mutation release(edit db: State, edit tx: Tx, seen: Seen<Standing>) {
+  // Any clerk whose screen is up to date can release a fully matched invoice, unless they recorded
+  // one of its deliveries. Nobody else can.
+  spec asked = seen.value.id
+  claim succeeds
+    == ((old db).has_job(tx.user_id, :clerk)
+      and (old db).order(asked.order) is some(was)
+      and may_release(was, asked.position, tx.user_id)
+      and seen.value.found == matching.match_invoices(was)[asked.position])
+  claim if succeeds {
+    db.order(asked.order)?.invoices.get(asked.position)?.status is some(:released(saved))
+      and saved.draws == seen.value.found.draws
+  }
+
   id = seen.value.id
   var order = access.order_to_change(db, tx, :handle_invoices, id.order)
   billing.check_open(db, order, id.position)

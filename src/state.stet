@@ -57,6 +57,12 @@ pub fn State.has_job(self, user_id: Str, job: Job) -> Bool {
 
 pub fn State.name_of(self, user_id: Str) -> Text { @names.get(user_id) else "" }
 
+// The order that's saved under this number. Only a claim can call this.
+pub spec fn State.order(self, number: Int) -> Order? {
+  stored = try @orders.row(number)
+  copy stored.read(private_rows.read_as(company))
+}
+
 pub fn State.active_orders(self) -> List<Int> {
   @orders.all_with_key(it => it.is_active, true).keys()
 }
