@@ -13,7 +13,7 @@ export query waiting(user: User, db: State) -> List<InvoiceRow> {
   billing.open_invoices(db, viewer).filter(invoice => invoice.found.needs_buyer())
 }
 
-// This needs no Seen, since neither price can change while the invoice is open.
+// This needs no Seen, since neither price can change while the invoice is open (`gap_never_moves`).
 export mutation accept(edit db: State, edit tx: Tx, id: InvoiceId, reason: Reason) {
   var order = access.order_to_change(db, tx, :settle_gaps, id.order)
   billing.check_open(db, order, id.position)

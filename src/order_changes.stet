@@ -9,7 +9,7 @@ import ./matching_spec {
   stretch_start, unpaid_before, share_of, units_ahead, units_from, units_in, unpaid_units,
 }
 import ./order_rules { Actor }
-import ./order_rules_spec { come_next, follows_rules }
+import ./order_rules_spec { come_next, follows_rules, is_new_note }
 import ./records {
   Amendment, Bill, Correction, Decision, Delivery, Invoice, Order, Reason, Receipt, Release, Terms,
 }
@@ -82,6 +82,8 @@ pub fn reject(edit order: Order, actor: Actor, position: Size, reason: Reason) {
 
 pub fn add_delivery(edit order: Order, actor: Actor, receipt: Receipt) {
   proved require actor.is_warehouse
+    and not order.is_closed
+    and is_new_note(order.deliveries, receipt)
   claim if succeeds { follows_rules(old order, order, actor) }
 
   order.deliveries.push(Delivery { receipt, recorded: actor.stamp })

@@ -1,12 +1,13 @@
 // The rules about an order, which state.stet holds every change to. `was` and `now` are the order
 // before and after one. Nothing here calls matching.stet, so that a mistake there can't excuse
 // itself.
+import unicode
 import ./matching_spec { all_unpaid_units, units_from, unpaid_before, unpaid_units }
 import ./order_rules_spec {
-  come_next, is_backed_by_deliveries, is_within_order, keeps_the_queue, spends_units_once,
-  uses_deliveries_in_turn,
+  adds_only_new_notes, is_new_note, come_next, is_backed_by_deliveries, is_within_order,
+  keeps_the_queue, spends_units_once, uses_deliveries_in_turn,
 }
-import ./records { Delivery, Draw, Invoice, Order, Stamp }
+import ./records { Delivery, Draw, Invoice, Order, Receipt, Stamp }
 
 // Whoever is making a change and when, with the jobs that they had before it.
 pub data Actor { stamp: Stamp, is_buyer: Bool, is_warehouse: Bool, is_clerk: Bool }
@@ -140,6 +141,41 @@ fn units_waiting(order: Order, position: Int) -> Int {
 
 // An invoice that this change adds counts as having been open.
 fn was_open(was: Order, at: Int) -> Bool { (was.invoices.get(at)?.status else :open) is :open }
+
+// ## Deliveries and deals
+
+// Only new deliveries need testing, since an earlier one keeps its note and its count never goes
+// up.
+pub fn notes_count_once(was: Order, now: Order) -> Bool {
+  claim result == adds_only_new_notes(was, now)
+
+  every at in was.deliveries.size..now.deliveries.size {
+    not repeats_a_note(now.deliveries[..at], now.deliveries[at].receipt)
+  }
+}
+
+fn repeats_a_note(earlier: [Delivery], receipt: Receipt) -> Bool {
+  claim result != is_new_note(earlier, receipt)
+
+  note = unicode.name_key(receipt.note_number)
+  earlier.any(it => it.units() > 0 and unicode.name_key(it.receipt.note_number) == note)
+}
+
+pub fn closed_takes_no_deliveries(was: Order, now: Order) -> Bool {
+  not was.is_closed or now.deliveries.size <= was.deliveries.size
+}
+
+// This doesn't call `Order.is_in_use`, which is what the mutation goes by.
+pub fn keeps_deal_in_use(was: Order, now: Order) -> Bool {
+  is_unused = was.deliveries.all(delivery => delivery.units() == 0)
+    and was.invoices.all(invoice => invoice.status is :voided(_))
+  (before, after) = (was.terms, now.terms)
+  is_unused
+    or (after.supplier == before.supplier
+      and after.item == before.item
+      and after.line.packs.size == before.line.packs.size
+      and after.line.price == before.line.price)
+}
 
 // ## Who does what
 

@@ -1,11 +1,13 @@
 // The rules of order_rules.stet, gathered for the proof that no mutation breaks them. Those that
 // add things up are restated, since a sum in a spec function can't overflow. None of this is built
 // or run.
+import unicode
+import ../share/packs { price_gap }
 import ./matching_spec {
   all_unpaid_units, units_ahead, units_from, units_in, units_released, unpaid_before, unpaid_units,
 }
 import ./order_rules { Actor }
-import ./records { Draw, Order }
+import ./records { Delivery, Draw, Order, Receipt }
 
 pub spec fn follows_rules(was: Order, now: Order, actor: Actor) -> Bool {
   opaque
@@ -14,6 +16,9 @@ pub spec fn follows_rules(was: Order, now: Order, actor: Actor) -> Bool {
     and keeps_the_queue(was, now)
     and uses_deliveries_in_turn(was, now)
     and order_rules.recorder_does_not_release(was, now, actor)
+    and adds_only_new_notes(was, now)
+    and order_rules.closed_takes_no_deliveries(was, now)
+    and order_rules.keeps_deal_in_use(was, now)
     and order_rules.only_buyers_order(was, now, actor)
     and order_rules.only_buyers_settle_gaps(was, now, actor)
     and order_rules.only_the_warehouse_counts(was, now, actor)
@@ -73,6 +78,56 @@ pub spec fn come_next(order: Order, position: Int, draws: [Draw]) -> Bool {
   every at in 0..order.deliveries.size {
     if units_from(draws, at) > 0 and unpaid_units(order, at) >= 0 {
       unpaid_before(order, at) <= units_ahead(order, position) <= unpaid_before(order, at + 1)
+    }
+  }
+}
+
+pub spec fn adds_only_new_notes(was: Order, now: Order) -> Bool {
+  every at in was.deliveries.size..now.deliveries.size {
+    is_new_note(now.deliveries[..at], now.deliveries[at].receipt)
+  }
+}
+
+pub spec fn is_new_note(earlier: [Delivery], receipt: Receipt) -> Bool {
+  every delivery in earlier {
+    delivery.units() == 0 or are_different_notes(delivery.receipt, receipt)
+  }
+}
+
+// A proof can't tell that `name_key` returns. Without `returns`, the store's proof fails for every
+// route.
+spec fn are_different_notes(one: Receipt, other: Receipt) -> Bool {
+  if unicode.name_key(one.note_number) returns note {
+    if unicode.name_key(other.note_number) returns other_note { note != other_note }
+  }
+}
+
+// ## Harms that the rules have to prevent between them
+
+// A buyer accepts the gap that they were shown, however old their screen is. `gaps.accept` relies
+// on this.
+pub proof fn gap_never_moves(was: Order, now: Order, actor: Actor, position: Size) {
+  require follows_rules(was, now, actor)
+  require position < was.invoices.size and was.invoices[position].stands()
+
+  claim now.invoices.get(position) is some(invoice)
+    and price_gap(now.terms.line, invoice.bill.line)
+      == price_gap(was.terms.line, was.invoices[position].bill.line)
+}
+
+// No change makes one truck count twice, even by way of a delivery that was corrected to 0.
+pub proof fn no_truck_counts_twice(was: Order, now: Order, actor: Actor) {
+  require follows_rules(was, now, actor) and has_distinct_notes(was)
+
+  claim has_distinct_notes(now)
+}
+
+spec fn has_distinct_notes(order: Order) -> Bool {
+  every at, one in order.deliveries {
+    every other_at, other in order.deliveries {
+      if at != other_at and one.units() > 0 and other.units() > 0 {
+        are_different_notes(one.receipt, other.receipt)
+      }
     }
   }
 }

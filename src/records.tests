@@ -12,8 +12,8 @@ pub fn order_of(units: Int, buyer: Str = "bea") -> Order {
   Order { number: 1, terms, placed: stamp(buyer) }
 }
 
-pub fn delivery_of(units: Int, recorder: Str = "wes") -> Delivery {
-  receipt = Receipt { note_number: "DN", packs: Packs { count: units, size: 1 }, arrived_on: day }
+pub fn delivery_of(units: Int, recorder: Str = "wes", note_number: Str = "DN") -> Delivery {
+  receipt = Receipt { note_number, packs: Packs { count: units, size: 1 }, arrived_on: day }
   Delivery { receipt, recorded: stamp(recorder) }
 }
 

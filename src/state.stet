@@ -152,6 +152,15 @@ pub State is saved_state.Stored {
     none_skipped = all_order_changes(before, after, reader, order_rules.no_delivery_is_skipped)
     tx.guard_rule("deliveries are used in the order they were recorded", none_skipped)
 
+    notes_are_new = all_order_changes(before, after, reader, order_rules.notes_count_once)
+    tx.guard_rule("a delivery note counts once on an order", notes_are_new)
+
+    stays_closed = all_order_changes(before, after, reader, order_rules.closed_takes_no_deliveries)
+    tx.guard_rule("a closed order takes no deliveries", stays_closed)
+
+    keeps_deal = all_order_changes(before, after, reader, order_rules.keeps_deal_in_use)
+    tx.guard_rule("an order in use keeps its supplier, item, pack size and price", keeps_deal)
+
     is_intact = all_order_changes(before, after, reader, order_rules.nothing_is_erased)
     tx.guard_rule("nothing is erased", is_intact)
 

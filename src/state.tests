@@ -1,7 +1,7 @@
 // These tests break each rule in `State.rules` on purpose. The mutations never do, so nothing else
 // would notice if a rule were weakened or removed. The same works for a rule that you add.
 import ./records {
-  Amendment, Correction, decision, delivery_of, invoice_of, order_of, released_by, stamp,
+  Amendment, Correction, Terms, decision, delivery_of, invoice_of, order_of, released_by, stamp,
 }
 
 // Returns whether the rules let `user_id` make this edit to an empty State.
@@ -30,7 +30,7 @@ test "only an admin gives out jobs" {
 // 30 units ordered, Wes and then Max have each recorded 10, and two invoices each ask for 10.
 fn sample_order() -> Order {
   var order = order_of(30)
-  order.deliveries = [delivery_of(10, recorder: "wes"), delivery_of(10, recorder: "max")]
+  order.deliveries = [delivery_of(10, "wes", "DN-É1"), delivery_of(10, "max", "DN-2")]
   order.invoices = [invoice_of(10), invoice_of(10)]
   order
 }
@@ -181,6 +181,74 @@ test "we pay only for what we ordered and received, at an agreed price" {
       change: :edited(order.terms, changed.terms),
     })
   }) == "we pay only for what we ordered"
+}
+
+test "a delivery note counts once on an order, however it's typed" {
+  rule = "a delivery note counts once on an order"
+  again = delivery_of(5, "wes", each("DN-É1", "dn-é1", " DN-E\u{301}1 "))
+  expect broken_by("wes", order => order.deliveries.push(again)) == rule
+
+  fresh = delivery_of(5, "wes", "DN-3")
+  expect broken_by("wes", order => order.deliveries.push(fresh)) == ""
+  expect broken_by("wes", order => order.deliveries.extend([fresh, fresh])) == rule
+
+  var corrected = sample_order()
+  for (units, broken) in [(1, rule), (0, "")] {
+    corrected.deliveries[0].corrections.push(Correction { units, decision: decision("wes") })
+    expect broken_by("wes", corrected, order => order.deliveries.push(again)) == broken
+  }
+}
+
+test "a closed order takes no deliveries, but a count can still be corrected" {
+  closed = Order { ..sample_order(), is_closed: true }
+  expect broken_by("wes", closed, order => order.deliveries.push(delivery_of(1)))
+    == "a closed order takes no deliveries"
+
+  correction = Correction { units: 9, decision: decision("wes") }
+  expect broken_by("wes", closed, order => order.deliveries[0].corrections.push(correction)) == ""
+}
+
+type Term = supplier | item | pack_size | price | pack_count | due_date
+
+fn amending(was: Order, term: Term) -> Text {
+  broken_by("bea", was, order => {
+    match term {
+      :supplier => order.terms.supplier = "Other"
+      :item => order.terms.item = "Nuts"
+      :pack_size => order.terms.line.packs.size = 2
+      :price => order.terms.line.price = 2.00
+      :pack_count => order.terms.line.packs.count = 40
+      :due_date => order.terms.due_on = order.terms.due_on.plus_days(1) else panic("that's a date")
+    }
+
+    order.amendments.push(Amendment {
+      stamp: stamp("bea"),
+      change: :edited(was.terms, order.terms),
+    })
+  })
+}
+
+test "one delivery, or one invoice that isn't voided, fixes an order's deal" {
+  rule = "an order in use keeps its supplier, item, pack size and price"
+  term = each(Term.supplier, Term.item, Term.pack_size, Term.price)
+  var order = order_of(30)
+  expect amending(order, term) == ""
+
+  order.deliveries.push(delivery_of(1))
+  expect amending(order, term) == rule
+  order.deliveries[0].corrections.push(Correction { units: 0, decision: decision("wes") })
+  expect amending(order, term) == ""
+
+  order.invoices.push(invoice_of(1))
+  expect amending(order, term) == rule
+  order.invoices[0].status = :rejected(decision("bea"))
+  expect amending(order, term) == rule
+  order.invoices[0].status = :voided(decision("cal"))
+  expect amending(order, term) == ""
+}
+
+test "an order in use can still change its number of packs and its due date" {
+  expect amending(sample_order(), each(:pack_count, :due_date)) == ""
 }
 
 test "nothing is erased" {
