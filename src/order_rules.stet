@@ -142,7 +142,7 @@ fn units_waiting(order: Order, position: Int) -> Int {
 // An invoice that this change adds counts as having been open.
 fn was_open(was: Order, at: Int) -> Bool { (was.invoices.get(at)?.status else :open) is :open }
 
-// ## Deliveries and deals
+// ## Paperwork and deals
 
 // Only new deliveries need testing, since an earlier one keeps its note and its count never goes
 // up.
@@ -159,6 +159,15 @@ fn repeats_a_note(earlier: [Delivery], receipt: Receipt) -> Bool {
 
   note = unicode.name_key(receipt.note_number)
   earlier.any(it => it.units() > 0 and unicode.name_key(it.receipt.note_number) == note)
+}
+
+// The unique index of invoices compares one order with another, and misses a repeat on the same
+// order.
+pub fn invoices_count_once(was: Order, now: Order) -> Bool {
+  every at in was.invoices.size..now.invoices.size {
+    number = unicode.name_key(now.invoices[at].bill.number)
+    not now.invoices[..at].any(it => it.stands() and unicode.name_key(it.bill.number) == number)
+  }
 }
 
 pub fn closed_takes_no_deliveries(was: Order, now: Order) -> Bool {

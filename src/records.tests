@@ -17,11 +17,13 @@ pub fn delivery_of(units: Int, recorder: Str = "wes", note_number: Str = "DN") -
   Delivery { receipt, recorded: stamp(recorder) }
 }
 
-pub fn invoice_of(units: Int, price: Price = 1.00, clerk: Str = "cal") -> Invoice {
-  Invoice {
-    bill: Bill { number: "A", line: line(units, 1, price), due_on: day },
-    entered: stamp(clerk),
-  }
+pub fn invoice_of(
+  units: Int,
+  price: Price = 1.00,
+  clerk: Str = "cal",
+  number: Str = "A",
+) -> Invoice {
+  Invoice { bill: Bill { number, line: line(units, 1, price), due_on: day }, entered: stamp(clerk) }
 }
 
 // Each pair is a delivery's position and a number of its units.

@@ -169,6 +169,10 @@ pub State is saved_state.Stored {
     if not tx.skips_proof {
       proved require orders_follow_rules(before, after, reader, actor)
     }
+
+    // That proof leaves this one out, and the unique index that does the same between orders.
+    are_new = all_order_changes(before, after, reader, order_rules.invoices_count_once)
+    tx.guard_rule("an invoice counts once on an order", are_new)
   }
 
   // These run after every change too, and on all the saved orders when a new release starts.

@@ -1,7 +1,8 @@
 // These tests break each rule in `State.rules` on purpose. The mutations never do, so nothing else
 // would notice if a rule were weakened or removed. The same works for a rule that you add.
 import ./records {
-  Amendment, Correction, Terms, decision, delivery_of, invoice_of, order_of, released_by, stamp,
+  Amendment, Correction, Status, Terms, decision, delivery_of, invoice_of, order_of, released_by,
+  stamp,
 }
 
 // Returns whether the rules let `user_id` make this edit to an empty State.
@@ -31,7 +32,7 @@ test "only an admin gives out jobs" {
 fn sample_order() -> Order {
   var order = order_of(30)
   order.deliveries = [delivery_of(10, "wes", "DN-É1"), delivery_of(10, "max", "DN-2")]
-  order.invoices = [invoice_of(10), invoice_of(10)]
+  order.invoices = [invoice_of(10, number: "A-1"), invoice_of(10, number: "A-2")]
   order
 }
 
@@ -197,6 +198,23 @@ test "a delivery note counts once on an order, however it's typed" {
     corrected.deliveries[0].corrections.push(Correction { units, decision: decision("wes") })
     expect broken_by("wes", corrected, order => order.deliveries.push(again)) == broken
   }
+}
+
+test "an invoice counts once on an order, unless it was rejected or voided" {
+  rule = "an invoice counts once on an order"
+  var was = sample_order()
+  for (status, broken) in [
+    (Status.open, rule),
+    (released_by("cal", [(0, 10)]), rule),
+    (:rejected(decision("bea")), ""),
+    (:voided(decision("cal")), ""),
+  ] {
+    was.invoices[0].status = status
+    expect broken_by("cal", was, order => order.invoices.push(invoice_of(1, number: "a-1 ")))
+      == broken
+  }
+
+  expect broken_by("cal", order => order.invoices.extend([invoice_of(1), invoice_of(1)])) == rule
 }
 
 test "a closed order takes no deliveries, but a count can still be corrected" {
