@@ -13,6 +13,7 @@ pub spec fn follows_rules(was: Order, now: Order, actor: Actor) -> Bool {
   opaque
 
   (if is_sound(was) { is_sound(now) })
+    and now.number == was.number
     and keeps_the_queue(was, now)
     and uses_deliveries_in_turn(was, now)
     and order_rules.recorder_does_not_release(was, now, actor)

@@ -179,6 +179,13 @@ pub State is saved_state.Stored {
   fn invariants(before: State, after: State, edit checks: saved_state.Checks) {
     reader = private_rows.read_as(company)
 
+    // A desk's buttons go by the number inside an order, so they'd act on another if that differed.
+    is_in_place = after.orders.all_changes(
+      before.orders,
+      (number, _, now) => now?.read(reader)?.number == number,
+    )
+    checks.guard_rule("an order is saved under its own number", is_in_place)
+
     is_ordered =
       all_order_changes(before, after, reader, (_, now) => order_rules.pays_only_for_ordered(now))
     checks.guard_rule("we pay only for what we ordered", is_ordered)
@@ -240,7 +247,7 @@ spec fn orders_follow_rules(before: State, after: State, reader: Reader, actor: 
         and if old_row is some(stored) {
           stored.read(reader) is some(was) and follows_rules(was, now, actor)
         } else {
-          is_newly_placed(now, actor)
+          now.number == number and is_newly_placed(now, actor)
         })
   }
 }

@@ -284,3 +284,8 @@ test "nothing is erased" {
   status = each(released_by("cal", [(1, 10)]), :open)
   expect broken_by("cal", paid, order => { order.invoices[0].status = status }) == rule
 }
+
+test "an order is saved under its own number" {
+  rule = "an order is saved under its own number"
+  expect broken_by("bea", each(none, some(sample_order())), order => { order.number = 2 }) == rule
+}
