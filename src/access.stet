@@ -4,6 +4,7 @@ import calls
 import server/backend { Tx, User }
 import server/private_rows { Reader }
 import ../share/job { Job }
+import ./desks_spec { is_summary_of }
 import ./goods { DeliveryRow, OrderSummary }
 import ./records { Delivery, Draw, Order }
 import ./state { company, State }
@@ -67,6 +68,8 @@ fn Viewer.check_sees_money(self) {
 
 pub fn Viewer.order(self, db: State, number: Int) -> Order {
   claim if succeeds { @sees_money }
+  claim if succeeds and db.order(number) is some(order) { identical(result, order) }
+  claim if fails { not @sees_money or db.orders.row(number) is none }
 
   @check_sees_money()
   open_order(db, @reader, number)
@@ -74,6 +77,8 @@ pub fn Viewer.order(self, db: State, number: Int) -> Order {
 
 pub fn Viewer.summary(self, db: State, number: Int) -> OrderSummary {
   claim if succeeds and not @sees_money { result.price is none }
+  claim if succeeds and db.order(number) is some(order) { is_summary_of(order, result) }
+  claim if fails { db.orders.row(number) is none }
 
   goods.summarize(open_order(db, @reader, number), with_price: @sees_money)
 }

@@ -3,6 +3,7 @@ import calls
 import fields
 import ../share/packs { Line, Money, price_gap }
 import ./access { Viewer }
+import ./desks_spec { lists_open_of, shows_holds, is_row_of, lists_open_invoices }
 import ./goods { OrderLabel }
 import ./matching { Match }
 import ./records { Bill, Invoice, Order }
@@ -53,11 +54,35 @@ pub fn check_open(db: State, order: Order, position: Int) {
 
 // The most urgent come first.
 pub fn open_invoices(db: State, viewer: Viewer) -> List<InvoiceRow> {
-  rows = db.active_orders().flat_map(number => invoice_rows(viewer.order(db, number), viewer.id))
-  rows.filter(row => row.is_open).sorted_by(row => row.bill.due_on)
+  claim succeeds or not viewer.sees_money
+  claim if succeeds {
+    lists_open_invoices(db, result) and every row in result { row.is_open }
+  }
+
+  var open = List<InvoiceRow>()
+  active = db.active_orders()
+  for done, number in active {
+    invariant every row in open { row.is_open }
+    invariant every earlier in active[..done] {
+      if db.order(earlier) is some(order) { lists_open_of(order, open) }
+    }
+
+    open.append(open_rows(viewer.order(db, number), viewer.id))
+  }
+
+  open.sorted_by(row => row.bill.due_on)
+}
+
+fn open_rows(order: Order, viewer_id: Str) -> List<InvoiceRow> {
+  claim lists_open_of(order, result) and every row in result { row.is_open }
+
+  invoice_rows(order, viewer_id).filter(row => row.is_open)
 }
 
 pub fn invoice_rows(order: Order, viewer_id: Str) -> List<InvoiceRow> {
+  claim result.size == order.invoices.size
+  claim every position, row in result { is_row_of(order, position, row) }
+
   matches = matching.match_invoices(order)
   List.filled_by(order.invoices.size, position => {
     (invoice, found) = (order.invoices[position], matches[position])
@@ -79,6 +104,8 @@ pub fn invoice_rows(order: Order, viewer_id: Str) -> List<InvoiceRow> {
 }
 
 fn stages_of(invoice: Invoice, found: Match) -> List<Stage> {
+  claim if invoice.status is :open { shows_holds(result, found) } else { not result.has(:ready) }
+
   match invoice.status {
     :released(_) => [:released]
     :rejected(_) => [:rejected]

@@ -6,17 +6,26 @@ import server/backend { Tx, User }
 import ../share/names { order_name }
 import ../share/packs { Units }
 import ./access
+import ./desks_spec { lists_missing_goods }
 import ./goods { OrderLabel, OrderSummary }
 import ./order_changes
 import ./records { Order, Reason, Receipt }
 import ./state { State }
 
 export query awaited(user: User, db: State) -> List<OrderSummary> {
+  claim succeeds == db.has_job(user.id, :warehouse)
+
+  // Every order with missing units reaches the warehouse's desk, which says how many.
+  claim if succeeds {
+    lists_missing_goods(db, result) and every row in result { row.missing_units > 0 }
+  }
+
   viewer = access.viewer_for(db, user, :receive_goods)
   active = db.active_orders().map(number => viewer.summary(db, number))
-  active
-    .filter(order => order.missing_units > 0)
-    .sorted_by(order => (order.short_units == 0, order.due_on))
+  prove lists_missing_goods(db, active)
+  missing = active.filter(order => order.missing_units > 0)
+  prove lists_missing_goods(db, missing)
+  missing.sorted_by(order => (order.short_units == 0, order.due_on))
 }
 
 export mutation record(edit db: State, edit tx: Tx, seen: Seen<OrderLabel>, receipt: Receipt) {

@@ -1,9 +1,14 @@
+import calls { Edit, Seen }
 import test_tabs { css }
-import server/scenarios { wait }
+import server/scenarios { kill, start, wait }
 import ../share/packs { line }
 import ./account { joined }
+import ./deliveries { Count }
+import ./gaps
 import ./main { play }
-import ./team { hired }
+import ./orders
+import ./payables
+import ./team { hired, Team, terms }
 
 with scenarios
 
@@ -23,6 +28,42 @@ test "each person lands on their desk, whose count follows what the others do" w
     expect clerk.texts(css(".shell > header nav a")) == ["Payables 3", "Orders", "Invoices"]
     expect buyer.texts(css(".shell > header nav a")) == ["Price gaps 2", "Orders", "Invoices"]
     expect warehouse.texts(css(".shell > header nav a")) == ["Receiving 1", "Orders"]
+  })
+}
+
+// How many invoices the clerks and the buyers have, and how many units the warehouse is waiting
+// for.
+fn on_desks(team: Team) -> (Int, Int, Int) {
+  (
+    team.clerk.send(Server.payables.open_invoices()).size,
+    team.buyer.send(Server.gaps.waiting()).size,
+    team.warehouse.send(Server.deliveries.awaited()).sum(order => order.missing_units),
+  )
+}
+
+test "a finished order comes back to the desks when there's more to do, even after a restart" {
+  play(() => {
+    team = hired()
+    team.deliver(team.order(), "DN-1", 240)
+    team.release(team.bill(1001, "A-1", line(200, 1, 2.00)))
+    expect on_desks(team) == (0, 0, 0)
+
+    dearer = team.bill(1001, "A-2", line(1, 1, 3.00))
+    kill()
+    start([])
+    expect on_desks(team) == (1, 1, 0)
+    team.clerk.send(Server.payables.void(dearer, "Typo"))
+    expect on_desks(team) == (0, 0, 0)
+
+    counted = Seen.of(Count { order: 1001, position: 0, units: 240 })
+    team.warehouse.send(Server.deliveries.correct(counted, 239, "Torn"))
+    expect on_desks(team) == (0, 0, 1)
+    team.deliver(1001, "DN-2", 1)
+    expect on_desks(team) == (0, 0, 0)
+
+    raised = terms(ordered: line(11, 24, 48.00))
+    _ = team.buyer.send(Server.orders.amend(1001, Edit.of(terms(), raised)))
+    expect on_desks(team) == (0, 0, 24)
   })
 }
 

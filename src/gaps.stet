@@ -3,12 +3,26 @@ import calls { Seen }
 import server/backend { Tx, User }
 import ./access
 import ./billing { InvoiceId, InvoiceRow, Standing }
+import ./desks_spec { is_listed, waits_for_buyer }
 import ./matching
 import ./order_changes
 import ./records { Reason }
 import ./state { State }
 
 export query waiting(user: User, db: State) -> List<InvoiceRow> {
+  claim succeeds == db.has_job(user.id, :buyer)
+
+  // Every invoice that waits for a buyer reaches their desk.
+  claim if succeeds {
+    every number: Int {
+      if db.order(number) is some(order) {
+        every position in 0..order.invoices.size {
+          if waits_for_buyer(order, position) { is_listed(order, position, result) }
+        }
+      }
+    }
+  }
+
   viewer = access.viewer_for(db, user, :settle_gaps)
   billing.open_invoices(db, viewer).filter(invoice => invoice.found.needs_buyer())
 }

@@ -4,6 +4,7 @@ import text_search
 import time
 import ../share/names { order_name }
 import ../share/packs { Packs, Price }
+import ./desks_spec { is_summary_of }
 import ./matching
 import ./records { Order, Receipt }
 import ./state { State }
@@ -37,6 +38,8 @@ pub data OrderSummary {
 pub OrderSummary is fields.Fields
 
 pub fn summarize(order: Order, with_price: Bool) -> OrderSummary {
+  claim is_summary_of(order, result)
+
   OrderSummary {
     name: order_name(order.number),
     label: label_of(order),

@@ -6,6 +6,7 @@ import ../share/names { order_name }
 import ../share/packs { Line }
 import ./access
 import ./billing { InvoiceId, InvoiceRow, Standing }
+import ./desks_spec { lists_open_invoices }
 import ./goods { OrderLabel }
 import ./matching { Match }
 import ./matching_spec { may_release }
@@ -14,6 +15,11 @@ import ./records { Bill, Invoice, Order, Reason }
 import ./state { invoice_key, State }
 
 export query open_invoices(user: User, db: State) -> List<InvoiceRow> {
+  claim succeeds == db.has_job(user.id, :clerk)
+
+  // Every open invoice reaches the clerks' desk.
+  claim if succeeds { lists_open_invoices(db, result) }
+
   billing.open_invoices(db, access.viewer_for(db, user, :handle_invoices))
 }
 

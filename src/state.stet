@@ -6,6 +6,7 @@ import server/private_rows { Private, Reader }
 import server/saved_state
 import server/store
 import ../share/job { Job }
+import ./desks_spec { needs_work }
 import ./order_rules { Actor }
 import ./order_rules_spec { follows_rules, is_newly_placed }
 import ./records { Order, Stamp }
@@ -29,6 +30,11 @@ pub data OrderIndexes { is_active: store.Index<Bool>, invoice: store.Index<(Text
 
 pub OrderIndexes is store.Indexes<Int, Private<Order>> {
   fn add_keys(edit self, _number: Int, stored: Private<Order>) {
+    claim every flag: Bool {
+      @is_active.has(flag)
+        == ((old @is_active).has(flag) or flag == needs_work(stored.read_for_index(old @invoice)))
+    }
+
     order = stored.read_for_index(@invoice)
     @is_active.add(order.missing_units() > 0 or order.open_units() > 0)
     for invoice in order.invoices {
@@ -64,6 +70,12 @@ pub spec fn State.order(self, number: Int) -> Order? {
 }
 
 pub fn State.active_orders(self) -> List<Int> {
+  claim every number: Int {
+    if @order(number) is some(order) { result.has(number) == needs_work(order) }
+  }
+
+  claim every number in result { @orders.row(number) is not none }
+
   @orders.all_with_key(it => it.is_active, true).keys()
 }
 

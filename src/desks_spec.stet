@@ -1,0 +1,78 @@
+// The definitions that the claims about the three desks are written in. None of this is built or
+// run.
+import ./billing { InvoiceRow, Stage }
+import ./goods { OrderSummary }
+import ./matching { Match }
+import ./matching_spec {
+  has_agreed_price, is_exact_match, left_on_order, units_ahead, units_delivered,
+}
+import ./records { Order }
+import ./state { State }
+
+pub spec fn units_missing(order: Order) -> Int {
+  if order.is_closed { 0 } else { max(0, order.terms.line.units() - units_delivered(order)) }
+}
+
+pub spec fn needs_work(order: Order) -> Bool {
+  units_missing(order) > 0 or any invoice in order.invoices { invoice.status is :open }
+}
+
+// An open invoice waits for a buyer if it has a gap, or it and those ahead of it are over the
+// order.
+pub spec fn waits_for_buyer(order: Order, position: Int) -> Bool {
+  invoice = order.invoices[position]
+  invoice.status is :open
+    and (not has_agreed_price(order, invoice)
+      or units_ahead(order, position) + invoice.units() > left_on_order(order))
+}
+
+pub spec fn is_row_of(order: Order, position: Int, row: InvoiceRow) -> Bool {
+  opaque
+
+  require 0 <= position < order.invoices.size
+  claim if result { row.is_open == (order.invoices[position].status is :open) }
+
+  invoice = order.invoices[position]
+  row.id.order == order.number
+    and row.id.position == position
+    and row.bill == invoice.bill
+    and row.is_open == (invoice.status is :open)
+    and is_exact_match(order, position, row.found)
+    and if row.is_open { shows_holds(row.stages, row.found) }
+}
+
+// The clerks' desk goes by an invoice's stages to say that it's ready, or who has it.
+pub spec fn shows_holds(stages: [Stage], found: Match) -> Bool {
+  stages.has(:ready) != found.is_held()
+    and stages.has(:price_gap) == found.has_price_gap
+    and stages.has(:over_order) == (found.unordered_units > 0)
+    and stages.has(:short) == (found.short_units > 0)
+}
+
+pub spec fn is_listed(order: Order, position: Int, rows: [InvoiceRow]) -> Bool {
+  any row in rows { is_row_of(order, position, row) }
+}
+
+pub spec fn lists_open_of(order: Order, rows: [InvoiceRow]) -> Bool {
+  every position, invoice in order.invoices {
+    if invoice.status is :open { is_listed(order, position, rows) }
+  }
+}
+
+pub spec fn lists_open_invoices(db: State, rows: [InvoiceRow]) -> Bool {
+  every number: Int {
+    if db.order(number) is some(order) { lists_open_of(order, rows) }
+  }
+}
+
+pub spec fn is_summary_of(order: Order, summary: OrderSummary) -> Bool {
+  summary.label.number == order.number and summary.missing_units == units_missing(order)
+}
+
+pub spec fn lists_missing_goods(db: State, rows: [OrderSummary]) -> Bool {
+  every number: Int {
+    if db.order(number) is some(order) and units_missing(order) > 0 {
+      any row in rows { is_summary_of(order, row) }
+    }
+  }
+}
