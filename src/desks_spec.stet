@@ -4,8 +4,10 @@ import ./billing { InvoiceRow, Stage }
 import ./goods { OrderSummary }
 import ./matching { Match }
 import ./matching_spec {
-  has_agreed_price, is_exact_match, left_on_order, units_ahead, units_delivered,
+  has_agreed_price, units_short, unpaid_adds_up, is_exact_match, left_on_order, units_ahead,
+  units_delivered,
 }
+import ./order_rules_spec { is_backed_by_deliveries, spends_units_once }
 import ./records { Order }
 import ./state { State }
 
@@ -75,4 +77,15 @@ pub spec fn lists_missing_goods(db: State, rows: [OrderSummary]) -> Bool {
       any row in rows { is_summary_of(order, row) }
     }
   }
+}
+
+// The warehouse's desk goes by what's missing, and an invoice is held for what it's short. So an
+// invoice would wait unseen if it could be short of more than its order is missing.
+pub proof fn shortages_are_awaited(order: Order, position: Size) {
+  require position < order.invoices.size
+  require is_backed_by_deliveries(order) and spends_units_once(order)
+
+  claim units_short(order, position) <= units_missing(order)
+
+  unpaid_adds_up(order, order.deliveries.size)
 }

@@ -226,3 +226,31 @@ pub proof fn share_is_cut_out(was: Order, now: Order, position: Int) {
         + max(0, unpaid_before(was, at) - stretch_start(was, position + 1))
   }
 }
+
+// Counting what's been paid delivery by delivery gives the same as counting it invoice by invoice.
+pub proof fn unpaid_adds_up(order: Order, count: Int) {
+  require 0 <= count <= order.deliveries.size
+
+  claim unpaid_before(order, count)
+    == order.deliveries[..count].sum(delivery => Int(delivery.units()))
+      - order.invoices.sum(invoice => released_below(invoice, count))
+
+  if count > 0 {
+    unpaid_adds_up(order, count - 1)
+    one_more_for_each(order.invoices, count - 1)
+  }
+}
+
+pub spec fn released_below(invoice: Invoice, count: Int) -> Int {
+  if invoice.status is :released(release) { units_below(release.draws, count) } else { 0 }
+}
+
+proof fn one_more_for_each(invoices: [Invoice], at: Int) {
+  claim invoices.sum(it => released_below(it, at + 1))
+    == invoices.sum(it => released_below(it, at)) + invoices.sum(it => released_from(it, at))
+
+  if invoices.size > 0 {
+    one_more_for_each(invoices[1..], at)
+    if invoices[0].status is :released(release) { one_more_delivery(release.draws, at) }
+  }
+}
