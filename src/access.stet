@@ -4,7 +4,7 @@ import calls
 import server/backend { Tx, User }
 import server/private_rows { Reader }
 import ../share/job { Job }
-import ./desks_spec { is_summary_of }
+import ./desks_spec { are_delivery_rows, is_summary_of }
 import ./goods { DeliveryRow, OrderSummary }
 import ./records { Delivery, Draw, Order }
 import ./state { company, State }
@@ -83,7 +83,21 @@ pub fn Viewer.summary(self, db: State, number: Int) -> OrderSummary {
   goods.summarize(open_order(db, @reader, number), with_price: @sees_money)
 }
 
+pub fn Viewer.summaries(self, db: State, numbers: [Int]) -> List<OrderSummary> {
+  proved require every number in numbers { db.orders.row(number) is not none }
+  claim succeeds and result.size == numbers.size
+  claim succeeds and every at, summary in result {
+    (@sees_money or summary.price is none)
+      and if db.order(numbers[at]) is some(order) { is_summary_of(order, summary) }
+  }
+
+  numbers.map(number => @summary(db, number))
+}
+
 pub fn Viewer.deliveries(self, db: State, number: Int) -> List<DeliveryRow> {
+  claim if succeeds and db.order(number) is some(order) { are_delivery_rows(db, order, result) }
+  claim fails == (db.orders.row(number) is none)
+
   goods.delivery_rows(db, open_order(db, @reader, number))
 }
 

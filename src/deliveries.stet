@@ -21,7 +21,7 @@ export query awaited(user: User, db: State) -> List<OrderSummary> {
   }
 
   viewer = access.viewer_for(db, user, :receive_goods)
-  active = db.active_orders().map(number => viewer.summary(db, number))
+  active = viewer.summaries(db, db.active_orders())
   prove lists_missing_goods(db, active)
   missing = active.filter(order => order.missing_units > 0)
   prove lists_missing_goods(db, missing)

@@ -22,7 +22,7 @@ export query workload(user: User, db: State) -> Workload {
 
   if may.has(:receive_goods) {
     waiting.shortages =
-      db.active_orders().count(number => viewer.summary(db, number).short_units > 0)
+      viewer.summaries(db, db.active_orders()).count(order => order.short_units > 0)
   }
 
   waiting

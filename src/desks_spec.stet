@@ -1,11 +1,11 @@
 // The definitions that the claims about the three desks are written in. None of this is built or
 // run.
 import ./billing { InvoiceRow, Stage }
-import ./goods { OrderSummary }
+import ./goods { DeliveryRow, OrderSummary, Progress }
 import ./matching { Match }
 import ./matching_spec {
-  has_agreed_price, units_short, unpaid_adds_up, is_exact_match, left_on_order, units_ahead,
-  units_delivered,
+  all_units_short, has_agreed_price, units_short, unpaid_adds_up, unpaid_units, is_exact_match,
+  left_on_order, units_ahead, units_delivered,
 }
 import ./order_rules_spec { is_backed_by_deliveries, spends_units_once }
 import ./records { Order }
@@ -67,8 +67,36 @@ pub spec fn lists_open_invoices(db: State, rows: [InvoiceRow]) -> Bool {
   }
 }
 
+// This fixes every field but the price.
 pub spec fn is_summary_of(order: Order, summary: OrderSummary) -> Bool {
-  summary.label.number == order.number and summary.missing_units == units_missing(order)
+  summary.name == "PO-{order.number}"
+    and summary.label.number == order.number
+    and summary.label.supplier == order.terms.supplier
+    and summary.label.item == order.terms.item
+    and summary.packs == order.terms.line.packs
+    and summary.due_on == order.terms.due_on
+    and summary.progress == progress(order)
+    and summary.delivered_units == units_delivered(order)
+    and summary.missing_units == units_missing(order)
+    and summary.short_units == all_units_short(order)
+}
+
+spec fn progress(order: Order) -> Progress {
+  if order.is_closed { return :closed }
+  if units_missing(order) == 0 { return :complete }
+  if units_delivered(order) > 0 { :partial } else { :awaited }
+}
+
+pub spec fn are_delivery_rows(db: State, order: Order, rows: [DeliveryRow]) -> Bool {
+  rows.size == order.deliveries.size and every at, row in rows {
+    delivery = order.deliveries[at]
+    row.position == at
+      and row.receipt == delivery.receipt
+      and row.recorded_by == (db.names.row(delivery.recorded.user_id) else "")
+      and row.units == delivery.units()
+      and row.paid_units == delivery.units() - unpaid_units(order, at)
+      and row.correction == delivery.corrections.last()?.decision.reason
+  }
 }
 
 pub spec fn lists_missing_goods(db: State, rows: [OrderSummary]) -> Bool {

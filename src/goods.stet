@@ -4,7 +4,7 @@ import text_search
 import time
 import ../share/names { order_name }
 import ../share/packs { Packs, Price }
-import ./desks_spec { is_summary_of }
+import ./desks_spec { are_delivery_rows, is_summary_of }
 import ./matching
 import ./records { Order, Receipt }
 import ./state { State }
@@ -72,6 +72,8 @@ pub data DeliveryRow {
 pub DeliveryRow is fields.Fields
 
 pub fn delivery_rows(db: State, order: Order) -> List<DeliveryRow> {
+  claim are_delivery_rows(db, order, result)
+
   List.filled_by(order.deliveries.size, position => {
     delivery = order.deliveries[position]
     DeliveryRow {

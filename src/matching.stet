@@ -3,10 +3,10 @@
 // a voided invoice can't leave a stale match behind.
 import ../share/packs { Units }
 import ./matching_spec {
-  all_units_from, all_unpaid_units, is_drawn, is_exact_match, is_left_after, is_its_share,
-  left_on_order, stretch_start, unpaid_before, share_of, is_fair_match, is_fully_matched,
-  is_in_turn, is_used_up, released_from, units_ahead, units_from, units_in, units_released,
-  unpaid_units,
+  all_units_from, all_units_short, all_unpaid_units, is_drawn, is_exact_match, is_left_after,
+  is_its_share, left_on_order, stretch_start, unpaid_before, share_of, is_fair_match,
+  is_fully_matched, is_in_turn, is_used_up, released_from, units_ahead, units_from, units_in,
+  units_released, unpaid_units,
 }
 import ./records { Draw, Invoice, Order }
 
@@ -70,6 +70,7 @@ pub fn match_invoices(order: Order) -> List<Match> {
     every at, delivery in order.deliveries { all_units_from(result, at) == delivery.units() }
   }
 
+  claim result.sum(found => found.short_units) == all_units_short(order)
   claim is_in_turn(order, result)
   claim every position, found in result { is_fair_match(order, position, found) }
 
@@ -101,6 +102,8 @@ pub fn match_invoices(order: Order) -> List<Match> {
     invariant unbilled == left_on_order(order) - stretch_start(order, position)
     invariant is_left_after(order, stretch_start(order, position), stock)
     invariant every earlier, found in matches { is_exact_match(order, earlier, found) }
+    invariant matches.sum(found => found.short_units)
+      == max(0, stretch_start(order, position) - all_unpaid_units(order))
 
     match invoice.status {
       :open => matches.push(match_open(order, invoice, edit stock, edit unbilled))

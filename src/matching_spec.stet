@@ -89,6 +89,10 @@ pub spec fn units_short(order: Order, position: Int) -> Int {
   )
 }
 
+pub spec fn all_units_short(order: Order) -> Int {
+  max(0, stretch_start(order, order.invoices.size) - max(0, all_unpaid_units(order)))
+}
+
 pub spec fn has_agreed_price(order: Order, invoice: Invoice) -> Bool {
   invoice.accepted_gap is not none or invoice.bill.line.has_same_unit_price(order.terms.line)
 }

@@ -48,9 +48,12 @@ fn books_of(db: State, order: Order, viewer_id: Str) -> OrderBooks {
 }
 
 export query list(user: User, db: State, query: Query) -> ServerPage<OrderSummary> {
-  viewer = access.viewer(db, user)
+  page_of(access.viewer(db, user).summaries(db, db.all_orders()), query)
+}
+
+// This isn't given the store, so it can't search or sort by anything that the viewer may not see.
+fn page_of(take found: List<OrderSummary>, query: Query) -> ServerPage<OrderSummary> {
   (words, wanted) = (query.search_words(), query.filter_values("progress"))
-  var found = db.orders.all().keys().map(number => viewer.summary(db, number))
   found.retain(
     order => order.label.has_words(words) and (wanted.is_empty() or wanted.has(order.progress.name))
   )

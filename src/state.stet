@@ -69,7 +69,21 @@ pub spec fn State.order(self, number: Int) -> Order? {
   copy stored.read(private_rows.read_as(company))
 }
 
+pub fn State.all_orders(self) -> List<Int> {
+  claim is_ascending(result)
+  claim every number: Int { result.has(number) == (@orders.row(number) is not none) }
+
+  @orders.all().keys()
+}
+
+pub spec fn is_ascending(numbers: [Int]) -> Bool {
+  every later, number in numbers {
+    every earlier in 0..later { numbers[earlier] < number }
+  }
+}
+
 pub fn State.active_orders(self) -> List<Int> {
+  claim is_ascending(result)
   claim every number: Int {
     if @order(number) is some(order) { result.has(number) == needs_work(order) }
   }

@@ -1,0 +1,130 @@
+// Proves that no reply to someone who is neither a buyer nor a clerk depends on a price, or on
+// anything else that privacy_spec.stet keeps secret. Each function makes the same call on two
+// stores that differ only in secrets, and claims that it ends the same way. Nothing calls these.
+import extra/data_table { Query }
+import server/backend { User }
+import ../share/packs { Line }
+import ./access
+import ./account
+import ./billing { InvoiceId }
+import ./deliveries
+import ./desks
+import ./gaps
+import ./invoices
+import ./orders
+import ./payables
+import ./privacy_spec { is_kept_from, same_numbers, same_lacking_rows, same_rows_shown }
+import ./register
+import ./state { State }
+
+// A refusal could give a secret away too.
+type Outcome<T, E> = replied(T) | refused(E)
+
+fn outcome<T, E>(call: fn() -> T fails E) -> Outcome<T, E> {
+  :replied(call() catch refusal { return :refused(refusal) })
+}
+
+inline fn agree<T, E>(db: State, other: State, ask: fn(State) -> T fails E) -> ProofOnly<Bool> {
+  reply = outcome(() => ask(db))
+  twin = outcome(() => ask(other))
+  proof_only(identical(reply, twin))
+}
+
+pub fn order_tells_nothing(user: User, db: State, other: State, number: Int) -> ProofOnly<Bool>
+    fails nothing {
+  proved require is_kept_from(user.id, db, other)
+  claim result
+
+  reply = outcome(() => orders.one(user, db, number))
+  twin = outcome(() => orders.one(user, other, number))
+  prove (reply is :replied(_)) == (twin is :replied(_))
+  prove if reply is :refused(a) and twin is :refused(b) { identical(a, b) }
+  prove if reply is :replied(a) and twin is :replied(b) { identical(a.summary, b.summary) }
+  prove if reply is :replied(a) and twin is :replied(b) {
+    a.deliveries.size == b.deliveries.size
+      and every i in 0..a.deliveries.size { identical(a.deliveries[i], b.deliveries[i]) }
+  }
+
+  prove if reply is :replied(a) and twin is :replied(b) { identical(a.deliveries, b.deliveries) }
+  proof_only(identical(reply, twin))
+}
+
+pub fn list_tells_nothing(user: User, db: State, other: State, query: Query) -> ProofOnly<Bool>
+    fails nothing {
+  proved require is_kept_from(user.id, db, other)
+  claim result
+
+  if outcome(() => access.viewer(db, user)) is :replied(viewer) {
+    (numbers, twin_numbers) = (db.all_orders(), other.all_orders())
+    proof same_numbers(numbers, twin_numbers)
+    rows = outcome(() => viewer.summaries(db, numbers))
+    twin_rows = outcome(() => viewer.summaries(other, twin_numbers))
+    prove rows is :replied(a)
+      and twin_rows is :replied(b)
+      and a.size == b.size
+      and every i in 0..a.size { identical(a[i], b[i]) }
+    prove identical(rows, twin_rows)
+  }
+
+  reply = outcome(() => orders.list(user, db, query))
+  twin = outcome(() => orders.list(user, other, query))
+  proof_only(identical(reply, twin))
+}
+
+pub fn desk_tells_nothing(user: User, db: State, other: State) -> ProofOnly<Bool> fails nothing {
+  proved require is_kept_from(user.id, db, other)
+  claim result
+
+  if outcome(() => access.viewer(db, user)) is :replied(viewer) {
+    (numbers, twin_numbers) = (db.active_orders(), other.active_orders())
+    rows = viewer.summaries(db, numbers) catch _ { return proof_only(false) }
+    twin_rows = viewer.summaries(other, twin_numbers) catch _ { return proof_only(false) }
+    proof same_lacking_rows(db, numbers, rows, other, twin_numbers, twin_rows)
+    proof same_lacking_rows(other, twin_numbers, twin_rows, db, numbers, rows)
+    proof same_rows_shown(rows, twin_rows, order => order.missing_units > 0)
+    proof same_rows_shown(rows, twin_rows, order => order.short_units > 0)
+    prove rows.count(order => order.short_units > 0)
+      == twin_rows.count(order => order.short_units > 0)
+  }
+
+  desk = agree(db, other, it => deliveries.awaited(user, it))
+  badges = agree(db, other, it => desks.workload(user, it))
+  prove desk
+  proof_only(desk and badges)
+}
+
+// Every other query that takes the store. Add a case for each new one.
+pub type OtherQuery =
+  | profile
+  | suppliers(typed: Text)
+  | waiting_gaps
+  | invoice_list(Query)
+  | invoice(InvoiceId)
+  | open_invoices
+  | find_orders(search: Text)
+  | order_to_bill(number: Int)
+  | preview(number: Int, line: Line)
+  | register
+
+pub fn other_queries_tell_nothing(
+  user: User,
+  db: State,
+  other: State,
+  asked: OtherQuery,
+) -> ProofOnly<Bool> fails nothing {
+  proved require is_kept_from(user.id, db, other)
+  claim result
+
+  match asked {
+    :profile => agree(db, other, it => account.profile(user, it))
+    :suppliers(typed) => agree(db, other, it => orders.suppliers(user, it, typed))
+    :waiting_gaps => agree(db, other, it => gaps.waiting(user, it))
+    :invoice_list(query) => agree(db, other, it => invoices.list(user, it, query))
+    :invoice(id) => agree(db, other, it => invoices.one(user, it, id))
+    :open_invoices => agree(db, other, it => payables.open_invoices(user, it))
+    :find_orders(search) => agree(db, other, it => payables.find_orders(user, it, search))
+    :order_to_bill(number) => agree(db, other, it => payables.order_to_bill(user, it, number))
+    :preview(number, line) => agree(db, other, it => payables.preview(user, it, number, line))
+    :register => agree(db, other, it => register.as_csv(user, it))
+  }
+}

@@ -1,0 +1,126 @@
+// What the warehouse may know, which privacy.stet proves is all that they're told. None of this is
+// built or run.
+import ./desks_spec { is_summary_of, needs_work }
+import ./goods { OrderSummary }
+import ./matching_spec { all_units_short, unpaid_units }
+import ./records { Order }
+import ./state { is_ascending, State }
+
+// This lists what isn't secret, so a field that's added later is secret unless it's put here. The
+// two may differ in any price, and in their invoices, apart from how many units those have used or
+// are waiting for.
+pub spec fn look_alike(one: Order, other: Order) -> Bool {
+  one.number == other.number
+    and one.terms.supplier == other.terms.supplier
+    and one.terms.item == other.terms.item
+    and one.terms.line.packs == other.terms.line.packs
+    and one.terms.due_on == other.terms.due_on
+    and one.is_closed == other.is_closed
+    and identical(one.deliveries, other.deliveries)
+    and every at in 0..one.deliveries.size { unpaid_units(one, at) == unpaid_units(other, at) }
+    and all_units_short(one) == all_units_short(other)
+}
+
+// Each order is under its own number, as `State.invariants` makes sure.
+pub spec fn differ_only_in_secrets(db: State, other: State) -> Bool {
+  identical(db.names, other.names) and identical(db.jobs, other.jobs) and every number: Int {
+    (db.orders.row(number) is none and other.orders.row(number) is none)
+      or (db.order(number) is some(order)
+        and other.order(number) is some(twin)
+        and order.number == number
+        and look_alike(order, twin))
+  }
+}
+
+// This doesn't call `access.may_see_money`, or a slip there would change the rule along with the
+// code.
+pub spec fn is_kept_from(user_id: Str, db: State, other: State) -> Bool {
+  not db.has_job(user_id, :buyer)
+    and not db.has_job(user_id, :clerk)
+    and differ_only_in_secrets(db, other)
+}
+
+// ## Lemmas
+// A proof doesn't know that walks of two tables go in step. These show it from the order of the
+// keys.
+
+pub proof fn same_numbers(one: [Int], other: [Int]) {
+  require is_ascending(one) and is_ascending(other)
+  require every number: Int { one.has(number) == other.has(number) }
+
+  claim identical(one, other)
+
+  same_members_sorted(one, other, (a, b) => a < b)
+}
+
+pub spec fn is_by_number(rows: [OrderSummary]) -> Bool {
+  every later, row in rows {
+    every earlier in 0..later { rows[earlier].label.number < row.label.number }
+  }
+}
+
+pub spec fn are_among(
+  rows: [OrderSummary],
+  others: [OrderSummary],
+  is_shown: fn(OrderSummary) -> Bool,
+) -> Bool {
+  every row in rows {
+    if is_shown(row) {
+      any twin in others { identical(row, twin) }
+    }
+  }
+}
+
+pub proof fn same_rows_shown(
+  one: [OrderSummary],
+  other: [OrderSummary],
+  is_shown: fn(OrderSummary) -> Bool,
+) {
+  require is_by_number(one) and is_by_number(other)
+  require are_among(one, other, is_shown) and are_among(other, one, is_shown)
+
+  claim identical(one.filter(is_shown), other.filter(is_shown))
+
+  same_members_sorted(
+    one.filter(is_shown),
+    other.filter(is_shown),
+    (a, b) => a.label.number < b.label.number,
+  )
+}
+
+pub spec fn are_active_rows(db: State, numbers: [Int], rows: [OrderSummary]) -> Bool {
+  is_ascending(numbers)
+    and every number: Int {
+      numbers.has(number) == (db.order(number) is some(order) and needs_work(order))
+    }
+    and rows.size == numbers.size
+    and every at, row in rows {
+      db.order(numbers[at]) is some(order) and is_summary_of(order, row) and row.price is none
+    }
+}
+
+// Which orders are active depends on their invoices, but which of those lack units doesn't.
+pub proof fn same_lacking_rows(
+  db: State,
+  numbers: [Int],
+  rows: [OrderSummary],
+  other: State,
+  twin_numbers: [Int],
+  twin_rows: [OrderSummary],
+) {
+  require differ_only_in_secrets(db, other)
+  require are_active_rows(db, numbers, rows) and are_active_rows(other, twin_numbers, twin_rows)
+
+  claim is_by_number(rows)
+    and are_among(rows, twin_rows, row => row.missing_units > 0 or row.short_units > 0)
+
+  prove every at, row in rows {
+    if row.missing_units > 0 or row.short_units > 0 { twin_numbers.has(numbers[at]) }
+  }
+
+  prove every at, row in rows {
+    every twin_at, twin in twin_rows {
+      if numbers[at] == twin_numbers[twin_at] { identical(row, twin) }
+    }
+  }
+}
