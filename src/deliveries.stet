@@ -9,8 +9,8 @@ import ./access
 import ./desks_spec { lists_missing_goods }
 import ./goods { OrderLabel, OrderSummary }
 import ./order_changes
-import ./records { Order, Reason, Receipt }
-import ./state { State }
+import ./records { Correction, Decision, Delivery, Order, Reason, Receipt, Stamp }
+import ./state { only_deliveries_changed, State }
 
 export query awaited(user: User, db: State) -> List<OrderSummary> {
   claim succeeds == db.has_job(user.id, :warehouse)
@@ -29,6 +29,14 @@ export query awaited(user: User, db: State) -> List<OrderSummary> {
 }
 
 export mutation record(edit db: State, edit tx: Tx, seen: Seen<OrderLabel>, receipt: Receipt) {
+  // It saves just what was typed, after the order's other deliveries.
+  claim if succeeds and (old db).order(seen.value.number) is some(was) {
+    added = Delivery { receipt, recorded: Stamp { user_id: tx.user_id, at: tx.now } }
+    only_deliveries_changed(old db, db, seen.value.number)
+      and db.order(seen.value.number) is some(now)
+      and identical(now.deliveries, was.deliveries + [added])
+  }
+
   var order = access.order_to_change(db, tx, :receive_goods, seen.value.number)
   seen.check_unchanged(goods.label_of(order))
   check_receipt(db, order, receipt, tx.now)
@@ -73,6 +81,17 @@ export mutation correct(
   units: Units,
   reason: Reason,
 ) {
+  // It saves just what was typed, on just that delivery.
+  claim if succeeds and (old db).order(seen.value.order) is some(was) {
+    decision = Decision { stamp: Stamp { user_id: tx.user_id, at: tx.now }, reason }
+    only_deliveries_changed(old db, db, seen.value.order)
+      and db.order(seen.value.order) is some(now)
+      and is_corrected(was.deliveries, now.deliveries, seen.value.position, Correction {
+        units,
+        decision,
+      })
+  }
+
   (number, position) = (seen.value.order, seen.value.position)
   var order = access.order_to_change(db, tx, :receive_goods, number)
   counted =
@@ -80,4 +99,17 @@ export mutation correct(
   seen.check_unchanged(Count { order: number, position, units: counted })
   order_changes.correct(edit order, db.actor(tx), position, units, reason)
   db.save_order(number, order)
+}
+
+spec fn is_corrected(
+  was: [Delivery],
+  now: [Delivery],
+  position: Int,
+  correction: Correction,
+) -> Bool {
+  was.get(position) is some(before)
+    and now.get(position) is some(after)
+    and identical(now, was[..position] + [after] + was[position + 1..])
+    and identical(after, Delivery { ..before, corrections: after.corrections })
+    and identical(after.corrections, before.corrections + [correction])
 }

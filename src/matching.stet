@@ -6,7 +6,7 @@ import ./matching_spec {
   all_units_from, all_units_short, all_unpaid_units, is_drawn, is_exact_match, is_left_after,
   is_its_share, left_on_order, stretch_start, unpaid_before, share_of, is_fair_match,
   is_fully_matched, is_in_turn, is_used_up, released_from, units_ahead, units_from, units_in,
-  units_released, unpaid_units,
+  units_paid, units_released, unpaid_units,
 }
 import ./records { Draw, Invoice, Order }
 
@@ -23,6 +23,8 @@ pub fn Match.is_held(self) -> Bool { @needs_buyer() or @short_units > 0 }
 
 // How many of a delivery's units have paid for released invoices.
 pub fn paid_from(order: Order, delivery: Int) -> Int {
+  claim result == units_paid(order, delivery)
+
   order.invoices.sum(invoice => paid_by(invoice, delivery))
 }
 

@@ -12,6 +12,10 @@ pub spec fn released_from(invoice: Invoice, delivery: Int) -> Int {
   if invoice.status is :released(release) { units_from(release.draws, delivery) } else { 0 }
 }
 
+pub spec fn units_paid(order: Order, delivery: Int) -> Int {
+  order.invoices.sum(invoice => released_from(invoice, delivery))
+}
+
 pub spec fn all_units_from(matches: [Match], delivery: Int) -> Int {
   matches.sum(found => units_from(found.draws, delivery))
 }

@@ -1,19 +1,25 @@
 // Proves that no reply to someone who is neither a buyer nor a clerk depends on a price, or on
 // anything else that privacy_spec.stet keeps secret. Each function makes the same call on two
 // stores that differ only in secrets, and claims that it ends the same way. Nothing calls these.
+import calls { Edit, Seen }
 import extra/data_table { Query }
-import server/backend { User }
-import ../share/packs { Line }
+import server/backend { Tx, User }
+import ../share/packs { Line, Units }
 import ./access
 import ./account
-import ./billing { InvoiceId }
-import ./deliveries
+import ./billing { InvoiceId, Standing }
+import ./deliveries { Count }
 import ./desks
 import ./gaps
+import ./goods { OrderLabel }
 import ./invoices
-import ./orders
+import ./orders { Balance }
 import ./payables
-import ./privacy_spec { is_kept_from, same_numbers, same_lacking_rows, same_rows_shown }
+import ./privacy_spec {
+  is_kept_from, stays_secret, same_deliveries_keep_secrets, same_numbers, same_lacking_rows,
+  same_rows_shown,
+}
+import ./records { Bill, Reason, Receipt, Terms }
 import ./register
 import ./state { State }
 
@@ -23,6 +29,8 @@ type Outcome<T, E> = replied(T) | refused(E)
 fn outcome<T, E>(call: fn() -> T fails E) -> Outcome<T, E> {
   :replied(call() catch refusal { return :refused(refusal) })
 }
+
+// ## Queries
 
 inline fn agree<T, E>(db: State, other: State, ask: fn(State) -> T fails E) -> ProofOnly<Bool> {
   reply = outcome(() => ask(db))
@@ -127,4 +135,85 @@ pub fn other_queries_tell_nothing(
     :preview(number, line) => agree(db, other, it => payables.preview(user, it, number, line))
     :register => agree(db, other, it => register.as_csv(user, it))
   }
+}
+
+// ## Mutations
+
+pub fn recording_tells_nothing(
+  edit db: State,
+  edit other: State,
+  edit tx: Tx,
+  seen: Seen<OrderLabel>,
+  receipt: Receipt,
+) -> ProofOnly<Bool> fails nothing {
+  proved require is_kept_from(tx.user_id, db, other)
+  claim result
+
+  reply = outcome(() => deliveries.record(edit db, edit tx, seen, receipt))
+  twin = outcome(() => deliveries.record(edit other, edit tx, seen, receipt))
+  prove identical(reply, twin)
+  if reply is :replied(_) {
+    proof same_deliveries_keep_secrets(old db, old other, db, other, seen.value.number)
+  }
+
+  proof_only(identical(reply, twin) and stays_secret(old db, old other, db, other))
+}
+
+pub fn correcting_tells_nothing(
+  edit db: State,
+  edit other: State,
+  edit tx: Tx,
+  seen: Seen<Count>,
+  units: Units,
+  reason: Reason,
+) -> ProofOnly<Bool> fails nothing {
+  proved require is_kept_from(tx.user_id, db, other)
+  claim result
+
+  reply = outcome(() => deliveries.correct(edit db, edit tx, seen, units, reason))
+  twin = outcome(() => deliveries.correct(edit other, edit tx, seen, units, reason))
+  prove identical(reply, twin)
+  if reply is :replied(_) {
+    proof same_deliveries_keep_secrets(old db, old other, db, other, seen.value.order)
+  }
+
+  proof_only(identical(reply, twin) and stays_secret(old db, old other, db, other))
+}
+
+// Every other mutation that changes an order. Add a case for each new one.
+pub type OtherMutation =
+  | place(Terms)
+  | amend(number: Int, change: Edit<Terms>)
+  | set_closed(Seen<Balance>, Bool)
+  | accept(InvoiceId, Reason)
+  | reject(Seen<Standing>, Reason)
+  | enter(Seen<OrderLabel>, Bill)
+  | void(InvoiceId, Reason)
+  | release(Seen<Standing>)
+
+fn make(edit db: State, edit tx: Tx, asked: OtherMutation) {
+  match asked {
+    :place(terms) => _ = orders.place(edit db, edit tx, terms)
+    :amend(number, change) => _ = orders.amend(edit db, edit tx, number, change)
+    :set_closed(seen, is_closed) => orders.set_closed(edit db, edit tx, seen, is_closed)
+    :accept(id, reason) => gaps.accept(edit db, edit tx, id, reason)
+    :reject(seen, reason) => gaps.reject(edit db, edit tx, seen, reason)
+    :enter(seen, bill) => _ = payables.enter(edit db, edit tx, seen, bill)
+    :void(id, reason) => payables.void(edit db, edit tx, id, reason)
+    :release(seen) => payables.release(edit db, edit tx, seen)
+  }
+}
+
+pub fn other_mutations_tell_nothing(
+  edit db: State,
+  edit other: State,
+  edit tx: Tx,
+  asked: OtherMutation,
+) -> ProofOnly<Bool> fails nothing {
+  proved require is_kept_from(tx.user_id, db, other)
+  claim result
+
+  reply = outcome(() => make(edit db, edit tx, asked))
+  twin = outcome(() => make(edit other, edit tx, asked))
+  proof_only(reply is :refused(_) and identical(reply, twin))
 }

@@ -2,9 +2,12 @@
 // built or run.
 import ./desks_spec { is_summary_of, needs_work }
 import ./goods { OrderSummary }
-import ./matching_spec { all_units_short, unpaid_units }
+import ./matching_spec {
+  all_units_short, units_ahead, units_released, units_paid, all_unpaid_units, unpaid_units,
+  left_on_order,
+}
 import ./records { Order }
-import ./state { is_ascending, State }
+import ./state { is_ascending, only_deliveries_changed, State }
 
 // This lists what isn't secret, so a field that's added later is secret unless it's put here. The
 // two may differ in any price, and in their invoices, apart from how many units those have used or
@@ -17,7 +20,7 @@ pub spec fn look_alike(one: Order, other: Order) -> Bool {
     and one.terms.due_on == other.terms.due_on
     and one.is_closed == other.is_closed
     and identical(one.deliveries, other.deliveries)
-    and every at in 0..one.deliveries.size { unpaid_units(one, at) == unpaid_units(other, at) }
+    and every at: Int { units_paid(one, at) == units_paid(other, at) }
     and all_units_short(one) == all_units_short(other)
 }
 
@@ -38,6 +41,27 @@ pub spec fn is_kept_from(user_id: Str, db: State, other: State) -> Bool {
   not db.has_job(user_id, :buyer)
     and not db.has_job(user_id, :clerk)
     and differ_only_in_secrets(db, other)
+}
+
+// A mutation mustn't copy a secret to where a later call would show it. Lowering a count does show
+// how many units had been billed, since those go short, so the two stores have to agree on that.
+pub spec fn stays_secret(was: State, twin_was: State, now: State, twin_now: State) -> Bool {
+  if bill_as_many_units(was, twin_was) {
+    differ_only_in_secrets(now, twin_now) and bill_as_many_units(now, twin_now)
+  }
+}
+
+spec fn bill_as_many_units(db: State, other: State) -> Bool {
+  every number: Int {
+    if db.order(number) is some(order) and other.order(number) is some(twin) {
+      is_billed_alike(order, twin)
+    }
+  }
+}
+
+spec fn is_billed_alike(order: Order, twin: Order) -> Bool {
+  units_ahead(order, order.invoices.size) == units_ahead(twin, twin.invoices.size)
+    and units_released(order) == units_released(twin)
 }
 
 // ## Lemmas
@@ -122,5 +146,30 @@ pub proof fn same_lacking_rows(
     every twin_at, twin in twin_rows {
       if numbers[at] == twin_numbers[twin_at] { identical(row, twin) }
     }
+  }
+}
+
+pub proof fn same_deliveries_keep_secrets(
+  was: State,
+  twin_was: State,
+  now: State,
+  twin_now: State,
+  number: Int,
+) {
+  require differ_only_in_secrets(was, twin_was)
+  require only_deliveries_changed(was, now, number)
+    and only_deliveries_changed(twin_was, twin_now, number)
+  require identical(now.order(number)?.deliveries, twin_now.order(number)?.deliveries)
+
+  claim stays_secret(was, twin_was, now, twin_now)
+
+  if bill_as_many_units(was, twin_was)
+      and now.order(number) is some(order)
+      and twin_now.order(number) is some(twin) {
+    prove is_billed_alike(order, twin)
+    prove every at in 0..order.deliveries.size { unpaid_units(order, at) == unpaid_units(twin, at) }
+    prove all_unpaid_units(order) == all_unpaid_units(twin)
+    prove left_on_order(order) == left_on_order(twin)
+    prove look_alike(order, twin)
   }
 }

@@ -97,6 +97,15 @@ pub fn State.save_order(edit self, number: Int, take order: Order) {
   @orders.put(number, Private(company, order))
 }
 
+pub spec fn only_deliveries_changed(was: State, now: State, number: Int) -> Bool {
+  identical(now.names, was.names)
+    and identical(now.jobs, was.jobs)
+    and now.orders.differs_only_at(was.orders, number)
+    and was.order(number) is some(before)
+    and now.order(number) is some(after)
+    and identical(after, Order { ..before, deliveries: after.deliveries })
+}
+
 pub const database = saved_state.Database<State>.new()
 
 // Users sign in with an email address that they've shown is theirs. Their session is in a cookie.
