@@ -1,12 +1,13 @@
 // What the warehouse may know, which privacy.stet proves is all that they're told. None of this is
 // built or run.
+import ../share/packs { Line }
 import ./desks_spec { is_summary_of, needs_work }
 import ./goods { OrderSummary }
 import ./matching_spec {
   all_units_short, units_ahead, units_released, units_paid, all_unpaid_units, unpaid_units,
   left_on_order,
 }
-import ./records { Order }
+import ./records { Order, Terms }
 import ./state { is_ascending, only_deliveries_changed, State }
 
 // This lists what isn't secret, so a field that's added later is secret unless it's put here. The
@@ -22,6 +23,32 @@ pub spec fn look_alike(one: Order, other: Order) -> Bool {
     and identical(one.deliveries, other.deliveries)
     and every at: Int { units_paid(one, at) == units_paid(other, at) }
     and all_units_short(one) == all_units_short(other)
+}
+
+// The proofs would pass with nothing kept secret if `look_alike` asked for too much. So this shows
+// that it allows any price on the order, and any bills for as many units.
+pub proof fn prices_and_bills_are_secret(one: Order, other: Order) {
+  require identical(other, Order {
+    ..one,
+    terms: other.terms,
+    amendments: other.amendments,
+    invoices: other.invoices,
+  })
+
+  require other.terms
+    == Terms { ..one.terms, line: Line { ..one.terms.line, price: other.terms.line.price } }
+  require other.invoices.size == one.invoices.size
+  require every at, invoice in one.invoices {
+    other.invoices[at].units() == invoice.units()
+      and identical(other.invoices[at].status, invoice.status)
+  }
+
+  claim look_alike(one, other)
+
+  prove every at: Int { units_paid(one, at) == units_paid(other, at) }
+  prove is_billed_alike(one, other)
+  prove every at in 0..one.deliveries.size { unpaid_units(one, at) == unpaid_units(other, at) }
+  prove all_unpaid_units(one) == all_unpaid_units(other)
 }
 
 // Each order is under its own number, as `State.invariants` makes sure.
