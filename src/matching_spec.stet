@@ -262,3 +262,9 @@ proof fn one_more_for_each(invoices: [Invoice], at: Int) {
     if invoices[0].status is :released(release) { one_more_delivery(release.draws, at) }
   }
 }
+
+pub proof fn is_drawn_on(draws: [Draw], delivery: Int) {
+  require every draw in draws { draw.units > 0 }
+
+  claim (units_from(draws, delivery) > 0) == any draw in draws { draw.delivery == delivery }
+}

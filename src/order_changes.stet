@@ -5,8 +5,9 @@ import ../share/packs { Units }
 import ./access
 import ./matching { Match }
 import ./matching_spec {
-  all_unpaid_units, draws_add_up, is_its_share, left_on_order, may_release, share_is_cut_out,
-  stretch_start, unpaid_before, share_of, units_ahead, units_from, units_in, unpaid_units,
+  all_unpaid_units, draws_add_up, is_drawn_on, is_its_share, left_on_order, may_release,
+  share_is_cut_out, stretch_start, unpaid_before, share_of, units_ahead, units_from, units_in,
+  unpaid_units,
 }
 import ./order_rules { Actor }
 import ./order_rules_spec { come_next, follows_rules, is_new_note }
@@ -145,6 +146,20 @@ pub fn release(edit order: Order, actor: Actor, position: Size) -> Match {
 
   found = matching.match_invoices(order)[position]
   check_matched(found)
+
+  // The draws name just the deliveries that it has a share of.
+  prove every draw in found.draws { share_of(order, position, draw.delivery) > 0 } by {
+    is_drawn_on(found.draws, draw.delivery)
+  }
+
+  prove every at in 0..order.deliveries.size {
+    if share_of(order, position, at) > 0 {
+      any draw in found.draws { draw.delivery == at }
+    }
+  } by {
+    is_drawn_on(found.draws, at)
+  }
+
   access.check_may_release(order, found.draws, actor.stamp.user_id)
   order.invoices[position].status = :released(Release { stamp: actor.stamp, draws: found.draws })
   prove every at in 0..order.deliveries.size {
