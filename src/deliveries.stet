@@ -24,7 +24,6 @@ export query awaited(user: User, db: State) -> List<OrderSummary> {
   active = viewer.summaries(db, db.active_orders())
   prove lists_missing_goods(db, active)
   missing = active.filter(order => order.missing_units > 0)
-  prove lists_missing_goods(db, missing)
   missing.sorted_by(order => (order.short_units == 0, order.due_on))
 }
 

@@ -43,7 +43,6 @@ fn unpaid_stock(order: Order) -> List<Size> {
     at => Size(order.deliveries[at].units() - paid_from(order, at)),
   )
   prove every at, left in stock { left == unpaid_units(order, at) }
-  prove every count in 0..=stock.size { stock[..count].sum() == unpaid_before(order, count) }
   stock
 }
 
@@ -151,10 +150,7 @@ fn draw_from(edit stock: List<Size>, wanted: Units) -> List<Draw> {
   var draws = List<Draw>(), needed = wanted
   for delivery in 0..stock.size {
     invariant is_drawn(old stock, stock, draws) and units_in(draws) + needed == wanted
-    invariant needed == 0 or every at in 0..delivery { stock[at] == 0 }
-    invariant every draw in draws { draw.units > 0 }
     invariant needed == max(0, wanted - (old stock)[..delivery].sum())
-    invariant every at in delivery..stock.size { stock[at] == (old stock)[at] }
     invariant every at in 0..delivery {
       stock[at]
         == max(0, (old stock)[..at + 1].sum() - wanted) - max(0, (old stock)[..at].sum() - wanted)
@@ -165,10 +161,6 @@ fn draw_from(edit stock: List<Size>, wanted: Units) -> List<Draw> {
     stock[delivery] -= units
     needed -= units
     draws.push(Draw { delivery, units })
-  }
-
-  prove every count in 0..=stock.size {
-    stock[..count].sum() == max(0, (old stock)[..count].sum() - wanted)
   }
 
   draws

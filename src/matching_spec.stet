@@ -203,20 +203,11 @@ pub proof fn draws_add_up(was: Order, now: Order, draws: [Draw], count: Int) {
   claim range_list(0, count).sum(at => unpaid_units(now, at))
     == range_list(0, count).sum(at => unpaid_units(was, at)) - units_below(draws, count)
 
-  if count > 0 {
-    draws_add_up(was, now, draws, count - 1)
-    one_more_delivery(draws, count - 1)
-  }
+  if count > 0 { draws_add_up(was, now, draws, count - 1) }
 }
 
 spec fn units_below(draws: [Draw], count: Int) -> Int {
   draws.sum(draw => if draw.delivery < count { Int(draw.units) } else { 0 })
-}
-
-proof fn one_more_delivery(draws: [Draw], at: Int) {
-  claim units_below(draws, at + 1) == units_below(draws, at) + units_from(draws, at)
-
-  if draws.size > 0 { one_more_delivery(draws[1..], at) }
 }
 
 // Taking an invoice's share from each delivery cuts its stretch out of the row, and the rest close
@@ -257,10 +248,7 @@ proof fn one_more_for_each(invoices: [Invoice], at: Int) {
   claim invoices.sum(it => released_below(it, at + 1))
     == invoices.sum(it => released_below(it, at)) + invoices.sum(it => released_from(it, at))
 
-  if invoices.size > 0 {
-    one_more_for_each(invoices[1..], at)
-    if invoices[0].status is :released(release) { one_more_delivery(release.draws, at) }
-  }
+  if invoices.size > 0 { one_more_for_each(invoices[1..], at) }
 }
 
 pub proof fn is_drawn_on(draws: [Draw], delivery: Int) {

@@ -45,15 +45,12 @@ pub fn order_tells_nothing(user: User, db: State, other: State, number: Int) -> 
 
   reply = outcome(() => orders.one(user, db, number))
   twin = outcome(() => orders.one(user, other, number))
-  prove (reply is :replied(_)) == (twin is :replied(_))
-  prove if reply is :refused(a) and twin is :refused(b) { identical(a, b) }
   prove if reply is :replied(a) and twin is :replied(b) { identical(a.summary, b.summary) }
   prove if reply is :replied(a) and twin is :replied(b) {
     a.deliveries.size == b.deliveries.size
       and every i in 0..a.deliveries.size { identical(a.deliveries[i], b.deliveries[i]) }
   }
 
-  prove if reply is :replied(a) and twin is :replied(b) { identical(a.deliveries, b.deliveries) }
   proof_only(identical(reply, twin))
 }
 
@@ -71,7 +68,6 @@ pub fn list_tells_nothing(user: User, db: State, other: State, query: Query) -> 
       and twin_rows is :replied(b)
       and a.size == b.size
       and every i in 0..a.size { identical(a[i], b[i]) }
-    prove identical(rows, twin_rows)
   }
 
   reply = outcome(() => orders.list(user, db, query))
