@@ -3,7 +3,7 @@ import calls
 import fields
 import ../share/packs { Line, Money, price_gap }
 import ./access { Viewer }
-import ./desks_spec { lists_open_of, shows_holds, is_row_of, lists_open_invoices }
+import ./desks_spec { is_row_of, lists_open_invoices, lists_open_of, shows_holds }
 import ./goods { OrderLabel }
 import ./matching { Match }
 import ./records { Bill, Invoice, Order }

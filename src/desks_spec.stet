@@ -4,8 +4,8 @@ import ./billing { InvoiceRow, Stage }
 import ./goods { DeliveryRow, OrderSummary, Progress }
 import ./matching { Match }
 import ./matching_spec {
-  all_units_short, has_agreed_price, units_short, unpaid_adds_up, unpaid_units, is_exact_match,
-  left_on_order, units_ahead, units_delivered,
+  all_units_short, has_agreed_price, is_exact_match, left_on_order, units_ahead, units_delivered,
+  units_short, unpaid_adds_up, unpaid_units,
 }
 import ./order_rules_spec { is_backed_by_deliveries, spends_units_once }
 import ./records { Order }

@@ -3,10 +3,9 @@
 // a voided invoice can't leave a stale match behind.
 import ../share/packs { Units }
 import ./matching_spec {
-  all_units_from, all_units_short, all_unpaid_units, is_drawn, is_exact_match, is_left_after,
-  is_its_share, left_on_order, stretch_start, unpaid_before, share_of, is_fair_match,
-  is_fully_matched, is_in_turn, is_used_up, released_from, units_ahead, units_from, units_in,
-  units_paid, units_released, unpaid_units,
+  all_units_from, all_units_short, all_unpaid_units, is_drawn, is_exact_match, is_fair_match,
+  is_fully_matched, is_in_turn, is_left_after, is_used_up, left_on_order, released_from,
+  stretch_start, units_ahead, units_from, units_in, units_paid, units_released, unpaid_units,
 }
 import ./records { Draw, Invoice, Order }
 
@@ -71,7 +70,9 @@ pub fn match_invoices(order: Order) -> List<Match> {
     every at, delivery in order.deliveries { all_units_from(result, at) == delivery.units() }
   }
 
+  // This is the shortage that the warehouse is shown.
   claim result.sum(found => found.short_units) == all_units_short(order)
+
   claim is_in_turn(order, result)
   claim every position, found in result { is_fair_match(order, position, found) }
 

@@ -192,6 +192,8 @@ pub spec fn is_drawn(before: [Size], after: [Size], draws: [Draw]) -> Bool {
     }
 }
 
+// ## Lemmas
+
 // If each delivery has lost just its share of `draws`, then together they've lost all of those
 // units.
 pub proof fn draws_add_up(was: Order, now: Order, draws: [Draw], count: Int) {

@@ -5,9 +5,8 @@ import ../share/packs { Units }
 import ./access
 import ./matching { Match }
 import ./matching_spec {
-  all_unpaid_units, draws_add_up, is_drawn_on, is_its_share, left_on_order, may_release,
-  share_is_cut_out, stretch_start, unpaid_before, share_of, units_ahead, units_from, units_in,
-  unpaid_units,
+  all_unpaid_units, draws_add_up, is_drawn_on, is_its_share, may_release, share_is_cut_out,
+  share_of, stretch_start, units_ahead, units_from, units_in, unpaid_units,
 }
 import ./order_rules { Actor }
 import ./order_rules_spec { come_next, follows_rules, is_new_note }

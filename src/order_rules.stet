@@ -4,7 +4,7 @@
 import unicode
 import ./matching_spec { all_unpaid_units, units_from, unpaid_before, unpaid_units }
 import ./order_rules_spec {
-  adds_only_new_notes, is_new_note, come_next, is_backed_by_deliveries, is_within_order,
+  adds_only_new_notes, come_next, is_backed_by_deliveries, is_new_note, is_within_order,
   keeps_the_queue, spends_units_once, uses_deliveries_in_turn,
 }
 import ./records { Delivery, Draw, Invoice, Order, Receipt, Stamp }

@@ -1,6 +1,6 @@
 // The rules of order_rules.stet, gathered for the proof that no mutation breaks them. Those that
-// add things up are restated, since a sum in a spec function can't overflow. None of this is built
-// or run.
+// add things up or compare names are restated, since a proof can't tell that such code returns.
+// None of this is built or run.
 import unicode
 import ../share/packs { price_gap }
 import ./matching_spec {

@@ -16,8 +16,8 @@ import ./invoices
 import ./orders { Balance }
 import ./payables
 import ./privacy_spec {
-  is_kept_from, stays_secret, same_deliveries_keep_secrets, same_numbers, same_lacking_rows,
-  same_rows_shown,
+  is_kept_from, same_deliveries_keep_secrets, same_lacking_rows, same_numbers, same_rows_shown,
+  stays_secret,
 }
 import ./records { Bill, Reason, Receipt, Terms }
 import ./register
@@ -59,6 +59,7 @@ pub fn list_tells_nothing(user: User, db: State, other: State, query: Query) -> 
   proved require is_kept_from(user.id, db, other)
   claim result
 
+  // These steps show that both runs have the same rows to search and sort.
   if outcome(() => access.viewer(db, user)) is :replied(viewer) {
     (numbers, twin_numbers) = (db.all_orders(), other.all_orders())
     proof same_numbers(numbers, twin_numbers)
@@ -79,6 +80,7 @@ pub fn desk_tells_nothing(user: User, db: State, other: State) -> ProofOnly<Bool
   proved require is_kept_from(user.id, db, other)
   claim result
 
+  // These steps show that both runs keep the same rows, though they may start from others.
   if outcome(() => access.viewer(db, user)) is :replied(viewer) {
     (numbers, twin_numbers) = (db.active_orders(), other.active_orders())
     rows = viewer.summaries(db, numbers) catch _ { return proof_only(false) }

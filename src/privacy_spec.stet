@@ -4,8 +4,8 @@ import ../share/packs { Line }
 import ./desks_spec { is_summary_of, needs_work }
 import ./goods { OrderSummary }
 import ./matching_spec {
-  all_units_short, units_ahead, units_released, units_paid, all_unpaid_units, unpaid_units,
-  left_on_order,
+  all_units_short, all_unpaid_units, left_on_order, units_ahead, units_paid, units_released,
+  unpaid_units,
 }
 import ./records { Order, Terms }
 import ./state { is_ascending, only_deliveries_changed, State }

@@ -1,8 +1,7 @@
 // These tests break each rule in `State.rules` on purpose. The mutations never do, so nothing else
 // would notice if a rule were weakened or removed. The same works for a rule that you add.
 import ./records {
-  Amendment, Correction, Status, Terms, decision, delivery_of, invoice_of, order_of, released_by,
-  stamp,
+  Amendment, Correction, Status, decision, delivery_of, invoice_of, order_of, released_by, stamp,
 }
 
 // Returns whether the rules let `user_id` make this edit to an empty State.
