@@ -1,3 +1,4 @@
+import ./order_rules
 import ./records {
   Correction, Release, decision, delivery_of, draws_of, invoice_of, order_of, released_by, stamp,
 }
@@ -46,6 +47,34 @@ test "any history matches as it would unit by unit" (size: Few, steps: List<Step
     take_step(edit order, step)
     expect match_invoices(order) == match_one_by_one(order)
   }
+}
+
+// The proofs show that the store's rules allow each fair release, and not that they refuse the
+// rest.
+test "after any history, the store refuses a release with one unit from another delivery" (
+  steps: List<Step>,
+  last: Few,
+) {
+  var was = order_of(1000)
+  for step in steps + [:deliver(6), :bill(last), :deliver(6)] { take_step(edit was, step) }
+
+  for at, found in match_one_by_one(was) {
+    if was.invoices[at].status is not :open or found.is_held() { continue }
+    expect store_allows(was, at, found.draws)
+    for moved, draw in found.draws {
+      for other in 0..was.deliveries.size {
+        var draws = found.draws + [Draw { delivery: other, units: 1 }]
+        draws[moved].units -= 1
+        expect store_allows(was, at, draws) == (other == draw.delivery)
+      }
+    }
+  }
+}
+
+fn store_allows(was: Order, at: Int, draws: [Draw]) -> Bool {
+  var now = copy was
+  now.invoices[at].status = :released(Release { stamp: stamp("cal"), draws })
+  order_rules.no_delivery_is_skipped(was, now) and order_rules.no_unit_pays_twice(now)
 }
 
 fn take_step(edit order: Order, step: Step) {
