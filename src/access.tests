@@ -1,4 +1,4 @@
-import calls { Edit }
+import calls { Edit, Seen }
 import extra/data_table { Query }
 import server/access_test { Customer }
 import server/scenarios { anonymous }
@@ -6,12 +6,13 @@ import server/two_worlds
 import ../share/job { Job }
 import ../share/packs { line }
 import ./account { joined, signed_in }
+import ./deliveries { Count }
 import ./main { play }
 import ./orders
 import ./payables
 import ./people { invited }
 import ./records { Bill }
-import ./team { day, hired, Team, terms }
+import ./team { day, hired, receipt, Team, terms }
 
 // This finds each export by itself, including any that's added later, and fails if someone can use
 // one that isn't for their job. Everyone works on the same orders, so all routes are shared.
@@ -54,6 +55,18 @@ test "the warehouse can't tell an order's price" with scenarios {
     // So could an edit that guesses at it.
     guess = terms(ordered: line(10, 24, 24.00))
     _ = team.warehouse.post_call(Server.orders.amend(1002, Edit.of(guess, guess)))
+
+    // Their own mutations are handed the whole order, so try those, and their refusals.
+    recording = Server.deliveries.record(team.label(1002), receipt("DN-1", 9))
+    for status in [200, 400] {
+      expect team.warehouse.post_call(recording).status() == status
+    }
+
+    counted = Seen.of(Count { order: 1002, position: 0, units: 9 })
+    for (units, status) in [(10, 400), (8, 200)] {
+      expect team.warehouse.post_call(Server.deliveries.correct(counted, units, "Torn")).status()
+        == status
+    }
   })
 }
 
