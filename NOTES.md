@@ -7,13 +7,14 @@ The brief is silent on these. Each says what the app does today.
 - **May one person have several jobs?** Yes, which is when the rule about releasing matters. Someone who is both buyer and clerk may accept a gap and then release that invoice, and an admin may give themselves jobs. The rules go by accounts, so an admin has to see that nobody gets two.
 - **Does an invoice that's held up keep its place?** Yes. It keeps its units until it's released, rejected or voided, even if a later invoice could be paid with them.
 - **Which deliveries does an invoice rely on?** Those that its own units come from, and not those that cover the invoices ahead of it.
+- **May a clerk change which deliveries an invoice relies on, and then release it?** Yes. Voiding the invoice ahead moves it to earlier deliveries, and a clerk who is also in the warehouse can correct their own delivery to 0. Either way it's then paid with units that someone else recorded, and the history shows who did what.
 - **Can a release be undone?** No, since the money may have gone. There are no credit notes.
 
 ## Rules that always hold
 1. We pay only for goods that we received: every unit on a released invoice comes from a delivery.
 2. We pay only for goods that we ordered: an order's released invoices never add up to more units than it's for.
 3. No unit ever pays for two invoices.
-4. Delivered units go to an order's invoices in the order those were entered. None is released with units that an earlier one is waiting for.
+4. Delivered units go to an order's invoices in the order those were entered, from the deliveries that were recorded first. None is released with units that an earlier one is waiting for.
 5. An invoice is released only at the order's price for one unit, or after its gap has been accepted.
 6. Only a buyer can accept a price gap, or reject an invoice.
 7. Whoever recorded a delivery can't release an invoice that relies on it, whatever jobs they have by then.
@@ -21,21 +22,24 @@ The brief is silent on these. Each says what the app does today.
 9. Nothing is erased. An invoice's figures never change, a delivery's count only goes down, and a released invoice keeps its deliveries for good.
 10. Only an admin invites people and gives out jobs.
 11. Buyers and clerks see all orders, deliveries and invoices. Warehouse staff see orders and deliveries, and how many units invoices are waiting for or have used, but no price and no invoice. Someone with no job, even an admin, sees none of these.
+12. A delivery note's number can be used once on an order, unless that delivery's count was corrected to 0.
+13. A supplier's invoice number can be used once, whatever its capitals, unless that invoice was rejected or voided.
+14. A closed order takes no deliveries.
+15. Once an order has a delivery or an invoice, only its number of packs and its due date can change. Voided invoices and deliveries corrected to 0 don't count.
+16. A fully matched invoice isn't held, and any clerk who recorded none of its deliveries can release it.
+17. Every open invoice is on the clerks' desk, and on the buyers' if it waits for one. Every order with missing units is on the warehouse's.
 
 ## Other rules
 - Prices are in dollars and cents for one pack, from $0 to $1,000,000. A line has up to 1,000,000 packs of up to 10,000 units. There's no tax or freight.
 - Prices are compared exactly. A gap's total is rounded away from zero, so it never shows as $0.00.
 - A buyer gives a reason for accepting a gap, and accepts it for that invoice alone.
 - Any buyer may settle any gap and change any order, so that work doesn't wait for someone's holiday.
-- An invoice takes its units from the deliveries that were recorded first.
 - More may be delivered than was ordered. The surplus pays for nothing unless a buyer raises the order.
 - An invoice for more than is left of the order goes to a buyer, who raises the order or rejects the invoice. The warehouse isn't asked for those units.
 - A buyer can reject only an invoice that's waiting for a buyer. A clerk can void any that's still open. Both give a reason, and a corrected invoice joins the back of the queue.
-- A supplier's invoice number can be used once, whatever its capitals, unless that invoice was rejected or voided. An invoice that covers several orders is entered once for each, as 881/1 and 881/2.
-- A delivery note's number can be used once on an order, unless that delivery's count was corrected to 0.
+- An invoice that covers several orders is entered once for each, as 881/1 and 881/2.
 - A delivery can't be dated in the future. An order or an invoice may be due on a day that has passed, and then shows as late.
 - A delivery's count can be corrected downward, with a reason, but not below what released invoices took from it. Extra units are recorded as a new delivery. A correction can leave an invoice short after a later one was released.
-- Once an order has a delivery or an invoice, only its number of packs and its due date can change. Voided invoices and deliveries corrected to 0 don't count.
-- A buyer can close an order that's still missing units, and reopen it. A closed order takes no deliveries, and counts as being for just what has arrived.
+- A buyer can close an order that's still missing units, and reopen it. A closed order counts as being for just what has arrived.
 - The download lists every invoice that was ever released, oldest release first, with times in UTC. An apostrophe before an invoice's number keeps a spreadsheet from changing it.
 - An invoice that's held up for both a buyer and the warehouse counts in both totals on the clerks' desk.

@@ -13,26 +13,46 @@ Open http://127.0.0.1:8081, sign in, and invite people on the People screen. `st
 For every mutation, and checked again on every save:
 - Every unit on a released invoice comes from a delivery, and no unit pays for two invoices.
 - An order's released invoices never add up to more units than were ordered.
-- No invoice is released unless enough ordered and delivered units are left for those ahead of it.
+- No invoice is released unless enough ordered and delivered units are left for those ahead of it. It takes the units that come next after theirs, and skips no delivery.
 - An invoice is released only at its order's unit price, or after a buyer has accepted the gap.
 - Whoever recorded a delivery can't release an invoice that has units from it.
+- A delivery note counts once on an order, and a closed order takes no deliveries.
+- An order in use keeps its supplier, item, pack size and price. So an open or released invoice's gap never changes.
 - Only buyers change orders and settle gaps, only the warehouse records and corrects deliveries, and only clerks enter, void and release invoices, each in their own name. Only an admin gives out jobs.
-- No order, delivery or invoice is removed, an invoice's figures and its release never change, and a delivery's count never goes up.
+- No order, delivery or invoice is removed, an order keeps its number, an invoice's figures and its release never change, and a delivery's count never goes up.
 
-For the functions that work out a match:
-- An open invoice gets no units while one ahead of it lacks any, and none is short of goods while a delivered unit lies unused.
+For matching and releasing:
+- Each open invoice gets exactly its share of each delivery, with invoices taken in the order entered and deliveries in the order recorded. None is short of goods while a delivered unit lies unused.
+- An open invoice's drawn, short and unordered units add up to what it bills. It's fully matched if its price is agreed and enough was ordered and delivered for it and those ahead of it. Then it isn't held, and otherwise it is.
+- A clerk whose screen is up to date isn't refused the release of a fully matched invoice, unless they recorded one of its deliveries. It's saved with the deliveries that they saw.
 - A price gap is right to within a cent, and is zero only if the unit prices are equal.
+- A delivery or a correction that's accepted is saved as it was typed.
+- The helpers that the rules share with the code have their own claims: how many units a line or a corrected delivery has, which invoices count as open or released, and who the caller is and what jobs they have.
+
+For what the server sends to the desks:
+- Clerks get every open invoice, with its match, marked as ready or with what holds it up. Buyers get every open one that has an unaccepted gap or is over its order.
+- The warehouse gets every order with missing units, and how many. An invoice is never short of more than its order is missing.
+- A desk is refused only to those who lack its job.
+
+For someone who is neither a buyer nor a clerk (src/privacy.stet):
+- No reply or refusal from today's queries and mutations about orders, deliveries and invoices depends on a price. Nor does one depend on an invoice, beyond how many units of each delivery have been paid for and how many an order's invoices are short.
+
+## Where the proofs stop
+- They cover calls that end in a reply or a refusal. That no call panics, as by an overflow, is only tested. They take Stet's store at its word, including its indexes.
+- A new mutation is held to the rules without being listed. The proof about prices covers only the calls that src/privacy.stet names. It leaves out the routes for people and signing in, the notice that something has changed, a save that the store itself refuses, and how long a reply takes.
+- Rules about how an order changes aren't rechecked on orders that were saved earlier. Those are checked at a new release's start only for their number, and that they paid for ordered and received units, once, at an agreed price.
 
 ## What's only tested
-- The small helpers that those proofs count with: how many units a line or a corrected delivery has, which invoices count as open or released, and gathering a caller's jobs.
-- That a fair request is accepted, and saves what was typed. The proofs about mutations would also pass for a server that refused everything.
-- Which deliveries an invoice gets, and how far it's over its order. Both are compared with a model that hands out one unit at a time.
-- That the warehouse learns no price and sees no invoice, and that someone with no job sees no order. The functions that hand out orders have proved claims, but the replies as a whole are tested.
-- Duplicate invoices and delivery notes, closing and amending orders, accounts, races, lost replies and crashes.
+- That a supplier's invoice can't be entered twice. This is also checked on every save.
+- That a fair request other than a release or a desk is accepted, and that an order or an invoice is saved as it was typed.
+- That the checks on every save refuse a bad change, and which spellings of a note's or an invoice's number count as the same.
+- That no other route tells the warehouse a price, and that someone with no job sees no order. These tests find new routes by themselves.
+- The order of a desk's rows, that the buyers' has nothing extra, the counts in the navigation, and the lists and searches.
+- What closing and amending an order save, accounts, races, lost replies and crashes.
 - Everything on the page, and the spreadsheet.
 
 ## Reading the code
-Start with src/records.stet for what's saved, and src/matching.stet for how units are shared out. src/order_changes.stet has each change to an order, src/order_rules.stet the rules that src/state.stet holds them to, and src/access.stet who may see what. The screens are in site/src/, and share/ has what both sides use.
+Start with src/records.stet for what's saved, and src/matching.stet for how units are shared out. src/order_changes.stet has each change to an order, src/order_rules.stet the rules that src/state.stet holds them to, and src/access.stet who may see what. The files that end in _spec.stet define what the claims say, and aren't run. The screens are in site/src/, and share/ has what both sides use.
 
 The page uses Stet's look, data tables, dialogs, menus, comboboxes, toasts, tooltips, avatars and icons. It leaves out these parts:
 - Tabs, since a clerk wants to see what's ready and what's held up together.

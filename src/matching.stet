@@ -52,8 +52,8 @@ pub fn match_invoices(order: Order) -> List<Match> {
   // Each invoice gets just the units that the queue gives it, from just those deliveries.
   claim every position, found in result { is_exact_match(order, position, found) }
 
-  // Each unit on an open invoice is drawn, short or unordered. It's held unless it's fully matched,
-  // and only then.
+  // Each unit on an open invoice is drawn, short or unordered. It's held just when it isn't fully
+  // matched.
   claim every position, found in result {
     invoice = order.invoices[position]
     if invoice.status is :open {
