@@ -59,6 +59,15 @@ test "a supplier's invoice can't be entered twice, even on another order" {
   })
 }
 
+test "an invoice that was typed in can't be entered again by pasting its number" {
+  play(() => {
+    team = hired()
+    _ = team.bill(team.order(), "A-1", line(1, 1, 2.00))
+    expect team.bill(1001, "A\u{2011}1", line(1, 1, 2.00)) fails e
+      and e.message.ends_with("has already been entered, on PO-1001.")
+  })
+}
+
 test "an invoice with the longest names and the largest figures is shown exactly" with test_tabs {
   play(() => {
     team = hired()
