@@ -23,7 +23,7 @@ The brief is silent on these. Each says what the app does today.
 10. Only an admin invites people and gives out jobs.
 11. Buyers and clerks see all orders, deliveries and invoices. Warehouse staff see orders and deliveries, and how many units invoices are waiting for or have used, but no price and no invoice. Someone with no job, even an admin, sees none of these.
 12. A delivery note's number can be used once on an order, unless that delivery's count was corrected to 0.
-13. A supplier's invoice number can be used once, whatever its capitals, unless that invoice was rejected or voided.
+13. A supplier's invoice number can be used once, unless that invoice was rejected or voided.
 14. A closed order takes no deliveries.
 15. Once an order has a delivery or an invoice, only its number of packs and its due date can change. Voided invoices and deliveries corrected to 0 don't count.
 16. A fully matched invoice isn't held, and any clerk who recorded none of its deliveries can release it.
@@ -37,6 +37,7 @@ The brief is silent on these. Each says what the app does today.
 - More may be delivered than was ordered. The surplus pays for nothing unless a buyer raises the order.
 - An invoice for more than is left of the order goes to a buyer, who raises the order or rejects the invoice. The warehouse isn't asked for those units.
 - A buyer can reject only an invoice that's waiting for a buyer. A clerk can void any that's still open. Both give a reason, and a corrected invoice joins the back of the queue.
+- Two suppliers' names, or two invoices' or notes' numbers, are the same if they differ only in capitals, invisible marks, ligatures, wide or raised letters, the kind of dash or apostrophe, or the kind and length of a space.
 - An invoice that covers several orders is entered once for each, as 881/1 and 881/2.
 - A delivery can't be dated in the future. An order or an invoice may be due on a day that has passed, and then shows as late.
 - A delivery's count can be corrected downward, with a reason, but not below what released invoices took from it. Extra units are recorded as a new delivery. A correction can leave an invoice short after a later one was released.

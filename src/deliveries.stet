@@ -1,7 +1,6 @@
 // What the warehouse does.
 import calls { Seen }
 import time
-import unicode
 import server/backend { Tx, User }
 import ../share/names { order_name }
 import ../share/packs { Units }
@@ -10,6 +9,7 @@ import ./desks_spec { lists_missing_goods }
 import ./goods { OrderLabel, OrderSummary }
 import ./order_changes
 import ./records { Correction, Decision, Delivery, Order, Reason, Receipt, Stamp }
+import ./spelling
 import ./state { only_deliveries_changed, State }
 
 export query awaited(user: User, db: State) -> List<OrderSummary> {
@@ -59,9 +59,9 @@ fn check_receipt(db: State, order: Order, receipt: Receipt, now: Moment) {
   }
 
   // If two people recorded the same truck, its units could pay twice.
-  note = unicode.name_key(receipt.note_number)
+  note = spelling.key_of(receipt.note_number)
   twin = order.deliveries.first_where(
-    it => it.units() > 0 and unicode.name_key(it.receipt.note_number) == note
+    it => it.units() > 0 and spelling.key_of(it.receipt.note_number) == note
   ) else return
   fail calls.invalid(
     "{db.name_of(twin.recorded.user_id)} has already recorded that delivery note on this order.",

@@ -1,13 +1,13 @@
 // The rules about an order, which state.stet holds every change to. `was` and `now` are the order
 // before and after one. Nothing here calls matching.stet, so that a mistake there can't excuse
 // itself.
-import unicode
 import ./matching_spec { all_unpaid_units, units_from, unpaid_before, unpaid_units }
 import ./order_rules_spec {
   adds_only_new_notes, come_next, is_backed_by_deliveries, is_new_note, is_within_order,
   keeps_the_queue, spends_units_once, uses_deliveries_in_turn,
 }
 import ./records { Delivery, Draw, Invoice, Order, Receipt, Stamp }
+import ./spelling
 
 // Whoever is making a change and when, with the jobs that they had before it.
 pub data Actor { stamp: Stamp, is_buyer: Bool, is_warehouse: Bool, is_clerk: Bool }
@@ -157,16 +157,15 @@ pub fn notes_count_once(was: Order, now: Order) -> Bool {
 fn repeats_a_note(earlier: [Delivery], receipt: Receipt) -> Bool {
   claim result != is_new_note(earlier, receipt)
 
-  note = unicode.name_key(receipt.note_number)
-  earlier.any(it => it.units() > 0 and unicode.name_key(it.receipt.note_number) == note)
+  note = spelling.key_of(receipt.note_number)
+  earlier.any(it => it.units() > 0 and spelling.key_of(it.receipt.note_number) == note)
 }
 
-// The unique index of invoices compares one order with another, and misses a repeat on the same
-// order.
+// The index of invoices compares one order with another, and misses a repeat on the same order.
 pub fn invoices_count_once(was: Order, now: Order) -> Bool {
   every at in was.invoices.size..now.invoices.size {
-    number = unicode.name_key(now.invoices[at].bill.number)
-    not now.invoices[..at].any(it => it.stands() and unicode.name_key(it.bill.number) == number)
+    number = spelling.key_of(now.invoices[at].bill.number)
+    not now.invoices[..at].any(it => it.stands() and spelling.key_of(it.bill.number) == number)
   }
 }
 

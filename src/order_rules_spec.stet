@@ -1,13 +1,13 @@
 // The rules of order_rules.stet, gathered for the proof that no mutation breaks them. Those that
 // add things up or compare names are restated, since a proof can't tell that such code returns.
 // None of this is built or run.
-import unicode
 import ../share/packs { price_gap }
 import ./matching_spec {
   all_unpaid_units, units_ahead, units_from, units_in, units_released, unpaid_before, unpaid_units,
 }
 import ./order_rules { Actor }
 import ./records { Delivery, Draw, Order, Receipt }
+import ./spelling
 
 pub spec fn follows_rules(was: Order, now: Order, actor: Actor) -> Bool {
   opaque
@@ -95,11 +95,11 @@ pub spec fn is_new_note(earlier: [Delivery], receipt: Receipt) -> Bool {
   }
 }
 
-// A proof can't tell that `name_key` returns. Without `returns`, the store's proof fails for every
+// A proof can't tell that `key_of` returns. Without `returns`, the store's proof fails for every
 // route.
 spec fn are_different_notes(one: Receipt, other: Receipt) -> Bool {
-  if unicode.name_key(one.note_number) returns note {
-    if unicode.name_key(other.note_number) returns other_note { note != other_note }
+  if spelling.key_of(one.note_number) returns note {
+    if spelling.key_of(other.note_number) returns other_note { note != other_note }
   }
 }
 

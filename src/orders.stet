@@ -12,6 +12,7 @@ import ./goods { DeliveryRow, OrderSummary }
 import ./history { Event }
 import ./order_changes
 import ./records { Order, Terms }
+import ./spelling
 import ./state { company, State }
 
 const first_number = 1001
@@ -78,7 +79,7 @@ export query suppliers(user: User, db: State, typed: Text) -> List<Text> {
   var found = Map<Text, Text>()
   for number in db.orders.all().reversed().keys() {
     name = copy viewer.order(db, number).terms.supplier
-    if text_search.contains(name, typed) { _ = found.get_or_insert(unicode.name_key(name), name) }
+    if text_search.contains(name, typed) { _ = found.get_or_insert(spelling.key_of(name), name) }
     if found.size == most_suggestions { break }
   }
 

@@ -76,7 +76,8 @@ export mutation enter(
 }
 
 fn check_not_entered(db: State, supplier: Str, bill: Bill) {
-  (number, _) = db.orders.find(it => it.invoice, invoice_key(supplier, bill.number)) else return
+  entered_on = db.orders.all_with_key(it => it.invoice, invoice_key(supplier, bill.number)).keys()
+  number = entered_on.first() else return
   fail calls.invalid(
     "That invoice from {supplier} has already been entered, on {order_name(number)}.",
     field: "number",

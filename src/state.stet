@@ -1,6 +1,5 @@
 // What the server saves, and the rules that it follows. Rows are held in memory, and each change is
 // synced to a log on disk before the reply is sent.
-import unicode
 import server/members
 import server/private_rows { Private, Reader }
 import server/saved_state
@@ -11,6 +10,7 @@ import ./order_rules { Actor }
 import ./order_rules_spec { follows_rules, is_newly_placed }
 import ./records { Order, Stamp }
 import ./roles { Role }
+import ./spelling
 
 // A form shows the message that follows each `where`.
 pub type UserName = Text
@@ -26,6 +26,8 @@ pub type State {
 }
 
 // `is_active` lets the desks skip the orders that need nothing more, which in time are nearly all.
+// `invoice` isn't unique, or the server wouldn't start once two saved spellings came to count as
+// one.
 pub data OrderIndexes { is_active: store.Index<Bool>, invoice: store.Index<(Text, Text)> }
 
 pub OrderIndexes is store.Indexes<Int, Private<Order>> {
@@ -39,14 +41,14 @@ pub OrderIndexes is store.Indexes<Int, Private<Order>> {
     @is_active.add(order.missing_units() > 0 or order.open_units() > 0)
     for invoice in order.invoices {
       if invoice.stands() {
-        @invoice.add_unique(invoice_key(order.terms.supplier, invoice.bill.number))
+        @invoice.add(invoice_key(order.terms.supplier, invoice.bill.number))
       }
     }
   }
 }
 
 pub fn invoice_key(supplier: Str, number: Str) -> (Text, Text) {
-  (unicode.name_key(supplier), unicode.name_key(number))
+  (spelling.key_of(supplier), spelling.key_of(number))
 }
 
 // The owner of every order.
@@ -205,9 +207,17 @@ pub State is saved_state.Stored {
       proved require orders_follow_rules(before, after, reader, actor)
     }
 
-    // That proof leaves this one out, and the unique index that does the same between orders.
+    // That proof leaves these two out.
     are_new = all_order_changes(before, after, reader, order_rules.invoices_count_once)
     tx.guard_rule("an invoice counts once on an order", are_new)
+
+    are_on_one_order = all_order_changes(
+      before,
+      after,
+      reader,
+      (was, now) => new_invoices_are_only_here(after, was, now),
+    )
+    tx.guard_rule("a supplier's invoice is on one order only", are_on_one_order)
   }
 
   // These run after every change too, and on all the saved orders when a new release starts.
@@ -254,6 +264,15 @@ pub fn State.actor(self, tx: saved_state.Tx) -> Actor {
     is_buyer: @has_job(id, :buyer),
     is_warehouse: @has_job(id, :warehouse),
     is_clerk: @has_job(id, :clerk),
+  }
+}
+
+// Only new invoices need testing, since one that stands keeps its number and its supplier, and one
+// that doesn't never will again.
+fn new_invoices_are_only_here(after: State, was: Order, now: Order) -> Bool {
+  every at in was.invoices.size..now.invoices.size {
+    paper = invoice_key(now.terms.supplier, now.invoices[at].bill.number)
+    after.orders.count_by(it => it.invoice, paper) <= 1
   }
 }
 

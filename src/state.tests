@@ -216,6 +216,28 @@ test "an invoice counts once on an order, unless it was rejected or voided" {
   expect broken_by("cal", order => order.invoices.extend([invoice_of(1), invoice_of(1)])) == rule
 }
 
+// Returns the rule that a clerk would break by entering this invoice on a new order, when two
+// others already have Acme's A-1, as an earlier release may have let them.
+fn entering(supplier: Str, number: Str) -> Text {
+  var before = State {}, order = Order { ..order_of(30), number: 3 }
+  before.jobs.put("cal", [:clerk])
+  before.save_order(1, sample_order())
+  before.save_order(2, Order { ..sample_order(), number: 2 })
+  order.terms.supplier = supplier
+  before.save_order(3, order)
+
+  var after = copy before, tx = saved_state.fake_tx("cal", Moment.epoch())
+  order.invoices.push(invoice_of(1, number: number))
+  after.save_order(3, order)
+  saved_state.run_rules(before, after, edit tx)
+  if tx.broken_rule is some(broken) { "{broken.text()}" } else { "" }
+}
+
+test "a supplier's invoice is on one order only" {
+  expect entering("ACME", each("A-1", "a\u{2011}1")) == "a supplier's invoice is on one order only"
+  expect entering("Acme", "A-3") == "" and entering("Birch", "A-1") == ""
+}
+
 test "a closed order takes no deliveries, but a count can still be corrected" {
   closed = Order { ..sample_order(), is_closed: true }
   expect broken_by("wes", closed, order => order.deliveries.push(delivery_of(1)))

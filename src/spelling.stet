@@ -1,0 +1,27 @@
+// Which suppliers' names, and which numbers of invoices and delivery notes, count as the same.
+import unicode
+
+// Text that reads the same has the same key. What's pasted from a PDF or a mail often has a
+// ligature, an invisible mark, or another kind of space or dash than what's typed.
+pub fn key_of(text: Str) -> Text {
+  var plain = ""
+  for character in unicode.name_key(text).chars {
+    if as_typed(character) is some(typed) { plain.push_char(typed) }
+  }
+
+  // Turkish pairs I with ı, and İ with i, which `name_key` doesn't.
+  lower = unicode.name_key(unicode.nfkc(plain)).replace("ı", "i").replace("i\u{307}", "i")
+  unicode.words(lower).join(" ")
+}
+
+// Returns none for a character that doesn't show.
+fn as_typed(character: Char) -> Char? {
+  category = unicode.category(character)
+  if character.is_space() { return ' ' }
+  if category is :control or unicode.is_default_ignorable(character) { return none }
+  if category is :dash_punctuation or character == minus_sign { return '-' }
+  if apostrophes.has(character) { '\'' } else { character }
+}
+
+const minus_sign: Char = '\u{2212}'
+const apostrophes: [Char] = ['`', '\u{b4}', '\u{2bc}', '\u{2018}', '\u{2019}', '\u{2032}']
