@@ -46,6 +46,28 @@ test "a clerk finds the order, sees how the invoice will match, and enters it" w
   })
 }
 
+test "typing an order's number picks that order, and not one with the number in its item"
+    with test_tabs {
+  play(() => {
+    team = hired()
+    _ = (team.order(), team.order(terms("Bolt 1001")))
+    tab = team.clerk.open_tab("/payables/new")
+    tab.type("Find the order", "1001")
+    tab.press("enter")
+    expect tab.address() == "/payables/new/1001"
+  })
+}
+
+test "a search that was pasted with a no-break space finds its order" with test_tabs {
+  play(() => {
+    team = hired()
+    _ = team.order()
+    tab = team.clerk.open_tab("/payables/new")
+    tab.type("Find the order", "acme\u{a0}gloves")
+    expect tab.count(css("[role=option]")) == 1
+  })
+}
+
 test "a supplier's invoice can't be entered twice, even on another order" {
   play(() => {
     team = hired()
