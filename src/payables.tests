@@ -58,6 +58,35 @@ test "typing an order's number picks that order, and not one with the number in 
   })
 }
 
+// There are more orders than the picker offers.
+type Place = Int where 0 <= it < 12
+
+test "an order's number never leads to another order, whatever else matches or however slow the server is" (
+  wanted: Place,
+  are_billed: [Bool; 12],
+  has_prefix: Bool,
+) with test_tabs {
+  set_time_limit(5m)
+  play(() => {
+    (team, number) = (hired(), 1001 + wanted)
+    for is_billed in are_billed {
+      order = team.order(terms("Spares for {order_name(number)}"))
+      if is_billed { _ = team.bill(order, "A-{order}", terms().line) }
+    }
+
+    tab = team.clerk.open_tab("/payables/new")
+    tab.set_network(:late_request(2s))
+    tab.type("Find the order", if has_prefix { order_name(number) } else { "{number}" })
+    expect tab.texts(css("[role=option]")).first()?.starts_with(order_name(number)) != false
+
+    tab.set_network(:ok)
+    scenarios.wait(5s)
+    expect tab.count(css("[role=option]")) == most_suggestions
+    tab.press("enter")
+    expect tab.address() == "/payables/new/{number}"
+  })
+}
+
 test "a search that was pasted with a no-break space finds its order" with test_tabs {
   play(() => {
     team = hired()
