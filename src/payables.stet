@@ -2,7 +2,7 @@
 import calls { Seen }
 import extra/data_table { Query }
 import server/backend { Tx, User }
-import ../share/names { order_name }
+import ../share/names { named_order, order_name }
 import ../share/packs { Line }
 import ./access
 import ./billing { InvoiceId, InvoiceRow, Standing }
@@ -37,15 +37,21 @@ fn billable(order: Order) -> BillableOrder {
 
 const most_suggestions = 10
 
-// The newest come first, but those that are fully billed go last.
-export query find_orders(user: User, db: State, search: Text) -> List<BillableOrder> {
+pub data FoundOrders { search: Text, orders: List<BillableOrder> }
+
+// One that's asked for by its number comes first. Then come the newest, but those that are fully
+// billed go last.
+export query find_orders(user: User, db: State, search: Text) -> FoundOrders {
   viewer = access.viewer_for(db, user, :handle_invoices)
   words = Query { search }.search_words()
   var found = db.orders.all().keys().map(number => billable(viewer.order(db, number)))
   found.retain(order => order.label.has_words(words))
-  found.sort_by(order => (order.unbilled_units == 0, -order.label.number))
+  named = words.filter_map(word => named_order(word))
+  found.sort_by(
+    order => (not named.has(order.label.number), order.unbilled_units == 0, -order.label.number)
+  )
   found.truncate(most_suggestions)
-  found
+  FoundOrders { search, orders: found }
 }
 
 export query order_to_bill(user: User, db: State, number: Int) -> BillableOrder {

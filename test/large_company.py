@@ -90,7 +90,7 @@ def work_a_year(admin, clerk):
 
     assert timed(clerk, "desks/workload")["to_release"] == LEFT_OPEN
     assert len(timed(clerk, "payables/open_invoices")) == LEFT_OPEN
-    assert len(timed(clerk, "payables/find_orders", search="milk")) == 1
+    assert len(timed(clerk, "payables/find_orders", search="milk")["orders"]) == 1
     assert timed(clerk, "orders/list", query={})["total"] == ORDERS + 1
     assert timed(clerk, "invoices/list", query={"search": "milk"})["total"] == DAYS
     standing = timed(clerk, "orders/one", number=1001)

@@ -3,7 +3,9 @@ import calls
 import editing { Draft }
 import router
 import text_search
+import extra/data_table { Query }
 import widgets/combobox { Combobox }
+import ../../share/names { named_order }
 import ../../share/packs { Line }
 import ../../src/payables { BillableOrder }
 import ../../src/records { Bill }
@@ -20,11 +22,8 @@ view PickOrderScreen(edit search: Text = "") at "/payables/new" in Shell {
 
   // A quick typist can press Enter before the server answers, and mustn't get an earlier search's
   // order.
-  live offered = @found.filter(
-    order => @search.words()
-      .list()
-      .all(word => text_search.contains(words.order_title(order.label), word))
-  )
+  live is_answered = @found.search == @search
+  live offered = @found.orders.filter(order => @is_answered or surely_fits(order, @search))
 
   <title>"Enter an invoice"</title>
   <header><hgroup><h1>"Enter an invoice"</h1><p>"Which order is it for?"</p></hgroup></header>
@@ -36,7 +35,7 @@ view PickOrderScreen(edit search: Text = "") at "/payables/new" in Shell {
       mode={:always_open}
       text={@search}
       options={@offered}
-      no_options="No order matches that."
+      no_options={if @is_answered { "No order matches that." } else { "Searching…" }}
       on.input={@search = value}
       on.pick={router.push("/payables/new/{value.label.number}")}
     >
@@ -44,10 +43,19 @@ view PickOrderScreen(edit search: Text = "") at "/payables/new" in Shell {
         <TwoLines main={words.order_title(order.label)} detail={about(order)}/>
       }
     </Combobox>
-    if @found.is_empty() and @search.is_empty() {
+    if @found.orders.is_empty() and @found.search.is_empty() {
       <p class="empty">"There are no orders yet. A buyer has to place one first."</p>
     }
   </div>
+}
+
+// A number may be that of an order which the page hasn't been sent yet.
+fn surely_fits(order: BillableOrder, search: Str) -> Bool {
+  Query { search }.search_words().all(word => {
+    number =
+      named_order(word) else return text_search.contains(words.order_title(order.label), word)
+    number == order.label.number
+  })
 }
 
 fn about(order: BillableOrder) -> Text {
