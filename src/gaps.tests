@@ -38,6 +38,15 @@ test "a buyer sees each gap by the unit, accepts one, and it can then be release
   })
 }
 
+test "a gap from a supplier's rounding shows in the two unit prices" with test_tabs {
+  play(() => {
+    team = hired()
+    _ = team.bill(team.order(terms(ordered: line(1_000, 12, 10.00))), "A-1", line(100, 100, 83.33))
+    expect checks(team.buyer.open_tab("/invoices/1001/0"))[0]
+      .starts_with("Price gap $0.83330 a unit, but ordered at $0.83333. That's $0.34 less")
+  })
+}
+
 test "a rejected invoice passes its units on, and its number can be used again" with test_tabs {
   play(() => {
     team = hired()
