@@ -75,7 +75,7 @@ test "an order's number never leads to another order, whatever else matches or h
     }
 
     tab = team.clerk.open_tab("/payables/new")
-    tab.set_network(:late_request(2s), only: "find_orders")
+    tab.set_network(:offline)  // A test's typing would wait for an answer that's only late.
     tab.type("Find the order", if has_prefix { order_name(number) } else { "{number}" })
     expect tab.texts(css("[role=option]")).first()?.starts_with(order_name(number)) != false
 
