@@ -1,6 +1,6 @@
 import test_tabs { css }
 import server/scenarios
-import ../share/packs { line }
+import ../share/packs { line, Money, PackSize, Price }
 import ./main { play }
 import ./team { checks, hired, stats, terms }
 
@@ -45,6 +45,54 @@ test "a gap from a supplier's rounding shows in the two unit prices" with test_t
     expect checks(team.buyer.open_tab("/invoices/1001/0"))[0]
       .starts_with("Price gap $0.83330 a unit, but ordered at $0.83333. That's $0.34 less")
   })
+}
+
+type Shown = Decimal(10)
+
+// The amounts of money in some text, in order.
+fn amounts_in(texts: [Text]) -> List<Shown> {
+  texts.join(" ").words().list().filter_map(word => {
+    digits = (try word.strip_prefix("$")).replace(",", "")
+    Shown.read(digits.strip_suffix(".") else digits)
+  })
+}
+
+// Bills at the nearest price below the order's that another pack size can have.
+fn check_prices_shown(price: Price, size: PackSize, billed_size: PackSize) {
+  play(() => {
+    (team, ordered) = (hired(), line(1_000_000, size, price))
+    billed = line(1, billed_size, min(Money.units(price.units * billed_size / size), 1_000_000))
+    id = team.bill(team.order(terms(ordered: ordered)), "A-1", billed)
+    if not team.invoice(id).found.has_price_gap { return }
+
+    tab = team.buyer.open_tab("/invoices/1001/0")
+    on_sheet = amounts_in(checks(tab))
+    expect on_sheet[0] < on_sheet[1]
+
+    tab.visit("/gaps")
+    on_card = amounts_in(tab.texts(css(".comparison dt + dd")))
+    expect (on_card[1], on_card[0]) == (on_sheet[0], on_sheet[1])
+
+    tab.click("Accept the price of A-1")
+    expect amounts_in(tab.texts(css("dialog hgroup p"))) == on_sheet[..2]
+  })
+}
+
+// In packs this large, a cent's rounding is in the fifth place of a unit's price or beyond.
+type LargeSize = PackSize where it >= 1_000
+
+test "wherever two unit prices are compared, the lower reads lower" (
+  price: Price,
+  size: LargeSize,
+  billed_size: LargeSize,
+) with test_tabs {
+  set_time_limit(5m)
+  check_prices_shown(price, size, billed_size)
+}
+
+test "the closest unit prices that differ, and the dearest, can be told apart" with test_tabs {
+  (price, size, billed_size) = each((Price(99.99), 10_000, 9_999), (Price(1_000_000), 1, 2))
+  check_prices_shown(price, size, billed_size)
 }
 
 test "a rejected invoice passes its units on, and its number can be used again" with test_tabs {
