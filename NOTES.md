@@ -31,7 +31,7 @@ The brief is silent on these. Each says what the app does today.
 
 ## Other rules
 - Prices are in dollars and cents for one pack, from $0 to $1,000,000. A line has up to 1,000,000 packs of up to 10,000 units. There's no tax or freight.
-- Prices are compared exactly. A gap's total is rounded away from zero, so it never shows as $0.00.
+- Prices are compared exactly. A gap's total is rounded away from zero, so it never shows as $0.00. Its two unit prices are shown to as many places as it takes to tell them apart.
 - A buyer gives a reason for accepting a gap, and accepts it for that invoice alone.
 - Any buyer may settle any gap and change any order, so that work doesn't wait for someone's holiday.
 - More may be delivered than was ordered. The surplus pays for nothing unless a buyer raises the order.

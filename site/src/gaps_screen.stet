@@ -66,8 +66,8 @@ view GapCard(invoice: InvoiceRow) {
       </div>
     </header>
     <dl class="comparison">
-      <UnitPrice label="Ordered" line={invoice.ordered}/>
-      <UnitPrice label="Billed" line={@bill.line}/>
+      <UnitPrice label="Ordered" line={invoice.ordered} other={@bill.line}/>
+      <UnitPrice label="Billed" line={@bill.line} other={invoice.ordered}/>
       <Difference invoice={invoice}/>
     </dl>
     if invoice.found.unordered_units > 0 {
@@ -81,9 +81,11 @@ view GapCard(invoice: InvoiceRow) {
   </article>
 }
 
-view UnitPrice(label: Str, line: Line) {
+view UnitPrice(label: Str, line: Line, other: Line) {
   <div>
-    <dt>{label}</dt><dd>"{words.unit_price(line)} a unit"</dd><dd>{words.priced_packs(line)}</dd>
+    <dt>{label}</dt>
+    <dd>"{words.unit_price_beside(line, other)} a unit"</dd>
+    <dd>{words.priced_packs(line)}</dd>
   </div>
 }
 

@@ -37,6 +37,8 @@ pub view ReleaseButton(invoice: InvoiceRow, ...button) {
 }
 
 pub view AcceptButton(invoice: InvoiceRow, ...button) {
+  live billed = words.unit_price_beside(invoice.bill.line, invoice.ordered)
+  live agreed = words.unit_price_beside(invoice.ordered, invoice.bill.line)
   var is_asking = false
 
   <button aria-label="Accept the price of {invoice.bill.number}" on.click={@is_asking = true} ...>
@@ -45,7 +47,7 @@ pub view AcceptButton(invoice: InvoiceRow, ...button) {
   if @is_asking {
     <ReasonDialog
       title="Pay {words.gap(invoice.gap)} than agreed?"
-      about="Invoice {invoice.bill.number} will be paid at {words.unit_price(invoice.bill.line)} a unit. Other invoices are still held to {words.unit_price(invoice.ordered)}."
+      about="Invoice {invoice.bill.number} will be paid at {@billed} a unit. Other invoices are still held to {@agreed}."
       submit="Accept this price"
       on.decide={
         await Server.gaps.accept(invoice.id, value)

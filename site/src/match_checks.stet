@@ -2,7 +2,7 @@
 import icons { Icon }
 import ../../share/packs { Line, price_gap }
 import ../../src/matching { Match }
-import ./words { unit_price, units }
+import ./words { unit_price, unit_price_beside, units }
 
 pub view MatchChecks(ordered: Line, billed: Line, found: Match) {
   live gap = price_gap(ordered, billed)
@@ -30,7 +30,7 @@ pub view MatchChecks(ordered: Line, billed: Line, found: Match) {
       if @gap == 0 {
         "{unit_price(billed)} a unit, as ordered."
       } else {
-        "{unit_price(billed)} a unit, but ordered at {unit_price(ordered)}. That's {words.gap(@gap)} in all."
+        "{unit_price_beside(billed, ordered)} a unit, but ordered at {unit_price_beside(ordered, billed)}. That's {words.gap(@gap)} in all."
       }
     </Check>
     <Check

@@ -31,20 +31,35 @@ pub fn order_title(label: OrderLabel) -> Text {
   "{order_name(label.number)} · {label.supplier} · {label.item}"
 }
 
-type UnitPrice = Decimal(6)
+// With up to 10,000 units in a pack, two unit prices that differ do so within this many places.
+const most_places = 10
 
-// One unit often costs a fraction of a cent, so this shows more places when it needs them.
-pub fn unit_price(line: Line) -> Text {
-  (cents, size) = (line.price.units, line.packs.size)
-  decimals = if cents % size == 0 {
-    2
-  } else if cents * 10 % size == 0 {
-    3
-  } else if cents > size {
-    4
-  } else {
-    6
+type UnitPrice = Decimal(10)
+
+pub fn unit_price(line: Line) -> Text { unit_price_beside(line, line) }
+
+// This shows as many places as it takes to tell the price from the other line's.
+pub fn unit_price_beside(line: Line, other: Line) -> Text {
+  var least = 2
+  while least < most_places
+      and not line.has_same_unit_price(other)
+      and rounded(line, least) == rounded(other, least) {
+    least += 1
   }
 
-  locale.money(UnitPrice.units(cents * 10_000).div(size, :half_up), currency, decimals: decimals)
+  locale.money(rounded(line, least), currency, decimals: max(least, usual_places(line)))
+}
+
+fn rounded(line: Line, least_places: Int) -> UnitPrice {
+  places = max(least_places, usual_places(line))
+  UnitPrice.from_decimal(line.price, :half_up)?.div_to_places(line.packs.size, places, :half_up)
+    else panic("any price fits")
+}
+
+// One unit often costs a fraction of a cent.
+fn usual_places(line: Line) -> Int {
+  (cents, size) = (line.price.units, line.packs.size)
+  if cents % size == 0 { return 2 }
+  if cents * 10 % size == 0 { return 3 }
+  if cents > size { 4 } else { 6 }
 }
