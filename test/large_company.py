@@ -3,7 +3,7 @@
 
 One order is a standing one, with a delivery and an invoice for every day.
 """
-import http.client, json, os, pathlib, re, subprocess, tempfile, time
+import http.client, json, os, pathlib, re, subprocess, tempfile, time, timeit
 
 PORT = int(os.environ["PORT"])
 ORDERS = int(os.environ.get("ORDERS", 1500))
@@ -98,6 +98,20 @@ def work_a_year(admin, clerk):
     assert len(timed(clerk, "register/as_csv").splitlines()) == 1 + DAYS + ORDERS - LEFT_OPEN
 
 
+def check_cheap(client, route, ordinary, huge):
+    """A request may be read once, but not once for each order."""
+
+    def best_time(arguments):
+        return min(timeit.repeat(lambda: client.call(route, **arguments), number=1, repeat=5))
+
+    usual, taken = best_time(ordinary), best_time(huge)
+    assert taken < 30 * usual + 0.1, f"{route} took {taken:.3f} s, and usually takes {usual:.3f} s"
+
+
+def send_huge_searches(admin):
+    check_cheap(admin, "orders/suppliers", {"typed": "é"}, {"typed": "é" * 100_000})
+
+
 with tempfile.TemporaryDirectory() as folder:
     log = pathlib.Path(folder, "log")
     settings = {
@@ -110,7 +124,9 @@ with tempfile.TemporaryDirectory() as folder:
         program = os.path.abspath(os.environ["PROGRAM"])
         server = subprocess.Popen([program], cwd=folder, env=settings, stdout=output, stderr=output)
     try:
-        work_a_year(*hire(log))
+        admin, clerk = hire(log)
+        work_a_year(admin, clerk)
+        send_huge_searches(admin)
     finally:
         server.terminate()
         server.wait()
