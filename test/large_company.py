@@ -109,7 +109,15 @@ def check_cheap(client, route, ordinary, huge):
 
 
 def send_huge_searches(admin):
-    check_cheap(admin, "orders/suppliers", {"typed": "é"}, {"typed": "é" * 100_000})
+    """Tries each text that a query takes, as one long word, as many words and as many choices."""
+    patterns = [("é", ""), ("{}", " "), ("progress:{}", ","), ("stages:{}", ",")]
+    for pattern, separator in patterns:
+        huge = separator.join(pattern.format(number) for number in range(30_000))
+        for route in ["orders/list", "invoices/list"]:
+            for part in ["search", "filter", "sort"]:
+                check_cheap(admin, route, {"query": {}}, {"query": {part: huge}})
+        check_cheap(admin, "orders/suppliers", {"typed": "é"}, {"typed": huge})
+        check_cheap(admin, "payables/find_orders", {"search": "é"}, {"search": huge})
 
 
 with tempfile.TemporaryDirectory() as folder:
