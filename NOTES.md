@@ -39,6 +39,7 @@ The brief is silent on these. Each says what the app does today.
 - A buyer can reject only an invoice that's waiting for a buyer. A clerk can void any that's still open. Both give a reason, and a corrected invoice joins the back of the queue.
 - Two suppliers' names, or two invoices' or notes' numbers, are the same if they differ only in capitals, invisible marks, ligatures, wide or raised letters, the kind of dash or apostrophe, or the kind and length of a space.
 - A clerk who searches for an order by its number is offered that order first.
+- Only the first 1,000 bytes of a search count.
 - An invoice that covers several orders is entered once for each, as 881/1 and 881/2.
 - A delivery can't be dated in the future. An order or an invoice may be due on a day that has passed, and then shows as late.
 - A delivery's count can be corrected downward, with a reason, but not below what released invoices took from it. Extra units are recorded as a new delivery. A correction can leave an invoice short after a later one was released.

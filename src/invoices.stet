@@ -7,18 +7,20 @@ import ./access
 import ./billing { InvoiceId, InvoiceRow }
 import ./goods { DeliveryRow }
 import ./history { Event }
+import ./searches
 import ./state { State }
 
 export query list(user: User, db: State, query: Query) -> ServerPage<InvoiceRow> {
   viewer = access.money_viewer(db, user)
-  (words, wanted) = (query.search_words(), query.filter_values("stages"))
+  asked = searches.shortened(query)
+  (words, wanted) = (asked.search_words(), asked.filter_values("stages"))
   var found = db.orders.all()
     .keys()
     .flat_map(number => billing.invoice_rows(viewer.order(db, number), user.id))
   found.retain(row => row.label.has_words(words, also: row.bill.number))
   found.retain(row => wanted.is_empty() or row.stages.any(stage => wanted.has(stage.name)))
 
-  sort = query.order("-entered_at")
+  sort = asked.order("-entered_at")
   match sort.field {
     "bill.number" => text_order.sort_by(edit found, row => row.bill.number)
     "label.item" => text_order.sort_by(edit found, row => row.label.item)

@@ -12,6 +12,7 @@ import ./goods { DeliveryRow, OrderSummary }
 import ./history { Event }
 import ./order_changes
 import ./records { Order, Terms }
+import ./searches
 import ./spelling
 import ./state { company, State }
 
@@ -54,12 +55,13 @@ export query list(user: User, db: State, query: Query) -> ServerPage<OrderSummar
 
 // This isn't given the store, so it can't search or sort by anything that the viewer may not see.
 fn page_of(take found: List<OrderSummary>, query: Query) -> ServerPage<OrderSummary> {
-  (words, wanted) = (query.search_words(), query.filter_values("progress"))
+  asked = searches.shortened(query)
+  (words, wanted) = (asked.search_words(), asked.filter_values("progress"))
   found.retain(
     order => order.label.has_words(words) and (wanted.is_empty() or wanted.has(order.progress.name))
   )
 
-  sort = query.order("-number")
+  sort = asked.order("-number")
   match sort.field {
     "item" => text_order.sort_by(edit found, order => order.label.item)
     "due_on" => found.sort_by(order => order.due_on)
@@ -76,10 +78,11 @@ fn page_of(take found: List<OrderSummary>, query: Query) -> ServerPage<OrderSumm
 // way.
 export query suppliers(user: User, db: State, typed: Text) -> List<Text> {
   viewer = access.viewer_for(db, user, :manage_orders)
+  wanted = searches.start_of(typed)
   var found = Map<Text, Text>()
   for number in db.orders.all().reversed().keys() {
     name = copy viewer.order(db, number).terms.supplier
-    if text_search.contains(name, typed) { _ = found.get_or_insert(spelling.key_of(name), name) }
+    if text_search.contains(name, wanted) { _ = found.get_or_insert(spelling.key_of(name), name) }
     if found.size == most_suggestions { break }
   }
 

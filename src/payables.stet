@@ -12,6 +12,7 @@ import ./matching { Match }
 import ./matching_spec { may_release }
 import ./order_changes
 import ./records { Bill, Invoice, Order, Reason }
+import ./searches
 import ./state { invoice_key, State }
 
 export query open_invoices(user: User, db: State) -> List<InvoiceRow> {
@@ -43,7 +44,7 @@ pub data FoundOrders { search: Text, orders: List<BillableOrder> }
 // billed go last.
 export query find_orders(user: User, db: State, search: Text) -> FoundOrders {
   viewer = access.viewer_for(db, user, :handle_invoices)
-  words = Query { search }.search_words()
+  words = Query { search: searches.start_of(search) }.search_words()
   var found = db.orders.all().keys().map(number => billable(viewer.order(db, number)))
   found.retain(order => order.label.has_words(words))
   named = words.filter_map(word => named_order(word))

@@ -4,6 +4,7 @@ import ../share/packs { line, Price }
 import ./account { signed_in }
 import ./deliveries { Count }
 import ./gaps
+import ./invoices
 import ./main { play }
 import ./people { invited }
 import ./team { checks, hired, receipt, rows, stats, terms, type_line }
@@ -129,6 +130,18 @@ test "an invoice with the longest names and the largest figures is shown exactly
     )
     _ = team.bill(number, "𝔹".repeat(40), line(1_000_000, 10_000, price), due_in: 2_000_000)
     expect checks(team.clerk.open_tab("/invoices/1001/0"))[0].contains("That's {gap} less")
+  })
+}
+
+test "a search can spell out the longest names in full" {
+  play(() => {
+    (team, name, stem) = (hired(), "𝔸".repeat(99), "𝔹".repeat(39))
+    order = team.order(terms("{name}𝕏", "{name}𝕐"))
+    for last in ["𝟙", "𝟚"] { _ = team.bill(order, "{stem}{last}", line(1, 1, 2.00)) }
+
+    search = "PO-1001 {name}𝕏 {name}𝕐 {stem}𝟚"
+    expect team.clerk.send(Server.invoices.list(Query { search })).rows.map(it => it.id.position)
+      == [1]
   })
 }
 
