@@ -25,6 +25,7 @@ For matching and releasing:
 - Each open invoice gets exactly its share of each delivery, with invoices taken in the order entered and deliveries in the order recorded. None is short of goods while a delivered unit lies unused.
 - An open invoice's drawn, short and unordered units add up to what it bills. It's fully matched if its price is agreed and enough was ordered and delivered for it and those ahead of it. Then it isn't held, and otherwise it is.
 - A clerk whose screen is up to date isn't refused the release of a fully matched invoice, unless they recorded one of its deliveries. It's saved with the deliveries that they saw.
+- Accepting a gap, rejecting, voiding and releasing each change just the invoice that was asked for.
 - A price gap is right to within a cent, and is zero only if the unit prices are equal.
 - A delivery or a correction that's accepted is saved as it was typed.
 - The helpers that the rules share with the code have their own claims: how many units a line or a corrected delivery has, which invoices count as open or released, and who the caller is and what jobs they have.

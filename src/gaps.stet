@@ -6,8 +6,9 @@ import ./billing { InvoiceId, InvoiceRow, Standing }
 import ./desks_spec { is_listed, waits_for_buyer }
 import ./matching
 import ./order_changes
-import ./records { Reason }
-import ./state { State }
+import ./order_rules_spec { accepts_only, ends_only }
+import ./records { Decision, Reason, Stamp }
+import ./state { only_order_changed, State }
 
 export query waiting(user: User, db: State) -> List<InvoiceRow> {
   claim succeeds == db.has_job(user.id, :buyer)
@@ -29,6 +30,14 @@ export query waiting(user: User, db: State) -> List<InvoiceRow> {
 
 // This needs no Seen, since neither price can change while the invoice is open (`gap_never_moves`).
 export mutation accept(edit db: State, edit tx: Tx, id: InvoiceId, reason: Reason) {
+  // It accepts the gap on just the invoice that was asked for.
+  claim if succeeds {
+    decision = Decision { stamp: Stamp { user_id: tx.user_id, at: tx.now }, reason }
+    only_order_changed(old db, db, id.order, (was, now) => {
+      accepts_only(was, now, id.position, decision)
+    })
+  }
+
   var order = access.order_to_change(db, tx, :settle_gaps, id.order)
   billing.check_open(db, order, id.position)
   invoice = order.invoices[id.position]
@@ -45,6 +54,14 @@ export mutation accept(edit db: State, edit tx: Tx, id: InvoiceId, reason: Reaso
 }
 
 export mutation reject(edit db: State, edit tx: Tx, seen: Seen<Standing>, reason: Reason) {
+  // It rejects just the invoice that was asked for.
+  claim if succeeds {
+    decision = Decision { stamp: Stamp { user_id: tx.user_id, at: tx.now }, reason }
+    only_order_changed(old db, db, seen.value.id.order, (was, now) => {
+      ends_only(was, now, seen.value.id.position, :rejected(decision))
+    })
+  }
+
   id = seen.value.id
   var order = access.order_to_change(db, tx, :settle_gaps, id.order)
   billing.check_open(db, order, id.position)

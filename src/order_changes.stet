@@ -9,7 +9,7 @@ import ./matching_spec {
   share_of, stretch_start, units_ahead, units_from, units_in, unpaid_units,
 }
 import ./order_rules { Actor }
-import ./order_rules_spec { come_next, follows_rules, is_new_note }
+import ./order_rules_spec { accepts_only, come_next, ends_only, follows_rules, is_new_note }
 import ./records {
   Amendment, Bill, Correction, Decision, Delivery, Invoice, Order, Reason, Receipt, Release, Terms,
 }
@@ -67,6 +67,9 @@ pub fn accept_gap(edit order: Order, actor: Actor, position: Size, reason: Reaso
   proved require actor.is_buyer and is_open(order, position)
   proved require order.invoices[position].accepted_gap is none
   claim if succeeds { follows_rules(old order, order, actor) }
+  claim if succeeds {
+    accepts_only(old order, order, position, Decision { stamp: actor.stamp, reason })
+  }
 
   order.invoices[position].accepted_gap = Decision { stamp: actor.stamp, reason }
 }
@@ -74,6 +77,9 @@ pub fn accept_gap(edit order: Order, actor: Actor, position: Size, reason: Reaso
 pub fn reject(edit order: Order, actor: Actor, position: Size, reason: Reason) {
   proved require actor.is_buyer and is_open(order, position)
   claim if succeeds { follows_rules(old order, order, actor) }
+  claim if succeeds {
+    ends_only(old order, order, position, :rejected(Decision { stamp: actor.stamp, reason }))
+  }
 
   order.invoices[position].status = :rejected(Decision { stamp: actor.stamp, reason })
 }
@@ -126,6 +132,9 @@ pub fn add_invoice(edit order: Order, actor: Actor, bill: Bill) {
 pub fn void(edit order: Order, actor: Actor, position: Size, reason: Reason) {
   proved require actor.is_clerk and is_open(order, position)
   claim if succeeds { follows_rules(old order, order, actor) }
+  claim if succeeds {
+    ends_only(old order, order, position, :voided(Decision { stamp: actor.stamp, reason }))
+  }
 
   order.invoices[position].status = :voided(Decision { stamp: actor.stamp, reason })
 }
@@ -141,6 +150,10 @@ pub fn release(edit order: Order, actor: Actor, position: Size) -> Match {
     is_its_share(old order, position, result.draws)
       and order.invoices[position].status
         == :released(Release { stamp: actor.stamp, draws: result.draws })
+  }
+
+  claim if succeeds {
+    ends_only(old order, order, position, order.invoices[position].status)
   }
 
   found = matching.match_invoices(order)[position]

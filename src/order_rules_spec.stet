@@ -6,7 +6,7 @@ import ./matching_spec {
   all_unpaid_units, units_ahead, units_from, units_in, units_released, unpaid_before, unpaid_units,
 }
 import ./order_rules { Actor }
-import ./records { Delivery, Draw, Order, Receipt }
+import ./records { Decision, Delivery, Draw, Order, Receipt, Status }
 import ./spelling
 
 pub spec fn follows_rules(was: Order, now: Order, actor: Actor) -> Bool {
@@ -101,6 +101,32 @@ spec fn are_different_notes(one: Receipt, other: Receipt) -> Bool {
   if spelling.key_of(one.note_number) returns note {
     if spelling.key_of(other.note_number) returns other_note { note != other_note }
   }
+}
+
+// ## What a decision changes
+// The rules say who may decide, and not that it lands on the invoice that they meant.
+
+pub spec fn accepts_only(was: Order, now: Order, position: Int, decision: Decision) -> Bool {
+  opaque
+
+  keeps_the_rest(was, now, position)
+    and now.invoices[position].accepted_gap == decision
+    and now.invoices[position].status is :open
+}
+
+pub spec fn ends_only(was: Order, now: Order, position: Int, status: Status) -> Bool {
+  opaque
+
+  keeps_the_rest(was, now, position)
+    and now.invoices[position].accepted_gap == was.invoices[position].accepted_gap
+    and now.invoices[position].status == status
+}
+
+spec fn keeps_the_rest(was: Order, now: Order, position: Int) -> Bool {
+  identical(now, Order { ..was, invoices: now.invoices })
+    and now.invoices.size == was.invoices.size
+    and 0 <= position < was.invoices.size
+    and every at, invoice in was.invoices { at == position or identical(now.invoices[at], invoice) }
 }
 
 // ## Harms that the rules have to prevent between them

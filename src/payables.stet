@@ -11,9 +11,10 @@ import ./goods { OrderLabel }
 import ./matching { Match }
 import ./matching_spec { may_release }
 import ./order_changes
-import ./records { Bill, Invoice, Order, Reason }
+import ./order_rules_spec { ends_only }
+import ./records { Bill, Decision, Invoice, Order, Reason, Stamp }
 import ./searches
-import ./state { invoice_key, State }
+import ./state { invoice_key, only_order_changed, State }
 
 export query open_invoices(user: User, db: State) -> List<InvoiceRow> {
   claim succeeds == db.has_job(user.id, :clerk)
@@ -93,6 +94,14 @@ fn check_not_entered(db: State, supplier: Str, bill: Bill) {
 
 // For an invoice that was mistyped, or that its supplier has withdrawn.
 export mutation void(edit db: State, edit tx: Tx, id: InvoiceId, reason: Reason) {
+  // It voids just the invoice that was asked for.
+  claim if succeeds {
+    decision = Decision { stamp: Stamp { user_id: tx.user_id, at: tx.now }, reason }
+    only_order_changed(old db, db, id.order, (was, now) => {
+      ends_only(was, now, id.position, :voided(decision))
+    })
+  }
+
   var order = access.order_to_change(db, tx, :handle_invoices, id.order)
   billing.check_open(db, order, id.position)
   order_changes.void(edit order, db.actor(tx), id.position, reason)
@@ -113,6 +122,14 @@ export mutation release(edit db: State, edit tx: Tx, seen: Seen<Standing>) {
   claim if succeeds {
     db.order(asked.order)?.invoices.get(asked.position)?.status is some(:released(saved))
       and saved.draws == seen.value.found.draws
+  }
+
+  // No other invoice is released along with it.
+  claim if succeeds {
+    only_order_changed(old db, db, asked.order, (was, now) => {
+      now.invoices.get(asked.position) is some(invoice)
+        and ends_only(was, now, asked.position, invoice.status)
+    })
   }
 
   id = seen.value.id

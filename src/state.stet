@@ -108,6 +108,19 @@ pub spec fn only_deliveries_changed(was: State, now: State, number: Int) -> Bool
     and identical(after, Order { ..before, deliveries: after.deliveries })
 }
 
+// `is_expected` is given the order as it was and as it is.
+pub spec fn only_order_changed(
+  was: State,
+  now: State,
+  number: Int,
+  is_expected: fn(Order, Order) -> Bool,
+) -> Bool {
+  now.orders.differs_only_at(was.orders, number)
+    and was.order(number) is some(before)
+    and now.order(number) is some(after)
+    and is_expected(before, after)
+}
+
 pub const database = saved_state.Database<State>.new()
 
 // Users sign in with an email address that they've shown is theirs. Their session is in a cookie.
