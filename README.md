@@ -32,6 +32,7 @@ For matching and releasing:
 
 For what the server sends to the desks:
 - Clerks get every open invoice, with its match, marked as ready or with what holds it up. Buyers get every open one that has an unaccepted gap or is over its order.
+- Each of those comes with its own supplier, total and gap, and its order's price. An invoice that's opened comes with just the deliveries that it has units from, and how many.
 - The warehouse gets every order with missing units, and how many. An invoice is never short of more than its order is missing.
 - A desk is refused only to those who lack its job.
 

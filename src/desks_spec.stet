@@ -1,5 +1,6 @@
 // The definitions that the claims about the three desks are written in. None of this is built or
 // run.
+import ../share/packs { price_gap }
 import ./billing { InvoiceRow, Stage }
 import ./goods { DeliveryRow, OrderSummary, Progress }
 import ./matching { Match }
@@ -37,7 +38,11 @@ pub spec fn is_row_of(order: Order, position: Int, row: InvoiceRow) -> Bool {
   invoice = order.invoices[position]
   row.id.order == order.number
     and row.id.position == position
+    and row.label.supplier == order.terms.supplier
     and row.bill == invoice.bill
+    and row.total.units == invoice.bill.line.price.units * invoice.bill.line.packs.count
+    and row.ordered == order.terms.line
+    and row.gap == price_gap(order.terms.line, invoice.bill.line)
     and row.is_open == (invoice.status is :open)
     and is_exact_match(order, position, row.found)
     and if row.is_open { shows_holds(row.stages, row.found) }

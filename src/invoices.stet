@@ -5,8 +5,10 @@ import extra/text_order
 import server/backend { User }
 import ./access
 import ./billing { InvoiceId, InvoiceRow }
+import ./desks_spec { is_row_of }
 import ./goods { DeliveryRow }
 import ./history { Event }
+import ./records { Draw, Order }
 import ./searches
 import ./state { State }
 
@@ -41,6 +43,13 @@ pub Source is fields.Fields
 pub data InvoiceSheet { invoice: InvoiceRow, sources: List<Source>, events: List<Event> }
 
 export query one(user: User, db: State, id: InvoiceId) -> InvoiceSheet {
+  // The deliveries that are shown behind an invoice are just those that it has units from.
+  claim if succeeds and db.order(id.order) is some(saved) {
+    0 <= id.position < saved.invoices.size
+      and is_row_of(saved, id.position, result.invoice)
+      and are_sources(saved, result.invoice.found.draws, result.sources)
+  }
+
   order = access.money_viewer(db, user).order(db, id.order)
   events = history.of_invoice(db, billing.invoice_at(order, id.position))
   (rows, deliveries) = (billing.invoice_rows(order, user.id), goods.delivery_rows(db, order))
@@ -52,5 +61,13 @@ export query one(user: User, db: State, id: InvoiceId) -> InvoiceSheet {
       units: draw.units,
     }),
     events,
+  }
+}
+
+spec fn are_sources(order: Order, draws: [Draw], sources: [Source]) -> Bool {
+  sources.size == draws.size and every at, draw in draws {
+    sources[at].units == draw.units
+      and sources[at].delivery.position == draw.delivery
+      and order.deliveries.get(draw.delivery)?.receipt == sources[at].delivery.receipt
   }
 }
