@@ -41,14 +41,14 @@ For someone who is neither a buyer nor a clerk (src/privacy.stet):
 
 ## Where the proofs stop
 - They cover calls that end in a reply or a refusal. That no call panics, as by an overflow, is only tested. They take Stet's store at its word, including its indexes.
-- A new mutation is held to the rules without being listed. The proof about prices covers only the calls that src/privacy.stet names. It leaves out the routes for people and signing in, the notice that something has changed, a save that the store itself refuses, and how long a reply takes.
+- A new mutation is held to the rules without being listed. The proof about prices covers only the calls that src/privacy.stet names. A new mutation can't be handed a whole order until it's listed in src/main.stet, but any query can search the index of invoice numbers. The proof also leaves out the routes for people and signing in, the notice that something has changed, a save that the store itself refuses, and how long a reply takes.
 - Rules about how an order changes aren't rechecked on orders that were saved earlier. Those are checked at a new release's start only for their number, and that they paid for ordered and received units, once, at an agreed price.
 
 ## What's only tested
 - That a supplier's invoice can't be entered twice. This is also checked on every save.
 - That a fair request other than a release or a desk is accepted, and that an order or an invoice is saved as it was typed.
 - That the checks on every save refuse a bad change, and which spellings of a note's or an invoice's number count as the same.
-- That no other route tells the warehouse a price, and that someone with no job sees no order. These tests find new routes by themselves.
+- That no other route tells the warehouse a price, and that someone with no job sees no order. These tests find new routes by themselves, but try each on only a few orders.
 - The order of a desk's rows, that the buyers' has nothing extra, the counts in the navigation, and the lists and searches.
 - What closing and amending an order save, accounts, races, lost replies and crashes.
 - Everything on the page, and the spreadsheet.

@@ -13,6 +13,10 @@ import server/http
 import server/private_rows
 import server/saved_state
 import ./access
+import ./deliveries
+import ./gaps
+import ./orders
+import ./payables
 import ./people
 import ./privacy  // so that it's proved
 import ./routes
@@ -24,6 +28,20 @@ claim never uses private_rows.read_as except [
   access.order_to_change,
   state.State.rules,
   state.State.invariants,
+]
+
+// This hands the warehouse a whole order, with its prices. So a mutation may be listed here only
+// once privacy.stet proves that it gives none away.
+claim never uses access.order_to_change except [
+  deliveries.record,
+  deliveries.correct,
+  gaps.accept,
+  gaps.reject,
+  orders.amend,
+  orders.set_closed,
+  payables.enter,
+  payables.void,
+  payables.release,
 ]
 
 fn main() {
