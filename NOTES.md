@@ -1,13 +1,18 @@
 # Notes
 
 ## Open questions
-The brief is silent on these. Each says what the app does today.
+The brief is silent on these. Each says what the app does today. The first four can cost money, so please answer them before the app goes live.
 
+- **May one delivery note count on two orders?** Yes, even for the same supplier and item, since a truck may serve both. So if it's recorded in full on each, the same goods pay for two invoices. The app could refuse the second, or warn.
+- **When are two suppliers, or two numbers, the same?** Only when they read the same. So an invoice can be paid twice as INV-7 and INV 7, under Acme and Acme Ltd, or with a Cyrillic A for a Latin one. The app could keep a list of suppliers, and ignore punctuation in numbers, though 7-11 and 71-1 would then clash.
+- **May one person have several jobs?** Yes, which is when the rule about releasing matters. Someone who is both buyer and clerk may enter an invoice at any price, accept its gap and release it, and an admin may give themselves those jobs. The rules go by accounts, so an admin who invites themselves again can pay with nobody else involved. The app could bar whoever accepted a gap from releasing, and have a second admin approve jobs.
+- **May a clerk change which deliveries an invoice relies on, and then release it?** Yes. Voiding the invoice ahead moves it to earlier deliveries, and a clerk who is also in the warehouse can correct their own delivery to 0. Either way it's then paid with units that someone else recorded, and the history shows who did what. The voided invoice can be entered again, so one clerk can reorder the queue. The app could have a second person approve a void.
+- **May a rejected invoice come back unchanged?** Yes. It's matched afresh, and the buyers' desk doesn't say that it was rejected before. The app could say so, or refuse the same figures.
+- **Does lowering someone else's count make you its recorder?** No, so you can still release what relies on it.
+- **Is it a secret from the warehouse how many units were billed?** Only while deliveries cover them. Lowering a count shows how many then go short, though no price, and stays on the record.
 - **Is a lower price a gap too?** Yes. Any difference in the price of one unit goes to a buyer, with no tolerance, since a price that's too low is often a mistyped pack size.
-- **May one person have several jobs?** Yes, which is when the rule about releasing matters. Someone who is both buyer and clerk may accept a gap and then release that invoice, and an admin may give themselves jobs. The rules go by accounts, so an admin has to see that nobody gets two.
 - **Does an invoice that's held up keep its place?** Yes. It keeps its units until it's released, rejected or voided, even if a later invoice could be paid with them.
 - **Which deliveries does an invoice rely on?** Those that its own units come from, and not those that cover the invoices ahead of it.
-- **May a clerk change which deliveries an invoice relies on, and then release it?** Yes. Voiding the invoice ahead moves it to earlier deliveries, and a clerk who is also in the warehouse can correct their own delivery to 0. Either way it's then paid with units that someone else recorded, and the history shows who did what.
 - **Can a release be undone?** No, since the money may have gone. There are no credit notes.
 
 ## Rules that always hold

@@ -42,7 +42,7 @@ For someone who is neither a buyer nor a clerk (src/privacy.stet):
 ## Where the proofs stop
 - They cover calls that end in a reply or a refusal. That no call panics, as by an overflow, is only tested. They take Stet's store at its word, including its indexes.
 - A new mutation is held to the rules without being listed. The proof about prices covers only the calls that src/privacy.stet names. A new mutation can't be handed a whole order until it's listed in src/main.stet, but any query can search the index of invoice numbers. The proof also leaves out the routes for people and signing in, the notice that something has changed, a save that the store itself refuses, and how long a reply takes.
-- Rules about how an order changes aren't rechecked on orders that were saved earlier. Those are checked at a new release's start only for their number, and that they paid for ordered and received units, once, at an agreed price.
+- Rules about how an order changes aren't rechecked on orders that were saved earlier. Those are checked at a new release's start only for their number, and that they paid for ordered and received units, once, at an agreed price. So two look-alike invoices or notes that an earlier release took both still count.
 
 ## What's only tested
 - That a supplier's invoice can't be entered twice. This is also checked on every save.
