@@ -49,10 +49,13 @@ test "any history matches as it would unit by unit" (size: Few, steps: List<Step
   }
 }
 
+// The next test's own work grows as the fourth power of a history's length.
+type ShortHistory = List<Step> where it.size <= 100
+
 // The proofs show that the store's rules allow each fair release, and not that they refuse the
 // rest.
 test "after any history, the store refuses a release with one unit from another delivery" (
-  steps: List<Step>,
+  steps: ShortHistory,
   last: Few,
 ) {
   var was = order_of(1000)
