@@ -1,19 +1,7 @@
 # Notes
 
 ## Open questions
-The brief is silent on these. Each says what the app does today. The first four can cost money, so please answer them before the app goes live.
-
-- **May one delivery note count on two orders?** Yes, even for the same supplier and item, since a truck may serve both. So if it's recorded in full on each, the same goods pay for two invoices. The app could refuse the second, or warn.
-- **When are two suppliers, or two numbers, the same?** Only when they read the same. So an invoice can be paid twice as INV-7 and INV 7, under Acme and Acme Ltd, or with a Cyrillic A for a Latin one. The app could keep a list of suppliers, and ignore punctuation in numbers, though 7-11 and 71-1 would then clash.
-- **May one person have several jobs?** Yes, which is when the rule about releasing matters. Someone who is both buyer and clerk may enter an invoice at any price, accept its gap and release it, and an admin may give themselves those jobs. The rules go by accounts, so an admin who invites themselves again can pay with nobody else involved. The app could bar whoever accepted a gap from releasing, and have a second admin approve jobs.
-- **May a clerk change which deliveries an invoice relies on, and then release it?** Yes. Voiding the invoice ahead moves it to earlier deliveries, and a clerk who is also in the warehouse can correct their own delivery to 0. Either way it's then paid with units that someone else recorded, and the history shows who did what. The voided invoice can be entered again, so one clerk can reorder the queue. The app could have a second person approve a void.
-- **May a rejected invoice come back unchanged?** Yes. It's matched afresh, and the buyers' desk doesn't say that it was rejected before. The app could say so, or refuse the same figures.
-- **Does lowering someone else's count make you its recorder?** No, so you can still release what relies on it.
-- **Is it a secret from the warehouse how many units were billed?** Only while deliveries cover them. Lowering a count shows how many then go short, though no price, and stays on the record.
-- **Is a lower price a gap too?** Yes. Any difference in the price of one unit goes to a buyer, with no tolerance, since a price that's too low is often a mistyped pack size.
-- **Does an invoice that's held up keep its place?** Yes. It keeps its units until it's released, rejected or voided, even if a later invoice could be paid with them.
-- **Which deliveries does an invoice rely on?** Those that its own units come from, and not those that cover the invoices ahead of it.
-- **Can a release be undone?** No, since the money may have gone. There are no credit notes.
+There are none.
 
 ## Rules that always hold
 1. We pay only for goods that we received: every unit on a released invoice comes from a delivery.
@@ -51,3 +39,12 @@ The brief is silent on these. Each says what the app does today. The first four 
 - A buyer can close an order that's still missing units, and reopen it. A closed order counts as being for just what has arrived.
 - The download lists every invoice that was ever released, oldest release first, with times in UTC. An apostrophe before an invoice's number keeps a spreadsheet from changing it.
 - An invoice that's held up for both a buyer and the warehouse counts in both totals on the clerks' desk.
+- One person may have several jobs.
+- A clerk may void the invoice ahead of another, or correct their own delivery to 0 if they're in the warehouse too, and then release what has moved to other people's deliveries. The reason is on record. The voided invoice can be entered again.
+- A rejected invoice may come back unchanged. It's matched afresh, and the buyers' desk doesn't say that it was rejected before.
+- An invoice relies on the deliveries that its own units come from, and not on those that cover the invoices ahead of it.
+- Lowering someone else's count doesn't make you its recorder, so you can still release what relies on it.
+- Lowering a count shows the warehouse how many billed units then go short, though no price.
+- Any difference in the price of one unit is a gap, with no tolerance. That includes a lower price, which is often a mistyped pack size.
+- An invoice that's held up keeps its units until it's released, rejected or voided, even if a later one could be paid with them.
+- A release can't be undone, since the money may have gone. There are no credit notes.

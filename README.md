@@ -1,11 +1,11 @@
 # Tally
 
-A payables desk that pays only for what was ordered and received. Buyers place orders, the warehouse records deliveries and clerks enter invoices, each in their own pack size. Tally matches them in single units, sends price gaps to the buyers and shortages to the warehouse, and shows clerks what they can release and the deliveries behind it. NOTES.md has the rules, and the questions that the brief left open.
+A payables desk that pays only for what was ordered and received. Buyers place orders, the warehouse records deliveries and clerks enter invoices, each in their own pack size. Tally matches them in single units, sends price gaps to the buyers and shortages to the warehouse, and shows clerks what they can release and the deliveries behind it. NOTES.md has the rules.
 
 ## Starting it
     ADMIN_EMAIL=you@example.com ADMIN_PASSWORD=a-long-password stet run --watch
 
-Open http://127.0.0.1:8081, sign in, and invite people on the People screen. `stet run` prints their links in place of mailing them. It takes two accounts to pay an invoice, since whoever records its delivery can't release it. Any admin can demote or disable another.
+Open http://127.0.0.1:8081, sign in, and invite people on the People screen. `stet run` prints their links in place of mailing them. It takes two accounts to pay an invoice, since whoever records its delivery can't release it. The rules go by accounts, and an admin can invite anyone, so admins have to be trusted not to hold two. Any admin can demote or disable another.
 
 `stet test` runs the tests, and `stet prove` the proofs. The tests and `--watch` need Node 22.15 or later, and `stet test --scripts` also needs Python 3. After changing a saved type, run `stet accept`.
 
