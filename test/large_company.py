@@ -3,51 +3,12 @@
 
 One order is a standing one, with a delivery and an invoice for every day.
 """
-import http.client, json, os, pathlib, re, subprocess, tempfile, time, timeit
+import os, time, timeit
+from built_server import DATE, hire, line, server
 
-PORT = int(os.environ["PORT"])
 ORDERS = int(os.environ.get("ORDERS", 1500))
 DAYS = 365
 LEFT_OPEN = 200
-PASSWORD = "a-long-password"
-DATE = "2020-01-31"
-
-
-class Client:
-    def __init__(self):
-        self.headers = {"content-type": "application/json", "origin": f"http://127.0.0.1:{PORT}"}
-
-    def call(self, route, **arguments):
-        connection = http.client.HTTPConnection("127.0.0.1", PORT, timeout=60)
-        connection.request("POST", f"/_calls/{route}", json.dumps(arguments), self.headers)
-        reply = connection.getresponse()
-        body = reply.read()
-        connection.close()
-        assert reply.status in (200, 204), (route, reply.status, body)
-        if cookie := reply.getheader("set-cookie"):
-            self.headers["cookie"] = cookie.split(";")[0]
-        return json.loads(body or "null")
-
-
-def signed_in(email):
-    client = Client()
-    client.call("account/sign_in", email=email, password=PASSWORD)
-    return client
-
-
-def eventually(attempt):
-    for _ in range(600):
-        try:
-            if result := attempt():
-                return result
-        except ConnectionError:
-            pass
-        time.sleep(0.1)
-    raise TimeoutError
-
-
-def line(count, size, price):
-    return {"packs": {"count": count, "size": size}, "price": price}
 
 
 def buy(admin, item, batches):
@@ -67,18 +28,6 @@ def timed(client, route, **arguments):
     result = client.call(route, **arguments)
     print(f"{route}: {(time.monotonic() - start) * 1000:.0f} ms")
     return result
-
-
-def hire(log):
-    """Returns an admin who has every job, and a clerk to release what the admin received."""
-    admin = eventually(lambda: signed_in("admin@example.com"))
-    own_id = admin.call("people/list")[0]["id"]
-    for job in ["buyer", "warehouse", "clerk"]:
-        admin.call("people/set_job", id=own_id, job=job, has_it=True)
-    admin.call("people/invite", name="Cal", email="cal@example.com", jobs=["clerk"])
-    link = eventually(lambda: re.search(r"/reset#([\w.-]+)", log.read_text()))
-    Client().call("reset/set_password", code=link[1], password=PASSWORD)
-    return admin, signed_in("cal@example.com")
 
 
 def work_a_year(admin, clerk):
@@ -120,21 +69,7 @@ def send_huge_searches(admin):
         check_cheap(admin, "payables/find_orders", {"search": "é"}, {"search": huge})
 
 
-with tempfile.TemporaryDirectory() as folder:
-    log = pathlib.Path(folder, "log")
-    settings = {
-        "PORT": str(PORT),
-        "SMTP": "log",
-        "ADMIN_EMAIL": "admin@example.com",
-        "ADMIN_PASSWORD": PASSWORD,
-    }
-    with log.open("w") as output:
-        program = os.path.abspath(os.environ["PROGRAM"])
-        server = subprocess.Popen([program], cwd=folder, env=settings, stdout=output, stderr=output)
-    try:
-        admin, clerk = hire(log)
-        work_a_year(admin, clerk)
-        send_huge_searches(admin)
-    finally:
-        server.terminate()
-        server.wait()
+with server() as log:
+    admin, clerk = hire(log)
+    work_a_year(admin, clerk)
+    send_huge_searches(admin)

@@ -1,0 +1,78 @@
+"""Starts the built server and calls it, for the scripts beside this."""
+import contextlib, http.client, json, os, pathlib, re, shutil, subprocess, tempfile, time
+
+PORT = int(os.environ["PORT"])
+PASSWORD = "a-long-password"
+DATE = "2020-01-31"
+
+
+@contextlib.contextmanager
+def server(data=None):
+    """Runs it on what's in the archive `data`, or else on nothing, and yields the path of its log."""
+    with tempfile.TemporaryDirectory() as folder:
+        if data:
+            shutil.unpack_archive(data, pathlib.Path(folder, "data"))
+        log = pathlib.Path(folder, "log")
+        settings = {
+            "PORT": str(PORT),
+            "SMTP": "log",
+            "ADMIN_EMAIL": "admin@example.com",
+            "ADMIN_PASSWORD": PASSWORD,
+        }
+        with log.open("w") as output:
+            program = os.path.abspath(os.environ["PROGRAM"])
+            process = subprocess.Popen([program], cwd=folder, env=settings, stdout=output, stderr=output)
+        try:
+            yield log
+        finally:
+            process.terminate()
+            process.wait()
+
+
+class Client:
+    def __init__(self):
+        self.headers = {"content-type": "application/json", "origin": f"http://127.0.0.1:{PORT}"}
+
+    def call(self, route, **arguments):
+        connection = http.client.HTTPConnection("127.0.0.1", PORT, timeout=60)
+        connection.request("POST", f"/_calls/{route}", json.dumps(arguments), self.headers)
+        reply = connection.getresponse()
+        body = reply.read()
+        connection.close()
+        assert reply.status in (200, 204), (route, reply.status, body)
+        if cookie := reply.getheader("set-cookie"):
+            self.headers["cookie"] = cookie.split(";")[0]
+        return json.loads(body or "null")
+
+
+def signed_in(email):
+    client = Client()
+    client.call("account/sign_in", email=email, password=PASSWORD)
+    return client
+
+
+def eventually(attempt):
+    for _ in range(600):
+        try:
+            if result := attempt():
+                return result
+        except ConnectionError:
+            pass
+        time.sleep(0.1)
+    raise TimeoutError
+
+
+def line(count, size, price):
+    return {"packs": {"count": count, "size": size}, "price": price}
+
+
+def hire(log):
+    """Returns an admin who has every job, and a clerk to release what the admin received."""
+    admin = eventually(lambda: signed_in("admin@example.com"))
+    own_id = admin.call("people/list")[0]["id"]
+    for job in ["buyer", "warehouse", "clerk"]:
+        admin.call("people/set_job", id=own_id, job=job, has_it=True)
+    admin.call("people/invite", name="Cal", email="cal@example.com", jobs=["clerk"])
+    link = eventually(lambda: re.search(r"/reset#([\w.-]+)", log.read_text()))
+    Client().call("reset/set_password", code=link[1], password=PASSWORD)
+    return admin, signed_in("cal@example.com")

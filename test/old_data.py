@@ -1,0 +1,48 @@
+#!/usr/bin/env python3
+"""Starts the built server on data that today's rules would have refused, and works on it.
+
+old_data.zip is a store that the release of saved/0002 wrote. Cal recorded its deliveries, and the
+admin did the rest. PO-1001 has the notes DN-1 and DN 1, and the invoices below. PO-1002's supplier,
+its item and its one note are each a zero-width space.
+"""
+import pathlib
+from built_server import DATE, eventually, line, server, signed_in
+
+UNSEEN = "\u200b"
+
+# Each has its number, its price, its stage, and the reason for each step of its history.
+INVOICES = [
+    ("INV-7", 2, "released", ["", ""]),
+    ("INV 7", 2, "ready", [""]),
+    ("INV-8", 3, "released", ["", UNSEEN, ""]),
+    ("INV-9", 3, "ready", ["", "Agreed"]),
+    (UNSEEN, 2, "ready", [""]),
+]
+
+
+def invoice_id(position):
+    return {"order": 1001, "position": position}
+
+
+def read_it_back(clerk):
+    for position, (number, price, stage, reasons) in enumerate(INVOICES):
+        sheet = clerk.call("invoices/one", id=invoice_id(position))
+        assert sheet["invoice"]["bill"] == {"number": number, "line": line(10, 1, price), "due_on": DATE}
+        assert sheet["invoice"]["stages"] == [stage]
+        assert [event["reason"] for event in sheet["events"]] == reasons
+        assert len({event["who"] for event in sheet["events"]}) == 1
+
+    for order, notes in [(1001, ["DN-1", "DN 1"]), (1002, [UNSEEN])]:
+        rows = clerk.call("orders/one", number=order)["deliveries"]
+        assert [(row["receipt"]["note_number"], row["units"]) for row in rows] == [(it, 50) for it in notes]
+
+
+def void_the_unseen_invoice(clerk):
+    clerk.call("payables/void", id=invoice_id(4), reason="It has no number")
+    assert clerk.call("invoices/one", id=invoice_id(4))["invoice"]["stages"] == ["voided"]
+
+
+with server(pathlib.Path(__file__).with_suffix(".zip")):
+    admin, cal = eventually(lambda: signed_in("admin@example.com")), signed_in("cal@example.com")
+    read_it_back(cal)
+    void_the_unseen_invoice(cal)
