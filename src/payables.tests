@@ -252,6 +252,24 @@ test "whoever recorded a delivery can't release what relies on it, even after ch
   })
 }
 
+test "whoever accepted a gap can't release that invoice, even after changing jobs" {
+  play(() => {
+    (team, (jo, jo_id)) = (hired(), invited("Jo", [:buyer, :clerk]))
+    team.deliver(team.order(), "DN-1", 30)
+    own = team.bill(1001, "A-1", line(10, 1, 2_000.00))
+    (exact, settled) =
+      (team.bill(1001, "A-2", line(10, 1, 2.00)), team.bill(1001, "A-3", line(10, 1, 3.00)))
+    jo.send(Server.gaps.accept(own, "Fine"))
+    team.buyer.send(Server.gaps.accept(settled, "Fine"))
+    signed_in("admin").send(Server.people.set_job(jo_id, :buyer, each(true, false)))
+
+    expect jo.send(Server.payables.release(team.seen(own))) fails e
+      and e.message == "You accepted this invoice's price gap, so another clerk has to release it."
+    for id in [exact, settled] { jo.send(Server.payables.release(team.seen(id))) }
+    team.release(own)
+  })
+}
+
 // ## The desk
 
 test "the desk adds up open invoices by who has them, most urgent first" with test_tabs {
