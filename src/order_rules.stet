@@ -79,6 +79,13 @@ pub fn recorder_does_not_release(was: Order, now: Order, actor: Actor) -> Bool {
   })
 }
 
+pub fn acceptor_does_not_release(was: Order, now: Order, actor: Actor) -> Bool {
+  all_invoice_changes(was, now, (before, after) => {
+    if before.status is not :open or after.status is not :released(_) { return true }
+    after.accepted_gap?.stamp.user_id != actor.stamp.user_id
+  })
+}
+
 // After a release, what was both ordered and delivered still covers each open invoice ahead of it.
 pub fn nobody_jumps_the_queue(was: Order, now: Order) -> Bool {
   claim result == keeps_the_queue(was, now)

@@ -17,6 +17,7 @@ pub spec fn follows_rules(was: Order, now: Order, actor: Actor) -> Bool {
     and keeps_the_queue(was, now)
     and uses_deliveries_in_turn(was, now)
     and order_rules.recorder_does_not_release(was, now, actor)
+    and order_rules.acceptor_does_not_release(was, now, actor)
     and adds_only_new_notes(was, now)
     and order_rules.closed_takes_no_deliveries(was, now)
     and order_rules.keeps_deal_in_use(was, now)
@@ -140,6 +141,17 @@ pub proof fn gap_never_moves(was: Order, now: Order, actor: Actor, position: Siz
   claim now.invoices.get(position) is some(invoice)
     and price_gap(now.terms.line, invoice.bill.line)
       == price_gap(was.terms.line, was.invoices[position].bill.line)
+}
+
+// It takes two people to pay any price but the order's.
+pub proof fn nobody_pays_a_gap_alone(was: Order, now: Order, actor: Actor, position: Size) {
+  require follows_rules(was, now, actor) and is_sound(was)
+  require position < now.invoices.size and (was.invoices.get(position)?.status else :open) is :open
+
+  spec invoice = now.invoices[position]
+  claim if invoice.status is :released(release) and price_gap(now.terms.line, invoice.bill.line) != 0 {
+    invoice.accepted_gap is some(acceptance) and acceptance.stamp.user_id != release.stamp.user_id
+  }
 }
 
 // No change makes one truck count twice, even by way of a delivery that was corrected to 0.

@@ -196,6 +196,14 @@ pub State is saved_state.Stored {
       by_another,
     )
 
+    by_two_people = all_order_changes(
+      before,
+      after,
+      reader,
+      (was, now) => order_rules.acceptor_does_not_release(was, now, actor),
+    )
+    tx.guard_rule("whoever accepted an invoice's price gap can't release it", by_two_people)
+
     in_turn = all_order_changes(before, after, reader, order_rules.nobody_jumps_the_queue)
     tx.guard_rule("units go to invoices in the order those were entered", in_turn)
 

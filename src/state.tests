@@ -1,7 +1,8 @@
 // These tests break each rule in `State.rules` on purpose. The mutations never do, so nothing else
 // would notice if a rule were weakened or removed. The same works for a rule that you add.
 import ./records {
-  Amendment, Correction, Status, decision, delivery_of, invoice_of, order_of, released_by, stamp,
+  Amendment, Correction, Invoice, Status, decision, delivery_of, invoice_of, order_of, released_by,
+  stamp,
 }
 
 // Returns whether the rules let `user_id` make this edit to an empty State.
@@ -120,6 +121,17 @@ test "only a clerk enters, voids or releases an invoice, in their own name" {
 test "whoever recorded a delivery can't release an invoice that relies on any of it" {
   expect releasing("max", 0, [(0, 10)]) == ""
   expect releasing("max", 0, [(0, 9), (1, 1)]).starts_with("whoever recorded a delivery")
+}
+
+test "whoever accepted an invoice's gap can't release it, though what they once released stays so" {
+  var order = sample_order()
+  order.invoices[0] = Invoice { ..invoice_of(10, price: 2.00), accepted_gap: decision("cal") }
+  expect releasing("cal", 0, [(0, 10)], order)
+    == "whoever accepted an invoice's price gap can't release it"
+  expect releasing("max", 0, [(0, 10)], order) == ""
+
+  order.invoices[0].status = released_by("cal", [(0, 10)])
+  expect releasing("cal", 1, [(1, 10)], order) == ""
 }
 
 test "an invoice can't be released with units that an earlier one is waiting for" {
