@@ -19,8 +19,9 @@ There are none.
 13. A supplier's invoice number can be used once, unless that invoice was rejected or voided.
 14. A closed order takes no deliveries.
 15. Once an order has a delivery or an invoice, only its number of packs and its due date can change. Voided invoices and deliveries corrected to 0 don't count.
-16. A fully matched invoice isn't held, and any clerk who recorded none of its deliveries can release it.
+16. A fully matched invoice isn't held, and any clerk who recorded none of its deliveries and didn't accept its gap can release it.
 17. Every open invoice is on the clerks' desk, and on the buyers' if it waits for one. Every order with missing units is on the warehouse's.
+18. Whoever accepted an invoice's price gap can't release it, whatever jobs they have by then.
 
 ## Other rules
 - Prices are in dollars and cents for one pack, from $0 to $1,000,000. A line has up to 1,000,000 packs of up to 10,000 units. There's no tax or freight.

@@ -5,7 +5,7 @@ A payables desk that pays only for what was ordered and received. Buyers place o
 ## Starting it
     ADMIN_EMAIL=you@example.com ADMIN_PASSWORD=a-long-password stet run --watch
 
-Open http://127.0.0.1:8081, sign in, and invite people on the People screen. `stet run` prints their links in place of mailing them. It takes two accounts to pay an invoice, since whoever records its delivery can't release it. The rules go by accounts, and an admin can invite anyone, so admins have to be trusted not to hold two. Any admin can demote or disable another.
+Open http://127.0.0.1:8081, sign in, and invite people on the People screen. `stet run` prints their links in place of mailing them. It takes two accounts to pay an invoice, since whoever records its delivery or accepts its price gap can't release it. The rules go by accounts, and an admin can invite anyone, so admins have to be trusted not to hold two. Any admin can demote or disable another.
 
 `stet test` runs the tests, and `stet prove` the proofs. The tests and `--watch` need Node 22.15 or later, and `stet test --scripts` also needs Python 3. After changing a saved type, run `stet accept`.
 
@@ -16,6 +16,7 @@ For every mutation, and checked again on every save:
 - No invoice is released unless enough ordered and delivered units are left for those ahead of it. It takes the units that come next after theirs, and skips no delivery.
 - An invoice is released only at its order's unit price, or after a buyer has accepted the gap.
 - Whoever recorded a delivery can't release an invoice that has units from it.
+- Whoever accepted an invoice's price gap can't release it, so it takes two accounts to pay any price but the order's.
 - A delivery note counts once on an order, and a closed order takes no deliveries.
 - An order in use keeps its supplier, item, pack size and price. So an open or released invoice's gap never changes.
 - Only buyers change orders and settle gaps, only the warehouse records and corrects deliveries, and only clerks enter, void and release invoices, each in their own name. Only an admin gives out jobs.
@@ -24,7 +25,7 @@ For every mutation, and checked again on every save:
 For matching and releasing:
 - Each open invoice gets exactly its share of each delivery, with invoices taken in the order entered and deliveries in the order recorded. None is short of goods while a delivered unit lies unused.
 - An open invoice's drawn, short and unordered units add up to what it bills. It's fully matched if its price is agreed and enough was ordered and delivered for it and those ahead of it. Then it isn't held, and otherwise it is.
-- A clerk whose screen is up to date isn't refused the release of a fully matched invoice, unless they recorded one of its deliveries. It's saved with the deliveries that they saw.
+- A clerk whose screen is up to date isn't refused the release of a fully matched invoice, unless they recorded one of its deliveries or accepted its gap. It's saved with the deliveries that they saw.
 - Accepting a gap, rejecting, voiding and releasing each change just the invoice that was asked for.
 - A price gap is right to within a cent, and is zero only if the unit prices are equal.
 - A delivery or a correction that's accepted is saved as it was typed.

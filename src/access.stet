@@ -6,7 +6,7 @@ import server/private_rows { Reader }
 import ../share/job { Job }
 import ./desks_spec { are_delivery_rows, is_summary_of }
 import ./goods { DeliveryRow, OrderSummary }
-import ./records { Delivery, Draw, Order }
+import ./records { Draw, Invoice, Order }
 import ./state { company, State }
 
 pub table Action  | job: Job   | refusal: Str {
@@ -120,19 +120,28 @@ pub fn order_to_change(db: State, tx: Tx, action: Action, number: Int) -> Order 
   open_order(db, private_rows.read_as(company), number)
 }
 
-// Returns a delivery behind `draws` that this person recorded, which bars them from releasing.
-pub fn own_delivery(order: Order, draws: [Draw], user_id: Str) -> Delivery? {
-  claim (result is not none) == any draw in draws {
-    order.deliveries.get(draw.delivery)?.recorded.user_id == user_id
+// What someone did that leaves an invoice for another clerk to release.
+pub type OwnPart = recorded_delivery(note_number: Text) | accepted_gap
+
+pub fn own_part(order: Order, invoice: Invoice, draws: [Draw], user_id: Str) -> OwnPart? {
+  claim (result is not none)
+    == (invoice.accepted_gap?.stamp.user_id == user_id or any draw in draws {
+      order.deliveries.get(draw.delivery)?.recorded.user_id == user_id
+    })
+
+  if draws.first_where(it => order.deliveries[it.delivery].recorded.user_id == user_id)
+      is some(draw) {
+    return :recorded_delivery(order.deliveries[draw.delivery].receipt.note_number)
   }
 
-  draw = try draws.first_where(it => order.deliveries[it.delivery].recorded.user_id == user_id)
-  order.deliveries[draw.delivery]
+  if invoice.accepted_gap?.stamp.user_id == user_id { :accepted_gap } else { none }
 }
 
-pub fn check_may_release(order: Order, draws: [Draw], user_id: Str) {
-  delivery = own_delivery(order, draws, user_id) else return
-  fail calls.forbidden(
-    "You recorded delivery {delivery.receipt.note_number}, so another clerk has to release this invoice."
-  )
+pub fn check_may_release(order: Order, invoice: Invoice, draws: [Draw], user_id: Str) {
+  part = own_part(order, invoice, draws, user_id) else return
+  fail calls.forbidden(match part {
+    :recorded_delivery(note_number) =>
+      "You recorded delivery {note_number}, so another clerk has to release this invoice."
+    :accepted_gap => "You accepted this invoice's price gap, so another clerk has to release it."
+  })
 }

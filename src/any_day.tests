@@ -37,6 +37,7 @@ test "every move is either made or refused with a reason" (moves: [(Bool, Move);
       expect reply.status() == 200
         or reply.contains(`"kind":"invalid"`)
         or reply.contains("You recorded delivery")
+        or reply.contains("You accepted this invoice's price gap")
     }
 
     // Just what a person's screen offers to release can be released by them.
@@ -44,7 +45,7 @@ test "every move is either made or refused with a reason" (moves: [(Bool, Move);
       for invoice in books(person.send(Server.orders.one(number))).invoices {
         releasing =
           Server.payables.release(Seen.of(Standing { id: invoice.id, found: invoice.found }))
-        is_offered = invoice.stages == [:ready] and not invoice.relies_on_own_delivery
+        is_offered = invoice.stages == [:ready] and invoice.own_part is none
         expect (person.post_call(releasing).status() == 200) == is_offered
       }
     }

@@ -2,7 +2,7 @@
 import calls
 import fields
 import ../share/packs { Line, Money, price_gap }
-import ./access { Viewer }
+import ./access { OwnPart, Viewer }
 import ./desks_spec { is_row_of, lists_open_invoices, lists_open_of, shows_holds }
 import ./goods { OrderLabel }
 import ./matching { Match }
@@ -27,7 +27,7 @@ pub data InvoiceRow {
   entered_at: Moment,
   is_open: Bool,
   stands: Bool,
-  relies_on_own_delivery: Bool,
+  own_part: OwnPart?,
   stages: List<Stage>,  // There are several if it's held up for several reasons.
 }
 
@@ -96,7 +96,7 @@ pub fn invoice_rows(order: Order, viewer_id: Str) -> List<InvoiceRow> {
       entered_at: invoice.entered.at,
       is_open: invoice.status is :open,
       stands: invoice.stands(),
-      relies_on_own_delivery: access.own_delivery(order, found.draws, viewer_id) is not none,
+      own_part: access.own_part(order, invoice, found.draws, viewer_id),
       stages: stages_of(invoice, found),
       found,
     }

@@ -15,7 +15,7 @@ export query workload(user: User, db: State) -> Workload {
   open = if viewer.sees_money { billing.open_invoices(db, viewer) } else { [] }
   var waiting = Workload {}
   if may.has(:handle_invoices) {
-    waiting.to_release = open.count(it => not it.found.is_held() and not it.relies_on_own_delivery)
+    waiting.to_release = open.count(it => not it.found.is_held() and it.own_part is none)
   }
 
   if may.has(:settle_gaps) { waiting.to_settle = open.count(it => it.found.needs_buyer()) }

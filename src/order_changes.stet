@@ -172,7 +172,7 @@ pub fn release(edit order: Order, actor: Actor, position: Size) -> Match {
     is_drawn_on(found.draws, at)
   }
 
-  access.check_may_release(order, found.draws, actor.stamp.user_id)
+  access.check_may_release(order, order.invoices[position], found.draws, actor.stamp.user_id)
   order.invoices[position].status = :released(Release { stamp: actor.stamp, draws: found.draws })
   prove every at in 0..order.deliveries.size {
     unpaid_units(order, at) == unpaid_units(old order, at) - units_from(found.draws, at)

@@ -149,7 +149,8 @@ pub proof fn nobody_pays_a_gap_alone(was: Order, now: Order, actor: Actor, posit
   require position < now.invoices.size and (was.invoices.get(position)?.status else :open) is :open
 
   spec invoice = now.invoices[position]
-  claim if invoice.status is :released(release) and price_gap(now.terms.line, invoice.bill.line) != 0 {
+  claim if invoice.status is :released(release)
+      and price_gap(now.terms.line, invoice.bill.line) != 0 {
     invoice.accepted_gap is some(acceptance) and acceptance.stamp.user_id != release.stamp.user_id
   }
 }

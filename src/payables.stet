@@ -112,7 +112,7 @@ export mutation void(edit db: State, edit tx: Tx, id: InvoiceId, reason: Reason)
 
 export mutation release(edit db: State, edit tx: Tx, seen: Seen<Standing>) {
   // Any clerk whose screen is up to date can release a fully matched invoice, unless they recorded
-  // one of its deliveries. Nobody else can.
+  // one of its deliveries or accepted its gap. Nobody else can.
   spec asked = seen.value.id
   claim succeeds
     == ((old db).has_job(tx.user_id, :clerk)

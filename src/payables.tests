@@ -324,6 +324,31 @@ test "releasing a selection leaves out what relies on the clerk's own delivery" 
   })
 }
 
+test "whoever accepted a gap is told that another clerk has to release it" with test_tabs {
+  play(() => {
+    (team, (jo, _)) = (hired(), invited("Jo", [:buyer, :clerk]))
+    team.deliver(team.order(), "DN-1", 20)
+    jo.send(Server.gaps.accept(team.bill(1001, "A-1", line(10, 1, 3.00)), "Fine"))
+    team.buyer.send(Server.gaps.accept(team.bill(1001, "A-2", line(10, 1, 4.00)), "Fine"))
+
+    tab = jo.open_tab("/invoices/1001/0")
+    expect tab.texts(css(".alert"))
+      == ["You accepted this invoice's price gap, so another clerk has to release it."]
+    expect not tab.is_visible("Release A-1")
+
+    tab.visit("/payables")
+    expect tab.texts(css(".shell > header nav a")).has("Payables 1")
+    expect rows(tab, "Ready to release") == [
+      "A-1 Acme Gloves PO-1001 Mar 31, 2027 $30.00 For another clerk You accepted its gap",
+      "A-2 Acme Gloves PO-1001 Mar 31, 2027 $40.00 Release",
+    ]
+    tab.click(css("thead input"))
+    tab.click("Release selected")
+    expect tab.is_visible("Release 1 invoice for $40.00?")
+    expect team.clerk.open_tab("/payables").is_visible("Release A-1")
+  })
+}
+
 test "a ticked invoice that someone else releases leaves the selection" with test_tabs {
   play(() => {
     team = hired()

@@ -29,6 +29,10 @@ def server(data=None):
             process.wait()
 
 
+class Refusal(Exception):
+    pass
+
+
 class Client:
     def __init__(self):
         self.headers = {"content-type": "application/json", "origin": f"http://127.0.0.1:{PORT}"}
@@ -39,10 +43,20 @@ class Client:
         reply = connection.getresponse()
         body = reply.read()
         connection.close()
+        if 400 <= reply.status < 500:
+            raise Refusal(route, body.decode())
         assert reply.status in (200, 204), (route, reply.status, body)
         if cookie := reply.getheader("set-cookie"):
             self.headers["cookie"] = cookie.split(";")[0]
         return json.loads(body or "null")
+
+    def refusal(self, route, **arguments):
+        """Makes a call that has to be refused, and returns the reply's text."""
+        try:
+            self.call(route, **arguments)
+        except Refusal as refusal:
+            return refusal.args[1]
+        raise AssertionError(f"{route} wasn't refused")
 
 
 def signed_in(email):

@@ -42,7 +42,13 @@ def void_the_unseen_invoice(clerk):
     assert clerk.call("invoices/one", id=invoice_id(4))["invoice"]["stages"] == ["voided"]
 
 
+def try_releasing_own_gap(admin):
+    seen = {"id": invoice_id(3), "found": admin.call("invoices/one", id=invoice_id(3))["invoice"]["found"]}
+    assert "another clerk has to release it" in admin.refusal("payables/release", seen=seen)
+
+
 with server(pathlib.Path(__file__).with_suffix(".zip")):
     admin, cal = eventually(lambda: signed_in("admin@example.com")), signed_in("cal@example.com")
     read_it_back(cal)
     void_the_unseen_invoice(cal)
+    try_releasing_own_gap(admin)

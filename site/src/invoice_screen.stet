@@ -37,14 +37,19 @@ view InvoiceScreen(order: Int, position: Int) at "/invoices/{order}/{position}" 
         <RejectButton invoice={@invoice}/>
         if @invoice.found.has_price_gap { <AcceptButton invoice={@invoice} class="primary"/> }
       }
-      if @is_for_clerk and not @invoice.relies_on_own_delivery {
+      if @is_for_clerk and @invoice.own_part is none {
         <ReleaseButton invoice={@invoice} class="primary"/>
       }
     </div>
   </header>
-  if @is_for_clerk and @invoice.relies_on_own_delivery {
+  if @is_for_clerk and @invoice.own_part is some(part) {
     <p class="alert warning">
-      "You recorded a delivery behind this invoice, so another clerk has to release it."
+      match part {
+        :recorded_delivery(
+          _
+        ) => "You recorded a delivery behind this invoice, so another clerk has to release it."
+        :accepted_gap => "You accepted this invoice's price gap, so another clerk has to release it."
+      }
     </p>
   }
   <InvoiceStats invoice={@invoice}/>

@@ -4,6 +4,7 @@ import icons { Icon }
 import extra/data_table
 import widgets/dialog
 import widgets/toasts
+import ../../src/access { OwnPart }
 import ../../src/billing { InvoiceRow }
 import ../../src/payables
 import ./invoice_actions { ReleaseButton, standing_of }
@@ -63,7 +64,7 @@ fn total_of(invoices: [InvoiceRow]) -> Text { words.money(invoices.sum(invoice =
 view ReadySection(invoices: List<InvoiceRow>) {
   live columns = invoice_columns(["bill.number", "label.item", "bill.due_on", "total", "actions"])
   live table = data_table.table(invoices, row_id, @columns, selectable: true)
-  live chosen = @table.rows_when_selected().filter(invoice => not invoice.relies_on_own_delivery)
+  live chosen = @table.rows_when_selected().filter(invoice => invoice.own_part is none)
 
   <section>
     <header>
@@ -81,8 +82,10 @@ view ReadySection(invoices: List<InvoiceRow>) {
       view cell(invoice, field) {
         if field != "actions" {
           <InvoiceCell invoice={invoice} field={field}/>
-        } else if invoice.relies_on_own_delivery {
-          <span class="two-lines muted">"For another clerk"<small>"You received it"</small></span>
+        } else if invoice.own_part is some(part) {
+          <span class="two-lines muted">
+            "For another clerk"<small>{own_part_label(part)}</small>
+          </span>
         } else {
           <ReleaseButton invoice={invoice} class="small"/>
         }
@@ -92,6 +95,11 @@ view ReadySection(invoices: List<InvoiceRow>) {
       <data_table.Footer table={@table} label="Pages of ready invoices"/>
     }
   </section>
+}
+
+table own_part_label(part: OwnPart) -> Str {
+  :recorded_delivery(_) => "You received it"
+  :accepted_gap         => "You accepted its gap"
 }
 
 // Each is released by itself, so one that has changed doesn't stop the rest. Returns false if the
