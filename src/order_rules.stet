@@ -192,6 +192,40 @@ pub fn keeps_deal_in_use(was: Order, now: Order) -> Bool {
       and after.line.price == before.line.price)
 }
 
+// ## Blank text
+
+// Text that was saved earlier may stay as it is.
+pub fn new_text_is_visible(was: Order?, now: Order) -> Bool {
+  earlier = was.map(order => blank_fields(order)) else []
+  blank_fields(now).all(field => earlier.has(field))
+}
+
+// Names each of an order's fields that has nothing visible in it.
+fn blank_fields(order: Order) -> List<Text> {
+  var blank = List<Text>()
+  if is_blank(order.terms.supplier) { blank.push("supplier") }
+  if is_blank(order.terms.item) { blank.push("item") }
+
+  for at, delivery in order.deliveries {
+    if is_blank(delivery.receipt.note_number) { blank.push("note {at}") }
+    for turn, correction in delivery.corrections {
+      if is_blank(correction.decision.reason) { blank.push("correction {at}.{turn}") }
+    }
+  }
+
+  for at, invoice in order.invoices {
+    if is_blank(invoice.bill.number) { blank.push("invoice {at}") }
+    if is_blank(invoice.accepted_gap?.reason) { blank.push("acceptance {at}") }
+    if invoice.status is :rejected(ending) | :voided(ending) and is_blank(ending.reason) {
+      blank.push("ending {at}")
+    }
+  }
+
+  blank
+}
+
+fn is_blank(field: Str?) -> Bool { field is some(text) and not spelling.is_visible(text) }
+
 // ## Who does what
 
 pub fn only_buyers_order(was: Order?, now: Order, actor: Actor) -> Bool {

@@ -1,4 +1,5 @@
-// Which suppliers' names, and which numbers of invoices and delivery notes, count as the same.
+// Which suppliers' names, and which numbers of invoices and delivery notes, count as the same,
+// and which text counts as blank.
 import unicode
 
 // Text that reads the same has the same key. What's pasted from a PDF or a mail often has a
@@ -25,3 +26,21 @@ fn as_typed(character: Char) -> Char? {
 
 const minus_sign: Char = '\u{2212}'
 const apostrophes: [Char] = ['`', '\u{b4}', '\u{2bc}', '\u{2018}', '\u{2019}', '\u{2032}']
+
+pub fn is_visible(text: Str) -> Bool {
+  for character in text.chars {
+    if leaves_a_mark(character) { return true }
+  }
+
+  false
+}
+
+fn leaves_a_mark(character: Char) -> Bool {
+  not character.is_space()
+    and unicode.category(character) is not (:control | :format)
+    and not unicode.is_default_ignorable(character)
+    and not empty_symbols.has(character)
+}
+
+// Braille's cell with no dots, and music's note with no head.
+const empty_symbols: [Char] = ['\u{2800}', '\u{1d159}']

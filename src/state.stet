@@ -228,7 +228,7 @@ pub State is saved_state.Stored {
       proved require orders_follow_rules(before, after, reader, actor)
     }
 
-    // That proof leaves these two out.
+    // That proof leaves these out.
     are_new = all_order_changes(before, after, reader, order_rules.invoices_count_once)
     tx.guard_rule("an invoice counts once on an order", are_new)
 
@@ -239,6 +239,12 @@ pub State is saved_state.Stored {
       (was, now) => new_invoices_are_only_here(after, was, now),
     )
     tx.guard_rule("a supplier's invoice is on one order only", are_on_one_order)
+
+    is_filled_in = orders.all_changes(before.orders, (_, was, now) => {
+      now?.read(reader) is some(order) and order_rules.new_text_is_visible(was?.read(reader), order)
+    })
+
+    tx.guard_rule("no name, number or reason is left blank", is_filled_in)
   }
 
   // These run after every change too, and on all the saved orders when a new release starts.

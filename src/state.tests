@@ -1,8 +1,8 @@
 // These tests break each rule in `State.rules` on purpose. The mutations never do, so nothing else
 // would notice if a rule were weakened or removed. The same works for a rule that you add.
 import ./records {
-  Amendment, Correction, Invoice, Status, decision, delivery_of, invoice_of, order_of, released_by,
-  stamp,
+  Amendment, Correction, Decision, Invoice, Status, decision, delivery_of, invoice_of, order_of,
+  released_by, stamp,
 }
 
 // Returns whether the rules let `user_id` make this edit to an empty State.
@@ -300,6 +300,33 @@ test "one delivery, or one invoice that isn't voided, fixes an order's deal" {
 
 test "an order in use can still change its number of packs and its due date" {
   expect amending(sample_order(), each(:pack_count, :due_date)) == ""
+}
+
+const unseen = "\u{200b}"
+
+fn unexplained(user_id: Str) -> Decision { Decision { stamp: stamp(user_id), reason: unseen } }
+
+test "no name, number or reason is left blank" {
+  rule = "no name, number or reason is left blank"
+  expect broken_by("bea", none, order => { order.terms.supplier = unseen }) == rule
+  expect broken_by("bea", none, order => { order.terms.item = unseen }) == rule
+  expect broken_by("wes", order => order.deliveries.push(delivery_of(1, "wes", unseen))) == rule
+  expect broken_by("cal", order => order.invoices.push(invoice_of(1, number: unseen))) == rule
+
+  correction = Correction { units: 9, decision: unexplained("wes") }
+  expect broken_by("wes", order => order.deliveries[0].corrections.push(correction)) == rule
+  expect broken_by("bea", order => { order.invoices[0].accepted_gap = unexplained("bea") }) == rule
+  expect broken_by("bea", order => { order.invoices[0].status = :rejected(unexplained("bea")) })
+    == rule
+  expect broken_by("cal", order => { order.invoices[0].status = :voided(unexplained("cal")) })
+    == rule
+}
+
+test "an order that was saved with blank text can still be worked on" {
+  var was = sample_order()
+  was.terms.supplier = unseen
+  was.invoices[0].bill.number = unseen
+  expect releasing("cal", 0, [(0, 10)], was) == "" and amending(was, :pack_count) == ""
 }
 
 test "nothing is erased" {
