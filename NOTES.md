@@ -32,6 +32,7 @@ There are none.
 - An invoice for more than is left of the order goes to a buyer, who raises the order or rejects the invoice. The warehouse isn't asked for those units.
 - A buyer can reject only an invoice that's waiting for a buyer. A clerk can void any that's still open. Both give a reason, and a corrected invoice joins the back of the queue.
 - Two suppliers' names, or two invoices' or notes' numbers, are the same if they differ only in capitals, invisible marks, ligatures, wide or raised letters, the kind of dash or apostrophe, or the kind and length of a space.
+- A supplier, an item, a number or a reason with nothing visible in it is refused as blank. One that's already saved stays, and its order can still be amended.
 - A clerk who searches for an order by its number is offered that order first.
 - Only the first 1,000 bytes of a search count.
 - An invoice that covers several orders is entered once for each, as 881/1 and 881/2.

@@ -47,6 +47,7 @@ For someone who is neither a buyer nor a clerk (src/privacy.stet):
 
 ## What's only tested
 - That a supplier's invoice can't be entered twice. This is also checked on every save.
+- That no new supplier, item, number or reason has nothing visible in it. This is also checked on every save.
 - That a fair request other than a release or a desk is accepted, and that an order or an invoice is saved as it was typed.
 - That the checks on every save refuse a bad change, and which spellings of a note's or an invoice's number count as the same.
 - That no other route tells the warehouse a price, and that someone with no job sees no order. These tests find new routes by themselves, but try each on only a few orders.

@@ -26,6 +26,26 @@ test "a zero-width space is refused as an invoice's number, just as a space is" 
   })
 }
 
+test "a buyer is shown which field is blank" with test_tabs {
+  play(() => {
+    team = hired()
+    _ = team.bill(team.order(), "A-1", line(1, 1, 3.00))
+    tab = team.buyer.open_tab("/gaps")
+    tab.click("Accept the price of A-1")
+    tab.type("Reason", "\u{200b}")
+    tab.click("Accept this price")
+    expect tab.texts(css(".field-error")) == ["Give a reason, in up to 500 characters."]
+
+    tab.visit("/orders/{team.order()}")
+    tab.click("Edit order")
+    field = each("Supplier", "Item")
+    tab.type(field, " \u{200b} ")
+    tab.click("Save order")
+    expect tab.texts(css(".field-error")) == ["Enter a name of up to 100 characters."]
+    expect tab.is_focused(field)
+  })
+}
+
 const unseen: [Str] = [
   "", " ", "\u{a0}", "\u{feff}", "\u{1}", "\u{ad}", "\u{34f}", "\u{200b}", "\u{200d}", "\u{202e}",
   "\u{2060}", "\u{2800}", "\u{3164}", "\u{fe0f}", "\u{fff9}", "\u{1d159}", "\u{e0041}",

@@ -5,6 +5,7 @@ import server/backend { Tx, User }
 import ../share/names { order_name }
 import ../share/packs { Units }
 import ./access
+import ./blanks
 import ./desks_spec { lists_missing_goods }
 import ./goods { OrderLabel, OrderSummary }
 import ./order_changes
@@ -51,6 +52,7 @@ fn check_receipt(db: State, order: Order, receipt: Receipt, now: Moment) {
     fail calls.invalid("{order_name(order.number)} has been closed. Ask a buyer to reopen it.")
   }
 
+  blanks.check_number(receipt.note_number, "note_number")
   if receipt.arrived_on > time.date(now + earliest_zone) {
     fail calls.invalid(
       "That day hasn't come yet. Record the delivery when it arrives.",
@@ -96,6 +98,7 @@ export mutation correct(
   counted =
     order.deliveries.get(position)?.units() else fail calls.not_found("There's no such delivery.")
   seen.check_unchanged(Count { order: number, position, units: counted })
+  blanks.check_reason(reason)
   order_changes.correct(edit order, db.actor(tx), position, units, reason)
   db.save_order(number, order)
 }

@@ -3,6 +3,7 @@ import calls { Seen }
 import server/backend { Tx, User }
 import ./access
 import ./billing { InvoiceId, InvoiceRow, Standing }
+import ./blanks
 import ./desks_spec { is_listed, waits_for_buyer }
 import ./matching
 import ./order_changes
@@ -49,6 +50,7 @@ export mutation accept(edit db: State, edit tx: Tx, id: InvoiceId, reason: Reaso
     fail calls.invalid("This invoice is at the order's price, so there's no gap to accept.")
   }
 
+  blanks.check_reason(reason)
   order_changes.accept_gap(edit order, db.actor(tx), id.position, reason)
   db.save_order(id.order, order)
 }
@@ -73,6 +75,7 @@ export mutation reject(edit db: State, edit tx: Tx, seen: Seen<Standing>, reason
   }
 
   seen.check_unchanged(Standing { id, found })
+  blanks.check_reason(reason)
   order_changes.reject(edit order, db.actor(tx), id.position, reason)
   db.save_order(id.order, order)
 }

@@ -8,6 +8,7 @@ import server/backend { Tx, User }
 import server/private_rows { Private }
 import ./access
 import ./billing { InvoiceRow }
+import ./blanks
 import ./goods { DeliveryRow, OrderSummary }
 import ./history { Event }
 import ./order_changes
@@ -94,10 +95,17 @@ export query suppliers(user: User, db: State, typed: Text) -> List<Text> {
 // Returns the new order's number.
 export mutation place(edit db: State, edit tx: Tx, terms: Terms) -> Int {
   access.permit(db, tx, :manage_orders)
+  check_names(terms)
   number = first_number + db.orders.size()
   order = order_changes.place(db.actor(tx), number, trimmed(terms))
   db.orders.insert(number, Private(company, order))
   number
+}
+
+// A name that's already saved may stay, since an order in use couldn't be amended otherwise.
+fn check_names(terms: Terms, was: Terms? = none) {
+  if was?.supplier != terms.supplier { blanks.check_name(terms.supplier, "supplier") }
+  if was?.item != terms.item { blanks.check_name(terms.item, "item") }
 }
 
 fn trimmed(terms: Terms) -> Terms {
@@ -109,6 +117,7 @@ export mutation amend(edit db: State, edit tx: Tx, number: Int, change: Edit<Ter
   terms = trimmed(change.over(order.terms))
   if terms == order.terms { return terms }
 
+  check_names(terms, was: order.terms)
   order_changes.amend(edit order, db.actor(tx), terms)
   db.save_order(number, order)
   terms

@@ -6,6 +6,7 @@ import ../share/names { named_order, order_name }
 import ../share/packs { Line }
 import ./access
 import ./billing { InvoiceId, InvoiceRow, Standing }
+import ./blanks
 import ./desks_spec { lists_open_invoices }
 import ./goods { OrderLabel }
 import ./matching { Match }
@@ -76,6 +77,7 @@ export mutation enter(
 ) -> InvoiceId {
   var order = access.order_to_change(db, tx, :handle_invoices, seen.value.number)
   seen.check_unchanged(goods.label_of(order))
+  blanks.check_number(bill.number, "number")
   check_not_entered(db, order.terms.supplier, bill)
   id = InvoiceId { order: seen.value.number, position: order.invoices.size }
   order_changes.add_invoice(edit order, db.actor(tx), bill)
@@ -104,6 +106,7 @@ export mutation void(edit db: State, edit tx: Tx, id: InvoiceId, reason: Reason)
 
   var order = access.order_to_change(db, tx, :handle_invoices, id.order)
   billing.check_open(db, order, id.position)
+  blanks.check_reason(reason)
   order_changes.void(edit order, db.actor(tx), id.position, reason)
   db.save_order(id.order, order)
 }

@@ -47,8 +47,15 @@ def try_releasing_own_gap(admin):
     assert "another clerk has to release it" in admin.refusal("payables/release", seen=seen)
 
 
+def raise_the_unseen_order(buyer):
+    was = buyer.call("orders/one", number=1002)["books"]["terms"]
+    now = {"supplier": UNSEEN, "item": UNSEEN, "line": line(101, 1, 2), "due_on": DATE}
+    assert buyer.call("orders/amend", number=1002, change={"was": was, "now": now}) == now
+
+
 with server(pathlib.Path(__file__).with_suffix(".zip")):
     admin, cal = eventually(lambda: signed_in("admin@example.com")), signed_in("cal@example.com")
     read_it_back(cal)
     void_the_unseen_invoice(cal)
     try_releasing_own_gap(admin)
+    raise_the_unseen_order(admin)
