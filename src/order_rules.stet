@@ -6,7 +6,7 @@ import ./order_rules_spec {
   adds_only_new_notes, come_next, is_backed_by_deliveries, is_new_note, is_within_order,
   keeps_the_queue, spends_units_once, uses_deliveries_in_turn,
 }
-import ./records { Delivery, Draw, Invoice, Order, Receipt, Stamp }
+import ./records { Bill, Delivery, Draw, Invoice, Order, Receipt, Stamp }
 import ./spelling
 
 // Whoever is making a change and when, with the jobs that they had before it.
@@ -176,6 +176,16 @@ pub fn invoices_count_once(was: Order, now: Order) -> Bool {
   }
 }
 
+pub fn may_repeat_one_of(earlier: [Invoice], their_supplier: Str, bill: Bill, supplier: Str) -> Bool {
+  number = spelling.alike_key(bill.number)
+  is_same_supplier = spelling.key_of(their_supplier) == spelling.key_of(supplier)
+  earlier.any(it => {
+    it.stands()
+      and (is_same_supplier or it.bill.line.total() == bill.line.total())
+      and spelling.alike_key(it.bill.number) == number
+  })
+}
+
 pub fn closed_takes_no_deliveries(was: Order, now: Order) -> Bool {
   not was.is_closed or now.deliveries.size <= was.deliveries.size
 }
@@ -215,6 +225,7 @@ fn blank_fields(order: Order) -> List<Text> {
 
   for at, invoice in order.invoices {
     if is_blank(invoice.bill.number) { blank.push("invoice {at}") }
+    if is_blank(invoice.repeat_reason) { blank.push("repeated invoice {at}") }
     if is_blank(invoice.accepted_gap?.reason) { blank.push("acceptance {at}") }
     if invoice.status is :rejected(ending) | :voided(ending) and is_blank(ending.reason) {
       blank.push("ending {at}")
@@ -305,6 +316,7 @@ fn keeps_invoice(was: Invoice, now: Invoice) -> Bool {
   if was.status is not :open { return now == was }
   now.bill == was.bill
     and now.entered == was.entered
+    and now.repeat_reason == was.repeat_reason
     and (was.accepted_gap is none or now.accepted_gap == was.accepted_gap)
 }
 
@@ -315,7 +327,7 @@ fn all_invoice_changes(was: Order, now: Order, rule: fn(Invoice, Invoice) -> Boo
     if at < was.invoices.size {
       rule(was.invoices[at], invoice)
     } else {
-      rule(Invoice { bill: invoice.bill, entered: invoice.entered }, invoice)
+      rule(Invoice { ..invoice, accepted_gap: none, status: :open }, invoice)
     }
   }
 }

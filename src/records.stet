@@ -63,6 +63,9 @@ pub data Invoice {
   entered: Stamp,
   accepted_gap: Decision? = none,
   status: Status = :open,
+
+  // If it was a possible repeat, why whoever entered it took it for a different invoice.
+  repeat_reason: Reason? = none,
 }
 
 pub fn Invoice.units(self) -> Units {

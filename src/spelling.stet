@@ -1,5 +1,5 @@
-// Which suppliers' names, and which numbers of invoices and delivery notes, count as the same,
-// and which text counts as blank.
+// Which suppliers' names, and which numbers of invoices and delivery notes, count as the same or
+// as alike, and which text counts as blank.
 import unicode
 
 // Text that reads the same has the same key. What's pasted from a PDF or a mail often has a
@@ -13,6 +13,21 @@ pub fn key_of(text: Str) -> Text {
   // Turkish pairs I with ı, and İ with i, which `name_key` doesn't.
   lower = unicode.name_key(unicode.nfkc(plain)).replace("ı", "i").replace("i\u{307}", "i")
   unicode.words(lower).join(" ")
+}
+
+// Numbers are alike if they're the same in their letters and digits. An accent or a vowel sign is
+// part of the letter that it follows.
+pub fn alike_key(number: Str) -> Text {
+  var kept = "", is_in_letter = false
+  for character in key_of(number).chars {
+    is_mark = unicode.mark_category(character) is not none
+    if not is_mark { is_in_letter = unicode.is_letter(character) }
+    if is_in_letter or (not is_mark and unicode.is_word_char(character)) {
+      kept.push_char(character)
+    }
+  }
+
+  kept
 }
 
 // Returns none for a character that doesn't show.

@@ -28,7 +28,11 @@ pub type State {
 // `is_active` lets the desks skip the orders that need nothing more, which in time are nearly all.
 // `invoice` isn't unique, or the server wouldn't start once two saved spellings came to count as
 // one.
-pub data OrderIndexes { is_active: store.Index<Bool>, invoice: store.Index<(Text, Text)> }
+pub data OrderIndexes {
+  is_active: store.Index<Bool>,
+  invoice: store.Index<(Text, Text)>,
+  alike_invoice: store.Index<Text>,
+}
 
 pub OrderIndexes is store.Indexes<Int, Private<Order>> {
   fn add_keys(edit self, _number: Int, stored: Private<Order>) {
@@ -39,9 +43,11 @@ pub OrderIndexes is store.Indexes<Int, Private<Order>> {
 
     order = stored.read_for_index(@invoice)
     @is_active.add(order.missing_units() > 0 or order.open_units() > 0)
+    supplier = spelling.key_of(order.terms.supplier)
     for invoice in order.invoices {
       if invoice.stands() {
-        @invoice.add(invoice_key(order.terms.supplier, invoice.bill.number))
+        @invoice.add((supplier, spelling.key_of(invoice.bill.number)))
+        @alike_invoice.add(spelling.alike_key(invoice.bill.number))
       }
     }
   }
@@ -93,6 +99,10 @@ pub fn State.active_orders(self) -> List<Int> {
   claim every number in result { @orders.row(number) is not none }
 
   @orders.all_with_key(it => it.is_active, true).keys()
+}
+
+pub fn State.orders_with_alike_invoice(self, number: Str) -> List<Int> {
+  @orders.all_with_key(it => it.alike_invoice, spelling.alike_key(number)).keys()
 }
 
 pub fn State.save_order(edit self, number: Int, take order: Order) {
@@ -240,6 +250,14 @@ pub State is saved_state.Stored {
     )
     tx.guard_rule("a supplier's invoice is on one order only", are_on_one_order)
 
+    invoices_explained = all_order_changes(
+      before,
+      after,
+      reader,
+      (was, now) => repeated_invoices_have_reasons(after, reader, was, now),
+    )
+    tx.guard_rule("a possible repeat of an invoice has a reason", invoices_explained)
+
     is_filled_in = orders.all_changes(before.orders, (_, was, now) => {
       now?.read(reader) is some(order) and order_rules.new_text_is_visible(was?.read(reader), order)
     })
@@ -301,6 +319,24 @@ fn new_invoices_are_only_here(after: State, was: Order, now: Order) -> Bool {
     paper = invoice_key(now.terms.supplier, now.invoices[at].bill.number)
     after.orders.count_by(it => it.invoice, paper) <= 1
   }
+}
+
+fn repeated_invoices_have_reasons(after: State, reader: Reader, was: Order, now: Order) -> Bool {
+  for at in was.invoices.size..now.invoices.size {
+    invoice = now.invoices[at]
+    if invoice.repeat_reason is not none { continue }
+    for number in after.orders_with_alike_invoice(invoice.bill.number) {
+      other = after.orders.get(number)?.read(reader) else return false
+      earlier = other.invoices[..if number == now.number { at } else { other.invoices.size }]
+      if order_rules.may_repeat_one_of(
+        earlier, other.terms.supplier, invoice.bill, now.terms.supplier,
+      ) {
+        return false
+      }
+    }
+  }
+
+  true
 }
 
 // Tests `rule` on each order that changed, as it was and as it is. A new order is compared with an

@@ -1,8 +1,8 @@
 // These tests break each rule in `State.rules` on purpose. The mutations never do, so nothing else
 // would notice if a rule were weakened or removed. The same works for a rule that you add.
 import ./records {
-  Amendment, Correction, Decision, Invoice, Status, decision, delivery_of, invoice_of, order_of,
-  released_by, stamp,
+  Amendment, Correction, Decision, Invoice, Reason, Status, decision, delivery_of, invoice_of,
+  order_of, released_by, stamp,
 }
 
 // Returns whether the rules let `user_id` make this edit to an empty State.
@@ -230,7 +230,7 @@ test "an invoice counts once on an order, unless it was rejected or voided" {
 
 // Returns the rule that a clerk would break by entering this invoice on a new order, when two
 // others already have Acme's A-1, as an earlier release may have let them.
-fn entering(supplier: Str, number: Str) -> Text {
+fn entering(supplier: Str, number: Str, units: Int = 1, reason: Reason? = none) -> Text {
   var before = State {}, order = Order { ..order_of(30), number: 3 }
   before.jobs.put("cal", [:clerk])
   before.save_order(1, sample_order())
@@ -239,7 +239,7 @@ fn entering(supplier: Str, number: Str) -> Text {
   before.save_order(3, order)
 
   var after = copy before, tx = saved_state.fake_tx("cal", Moment.epoch())
-  order.invoices.push(invoice_of(1, number: number))
+  order.invoices.push(Invoice { ..invoice_of(units, number: number), repeat_reason: reason })
   after.save_order(3, order)
   saved_state.run_rules(before, after, edit tx)
   if tx.broken_rule is some(broken) { "{broken.text()}" } else { "" }
@@ -248,6 +248,26 @@ fn entering(supplier: Str, number: Str) -> Text {
 test "a supplier's invoice is on one order only" {
   expect entering("ACME", each("A-1", "a\u{2011}1")) == "a supplier's invoice is on one order only"
   expect entering("Acme", "A-3") == "" and entering("Birch", "A-1") == ""
+}
+
+test "a possible repeat of an invoice has a reason, which is kept" {
+  rule = "a possible repeat of an invoice has a reason"
+  expect entering("ACME", "A 1") == rule and entering("Birch", "A-1", units: 10) == rule
+  expect entering("Acme", "A 1", reason: "Second shipment") == ""
+  expect entering("Acme", "A 1", reason: unseen) == "no name, number or reason is left blank"
+
+  again = invoice_of(1, number: "A1")
+  expect broken_by("cal", order => order.invoices.push(again)) == rule
+  pair = [invoice_of(1, number: "B-1"), invoice_of(2, number: "B1")]
+  expect broken_by("cal", order => order.invoices.extend(pair)) == rule
+
+  var was = sample_order()
+  was.invoices[0].status = each(Status.voided(decision("cal")), :rejected(decision("bea")))
+  expect broken_by("cal", was, order => order.invoices.push(again)) == ""
+
+  was.invoices[1].repeat_reason = "Second shipment"
+  expect broken_by("max", was, order => { order.invoices[1].repeat_reason = "Other" })
+    == "nothing is erased"
 }
 
 test "a closed order takes no deliveries, but a count can still be corrected" {
