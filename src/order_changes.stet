@@ -122,11 +122,11 @@ pub fn correct(edit order: Order, actor: Actor, position: Size, units: Units, re
 
 // ## By a clerk
 
-pub fn add_invoice(edit order: Order, actor: Actor, bill: Bill) {
+pub fn add_invoice(edit order: Order, actor: Actor, bill: Bill, repeat_reason: Reason?) {
   proved require actor.is_clerk
   claim if succeeds { follows_rules(old order, order, actor) }
 
-  order.invoices.push(Invoice { bill, entered: actor.stamp })
+  order.invoices.push(Invoice { bill, entered: actor.stamp, repeat_reason })
 }
 
 pub fn void(edit order: Order, actor: Actor, position: Size, reason: Reason) {

@@ -14,6 +14,7 @@ import ./matching_spec { may_release }
 import ./order_changes
 import ./order_rules_spec { ends_only }
 import ./records { Bill, Decision, Invoice, Order, Reason, Stamp }
+import ./repeats { EarlierInvoice, Warning }
 import ./searches
 import ./state { invoice_key, only_order_changed, State }
 
@@ -69,18 +70,28 @@ export query preview(user: User, db: State, number: Int, line: Line) -> Match {
   matching.match_invoices(order)[order.invoices.size - 1]
 }
 
+export query possible_repeats(user: User, db: State, order: Int, bill: Bill) -> Warning<InvoiceId, EarlierInvoice> {
+  viewer = access.viewer_for(db, user, :handle_invoices)
+  repeats.invoice_warning(repeats.of_invoice(db, viewer, viewer.order(db, order).terms.supplier, bill))
+}
+
 export mutation enter(
+  user: User,
   edit db: State,
   edit tx: Tx,
   seen: Seen<OrderLabel>,
   bill: Bill,
+  reason: Reason? = none,
+  warned_of: List<InvoiceId> = [],
 ) -> InvoiceId {
   var order = access.order_to_change(db, tx, :handle_invoices, seen.value.number)
   seen.check_unchanged(goods.label_of(order))
   blanks.check_number(bill.number, "number")
   check_not_entered(db, order.terms.supplier, bill)
+  earlier = repeats.of_invoice(db, access.viewer(db, user), order.terms.supplier, bill)
+  repeat_reason = repeats.reason_to_save(earlier.map(it => it.id), warned_of, reason)
   id = InvoiceId { order: seen.value.number, position: order.invoices.size }
-  order_changes.add_invoice(edit order, db.actor(tx), bill)
+  order_changes.add_invoice(edit order, db.actor(tx), bill, repeat_reason)
   db.save_order(id.order, order)
   id
 }

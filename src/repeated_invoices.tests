@@ -1,10 +1,13 @@
 // An invoice that may have been entered before is saved only with a reason.
-import server/scenarios
+import tasks
+import server/scenarios { kill, start }
 import ../share/packs { line }
 import ./billing { InvoiceId }
+import ./gaps
 import ./main { play }
 import ./payables
-import ./team { hired, terms }
+import ./people { invited }
+import ./team { bill, hired, terms }
 
 with scenarios
 
@@ -16,6 +19,68 @@ test "a paid invoice isn't taken again, with no warning, under other punctuation
     for number in ["INV 7", "INV7", "#INV.7"] {
       expect team.bill(1001, number, line(10, 1, 2.00)) fails e and e.code == "possible_repeat"
     }
+  })
+}
+
+test "another supplier's invoice needs a reason only for the same total, even after a restart" {
+  play(() => {
+    team = hired()
+    _ = team.bill(team.order(), "INV-7", line(10, 1, 2.00))
+    other = team.order(terms(supplier: "Acme Ltd"))
+    kill()
+    start([])
+    expect team.bill(other, "INV7", line(4, 12, 5.00)) fails e and e.code == "possible_repeat"
+    _ = team.bill(other, "INV7", line(1, 1, 20.01))
+    for number in ["INV-007", "INV-70"] { _ = team.bill(1001, number, line(10, 1, 2.00)) }
+  })
+}
+
+test "a voided or rejected invoice brings no warning" {
+  play(() => {
+    team = hired()
+    id = team.bill(team.order(), "INV-7", line(10, 1, 3.00))
+    if each(true, false) {
+      team.clerk.send(Server.payables.void(id, "Typo"))
+    } else {
+      team.buyer.send(Server.gaps.reject(team.seen(id), "Too dear"))
+    }
+
+    _ = team.bill(1001, "INV 7", line(10, 1, 3.00))
+  })
+}
+
+test "of two clerks who send alike invoices at once, one is warned" {
+  play(() => {
+    team = hired()
+    pair = [copy team.clerk, invited("Di", [:clerk]).0]
+    _ = (team.order(), team.order())
+    entries = [
+      Server.payables.enter(team.label(1001), bill("B-1", line(1, 1, 2.00))),
+      Server.payables.enter(team.label(each(1001, 1002)), bill("B 1", line(2, 1, 2.00))),
+    ]
+    simulate(only: [], () => {
+      replies = tasks.map_index(2, at => pair[at].post_call(entries[at]))
+      expect replies.map(it => it.status()).sorted() == [200, 400]
+      expect replies.count(it => it.contains("possible_repeat")) == 1
+    })
+
+    expect team.clerk.send(Server.payables.open_invoices()).size == 1
+  })
+}
+
+test "a reason covers the invoices that were warned of, and not one that has taken their place" {
+  play(() => {
+    team = hired()
+    (first, typed) =
+      (team.bill(team.order(), "B-1", line(1, 1, 2.00)), bill("B 1", line(1, 1, 2.00)))
+    expect team.clerk.send(Server.payables.enter(team.label(1001), typed, "Unasked")) fails e
+      and e.code == "possible_repeat"
+
+    team.clerk.send(Server.payables.void(first, "Typo"))
+    second = team.bill(1001, "B-1", line(1, 1, 2.00))
+    expect team.clerk.send(Server.payables.enter(team.label(1001), typed, "Late", [first])) fails e
+      and e.code == "possible_repeat"
+    _ = team.clerk.send(Server.payables.enter(team.label(1001), typed, "Checked", [first, second]))
   })
 }
 
@@ -53,17 +118,21 @@ test "just the possible repeats are stopped, whatever came before" (papers: [Pap
       if repeats.any(
         ((it, _)) => it.number.same == paper.number.same and it.supplier.same == paper.supplier.same
       ) {
-        expect team.bill(order, number, billed) fails e
+        expect team.bill_anyway(order, number, billed) fails e
           and e.message.contains("already been entered")
         continue
       }
 
-      if not repeats.is_empty() {
+      warning = team.clerk.send(Server.payables.possible_repeats(order, bill(number, billed)))
+      expect warning.newest.map(it => it.id) == repeats.map(it => it.1).reversed()
+
+      id = if repeats.is_empty() {
+        team.bill(order, number, billed)
+      } else {
         expect team.bill(order, number, billed) fails e and e.code == "possible_repeat"
-        continue
+        team.bill_anyway(order, number, billed)
       }
 
-      id = team.bill(order, number, billed)
       if paper.is_voided {
         team.clerk.send(Server.payables.void(id, "Typo"))
       } else {

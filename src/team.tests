@@ -11,7 +11,7 @@ import ./invoices
 import ./orders
 import ./payables
 import ./people { invited }
-import ./records { Bill, Receipt, Terms }
+import ./records { Bill, Reason, Receipt, Terms }
 
 pub data Team { buyer: TestClient, warehouse: TestClient, clerk: TestClient }
 
@@ -54,12 +54,19 @@ pub fn Team.deliver(self, number: Int, note_number: Str, units: Int) {
   @warehouse.send(Server.deliveries.record(@label(number), receipt(note_number, units)))
 }
 
+pub fn bill(number: Str, billed: Line, due_in: Int = 30) -> Bill {
+  Bill { number, line: billed, due_on: day(due_in) }
+}
+
 pub fn Team.bill(self, order: Int, number: Str, billed: Line, due_in: Int = 30) -> InvoiceId {
-  @clerk.send(Server.payables.enter(@label(order), Bill {
-    number,
-    line: billed,
-    due_on: day(due_in),
-  }))
+  @clerk.send(Server.payables.enter(@label(order), bill(number, billed, due_in)))
+}
+
+// Reads the warning, and answers it with a reason.
+pub fn Team.bill_anyway(self, order: Int, number: Str, billed: Line, reason: Str = "Second shipment") -> InvoiceId {
+  typed = bill(number, billed)
+  warning = @clerk.send(Server.payables.possible_repeats(order, typed))
+  @clerk.send(Server.payables.enter(@label(order), typed, Reason(reason), warning.all))
 }
 
 pub fn Team.invoice(self, id: InvoiceId) -> InvoiceRow {
