@@ -176,7 +176,12 @@ pub fn invoices_count_once(was: Order, now: Order) -> Bool {
   }
 }
 
-pub fn may_repeat_one_of(earlier: [Invoice], their_supplier: Str, bill: Bill, supplier: Str) -> Bool {
+pub fn may_repeat_one_of(
+  earlier: [Invoice],
+  their_supplier: Str,
+  bill: Bill,
+  supplier: Str,
+) -> Bool {
   number = spelling.alike_key(bill.number)
   is_same_supplier = spelling.key_of(their_supplier) == spelling.key_of(supplier)
   earlier.any(it => {

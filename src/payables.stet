@@ -70,9 +70,16 @@ export query preview(user: User, db: State, number: Int, line: Line) -> Match {
   matching.match_invoices(order)[order.invoices.size - 1]
 }
 
-export query possible_repeats(user: User, db: State, order: Int, bill: Bill) -> Warning<InvoiceId, EarlierInvoice> {
+export query possible_repeats(
+  user: User,
+  db: State,
+  order: Int,
+  bill: Bill,
+) -> Warning<InvoiceId, EarlierInvoice> {
   viewer = access.viewer_for(db, user, :handle_invoices)
-  repeats.invoice_warning(repeats.of_invoice(db, viewer, viewer.order(db, order).terms.supplier, bill))
+  repeats.invoice_warning(
+    repeats.of_invoice(db, viewer, viewer.order(db, order).terms.supplier, bill)
+  )
 }
 
 export mutation enter(

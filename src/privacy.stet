@@ -132,7 +132,8 @@ pub fn other_queries_tell_nothing(
     :find_orders(search) => agree(db, other, it => payables.find_orders(user, it, search))
     :order_to_bill(number) => agree(db, other, it => payables.order_to_bill(user, it, number))
     :preview(number, line) => agree(db, other, it => payables.preview(user, it, number, line))
-    :repeated_invoices(order, bill) => agree(db, other, it => payables.possible_repeats(user, it, order, bill))
+    :repeated_invoices(order, bill) =>
+      agree(db, other, it => payables.possible_repeats(user, it, order, bill))
     :register => agree(db, other, it => register.as_csv(user, it))
   }
 }
@@ -198,7 +199,8 @@ fn make(edit db: State, edit tx: Tx, asked: OtherMutation) {
     :set_closed(seen, is_closed) => orders.set_closed(edit db, edit tx, seen, is_closed)
     :accept(id, reason) => gaps.accept(edit db, edit tx, id, reason)
     :reject(seen, reason) => gaps.reject(edit db, edit tx, seen, reason)
-    :enter(user, seen, bill, reason, warned_of) => _ = payables.enter(user, edit db, edit tx, seen, bill, reason, warned_of)
+    :enter(user, seen, bill, reason, warned_of) =>
+      _ = payables.enter(user, edit db, edit tx, seen, bill, reason, warned_of)
     :void(id, reason) => payables.void(edit db, edit tx, id, reason)
     :release(seen) => payables.release(edit db, edit tx, seen)
   }

@@ -1,13 +1,14 @@
 // An invoice that may have been entered before is saved only with a reason.
 import tasks
-import server/scenarios { kill, start }
+import test_tabs { BrowserTab, css }
+import server/scenarios { kill, start, wait }
 import ../share/packs { line }
 import ./billing { InvoiceId }
 import ./gaps
 import ./main { play }
 import ./payables
 import ./people { invited }
-import ./team { bill, hired, terms }
+import ./team { bill, hired, rows, Team, terms, type_line }
 
 with scenarios
 
@@ -139,5 +140,90 @@ test "just the possible repeats are stopped, whatever came before" (papers: [Pap
         standing.push((paper, id))
       }
     }
+  })
+}
+
+// ## On the page
+
+const why = "Why is this a different invoice?"
+
+fn try_to_enter(team: Team, order: Int, number: Str) -> BrowserTab {
+  tab = team.clerk.open_tab("/payables/new/{order}")
+  tab.type("Invoice number", number)
+  tab.type("Payment due", "2027-04-01")
+  type_line(tab, "7", "1", "5.00")
+  tab.click("Save invoice")
+  tab
+}
+
+test "a clerk is shown the earlier invoice, keeps their typing, and has to give a reason"
+    with test_tabs {
+  play(() => {
+    team = hired()
+    team.deliver(team.order(), "DN-1", 10)
+    team.release(team.bill(1001, "INV-7", line(10, 1, 2.00)))
+    tab = try_to_enter(team, team.order(), "INV 7")
+    expect rows(tab, "Earlier invoices") == ["INV-7 Acme PO-1001 $20.00"]
+    expect tab.is_visible(
+      "This invoice hasn't been saved, since it may repeat one that's listed below."
+    )
+
+    for blank in ["", " ", " \u{200b} "] {
+      tab.type(why, blank)
+      tab.click("Save invoice")
+      expect tab.texts(css(".field-error")) == ["Give a reason, in up to 500 characters."]
+    }
+
+    tab.type(why, "Second shipment")
+    tab.type("Invoice number", "inv-7")
+    tab.click("Save invoice")
+    expect tab.texts(css(".field-error"))
+      == ["That invoice from Acme has already been entered, on PO-1001."]
+    expect team.clerk.send(Server.payables.open_invoices()).is_empty()
+
+    tab.type("Invoice number", "INV 7")
+    tab.click("Save invoice")
+    expect tab.address() == "/invoices/1002/0"
+    expect team.invoice(InvoiceId { order: 1002, position: 0 }).bill
+      == bill("INV 7", line(7, 1, 5.00), due_in: 31)
+  })
+}
+
+test "a clerk is warned again of an invoice that came while they wrote their reason"
+    with test_tabs {
+  play(() => {
+    team = hired()
+    other = Team { ..team, clerk: invited("Di", [:clerk]).0 }
+    _ = other.bill(team.order(), "B-1", line(1, 1, 2.00))
+    tab = try_to_enter(team, 1001, "B 1")
+    tab.type(why, "Another truck")
+    _ = other.bill_anyway(1001, "B.1", line(2, 1, 2.00))
+    wait(15s)
+
+    tab.click("Save invoice")
+    expect tab.has_text(css(".alert"), "the list below has changed")
+      and tab.value(why) == "Another truck"
+    expect rows(tab, "Earlier invoices") == ["B.1 Acme PO-1001 $4.00", "B-1 Acme PO-1001 $2.00"]
+    tab.click("Save invoice")
+    expect tab.address() == "/invoices/1001/2"
+  })
+}
+
+test "of many earlier invoices, the newest ten are shown, and a reason covers them all"
+    with test_tabs {
+  play(() => {
+    team = hired()
+    for units in 1..=12 {
+      _ = team.bill_anyway(team.order(), "7{".".repeat(units)}", line(units, 1, 1.00))
+    }
+
+    tab = try_to_enter(team, 1001, "7")
+    shown = rows(tab, "Earlier invoices")
+    expect shown.size == 10
+      and shown[9] == "7... Acme PO-1003 $3.00"
+      and tab.is_visible("And 2 more.")
+    tab.type(why, "They number every invoice 7")
+    tab.click("Save invoice")
+    expect tab.address() == "/invoices/1001/1"
   })
 }

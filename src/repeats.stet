@@ -33,7 +33,13 @@ pub data Warning<Id, Paper> { newest: List<Paper>, all: List<Id> }
 
 // ## Invoices
 
-pub data EarlierInvoice { id: InvoiceId, number: Text, supplier: Text, total: Money, entered_at: Moment }
+pub data EarlierInvoice {
+  id: InvoiceId,
+  number: Text,
+  supplier: Text,
+  total: Money,
+  entered_at: Moment,
+}
 
 pub EarlierInvoice is fields.Fields
 

@@ -63,7 +63,13 @@ pub fn Team.bill(self, order: Int, number: Str, billed: Line, due_in: Int = 30) 
 }
 
 // Reads the warning, and answers it with a reason.
-pub fn Team.bill_anyway(self, order: Int, number: Str, billed: Line, reason: Str = "Second shipment") -> InvoiceId {
+pub fn Team.bill_anyway(
+  self,
+  order: Int,
+  number: Str,
+  billed: Line,
+  reason: Str = "Second shipment",
+) -> InvoiceId {
   typed = bill(number, billed)
   warning = @clerk.send(Server.payables.possible_repeats(order, typed))
   @clerk.send(Server.payables.enter(@label(order), typed, Reason(reason), warning.all))

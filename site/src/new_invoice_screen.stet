@@ -3,18 +3,22 @@ import calls
 import editing { Draft }
 import router
 import text_search
-import extra/data_table { Query }
+import extra/data_table { column, Query }
 import widgets/combobox { Combobox }
-import ../../share/names { named_order }
+import ../../share/names { named_order, order_name }
 import ../../share/packs { Line }
+import ../../share/refusals { possible_repeat }
+import ../../src/billing { InvoiceId }
 import ../../src/payables { BillableOrder }
 import ../../src/records { Bill }
+import ../../src/repeats { EarlierInvoice, Warning }
 import ./forms { Field, FormFooter }
 import ./invoice_parts { invoice_address }
 import ./layout { Shell }
 import ./line_fields { LineFields }
 import ./match_checks { MatchChecks }
 import ./order_parts { TwoLines }
+import ./repeat_warning { RepeatWarning }
 import ./words
 
 view PickOrderScreen(edit search: Text = "") at "/payables/new" in Shell {
@@ -69,6 +73,11 @@ view NewInvoiceScreen(number: Int) at "/payables/new/{number}" in Shell {
   // Nothing is copied from the order, or an invoice would match without anyone having read it.
   var draft = Draft<Bill>.blank()
 
+  // This doesn't follow the server, or a reason would cover an invoice that came while it was
+  // typed.
+  var warning: Warning<InvoiceId, EarlierInvoice>? = none
+  var is_warned_again = false
+
   <title>"Enter an invoice"</title>
   <header>
     <hgroup>
@@ -81,7 +90,19 @@ view NewInvoiceScreen(number: Int) at "/payables/new/{number}" in Shell {
       edits={edit @draft}
       key={number}
       on.submit={
-        id = await Server.payables.enter(@decision.seen, form)
+        id = await Server.payables.enter(
+          @decision.seen,
+          form,
+          warned_of: @warning?.all else [],
+        ) catch refusal {
+          if refusal.code != possible_repeat { fail refusal }
+          found = await Server.payables.possible_repeats(number, form)
+          if found.all.is_empty() { fail refusal }
+          @is_warned_again = @warning is not none
+          @warning = found
+          return
+        }
+
         router.push(invoice_address(id))
       }
     >
@@ -100,6 +121,15 @@ view NewInvoiceScreen(number: Int) at "/payables/new/{number}" in Shell {
         <Field label="Payment due" type="date" value={edit @draft.due_on} required/>
       </div>
       <LineFields line={edit @draft.line}/>
+      if @warning is some(warning) {
+        <RepeatWarning
+          paper="invoice"
+          more={warning.all.size - warning.newest.size}
+          is_renewed={@is_warned_again}
+        >
+          <EarlierInvoices invoices={warning.newest}/>
+        </RepeatWarning>
+      }
       <FormFooter submit="Save invoice" on.close={router.push("/payables")}/>
     </form>
     <aside class="stack" aria-label="How it will match">
@@ -111,6 +141,29 @@ view NewInvoiceScreen(number: Int) at "/payables/new/{number}" in Shell {
       }
     </aside>
   </div>
+}
+
+view EarlierInvoices(invoices: List<EarlierInvoice>) {
+  live columns = [
+    column("number", "Invoice", sortable: false, cell_class: "wrap"),
+    column("supplier", "Supplier", sortable: false, cell_class: "wrap"),
+    column("order", "Order", has_data: false),
+    column("total", "Total", sortable: false, numeric: true),
+  ]
+  live table = data_table.table(invoices, it => "{it.id.order}/{it.id.position}", @columns)
+
+  <data_table.Table table={@table} label="Earlier invoices">
+    view cell(invoice, field) {
+      match field {
+        "number" => <a class="row-link" href={invoice_address(invoice.id)} target="_blank">
+          {invoice.number}
+        </a>
+        "supplier" => "{invoice.supplier}"
+        "order" => "{order_name(invoice.id.order)}"
+        else => "{words.money(invoice.total)}"
+      }
+    }
+  </data_table.Table>
 }
 
 view Preview(order: BillableOrder, billed: Line) {
