@@ -16,6 +16,9 @@ pub data Standing { id: InvoiceId, found: Match }
 
 pub type Stage = ready | price_gap | over_order | short | released | rejected | voided
 
+// Why a possible repeat was taken for a different invoice.
+pub data RepeatReason { given_by: Text, reason: Text }
+
 pub data InvoiceRow {
   id: InvoiceId,
   label: OrderLabel,
@@ -28,6 +31,7 @@ pub data InvoiceRow {
   is_open: Bool,
   stands: Bool,
   own_part: OwnPart?,
+  repeat: RepeatReason?,
   stages: List<Stage>,  // There are several if it's held up for several reasons.
 }
 
@@ -67,19 +71,19 @@ pub fn open_invoices(db: State, viewer: Viewer) -> List<InvoiceRow> {
       if db.order(earlier) is some(order) { lists_open_of(order, open) }
     }
 
-    open.append(open_rows(viewer.order(db, number), viewer.id))
+    open.append(open_rows(db, viewer.order(db, number), viewer.id))
   }
 
   open.sorted_by(row => row.bill.due_on)
 }
 
-fn open_rows(order: Order, viewer_id: Str) -> List<InvoiceRow> {
+fn open_rows(db: State, order: Order, viewer_id: Str) -> List<InvoiceRow> {
   claim lists_open_of(order, result) and every row in result { row.is_open }
 
-  invoice_rows(order, viewer_id).filter(row => row.is_open)
+  invoice_rows(db, order, viewer_id).filter(row => row.is_open)
 }
 
-pub fn invoice_rows(order: Order, viewer_id: Str) -> List<InvoiceRow> {
+pub fn invoice_rows(db: State, order: Order, viewer_id: Str) -> List<InvoiceRow> {
   claim result.size == order.invoices.size
   claim every position, row in result { is_row_of(order, position, row) }
 
@@ -97,6 +101,10 @@ pub fn invoice_rows(order: Order, viewer_id: Str) -> List<InvoiceRow> {
       is_open: invoice.status is :open,
       stands: invoice.stands(),
       own_part: access.own_part(order, invoice, found.draws, viewer_id),
+      repeat: invoice.repeat_reason.map(reason => RepeatReason {
+        given_by: db.name_of(invoice.entered.user_id),
+        reason,
+      }),
       stages: stages_of(invoice, found),
       found,
     }

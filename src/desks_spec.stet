@@ -40,6 +40,7 @@ pub spec fn is_row_of(order: Order, position: Int, row: InvoiceRow) -> Bool {
     and row.id.position == position
     and row.label.supplier == order.terms.supplier
     and row.bill == invoice.bill
+    and row.repeat?.reason == invoice.repeat_reason
     and row.total.units == invoice.bill.line.price.units * invoice.bill.line.packs.count
     and row.ordered == order.terms.line
     and row.gap == price_gap(order.terms.line, invoice.bill.line)

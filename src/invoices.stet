@@ -18,7 +18,7 @@ export query list(user: User, db: State, query: Query) -> ServerPage<InvoiceRow>
   (words, wanted) = (asked.search_words(), asked.filter_values("stages"))
   var found = db.orders.all()
     .keys()
-    .flat_map(number => billing.invoice_rows(viewer.order(db, number), user.id))
+    .flat_map(number => billing.invoice_rows(db, viewer.order(db, number), user.id))
   found.retain(row => row.label.has_words(words, also: row.bill.number))
   found.retain(row => wanted.is_empty() or row.stages.any(stage => wanted.has(stage.name)))
 
@@ -52,7 +52,7 @@ export query one(user: User, db: State, id: InvoiceId) -> InvoiceSheet {
 
   order = access.money_viewer(db, user).order(db, id.order)
   events = history.of_invoice(db, billing.invoice_at(order, id.position))
-  (rows, deliveries) = (billing.invoice_rows(order, user.id), goods.delivery_rows(db, order))
+  (rows, deliveries) = (billing.invoice_rows(db, order, user.id), goods.delivery_rows(db, order))
   invoice = rows[id.position]
   InvoiceSheet {
     invoice,

@@ -45,7 +45,7 @@ fn books_of(db: State, order: Order, viewer_id: Str) -> OrderBooks {
     terms: order.terms,
     is_in_use: order.is_in_use(),
     balance: balance_of(order),
-    invoices: billing.invoice_rows(order, viewer_id),
+    invoices: billing.invoice_rows(db, order, viewer_id),
     events: history.of_order(db, order),
   }
 }
@@ -75,8 +75,8 @@ fn page_of(take found: List<OrderSummary>, query: Query) -> ServerPage<OrderSumm
   query.page_of(found)
 }
 
-// Earlier orders' suppliers. A duplicate invoice is only caught if the name is spelled the same
-// way.
+// Earlier orders' suppliers. A repeated paper is likelier to be caught if the name is spelled the
+// same way.
 export query suppliers(user: User, db: State, typed: Text) -> List<Text> {
   viewer = access.viewer_for(db, user, :manage_orders)
   wanted = searches.start_of(typed)

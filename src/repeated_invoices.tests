@@ -201,7 +201,7 @@ test "a clerk is warned again of an invoice that came while they wrote their rea
     wait(15s)
 
     tab.click("Save invoice")
-    expect tab.has_text(css(".alert"), "the list below has changed")
+    expect tab.is_visible("This list has changed. Check it again before you save.")
       and tab.value(why) == "Another truck"
     expect rows(tab, "Earlier invoices") == ["B.1 Acme PO-1001 $4.00", "B-1 Acme PO-1001 $2.00"]
     tab.click("Save invoice")
@@ -225,5 +225,45 @@ test "of many earlier invoices, the newest ten are shown, and a reason covers th
     tab.type(why, "They number every invoice 7")
     tab.click("Save invoice")
     expect tab.address() == "/invoices/1001/1"
+  })
+}
+
+test "the invoice's page and each way to release it give the reason, and who gave it"
+    with test_tabs {
+  play(() => {
+    team = hired()
+    team.deliver(team.order(), "DN-1", 100)
+    _ = (
+      team.bill(1001, "INV-7", line(10, 1, 2.00)),
+      team.bill_anyway(1001, "INV 7", line(5, 1, 2.00)),
+    )
+
+    told =
+      "Invoice INV 7 was a possible repeat. Cal gave this reason for entering it: “Second shipment”"
+    tab = invited("Di", [:clerk]).0.open_tab("/invoices/1001/1")
+    expect tab.texts(css(".alert")) == [told]
+    if each(true, false) {
+      tab.click("Release INV 7")
+    } else {
+      tab.visit("/payables")
+      tab.click(css("thead input"))
+      tab.click("Release selected")
+    }
+
+    expect tab.has_text(css("dialog"), told) and not tab.has_text(css("dialog"), "INV-7")
+    tab.click("Release for payment")
+    expect team.invoice(InvoiceId { order: 1001, position: 1 }).stages == [:released]
+  })
+}
+
+test "a clerk who mends the number needs no reason, and none is kept" with test_tabs {
+  play(() => {
+    team = hired()
+    _ = team.bill(team.order(), "INV-7", line(10, 1, 2.00))
+    tab = try_to_enter(team, 1001, "INV 7")
+    tab.type(why, each("", "Second shipment"))
+    tab.type("Invoice number", "INV 8")
+    tab.click("Save invoice")
+    expect tab.address() == "/invoices/1001/1" and tab.count(css(".alert")) == 0
   })
 }

@@ -14,6 +14,13 @@ pub fn standing_of(invoice: InvoiceRow) -> Standing {
   Standing { id: invoice.id, found: invoice.found }
 }
 
+// The last step before any release, which gives the reason for each possible repeat.
+pub fn confirm_release(invoices: List<InvoiceRow>, question: Text, outcome: Text) -> Bool {
+  var paragraphs = invoices.filter_map(it => words.possible_repeat(it.bill.number, try it.repeat))
+  paragraphs.push(outcome)
+  await dialog.confirm(question, detail: paragraphs.join("\n\n"), accept: "Release for payment")
+}
+
 pub view ReleaseButton(invoice: InvoiceRow, ...button) {
   live decision = calls.deciding_on(standing_of(invoice))
 
@@ -21,11 +28,8 @@ pub view ReleaseButton(invoice: InvoiceRow, ...button) {
     aria-label="Release {invoice.bill.number}"
     on.click={
       question = "Release {words.money(invoice.total)} to {invoice.label.supplier}?"
-      if await dialog.confirm(
-        question,
-        detail: "Invoice {invoice.bill.number} will be passed for payment. This can't be undone.",
-        accept: "Release for payment",
-      ) {
+      outcome = "Invoice {invoice.bill.number} will be passed for payment. This can't be undone."
+      if await confirm_release([invoice], question, outcome) {
         await Server.payables.release(@decision.seen)
         toasts.show("Invoice {invoice.bill.number} released", kind: :success)
       }

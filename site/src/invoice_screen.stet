@@ -52,6 +52,9 @@ view InvoiceScreen(order: Int, position: Int) at "/invoices/{order}/{position}" 
       }
     </p>
   }
+  if @invoice.repeat is some(repeat) {
+    <p class="alert warning">{words.possible_repeat(@invoice.bill.number, repeat)}</p>
+  }
   <InvoiceStats invoice={@invoice}/>
   if @invoice.stands {
     <MatchChecks ordered={@invoice.ordered} billed={@invoice.bill.line} found={@invoice.found}/>

@@ -2,12 +2,11 @@
 import calls { Seen }
 import icons { Icon }
 import extra/data_table
-import widgets/dialog
 import widgets/toasts
 import ../../src/access { OwnPart }
 import ../../src/billing { InvoiceRow }
 import ../../src/payables
-import ./invoice_actions { ReleaseButton, standing_of }
+import ./invoice_actions { confirm_release, ReleaseButton, standing_of }
 import ./invoice_parts { is_with_buyer }
 import ./invoice_table { invoice_columns, InvoiceCell, InvoiceTable, row_id }
 import ./layout { Shell }
@@ -106,13 +105,7 @@ table own_part_label(part: OwnPart) -> Str {
 // person backs out.
 fn release_all(invoices: List<InvoiceRow>) -> Bool {
   question = "Release {invoices.size.with_noun("invoice", "invoices")} for {total_of(invoices)}?"
-  if not await dialog.confirm(
-    question,
-    detail: "This can't be undone.",
-    accept: "Release for payment",
-  ) {
-    return false
-  }
+  if not await confirm_release(invoices, question, "This can't be undone.") { return false }
 
   var released = 0
   for invoice in invoices {

@@ -4,14 +4,17 @@
 pub view RepeatWarning(paper: Str, more: Int, is_renewed: Bool, children: view()) {
   <div class="stack">
     <p class="alert warning" role="alert">
-      if is_renewed {
-        "This {paper} still hasn't been saved, since the list below has changed. Please check it again."
-      } else {
-        "This {paper} hasn't been saved, since it may repeat one that's listed below."
-      }
+      "This {paper} hasn't been saved, since it may repeat one that's listed below."
     </p>
     children()
     if more > 0 { <p class="muted">"And {more.with_commas()} more."</p> }
+
+    // This is by the button, since a long list pushes its own top out of sight.
+    if is_renewed {
+      <p class="alert danger" role="alert">
+        "This list has changed. Check it again before you save."
+      </p>
+    }
 
     // This isn't `required`, since they may mend a mistyped number instead.
     <div>

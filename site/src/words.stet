@@ -3,6 +3,7 @@ import locale
 import time
 import ../../share/names { order_name }
 import ../../share/packs { currency, Line, Money, Packs }
+import ../../src/billing { RepeatReason }
 import ../../src/goods { OrderLabel }
 
 pub fn money(amount: Money) -> Text { locale.money(amount, currency) }
@@ -25,6 +26,10 @@ pub fn gap(amount: Money) -> Text {
 
 pub fn due(day: time.Date, is_late: Bool) -> Text {
   if is_late { "Was due {locale.date(day)}" } else { "Due {locale.date(day)}" }
+}
+
+pub fn possible_repeat(number: Str, repeat: RepeatReason) -> Text {
+  "Invoice {number} was a possible repeat. {repeat.given_by} gave this reason for entering it: “{repeat.reason}”"
 }
 
 pub fn order_title(label: OrderLabel) -> Text {
