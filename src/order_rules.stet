@@ -168,6 +168,11 @@ fn repeats_a_note(earlier: [Delivery], receipt: Receipt) -> Bool {
   earlier.any(it => it.units() > 0 and spelling.key_of(it.receipt.note_number) == note)
 }
 
+pub fn has_alike_note(earlier: [Delivery], note_number: Str) -> Bool {
+  note = spelling.alike_key(note_number)
+  earlier.any(it => it.units() > 0 and spelling.alike_key(it.receipt.note_number) == note)
+}
+
 // The index of invoices compares one order with another, and misses a repeat on the same order.
 pub fn invoices_count_once(was: Order, now: Order) -> Bool {
   every at in was.invoices.size..now.invoices.size {
@@ -223,6 +228,7 @@ fn blank_fields(order: Order) -> List<Text> {
 
   for at, delivery in order.deliveries {
     if is_blank(delivery.receipt.note_number) { blank.push("note {at}") }
+    if is_blank(delivery.repeat_reason) { blank.push("repeated note {at}") }
     for turn, correction in delivery.corrections {
       if is_blank(correction.decision.reason) { blank.push("correction {at}.{turn}") }
     }
@@ -313,6 +319,7 @@ pub fn nothing_is_erased(was: Order, now: Order) -> Bool {
 fn keeps_delivery(was: Delivery, now: Delivery) -> Bool {
   now.receipt == was.receipt
     and now.recorded == was.recorded
+    and now.repeat_reason == was.repeat_reason
     and now.units() <= was.units()
     and every at, correction in was.corrections { now.corrections.get(at) == correction }
 }

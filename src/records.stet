@@ -33,7 +33,14 @@ pub data Receipt { note_number: Reference, packs: Packs, arrived_on: time.Date }
 // `units` is the delivery's count from then on.
 pub data Correction { units: Units, decision: Decision }
 
-pub data Delivery { receipt: Receipt, recorded: Stamp, corrections: List<Correction> = [] }
+pub data Delivery {
+  receipt: Receipt,
+  recorded: Stamp,
+  corrections: List<Correction> = [],
+
+  // If it was a possible repeat, why whoever recorded it took it for a different delivery.
+  repeat_reason: Reason? = none,
+}
 
 pub fn Delivery.units(self) -> Units {
   // It's what was counted on arrival, until the latest correction replaces that.

@@ -1,5 +1,7 @@
 // A delivery that may have been recorded before is saved only with a reason.
+import calls { Seen }
 import server/scenarios
+import ./deliveries { Count }
 import ./main { play }
 import ./team { hired, terms }
 
@@ -14,5 +16,61 @@ test "a truckload isn't counted again, with no warning, on its own order or on a
     }
 
     team.deliver(team.order(terms("Tape")), "DN-5", 240)
+  })
+}
+
+// These say by hand which spellings are the same, and which are alike.
+table Note | text: Str | same: Int | alike: Int {
+  dashed   | "DN-5"    | 1         | 1
+  lower    | "dn-5"    | 1         | 1
+  spaced   | "DN 5"    | 2         | 1
+  joined   | "DN5"     | 3         | 1
+  padded   | "DN-05"   | 4         | 2
+}
+
+table Goods | supplier: Str | item: Str | same: Int {
+  gloves    | "Acme"        | "Gloves"  | 1
+  respelled | "ACME"        | "gloves"  | 1
+  tape      | "Acme"        | "Tape"    | 2
+  rival     | "Birch"       | "Gloves"  | 3
+}
+
+// Each is recorded as 2 units, and then corrected by those that were lost.
+type Lost = Int where 0 <= it <= 2
+data Truck { note: Note, goods: Goods, lost: Lost }
+
+test "just the possible repeats of a delivery are stopped, whatever came before" (
+  trucks: [Truck; 8],
+) {
+  set_time_limit(5m)
+  play(() => {
+    team = hired()
+    orders = Goods.all.map(it => team.order(terms(it.item, it.supplier)))
+    var recorded = List<Truck>()
+    for truck in trucks {
+      (order, note) = (orders[Int(truck.goods)], truck.note.text)
+      repeats = recorded.filter(
+        it => it.lost < 2
+          and it.note.alike == truck.note.alike
+          and it.goods.same == truck.goods.same
+      )
+      if repeats.any(it => it.note.same == truck.note.same and it.goods == truck.goods) {
+        expect team.deliver(order, note, 2) fails e and e.message.contains("already recorded")
+        continue
+      }
+
+      if not repeats.is_empty() {
+        expect team.deliver(order, note, 2) fails e and e.code == "possible_repeat"
+        continue
+      }
+
+      team.deliver(order, note, 2)
+      if truck.lost > 0 {
+        counted = Count { order, position: recorded.count(it => it.goods == truck.goods), units: 2 }
+        team.warehouse.send(Server.deliveries.correct(Seen.of(counted), 2 - truck.lost, "Lost"))
+      }
+
+      recorded.push(truck)
+    }
   })
 }

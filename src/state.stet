@@ -32,6 +32,7 @@ pub data OrderIndexes {
   is_active: store.Index<Bool>,
   invoice: store.Index<(Text, Text)>,
   alike_invoice: store.Index<Text>,
+  alike_note: store.Index<(Text, Text, Text)>,
 }
 
 pub OrderIndexes is store.Indexes<Int, Private<Order>> {
@@ -44,6 +45,13 @@ pub OrderIndexes is store.Indexes<Int, Private<Order>> {
     order = stored.read_for_index(@invoice)
     @is_active.add(order.missing_units() > 0 or order.open_units() > 0)
     supplier = spelling.key_of(order.terms.supplier)
+    item = spelling.key_of(order.terms.item)
+    for delivery in order.deliveries {
+      if delivery.units() > 0 {
+        @alike_note.add((supplier, item, spelling.alike_key(delivery.receipt.note_number)))
+      }
+    }
+
     for invoice in order.invoices {
       if invoice.stands() {
         @invoice.add((supplier, spelling.key_of(invoice.bill.number)))
@@ -103,6 +111,11 @@ pub fn State.active_orders(self) -> List<Int> {
 
 pub fn State.orders_with_alike_invoice(self, number: Str) -> List<Int> {
   @orders.all_with_key(it => it.alike_invoice, spelling.alike_key(number)).keys()
+}
+
+pub fn State.orders_with_alike_note(self, supplier: Str, item: Str, note_number: Str) -> List<Int> {
+  key = (spelling.key_of(supplier), spelling.key_of(item), spelling.alike_key(note_number))
+  @orders.all_with_key(it => it.alike_note, key).keys()
 }
 
 pub fn State.save_order(edit self, number: Int, take order: Order) {
@@ -258,6 +271,14 @@ pub State is saved_state.Stored {
     )
     tx.guard_rule("a possible repeat of an invoice has a reason", invoices_explained)
 
+    deliveries_explained = all_order_changes(
+      before,
+      after,
+      reader,
+      (was, now) => repeated_deliveries_have_reasons(after, was, now),
+    )
+    tx.guard_rule("a possible repeat of a delivery has a reason", deliveries_explained)
+
     is_filled_in = orders.all_changes(before.orders, (_, was, now) => {
       now?.read(reader) is some(order) and order_rules.new_text_is_visible(was?.read(reader), order)
     })
@@ -333,6 +354,20 @@ fn repeated_invoices_have_reasons(after: State, reader: Reader, was: Order, now:
       ) {
         return false
       }
+    }
+  }
+
+  true
+}
+
+fn repeated_deliveries_have_reasons(after: State, was: Order, now: Order) -> Bool {
+  for at in was.deliveries.size..now.deliveries.size {
+    if now.deliveries[at].repeat_reason is not none { continue }
+    note = now.deliveries[at].receipt.note_number
+    found_on = after.orders_with_alike_note(now.terms.supplier, now.terms.item, note)
+    if found_on.any(number => number != now.number)
+        or order_rules.has_alike_note(now.deliveries[..at], note) {
+      return false
     }
   }
 

@@ -1,8 +1,8 @@
 // These tests break each rule in `State.rules` on purpose. The mutations never do, so nothing else
 // would notice if a rule were weakened or removed. The same works for a rule that you add.
 import ./records {
-  Amendment, Correction, Decision, Invoice, Reason, Status, decision, delivery_of, invoice_of,
-  order_of, released_by, stamp,
+  Amendment, Correction, Decision, Delivery, Invoice, Reason, Status, decision, delivery_of,
+  invoice_of, order_of, released_by, stamp,
 }
 
 // Returns whether the rules let `user_id` make this edit to an empty State.
@@ -209,6 +209,41 @@ test "a delivery note counts once on an order, however it's typed" {
     corrected.deliveries[0].corrections.push(Correction { units, decision: decision("wes") })
     expect broken_by("wes", corrected, order => order.deliveries.push(again)) == broken
   }
+}
+
+test "a possible repeat of a delivery on its own order has a reason, which is kept" {
+  rule = "a possible repeat of a delivery has a reason"
+  again = delivery_of(5, "wes", "DN 2")
+  expect broken_by("wes", order => order.deliveries.push(again)) == rule
+  for (reason, broken) in [
+    ("Second truck", ""),
+    (unseen, "no name, number or reason is left blank"),
+  ] {
+    explained = Delivery { ..again, repeat_reason: Reason(reason) }
+    expect broken_by("wes", order => order.deliveries.push(explained)) == broken
+  }
+
+  var was = sample_order()
+  was.deliveries[1].corrections.push(Correction { units: 0, decision: decision("wes") })
+  expect broken_by("wes", was, order => order.deliveries.push(again)) == ""
+
+  was.deliveries[0].repeat_reason = "Second truck"
+  expect broken_by("max", was, order => { order.deliveries[0].repeat_reason = none })
+    == "nothing is erased"
+}
+
+test "a possible repeat of a delivery on another order has a reason" {
+  var before = State {}, order = Order { ..order_of(30), number: 2 }
+  before.jobs.put("wes", [:warehouse])
+  before.save_order(1, sample_order())
+  before.save_order(2, order)
+
+  var after = copy before, tx = saved_state.fake_tx("wes", Moment.epoch())
+  order.deliveries.push(delivery_of(5, "wes", "DN-2"))
+  after.save_order(2, order)
+  saved_state.run_rules(before, after, edit tx)
+  expect tx.broken_rule is some(broken)
+    and "{broken.text()}" == "a possible repeat of a delivery has a reason"
 }
 
 test "an invoice counts once on an order, unless it was rejected or voided" {
