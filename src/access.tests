@@ -62,6 +62,7 @@ test "the warehouse can't tell an order's price" with scenarios {
       expect team.warehouse.post_call(recording).status() == status
     }
 
+    _ = team.warehouse.send(Server.deliveries.possible_repeats(1001, receipt("DN 1", 9)))
     counted = Seen.of(Count { order: 1002, position: 0, units: 9 })
     for (units, status) in [(10, 400), (8, 200)] {
       expect team.warehouse.post_call(Server.deliveries.correct(counted, units, "Torn")).status()

@@ -70,6 +70,7 @@ fn refusals(team: Team, text: Str) -> List<Text> {
     refusal(() => team.buyer.send(Server.gaps.reject(team.seen(ids[1]), text))),
     refusal(() => team.clerk.send(Server.payables.void(ids[2], text))),
     refusal(() => { _ = team.bill_anyway(1001, "A 1", line(1, 1, 2.00), text) }),
+    refusal(() => team.deliver_anyway(1001, "DN 1", 1, text)),
   ].filter_map(it => it)
 }
 
@@ -96,7 +97,7 @@ test "no supplier, item, number or reason is saved with nothing visible in it" (
       == [
         "supplier: {name}", "supplier: {name}", "item: {name}", "item: {name}",
         "note_number: {number}", "number: {number}",
-      ] + List.filled(5, Text("reason: Give a reason, in up to 500 characters."))
+      ] + List.filled(6, Text("reason: Give a reason, in up to 500 characters."))
   })
 }
 

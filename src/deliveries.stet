@@ -10,6 +10,7 @@ import ./desks_spec { lists_missing_goods }
 import ./goods { OrderLabel, OrderSummary }
 import ./order_changes
 import ./records { Correction, Decision, Delivery, Order, Reason, Receipt, Stamp }
+import ./repeats { DeliveryId, EarlierDelivery, Warning }
 import ./spelling
 import ./state { only_deliveries_changed, State }
 
@@ -28,19 +29,46 @@ export query awaited(user: User, db: State) -> List<OrderSummary> {
   missing.sorted_by(order => (order.short_units == 0, order.due_on))
 }
 
-export mutation record(edit db: State, edit tx: Tx, seen: Seen<OrderLabel>, receipt: Receipt) {
+export query possible_repeats(
+  user: User,
+  db: State,
+  order: Int,
+  receipt: Receipt,
+) -> Warning<DeliveryId, EarlierDelivery> {
+  viewer = access.viewer_for(db, user, :receive_goods)
+  label = viewer.summary(db, order).label
+  repeats.delivery_warning(repeats.of_delivery(db, viewer, label, receipt.note_number))
+}
+
+export mutation record(
+  user: User,
+  edit db: State,
+  edit tx: Tx,
+  seen: Seen<OrderLabel>,
+  receipt: Receipt,
+  reason: Reason? = none,
+  warned_of: List<DeliveryId> = [],
+) {
   // It saves just what was typed, after the order's other deliveries.
   claim if succeeds and (old db).order(seen.value.number) is some(was) {
-    added = Delivery { receipt, recorded: Stamp { user_id: tx.user_id, at: tx.now } }
     only_deliveries_changed(old db, db, seen.value.number)
       and db.order(seen.value.number) is some(now)
+      and now.deliveries.last() is some(added)
       and identical(now.deliveries, was.deliveries + [added])
+      and identical(added, Delivery {
+        receipt,
+        recorded: Stamp { user_id: tx.user_id, at: tx.now },
+        repeat_reason: added.repeat_reason,
+      })
+      and (added.repeat_reason is none or added.repeat_reason == reason)
   }
 
   var order = access.order_to_change(db, tx, :receive_goods, seen.value.number)
   seen.check_unchanged(goods.label_of(order))
   check_receipt(db, order, receipt, tx.now)
-  order_changes.add_delivery(edit order, db.actor(tx), receipt)
+  earlier = repeats.of_delivery(db, access.viewer(db, user), seen.value, receipt.note_number)
+  repeat_reason = repeats.reason_to_save(earlier.map(it => it.id), warned_of, reason)
+  order_changes.add_delivery(edit order, db.actor(tx), receipt, repeat_reason)
   db.save_order(seen.value.number, order)
 }
 

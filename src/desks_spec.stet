@@ -99,9 +99,11 @@ pub spec fn are_delivery_rows(db: State, order: Order, rows: [DeliveryRow]) -> B
     row.position == at
       and row.receipt == delivery.receipt
       and row.recorded_by == (db.names.row(delivery.recorded.user_id) else "")
+      and row.recorded_at == delivery.recorded.at
       and row.units == delivery.units()
       and row.paid_units == delivery.units() - unpaid_units(order, at)
       and row.correction == delivery.corrections.last()?.decision.reason
+      and row.repeat_reason == delivery.repeat_reason
   }
 }
 

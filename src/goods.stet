@@ -64,9 +64,11 @@ pub data DeliveryRow {
   key position: Int,
   receipt: Receipt,
   recorded_by: Text,
+  recorded_at: Moment,
   units: Int,
   paid_units: Int,
   correction: Text?,
+  repeat_reason: Text?,
 }
 
 pub DeliveryRow is fields.Fields
@@ -80,9 +82,11 @@ pub fn delivery_rows(db: State, order: Order) -> List<DeliveryRow> {
       position,
       receipt: delivery.receipt,
       recorded_by: db.name_of(delivery.recorded.user_id),
+      recorded_at: delivery.recorded.at,
       units: delivery.units(),
       paid_units: matching.paid_from(order, position),
       correction: delivery.corrections.last()?.decision.reason,
+      repeat_reason: delivery.repeat_reason,
     }
   })
 }

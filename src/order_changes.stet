@@ -86,13 +86,13 @@ pub fn reject(edit order: Order, actor: Actor, position: Size, reason: Reason) {
 
 // ## By the warehouse
 
-pub fn add_delivery(edit order: Order, actor: Actor, receipt: Receipt) {
+pub fn add_delivery(edit order: Order, actor: Actor, receipt: Receipt, repeat_reason: Reason?) {
   proved require actor.is_warehouse
     and not order.is_closed
     and is_new_note(order.deliveries, receipt)
   claim if succeeds { follows_rules(old order, order, actor) }
 
-  order.deliveries.push(Delivery { receipt, recorded: actor.stamp })
+  order.deliveries.push(Delivery { receipt, recorded: actor.stamp, repeat_reason })
 }
 
 pub fn correct(edit order: Order, actor: Actor, position: Size, units: Units, reason: Reason) {

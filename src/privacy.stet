@@ -21,6 +21,7 @@ import ./privacy_spec {
 }
 import ./records { Bill, Reason, Receipt, Terms }
 import ./register
+import ./repeats { DeliveryId }
 import ./state { State }
 
 // A refusal could give a secret away too.
@@ -99,6 +100,19 @@ pub fn desk_tells_nothing(user: User, db: State, other: State) -> ProofOnly<Bool
   proof_only(desk and badges)
 }
 
+pub fn warning_tells_nothing(
+  user: User,
+  db: State,
+  other: State,
+  order: Int,
+  receipt: Receipt,
+) -> ProofOnly<Bool> fails nothing {
+  proved require is_kept_from(user.id, db, other)
+  claim result
+
+  agree(db, other, it => deliveries.possible_repeats(user, it, order, receipt))
+}
+
 // Every other query that takes the store. Add a case for each new one.
 pub type OtherQuery =
   | profile
@@ -141,17 +155,21 @@ pub fn other_queries_tell_nothing(
 // ## Mutations
 
 pub fn recording_tells_nothing(
+  user: User,
   edit db: State,
   edit other: State,
   edit tx: Tx,
   seen: Seen<OrderLabel>,
   receipt: Receipt,
+  reason: Reason?,
+  warned_of: List<DeliveryId>,
 ) -> ProofOnly<Bool> fails nothing {
   proved require is_kept_from(tx.user_id, db, other)
   claim result
 
-  reply = outcome(() => deliveries.record(edit db, edit tx, seen, receipt))
-  twin = outcome(() => deliveries.record(edit other, edit tx, seen, receipt))
+  reply = outcome(() => deliveries.record(user, edit db, edit tx, seen, receipt, reason, warned_of))
+  twin =
+    outcome(() => deliveries.record(user, edit other, edit tx, seen, receipt, reason, warned_of))
   prove identical(reply, twin)
   if reply is :replied(_) {
     proof same_deliveries_keep_secrets(old db, old other, db, other, seen.value.number)

@@ -1,9 +1,11 @@
 // A delivery that may have been recorded before is saved only with a reason.
 import calls { Seen }
+import tasks
 import server/scenarios
 import ./deliveries { Count }
 import ./main { play }
-import ./team { hired, terms }
+import ./people { invited }
+import ./team { hired, receipt, terms }
 
 with scenarios
 
@@ -16,6 +18,23 @@ test "a truckload isn't counted again, with no warning, on its own order or on a
     }
 
     team.deliver(team.order(terms("Tape")), "DN-5", 240)
+  })
+}
+
+test "of two people who record alike notes at once, one is warned" {
+  play(() => {
+    team = hired()
+    pair = [copy team.warehouse, invited("Di", [:warehouse]).0]
+    _ = (team.order(), team.order())
+    recordings = [
+      Server.deliveries.record(team.label(1001), receipt("DN-5", 1)),
+      Server.deliveries.record(team.label(each(1001, 1002)), receipt("DN 5", 1)),
+    ]
+    simulate(only: [], () => {
+      replies = tasks.map_index(2, at => pair[at].post_call(recordings[at]))
+      expect replies.map(it => it.status()).sorted() == [200, 400]
+      expect replies.count(it => it.contains("possible_repeat")) == 1
+    })
   })
 }
 
@@ -55,16 +74,22 @@ test "just the possible repeats of a delivery are stopped, whatever came before"
           and it.goods.same == truck.goods.same
       )
       if repeats.any(it => it.note.same == truck.note.same and it.goods == truck.goods) {
-        expect team.deliver(order, note, 2) fails e and e.message.contains("already recorded")
+        expect team.deliver_anyway(order, note, 2) fails e
+          and e.message.contains("already recorded")
         continue
       }
 
-      if not repeats.is_empty() {
+      warning = team.warehouse.send(Server.deliveries.possible_repeats(order, receipt(note, 2)))
+      expect warning.newest.map(it => (it.id.order, it.note_number, it.units)).reversed()
+        == repeats.map(it => (orders[Int(it.goods)], Text(it.note.text), 2 - it.lost))
+
+      if repeats.is_empty() {
+        team.deliver(order, note, 2)
+      } else {
         expect team.deliver(order, note, 2) fails e and e.code == "possible_repeat"
-        continue
+        team.deliver_anyway(order, note, 2)
       }
 
-      team.deliver(order, note, 2)
       if truck.lost > 0 {
         counted = Count { order, position: recorded.count(it => it.goods == truck.goods), units: 2 }
         team.warehouse.send(Server.deliveries.correct(Seen.of(counted), 2 - truck.lost, "Lost"))

@@ -7,6 +7,7 @@ import ../share/refusals { possible_repeat }
 import ./access { Viewer }
 import ./billing { InvoiceId }
 import ./blanks
+import ./goods { DeliveryRow, OrderLabel }
 import ./records { Bill, Order, Reason }
 import ./spelling
 import ./state { State }
@@ -30,6 +31,13 @@ const most_shown = 10
 
 // `all` has those that aren't shown too, and is sent back with the reason.
 pub data Warning<Id, Paper> { newest: List<Paper>, all: List<Id> }
+
+// The newest come first, so that a second warning shows what has been entered since the first.
+fn newest_of<Paper: Copy + Owned>(papers: [Paper], saved_at: fn(Paper) -> Moment) -> List<Paper> {
+  var newest = papers.sorted_by(saved_at).reversed()
+  newest.truncate(most_shown)
+  newest
+}
 
 // ## Invoices
 
@@ -70,9 +78,47 @@ fn invoices_like(order: Order, supplier: Str, bill: Bill) -> List<EarlierInvoice
   found
 }
 
-// The newest come first, so that a second warning shows what has been entered since.
 pub fn invoice_warning(earlier: [EarlierInvoice]) -> Warning<InvoiceId, EarlierInvoice> {
-  var newest = earlier.sorted_by(it => it.entered_at).reversed()
-  newest.truncate(most_shown)
-  Warning { newest, all: earlier.map(it => it.id) }
+  Warning { newest: newest_of(earlier, it => it.entered_at), all: earlier.map(it => it.id) }
+}
+
+// ## Deliveries
+
+pub data DeliveryId { order: Int, position: Int }
+
+pub data EarlierDelivery {
+  id: DeliveryId,
+  note_number: Text,
+  units: Int,
+  recorded_by: Text,
+  recorded_at: Moment,
+}
+
+pub EarlierDelivery is fields.Fields
+
+pub fn of_delivery(
+  db: State,
+  viewer: Viewer,
+  label: OrderLabel,
+  note_number: Str,
+) -> List<EarlierDelivery> {
+  db.orders_with_alike_note(label.supplier, label.item, note_number)
+    .flat_map(number => deliveries_like(number, viewer.deliveries(db, number), note_number))
+}
+
+fn deliveries_like(order: Int, rows: [DeliveryRow], note_number: Str) -> List<EarlierDelivery> {
+  note = spelling.alike_key(note_number)
+  rows
+    .filter(row => row.units > 0 and spelling.alike_key(row.receipt.note_number) == note)
+    .map(row => EarlierDelivery {
+      id: DeliveryId { order, position: row.position },
+      note_number: row.receipt.note_number,
+      units: row.units,
+      recorded_by: row.recorded_by,
+      recorded_at: row.recorded_at,
+    })
+}
+
+pub fn delivery_warning(earlier: [EarlierDelivery]) -> Warning<DeliveryId, EarlierDelivery> {
+  Warning { newest: newest_of(earlier, it => it.recorded_at), all: earlier.map(it => it.id) }
 }

@@ -54,6 +54,19 @@ pub fn Team.deliver(self, number: Int, note_number: Str, units: Int) {
   @warehouse.send(Server.deliveries.record(@label(number), receipt(note_number, units)))
 }
 
+// Reads the warning, and answers it with a reason.
+pub fn Team.deliver_anyway(
+  self,
+  number: Int,
+  note_number: Str,
+  units: Int,
+  reason: Str = "Second truck",
+) {
+  typed = receipt(note_number, units)
+  warning = @warehouse.send(Server.deliveries.possible_repeats(number, typed))
+  @warehouse.send(Server.deliveries.record(@label(number), typed, Reason(reason), warning.all))
+}
+
 pub fn bill(number: Str, billed: Line, due_in: Int = 30) -> Bill {
   Bill { number, line: billed, due_on: day(due_in) }
 }
