@@ -22,7 +22,7 @@ There are none.
 16. A fully matched invoice isn't held, and any clerk who recorded none of its deliveries and didn't accept its gap can release it.
 17. Every open invoice is on the clerks' desk, and on the buyers' if it waits for one. Every order with missing units is on the warehouse's.
 18. Whoever accepted an invoice's price gap can't release it, whatever jobs they have by then.
-19. A possible repeat of an invoice is never saved without a reason in the name of whoever entered it, even when two people enter theirs at once.
+19. A possible repeat, of an invoice or a delivery, is never saved without a reason in the name of whoever entered it, even when two people enter theirs at once.
 
 ## Other rules
 - Prices are in dollars and cents for one pack, from $0 to $1,000,000. A line has up to 1,000,000 packs of up to 10,000 units. There's no tax or freight.
@@ -35,9 +35,10 @@ There are none.
 - Two suppliers' names, or two invoices' or notes' numbers, are the same if they differ only in capitals, invisible marks, ligatures, wide or raised letters, the kind of dash or apostrophe, or the kind and length of a space.
 - Two numbers are alike if they're the same in that way once everything but their letters and digits is left out. An accent is part of its letter, a sign such as № counts as the letters that it's made of, and all numbers with no letter or digit are alike.
 - A new invoice is a possible repeat of an open or released one, on any order, if their numbers are alike and they have the same supplier or the same total.
+- A new delivery is a possible repeat of one whose note's number is alike, on any order with the same supplier and item, including its own. Items are compared as suppliers' names are. Deliveries corrected to 0 don't count.
 - Whoever enters a possible repeat is shown the newest ten that it may repeat, and how many more there are. Their reason covers all of those, but none that was entered after the warning, which brings another. No reason gets round rule 12 or 13.
 - A reason is kept only if the paper is still a possible repeat when it's saved.
-- An invoice's page shows that reason and who gave it, and so does the step that confirms its release, alone or in a selection.
+- An invoice's page shows that reason and who gave it, and so does the step that confirms its release, alone or in a selection. A delivery's reason is on its order's page.
 - A supplier, an item, a number or a reason with nothing visible in it is refused as blank. One that's already saved stays, and its order can still be amended.
 - A clerk who searches for an order by its number is offered that order first.
 - Only the first 1,000 bytes of a search count.

@@ -23,7 +23,7 @@ fieldset[name=code] { display: contents }
 .row-link { font-weight: 600 }
 .badges { display: flex; flex-wrap: wrap; gap: .25rem }
 /* These quote people's reasons, which may have a long link in them. */
-.alert, dialog p { white-space: pre-line; overflow-wrap: anywhere }
+.alert, dialog p, .reason { white-space: pre-line; overflow-wrap: anywhere }
 .form-dialog { width: 34rem }
 .form-dialog > hgroup { margin-block-end: 1.25rem }
 .side-by-side { display: grid; grid-auto-flow: column; grid-auto-columns: minmax(0, 1fr); gap: .75rem; align-items: start }

@@ -1,11 +1,12 @@
 // A delivery that may have been recorded before is saved only with a reason.
 import calls { Seen }
 import tasks
-import server/scenarios
+import test_tabs { BrowserTab }
+import server/scenarios { wait }
 import ./deliveries { Count }
 import ./main { play }
 import ./people { invited }
-import ./team { hired, receipt, terms }
+import ./team { hired, receipt, rows, Team, terms, type_delivery }
 
 with scenarios
 
@@ -97,5 +98,60 @@ test "just the possible repeats of a delivery are stopped, whatever came before"
 
       recorded.push(truck)
     }
+  })
+}
+
+// ## On the page
+
+const why = "Why is this a different delivery?"
+
+fn try_to_record(team: Team, order: Int, note_number: Str) -> BrowserTab {
+  tab = team.warehouse.open_tab("/receiving")
+  tab.click("Record a delivery on PO-{order}")
+  type_delivery(tab, note_number, "3", "10")
+  tab.click("Save delivery")
+  tab
+}
+
+test "the warehouse is shown the earlier note, and the order's page gives their reason"
+    with test_tabs {
+  play(() => {
+    team = hired()
+    Team { ..team, warehouse: invited("Di", [:warehouse]).0 }.deliver(team.order(), "DN-5", 1_200)
+    tab = try_to_record(team, team.order(terms("gloves", "ACME")), "DN 5")
+    expect rows(tab, "Earlier deliveries") == ["DN-5 PO-1001 Di 1,200"]
+    tab.click("Save delivery")
+    expect tab.is_visible("Give a reason, in up to 500 characters.")
+
+    tab.type(why, "One truck for both orders")
+    tab.click("Save delivery")
+    for person in [copy team.warehouse, copy team.clerk] {
+      shown = rows(person.open_tab("/orders/1002"), "Deliveries")
+      expect shown.size == 1
+        and shown[0].starts_with(
+          "DN 5 Possible repeat: One truck for both orders Mar 1, 2027 Wes 3 packs of 10 30"
+        )
+    }
+  })
+}
+
+test "the warehouse is warned again of a note that came while they wrote their reason"
+    with test_tabs {
+  play(() => {
+    team = hired()
+    for units in 1..=10 { team.deliver_anyway(team.order(), "DN-5", units) }
+
+    tab = try_to_record(team, 1001, "DN 5")
+    expect rows(tab, "Earlier deliveries").size == 10 and not tab.screen().contains(" more.")
+    tab.type(why, "Another truck")
+    team.deliver_anyway(1001, "DN.5", 11)
+    wait(15s)
+
+    tab.click("Save delivery")
+    shown = rows(tab, "Earlier deliveries")
+    expect shown.size == 10 and shown[0] == "DN.5 PO-1001 Wes 11" and tab.is_visible("And 1 more.")
+    expect tab.is_visible("This list has changed. Check it again before you save.")
+    tab.click("Save delivery")
+    expect tab.is_visible("Delivery recorded on PO-1001")
   })
 }

@@ -1,13 +1,17 @@
 // The warehouse's forms.
 import calls
 import editing { Draft }
+import extra/data_table { column }
 import widgets/toasts
 import ../../share/names { order_name }
+import ../../share/refusals { possible_repeat }
 import ../../src/deliveries { Count }
 import ../../src/goods { DeliveryRow, OrderSummary }
 import ../../src/records { Receipt }
+import ../../src/repeats { DeliveryId, EarlierDelivery, Warning }
 import ./forms { Field, FormDialog, FormFooter, ReasonField }
 import ./line_fields { PackInputs }
+import ./repeat_warning { RepeatWarning }
 import ./today
 import ./words
 
@@ -18,6 +22,10 @@ pub view RecordDeliveryDialog(order: OrderSummary, on.close) {
   var draft = Draft<Receipt>.blank()
     .preset((edit new) => if today.today is some(day) { new.arrived_on.set(day) })
 
+  // This doesn't follow the server, or a reason would cover a note that came while it was typed.
+  var warning: Warning<DeliveryId, EarlierDelivery>? = none
+  var is_warned_again = false
+
   <FormDialog
     title="Record a delivery"
     about={words.order_title(order.label)}
@@ -27,7 +35,19 @@ pub view RecordDeliveryDialog(order: OrderSummary, on.close) {
       edits={edit @draft}
       key={order.label.number}
       on.submit={
-        await Server.deliveries.record(@decision.seen, form)
+        await Server.deliveries.record(
+          @decision.seen,
+          form,
+          warned_of: @warning?.all else [],
+        ) catch refusal {
+          if refusal.code != possible_repeat { fail refusal }
+          found = await Server.deliveries.possible_repeats(order.label.number, form)
+          if found.all.is_empty() { fail refusal }
+          @is_warned_again = @warning is not none
+          @warning = found
+          return
+        }
+
         toasts.show("Delivery recorded on {order_name(order.label.number)}", kind: :success)
         await on.close()
       }
@@ -50,9 +70,38 @@ pub view RecordDeliveryDialog(order: OrderSummary, on.close) {
           <span class="muted">"{words.units(order.missing_units)} still to come."</span>
         }
       </output>
+      if @warning is some(warning) {
+        <RepeatWarning
+          paper="delivery"
+          more={warning.all.size - warning.newest.size}
+          is_renewed={@is_warned_again}
+        >
+          <EarlierDeliveries deliveries={warning.newest}/>
+        </RepeatWarning>
+      }
       <FormFooter submit="Save delivery" on.close={on.close()}/>
     </form>
   </FormDialog>
+}
+
+view EarlierDeliveries(deliveries: List<EarlierDelivery>) {
+  live columns = [
+    column("note_number", "Delivery note", sortable: false, cell_class: "wrap"),
+    column("order", "Order", has_data: false),
+    column("recorded_by", "Recorded by", sortable: false, cell_class: "wrap"),
+    column("units", "Units", sortable: false),
+  ]
+  live table = data_table.table(deliveries, it => "{it.id.order}/{it.id.position}", @columns)
+
+  <data_table.Table table={@table} label="Earlier deliveries">
+    view cell(delivery, field) {
+      match field {
+        "order" => "{order_name(delivery.id.order)}"
+        "units" => "{delivery.units.with_commas()}"
+        else => "{@table.cell_text(delivery, field)}"
+      }
+    }
+  </data_table.Table>
 }
 
 fn outcome(left: Int) -> Text {

@@ -7,7 +7,7 @@ import ./words
 
 pub view DeliveryTable(order: Int, deliveries: List<DeliveryRow>, may_correct: Bool) {
   live columns = [
-    column("receipt.note_number", "Delivery note"),
+    column("receipt.note_number", "Delivery note", cell_class: "wrap"),
     column("receipt.arrived_on", "Arrived"),
     column("recorded_by", "Recorded by"),
     column("packs", "Packed as", cell_class: "wrap", has_data: false),
@@ -21,6 +21,12 @@ pub view DeliveryTable(order: Int, deliveries: List<DeliveryRow>, may_correct: B
   <data_table.Table table={@table} label="Deliveries" empty="Nothing has arrived yet.">
     view cell(delivery, field) {
       match field {
+        "receipt.note_number" => <span class="two-lines">
+          {delivery.receipt.note_number}
+          if delivery.repeat_reason is some(reason) {
+            <small class="reason">"Possible repeat: {reason}"</small>
+          }
+        </span>
         "receipt.arrived_on" => "{locale.date(delivery.receipt.arrived_on)}"
         "packs" => <span class="two-lines">
           {words.in_packs(delivery.receipt.packs)}
