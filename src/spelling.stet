@@ -19,7 +19,10 @@ pub fn key_of(text: Str) -> Text {
 // part of the letter that it follows.
 pub fn alike_key(number: Str) -> Text {
   var kept = "", is_in_letter = false
-  for character in key_of(number).chars {
+
+  // Each save of an order keys all its papers again, and nearly all are ASCII.
+  plain = if number.is_ascii() { number.lower_ascii() } else { key_of(number) }
+  for character in plain.chars {
     is_mark = unicode.mark_category(character) is not none
     if not is_mark { is_in_letter = unicode.is_letter(character) }
     if is_in_letter or (not is_mark and unicode.is_word_char(character)) {

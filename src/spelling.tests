@@ -19,3 +19,8 @@ test "another letter or digit makes another number" {
     expect alike_key(one) != alike_key(other)
   }
 }
+
+test "the shortcut for ASCII gives the same key" (bytes: List<u8>) {
+  number = bytes.map(byte => byte % 128).utf8_lossy()
+  expect alike_key(number) == alike_key("{number}\u{200b}")
+}
