@@ -2,6 +2,8 @@
 
 A payables desk that pays only for what was ordered and received. Buyers place orders, the warehouse records deliveries and clerks enter invoices, each in their own pack size. Tally matches them in single units, sends price gaps to the buyers and shortages to the warehouse, and shows clerks what they can release and the deliveries behind it. NOTES.md has the rules.
 
+An invoice or a delivery note that may repeat an earlier one, as INV 7 may repeat INV-7, is saved only with a reason. That goes by the letters and digits in its number, so INV-007, or a Cyrillic A for a Latin one, isn't noticed.
+
 ## Starting it
     ADMIN_EMAIL=you@example.com ADMIN_PASSWORD=a-long-password stet run --watch
 
@@ -20,7 +22,7 @@ For every mutation, and checked again on every save:
 - A delivery note counts once on an order, and a closed order takes no deliveries.
 - An order in use keeps its supplier, item, pack size and price. So an open or released invoice's gap never changes.
 - Only buyers change orders and settle gaps, only the warehouse records and corrects deliveries, and only clerks enter, void and release invoices, each in their own name. Only an admin gives out jobs.
-- No order, delivery or invoice is removed, an order keeps its number, an invoice's figures and its release never change, and a delivery's count never goes up.
+- No order, delivery or invoice is removed, an order keeps its number, an invoice's figures, its release and a possible repeat's reason never change, and a delivery's count never goes up.
 
 For matching and releasing:
 - Each open invoice gets exactly its share of each delivery, with invoices taken in the order entered and deliveries in the order recorded. None is short of goods while a delivered unit lies unused.
@@ -28,12 +30,16 @@ For matching and releasing:
 - A clerk whose screen is up to date isn't refused the release of a fully matched invoice, unless they recorded one of its deliveries or accepted its gap. It's saved with the deliveries that they saw.
 - Accepting a gap, rejecting, voiding and releasing each change just the invoice that was asked for.
 - A price gap is right to within a cent, and is zero only if the unit prices are equal.
-- A delivery or a correction that's accepted is saved as it was typed.
+- An invoice, a delivery or a correction that's accepted is saved as it was typed.
 - The helpers that the rules share with the code have their own claims: how many units a line or a corrected delivery has, which invoices count as open or released, and who the caller is and what jobs they have.
+
+For entering an invoice and recording a delivery:
+- A possible repeat, of a paper on any order, is saved only with the reason that was given, in the name of whoever entered it. Their request has to list every paper that it may repeat, so one that came after their warning stops it.
+- A paper that isn't a possible repeat is never marked as one.
 
 For what the server sends to the desks:
 - Clerks get every open invoice, with its match, marked as ready or with what holds it up. Buyers get every open one that has an unaccepted gap or is over its order.
-- Each of those comes with its own supplier, total and gap, and its order's price. An invoice that's opened comes with just the deliveries that it has units from, and how many.
+- Each of those comes with its own supplier, total and gap, its reason if it was a possible repeat, and its order's price. An invoice that's opened comes with just the deliveries that it has units from, and how many.
 - The warehouse gets every order with missing units, and how many. An invoice is never short of more than its order is missing.
 - A desk is refused only to those who lack its job.
 
@@ -42,21 +48,23 @@ For someone who is neither a buyer nor a clerk (src/privacy.stet):
 
 ## Where the proofs stop
 - They cover calls that end in a reply or a refusal. That no call panics, as by an overflow, is only tested. They take Stet's store at its word, including its indexes.
-- A new mutation is held to the rules without being listed. The proof about prices covers only the calls that src/privacy.stet names. A new mutation can't be handed a whole order until it's listed in src/main.stet, but any query can search the index of invoice numbers. The proof also leaves out the routes for people and signing in, the notice that something has changed, a save that the store itself refuses, and how long a reply takes.
-- Rules about how an order changes aren't rechecked on orders that were saved earlier. Those are checked at a new release's start only for their number, and that they paid for ordered and received units, once, at an agreed price. So two look-alike invoices or notes that an earlier release took both still count.
+- A new mutation is held to the rules without being listed. The proof about prices covers only the calls that src/privacy.stet names. A new mutation can't be handed a whole order until it's listed in src/main.stet, but any query can search the indexes of invoice numbers. The proof also leaves out the routes for people and signing in, the notice that something has changed, a save that the store itself refuses, and how long a reply takes.
+- Rules about how an order changes aren't rechecked on orders that were saved earlier. Those are checked at a new release's start only for their number, and that they paid for ordered and received units, once, at an agreed price. So two look-alike invoices or notes that an earlier release took both still count, and aren't marked. An invoice that one person accepted and released then stays released.
 
 ## What's only tested
 - That a supplier's invoice can't be entered twice. This is also checked on every save.
-- That no new supplier, item, number or reason has nothing visible in it. This is also checked on every save.
-- That a fair request other than a release or a desk is accepted, and that an order or an invoice is saved as it was typed.
-- That the checks on every save refuse a bad change, and which spellings of a note's or an invoice's number count as the same.
+- That a new mutation can't save a possible repeat without a reason. This is also checked on every save.
+- Which papers a warning shows.
+- That each new supplier, item, number and reason has something visible in it. This is also checked on every save.
+- That a fair request other than a release or a desk is accepted, and that an order is saved as it was typed.
+- That the checks on every save refuse a bad change, and which spellings of a name or a number count as the same, or as alike.
 - That no other route tells the warehouse a price, and that someone with no job sees no order. These tests find new routes by themselves, but try each on only a few orders.
 - The order of a desk's rows, that the buyers' has nothing extra, the counts in the navigation, and the lists and searches.
-- What closing and amending an order save, accounts, races, lost replies and crashes.
+- What closing and amending an order save, accounts, races, lost replies, crashes and starting on an earlier release's data.
 - Everything on the page, and the spreadsheet.
 
 ## Reading the code
-Start with src/records.stet for what's saved, and src/matching.stet for how units are shared out. src/order_changes.stet has each change to an order, src/order_rules.stet the rules that src/state.stet holds them to, and src/access.stet who may see what. The files that end in _spec.stet define what the claims say, and aren't run. The screens are in site/src/, and share/ has what both sides use.
+Start with src/records.stet for what's saved, and src/matching.stet for how units are shared out. src/order_changes.stet has each change to an order, src/order_rules.stet the rules that src/state.stet holds them to, src/repeats.stet what a new paper may repeat, and src/access.stet who may see what. The files that end in _spec.stet define what the claims say, and aren't run. The screens are in site/src/, and share/ has what both sides use.
 
 The page uses Stet's look, data tables, dialogs, menus, comboboxes, toasts, tooltips, avatars and icons. It leaves out these parts:
 - Tabs, since a clerk wants to see what's ready and what's held up together.

@@ -68,7 +68,7 @@ fn Viewer.check_sees_money(self) {
 
 pub fn Viewer.order(self, db: State, number: Int) -> Order {
   claim if succeeds { @sees_money }
-  claim if succeeds and db.order(number) is some(order) { identical(result, order) }
+  claim if succeeds { db.order(number) is some(order) and identical(result, order) }
   claim if fails { not @sees_money or db.orders.row(number) is none }
 
   @check_sees_money()
@@ -95,15 +95,29 @@ pub fn Viewer.summaries(self, db: State, numbers: [Int]) -> List<OrderSummary> {
 }
 
 pub fn Viewer.deliveries(self, db: State, number: Int) -> List<DeliveryRow> {
-  claim if succeeds and db.order(number) is some(order) { are_delivery_rows(db, order, result) }
+  claim if succeeds {
+    db.order(number) is some(order) and are_delivery_rows(db, order, result)
+  }
+
   claim fails == (db.orders.row(number) is none)
 
   goods.delivery_rows(db, open_order(db, @reader, number))
 }
 
+pub fn Viewer.deliveries_of(self, db: State, numbers: [Int]) -> List<List<DeliveryRow>> {
+  proved require every number in numbers { db.orders.row(number) is not none }
+  claim succeeds and result.size == numbers.size
+  claim succeeds and every at, rows in result {
+    db.order(numbers[at]) is some(order) and are_delivery_rows(db, order, rows)
+  }
+
+  numbers.map(number => @deliveries(db, number))
+}
+
 fn open_order(db: State, reader: Reader, number: Int) -> Order {
   stored = db.orders.get(number) else fail calls.not_found("There's no such order.")
-  stored.read(reader) else panic("the company owns every order")
+  if stored.owner != company { panic("the company owns every order") }
+  stored.read(reader) else panic("every reader is the company's")
 }
 
 // ## Changing

@@ -11,6 +11,7 @@ import ./goods { OrderLabel, OrderSummary }
 import ./order_changes
 import ./records { Correction, Decision, Delivery, Order, Reason, Receipt, Stamp }
 import ./repeats { DeliveryId, EarlierDelivery, Warning }
+import ./repeats_spec { is_explained, may_repeat_delivery }
 import ./spelling
 import ./state { only_deliveries_changed, State }
 
@@ -36,8 +37,7 @@ export query possible_repeats(
   receipt: Receipt,
 ) -> Warning<DeliveryId, EarlierDelivery> {
   viewer = access.viewer_for(db, user, :receive_goods)
-  label = viewer.summary(db, order).label
-  repeats.delivery_warning(repeats.of_delivery(db, viewer, label, receipt.note_number))
+  repeats.delivery_warning(db, viewer, viewer.summary(db, order).label, receipt.note_number)
 }
 
 export mutation record(
@@ -51,23 +51,37 @@ export mutation record(
 ) {
   // It saves just what was typed, after the order's other deliveries.
   claim if succeeds and (old db).order(seen.value.number) is some(was) {
-    only_deliveries_changed(old db, db, seen.value.number)
-      and db.order(seen.value.number) is some(now)
-      and now.deliveries.last() is some(added)
-      and identical(now.deliveries, was.deliveries + [added])
-      and identical(added, Delivery {
-        receipt,
-        recorded: Stamp { user_id: tx.user_id, at: tx.now },
-        repeat_reason: added.repeat_reason,
+    db.order(seen.value.number) is some(now)
+      and now.deliveries.get(was.deliveries.size) is some(added)
+      and only_deliveries_changed(old db, db, seen.value.number)
+      and identical(
+        now.deliveries,
+        was.deliveries + [
+          Delivery {
+            receipt,
+            recorded: Stamp { user_id: tx.user_id, at: tx.now },
+            repeat_reason: added.repeat_reason,
+          },
+        ],
+      )
+  }
+
+  // A possible repeat is saved only with their reason.
+  claim if succeeds {
+    (old db).order(seen.value.number) is some(was)
+      and seen.value == goods.label_of(was)
+      and db.order(seen.value.number)?.deliveries.get(was.deliveries.size) is some(added)
+      and is_explained(added.repeat_reason, reason, warned_of, id => {
+        may_repeat_delivery(old db, seen.value, receipt.note_number, id)
       })
-      and (added.repeat_reason is none or added.repeat_reason == reason)
   }
 
   var order = access.order_to_change(db, tx, :receive_goods, seen.value.number)
   seen.check_unchanged(goods.label_of(order))
   check_receipt(db, order, receipt, tx.now)
-  earlier = repeats.of_delivery(db, access.viewer(db, user), seen.value, receipt.note_number)
-  repeat_reason = repeats.reason_to_save(earlier.map(it => it.id), warned_of, reason)
+  viewer = access.viewer(db, user)
+  repeat_reason =
+    repeats.delivery_reason(db, viewer, seen.value, receipt.note_number, reason, warned_of)
   order_changes.add_delivery(edit order, db.actor(tx), receipt, repeat_reason)
   db.save_order(seen.value.number, order)
 }

@@ -91,6 +91,11 @@ pub fn add_delivery(edit order: Order, actor: Actor, receipt: Receipt, repeat_re
     and not order.is_closed
     and is_new_note(order.deliveries, receipt)
   claim if succeeds { follows_rules(old order, order, actor) }
+  claim identical(order, Order { ..old order, deliveries: order.deliveries })
+  claim identical(
+    order.deliveries,
+    (old order).deliveries + [Delivery { receipt, recorded: actor.stamp, repeat_reason }],
+  )
 
   order.deliveries.push(Delivery { receipt, recorded: actor.stamp, repeat_reason })
 }

@@ -15,6 +15,7 @@ import ./order_changes
 import ./order_rules_spec { ends_only }
 import ./records { Bill, Decision, Invoice, Order, Reason, Stamp }
 import ./repeats { EarlierInvoice, Warning }
+import ./repeats_spec { is_explained, may_repeat_invoice }
 import ./searches
 import ./state { invoice_key, only_order_changed, State }
 
@@ -77,9 +78,7 @@ export query possible_repeats(
   bill: Bill,
 ) -> Warning<InvoiceId, EarlierInvoice> {
   viewer = access.viewer_for(db, user, :handle_invoices)
-  repeats.invoice_warning(
-    repeats.of_invoice(db, viewer, viewer.order(db, order).terms.supplier, bill)
-  )
+  repeats.invoice_warning(db, viewer, viewer.order(db, order).terms.supplier, bill)
 }
 
 export mutation enter(
@@ -91,15 +90,29 @@ export mutation enter(
   reason: Reason? = none,
   warned_of: List<InvoiceId> = [],
 ) -> InvoiceId {
+  // It saves what was typed, in the clerk's own name, and a possible repeat only with their reason.
+  claim if succeeds {
+    (old db).order(seen.value.number) is some(was)
+      and db.order(seen.value.number)?.invoices.get(was.invoices.size) is some(added)
+      and added.bill == bill
+      and added.entered.user_id == tx.user_id
+      and is_explained(added.repeat_reason, reason, warned_of, other => {
+        may_repeat_invoice(old db, was.terms.supplier, bill, other)
+      })
+  }
+
   var order = access.order_to_change(db, tx, :handle_invoices, seen.value.number)
   seen.check_unchanged(goods.label_of(order))
   blanks.check_number(bill.number, "number")
   check_not_entered(db, order.terms.supplier, bill)
-  earlier = repeats.of_invoice(db, access.viewer(db, user), order.terms.supplier, bill)
-  repeat_reason = repeats.reason_to_save(earlier.map(it => it.id), warned_of, reason)
+  viewer = access.viewer(db, user)
+  repeat_reason = repeats.invoice_reason(db, viewer, order.terms.supplier, bill, reason, warned_of)
   id = InvoiceId { order: seen.value.number, position: order.invoices.size }
+  prove db.order(id.order) is some(was) and identical(was, order)
   order_changes.add_invoice(edit order, db.actor(tx), bill, repeat_reason)
   db.save_order(id.order, order)
+  prove db.order(id.order)?.invoices.get(id.position) is some(added)
+    and identical(added.repeat_reason, repeat_reason)
   id
 }
 

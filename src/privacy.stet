@@ -5,7 +5,7 @@ import calls { Edit, Seen }
 import extra/data_table { Query }
 import server/backend { Tx, User }
 import ../share/packs { Line, Units }
-import ./access
+import ./access { Viewer }
 import ./account
 import ./billing { InvoiceId, Standing }
 import ./deliveries { Count }
@@ -16,8 +16,8 @@ import ./invoices
 import ./orders { Balance }
 import ./payables
 import ./privacy_spec {
-  is_kept_from, same_deliveries_keep_secrets, same_lacking_rows, same_numbers, same_rows_shown,
-  stays_secret,
+  differ_only_in_secrets, is_kept_from, same_deliveries_keep_secrets, same_lacking_rows,
+  same_numbers, same_rows_shown, stays_secret,
 }
 import ./records { Bill, Reason, Receipt, Terms }
 import ./register
@@ -100,6 +100,32 @@ pub fn desk_tells_nothing(user: User, db: State, other: State) -> ProofOnly<Bool
   proof_only(desk and badges)
 }
 
+// Which notes a new one may repeat depends on no secret. Two proofs below start from this.
+fn find_same_repeats(
+  db: State,
+  other: State,
+  viewer: Viewer,
+  label: OrderLabel,
+  note: Str,
+) -> ProofOnly<Bool> fails nothing {
+  proved require differ_only_in_secrets(db, other)
+  claim result
+
+  numbers = db.orders_with_alike_note(label.supplier, label.item, note)
+  twin_numbers = other.orders_with_alike_note(label.supplier, label.item, note)
+  proof same_numbers(numbers, twin_numbers)
+  rows = viewer.deliveries_of(db, numbers) catch _ { return proof_only(false) }
+  twin_rows = viewer.deliveries_of(other, twin_numbers) catch _ { return proof_only(false) }
+  prove every at in 0..rows.size {
+    rows[at].size == twin_rows[at].size
+      and every i in 0..rows[at].size { identical(rows[at][i], twin_rows[at][i]) }
+  }
+
+  prove every at in 0..rows.size { identical(rows[at], twin_rows[at]) }
+  prove identical(rows, twin_rows)
+  agree(db, other, it => repeats.earlier_deliveries(it, viewer, label, note))
+}
+
 pub fn warning_tells_nothing(
   user: User,
   db: State,
@@ -109,6 +135,12 @@ pub fn warning_tells_nothing(
 ) -> ProofOnly<Bool> fails nothing {
   proved require is_kept_from(user.id, db, other)
   claim result
+
+  if outcome(() => access.viewer(db, user)) is :replied(viewer)
+      and outcome(() => viewer.summary(db, order)) is :replied(summary) {
+    are_same = find_same_repeats(db, other, viewer, summary.label, receipt.note_number)
+    prove are_same
+  }
 
   agree(db, other, it => deliveries.possible_repeats(user, it, order, receipt))
 }
@@ -166,6 +198,11 @@ pub fn recording_tells_nothing(
 ) -> ProofOnly<Bool> fails nothing {
   proved require is_kept_from(tx.user_id, db, other)
   claim result
+
+  if outcome(() => access.viewer(db, user)) is :replied(viewer) {
+    are_same = find_same_repeats(db, other, viewer, seen.value, receipt.note_number)
+    prove are_same
+  }
 
   reply = outcome(() => deliveries.record(user, edit db, edit tx, seen, receipt, reason, warned_of))
   twin =

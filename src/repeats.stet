@@ -9,11 +9,16 @@ import ./billing { InvoiceId }
 import ./blanks
 import ./goods { DeliveryRow, OrderLabel }
 import ./records { Bill, Order, Reason }
+import ./repeats_spec { is_explained, is_like_invoice, may_repeat_delivery, may_repeat_invoice }
 import ./spelling
 import ./state { State }
 
 // Returns the reason to save with a paper, which is none unless it's a possible repeat.
-pub fn reason_to_save<Id: Key + Copy>(earlier: [Id], warned_of: [Id], reason: Reason?) -> Reason? {
+fn reason_to_save<Id: Key + Copy>(earlier: [Id], warned_of: [Id], reason: Reason?) -> Reason? {
+  claim if succeeds {
+    is_explained(result, reason, warned_of, id => earlier.has(id))
+  }
+
   if reason is some(given) { blanks.check_reason(given) }
   if earlier.is_empty() { return none }
 
@@ -51,12 +56,68 @@ pub data EarlierInvoice {
 
 pub EarlierInvoice is fields.Fields
 
-pub fn of_invoice(db: State, viewer: Viewer, supplier: Str, bill: Bill) -> List<EarlierInvoice> {
-  db.orders_with_alike_invoice(bill.number)
-    .flat_map(number => invoices_like(viewer.order(db, number), supplier, bill))
+pub fn invoice_warning(
+  db: State,
+  viewer: Viewer,
+  supplier: Str,
+  bill: Bill,
+) -> Warning<InvoiceId, EarlierInvoice> {
+  earlier = earlier_invoices(db, viewer, supplier, bill)
+  Warning { newest: newest_of(earlier, it => it.entered_at), all: earlier.map(it => it.id) }
 }
 
-fn invoices_like(order: Order, supplier: Str, bill: Bill) -> List<EarlierInvoice> {
+pub fn invoice_reason(
+  db: State,
+  viewer: Viewer,
+  supplier: Str,
+  bill: Bill,
+  reason: Reason?,
+  warned_of: [InvoiceId],
+) -> Reason? {
+  claim if succeeds {
+    is_explained(result, reason, warned_of, id => may_repeat_invoice(db, supplier, bill, id))
+  }
+
+  earlier = earlier_invoices(db, viewer, supplier, bill).map(it => it.id)
+  prove every id: InvoiceId {
+    earlier.has(id) == may_repeat_invoice(db, supplier, bill, id)
+  }
+
+  reason_to_save(earlier, warned_of, reason)
+}
+
+fn earlier_invoices(db: State, viewer: Viewer, supplier: Str, bill: Bill) -> List<EarlierInvoice> {
+  claim if succeeds {
+    every id: InvoiceId {
+      (any it in result { it.id == id }) == may_repeat_invoice(db, supplier, bill, id)
+    }
+  }
+
+  numbers = db.orders_with_alike_invoice(bill.number)
+  var found = List<EarlierInvoice>()
+  for done, number in numbers {
+    invariant every id: InvoiceId {
+      (any it in found { it.id == id })
+        == (numbers[..done].has(id.order) and may_repeat_invoice(db, supplier, bill, id))
+    }
+
+    found.append(invoices_like(number, viewer.order(db, number), supplier, bill))
+  }
+
+  found
+}
+
+fn invoices_like(
+  order_number: Int,
+  order: Order,
+  supplier: Str,
+  bill: Bill,
+) -> List<EarlierInvoice> {
+  claim every id: InvoiceId {
+    (any it in result { it.id == id })
+      == (id.order == order_number and is_like_invoice(order, id.position, supplier, bill))
+  }
+
   number = spelling.alike_key(bill.number)
   is_same_supplier = spelling.key_of(order.terms.supplier) == spelling.key_of(supplier)
   var found = List<EarlierInvoice>()
@@ -66,7 +127,7 @@ fn invoices_like(order: Order, supplier: Str, bill: Bill) -> List<EarlierInvoice
         and (is_same_supplier or total == bill.line.total())
         and spelling.alike_key(invoice.bill.number) == number {
       found.push(EarlierInvoice {
-        id: InvoiceId { order: order.number, position },
+        id: InvoiceId { order: order_number, position },
         number: invoice.bill.number,
         supplier: order.terms.supplier,
         total,
@@ -76,10 +137,6 @@ fn invoices_like(order: Order, supplier: Str, bill: Bill) -> List<EarlierInvoice
   }
 
   found
-}
-
-pub fn invoice_warning(earlier: [EarlierInvoice]) -> Warning<InvoiceId, EarlierInvoice> {
-  Warning { newest: newest_of(earlier, it => it.entered_at), all: earlier.map(it => it.id) }
 }
 
 // ## Deliveries
@@ -96,29 +153,82 @@ pub data EarlierDelivery {
 
 pub EarlierDelivery is fields.Fields
 
-pub fn of_delivery(
+pub fn delivery_warning(
+  db: State,
+  viewer: Viewer,
+  label: OrderLabel,
+  note_number: Str,
+) -> Warning<DeliveryId, EarlierDelivery> {
+  earlier = earlier_deliveries(db, viewer, label, note_number)
+  Warning { newest: newest_of(earlier, it => it.recorded_at), all: earlier.map(it => it.id) }
+}
+
+pub fn delivery_reason(
+  db: State,
+  viewer: Viewer,
+  label: OrderLabel,
+  note_number: Str,
+  reason: Reason?,
+  warned_of: [DeliveryId],
+) -> Reason? {
+  claim if succeeds {
+    is_explained(result, reason, warned_of, id => may_repeat_delivery(db, label, note_number, id))
+  }
+
+  earlier = earlier_deliveries(db, viewer, label, note_number).map(it => it.id)
+  prove every id: DeliveryId {
+    earlier.has(id) == may_repeat_delivery(db, label, note_number, id)
+  }
+
+  reason_to_save(earlier, warned_of, reason)
+}
+
+pub fn earlier_deliveries(
   db: State,
   viewer: Viewer,
   label: OrderLabel,
   note_number: Str,
 ) -> List<EarlierDelivery> {
-  db.orders_with_alike_note(label.supplier, label.item, note_number)
-    .flat_map(number => deliveries_like(number, viewer.deliveries(db, number), note_number))
+  claim succeeds and every id: DeliveryId {
+    (any it in result { it.id == id }) == may_repeat_delivery(db, label, note_number, id)
+  }
+
+  numbers = db.orders_with_alike_note(label.supplier, label.item, note_number)
+  deliveries_like(numbers, viewer.deliveries_of(db, numbers), note_number)
 }
 
-fn deliveries_like(order: Int, rows: [DeliveryRow], note_number: Str) -> List<EarlierDelivery> {
+// `rows` has the deliveries of each of those orders. This isn't given the store, so it can't tell
+// the warehouse any more than that.
+fn deliveries_like(
+  numbers: [Int],
+  rows: [List<DeliveryRow>],
+  note_number: Str,
+) -> List<EarlierDelivery> {
+  proved require rows.size == numbers.size
+  claim every id: DeliveryId {
+    (any it in result { it.id == id }) == any at, order in numbers {
+      order == id.order
+        and rows[at].get(id.position) is some(row)
+        and row.units > 0
+        and spelling.alike_key(row.receipt.note_number) == spelling.alike_key(note_number)
+    }
+  }
+
   note = spelling.alike_key(note_number)
-  rows
-    .filter(row => row.units > 0 and spelling.alike_key(row.receipt.note_number) == note)
-    .map(row => EarlierDelivery {
-      id: DeliveryId { order, position: row.position },
-      note_number: row.receipt.note_number,
-      units: row.units,
-      recorded_by: row.recorded_by,
-      recorded_at: row.recorded_at,
-    })
-}
+  var found = List<EarlierDelivery>()
+  for at, order in numbers {
+    for position, row in rows[at] {
+      if row.units > 0 and spelling.alike_key(row.receipt.note_number) == note {
+        found.push(EarlierDelivery {
+          id: DeliveryId { order, position },
+          note_number: row.receipt.note_number,
+          units: row.units,
+          recorded_by: row.recorded_by,
+          recorded_at: row.recorded_at,
+        })
+      }
+    }
+  }
 
-pub fn delivery_warning(earlier: [EarlierDelivery]) -> Warning<DeliveryId, EarlierDelivery> {
-  Warning { newest: newest_of(earlier, it => it.recorded_at), all: earlier.map(it => it.id) }
+  found
 }

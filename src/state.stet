@@ -9,6 +9,7 @@ import ./desks_spec { needs_work }
 import ./order_rules { Actor }
 import ./order_rules_spec { follows_rules, is_newly_placed }
 import ./records { Order, Stamp }
+import ./repeats_spec { has_invoice, has_note, has_note_key }
 import ./roles { Role }
 import ./spelling
 
@@ -42,17 +43,39 @@ pub OrderIndexes is store.Indexes<Int, Private<Order>> {
         == ((old @is_active).has(flag) or flag == needs_work(stored.read_for_index(old @invoice)))
     }
 
+    claim every key: Text {
+      @alike_invoice.has(key)
+        == ((old @alike_invoice).has(key)
+          or has_invoice(stored.read_for_index(old @invoice).invoices, key))
+    }
+
+    claim every key: (Text, Text, Text) {
+      @alike_note.has(key)
+        == ((old @alike_note).has(key) or has_note_key(stored.read_for_index(old @invoice), key))
+    }
+
     order = stored.read_for_index(@invoice)
     @is_active.add(order.missing_units() > 0 or order.open_units() > 0)
     supplier = spelling.key_of(order.terms.supplier)
     item = spelling.key_of(order.terms.item)
-    for delivery in order.deliveries {
+    for done, delivery in order.deliveries {
+      invariant every key: (Text, Text, Text) {
+        @alike_note.has(key)
+          == ((old @alike_note).has(key)
+            or (key.0 == supplier and key.1 == item and has_note(order.deliveries[..done], key.2)))
+      }
+
       if delivery.units() > 0 {
         @alike_note.add((supplier, item, spelling.alike_key(delivery.receipt.note_number)))
       }
     }
 
-    for invoice in order.invoices {
+    for done, invoice in order.invoices {
+      invariant every key: Text {
+        @alike_invoice.has(key)
+          == ((old @alike_invoice).has(key) or has_invoice(order.invoices[..done], key))
+      }
+
       if invoice.stands() {
         @invoice.add((supplier, spelling.key_of(invoice.bill.number)))
         @alike_invoice.add(spelling.alike_key(invoice.bill.number))
@@ -110,10 +133,22 @@ pub fn State.active_orders(self) -> List<Int> {
 }
 
 pub fn State.orders_with_alike_invoice(self, number: Str) -> List<Int> {
+  claim every at: Int {
+    if @order(at) is some(order) {
+      result.has(at) == has_invoice(order.invoices, spelling.alike_key(number))
+    }
+  }
+
   @orders.all_with_key(it => it.alike_invoice, spelling.alike_key(number)).keys()
 }
 
 pub fn State.orders_with_alike_note(self, supplier: Str, item: Str, note_number: Str) -> List<Int> {
+  spec wanted = (spelling.key_of(supplier), spelling.key_of(item), spelling.alike_key(note_number))
+  claim is_ascending(result) and every number in result { @orders.row(number) is not none }
+  claim every number: Int {
+    if @order(number) is some(order) { result.has(number) == has_note_key(order, wanted) }
+  }
+
   key = (spelling.key_of(supplier), spelling.key_of(item), spelling.alike_key(note_number))
   @orders.all_with_key(it => it.alike_note, key).keys()
 }

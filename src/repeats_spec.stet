@@ -1,0 +1,71 @@
+// What makes a paper a possible repeat, for the claims. None of this is built or run.
+import ./billing { InvoiceId }
+import ./goods { OrderLabel }
+import ./records { Bill, Delivery, Invoice, Order, Reason }
+import ./repeats { DeliveryId }
+import ./spelling { alike_key, key_of }
+import ./state { State }
+
+pub spec fn may_repeat_invoice(db: State, supplier: Str, bill: Bill, id: InvoiceId) -> Bool {
+  opaque
+
+  db.order(id.order) is some(order) and is_like_invoice(order, id.position, supplier, bill)
+}
+
+pub spec fn is_like_invoice(order: Order, position: Int, supplier: Str, bill: Bill) -> Bool {
+  order.invoices.get(position) is some(earlier)
+    and earlier.status is (:open | :released(_))
+    and alike_key(earlier.bill.number) == alike_key(bill.number)
+    and (key_of(order.terms.supplier) == key_of(supplier)
+      or earlier.bill.line.total() == bill.line.total())
+}
+
+pub spec fn may_repeat_delivery(
+  db: State,
+  label: OrderLabel,
+  note_number: Str,
+  id: DeliveryId,
+) -> Bool {
+  opaque
+
+  db.order(id.order) is some(order)
+    and key_of(order.terms.supplier) == key_of(label.supplier)
+    and key_of(order.terms.item) == key_of(label.item)
+    and order.deliveries.get(id.position) is some(earlier)
+    and earlier.units() > 0
+    and alike_key(earlier.receipt.note_number) == alike_key(note_number)
+}
+
+// A possible repeat is saved with the reason that was given, by someone who was warned of each
+// paper that it may repeat. Any other paper is saved with none.
+pub spec fn is_explained<Id: Equal>(
+  saved: Reason?,
+  given: Reason?,
+  warned_of: [Id],
+  may_repeat: fn(Id) -> Bool,
+) -> Bool {
+  every id: Id {
+    if may_repeat(id) { warned_of.has(id) and saved is not none }
+  }
+    and if saved is not none {
+      saved == given and any id: Id { may_repeat(id) }
+    }
+}
+
+// ## The indexes
+
+pub spec fn has_invoice(invoices: [Invoice], key: Text) -> Bool {
+  any invoice in invoices { invoice.stands() and alike_key(invoice.bill.number) == key }
+}
+
+pub spec fn has_note(deliveries: [Delivery], key: Text) -> Bool {
+  any delivery in deliveries {
+    delivery.units() > 0 and alike_key(delivery.receipt.note_number) == key
+  }
+}
+
+pub spec fn has_note_key(order: Order, key: (Text, Text, Text)) -> Bool {
+  key_of(order.terms.supplier) == key.0
+    and key_of(order.terms.item) == key.1
+    and has_note(order.deliveries, key.2)
+}
