@@ -7,6 +7,7 @@ import os, time, timeit
 from built_server import DATE, hire, line, server
 
 ORDERS = int(os.environ.get("ORDERS", 1500))
+REPEATS = int(os.environ.get("REPEATS", 100))
 DAYS = 365
 LEFT_OPEN = 200
 
@@ -47,6 +48,25 @@ def work_a_year(admin, clerk):
     assert len(timed(clerk, "register/as_csv").splitlines()) == 1 + DAYS + ORDERS - LEFT_OPEN
 
 
+def repeat_the_longest_papers(admin):
+    """Puts one note and one invoice number on many orders, with text that's longest once it's keyed."""
+    name, number, reason = "\ufdfa" * 96, "\ufdfa" * 40, "\ufdfa" * 500
+    largest = line(1_000_000, 10_000, 1_000_000)
+    receipt = {"note_number": number, "packs": largest["packs"], "arrived_on": DATE}
+    bill = {"number": number, "line": largest, "due_on": DATE}
+    for count in range(REPEATS):
+        for desk, save, supplier, paper in [
+            ("deliveries", "record", name, {"receipt": receipt}),
+            ("payables", "enter", f"{name}{count}", {"bill": bill}),
+        ]:
+            goods = {"supplier": supplier, "item": name}
+            order = admin.call("orders/place", terms={**goods, "line": largest, "due_on": DATE})
+            warning = admin.call(f"{desk}/possible_repeats", order=order, **paper)
+            assert (len(warning["newest"]), len(warning["all"])) == (min(count, 10), count)
+            seen = {"number": order, **goods}
+            admin.call(f"{desk}/{save}", seen=seen, reason=reason, warned_of=warning["all"], **paper)
+
+
 def check_cheap(client, route, ordinary, huge):
     """A request may be read once, but not once for each order."""
 
@@ -73,3 +93,4 @@ with server() as log:
     admin, clerk = hire(log)
     work_a_year(admin, clerk)
     send_huge_searches(admin)
+    repeat_the_longest_papers(admin)

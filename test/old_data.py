@@ -37,6 +37,16 @@ def read_it_back(clerk):
         assert [(row["receipt"]["note_number"], row["units"]) for row in rows] == [(it, 50) for it in notes]
 
 
+def find_what_new_papers_repeat(clerk):
+    bill = {"number": "INV7", "line": line(1, 1, 2), "due_on": DATE}
+    warning = clerk.call("payables/possible_repeats", order=1001, bill=bill)
+    assert [it["number"] for it in warning["newest"]] == ["INV 7", "INV-7"]
+
+    receipt = {"note_number": "DN1", "packs": bill["line"]["packs"], "arrived_on": DATE}
+    warning = clerk.call("deliveries/possible_repeats", order=1001, receipt=receipt)
+    assert [it["note_number"] for it in warning["newest"]] == ["DN 1", "DN-1"]
+
+
 def void_the_unseen_invoice(clerk):
     clerk.call("payables/void", id=invoice_id(4), reason="It has no number")
     assert clerk.call("invoices/one", id=invoice_id(4))["invoice"]["stages"] == ["voided"]
@@ -56,6 +66,7 @@ def raise_the_unseen_order(buyer):
 with server(pathlib.Path(__file__).with_suffix(".zip")):
     admin, cal = eventually(lambda: signed_in("admin@example.com")), signed_in("cal@example.com")
     read_it_back(cal)
+    find_what_new_papers_repeat(cal)
     void_the_unseen_invoice(cal)
     try_releasing_own_gap(admin)
     raise_the_unseen_order(admin)
