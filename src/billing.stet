@@ -7,6 +7,7 @@ import ./desks_spec { is_row_of, lists_open_invoices, lists_open_of, shows_holds
 import ./goods { OrderLabel }
 import ./matching { Match }
 import ./records { Bill, Invoice, Order }
+import ./spelling
 import ./state { State }
 
 pub data InvoiceId { order: Int, position: Int }
@@ -21,6 +22,7 @@ pub data RepeatReason { given_by: Text, reason: Text }
 
 pub data InvoiceRow {
   id: InvoiceId,
+  link_text: Text,  // Its number, unless that was saved with nothing visible in it.
   label: OrderLabel,
   bill: Bill,
   total: Money,
@@ -92,6 +94,11 @@ pub fn invoice_rows(db: State, order: Order, viewer_id: Str) -> List<InvoiceRow>
     (invoice, found) = (order.invoices[position], matches[position])
     InvoiceRow {
       id: InvoiceId { order: order.number, position },
+      link_text: if spelling.is_visible(invoice.bill.number) {
+        invoice.bill.number
+      } else {
+        "(no number)"
+      },
       label: goods.label_of(order),
       bill: invoice.bill,
       total: invoice.bill.line.total(),

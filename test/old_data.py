@@ -48,6 +48,8 @@ def find_what_new_papers_repeat(clerk):
 
 
 def void_the_unseen_invoice(clerk):
+    links = [row["link_text"] for row in clerk.call("payables/open_invoices")]
+    assert links == ["INV 7", "INV-9", "(no number)"]
     clerk.call("payables/void", id=invoice_id(4), reason="It has no number")
     assert clerk.call("invoices/one", id=invoice_id(4))["invoice"]["stages"] == ["voided"]
 

@@ -29,7 +29,7 @@ pub fn invoice_columns(fields: [Str]) -> List<Column> {
 pub view InvoiceCell(invoice: InvoiceRow, field: Text) {
   match field {
     "bill.number" => <span class="two-lines">
-      <a class="row-link" href={invoice_address(invoice.id)}>{invoice.bill.number}</a>
+      <a class="row-link" href={invoice_address(invoice.id)}>{invoice.link_text}</a>
       <small>{invoice.label.supplier}</small>
     </span>
     "label.item" => <TwoLines main={invoice.label.item} detail={order_name(invoice.id.order)}/>
