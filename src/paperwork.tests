@@ -63,15 +63,15 @@ test "no paper counts twice by way of text that reads the same" (disguises: [Dis
   })
 }
 
-test "papers whose numbers read differently all count" {
+test "papers whose numbers read differently all count, once any warning is answered" {
   play(() => {
     team = hired()
     order = team.order()
     for number in [
       "7-11", "71-1", "711", "7 11", "7/11", "0711", "e711", "é711", "甲711", "乙711",
     ] {
-      team.deliver(order, number, 1)
-      team.release(team.bill(order, number, line(1, 1, 2.00)))
+      team.deliver_anyway(order, number, 1)
+      team.release(team.bill_anyway(order, number, line(1, 1, 2.00)))
     }
   })
 }
