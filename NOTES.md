@@ -4,37 +4,43 @@
 There are none.
 
 ## Rules that always hold
+An invoice's *net* units and total are what it bills, less its credits that haven't been voided. It's matched, paid and counted against its order on those.
+
 1. We pay only for goods that we received: every unit on a released invoice comes from a delivery.
 2. We pay only for goods that we ordered: an order's released invoices never add up to more units than it's for.
-3. No unit ever pays for two invoices.
+3. No unit ever pays for two invoices, whatever credits are entered or voided.
 4. Delivered units go to an order's invoices in the order those were entered, from the deliveries that were recorded first. None is released with units that an earlier one is waiting for.
-5. An invoice is released only at the order's price for one unit, or after its gap has been accepted.
+5. An invoice is released only for its net total, at the order's price or with a buyer's acceptance of exactly those net figures.
 6. Only a buyer can accept a price gap, or reject an invoice.
 7. Whoever recorded a delivery can't release an invoice that relies on it, whatever jobs they have by then.
-8. Only a buyer places or changes an order. Only warehouse staff record or correct a delivery. Only a clerk enters, voids or releases an invoice. Nobody does so in another's name.
-9. Nothing is erased. An invoice's figures never change, a delivery's count only goes down, and a released invoice keeps its deliveries for good.
+8. Only a buyer places or changes an order. Only warehouse staff record or correct a delivery. Only a clerk enters, voids or releases an invoice, or enters or voids a credit. Nobody does so in another's name.
+9. Nothing is erased. What an invoice bills and what a credit is for never change, a delivery's count only goes down, and a released invoice keeps its deliveries, and the figures and credits that it was released with, for good.
 10. Only an admin invites people and gives out jobs.
-11. Buyers and clerks see all orders, deliveries and invoices. Warehouse staff see orders and deliveries, and how many units invoices are waiting for or have used, but no price and no invoice. Someone with no job, even an admin, sees none of these.
+11. Buyers and clerks see all orders, deliveries and invoices. Warehouse staff see orders and deliveries, and how many units invoices are waiting for or have used, but no price, invoice or credit. Someone with no job, even an admin, sees none of these.
 12. A delivery note's number can be used once on an order, unless that delivery's count was corrected to 0.
 13. A supplier's invoice number can be used once, unless that invoice was rejected or voided.
 14. A closed order takes no deliveries.
 15. Once an order has a delivery or an invoice, only its number of packs and its due date can change. Voided invoices and deliveries corrected to 0 don't count.
-16. A fully matched invoice isn't held, and any clerk who recorded none of its deliveries and didn't accept its gap can release it.
+16. A fully matched invoice isn't held, and any clerk who recorded none of its deliveries and never accepted a gap on it can release it.
 17. Every open invoice is on the clerks' desk, and on the buyers' if it waits for one. Every order with missing units is on the warehouse's.
-18. Whoever accepted an invoice's price gap can't release it, whatever jobs they have by then.
+18. Whoever accepted a price gap on an invoice can't release it, whatever jobs they have by then, and even if a credit has ended that acceptance.
 19. A possible repeat, of an invoice or a delivery, is never saved without a reason in the name of whoever entered it, even when two people enter theirs at once.
+20. Credits never exceed their invoice, even when two are entered at once: they leave at least one unit, and a total of zero or more.
+21. A supplier's credit number can be used once, unless that credit was voided, or its invoice voided or rejected.
+22. No row of the download ever changes its figures.
 
 ## Other rules
 - Prices are in dollars and cents for one pack, from $0 to $1,000,000. A line has up to 1,000,000 packs of up to 10,000 units. There's no tax or freight.
-- Prices are compared exactly. A gap's total is rounded away from zero, so it never shows as $0.00. Its two unit prices are shown to as many places as it takes to tell them apart.
+- An invoice's gap is its net total less its net units at the order's price. It's rounded away from zero, so it never shows as $0.00. Its two unit prices are shown to as many places as it takes to tell them apart, but a credited invoice shows its net total and units in place of its own.
 - A buyer gives a reason for accepting a gap, and accepts it for that invoice alone.
+- An acceptance, a rejection or a release is refused if the screen showed other net figures.
 - Any buyer may settle any gap and change any order, so that work doesn't wait for someone's holiday.
 - More may be delivered than was ordered. The surplus pays for nothing unless a buyer raises the order.
 - An invoice for more than is left of the order goes to a buyer, who raises the order or rejects the invoice. The warehouse isn't asked for those units.
 - A buyer can reject only an invoice that's waiting for a buyer. A clerk can void any that's still open. Both give a reason, and a corrected invoice joins the back of the queue.
-- Two suppliers' names, or two invoices' or notes' numbers, are the same if they differ only in capitals, invisible marks, ligatures, wide or raised letters, the kind of dash or apostrophe, or the kind and length of a space.
+- Two suppliers' names, or two invoices', notes' or credits' numbers, are the same if they differ only in capitals, invisible marks, ligatures, wide or raised letters, the kind of dash or apostrophe, or the kind and length of a space.
 - Two numbers are alike if they're the same in that way once everything but their letters and digits is left out. An accent is part of its letter, a sign such as № counts as the letters that it's made of, and all numbers with no letter or digit are alike.
-- A new invoice is a possible repeat of an open or released one, on any order, if their numbers are alike and they have the same supplier or the same total.
+- A new invoice is a possible repeat of an open or released one, on any order, if their numbers are alike and they have the same supplier or the same billed total, which is the one that the warning shows.
 - A new delivery is a possible repeat of one whose note's number is alike, on any order with the same supplier and item, including its own. Items are compared as suppliers' names are. Deliveries corrected to 0 don't count.
 - Whoever enters a possible repeat is shown the newest ten that it may repeat, and how many more there are. Their reason covers all of those, but none that was entered after the warning, which brings another. No reason gets round rule 12 or 13.
 - A reason is kept only if the paper is still a possible repeat when it's saved.
@@ -46,7 +52,8 @@ There are none.
 - A delivery can't be dated in the future. An order or an invoice may be due on a day that has passed, and then shows as late.
 - A delivery's count can be corrected downward, with a reason, but not below what released invoices took from it. Extra units are recorded as a new delivery. A correction can leave an invoice short after a later one was released.
 - A buyer can close an order that's still missing units, and reopen it. A closed order counts as being for just what has arrived.
-- The download lists every invoice that was ever released, oldest release first, with times in UTC. An apostrophe before an invoice's number keeps a spreadsheet from changing it.
+- The download lists every invoice that was ever released, oldest release first, with times in UTC. An apostrophe before an invoice's or a credit's number keeps a spreadsheet from changing it. A release's row has the net units and total that were released, and those credits' numbers.
+- A credit after release adds a row to the download, in time order, with 0 units, a negative total, and no due date or deliveries. Voiding it adds the opposite row, with the time and the clerk of the voiding.
 - An invoice that's held up for both a buyer and the warehouse counts in both totals on the clerks' desk.
 - One person may have several jobs.
 - A clerk may void the invoice ahead of another, or correct their own delivery to 0 if they're in the warehouse too, and then release what has moved to other people's deliveries. The reason is on record. The voided invoice can be entered again.
@@ -54,6 +61,19 @@ There are none.
 - An invoice relies on the deliveries that its own units come from, and not on those that cover the invoices ahead of it.
 - Lowering someone else's count doesn't make you its recorder, so you can still release what relies on it.
 - Lowering a count shows the warehouse how many billed units then go short, though no price.
-- Any difference in the price of one unit is a gap, with no tolerance. That includes a lower price, which is often a mistyped pack size.
-- An invoice that's held up keeps its units until it's released, rejected or voided, even if a later one could be paid with them.
-- A release can't be undone, since the money may have gone. There are no credit notes.
+- Any difference in the price of one unit is a gap. That includes a lower price, which is often a mistyped pack size. The one tolerance is that, while an invoice has a credit, a difference of less than a cent in its total is no gap.
+- An invoice that's held up keeps its net units until it's released, rejected or voided, even if a later one could be paid with them.
+- A release can't be undone, since the money may have gone.
+
+## Credits
+- A clerk enters a credit on an open or released invoice, with its number, the single units that it takes off, and its amount. Either figure may be zero, but not both.
+- Credits' numbers are compared apart from invoices', so a credit may have an invoice's number.
+- A credited invoice keeps its place in the queue, and the units that it frees go to those behind it. Its order doesn't change, and is still missing what hasn't come.
+- Entering or voiding a credit on an open invoice ends its acceptance, which stays in the history. Any gap goes back to the buyers, even one that was accepted before.
+- A credit on a released invoice is for money alone. It lowers the total that lists show, but the invoice stays released, keeps its units, and shows the match that it was released on.
+- Any clerk can void a credit, with a reason, and it then counts for nothing. Units that a later invoice was released with stay there, so that can leave its own invoice short or over the order.
+- A credit that its invoice was released with is final, as are those on a voided or rejected invoice. They don't follow an invoice that's entered again.
+- The clerk who entered or voided a credit may release its invoice.
+- Desks, their totals, lists, the order's picture and the release step use net figures. An invoice is marked as credited while it has a credit that hasn't been voided.
+- A held invoice's page says which credit to ask for: its short and over-the-order units, and the amount that leaves the rest at the order's price, even if a gap was accepted. That amount is rounded to the nearest cent, with a half rounded up. It's left out if that credit would be refused, or is negative once rounded.
+- A credit's form isn't filled in from that suggestion, so that the clerk types what the supplier sent.
