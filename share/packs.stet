@@ -11,6 +11,10 @@ pub type PackSize = Int where 1 <= it <= 10_000, "Enter a number from 1 to 10,00
 pub type Price = Money where 0 <= it <= 1_000_000, "Enter a price from 0 to 1,000,000."
 pub type Units = Int where 0 <= it <= 10_000_000_000, "Enter a number from 0 to 10,000,000,000."
 
+// This is as large as a line's total can be.
+pub type Amount = Money
+  where 0 <= it <= 1_000_000_000_000, "Enter an amount from 0 to 1,000,000,000,000."
+
 pub data Packs { count: PackCount, size: PackSize }
 
 // The rules and the code that they judge both count with these helpers, so a slip in one would
@@ -43,17 +47,28 @@ pub fn Line.has_same_unit_price(self, other: Line) -> Bool {
   @price * other.packs.size == other.price * @packs.size
 }
 
-// How much more the billed units cost than they would at the order's price. It's negative if they
-// cost less.
-pub fn price_gap(ordered: Line, billed: Line) -> Money {
-  // Rounding never hides a gap, makes one up, or is out by a whole cent.
-  claim (result == 0) == billed.has_same_unit_price(ordered)
-  spec error =
-    (billed.total() - result).units * ordered.packs.size - billed.units() * ordered.price.units
-  claim -ordered.packs.size < error < ordered.packs.size
+// What an invoice comes to, once any credits are taken off.
+pub data Net { units: Units, total: Amount, is_credited: Bool }
 
-  // Both prices are scaled to the same number of units, so only the last step rounds.
-  difference = billed.price.units * ordered.packs.size - ordered.price.units * billed.packs.size
-  cents = (difference.abs() * billed.packs.count).ceil_div(ordered.packs.size)
+pub fn Line.uncredited(self) -> Net { Net { units: @units(), total: @total(), is_credited: false } }
+
+// How much more the net units cost than they would at the order's price. It's negative if they
+// cost less.
+pub fn price_gap(ordered: Line, net: Net) -> Money {
+  // Rounding never makes a gap up, or is out by a whole cent. It hides none, but for less than a
+  // cent on a credited invoice, since credits come in whole cents.
+  spec cent = ordered.packs.size
+  spec exact = net.total.units * cent - net.units * ordered.price.units
+  claim (result == 0) == (exact == 0 or (net.is_credited and -cent < exact < cent))
+  claim -cent < exact - result.units * cent < cent
+
+  // Both totals are scaled by the order's pack size, so only the last step rounds.
+  difference = net.total.units * ordered.packs.size - net.units * ordered.price.units
+  if net.is_credited and difference.abs() < ordered.packs.size { return 0 }
+  cents = difference.abs().ceil_div(ordered.packs.size)
   Money.units(if difference < 0 { -cents } else { cents })
+}
+
+pub proof fn uncredited_prices_are_exact(ordered: Line, billed: Line) {
+  claim (price_gap(ordered, billed.uncredited()) == 0) == billed.has_same_unit_price(ordered)
 }

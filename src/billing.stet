@@ -103,7 +103,7 @@ pub fn invoice_rows(db: State, order: Order, viewer_id: Str) -> List<InvoiceRow>
       bill: invoice.bill,
       total: invoice.bill.line.total(),
       ordered: order.terms.line,
-      gap: price_gap(order.terms.line, invoice.bill.line),
+      gap: price_gap(order.terms.line, invoice.matched()),
       entered_at: invoice.entered.at,
       is_open: invoice.status is :open,
       stands: invoice.stands(),

@@ -43,7 +43,7 @@ pub spec fn is_row_of(order: Order, position: Int, row: InvoiceRow) -> Bool {
     and row.repeat?.reason == invoice.repeat_reason
     and row.total.units == invoice.bill.line.price.units * invoice.bill.line.packs.count
     and row.ordered == order.terms.line
-    and row.gap == price_gap(order.terms.line, invoice.bill.line)
+    and row.gap == price_gap(order.terms.line, invoice.matched())
     and row.is_open == (invoice.status is :open)
     and is_exact_match(order, position, row.found)
     and if row.is_open { shows_holds(row.stages, row.found) }

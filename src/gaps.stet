@@ -1,6 +1,7 @@
 // The invoices that wait for a buyer, because of their price or because they're over the order.
 import calls { Seen }
 import server/backend { Tx, User }
+import ../share/packs { price_gap }
 import ./access
 import ./billing { InvoiceId, InvoiceRow, Standing }
 import ./blanks
@@ -46,7 +47,7 @@ export mutation accept(edit db: State, edit tx: Tx, id: InvoiceId, reason: Reaso
     fail calls.invalid("{db.name_of(earlier.stamp.user_id)} has already accepted this price.")
   }
 
-  if invoice.bill.line.has_same_unit_price(order.terms.line) {
+  if price_gap(order.terms.line, invoice.matched()) == 0 {
     fail calls.invalid("This invoice is at the order's price, so there's no gap to accept.")
   }
 

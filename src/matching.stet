@@ -1,7 +1,7 @@
 // Shares out an order's delivered units among its invoices. A released invoice keeps the units that
 // were saved with it. The rest are shared out afresh each time, so a new delivery, a correction or
 // a voided invoice can't leave a stale match behind.
-import ../share/packs { Units }
+import ../share/packs { price_gap, Units }
 import ./matching_spec {
   all_units_from, all_units_short, all_unpaid_units, is_drawn, is_exact_match, is_fair_match,
   is_fully_matched, is_in_turn, is_left_after, is_used_up, left_on_order, released_from,
@@ -126,7 +126,7 @@ fn match_open(order: Order, invoice: Invoice, edit stock: List<Size>, edit unbil
     short_units: ordered - draws.sum(draw => Int(draw.units)),
     unordered_units: invoice.units() - ordered,
     has_price_gap: invoice.accepted_gap is none
-      and not invoice.bill.line.has_same_unit_price(order.terms.line),
+      and price_gap(order.terms.line, invoice.matched()) != 0,
     draws,
   }
 }

@@ -1,6 +1,8 @@
+import ../share/packs { Money }
 import ./order_rules
 import ./records {
-  Correction, Release, decision, delivery_of, draws_of, invoice_of, order_of, released_by, stamp,
+  Correction, Release, credit_of, decision, delivery_of, draws_of, invoice_of, order_of,
+  released_by, stamp,
 }
 
 test "units go to invoices in the order those were entered, even past one that's held" {
@@ -36,10 +38,29 @@ test "on a closed order, what hasn't arrived is no longer on order" {
   expect match_invoices(order) == [Match { draws: draws_of([(0, 6)]), unordered_units: 4 }]
 }
 
+test "a credited invoice keeps its place, and the units that it frees go to those behind it" {
+  var order = order_of(24)
+  (order.deliveries, order.invoices) = ([delivery_of(20)], [invoice_of(14), invoice_of(10)])
+  order.invoices[0].credits.push(credit_of(4, 3.99))
+  expect match_invoices(order) == [
+    Match { draws: draws_of([(0, 10)]), has_price_gap: true },
+    Match { draws: draws_of([(0, 10)]) },
+  ]
+}
+
 // ## Against a model that hands out one unit at a time
 
 type Few = Int where 1 <= it <= 6
-type Step = deliver(Few) | bill(Few) | release(Few) | void(Few) | lose_one(Few) | close_or_reopen
+
+type Step =
+  | deliver(Few)
+  | bill(Few)
+  | release(Few)
+  | void(Few)
+  | credit(Few, units: Few, is_cent_short: Bool)
+  | void_credit(Few)
+  | lose_one(Few)
+  | close_or_reopen
 
 test "any history matches as it would unit by unit" (size: Few, steps: List<Step>) {
   var order = order_of(size * 4)
@@ -87,7 +108,18 @@ fn take_step(edit order: Order, step: Step) {
     :deliver(units) => order.deliveries.push(delivery_of(units))
     :bill(units) => order.invoices.push(invoice_of(units))
     :close_or_reopen => order.is_closed = not order.is_closed
-    :release(_) | :void(_) if open.is_empty() => {}
+    :release(_) | :void(_) | :credit(_, _, _) | :void_credit(_) if open.is_empty() => {}
+    :credit(pick, units, is_cent_short) => {
+      at = open[pick % open.size]
+      if units >= net_by_hand(order.invoices[at]).0 { return }
+      cents = units * 100 - if is_cent_short { 1 } else { 0 }
+      order.invoices[at].credits.push(credit_of(units, Money.units(cents)))
+    }
+    :void_credit(pick) => {
+      at = open[pick % open.size]
+      first = order.invoices[at].credits.find_where(it => it.voided is none) else return
+      order.invoices[at].credits[first].voided = decision("cal")
+    }
     :void(pick) => order.invoices[open[pick % open.size]].status = :voided(decision("cal"))
     :release(pick) => {
       at = open[pick % open.size]
@@ -119,12 +151,27 @@ fn shelf_of(order: Order) -> List<Int> {
   shelf
 }
 
+// An invoice's units and cents.
+fn net_by_hand(invoice: Invoice) -> (Int, Int) {
+  var units: Int = invoice.bill.line.packs.count, cents = units * 100
+  for credit in invoice.credits {
+    if credit.voided is not none { continue }
+    units -= credit.note.units
+    cents -= credit.note.amount.units
+  }
+
+  (units, cents)
+}
+
 fn match_one_by_one(order: Order) -> List<Match> {
-  var shelf = shelf_of(order), billed = order.released_units(), matches = List<Match>()
+  var shelf = shelf_of(order), matches = List<Match>()
+  var billed = order.invoices.filter(it => it.status is :released(_)).sum(it => net_by_hand(it).0)
   for invoice in order.invoices {
     var found = Match {}
     if invoice.status is :released(release) { found.draws = release.draws }
-    for _ in 0..invoice.open_units() {
+    (units, cents) = if invoice.status is :open { net_by_hand(invoice) } else { (0, 0) }
+    found.has_price_gap = cents != units * 100
+    for _ in 0..units {
       billed += 1
       if billed > order.terms.line.units() or (order.is_closed and shelf.is_empty()) {
         found.unordered_units += 1

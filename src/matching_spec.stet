@@ -98,7 +98,14 @@ pub spec fn all_units_short(order: Order) -> Int {
 }
 
 pub spec fn has_agreed_price(order: Order, invoice: Invoice) -> Bool {
-  invoice.accepted_gap is not none or invoice.bill.line.has_same_unit_price(order.terms.line)
+  invoice.accepted_gap is not none or is_at_order_price(order, invoice)
+}
+
+// Its net total is what its net units cost on the order, or with a credit, within a cent of that.
+pub spec fn is_at_order_price(order: Order, invoice: Invoice) -> Bool {
+  (net, cent) = (invoice.matched(), order.terms.line.packs.size)
+  difference = net.total.units * cent - net.units * order.terms.line.price.units
+  difference == 0 or (net.is_credited and -cent < difference < cent)
 }
 
 // This leaves no choice in any of a Match's figures.
@@ -156,7 +163,7 @@ pub spec fn is_fair_match(order: Order, position: Int, found: Match) -> Bool {
   invoice = order.invoices[position]
   needed = units_ahead(order, position) + invoice.units()
   if invoice.status is :open and not found.is_held() {
-    (invoice.accepted_gap is not none or invoice.bill.line.has_same_unit_price(order.terms.line))
+    has_agreed_price(order, invoice)
       and units_in(found.draws) == invoice.units()
       and every draw in found.draws { draw.delivery < order.deliveries.size }
       and every at in 0..order.deliveries.size {

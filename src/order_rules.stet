@@ -62,8 +62,9 @@ fn units_drawn(draws: [Draw], delivery: Int) -> Int {
 pub fn pays_only_agreed_prices(order: Order) -> Bool {
   order.invoices.all(invoice => {
     if invoice.status is not :released(_) or invoice.accepted_gap is not none { return true }
-    (ordered, billed) = (order.terms.line, invoice.bill.line)
-    billed.price * ordered.packs.size == ordered.price * billed.packs.size
+    (ordered, net) = (order.terms.line, invoice.matched())
+    difference = net.total.units * ordered.packs.size - net.units * ordered.price.units
+    difference == 0 or (net.is_credited and difference.abs() < ordered.packs.size)
   })
 }
 
@@ -339,7 +340,8 @@ fn all_invoice_changes(was: Order, now: Order, rule: fn(Invoice, Invoice) -> Boo
     if at < was.invoices.size {
       rule(was.invoices[at], invoice)
     } else {
-      rule(Invoice { ..invoice, accepted_gap: none, status: :open }, invoice)
+      (bill, entered, repeat_reason) = (invoice.bill, invoice.entered, invoice.repeat_reason)
+      rule(Invoice { bill, entered, repeat_reason }, invoice)
     }
   }
 }

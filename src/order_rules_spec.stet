@@ -139,8 +139,8 @@ pub proof fn gap_never_moves(was: Order, now: Order, actor: Actor, position: Siz
   require position < was.invoices.size and was.invoices[position].stands()
 
   claim now.invoices.get(position) is some(invoice)
-    and price_gap(now.terms.line, invoice.bill.line)
-      == price_gap(was.terms.line, was.invoices[position].bill.line)
+    and price_gap(now.terms.line, invoice.matched())
+      == price_gap(was.terms.line, was.invoices[position].matched())
 }
 
 // It takes two people to pay any price but the order's.
@@ -150,7 +150,7 @@ pub proof fn nobody_pays_a_gap_alone(was: Order, now: Order, actor: Actor, posit
 
   spec invoice = now.invoices[position]
   claim if invoice.status is :released(release)
-      and price_gap(now.terms.line, invoice.bill.line) != 0 {
+      and price_gap(now.terms.line, invoice.matched()) != 0 {
     invoice.accepted_gap is some(acceptance) and acceptance.stamp.user_id != release.stamp.user_id
   }
 }

@@ -6,7 +6,7 @@
 // change both sides. Their claims are there to notice that.
 import time
 import unicode
-import ../share/packs { Line, Packs, Units }
+import ../share/packs { Amount, Line, Money, Net, Packs, Units }
 
 // A form shows the message that follows each `where`.
 pub type Name = Text
@@ -65,6 +65,20 @@ pub data Release { stamp: Stamp, draws: List<Draw> }
 
 pub type Status = open | released(Release) | rejected(Decision) | voided(Decision)
 
+// What the supplier takes off an invoice.
+pub data CreditNote { number: Reference, units: Units, amount: Amount }
+
+pub data Credit { note: CreditNote, entered: Stamp, voided: Decision? = none }
+
+// A voided credit counts for nothing.
+pub fn Credit.units(self) -> Int {
+  if @voided is none { @note.units } else { 0 }
+}
+
+pub fn Credit.cents(self) -> Int {
+  if @voided is none { @note.amount.units } else { 0 }
+}
+
 pub data Invoice {
   bill: Bill,
   entered: Stamp,
@@ -73,13 +87,60 @@ pub data Invoice {
 
   // If it was a possible repeat, why whoever entered it took it for a different invoice.
   repeat_reason: Reason? = none,
-}
 
+  // Those that were entered while it was open, which it's matched and released with.
+  credits: List<Credit> = [],
+
+  // Those that were entered after its release, which are for money alone.
+  later_credits: List<Credit> = [],
+
+  // The acceptances that a credit has ended.
+  ended_acceptances: List<Decision> = [],
+}
+  // Credits never exceed their invoice.
+  where credits.sum(it => it.units()) < bill.line.units()
+    and credits.sum(it => it.cents()) + later_credits.sum(it => it.cents())
+      <= bill.line.total().units
+    and (later_credits.is_empty() or status is :released(_))
+
+// Its net units.
 pub fn Invoice.units(self) -> Units {
-  claim result == @bill.line.packs.count * @bill.line.packs.size and result > 0
+  claim never panics
+  claim result > 0
+    and result
+      == @bill.line.packs.count * @bill.line.packs.size
+        - @credits.sum(it => if it.voided is none { Int(it.note.units) } else { 0 })
 
-  @bill.line.units()
+  @bill.line.units() - @credits.sum(it => it.units())
 }
+
+// The net figures that it's matched on, or was when it was released.
+pub fn Invoice.matched(self) -> Net {
+  claim never panics
+  claim result.units == @units()
+  claim result.total.units
+    == @bill.line.price.units * @bill.line.packs.count
+      - @credits.sum(it => if it.voided is none { it.note.amount.units } else { 0 })
+  claim result.is_credited == any credit in @credits { credit.voided is none }
+
+  Net {
+    units: @units(),
+    total: @bill.line.total() - Money.units(@credits.sum(it => it.cents())),
+    is_credited: @credits.any(it => it.voided is none),
+  }
+}
+
+pub fn Invoice.net_total(self) -> Money {
+  claim result >= 0
+    and result.units
+      == @matched().total.units
+        - @later_credits.sum(it => if it.voided is none { it.note.amount.units } else { 0 })
+
+  @matched().total - Money.units(@later_credits.sum(it => it.cents()))
+}
+
+// They're in the order entered, so a position here is a credit's id.
+pub fn Invoice.all_credits(self) -> List<Credit> { @credits + @later_credits }
 
 pub fn Invoice.open_units(self) -> Units {
   claim match @status {

@@ -26,6 +26,10 @@ pub fn invoice_of(
   Invoice { bill: Bill { number, line: line(units, 1, price), due_on: day }, entered: stamp(clerk) }
 }
 
+pub fn credit_of(units: Units, amount: Amount, clerk: Str = "cal", number: Str = "CN") -> Credit {
+  Credit { note: CreditNote { number, units, amount }, entered: stamp(clerk) }
+}
+
 // Each pair is a delivery's position and a number of its units.
 pub fn draws_of(pairs: [(Int, Int)]) -> List<Draw> {
   pairs.map(((delivery, units)) => Draw { delivery, units })
@@ -52,4 +56,16 @@ test "a rejected or voided invoice counts as neither open nor released" {
   order.invoices[2].status = :rejected(decision("bea"))
   order.invoices[3].status = :voided(decision("cal"))
   expect (order.open_units(), order.released_units(), order.unbilled_units()) == (1, 2, 17)
+}
+
+test "an invoice's net figures leave out its voided credits, and its match those after release" {
+  var invoice = invoice_of(10)
+  invoice.credits.push(Credit { ..credit_of(9, 9.00), voided: decision("cal") })
+  expect invoice.matched() == Net { units: 10, total: 10.00, is_credited: false }
+
+  invoice.credits.extend([credit_of(2, 0), credit_of(1, 3.50)])
+  invoice.status = released_by("cal", [(0, 7)])
+  invoice.later_credits.push(credit_of(0, 6.50))
+  expect invoice.matched() == Net { units: 7, total: 6.50, is_credited: true }
+  expect invoice.net_total() == 0
 }

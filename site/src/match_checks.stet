@@ -5,7 +5,7 @@ import ../../src/matching { Match }
 import ./words { unit_price, unit_price_beside, units }
 
 pub view MatchChecks(ordered: Line, billed: Line, found: Match) {
-  live gap = price_gap(ordered, billed)
+  live gap = price_gap(ordered, billed.uncredited())
   live on_order = billed.units() - found.unordered_units
   live which_units = if found.unordered_units == 0 {
     "its {units(@on_order)}"
