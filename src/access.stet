@@ -139,7 +139,7 @@ pub type OwnPart = recorded_delivery(note_number: Text) | accepted_gap
 
 pub fn own_part(order: Order, invoice: Invoice, draws: [Draw], user_id: Str) -> OwnPart? {
   claim (result is not none)
-    == (invoice.accepted_gap?.stamp.user_id == user_id or any draw in draws {
+    == (invoice.was_accepted_by(user_id) or any draw in draws {
       order.deliveries.get(draw.delivery)?.recorded.user_id == user_id
     })
 
@@ -148,7 +148,7 @@ pub fn own_part(order: Order, invoice: Invoice, draws: [Draw], user_id: Str) -> 
     return :recorded_delivery(order.deliveries[draw.delivery].receipt.note_number)
   }
 
-  if invoice.accepted_gap?.stamp.user_id == user_id { :accepted_gap } else { none }
+  if invoice.was_accepted_by(user_id) { :accepted_gap } else { none }
 }
 
 pub fn check_may_release(order: Order, invoice: Invoice, draws: [Draw], user_id: Str) {

@@ -152,7 +152,7 @@ pub spec fn relies_on_delivery_by(order: Order, position: Int, user_id: Str) -> 
 pub spec fn may_release(order: Order, position: Int, user_id: Str) -> Bool {
   is_fully_matched(order, position)
     and not relies_on_delivery_by(order, position, user_id)
-    and order.invoices[position].accepted_gap?.stamp.user_id != user_id
+    and not order.invoices[position].was_accepted_by(user_id)
 }
 
 // ## What makes a match fair

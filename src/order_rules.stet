@@ -6,7 +6,7 @@ import ./order_rules_spec {
   adds_only_new_notes, come_next, is_backed_by_deliveries, is_new_note, is_within_order,
   keeps_the_queue, spends_units_once, uses_deliveries_in_turn,
 }
-import ./records { Bill, Delivery, Draw, Invoice, Order, Receipt, Stamp }
+import ./records { Bill, Credit, Delivery, Draw, Invoice, Order, Receipt, Stamp }
 import ./spelling
 
 // Whoever is making a change and when, with the jobs that they had before it.
@@ -83,7 +83,7 @@ pub fn recorder_does_not_release(was: Order, now: Order, actor: Actor) -> Bool {
 pub fn acceptor_does_not_release(was: Order, now: Order, actor: Actor) -> Bool {
   all_invoice_changes(was, now, (before, after) => {
     if before.status is not :open or after.status is not :released(_) { return true }
-    after.accepted_gap?.stamp.user_id != actor.stamp.user_id
+    not after.was_accepted_by(actor.stamp.user_id)
   })
 }
 
@@ -149,6 +149,52 @@ fn units_waiting(order: Order, position: Int) -> Int {
 
 // An invoice that this change adds counts as having been open.
 fn was_open(was: Order, at: Int) -> Bool { (was.invoices.get(at)?.status else :open) is :open }
+
+// ## Credits
+
+// So an acceptance that stands is of just the net figures that the invoice has.
+pub fn credits_end_acceptances(was: Order, now: Order) -> Bool {
+  all_invoice_changes(was, now, (before, after) => {
+    before.status is not :open
+      or after.credits == before.credits
+      or (after.accepted_gap is none and after.status is :open)
+  })
+}
+
+pub fn credits_take_something_off(was: Order, now: Order) -> Bool {
+  all_invoice_changes(was, now, (before, after) => {
+    every at in before.credits.size..after.credits.size {
+      after.credits[at].note.units > 0 or after.credits[at].note.amount > 0
+    }
+      and every at in before.later_credits.size..after.later_credits.size {
+        after.later_credits[at].note.units == 0 and after.later_credits[at].note.amount > 0
+      }
+  })
+}
+
+// Only new credits need testing, since one that has stopped counting never will again.
+pub fn new_credit_numbers(was: Order, now: Order) -> List<Text> {
+  var numbers = List<Text>()
+  for at, invoice in now.invoices {
+    earlier = was.invoices.get(at)?.all_credits().size else 0
+    for position, credit in invoice.all_credits() {
+      if position >= earlier { numbers.push(credit.note.number) }
+    }
+  }
+
+  numbers
+}
+
+pub fn count_credits(order: Order, number: Str) -> Int {
+  key = spelling.key_of(number)
+  order.invoices.sum(invoice => {
+    if not invoice.stands() { return 0 }
+    Int(
+      invoice.all_credits()
+        .count(it => it.voided is none and spelling.key_of(it.note.number) == key)
+    )
+  })
+}
 
 // ## Paperwork and deals
 
@@ -242,6 +288,11 @@ fn blank_fields(order: Order) -> List<Text> {
     if invoice.status is :rejected(ending) | :voided(ending) and is_blank(ending.reason) {
       blank.push("ending {at}")
     }
+
+    for position, credit in invoice.all_credits() {
+      if is_blank(credit.note.number) { blank.push("credit {at}.{position}") }
+      if is_blank(credit.voided?.reason) { blank.push("voided credit {at}.{position}") }
+    }
   }
 
   blank
@@ -305,6 +356,25 @@ pub fn only_clerks_handle_invoices(was: Order, now: Order, actor: Actor) -> Bool
   })
 }
 
+pub fn only_clerks_handle_credits(was: Order, now: Order, actor: Actor) -> Bool {
+  all_invoice_changes(was, now, (before, after) => {
+    made_credit_changes(actor, before.credits, after.credits)
+      and made_credit_changes(actor, before.later_credits, after.later_credits)
+  })
+}
+
+fn made_credit_changes(actor: Actor, was: [Credit], now: [Credit]) -> Bool {
+  every at, credit in now {
+    if at >= was.size {
+      actor.is_clerk and actor.signed(credit.entered) and credit.voided is none
+    } else if was[at].voided is none and credit.voided is some(voiding) {
+      actor.is_clerk and actor.signed(voiding.stamp)
+    } else {
+      true
+    }
+  }
+}
+
 // ## The record
 
 pub fn nothing_is_erased(was: Order, now: Order) -> Bool {
@@ -326,10 +396,43 @@ fn keeps_delivery(was: Delivery, now: Delivery) -> Bool {
 }
 
 fn keeps_invoice(was: Invoice, now: Invoice) -> Bool {
-  if was.status is not :open { return now == was }
-  now.bill == was.bill
-    and now.entered == was.entered
-    and now.repeat_reason == was.repeat_reason
+  if now.bill != was.bill or now.entered != was.entered or now.repeat_reason != was.repeat_reason {
+    return false
+  }
+
+  if was.status is :open {
+    return keeps_credits(was.credits, now.credits)
+      and now.later_credits.is_empty()
+      and keeps_acceptances(was, now)
+  }
+
+  // Only a released invoice can have later credits.
+  now.status == was.status
+    and now.credits == was.credits
+    and now.accepted_gap == was.accepted_gap
+    and now.ended_acceptances == was.ended_acceptances
+    and keeps_credits(was.later_credits, now.later_credits)
+}
+
+fn keeps_credits(was: [Credit], now: [Credit]) -> Bool {
+  every at, credit in was {
+    now.get(at) is some(kept)
+      and kept.note == credit.note
+      and kept.entered == credit.entered
+      and (credit.voided is none or kept.voided == credit.voided)
+  }
+}
+
+// Only a credit ends an acceptance, which then joins those that ended before it.
+fn keeps_acceptances(was: Invoice, now: Invoice) -> Bool {
+  earlier = was.ended_acceptances
+  if was.accepted_gap is some(acceptance) and now.credits != was.credits {
+    return now.ended_acceptances.size == earlier.size + 1
+      and now.ended_acceptances[earlier.size] == acceptance
+      and every at, ended in earlier { now.ended_acceptances[at] == ended }
+  }
+
+  now.ended_acceptances == earlier
     and (was.accepted_gap is none or now.accepted_gap == was.accepted_gap)
 }
 

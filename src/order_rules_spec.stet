@@ -25,6 +25,9 @@ pub spec fn follows_rules(was: Order, now: Order, actor: Actor) -> Bool {
     and order_rules.only_buyers_settle_gaps(was, now, actor)
     and order_rules.only_the_warehouse_counts(was, now, actor)
     and order_rules.only_clerks_handle_invoices(was, now, actor)
+    and order_rules.only_clerks_handle_credits(was, now, actor)
+    and order_rules.credits_take_something_off(was, now)
+    and order_rules.credits_end_acceptances(was, now)
     and order_rules.nothing_is_erased(was, now)
 }
 

@@ -17,7 +17,7 @@ import ./records { Bill, Decision, Invoice, Order, Reason, Stamp }
 import ./repeats { EarlierInvoice, Warning }
 import ./repeats_spec { is_explained, may_repeat_invoice }
 import ./searches
-import ./state { invoice_key, only_order_changed, State }
+import ./state { paper_key, only_order_changed, State }
 
 export query open_invoices(user: User, db: State) -> List<InvoiceRow> {
   claim succeeds == db.has_job(user.id, :clerk)
@@ -117,7 +117,7 @@ export mutation enter(
 }
 
 fn check_not_entered(db: State, supplier: Str, bill: Bill) {
-  entered_on = db.orders.all_with_key(it => it.invoice, invoice_key(supplier, bill.number)).keys()
+  entered_on = db.orders.all_with_key(it => it.invoice, paper_key(supplier, bill.number)).keys()
   number = entered_on.first() else return
   fail calls.invalid(
     "That invoice from {supplier} has already been entered, on {order_name(number)}.",

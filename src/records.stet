@@ -160,6 +160,16 @@ pub fn Invoice.released_units(self) -> Units {
   if @status is :released(_) { @units() } else { 0 }
 }
 
+// Whether they've ever accepted a gap on it.
+pub fn Invoice.was_accepted_by(self, user_id: Str) -> Bool {
+  claim result
+    == (@accepted_gap?.stamp.user_id == user_id
+      or any ended in @ended_acceptances { ended.stamp.user_id == user_id })
+
+  @accepted_gap?.stamp.user_id == user_id
+    or @ended_acceptances.any(it => it.stamp.user_id == user_id)
+}
+
 // Whether it has been paid or may yet be.
 pub fn Invoice.stands(self) -> Bool {
   // Its units count just once if it stands, and otherwise not at all.

@@ -34,6 +34,7 @@ pub data OrderIndexes {
   invoice: store.Index<(Text, Text)>,
   alike_invoice: store.Index<Text>,
   alike_note: store.Index<(Text, Text, Text)>,
+  credit: store.Index<(Text, Text)>,
 }
 
 pub OrderIndexes is store.Indexes<Int, Private<Order>> {
@@ -79,12 +80,15 @@ pub OrderIndexes is store.Indexes<Int, Private<Order>> {
       if invoice.stands() {
         @invoice.add((supplier, spelling.key_of(invoice.bill.number)))
         @alike_invoice.add(spelling.alike_key(invoice.bill.number))
+        for credit in invoice.all_credits() {
+          if credit.voided is none { @credit.add((supplier, spelling.key_of(credit.note.number))) }
+        }
       }
     }
   }
 }
 
-pub fn invoice_key(supplier: Str, number: Str) -> (Text, Text) {
+pub fn paper_key(supplier: Str, number: Str) -> (Text, Text) {
   (spelling.key_of(supplier), spelling.key_of(number))
 }
 
@@ -243,6 +247,21 @@ pub State is saved_state.Stored {
     )
     tx.guard_rule("only a clerk enters, voids or releases an invoice", by_clerk)
 
+    credits_by_clerk = all_order_changes(
+      before,
+      after,
+      reader,
+      (was, now) => order_rules.only_clerks_handle_credits(was, now, actor),
+    )
+    tx.guard_rule("only a clerk enters or voids a credit", credits_by_clerk)
+
+    take_something =
+      all_order_changes(before, after, reader, order_rules.credits_take_something_off)
+    tx.guard_rule("a credit takes something off, and after release only money", take_something)
+
+    end_acceptances = all_order_changes(before, after, reader, order_rules.credits_end_acceptances)
+    tx.guard_rule("a credit leaves an open invoice open, with no acceptance", end_acceptances)
+
     by_another = all_order_changes(
       before,
       after,
@@ -297,6 +316,10 @@ pub State is saved_state.Stored {
       (was, now) => new_invoices_are_only_here(after, was, now),
     )
     tx.guard_rule("a supplier's invoice is on one order only", are_on_one_order)
+
+    credits_are_new =
+      all_order_changes(before, after, reader, (was, now) => credits_count_once(after, was, now))
+    tx.guard_rule("a supplier's credit counts once", credits_are_new)
 
     invoices_explained = all_order_changes(
       before,
@@ -372,9 +395,16 @@ pub fn State.actor(self, tx: saved_state.Tx) -> Actor {
 // that doesn't never will again.
 fn new_invoices_are_only_here(after: State, was: Order, now: Order) -> Bool {
   every at in was.invoices.size..now.invoices.size {
-    paper = invoice_key(now.terms.supplier, now.invoices[at].bill.number)
+    paper = paper_key(now.terms.supplier, now.invoices[at].bill.number)
     after.orders.count_by(it => it.invoice, paper) <= 1
   }
+}
+
+fn credits_count_once(after: State, was: Order, now: Order) -> Bool {
+  order_rules.new_credit_numbers(was, now).all(number => {
+    order_rules.count_credits(now, number) <= 1
+      and after.orders.count_by(it => it.credit, paper_key(now.terms.supplier, number)) <= 1
+  })
 }
 
 fn repeated_invoices_have_reasons(after: State, reader: Reader, was: Order, now: Order) -> Bool {

@@ -1,8 +1,8 @@
 // These tests break each rule in `State.rules` on purpose. The mutations never do, so nothing else
 // would notice if a rule were weakened or removed. The same works for a rule that you add.
 import ./records {
-  Amendment, Correction, Decision, Delivery, Invoice, Reason, Status, decision, delivery_of,
-  invoice_of, order_of, released_by, stamp,
+  Amendment, Correction, Credit, Decision, Delivery, Invoice, Reason, Status, credit_of, decision,
+  delivery_of, invoice_of, order_of, released_by, stamp,
 }
 
 // Returns whether the rules let `user_id` make this edit to an empty State.
@@ -403,4 +403,146 @@ test "nothing is erased" {
 test "an order is saved under its own number" {
   rule = "an order is saved under its own number"
   expect broken_by("bea", each(none, some(sample_order())), order => { order.number = 2 }) == rule
+}
+
+// ## Credits
+
+// A-1 was released with CN-1 and then given CN-2. A-2 is open with CN-3, and Bea accepted its gap.
+fn credited_order() -> Order {
+  var order = sample_order()
+  order.invoices[0].credits.push(credit_of(1, 1.00, number: "CN-1"))
+  order.invoices[0].status = released_by("cal", [(0, 9)])
+  order.invoices[0].later_credits.push(credit_of(0, 1.00, number: "CN-2"))
+  order.invoices[1].credits.push(credit_of(2, 1.00, number: "CN-3"))
+  order.invoices[1].accepted_gap = decision("bea")
+  order
+}
+
+fn end_acceptance(edit invoice: Invoice) {
+  if invoice.accepted_gap.take() is some(ended) { invoice.ended_acceptances.push(ended) }
+}
+
+fn crediting(user_id: Str, at: Int, credit: Credit, was: Order = credited_order()) -> Text {
+  broken_by(user_id, was, order => {
+    if order.invoices[at].status is :released(_) {
+      return order.invoices[at].later_credits.push(credit)
+    }
+
+    order.invoices[at].credits.push(credit)
+    end_acceptance(edit order.invoices[at])
+  })
+}
+
+fn voiding_credit(user_id: Str, at: Int, voiding: Decision, was: Order = credited_order()) -> Text {
+  broken_by(user_id, was, order => {
+    if order.invoices[at].status is :released(_) {
+      order.invoices[at].later_credits[0].voided = voiding
+    } else {
+      order.invoices[at].credits[0].voided = voiding
+      end_acceptance(edit order.invoices[at])
+    }
+  })
+}
+
+test "only a clerk enters or voids a credit, in their own name" {
+  rule = "only a clerk enters or voids a credit"
+  at = each(0, 1)
+  for (user_id, signer, broken) in [
+    ("cal", "cal", ""),
+    ("max", "cal", rule),
+    ("bea", "bea", rule),
+  ] {
+    expect crediting(user_id, at, credit_of(0, 1.00, signer)) == broken
+    expect voiding_credit(user_id, at, decision(signer)) == broken
+  }
+}
+
+test "a credit takes something off, and after release only money" {
+  rule = "a credit takes something off, and after release only money"
+  expect crediting("cal", each(0, 1), credit_of(0, 0)) == rule
+  expect crediting("cal", 0, credit_of(1, 1.00)) == rule
+  expect crediting("cal", 1, credit_of(1, 0)) == ""
+}
+
+test "a credit's number, and the reason for voiding it, aren't left blank" {
+  (rule, at) = ("no name, number or reason is left blank", each(0, 1))
+  expect crediting("cal", at, credit_of(0, 1.00, number: unseen)) == rule
+  expect voiding_credit("cal", at, unexplained("cal")) == rule
+}
+
+test "a credit ends an acceptance, which is kept, and nothing else does" {
+  rule = "a credit leaves an open invoice open, with no acceptance"
+  (was, credit) = (credited_order(), credit_of(0, 1.00))
+  expect broken_by("cal", was, order => order.invoices[1].credits.push(credit)) == rule
+  expect broken_by("cal", was, order => { order.invoices[1].credits[0].voided = decision("cal") })
+    == rule
+  expect broken_by("cal", was, order => end_acceptance(edit order.invoices[1]))
+    == "nothing is erased"
+  expect broken_by("cal", was, order => {
+    order.invoices[1].credits.push(credit)
+    order.invoices[1].accepted_gap = none
+  }) == "nothing is erased"
+}
+
+test "an ended acceptance pays for no gap, and still bars whoever gave it" {
+  var order = credited_order()
+  order.invoices[1].accepted_gap = decision("cal")
+  end_acceptance(edit order.invoices[1])
+  draws = [(0, 1), (1, 7)]
+  expect releasing("cal", 1, draws, order)
+    == "whoever accepted an invoice's price gap can't release it"
+
+  order.invoices[1].ended_acceptances = [decision("bea")]
+  expect releasing("cal", 1, draws, order) == "we pay only a price that a buyer agreed to"
+  order.invoices[1].credits.push(credit_of(0, 1.00))
+  expect releasing("cal", 1, draws, order) == ""
+  expect releasing("cal", 1, [(0, 1), (1, 9)], order) == "we pay only for what we received"
+}
+
+test "no credit is erased, and one is final once its invoice has ended with it" {
+  rule = "nothing is erased"
+  var was = credited_order()
+  expect broken_by("cal", was, order => { order.invoices[0].credits[0].voided = decision("cal") })
+    == rule
+  expect broken_by("cal", was, order => order.invoices[0].credits.push(credit_of(1, 1.00))) == rule
+  expect broken_by("cal", was, order => order.invoices[0].later_credits.clear()) == rule
+
+  was.invoices[1].accepted_gap = none
+  expect broken_by("cal", was, order => { order.invoices[1].credits[0].note.amount = 2.00 }) == rule
+
+  was.invoices[0].later_credits[0].voided = decision("cal")
+  expect broken_by("cal", was, order => { order.invoices[0].later_credits[0].voided = none })
+    == rule
+
+  was.invoices[1].status = each(Status.voided(decision("cal")), :rejected(decision("bea")))
+  expect crediting("cal", 1, credit_of(0, 1.00), was) == rule
+  expect voiding_credit("cal", 1, decision("cal"), was) == rule
+}
+
+test "a supplier's credit counts once, unless it or its invoice no longer does" {
+  rule = "a supplier's credit counts once"
+  expect crediting(
+    "cal",
+    each(0, 1),
+    credit_of(0, 1.00, number: each("cn-1", "CN\u{2011}2", "CN-3")),
+  ) == rule
+
+  var was = credited_order()
+  was.invoices[0].later_credits[0].voided = decision("cal")
+  was.invoices[1].status = :rejected(decision("bea"))
+  expect crediting("cal", 0, credit_of(0, 1.00, number: each("CN-2", "CN-3", "CN 1", "A-1")), was)
+    == ""
+}
+
+test "a supplier's credit is on one order only" {
+  var before = State {}, order = Order { ..sample_order(), number: 2 }
+  before.jobs.put("cal", [:clerk])
+  before.save_order(1, credited_order())
+  before.save_order(2, order)
+
+  var after = copy before, tx = saved_state.fake_tx("cal", Moment.epoch())
+  order.invoices[0].credits.push(credit_of(0, 1.00, number: each("cn-1", "cn-2", "cn-3")))
+  after.save_order(2, order)
+  saved_state.run_rules(before, after, edit tx)
+  expect tx.broken_rule is some(broken) and "{broken.text()}" == "a supplier's credit counts once"
 }
