@@ -6,7 +6,7 @@ import ../share/job { Job }
 import ../share/packs { line }
 import ./billing { Standing }
 import ./deliveries { Count }
-import ./gaps
+import ./gaps { Gap }
 import ./main { play }
 import ./orders { OrderBooks, OrderSheet }
 import ./payables
@@ -43,8 +43,12 @@ test "every move is either made or refused with a reason" (moves: [(Bool, Move);
     // Just what a person's screen offers to release can be released by them.
     for person in pair {
       for invoice in books(person.send(Server.orders.one(number))).invoices {
-        releasing =
-          Server.payables.release(Seen.of(Standing { id: invoice.id, found: invoice.found }))
+        releasing = Server.payables.release(Seen.of(Standing {
+          id: invoice.id,
+          net: invoice.matched,
+          found: invoice.found,
+        }))
+
         is_offered = invoice.stages == [:ready] and invoice.own_part is none
         expect (person.post_call(releasing).status() == 200) == is_offered
       }
@@ -71,7 +75,11 @@ fn make(person: TestClient, move: Move, new_number: Str, sheet: OrderSheet) -> R
     }
     :decide(place, verdict) => {
       invoice = try seen.invoices.get(place - 1)
-      decide(person, verdict, Standing { id: invoice.id, found: invoice.found })
+      decide(person, verdict, Standing {
+        id: invoice.id,
+        net: invoice.matched,
+        found: invoice.found,
+      })
     }
     :lose_one(place) => {
       units = (try sheet.deliveries.get(place - 1)).units
@@ -89,7 +97,7 @@ fn make(person: TestClient, move: Move, new_number: Str, sheet: OrderSheet) -> R
 fn decide(person: TestClient, verdict: Verdict, standing: Standing) -> Reply {
   person.post_call(match verdict {
     :release => Server.payables.release(Seen.of(standing))
-    :accept => Server.gaps.accept(standing.id, "Fine")
+    :accept => Server.gaps.accept(Seen.of(Gap { id: standing.id, net: standing.net }), "Fine")
     :reject => Server.gaps.reject(Seen.of(standing), "No")
     :void => Server.payables.void(standing.id, "Typo")
   })

@@ -1,7 +1,7 @@
 // Invoices as buyers and clerks see them.
 import calls
 import fields
-import ../share/packs { Line, Money, price_gap }
+import ../share/packs { Line, Money, Net, price_gap }
 import ./access { OwnPart, Viewer }
 import ./desks_spec { is_row_of, lists_open_invoices, lists_open_of, shows_holds }
 import ./goods { OrderLabel }
@@ -12,8 +12,8 @@ import ./state { State }
 
 pub data InvoiceId { order: Int, position: Int }
 
-// An invoice's own figures never change, so this is all that a decision about it depends on.
-pub data Standing { id: InvoiceId, found: Match }
+// What an invoice bills never changes, so this is all that a decision about it depends on.
+pub data Standing { id: InvoiceId, net: Net, found: Match }
 
 pub type Stage = ready | price_gap | over_order | short | released | rejected | voided
 
@@ -25,7 +25,8 @@ pub data InvoiceRow {
   link_text: Text,  // Its number, unless that was saved with nothing visible in it.
   label: OrderLabel,
   bill: Bill,
-  total: Money,
+  total: Money,  // net of all its credits
+  matched: Net,  // This leaves out the credits that came after its release.
   ordered: Line,
   gap: Money,
   found: Match,
@@ -101,7 +102,8 @@ pub fn invoice_rows(db: State, order: Order, viewer_id: Str) -> List<InvoiceRow>
       },
       label: goods.label_of(order),
       bill: invoice.bill,
-      total: invoice.bill.line.total(),
+      total: invoice.net_total(),
+      matched: invoice.matched(),
       ordered: order.terms.line,
       gap: price_gap(order.terms.line, invoice.matched()),
       entered_at: invoice.entered.at,

@@ -66,7 +66,7 @@ fn refusals(team: Team, text: Str) -> List<Text> {
     refusal(() => team.deliver(1001, text, 1)),
     refusal(() => { _ = team.bill(1001, text, line(1, 1, 2.00)) }),
     refusal(() => team.warehouse.send(Server.deliveries.correct(counted, 9, text))),
-    refusal(() => team.buyer.send(Server.gaps.accept(ids[0], text))),
+    refusal(() => team.buyer.send(Server.gaps.accept(team.gap(ids[0]), text))),
     refusal(() => team.buyer.send(Server.gaps.reject(team.seen(ids[1]), text))),
     refusal(() => team.clerk.send(Server.payables.void(ids[2], text))),
     refusal(() => { _ = team.bill_anyway(1001, "A 1", line(1, 1, 2.00), text) }),

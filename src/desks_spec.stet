@@ -41,7 +41,8 @@ pub spec fn is_row_of(order: Order, position: Int, row: InvoiceRow) -> Bool {
     and row.label.supplier == order.terms.supplier
     and row.bill == invoice.bill
     and row.repeat?.reason == invoice.repeat_reason
-    and row.total.units == invoice.bill.line.price.units * invoice.bill.line.packs.count
+    and row.total == invoice.net_total()
+    and row.matched == invoice.matched()
     and row.ordered == order.terms.line
     and row.gap == price_gap(order.terms.line, invoice.matched())
     and row.is_open == (invoice.status is :open)

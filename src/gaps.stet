@@ -1,7 +1,7 @@
 // The invoices that wait for a buyer, because of their price or because they're over the order.
 import calls { Seen }
 import server/backend { Tx, User }
-import ../share/packs { price_gap }
+import ../share/packs { Net, price_gap }
 import ./access
 import ./billing { InvoiceId, InvoiceRow, Standing }
 import ./blanks
@@ -30,16 +30,21 @@ export query waiting(user: User, db: State) -> List<InvoiceRow> {
   billing.open_invoices(db, viewer).filter(invoice => invoice.found.needs_buyer())
 }
 
-// This needs no Seen, since neither price can change while the invoice is open (`gap_never_moves`).
-export mutation accept(edit db: State, edit tx: Tx, id: InvoiceId, reason: Reason) {
-  // It accepts the gap on just the invoice that was asked for.
+// What a buyer goes by when they accept a gap. The order's price can't change while the invoice is
+// open (`only_credits_move_a_gap`), and its deliveries don't matter.
+pub data Gap { id: InvoiceId, net: Net }
+
+export mutation accept(edit db: State, edit tx: Tx, seen: Seen<Gap>, reason: Reason) {
+  // It accepts the gap on just the invoice that was asked for, at the net figures that they saw.
   claim if succeeds {
     decision = Decision { stamp: Stamp { user_id: tx.user_id, at: tx.now }, reason }
-    only_order_changed(old db, db, id.order, (was, now) => {
-      accepts_only(was, now, id.position, decision)
+    only_order_changed(old db, db, seen.value.id.order, (was, now) => {
+      accepts_only(was, now, seen.value.id.position, decision)
+        and was.invoices.get(seen.value.id.position)?.matched() == seen.value.net
     })
   }
 
+  id = seen.value.id
   var order = access.order_to_change(db, tx, :settle_gaps, id.order)
   billing.check_open(db, order, id.position)
   invoice = order.invoices[id.position]
@@ -51,17 +56,19 @@ export mutation accept(edit db: State, edit tx: Tx, id: InvoiceId, reason: Reaso
     fail calls.invalid("This invoice is at the order's price, so there's no gap to accept.")
   }
 
+  seen.check_unchanged(Gap { id, net: invoice.matched() })
   blanks.check_reason(reason)
   order_changes.accept_gap(edit order, db.actor(tx), id.position, reason)
   db.save_order(id.order, order)
 }
 
 export mutation reject(edit db: State, edit tx: Tx, seen: Seen<Standing>, reason: Reason) {
-  // It rejects just the invoice that was asked for.
+  // It rejects just the invoice that was asked for, at the net figures that they saw.
   claim if succeeds {
     decision = Decision { stamp: Stamp { user_id: tx.user_id, at: tx.now }, reason }
     only_order_changed(old db, db, seen.value.id.order, (was, now) => {
       ends_only(was, now, seen.value.id.position, :rejected(decision))
+        and was.invoices.get(seen.value.id.position)?.matched() == seen.value.net
     })
   }
 
@@ -75,7 +82,7 @@ export mutation reject(edit db: State, edit tx: Tx, seen: Seen<Standing>, reason
     )
   }
 
-  seen.check_unchanged(Standing { id, found })
+  seen.check_unchanged(Standing { id, net: order.invoices[id.position].matched(), found })
   blanks.check_reason(reason)
   order_changes.reject(edit order, db.actor(tx), id.position, reason)
   db.save_order(id.order, order)

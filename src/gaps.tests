@@ -107,7 +107,7 @@ test "a rejected invoice passes its units on, and its number can be used again" 
     tab.click("Reject invoice")
     expect team.invoice(wrong).stages == [:rejected] and team.invoice(next).stages == [:ready]
     expect team.invoice(team.bill(1001, "A-1", line(5, 12, 24.00))).found.short_units == 50
-    expect team.buyer.send(Server.gaps.accept(wrong, "Fine")) fails e
+    expect team.buyer.send(Server.gaps.accept(team.gap(wrong), "Fine")) fails e
       and e.message == "Bea has already rejected invoice A-1."
   })
 }
@@ -119,7 +119,10 @@ test "only a buyer is offered a gap to settle, or can settle one" with test_tabs
     tab = team.clerk.open_tab("/invoices/1001/0")
     expect not tab.is_visible("Accept the price of A-1") and not tab.is_visible("Reject A-1")
     for other in [copy team.clerk, copy team.warehouse] {
-      for call in [Server.gaps.accept(id, "Fine"), Server.gaps.reject(team.seen(id), "No")] {
+      for call in [
+        Server.gaps.accept(team.gap(id), "Fine"),
+        Server.gaps.reject(team.seen(id), "No"),
+      ] {
         expect other.send(call) fails e and e.message.starts_with("Only a buyer can accept")
       }
     }
@@ -132,14 +135,27 @@ test "a gap is settled once, and only for that invoice" {
     (id, later) =
       (team.bill(team.order(), "A-1", line(1, 1, 3.00)), team.bill(1001, "A-2", line(1, 1, 3.00)))
     rejecting = Server.gaps.reject(team.seen(id), "No")
-    team.buyer.send(Server.gaps.accept(id, "Fine"))
-    expect team.buyer.send(Server.gaps.accept(id, "Again")) fails e
+    team.buyer.send(Server.gaps.accept(team.gap(id), "Fine"))
+    expect team.buyer.send(Server.gaps.accept(team.gap(id), "Again")) fails e
       and e.message == "Bea has already accepted this price."
     expect team.buyer.send(rejecting) fails e and e.message.contains("isn't waiting for a buyer")
     expect team.invoice(later).found.has_price_gap
 
     exact = team.bill(1001, "A-3", line(1, 1, 2.00))
-    expect team.buyer.send(Server.gaps.accept(exact, "Fine")) fails e
+    expect team.buyer.send(Server.gaps.accept(team.gap(exact), "Fine")) fails e
       and e.message.contains("no gap to accept")
+  })
+}
+
+test "an acceptance goes by the net figures that were shown, and not by the deliveries" {
+  play(() => {
+    team = hired()
+    id = team.bill(team.order(), "A-1", line(10, 1, 3.00))
+    seen = team.gap(id)
+    team.deliver(1001, "DN-1", 10)
+    other = Seen.of(Gap { id, net: each(line(10, 1, 2.50), line(5, 1, 6.00)).uncredited() })
+    expect team.buyer.send(Server.gaps.accept(other, "Fine")) fails e
+      and e.code == "changed_elsewhere"
+    team.buyer.send(Server.gaps.accept(seen, "Fine"))
   })
 }

@@ -14,7 +14,7 @@ test "an order's history says who did what and why, in order" with scenarios, te
     team = hired()
     id = team.bill(team.order(), "A-1", line(5, 12, 25.20))
     team.deliver(1001, "DN-1", 70)
-    team.buyer.send(Server.gaps.accept(id, "New price list"))
+    team.buyer.send(Server.gaps.accept(team.gap(id), "New price list"))
     counted = Seen.of(Count { order: 1001, position: 0, units: 70 })
     team.warehouse.send(Server.deliveries.correct(counted, 60, "Torn"))
     team.release(id)

@@ -135,15 +135,17 @@ spec fn keeps_the_rest(was: Order, now: Order, position: Int) -> Bool {
 
 // ## Harms that the rules have to prevent between them
 
-// A buyer accepts the gap that they were shown, however old their screen is. `gaps.accept` relies
-// on this.
-pub proof fn gap_never_moves(was: Order, now: Order, actor: Actor, position: Size) {
+// A buyer who was shown an invoice's net figures was shown its gap, however old their screen is.
+// `gaps.accept` relies on this.
+pub proof fn only_credits_move_a_gap(was: Order, now: Order, actor: Actor, position: Size) {
   require follows_rules(was, now, actor)
   require position < was.invoices.size and was.invoices[position].stands()
 
   claim now.invoices.get(position) is some(invoice)
-    and price_gap(now.terms.line, invoice.matched())
-      == price_gap(was.terms.line, was.invoices[position].matched())
+    and price_gap(now.terms.line, invoice.matched()) == price_gap(was.terms.line, invoice.matched())
+    and if invoice.credits == was.invoices[position].credits {
+      invoice.matched() == was.invoices[position].matched()
+    }
 }
 
 // It takes two people to pay any price but the order's.

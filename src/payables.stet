@@ -146,12 +146,13 @@ export mutation void(edit db: State, edit tx: Tx, id: InvoiceId, reason: Reason)
 
 export mutation release(edit db: State, edit tx: Tx, seen: Seen<Standing>) {
   // Any clerk whose screen is up to date can release a fully matched invoice, unless they recorded
-  // one of its deliveries or accepted its gap. Nobody else can.
+  // one of its deliveries or ever accepted a gap on it. Nobody else can.
   spec asked = seen.value.id
   claim succeeds
     == ((old db).has_job(tx.user_id, :clerk)
       and (old db).order(asked.order) is some(was)
       and may_release(was, asked.position, tx.user_id)
+      and seen.value.net == was.invoices[asked.position].matched()
       and seen.value.found == matching.match_invoices(was)[asked.position])
   claim if succeeds {
     db.order(asked.order)?.invoices.get(asked.position)?.status is some(:released(saved))
@@ -169,9 +170,10 @@ export mutation release(edit db: State, edit tx: Tx, seen: Seen<Standing>) {
   id = seen.value.id
   var order = access.order_to_change(db, tx, :handle_invoices, id.order)
   billing.check_open(db, order, id.position)
+  net = order.invoices[id.position].matched()
   found = order_changes.release(edit order, db.actor(tx), id.position)
 
   // This comes last, since the other refusals say more about what has changed.
-  seen.check_unchanged(Standing { id, found })
+  seen.check_unchanged(Standing { id, net, found })
   db.save_order(id.order, order)
 }

@@ -3,7 +3,7 @@ import server/scenarios
 import ../share/packs { line, Price }
 import ./account { signed_in }
 import ./deliveries { Count }
-import ./gaps
+import ./gaps { Gap }
 import ./invoices
 import ./main { play }
 import ./people { invited }
@@ -149,12 +149,13 @@ test "acting on an invoice or a delivery that doesn't exist is refused" {
   play(() => {
     team = hired()
     id = InvoiceId { order: team.order(), position: each(-1, 0, Int.max_value()) }
-    seen = Seen.of(Standing { id, found: Match {} })
+    net = line(1, 1, 2.00).uncredited()
+    seen = Seen.of(Standing { id, net, found: Match {} })
     counted = Seen.of(Count { order: id.order, position: id.position, units: 1 })
     for (caller, call) in [
       (copy team.clerk, Server.payables.release(seen)),
       (copy team.clerk, Server.payables.void(id, "No")),
-      (copy team.buyer, Server.gaps.accept(id, "Fine")),
+      (copy team.buyer, Server.gaps.accept(Seen.of(Gap { id, net }), "Fine")),
       (copy team.buyer, Server.gaps.reject(seen, "No")),
       (copy team.warehouse, Server.deliveries.correct(counted, 0, "Lost")),
     ] {
@@ -259,8 +260,8 @@ test "whoever accepted a gap can't release that invoice, even after changing job
     own = team.bill(1001, "A-1", line(10, 1, 2_000.00))
     (exact, settled) =
       (team.bill(1001, "A-2", line(10, 1, 2.00)), team.bill(1001, "A-3", line(10, 1, 3.00)))
-    jo.send(Server.gaps.accept(own, "Fine"))
-    team.buyer.send(Server.gaps.accept(settled, "Fine"))
+    jo.send(Server.gaps.accept(team.gap(own), "Fine"))
+    team.buyer.send(Server.gaps.accept(team.gap(settled), "Fine"))
     signed_in("admin").send(Server.people.set_job(jo_id, :buyer, each(true, false)))
 
     expect jo.send(Server.payables.release(team.seen(own))) fails e
@@ -328,8 +329,8 @@ test "whoever accepted a gap is told that another clerk has to release it" with 
   play(() => {
     (team, (jo, _)) = (hired(), invited("Jo", [:buyer, :clerk]))
     team.deliver(team.order(), "DN-1", 20)
-    jo.send(Server.gaps.accept(team.bill(1001, "A-1", line(10, 1, 3.00)), "Fine"))
-    team.buyer.send(Server.gaps.accept(team.bill(1001, "A-2", line(10, 1, 4.00)), "Fine"))
+    jo.send(Server.gaps.accept(team.gap(team.bill(1001, "A-1", line(10, 1, 3.00))), "Fine"))
+    team.buyer.send(Server.gaps.accept(team.gap(team.bill(1001, "A-2", line(10, 1, 4.00))), "Fine"))
 
     tab = jo.open_tab("/invoices/1001/0")
     expect tab.texts(css(".alert"))

@@ -10,7 +10,7 @@ import ./account
 import ./billing { InvoiceId, Standing }
 import ./deliveries { Count }
 import ./desks
-import ./gaps
+import ./gaps { Gap }
 import ./goods { OrderLabel }
 import ./invoices
 import ./orders { Balance }
@@ -241,7 +241,7 @@ pub type OtherMutation =
   | place(Terms)
   | amend(number: Int, change: Edit<Terms>)
   | set_closed(Seen<Balance>, Bool)
-  | accept(InvoiceId, Reason)
+  | accept(Seen<Gap>, Reason)
   | reject(Seen<Standing>, Reason)
   | enter(User, Seen<OrderLabel>, Bill, Reason?, List<InvoiceId>)
   | void(InvoiceId, Reason)
@@ -252,7 +252,7 @@ fn make(edit db: State, edit tx: Tx, asked: OtherMutation) {
     :place(terms) => _ = orders.place(edit db, edit tx, terms)
     :amend(number, change) => _ = orders.amend(edit db, edit tx, number, change)
     :set_closed(seen, is_closed) => orders.set_closed(edit db, edit tx, seen, is_closed)
-    :accept(id, reason) => gaps.accept(edit db, edit tx, id, reason)
+    :accept(seen, reason) => gaps.accept(edit db, edit tx, seen, reason)
     :reject(seen, reason) => gaps.reject(edit db, edit tx, seen, reason)
     :enter(user, seen, bill, reason, warned_of) =>
       _ = payables.enter(user, edit db, edit tx, seen, bill, reason, warned_of)

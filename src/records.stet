@@ -131,6 +131,7 @@ pub fn Invoice.matched(self) -> Net {
 }
 
 pub fn Invoice.net_total(self) -> Money {
+  claim never panics
   claim result >= 0
     and result.units
       == @matched().total.units

@@ -6,6 +6,7 @@ import server/scenarios { TestClient }
 import ../share/packs { line, Line, Packs }
 import ./billing { InvoiceId, InvoiceRow, Standing }
 import ./deliveries
+import ./gaps { Gap }
 import ./goods { OrderLabel }
 import ./invoices
 import ./orders
@@ -93,8 +94,11 @@ pub fn Team.invoice(self, id: InvoiceId) -> InvoiceRow {
 }
 
 pub fn Team.seen(self, id: InvoiceId) -> Seen<Standing> {
-  Seen.of(Standing { id, found: @invoice(id).found })
+  invoice = @invoice(id)
+  Seen.of(Standing { id, net: invoice.matched, found: invoice.found })
 }
+
+pub fn Team.gap(self, id: InvoiceId) -> Seen<Gap> { Seen.of(Gap { id, net: @invoice(id).matched }) }
 
 pub fn Team.release(self, id: InvoiceId) { @clerk.send(Server.payables.release(@seen(id))) }
 

@@ -3,7 +3,7 @@ import calls
 import widgets/dialog
 import widgets/toasts
 import ../../src/billing { InvoiceRow, Standing }
-import ../../src/gaps
+import ../../src/gaps { Gap }
 import ../../src/payables
 import ./forms { ReasonDialog }
 import ./words
@@ -11,7 +11,7 @@ import ./words
 // A decision passes the invoice as the person saw it, and is refused if their screen was out of
 // date.
 pub fn standing_of(invoice: InvoiceRow) -> Standing {
-  Standing { id: invoice.id, found: invoice.found }
+  Standing { id: invoice.id, net: invoice.matched, found: invoice.found }
 }
 
 // The last step before any release, which gives the reason for each possible repeat.
@@ -41,6 +41,7 @@ pub view ReleaseButton(invoice: InvoiceRow, ...button) {
 }
 
 pub view AcceptButton(invoice: InvoiceRow, ...button) {
+  live decision = calls.deciding_on(Gap { id: invoice.id, net: invoice.matched })
   live billed = words.unit_price_beside(invoice.bill.line, invoice.ordered)
   live agreed = words.unit_price_beside(invoice.ordered, invoice.bill.line)
   var is_asking = false
@@ -54,7 +55,7 @@ pub view AcceptButton(invoice: InvoiceRow, ...button) {
       about="Invoice {invoice.bill.number} will be paid at {@billed} a unit. Other invoices are still held to {@agreed}."
       submit="Accept this price"
       on.decide={
-        await Server.gaps.accept(invoice.id, value)
+        await Server.gaps.accept(@decision.seen, value)
         toasts.show("Price accepted on invoice {invoice.bill.number}", kind: :success)
       }
       on.close={@is_asking = false}
