@@ -14,6 +14,7 @@ pub table Action  | job: Job   | refusal: Str {
   settle_gaps     | :buyer     | "Only a buyer can accept a price gap or reject an invoice."
   receive_goods   | :warehouse | "Only warehouse staff can record or correct a delivery."
   handle_invoices | :clerk     | "Only a clerk can enter, void or release an invoice."
+  handle_credits  | :clerk     | "Only a clerk can enter or void a credit note."
 }
 
 pub fn jobs_of(db: State, user_id: Str) -> List<Job> {

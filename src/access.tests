@@ -6,12 +6,13 @@ import server/two_worlds
 import ../share/job { Job }
 import ../share/packs { line }
 import ./account { joined, signed_in }
+import ./credits
 import ./deliveries { Count }
 import ./main { play }
 import ./orders
 import ./payables
 import ./people { invited }
-import ./records { Bill }
+import ./records { Bill, CreditNote }
 import ./team { day, hired, receipt, Team, terms }
 
 // This finds each export by itself, including any that's added later, and fails if someone can use
@@ -87,6 +88,24 @@ test "the warehouse can't tell an invoice's number, price or date" with scenario
   })
 }
 
+test "the warehouse can't tell a credit's number or amount" with scenarios {
+  set_time_limit(5m)
+  two_worlds.run(play, worlds => {
+    team = hired()
+    id = team.invoice_a(delivered: 237)
+    releasing = Server.payables.release(team.seen(id))
+    exact = CreditNote { number: "CN-1", units: 2, amount: 4.00 }
+    other = CreditNote { number: "X-2", units: 2, amount: 9.00 }
+    _ = worlds.secretly_either(
+      owner: team.clerk,
+      outsiders: [team.warehouse],
+      () => team.clerk.post_call(Server.credits.enter(id, exact)),
+      () => team.clerk.post_call(Server.credits.enter(id, other)),
+    )
+    _ = team.warehouse.post_call(releasing)
+  })
+}
+
 // Each job is refused everything but what's listed for it, so a new route is tested too.
 const own_account = "/_calls/account/* /_calls/reset/* /_calls/session /_calls/sign_out /_calls/changes /_calls/desks/workload"
 
@@ -117,7 +136,7 @@ fn set_up_users(name: Str) -> Customer {
     staff_only: ["/_calls/people/*"],
     refused: [
       (copy team.buyer, all_but([see_goods, see_money, "/_calls/orders/* /_calls/gaps/*"])),
-      (copy team.clerk, all_but([see_goods, see_money, "/_calls/payables/*"])),
+      (copy team.clerk, all_but([see_goods, see_money, "/_calls/payables/* /_calls/credits/*"])),
       (copy team.warehouse, all_but([see_goods, "/_calls/deliveries/*"])),
       (admin, all_but(["/_calls/people/*"])),
       (jobless, all_but([])),
@@ -132,5 +151,5 @@ fn do_some_work(team: Team, name: Str) {
   team.deliver(number, name, 100)
   team.release(team.bill(number, "{name}-1", line(10, 1, 2.00)))
   _ = team.bill(number, "{name}-2", line(10, 1, 2.00))
-  _ = team.bill(number, "{name}-3", line(10, 1, 3.00))
+  team.credit(team.bill(number, "{name}-3", line(10, 1, 3.00)), name, 1, 3.00)
 }

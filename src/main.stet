@@ -13,6 +13,7 @@ import server/http
 import server/private_rows
 import server/saved_state
 import ./access
+import ./credits
 import ./deliveries
 import ./gaps
 import ./orders
@@ -33,6 +34,7 @@ claim never uses private_rows.read_as except [
 // This hands the warehouse a whole order, with its prices. So a mutation may be listed here only
 // once privacy.stet proves that it gives none away.
 claim never uses access.order_to_change except [
+  credits.enter,
   deliveries.record,
   deliveries.correct,
   gaps.accept,

@@ -9,9 +9,12 @@ import ./matching_spec {
   share_of, stretch_start, units_ahead, units_from, units_in, unpaid_units,
 }
 import ./order_rules { Actor }
-import ./order_rules_spec { accepts_only, come_next, ends_only, follows_rules, is_new_note }
+import ./order_rules_spec {
+  accepts_only, adds_only_credit, come_next, ends_only, follows_rules, is_new_note, may_credit,
+}
 import ./records {
-  Amendment, Bill, Correction, Decision, Delivery, Invoice, Order, Reason, Receipt, Release, Terms,
+  Amendment, Bill, Correction, Credit, CreditNote, Decision, Delivery, Invoice, Order, Reason,
+  Receipt, Release, Terms,
 }
 
 // ## By a buyer
@@ -144,6 +147,57 @@ pub fn void(edit order: Order, actor: Actor, position: Size, reason: Reason) {
   order.invoices[position].status = :voided(Decision { stamp: actor.stamp, reason })
 }
 
+pub fn add_credit(edit order: Order, actor: Actor, position: Size, note: CreditNote) {
+  proved require actor.is_clerk and stands(order, position)
+  claim if succeeds { follows_rules(old order, order, actor) }
+  claim succeeds == may_credit((old order).invoices[position], note.units, note.amount)
+  claim if succeeds {
+    adds_only_credit(old order, order, position, Credit { note, entered: actor.stamp })
+  }
+
+  edit invoice = order.invoices[position]
+  check_fits(invoice, note)
+  credit = Credit { note, entered: actor.stamp }
+  if invoice.status is :open {
+    invoice.credits.push(credit)
+    end_acceptance(edit invoice)
+  } else {
+    invoice.later_credits.push(credit)
+  }
+}
+
+fn check_fits(invoice: Invoice, note: CreditNote) {
+  if note.units == 0 and note.amount == 0 {
+    fail calls.invalid(
+      "Enter the units or the amount that it takes off. They can't both be 0.",
+      field: "amount",
+    )
+  }
+
+  if note.units > 0 and invoice.status is not :open {
+    fail calls.invalid(
+      "This invoice has been released, so a credit on it is for money alone.",
+      field: "units",
+    )
+  }
+
+  if note.units >= invoice.units() {
+    fail calls.invalid(
+      "A credit has to leave at least one unit, and this invoice has {invoice.units().with_commas()}.",
+      field: "units",
+    )
+  }
+
+  if note.amount > invoice.net_total() {
+    fail calls.invalid("That's more than the invoice's net total.", field: "amount")
+  }
+}
+
+// A buyer accepted the figures that the invoice had then.
+fn end_acceptance(edit invoice: Invoice) {
+  if invoice.accepted_gap.take() is some(ended) { invoice.ended_acceptances.push(ended) }
+}
+
 // Returns the match that it was released on.
 pub fn release(edit order: Order, actor: Actor, position: Size) -> Match {
   proved require actor.is_clerk and is_open(order, position)
@@ -213,4 +267,8 @@ fn check_matched(found: Match) {
 
 spec fn is_open(order: Order, position: Int) -> Bool {
   order.invoices.get(position) is some(invoice) and invoice.status is :open
+}
+
+spec fn stands(order: Order, position: Int) -> Bool {
+  order.invoices.get(position) is some(invoice) and invoice.stands()
 }

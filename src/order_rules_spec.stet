@@ -1,12 +1,12 @@
 // The rules of order_rules.stet, gathered for the proof that no mutation breaks them. Those that
 // add things up or compare names are restated, since a proof can't tell that such code returns.
 // None of this is built or run.
-import ../share/packs { price_gap }
+import ../share/packs { Money, price_gap }
 import ./matching_spec {
   all_unpaid_units, units_ahead, units_from, units_in, units_released, unpaid_before, unpaid_units,
 }
 import ./order_rules { Actor }
-import ./records { Decision, Delivery, Draw, Order, Receipt, Status }
+import ./records { Credit, Decision, Delivery, Draw, Invoice, Order, Receipt, Status }
 import ./spelling
 
 pub spec fn follows_rules(was: Order, now: Order, actor: Actor) -> Bool {
@@ -107,6 +107,15 @@ spec fn are_different_notes(one: Receipt, other: Receipt) -> Bool {
   }
 }
 
+// It takes something off, leaves a unit and a total of zero or more, and after release is for money
+// alone.
+pub spec fn may_credit(invoice: Invoice, units: Int, amount: Money) -> Bool {
+  (units > 0 or amount > 0)
+    and invoice.units() - units >= 1
+    and invoice.net_total() - amount >= 0
+    and (invoice.status is :open or (invoice.status is :released(_) and units == 0))
+}
+
 // ## What a decision changes
 // The rules say who may decide, and not that it lands on the invoice that they meant.
 
@@ -125,6 +134,16 @@ pub spec fn ends_only(was: Order, now: Order, position: Int, status: Status) -> 
     and now.invoices[position].accepted_gap == was.invoices[position].accepted_gap
     and now.invoices[position].status == status
 }
+
+pub spec fn adds_only_credit(was: Order, now: Order, position: Int, credit: Credit) -> Bool {
+  opaque
+
+  keeps_the_rest(was, now, position)
+    and now.invoices[position].status == was.invoices[position].status
+    and identical(credits_of(now.invoices[position]), credits_of(was.invoices[position]) + [credit])
+}
+
+spec fn credits_of(invoice: Invoice) -> [Credit] { invoice.credits + invoice.later_credits }
 
 spec fn keeps_the_rest(was: Order, now: Order, position: Int) -> Bool {
   identical(now, Order { ..was, invoices: now.invoices })

@@ -8,6 +8,7 @@ import ../share/packs { Line, Units }
 import ./access { Viewer }
 import ./account
 import ./billing { InvoiceId, Standing }
+import ./credits
 import ./deliveries { Count }
 import ./desks
 import ./gaps { Gap }
@@ -19,7 +20,7 @@ import ./privacy_spec {
   differ_only_in_secrets, is_kept_from, same_deliveries_keep_secrets, same_lacking_rows,
   same_numbers, same_rows_shown, stays_secret,
 }
-import ./records { Bill, Reason, Receipt, Terms }
+import ./records { Bill, CreditNote, Reason, Receipt, Terms }
 import ./register
 import ./repeats { DeliveryId }
 import ./state { State }
@@ -246,6 +247,7 @@ pub type OtherMutation =
   | enter(User, Seen<OrderLabel>, Bill, Reason?, List<InvoiceId>)
   | void(InvoiceId, Reason)
   | release(Seen<Standing>)
+  | enter_credit(InvoiceId, CreditNote)
 
 fn make(edit db: State, edit tx: Tx, asked: OtherMutation) {
   match asked {
@@ -258,6 +260,7 @@ fn make(edit db: State, edit tx: Tx, asked: OtherMutation) {
       _ = payables.enter(user, edit db, edit tx, seen, bill, reason, warned_of)
     :void(id, reason) => payables.void(edit db, edit tx, id, reason)
     :release(seen) => payables.release(edit db, edit tx, seen)
+    :enter_credit(id, note) => credits.enter(edit db, edit tx, id, note)
   }
 }
 

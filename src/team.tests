@@ -3,8 +3,9 @@ import calls { Seen }
 import test_tabs { BrowserTab, css }
 import time
 import server/scenarios { TestClient }
-import ../share/packs { line, Line, Packs }
+import ../share/packs { Amount, line, Line, Packs, Units }
 import ./billing { InvoiceId, InvoiceRow, Standing }
+import ./credits
 import ./deliveries
 import ./gaps { Gap }
 import ./goods { OrderLabel }
@@ -12,7 +13,7 @@ import ./invoices
 import ./orders
 import ./payables
 import ./people { invited }
-import ./records { Bill, Reason, Receipt, Terms }
+import ./records { Bill, CreditNote, Reason, Receipt, Terms }
 
 pub data Team { buyer: TestClient, warehouse: TestClient, clerk: TestClient }
 
@@ -101,6 +102,22 @@ pub fn Team.seen(self, id: InvoiceId) -> Seen<Standing> {
 pub fn Team.gap(self, id: InvoiceId) -> Seen<Gap> { Seen.of(Gap { id, net: @invoice(id).matched }) }
 
 pub fn Team.release(self, id: InvoiceId) { @clerk.send(Server.payables.release(@seen(id))) }
+
+// Places an order, records its one delivery and enters invoice A.
+pub fn Team.invoice_a(
+  self,
+  delivered: Int = 240,
+  billed: Line = line(10, 24, 48.00),
+  ordered: Line = line(10, 24, 48.00),
+) -> InvoiceId {
+  order = @order(terms(ordered: ordered))
+  @deliver(order, "DN-1", delivered)
+  @bill(order, "A", billed)
+}
+
+pub fn Team.credit(self, id: InvoiceId, number: Str, units: Units, amount: Amount) {
+  @clerk.send(Server.credits.enter(id, CreditNote { number, units, amount }))
+}
 
 // ## On the page
 

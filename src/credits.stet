@@ -1,0 +1,45 @@
+// Suppliers' credit notes, which clerks enter against invoices.
+import calls
+import server/backend { Tx }
+import ../share/names { order_name }
+import ./access
+import ./billing { InvoiceId }
+import ./blanks
+import ./order_changes
+import ./order_rules_spec { adds_only_credit }
+import ./records { Credit, CreditNote, Order, Stamp }
+import ./state { only_order_changed, paper_key, State }
+
+export mutation enter(edit db: State, edit tx: Tx, id: InvoiceId, note: CreditNote) {
+  // It saves just what was typed, on just the invoice that was asked for.
+  claim if succeeds {
+    credit = Credit { note, entered: Stamp { user_id: tx.user_id, at: tx.now } }
+    only_order_changed(
+      old db,
+      db,
+      id.order,
+      (was, now) => adds_only_credit(was, now, id.position, credit),
+    )
+  }
+
+  var order = access.order_to_change(db, tx, :handle_credits, id.order)
+  check_stands(db, order, id.position)
+  blanks.check_number(note.number, "number")
+  check_not_entered(db, order.terms.supplier, note.number)
+  order_changes.add_credit(edit order, db.actor(tx), id.position, note)
+  db.save_order(id.order, order)
+}
+
+// Refuses if the invoice has been rejected or voided, and says by whom.
+fn check_stands(db: State, order: Order, position: Int) {
+  if not billing.invoice_at(order, position).stands() { billing.check_open(db, order, position) }
+}
+
+fn check_not_entered(db: State, supplier: Str, number: Str) {
+  entered_on = db.orders.all_with_key(it => it.credit, paper_key(supplier, number)).keys()
+  order = entered_on.first() else return
+  fail calls.invalid(
+    "That credit note from {supplier} has already been entered, on {order_name(order)}.",
+    field: "number",
+  )
+}
