@@ -56,7 +56,8 @@ type Unseen = Int where 0 <= it < unseen.size
 // Sends `text` in each field of each mutation, and returns what was refused.
 fn refusals(team: Team, text: Str) -> List<Text> {
   team.deliver(team.order(), "DN-1", 10)
-  ids = [1, 2, 3].map(number => team.bill(1001, "A-{number}", line(1, 1, 3.00)))
+  ids = [1, 2, 3, 4].map(number => team.bill(1001, "A-{number}", line(1, 1, 3.00)))
+  team.credit(ids[3], "CN-1", 0, 0.01)
   counted = Seen.of(Count { order: 1001, position: 0, units: 10 })
   [
     refusal(() => { _ = team.order(terms(supplier: text)) }),
@@ -65,12 +66,14 @@ fn refusals(team: Team, text: Str) -> List<Text> {
     refusal(() => amend(team, terms(item: text))),
     refusal(() => team.deliver(1001, text, 1)),
     refusal(() => { _ = team.bill(1001, text, line(1, 1, 2.00)) }),
+    refusal(() => team.credit(ids[3], text, 0, 0.01)),
     refusal(() => team.warehouse.send(Server.deliveries.correct(counted, 9, text))),
     refusal(() => team.buyer.send(Server.gaps.accept(team.gap(ids[0]), text))),
     refusal(() => team.buyer.send(Server.gaps.reject(team.seen(ids[1]), text))),
     refusal(() => team.clerk.send(Server.payables.void(ids[2], text))),
     refusal(() => { _ = team.bill_anyway(1001, "A 1", line(1, 1, 2.00), text) }),
     refusal(() => team.deliver_anyway(1001, "DN 1", 1, text)),
+    refusal(() => team.void_credit(ids[3], 0, text)),
   ].filter_map(it => it)
 }
 
@@ -96,8 +99,8 @@ test "no supplier, item, number or reason is saved with nothing visible in it" (
     expect refusals(hired(), text)
       == [
         "supplier: {name}", "supplier: {name}", "item: {name}", "item: {name}",
-        "note_number: {number}", "number: {number}",
-      ] + List.filled(6, Text("reason: Give a reason, in up to 500 characters."))
+        "note_number: {number}", "number: {number}", "number: {number}",
+      ] + List.filled(7, Text("reason: Give a reason, in up to 500 characters."))
   })
 }
 

@@ -6,8 +6,8 @@ import ./access
 import ./billing { InvoiceId }
 import ./blanks
 import ./order_changes
-import ./order_rules_spec { adds_only_credit }
-import ./records { Credit, CreditNote, Order, Stamp }
+import ./order_rules_spec { adds_only_credit, voids_only_credit }
+import ./records { Credit, CreditNote, Decision, Order, Reason, Stamp }
 import ./state { only_order_changed, paper_key, State }
 
 export mutation enter(edit db: State, edit tx: Tx, id: InvoiceId, note: CreditNote) {
@@ -42,4 +42,32 @@ fn check_not_entered(db: State, supplier: Str, number: Str) {
     "That credit note from {supplier} has already been entered, on {order_name(order)}.",
     field: "number",
   )
+}
+
+// `position` is its place among its invoice's credits, in the order entered.
+pub data CreditId { invoice: InvoiceId, position: Int }
+
+// For a credit that was mistyped, or that its supplier has withdrawn.
+export mutation void(edit db: State, edit tx: Tx, id: CreditId, reason: Reason) {
+  // It voids just the credit that was asked for.
+  claim if succeeds {
+    decision = Decision { stamp: Stamp { user_id: tx.user_id, at: tx.now }, reason }
+    only_order_changed(old db, db, id.invoice.order, (was, now) => {
+      voids_only_credit(was, now, id.invoice.position, id.position, decision)
+    })
+  }
+
+  var order = access.order_to_change(db, tx, :handle_credits, id.invoice.order)
+  check_stands(db, order, id.invoice.position)
+  credit = order.invoices[id.invoice.position].all_credits().get(id.position)
+    else fail calls.not_found("There's no such credit note.")
+  if credit.voided is some(earlier) {
+    fail calls.invalid(
+      "{db.name_of(earlier.stamp.user_id)} has already voided credit note {credit.note.number}."
+    )
+  }
+
+  blanks.check_reason(reason)
+  order_changes.void_credit(edit order, db.actor(tx), id.invoice.position, id.position, reason)
+  db.save_order(id.invoice.order, order)
 }

@@ -225,3 +225,104 @@ test "a possible repeat of a credited invoice goes by what that billed" {
     }
   })
 }
+
+// ## Voiding
+
+test "voiding a credit doesn't take back the units that a later invoice was released with" {
+  play(() => {
+    team = hired()
+    id = team.invoice_a(delivered: 200, billed: line(140, 1, 2.00))
+    later = team.bill(1001, "B", line(100, 1, 2.00))
+    expect team.invoice(later).found.short_units == 40
+    team.credit(id, "CN-1", 40, 80.00)
+    expect team.invoice(id).stages == [:ready] and team.invoice(later).stages == [:ready]
+
+    team.release(later)
+    released = team.invoice(later)
+    team.void_credit(id, 0)
+    invoice = team.invoice(id)
+    expect invoice.total == 280.00 and invoice.found.short_units == 40
+    expect invoice.found.draws.map(it => Int(it.units)) == [100] and team.invoice(later) == released
+  })
+}
+
+test "voiding a credit ends an acceptance too, and doesn't bring back an earlier one" {
+  play(() => {
+    team = hired()
+    id = team.invoice_a(billed: line(10, 24, 54.00))
+    team.buyer.send(Server.gaps.accept(team.gap(id), "Fine"))
+    team.credit(id, "CN-1", 24, 54.00)
+    team.buyer.send(Server.gaps.accept(team.gap(id), "Still fine"))
+    team.void_credit(id, 0)
+    expect team.buyer.send(Server.gaps.waiting()).map(it => (it.gap, it.total)) == [(60.00, 540.00)]
+  })
+}
+
+test "once its only credit is voided, an invoice's price is compared exactly again" {
+  play(() => {
+    team = hired()
+    id = team.invoice_a(billed: line(2, 1, 0.67), ordered: line(100, 3, 2.00))
+    team.credit(id, "CN-1", 1, 0.67)
+    expect team.invoice(id).stages == [:ready]
+    team.void_credit(id, 0)
+    expect team.invoice(id).stages == [:price_gap]
+  })
+}
+
+test "a clerk voids a credit once, which frees its number and its amount" {
+  play(() => {
+    team = hired()
+    id = team.invoice_a()
+    if each(false, true) { team.release(id) }
+    team.credit(id, "CN-1", 0, 1.00)
+    team.credit(id, "CN-2", 0, 479.00)
+    for other in [copy team.buyer, copy team.warehouse] {
+      expect other.send(Server.credits.void(CreditId { invoice: id, position: 1 }, "No")) fails e
+        and e.kind is :forbidden
+    }
+
+    team.void_credit(id, 1)
+    expect team.invoice(id).total == 479.00
+    expect team.void_credit(id, 1) fails e
+      and e.message == "Cal has already voided credit note CN-2."
+    expect team.void_credit(id, each(-1, 2)) fails e and e.kind is :not_found
+    team.credit(id, "CN-2", 0, 479.00)
+  })
+}
+
+test "a credit is final once its invoice is released with it, voided or rejected" {
+  play(() => {
+    team = hired()
+    (id, voided) = (team.invoice_a(delivered: 238), team.bill(1001, "B", line(9, 1, 2.00)))
+    rejected = team.bill(1001, "C", line(9, 1, 2.00))
+    for at, each_id in [id, voided, rejected] { team.credit(each_id, "CN-{at}", 2, 4.00) }
+    team.release(id)
+    team.clerk.send(Server.payables.void(voided, "Typo"))
+    team.buyer.send(Server.gaps.reject(team.seen(rejected), "No"))
+    expect team.void_credit(id, 0) fails e and e.message.contains("was released with this credit")
+    expect team.void_credit(voided, 0) fails e and e.message == "Cal has already voided invoice B."
+    expect team.void_credit(rejected, 0) fails e
+      and e.message == "Bea has already rejected invoice C."
+
+    team.credit(id, "CN-9", 0, 6.00)
+    team.void_credit(id, 1)
+    expect team.invoice(id).total == 476.00
+  })
+}
+
+test "a release and the voiding of the credit that it relies on don't both happen" {
+  play(() => {
+    (team, (di, _)) = (hired(), invited("Di", [:clerk]))
+    id = team.invoice_a(delivered: 238)
+    team.credit(id, "CN-1", 2, 4.00)
+    moves = [
+      (copy team.clerk, Server.payables.release(team.seen(id))),
+      (di, Server.credits.void(CreditId { invoice: id, position: 0 }, "Typo")),
+    ]
+    simulate(only: [], () => {
+      replies = tasks.map_index(2, at => moves[at].0.post_call(moves[at].1).status())
+      expect replies.sorted() == [200, 400]
+      expect team.invoice(id).stages == [if replies[0] == 200 { :released } else { :short }]
+    })
+  })
+}

@@ -35,6 +35,7 @@ claim never uses private_rows.read_as except [
 // once privacy.stet proves that it gives none away.
 claim never uses access.order_to_change except [
   credits.enter,
+  credits.void,
   deliveries.record,
   deliveries.correct,
   gaps.accept,

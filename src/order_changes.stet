@@ -11,6 +11,7 @@ import ./matching_spec {
 import ./order_rules { Actor }
 import ./order_rules_spec {
   accepts_only, adds_only_credit, come_next, ends_only, follows_rules, is_new_note, may_credit,
+  voids_only_credit, credits_of,
 }
 import ./records {
   Amendment, Bill, Correction, Credit, CreditNote, Decision, Delivery, Invoice, Order, Reason,
@@ -190,6 +191,28 @@ fn check_fits(invoice: Invoice, note: CreditNote) {
 
   if note.amount > invoice.net_total() {
     fail calls.invalid("That's more than the invoice's net total.", field: "amount")
+  }
+}
+
+// `at` is the credit's place among all of its invoice's.
+pub fn void_credit(edit order: Order, actor: Actor, position: Size, at: Size, reason: Reason) {
+  proved require actor.is_clerk and stands(order, position)
+  proved require credits_of(order.invoices[position]).get(at) is some(credit)
+    and credit.voided is none
+  claim if succeeds { follows_rules(old order, order, actor) }
+  claim if succeeds {
+    voids_only_credit(old order, order, position, at, Decision { stamp: actor.stamp, reason })
+  }
+
+  edit invoice = order.invoices[position]
+  decision = Decision { stamp: actor.stamp, reason }
+  if invoice.status is :open {
+    invoice.credits[at].voided = decision
+    end_acceptance(edit invoice)
+  } else if at >= invoice.credits.size {
+    invoice.later_credits[at - invoice.credits.size].voided = decision
+  } else {
+    fail calls.invalid("Its invoice was released with this credit, so it can't be voided.")
   }
 }
 

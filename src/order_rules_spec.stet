@@ -143,7 +143,32 @@ pub spec fn adds_only_credit(was: Order, now: Order, position: Int, credit: Cred
     and identical(credits_of(now.invoices[position]), credits_of(was.invoices[position]) + [credit])
 }
 
-spec fn credits_of(invoice: Invoice) -> [Credit] { invoice.credits + invoice.later_credits }
+pub spec fn voids_only_credit(
+  was: Order,
+  now: Order,
+  position: Int,
+  at: Int,
+  decision: Decision,
+) -> Bool {
+  opaque
+
+  keeps_the_rest(was, now, position)
+    and now.invoices[position].status == was.invoices[position].status
+    and is_voided_at(
+      credits_of(was.invoices[position]),
+      credits_of(now.invoices[position]),
+      at,
+      decision,
+    )
+}
+
+spec fn is_voided_at(was: [Credit], now: [Credit], at: Int, decision: Decision) -> Bool {
+  now.size == was.size
+    and now.get(at)?.voided == decision
+    and every other, credit in was { other == at or now[other] == credit }
+}
+
+pub spec fn credits_of(invoice: Invoice) -> [Credit] { invoice.credits + invoice.later_credits }
 
 spec fn keeps_the_rest(was: Order, now: Order, position: Int) -> Bool {
   identical(now, Order { ..was, invoices: now.invoices })

@@ -8,7 +8,7 @@ import ../share/packs { Line, Units }
 import ./access { Viewer }
 import ./account
 import ./billing { InvoiceId, Standing }
-import ./credits
+import ./credits { CreditId }
 import ./deliveries { Count }
 import ./desks
 import ./gaps { Gap }
@@ -248,6 +248,7 @@ pub type OtherMutation =
   | void(InvoiceId, Reason)
   | release(Seen<Standing>)
   | enter_credit(InvoiceId, CreditNote)
+  | void_credit(CreditId, Reason)
 
 fn make(edit db: State, edit tx: Tx, asked: OtherMutation) {
   match asked {
@@ -261,6 +262,7 @@ fn make(edit db: State, edit tx: Tx, asked: OtherMutation) {
     :void(id, reason) => payables.void(edit db, edit tx, id, reason)
     :release(seen) => payables.release(edit db, edit tx, seen)
     :enter_credit(id, note) => credits.enter(edit db, edit tx, id, note)
+    :void_credit(id, reason) => credits.void(edit db, edit tx, id, reason)
   }
 }
 

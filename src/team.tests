@@ -5,7 +5,7 @@ import time
 import server/scenarios { TestClient }
 import ../share/packs { Amount, line, Line, Packs, Units }
 import ./billing { InvoiceId, InvoiceRow, Standing }
-import ./credits
+import ./credits { CreditId }
 import ./deliveries
 import ./gaps { Gap }
 import ./goods { OrderLabel }
@@ -117,6 +117,10 @@ pub fn Team.invoice_a(
 
 pub fn Team.credit(self, id: InvoiceId, number: Str, units: Units, amount: Amount) {
   @clerk.send(Server.credits.enter(id, CreditNote { number, units, amount }))
+}
+
+pub fn Team.void_credit(self, invoice: InvoiceId, position: Int, reason: Str = "Typo") {
+  @clerk.send(Server.credits.void(CreditId { invoice, position }, reason))
 }
 
 // ## On the page
