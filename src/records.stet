@@ -79,6 +79,11 @@ pub fn Credit.cents(self) -> Int {
   if @voided is none { @note.amount.units } else { 0 }
 }
 
+// The numbers of those that count.
+pub fn numbers_of(credits: [Credit]) -> List<Text> {
+  credits.filter_map(it => if it.voided is none { Text(it.note.number) } else { none })
+}
+
 pub data Invoice {
   bill: Bill,
   entered: Stamp,
