@@ -6,7 +6,7 @@ import ./access { OwnPart, Viewer }
 import ./desks_spec { is_row_of, lists_open_invoices, lists_open_of, shows_holds }
 import ./goods { OrderLabel }
 import ./matching { Match }
-import ./records { Bill, Invoice, Order }
+import ./records { Bill, Invoice, numbers_of, Order }
 import ./spelling
 import ./state { State }
 
@@ -25,8 +25,9 @@ pub data InvoiceRow {
   link_text: Text,  // Its number, unless that was saved with nothing visible in it.
   label: OrderLabel,
   bill: Bill,
-  total: Money,  // net of all its credits
-  matched: Net,  // This leaves out the credits that came after its release.
+  total: Money,                // net of all its credits
+  matched: Net,                // This leaves out the credits that came after its release.
+  credit_numbers: List<Text>,  // of those that haven't been voided
   ordered: Line,
   gap: Money,
   found: Match,
@@ -104,6 +105,7 @@ pub fn invoice_rows(db: State, order: Order, viewer_id: Str) -> List<InvoiceRow>
       bill: invoice.bill,
       total: invoice.net_total(),
       matched: invoice.matched(),
+      credit_numbers: numbers_of(invoice.all_credits()),
       ordered: order.terms.line,
       gap: price_gap(order.terms.line, invoice.matched()),
       entered_at: invoice.entered.at,

@@ -4,7 +4,7 @@ import ../../share/packs { Line }
 import ../../src/billing { InvoiceRow }
 import ../../src/gaps
 import ./invoice_actions { AcceptButton, RejectButton }
-import ./invoice_parts { invoice_address, StageBadges }
+import ./invoice_parts { CreditedBadge, invoice_address, StageBadges }
 import ./invoice_table { row_id }
 import ./layout { Shell }
 import ./order_forms { NewOrderButton }
@@ -52,7 +52,7 @@ view GapCard(invoice: InvoiceRow) {
   <article class="card gap">
     <header>
       <div>
-        <h2>{invoice.label.item}</h2>
+        <h2 class="row">{invoice.label.item}<CreditedBadge invoice={invoice}/></h2>
         <p class="muted">
           "{invoice.label.supplier} · "
           <a href={invoice_address(invoice.id)}>"Invoice {@bill.number}"</a>" · "
@@ -67,7 +67,15 @@ view GapCard(invoice: InvoiceRow) {
     </header>
     <dl class="comparison">
       <UnitPrice label="Ordered" line={invoice.ordered} other={@bill.line}/>
-      <UnitPrice label="Billed" line={@bill.line} other={invoice.ordered}/>
+      if invoice.matched.is_credited {
+        <div>
+          <dt>"After credits"</dt>
+          <dd>{words.net(invoice.matched)}</dd>
+          <dd>"billed as {words.priced_packs(@bill.line)}"</dd>
+        </div>
+      } else {
+        <UnitPrice label="Billed" line={@bill.line} other={invoice.ordered}/>
+      }
       <Difference invoice={invoice}/>
     </dl>
     if invoice.found.unordered_units > 0 {

@@ -14,9 +14,11 @@ pub fn standing_of(invoice: InvoiceRow) -> Standing {
   Standing { id: invoice.id, net: invoice.matched, found: invoice.found }
 }
 
-// The last step before any release, which gives the reason for each possible repeat.
+// The last step before any release, which names any credits, and gives the reason for each possible
+// repeat.
 pub fn confirm_release(invoices: List<InvoiceRow>, question: Text, outcome: Text) -> Bool {
   var paragraphs = invoices.filter_map(it => words.possible_repeat(it.bill.number, try it.repeat))
+  paragraphs.append(invoices.filter_map(words.credited))
   paragraphs.push(outcome)
   await dialog.confirm(question, detail: paragraphs.join("\n\n"), accept: "Release for payment")
 }
@@ -42,7 +44,11 @@ pub view ReleaseButton(invoice: InvoiceRow, ...button) {
 
 pub view AcceptButton(invoice: InvoiceRow, ...button) {
   live decision = calls.deciding_on(Gap { id: invoice.id, net: invoice.matched })
-  live billed = words.unit_price_beside(invoice.bill.line, invoice.ordered)
+  live billed = if invoice.matched.is_credited {
+    "{words.net(invoice.matched)}, after its credits"
+  } else {
+    "at {words.unit_price_beside(invoice.bill.line, invoice.ordered)} a unit"
+  }
   live agreed = words.unit_price_beside(invoice.ordered, invoice.bill.line)
   var is_asking = false
 
@@ -52,7 +58,7 @@ pub view AcceptButton(invoice: InvoiceRow, ...button) {
   if @is_asking {
     <ReasonDialog
       title="Pay {words.gap(invoice.gap)} than agreed?"
-      about="Invoice {invoice.bill.number} will be paid at {@billed} a unit. Other invoices are still held to {@agreed}."
+      about="Invoice {invoice.bill.number} will be paid {@billed}. Other invoices are still held to {@agreed}."
       submit="Accept this price"
       on.decide={
         await Server.gaps.accept(@decision.seen, value)

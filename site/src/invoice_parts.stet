@@ -32,3 +32,7 @@ pub view StageBadges(stages: [Stage]) {
     }
   </span>
 }
+
+pub view CreditedBadge(invoice: InvoiceRow) {
+  if not invoice.credit_numbers.is_empty() { <span class="badge">"Credited"</span> }
+}

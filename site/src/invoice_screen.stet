@@ -6,7 +6,7 @@ import ../../src/account
 import ../../src/billing { InvoiceId, InvoiceRow }
 import ../../src/invoices { Source }
 import ./invoice_actions { AcceptButton, RejectButton, ReleaseButton, VoidButton }
-import ./invoice_parts { is_with_buyer, StageBadges }
+import ./invoice_parts { CreditedBadge, is_with_buyer, StageBadges }
 import ./layout { Shell }
 import ./match_checks { MatchChecks }
 import ./order_parts { Stat }
@@ -27,6 +27,7 @@ view InvoiceScreen(order: Int, position: Int) at "/invoices/{order}/{position}" 
       <p class="row">
         <a href="/orders/{order}">{words.order_title(@invoice.label)}</a>
         <StageBadges stages={@invoice.stages}/>
+        <CreditedBadge invoice={@invoice}/>
       </p>
     </hgroup>
     <div class="row">
@@ -57,7 +58,12 @@ view InvoiceScreen(order: Int, position: Int) at "/invoices/{order}/{position}" 
   }
   <InvoiceStats invoice={@invoice}/>
   if @invoice.stands {
-    <MatchChecks ordered={@invoice.ordered} billed={@invoice.bill.line} found={@invoice.found}/>
+    <MatchChecks
+      ordered={@invoice.ordered}
+      billed={@invoice.bill.line}
+      net={@invoice.matched}
+      found={@invoice.found}
+    />
     <section>
       <h2>"Deliveries behind this invoice"</h2>
       <SourceTable sources={@sheet.sources}/>
@@ -68,14 +74,19 @@ view InvoiceScreen(order: Int, position: Int) at "/invoices/{order}/{position}" 
 
 view InvoiceStats(invoice: InvoiceRow) {
   live is_late = invoice.is_open and days_late(invoice.bill.due_on) > 0
+  live is_credited = not invoice.credit_numbers.is_empty()
 
   <dl class="stats">
     <Stat
-      label="Invoice total"
+      label={if @is_credited { "Net total" } else { "Invoice total" }}
       figure={words.money(invoice.total)}
       note={words.due(invoice.bill.due_on, @is_late)}
       is_alarming={@is_late}
     />
+    if @is_credited {
+      <Stat label="Net units" figure={invoice.matched.units.with_commas()}/>
+      <Stat label="Total billed" figure={words.money(invoice.bill.line.total())}/>
+    }
     <Stat
       label="Units billed"
       figure={invoice.bill.line.units().with_commas()}

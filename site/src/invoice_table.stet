@@ -3,7 +3,7 @@ import locale
 import extra/data_table { column, Column, FilterOption }
 import ../../share/names { order_name }
 import ../../src/billing { InvoiceRow, Stage }
-import ./invoice_parts { invoice_address, stage_label, StageBadges }
+import ./invoice_parts { CreditedBadge, invoice_address, stage_label, StageBadges }
 import ./order_parts { TwoLines, UnitsBar }
 import ./today { DueDate }
 import ./words
@@ -36,14 +36,13 @@ pub view InvoiceCell(invoice: InvoiceRow, field: Text) {
     "bill.line" => "{words.priced_packs(invoice.bill.line)}"
     "stages" => <StageBadges stages={invoice.stages}/>
     "found" => if invoice.stands {
-      <UnitsBar
-        have={invoice.found.draws.sum(draw => Int(draw.units))}
-        of={invoice.bill.line.units()}
-      />
+      <UnitsBar have={invoice.found.draws.sum(draw => Int(draw.units))} of={invoice.matched.units}/>
     }
     "entered_at" => "{locale.moment_date(invoice.entered_at)}"
     "bill.due_on" => <DueDate due_on={invoice.bill.due_on} is_outstanding={invoice.is_open}/>
-    else => "{words.money(invoice.total)}"
+    else => <span class="two-lines total">
+      {words.money(invoice.total)}<CreditedBadge invoice={invoice}/>
+    </span>
   }
 }
 

@@ -1,12 +1,12 @@
 // The three tests that an invoice has to pass, each with its working and whose move it is.
 import icons { Icon }
-import ../../share/packs { Line, price_gap }
+import ../../share/packs { Line, Net, price_gap }
 import ../../src/matching { Match }
 import ./words { unit_price, unit_price_beside, units }
 
-pub view MatchChecks(ordered: Line, billed: Line, found: Match) {
-  live gap = price_gap(ordered, billed.uncredited())
-  live on_order = billed.units() - found.unordered_units
+pub view MatchChecks(ordered: Line, billed: Line, net: Net, found: Match) {
+  live gap = price_gap(ordered, net)
+  live on_order = net.units - found.unordered_units
   live which_units = if found.unordered_units == 0 {
     "its {units(@on_order)}"
   } else {
@@ -27,7 +27,11 @@ pub view MatchChecks(ordered: Line, billed: Line, found: Match) {
       }
       waits_for="a buyer"
     >
-      if @gap == 0 {
+      if net.is_credited and @gap == 0 {
+        "{words.net(net)} after credits, at {unit_price(ordered)} a unit as ordered."
+      } else if net.is_credited {
+        "{words.net(net)} after credits, but ordered at {unit_price(ordered)} a unit. That's {words.gap(@gap)} in all."
+      } else if @gap == 0 {
         "{unit_price(billed)} a unit, as ordered."
       } else {
         "{unit_price_beside(billed, ordered)} a unit, but ordered at {unit_price_beside(ordered, billed)}. That's {words.gap(@gap)} in all."
@@ -39,9 +43,9 @@ pub view MatchChecks(ordered: Line, billed: Line, found: Match) {
       waits_for="a buyer"
     >
       if found.unordered_units == 0 {
-        "The order has room for its {units(billed.units())}."
+        "The order has room for its {units(net.units)}."
       } else {
-        "It bills {units(billed.units())}, and the order has {@on_order.with_commas()} left. That's {found.unordered_units.with_commas()} too many."
+        "It bills {units(net.units)}{if net.is_credited { " after credits" } else { "" }}, and the order has {@on_order.with_commas()} left. That's {found.unordered_units.with_commas()} too many."
       }
     </Check>
     // If none of its units are on order, there's nothing to say about their delivery.

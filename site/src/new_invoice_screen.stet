@@ -170,6 +170,6 @@ view Preview(order: BillableOrder, billed: Line) {
   live found = Server.payables.preview(order.label.number, billed)
 
   if @found is some(found) {
-    <MatchChecks ordered={order.line} billed={billed} found={found}/>
+    <MatchChecks ordered={order.line} billed={billed} net={billed.uncredited()} found={found}/>
   }
 }

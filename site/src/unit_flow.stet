@@ -26,7 +26,7 @@ fn ribbons(deliveries: [DeliveryRow], invoices: [InvoiceRow]) -> List<Ribbon> {
       to += draw.units
     }
 
-    invoice_start += invoice.bill.line.units()
+    invoice_start += invoice.matched.units
   }
 
   drawn
@@ -37,10 +37,7 @@ pub view UnitFlow(deliveries: [DeliveryRow], invoices: [InvoiceRow], missing_uni
   live billed = invoices.filter(invoice => invoice.stands)
   live whole = max(
     1,
-    max(
-      deliveries.sum(it => it.units) + missing_units,
-      @billed.sum(it => Int(it.bill.line.units())),
-    ),
+    max(deliveries.sum(it => it.units) + missing_units, @billed.sum(it => Int(it.matched.units))),
   )
 
   <figure class="unit-flow">
@@ -61,7 +58,7 @@ pub view UnitFlow(deliveries: [DeliveryRow], invoices: [InvoiceRow], missing_uni
     <span class="lane-name">"Billed"</span>
     <div class="lane">
       for invoice in @billed key invoice.id.position {
-        units = invoice.bill.line.units()
+        units = invoice.matched.units
         <a
           class="block invoice"
           class.paid={not invoice.is_open}

@@ -2,8 +2,8 @@
 import locale
 import time
 import ../../share/names { order_name }
-import ../../share/packs { currency, Line, Money, Packs }
-import ../../src/billing { RepeatReason }
+import ../../share/packs { currency, Line, Money, Net, Packs }
+import ../../src/billing { InvoiceRow, RepeatReason }
 import ../../src/goods { OrderLabel }
 
 pub fn money(amount: Money) -> Text { locale.money(amount, currency) }
@@ -19,6 +19,16 @@ pub fn in_packs(packs: Packs) -> Text {
 }
 
 pub fn priced_packs(line: Line) -> Text { "{in_packs(line.packs)} at {money(line.price)}" }
+
+// A credited invoice has no price for one unit that anyone wrote, so it's shown by these.
+pub fn net(figures: Net) -> Text { "{money(figures.total)} for {units(figures.units)}" }
+
+// Returns none if it has no credit.
+pub fn credited(invoice: InvoiceRow) -> Text? {
+  numbers = invoice.credit_numbers
+  if numbers.is_empty() { return none }
+  "Invoice {invoice.bill.number} billed {money(invoice.bill.line.total())}, and is {money(invoice.total)} after {if numbers.size == 1 { "credit note" } else { "credit notes" }} {locale.list(numbers)}."
+}
 
 pub fn gap(amount: Money) -> Text {
   if amount < 0 { "{money(-amount)} less" } else { "{money(amount)} more" }

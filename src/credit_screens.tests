@@ -1,0 +1,136 @@
+// What the screens show of credits. Unless a test says otherwise, Acme's order is for 10 packs of
+// 24 at $48, and invoice A bills the same.
+import test_tabs { css }
+import extra/data_table { Query }
+import server/scenarios
+import ../share/packs { line }
+import ./invoices
+import ./main { play }
+import ./team { checks, hired, rows, stats, terms }
+
+with scenarios, test_tabs
+
+test "the clerks' desk, the lists and the release step go by net figures, and mark a credit" {
+  play(() => {
+    team = hired()
+    id = team.invoice_a(delivered: 238)
+    team.credit(id, "CN-1", 2, 4.00)
+    _ = team.order(terms("Tape"))
+    team.credit(team.bill(1002, "B", line(100, 1, 2.00)), "CN-2", 10, 20.00)
+    mistaken = team.bill(1002, "C", line(95, 1, 2.00))
+    team.credit(mistaken, "CN-3", 5, 10.00)
+    team.void_credit(mistaken, 0)
+
+    tab = team.clerk.open_tab("/orders/1001")
+    expect rows(tab, "Invoices")
+      == ["A Acme 10 packs of 24 at $48.00 Ready to release 238 of 238 $476.00 Credited"]
+    expect tab.texts(css(".block.invoice")) == ["A 238"]
+    expect team.clerk.send(Server.invoices.list(Query { sort: "total" })).rows.map(it => it.total)
+      == [180.00, 190.00, 476.00]
+
+    tab.visit("/payables")
+    expect stats(tab)[..3] == [
+      "Ready to release $476.00 1 invoice",
+      "With buyers $0.00 0 invoices",
+      "With the warehouse $370.00 2 invoices",
+    ]
+    expect rows(tab, "Ready to release")
+      == ["A Acme Gloves PO-1001 Mar 31, 2027 $476.00 Credited Release"]
+    expect rows(tab, "Held up") == [
+      "B Acme Tape PO-1002 Goods missing 0 of 90 Mar 31, 2027 $180.00 Credited",
+      "C Acme Tape PO-1002 Goods missing 0 of 95 Mar 31, 2027 $190.00",
+    ]
+
+    tab.click(css("thead input"))
+    (button, question) = each(
+      ("Release A", "Release $476.00 to Acme?"),
+      ("Release selected", "Release 1 invoice for $476.00?"),
+    )
+    tab.click(button)
+    expect tab.is_visible(question)
+    expect tab.has_text(
+      css("dialog"),
+      "Invoice A billed $480.00, and is $476.00 after credit note CN-1.",
+    )
+    tab.click("Release for payment")
+
+    team.credit(id, "CN-4", 0, 6.00)
+    tab.visit("/invoices")
+    expect rows(tab, "Invoices")[2]
+      == "A Acme Gloves PO-1001 Released Mar 1, 2027 Mar 31, 2027 $470.00 Credited"
+  })
+}
+
+test "a buyer sees the gap that a credit leaves, and can't accept the one from before it" {
+  play(() => {
+    team = hired()
+    id = team.invoice_a(billed: line(10, 24, 54.00))
+    tab = team.buyer.open_tab("/gaps")
+    tab.click("Accept the price of A")
+    expect tab.is_visible("Pay $60.00 more than agreed?")
+    tab.type("Reason", "New price list")
+    team.credit(id, "CN-1", 24, 54.00)
+    scenarios.wait(each(0s, 15s))
+    tab.click("Accept this price")
+    expect team.invoice(id).stages == [:price_gap]
+
+    expect tab.is_visible("Pay $54.00 more than agreed?")
+    expect tab.has_text(
+      css("dialog"),
+      "Invoice A will be paid $486.00 for 216 units, after its credits.",
+    )
+    expect stats(tab)
+      == ["Payments held $486.00 1 invoice", "Billed above agreed prices $54.00 1 invoice"]
+    expect tab.texts(css(".gap h2.row")) == ["Gloves Credited"]
+    expect tab.texts(css(".comparison > div"))[1..] == [
+      "After credits $486.00 for 216 units billed as 10 packs of 24 at $54.00",
+      "Price gap $54.00 more on a total of $486.00",
+    ]
+    tab.click("Accept this price")
+    expect team.invoice(id).stages == [:ready]
+  })
+}
+
+test "a credited invoice's page shows what was billed, the net, and how that matches" {
+  play(() => {
+    (team, dozens) = (hired(), line(10, 12, 10.00))
+    id = team.invoice_a(delivered: 119, billed: dozens, ordered: dozens)
+    team.credit(id, "CN-1", 1, 0.82)
+    tab = team.clerk.open_tab("/invoices/1001/0")
+    expect stats(tab)[..4] == [
+      "Net total $99.18 Due Mar 31, 2027",
+      "Net units 119",
+      "Total billed $100.00",
+      "Units billed 120 10 packs of 12 at $10.00",
+    ]
+    expect checks(tab) == [
+      "Price gap $99.18 for 119 units after credits, but ordered at $0.8333 a unit. That's $0.02 more in all. For a buyer to settle",
+      "Within the order The order has room for its 119 units.",
+      "Goods received Deliveries cover 119 of its 119 units.",
+    ]
+
+    team.credit(id, "CN-2", 0, 0.01)
+    team.release(id)
+    team.credit(id, "CN-3", 0, 9.00)
+    tab.reload()
+    expect stats(tab)[0] == "Net total $90.17 Due Mar 31, 2027"
+    expect checks(tab)[0]
+      == "Price matches $99.17 for 119 units after credits, at $0.8333 a unit as ordered."
+  })
+}
+
+test "the warehouse sees no credit, only the shortage that's left" {
+  play(() => {
+    team = hired()
+    team.credit(team.invoice_a(delivered: 235), "CN-1", 2, 4.00)
+    tab = team.warehouse.open_tab("/receiving")
+    expect stats(tab)[..2] == [
+      "Orders still to come 1 5 units missing",
+      "Holding up invoices 1 3 units billed but not here",
+    ]
+    for address in ["/receiving", "/orders", "/orders/1001", "/invoices/1001/0"] {
+      tab.visit(address)
+      expect not ["CN-1", "$", "redit"].any(secret => tab.screen().contains(secret))
+    }
+  })
+}
