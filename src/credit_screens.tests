@@ -6,6 +6,7 @@ import server/scenarios
 import ../share/packs { line }
 import ./invoices
 import ./main { play }
+import ./people { invited }
 import ./team { checks, hired, rows, stats, terms }
 
 with scenarios, test_tabs
@@ -132,5 +133,40 @@ test "the warehouse sees no credit, only the shortage that's left" {
       tab.visit(address)
       expect not ["CN-1", "$", "redit"].any(secret => tab.screen().contains(secret))
     }
+  })
+}
+
+test "an invoice's page lists each credit, and a clerk voids one that isn't final" {
+  play(() => {
+    (team, (di, _)) = (hired(), invited("Di", [:clerk]))
+    id = team.invoice_a(delivered: 238)
+    team.credit(id, "CN-0", 20, 40.00)
+    expect rows(team.buyer.open_tab("/invoices/1001/0"), "Credit notes")
+      == ["CN-0 Cal Counts 20 $40.00"]
+
+    tab = di.open_tab("/invoices/1001/0")
+    tab.click("Void credit note CN-0")
+    tab.type("Reason", "An extra zero")
+    tab.click("Void credit note")
+    expect stats(tab)[0] == "Invoice total $480.00 Due Mar 31, 2027"
+      and not tab.is_visible("Credited")
+
+    team.credit(id, "CN-1", 2, 4.00)
+    team.release(id)
+    team.credit(id, "CN-2", 0, 6.00)
+    tab.reload()
+    expect rows(tab, "Credit notes") == [
+      "CN-0 Cal Voided by Di An extra zero 20 $40.00",
+      "CN-1 Cal Final 2 $4.00",
+      "CN-2 Cal After release 0 $6.00 Void",
+    ]
+    expect tab.is_visible(
+      "It was matched and released at $476.00, and has been credited $6.00 since."
+    )
+
+    tab.click("Void credit note CN-2")
+    tab.type("Reason", "Withdrawn")
+    tab.click("Void credit note")
+    expect stats(tab)[0] == "Net total $476.00 Due Mar 31, 2027"
   })
 }

@@ -1,9 +1,9 @@
 // Who did what to an order. It's read from the stamps on the records themselves, so it can't
 // disagree with them.
-import ./records { Invoice, Order, OrderChange, Stamp }
+import ./records { Credit, CreditNote, Invoice, Order, OrderChange, Stamp }
 import ./state { State }
 
-pub type InvoiceStep = entered | accepted | released | rejected | voided
+pub type InvoiceStep = entered | accepted | once_accepted | released | rejected | voided
 
 pub type Deed =
   | placed
@@ -11,6 +11,8 @@ pub type Deed =
   | recorded(note_number: Text, units: Int)
   | corrected(note_number: Text, units: Int)
   | handled(invoice_number: Text, step: InvoiceStep)
+  | credited(invoice_number: Text, note: CreditNote)
+  | voided_credit(invoice_number: Text, credit_number: Text)
 
 pub data Event { at: Moment, who: Text, deed: Deed, reason: Text }
 
@@ -42,6 +44,11 @@ pub fn of_order(db: State, order: Order) -> List<Event> {
 pub fn of_invoice(db: State, invoice: Invoice) -> List<Event> {
   number = invoice.bill.number
   var events: List<Event> = [Event(db, invoice.entered, :handled(number, :entered))]
+  for decision in invoice.ended_acceptances {
+    events.push(Event(db, decision.stamp, :handled(number, :once_accepted), decision.reason))
+  }
+
+  events.append(of_credits(db, number, invoice.credits))
   if invoice.accepted_gap is some(decision) {
     events.push(Event(db, decision.stamp, :handled(number, :accepted), decision.reason))
   }
@@ -53,6 +60,20 @@ pub fn of_invoice(db: State, invoice: Invoice) -> List<Event> {
       events.push(Event(db, decision.stamp, :handled(number, :rejected), decision.reason))
     :voided(decision) =>
       events.push(Event(db, decision.stamp, :handled(number, :voided), decision.reason))
+  }
+
+  events.append(of_credits(db, number, invoice.later_credits))
+  events.sorted_by(event => event.at)
+}
+
+fn of_credits(db: State, invoice_number: Str, credits: [Credit]) -> List<Event> {
+  var events = List<Event>()
+  for credit in credits {
+    events.push(Event(db, credit.entered, :credited(invoice_number, credit.note)))
+    if credit.voided is some(decision) {
+      deed = Deed.voided_credit(invoice_number, credit.note.number)
+      events.push(Event(db, decision.stamp, deed, decision.reason))
+    }
   }
 
   events

@@ -40,3 +40,31 @@ test "an order's history says who did what and why, in order" with scenarios, te
     expect tab.texts(css(".timeline p")) == story.filter(sentence => sentence.contains("A-1"))
   })
 }
+
+test "an invoice's history keeps each credit, and the acceptances that they ended"
+    with scenarios, test_tabs {
+  play(() => {
+    team = hired()
+    id = team.invoice_a(billed: line(10, 24, 54.00))
+    team.buyer.send(Server.gaps.accept(team.gap(id), "First"))
+    team.credit(id, "CN-1", 24, 54.00)
+    team.buyer.send(Server.gaps.accept(team.gap(id), "Second"))
+    team.void_credit(id, 0, "Withdrawn")
+    team.buyer.send(Server.gaps.accept(team.gap(id), "Third"))
+    team.release(id)
+    team.credit(id, "CN-2", 0, 1.00)
+
+    story = team.clerk.open_tab("/invoices/1001/0").texts(css(".timeline p"))
+    expect story == [
+      "Cal entered invoice A",
+      "Bea accepted the price of invoice A, until a change to its credits: First",
+      "Cal entered credit note CN-1 on invoice A, for 24 units and $54.00",
+      "Bea accepted the price of invoice A, until a change to its credits: Second",
+      "Cal voided credit note CN-1 on invoice A: Withdrawn",
+      "Bea accepted the price of invoice A: Third",
+      "Cal released invoice A",
+      "Cal entered credit note CN-2 on invoice A, for 0 units and $1.00",
+    ]
+    expect team.clerk.open_tab("/orders/1001").texts(css(".timeline p"))[2..] == story
+  })
+}

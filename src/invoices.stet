@@ -8,7 +8,7 @@ import ./billing { InvoiceId, InvoiceRow }
 import ./desks_spec { is_row_of }
 import ./goods { DeliveryRow }
 import ./history { Event }
-import ./records { Draw, Order }
+import ./records { CreditNote, Draw, Invoice, Order }
 import ./searches
 import ./state { State }
 
@@ -40,7 +40,43 @@ pub data Source { delivery: DeliveryRow, units: Int }
 
 pub Source is fields.Fields
 
-pub data InvoiceSheet { invoice: InvoiceRow, sources: List<Source>, events: List<Event> }
+pub data Voiding { by: Text, reason: Text }
+
+pub data CreditRow {
+  position: Int,
+  note: CreditNote,
+  entered_by: Text,
+  is_after_release: Bool,
+  voided: Voiding?,
+  may_be_voided: Bool,
+}
+
+pub CreditRow is fields.Fields
+
+fn credit_rows(db: State, invoice: Invoice) -> List<CreditRow> {
+  credits = invoice.all_credits()
+  List.filled_by(credits.size, position => {
+    (credit, is_after_release) = (credits[position], position >= invoice.credits.size)
+    CreditRow {
+      position,
+      note: credit.note,
+      entered_by: db.name_of(credit.entered.user_id),
+      is_after_release,
+      voided: credit.voided.map(it => Voiding {
+        by: db.name_of(it.stamp.user_id),
+        reason: it.reason,
+      }),
+      may_be_voided: credit.voided is none and (invoice.status is :open or is_after_release),
+    }
+  })
+}
+
+pub data InvoiceSheet {
+  invoice: InvoiceRow,
+  credits: List<CreditRow>,
+  sources: List<Source>,
+  events: List<Event>,
+}
 
 export query one(user: User, db: State, id: InvoiceId) -> InvoiceSheet {
   // The deliveries that are shown behind an invoice are just those that it has units from.
@@ -56,6 +92,7 @@ export query one(user: User, db: State, id: InvoiceId) -> InvoiceSheet {
   invoice = rows[id.position]
   InvoiceSheet {
     invoice,
+    credits: credit_rows(db, order.invoices[id.position]),
     sources: invoice.found.draws.map(draw => Source {
       delivery: deliveries[draw.delivery],
       units: draw.units,

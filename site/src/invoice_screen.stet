@@ -5,6 +5,7 @@ import ../../share/names { order_name }
 import ../../src/account
 import ../../src/billing { InvoiceId, InvoiceRow }
 import ../../src/invoices { Source }
+import ./credit_table { CreditTable }
 import ./invoice_actions { AcceptButton, RejectButton, ReleaseButton, VoidButton }
 import ./invoice_parts { CreditedBadge, is_with_buyer, StageBadges }
 import ./layout { Shell }
@@ -64,6 +65,23 @@ view InvoiceScreen(order: Int, position: Int) at "/invoices/{order}/{position}" 
       net={@invoice.matched}
       found={@invoice.found}
     />
+  }
+  if not @sheet.credits.is_empty() {
+    <section>
+      <h2>"Credit notes"</h2>
+      if @invoice.total != @invoice.matched.total {
+        <p>
+          "It was matched and released at {words.money(@invoice.matched.total)}, and has been credited {words.money(@invoice.matched.total - @invoice.total)} since."
+        </p>
+      }
+      <CreditTable
+        invoice={@invoice}
+        credits={@sheet.credits}
+        is_clerk={@profile.may.has(:handle_credits)}
+      />
+    </section>
+  }
+  if @invoice.stands {
     <section>
       <h2>"Deliveries behind this invoice"</h2>
       <SourceTable sources={@sheet.sources}/>

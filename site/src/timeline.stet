@@ -32,7 +32,11 @@ fn describe(deed: Deed) -> Text {
     :recorded(note, units) => "recorded delivery {note} of {words.units(units)}"
     :corrected(note, units) => "corrected delivery {note} to {words.units(units)}"
     :handled(number, :accepted) => "accepted the price of invoice {number}"
+    :handled(number, :once_accepted) =>
+      "accepted the price of invoice {number}, until a change to its credits"
     :handled(number, step) => "{step.name} invoice {number}"
+    :credited(number, note) => "entered credit note {note.number} on invoice {number}, for {words.units(note.units)} and {words.money(note.amount)}"
+    :voided_credit(number, credit) => "voided credit note {credit} on invoice {number}"
   }
 }
 
