@@ -1,11 +1,13 @@
 // What the screens show of credits. Unless a test says otherwise, Acme's order is for 10 packs of
 // 24 at $48, and invoice A bills the same.
-import test_tabs { css }
+import test_tabs { BrowserTab, css }
 import extra/data_table { Query }
 import server/scenarios
 import ../share/packs { line }
+import ./gaps
 import ./invoices
 import ./main { play }
+import ./payables
 import ./people { invited }
 import ./team { checks, hired, rows, stats, terms }
 
@@ -168,5 +170,87 @@ test "an invoice's page lists each credit, and a clerk voids one that isn't fina
     tab.type("Reason", "Withdrawn")
     tab.click("Void credit note")
     expect stats(tab)[0] == "Net total $476.00 Due Mar 31, 2027"
+  })
+}
+
+// ## The form
+
+fn type_credit(tab: BrowserTab, units: Str, amount: Str) {
+  tab.type("Single units taken off", units)
+  tab.type("Amount ($)", amount)
+}
+
+fn previewed(tab: BrowserTab) -> List<Text> { tab.texts(css("dialog .checks > li")) }
+
+test "a clerk sees how an invoice will match, without its acceptance, and enters the credit" {
+  play(() => {
+    team = hired()
+    id = team.invoice_a(delivered: 210, billed: line(10, 24, 54.00))
+    team.buyer.send(Server.gaps.accept(team.gap(id), "Fine"))
+    expect not team.buyer.open_tab("/invoices/1001/0").is_visible("Enter credit note")
+
+    tab = team.clerk.open_tab("/invoices/1001/0")
+    tab.click("Enter credit note")
+    type_credit(tab, "240", "54.00")
+    expect tab.texts(css("dialog .alert"))
+      == ["A credit has to leave at least one unit, and this invoice has 240."]
+
+    type_credit(tab, "24", "54.00")
+    expected: List<Text> = [
+      "Price gap $486.00 for 216 units after credits, but ordered at $2.00 a unit. That's $54.00 more in all. For a buyer to settle",
+      "Within the order The order has room for its 216 units.",
+      "Goods missing Deliveries cover 210 of its 216 units. That's 6 short. For the warehouse to settle",
+    ]
+    expect previewed(tab) == expected and team.invoice(id).total == 540.00
+
+    tab.type("Credit note number", "\u{200b}")
+    tab.click("Save credit note")
+    expect tab.texts(css(".field-error")) == ["Enter its number, in up to 40 characters."]
+    tab.type("Credit note number", "CN-1")
+    tab.click("Save credit note")
+    expect checks(tab) == expected
+      and rows(tab, "Credit notes") == ["CN-1 Cal Counts 24 $54.00 Void"]
+
+    team.clerk.send(Server.payables.void(id, "Typo"))
+    tab.reload()
+    expect not tab.is_visible("Enter credit note")
+      and rows(tab, "Credit notes") == ["CN-1 Cal Final 24 $54.00"]
+  })
+}
+
+test "the form for a released invoice asks only for money, and saves once whatever the network does" {
+  play(() => {
+    team = hired()
+    team.release(team.invoice_a())
+    tab = team.clerk.open_tab("/invoices/1001/0")
+    tab.click("Enter credit note")
+    expect not tab.is_visible("Single units taken off")
+    tab.type("Credit note number", "CN-2")
+    tab.type("Amount ($)", "480.01")
+    tab.click("Save credit note")
+    expect tab.texts(css(".field-error")) == ["That's more than the invoice's net total."]
+
+    tab.type("Amount ($)", "48")
+    tab.set_network(each(:ok, :lost_request(1), :lost_reply(1), :repeat(5s)))
+    tab.click("Save credit note")
+    scenarios.wait(45s)
+    expect rows(tab, "Credit notes") == ["CN-2 Cal After release 0 $48.00 Void"]
+    expect not tab.is_visible("Save credit note")
+  })
+}
+
+test "units that were typed aren't dropped if the invoice is released meanwhile" {
+  play(() => {
+    team = hired()
+    id = team.invoice_a()
+    tab = team.clerk.open_tab("/invoices/1001/0")
+    tab.click("Enter credit note")
+    tab.type("Credit note number", "CN-1")
+    type_credit(tab, "2", "4.00")
+    team.release(id)
+    scenarios.wait(15s)
+    tab.click("Save credit note")
+    expect tab.texts(css(".field-error"))
+      == ["This invoice has been released, so a credit on it is for money alone."]
   })
 }

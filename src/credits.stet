@@ -1,14 +1,43 @@
 // Suppliers' credit notes, which clerks enter against invoices.
 import calls
-import server/backend { Tx }
+import server/backend { Tx, User }
 import ../share/names { order_name }
+import ../share/packs { Amount, Net, Units }
 import ./access
 import ./billing { InvoiceId }
 import ./blanks
+import ./matching { Match }
 import ./order_changes
+import ./order_rules { Actor }
 import ./order_rules_spec { adds_only_credit, voids_only_credit }
 import ./records { Credit, CreditNote, Decision, Order, Reason, Stamp }
 import ./state { only_order_changed, paper_key, State }
+
+pub type Preview = matched(net: Net, found: Match) | refused(why: Text)
+
+// How an open invoice would match if this credit were entered now.
+export query preview(
+  user: User,
+  db: State,
+  id: InvoiceId,
+  units: Units,
+  amount: Amount,
+) -> Preview {
+  var order = access.viewer_for(db, user, :handle_credits).order(db, id.order)
+  clerk = Actor { stamp: order.placed, is_buyer: false, is_warehouse: false, is_clerk: true }
+  {
+    billing.check_open(db, order, id.position)
+    order_changes.add_credit(edit order, clerk, id.position, CreditNote {
+      number: "trial",
+      units,
+      amount,
+    })
+  } catch refusal {
+    return :refused(refusal.message)
+  }
+
+  :matched(order.invoices[id.position].matched(), matching.match_invoices(order)[id.position])
+}
 
 export mutation enter(edit db: State, edit tx: Tx, id: InvoiceId, note: CreditNote) {
   // It saves just what was typed, on just the invoice that was asked for.

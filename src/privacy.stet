@@ -4,7 +4,7 @@
 import calls { Edit, Seen }
 import extra/data_table { Query }
 import server/backend { Tx, User }
-import ../share/packs { Line, Units }
+import ../share/packs { Amount, Line, Units }
 import ./access { Viewer }
 import ./account
 import ./billing { InvoiceId, Standing }
@@ -159,6 +159,7 @@ pub type OtherQuery =
   | preview(number: Int, line: Line)
   | repeated_invoices(order: Int, bill: Bill)
   | register
+  | credit_preview(InvoiceId, Units, Amount)
 
 pub fn other_queries_tell_nothing(
   user: User,
@@ -182,6 +183,8 @@ pub fn other_queries_tell_nothing(
     :repeated_invoices(order, bill) =>
       agree(db, other, it => payables.possible_repeats(user, it, order, bill))
     :register => agree(db, other, it => register.as_csv(user, it))
+    :credit_preview(id, units, amount) =>
+      agree(db, other, it => credits.preview(user, it, id, units, amount))
   }
 }
 

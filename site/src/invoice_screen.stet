@@ -5,6 +5,7 @@ import ../../share/names { order_name }
 import ../../src/account
 import ../../src/billing { InvoiceId, InvoiceRow }
 import ../../src/invoices { Source }
+import ./credit_form { CreditButton }
 import ./credit_table { CreditTable }
 import ./invoice_actions { AcceptButton, RejectButton, ReleaseButton, VoidButton }
 import ./invoice_parts { CreditedBadge, is_with_buyer, StageBadges }
@@ -34,6 +35,9 @@ view InvoiceScreen(order: Int, position: Int) at "/invoices/{order}/{position}" 
     <div class="row">
       if @profile.may.has(:handle_invoices) and @invoice.is_open {
         <VoidButton invoice={@invoice}/>
+      }
+      if @profile.may.has(:handle_credits) and @invoice.stands {
+        <CreditButton invoice={@invoice}/>
       }
       if @profile.may.has(:settle_gaps) and is_with_buyer(@invoice) {
         <RejectButton invoice={@invoice}/>
