@@ -254,3 +254,24 @@ test "units that were typed aren't dropped if the invoice is released meanwhile"
       == ["This invoice has been released, so a credit on it is for money alone."]
   })
 }
+
+test "a held invoice's page says which credit to ask for, and that credit makes it ready" {
+  play(() => {
+    (team, gloves, dozens) = (hired(), line(10, 24, 48.00), line(10, 12, 10.00))
+    (delivered, billed, ordered, asked) = each(
+      (238, gloves, gloves, "2 units and $4.00"),
+      (240, line(10, 24, 54.00), gloves, "0 units and $60.00"),
+      (119, dozens, dozens, "1 unit and $0.83"),
+      (230, line(11, 24, 54.00), gloves, "34 units and $134.00"),
+    )
+    id = team.invoice_a(delivered: delivered, billed: billed, ordered: ordered)
+    tab = team.clerk.open_tab("/invoices/1001/0")
+    expect tab.texts(css(".suggestion"))
+      == ["To settle this at the order's price, ask Acme for a credit of {asked}."]
+
+    credit = team.clerk.send(Server.invoices.one(id)).suggestion else panic("it's shown")
+    team.credit(id, "CN-1", credit.units, credit.amount)
+    tab.reload()
+    expect tab.is_visible("Release A") and tab.count(css(".suggestion")) == 0
+  })
+}

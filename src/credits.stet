@@ -2,7 +2,7 @@
 import calls
 import server/backend { Tx, User }
 import ../share/names { order_name }
-import ../share/packs { Amount, Net, Units }
+import ../share/packs { Amount, Line, Money, Net, price_gap, Units }
 import ./access
 import ./billing { InvoiceId }
 import ./blanks
@@ -12,6 +12,46 @@ import ./order_rules { Actor }
 import ./order_rules_spec { adds_only_credit, voids_only_credit }
 import ./records { Credit, CreditNote, Decision, Order, Reason, Stamp }
 import ./state { only_order_changed, paper_key, State }
+
+pub data Suggestion { units: Units, amount: Amount }
+
+// The credit to ask a supplier for, which would make a held invoice ready.
+pub fn suggest(ordered: Line, net: Net, found: Match) -> Suggestion? {
+  require 0 <= found.short_units
+    and 0 <= found.unordered_units
+    and found.short_units + found.unordered_units <= net.units
+
+  // `exact` is what leaves the rest at the order's price, in parts of which `cent` make a cent.
+  spec lacking = found.short_units + found.unordered_units
+  spec cent = ordered.packs.size
+  spec exact = net.total.units * cent - (net.units - lacking) * ordered.price.units
+  claim (result is not none)
+    == (found.is_held()
+      and lacking < net.units
+      and 2 * exact >= if lacking > 0 { -cent } else { cent })
+  claim if result is some(credit) {
+    credit.units == lacking and -cent <= 2 * (exact - credit.amount.units * cent) < cent
+  }
+
+  // A supplier is never asked for a credit that would be refused, or that would leave a gap.
+  claim if result is some(credit) {
+    (credit.units > 0 or credit.amount > 0)
+      and credit.units < net.units
+      and credit.amount <= net.total
+      and price_gap(ordered, Net {
+        units: net.units - credit.units,
+        total: net.total - credit.amount,
+        is_credited: true,
+      }) == 0
+  }
+
+  units = found.short_units + found.unordered_units
+  (rest, size) = (net.units - units, ordered.packs.size)
+  difference = net.total.units * size - rest * ordered.price.units
+  cents = (2 * difference + size).floor_div(2 * size)
+  if not found.is_held() or rest == 0 or cents < 0 or (units == 0 and cents == 0) { return none }
+  Suggestion { units, amount: Money.units(cents) }
+}
 
 pub type Preview = matched(net: Net, found: Match) | refused(why: Text)
 

@@ -6,6 +6,7 @@ import server/scenarios
 import ../share/packs { Amount, line, Money, Units }
 import ./deliveries { Count }
 import ./gaps
+import ./invoices
 import ./main { play }
 import ./orders
 import ./payables
@@ -324,5 +325,44 @@ test "a release and the voiding of the credit that it relies on don't both happe
       expect replies.sorted() == [200, 400]
       expect team.invoice(id).stages == [if replies[0] == 200 { :released } else { :short }]
     })
+  })
+}
+
+// ## What to ask for
+
+fn asked_for(ordered: Line, billed: Line, short: Int) -> Text {
+  net = billed.uncredited()
+  found = Match { short_units: short, has_price_gap: price_gap(ordered, net) != 0 }
+  if suggest(ordered, net, found) is some(it) { "{it.units} and {it.amount}" } else { "nothing" }
+}
+
+test "a suggestion is rounded to the nearest cent, with a half rounded up" {
+  eighths = line(10, 8, 1.00)
+  expect asked_for(eighths, eighths, 1) == "1 and 0.13"
+  expect asked_for(line(1, 3, 1.00), line(1, 3, 1.00), 1) == "1 and 0.33"
+  expect asked_for(line(1, 3, 1.00), line(1, 3, 1.00), 2) == "2 and 0.67"
+  expect asked_for(eighths, line(2, 1, 0.06), 1) == "1 and 0.00"
+  expect asked_for(line(1, 1, 0), line(1_000_000, 10_000, 1_000_000), 0) == "0 and 1000000000000.00"
+}
+
+test "no credit is suggested that would be refused or negative" {
+  gloves = line(10, 24, 48.00)
+  expect asked_for(gloves, gloves, each(0, 240)) == "nothing"
+  expect asked_for(gloves, line(10, 24, 40.00), each(0, 39)) == "nothing"
+  expect asked_for(gloves, line(10, 24, 40.00), 40) == "40 and 0.00"
+  expect asked_for(line(1, 3, 2.00), line(1, 1, 0.67), 0) == "nothing"
+  expect asked_for(line(1, 1, 1_000_000), line(1_000_000, 10_000, 0), 1) == "nothing"
+}
+
+test "a suggestion goes by the net figures, and isn't made for an invoice that's ready" {
+  play(() => {
+    team = hired()
+    id = team.invoice_a(delivered: 230, billed: line(10, 24, 54.00))
+    team.credit(id, "CN-1", 4, 9.00)
+    expect team.clerk.send(Server.invoices.one(id)).suggestion
+      == Suggestion { units: 6, amount: 71.00 }
+    team.deliver(1001, "DN-2", 10)
+    team.buyer.send(Server.gaps.accept(team.gap(id), "Fine"))
+    expect team.clerk.send(Server.invoices.one(id)).suggestion is none
   })
 }

@@ -5,6 +5,7 @@ import extra/text_order
 import server/backend { User }
 import ./access
 import ./billing { InvoiceId, InvoiceRow }
+import ./credits { Suggestion }
 import ./desks_spec { is_row_of }
 import ./goods { DeliveryRow }
 import ./history { Event }
@@ -54,9 +55,9 @@ pub data CreditRow {
 pub CreditRow is fields.Fields
 
 fn credit_rows(db: State, invoice: Invoice) -> List<CreditRow> {
-  credits = invoice.all_credits()
-  List.filled_by(credits.size, position => {
-    (credit, is_after_release) = (credits[position], position >= invoice.credits.size)
+  all = invoice.all_credits()
+  List.filled_by(all.size, position => {
+    (credit, is_after_release) = (all[position], position >= invoice.credits.size)
     CreditRow {
       position,
       note: credit.note,
@@ -74,6 +75,7 @@ fn credit_rows(db: State, invoice: Invoice) -> List<CreditRow> {
 pub data InvoiceSheet {
   invoice: InvoiceRow,
   credits: List<CreditRow>,
+  suggestion: Suggestion?,
   sources: List<Source>,
   events: List<Event>,
 }
@@ -93,6 +95,7 @@ export query one(user: User, db: State, id: InvoiceId) -> InvoiceSheet {
   InvoiceSheet {
     invoice,
     credits: credit_rows(db, order.invoices[id.position]),
+    suggestion: credits.suggest(invoice.ordered, invoice.matched, invoice.found),
     sources: invoice.found.draws.map(draw => Source {
       delivery: deliveries[draw.delivery],
       units: draw.units,

@@ -70,6 +70,11 @@ view InvoiceScreen(order: Int, position: Int) at "/invoices/{order}/{position}" 
       found={@invoice.found}
     />
   }
+  if @sheet.suggestion is some(credit) {
+    <p class="alert suggestion">
+      "To settle this at the order's price, ask {@invoice.label.supplier} for a credit of {words.units(credit.units)} and {words.money(credit.amount)}."
+    </p>
+  }
   if not @sheet.credits.is_empty() {
     <section>
       <h2>"Credit notes"</h2>
