@@ -46,6 +46,7 @@ An invoice's *net* units and total are what it bills, less its credits that have
 - A reason is kept only if the paper is still a possible repeat when it's saved.
 - An invoice's page shows that reason and who gave it, and so does the step that confirms its release, alone or in a selection. A delivery's reason is on its order's page.
 - A supplier, an item, a number or a reason with nothing visible in it is refused as blank. One that's already saved stays, and its order can still be amended. Tables list an invoice with such a number as "(no number)".
+- In an order's picture, each part is as wide as its units. One that's too narrow for its name and count has those beside its lane, in the lane's order.
 - A clerk who searches for an order by its number is offered that order first.
 - Only the first 1,000 bytes of a search count.
 - An invoice that covers several orders is entered once for each, as 881/1 and 881/2.

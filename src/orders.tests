@@ -186,3 +186,20 @@ test "the picture of an order joins each invoice to its own units" with test_tab
     }
   })
 }
+
+// A test's tab has no layout, so this reads what the style sheet is given to choose by.
+test "each part of the picture has a callout, for when it's too narrow for its caption"
+    with test_tabs {
+  play(() => {
+    team = hired()
+    team.deliver(team.order(terms(ordered: line(3_000, 1, 2.00))), "DN-1", 2_900)
+    _ = team.bill(1001, "A-1", line(15, 1, 2.00))
+
+    tab = team.buyer.open_tab("/orders/1001")
+    expect tab.texts(css(".callout")) == ["DN-1 2,900", "Missing 100", "A-1 15"]
+    for target in [css(".block.missing > .caption"), css(".callout", text: "Missing 100")] {
+      style = tab.attribute(target, "style") else ""
+      expect style.contains("--share: 3.33") and style.contains("--letters: 7")
+    }
+  })
+}

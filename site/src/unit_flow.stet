@@ -1,5 +1,6 @@
 // A picture of where an order's units go. Deliveries lie end to end along the top, and invoices
 // along the bottom, each as wide as its units. A ribbon joins the units that pay for an invoice.
+// A part that's too narrow for its caption has that beside its lane instead.
 import ../../src/billing { InvoiceRow }
 import ../../src/goods { DeliveryRow }
 import ./invoice_parts { invoice_address }
@@ -32,25 +33,37 @@ fn ribbons(deliveries: [DeliveryRow], invoices: [InvoiceRow]) -> List<Ribbon> {
   drawn
 }
 
+// A block of a lane. `look` is its class.
+data Part { name: Text, units: Int, look: Literal }
+
+fn delivered_parts(deliveries: [DeliveryRow], missing_units: Int) -> List<Part> {
+  var parts =
+    deliveries.map(it => Part { name: it.receipt.note_number, units: it.units, look: "delivery" })
+  parts.push(Part { name: "Missing", units: missing_units, look: "missing" })
+  parts.filter(part => part.units > 0)
+}
+
+fn billed_part(invoice: InvoiceRow) -> Part {
+  look: Literal = if invoice.is_open { "invoice" } else { "invoice paid" }
+  Part { name: invoice.bill.number, units: invoice.matched.units, look }
+}
+
 // Both lists have to come from one query, so that each draw's delivery is there.
 pub view UnitFlow(deliveries: [DeliveryRow], invoices: [InvoiceRow], missing_units: Int) {
   live billed = invoices.filter(invoice => invoice.stands)
+  live delivered = delivered_parts(deliveries, missing_units)
   live whole = max(
     1,
     max(deliveries.sum(it => it.units) + missing_units, @billed.sum(it => Int(it.matched.units))),
   )
 
   <figure class="unit-flow">
+    <Callouts parts={@delivered} whole={@whole}/>
     <span class="lane-name">"Delivered"</span>
     <div class="lane">
-      for delivery in deliveries if delivery.units > 0 {
-        <span class="block" style.width="{percent(delivery.units, @whole)}%">
-          <Caption name={delivery.receipt.note_number} units={delivery.units}/>
-        </span>
-      }
-      if missing_units > 0 {
-        <span class="block missing" style.width="{percent(missing_units, @whole)}%">
-          <Caption name="Missing" units={missing_units}/>
+      for position, part in @delivered key position {
+        <span class="block {part.look}" style.width="{percent(part.units, @whole)}%">
+          <Caption part={part} whole={@whole}/>
         </span>
       }
     </div>
@@ -58,17 +71,17 @@ pub view UnitFlow(deliveries: [DeliveryRow], invoices: [InvoiceRow], missing_uni
     <span class="lane-name">"Billed"</span>
     <div class="lane">
       for invoice in @billed key invoice.id.position {
-        units = invoice.matched.units
+        part = billed_part(invoice)
         <a
-          class="block invoice"
-          class.paid={not invoice.is_open}
+          class="block {part.look}"
           href={invoice_address(invoice.id)}
-          style.width="{percent(units, @whole)}%"
+          style.width="{percent(part.units, @whole)}%"
         >
-          <Caption name={invoice.bill.number} units={units}/>
+          <Caption part={part} whole={@whole}/>
         </a>
       }
     </div>
+    <Callouts parts={@billed.map(billed_part)} whole={@whole}/>
     <figcaption class="row">
       <span class="status success">"Released"</span>
       <span class="status primary">"Set aside for an open invoice"</span>
@@ -89,6 +102,8 @@ view Ribbons(drawn: [Ribbon], whole: Int) {
         <small
           style.left="{percent(ribbon.from, whole)}%"
           style.width="{percent(ribbon.units, whole)}%"
+          style.--share="{percent(ribbon.units, whole)}"
+          style.--letters="{ribbon.units.with_commas().size}"
         >
           "↓ {ribbon.units.with_commas()}"
         </small>
@@ -97,11 +112,36 @@ view Ribbons(drawn: [Ribbon], whole: Int) {
   </div>
 }
 
-view Caption(name: Str, units: Int) {
-  <span class="caption" data-tip="{name}: {words.units(units)}">
-    <strong>{name}</strong>" "<small>{units.with_commas()}</small>
+view Caption(part: Part, whole: Int) {
+  <span
+    class="caption"
+    data-tip="{part.name}: {words.units(part.units)}"
+    style.--share="{percent(part.units, whole)}"
+    style.--letters="{letters(part)}"
+  >
+    <strong>{part.name}</strong>" "<small>{part.units.with_commas()}</small>
   </span>
 }
+
+// Every part is here, since only the style sheet knows which are narrow on this screen.
+view Callouts(parts: [Part], whole: Int) {
+  <div class="callouts" aria-hidden="true">
+    for position, part in parts key position {
+      <span
+        class="callout"
+        style.--share="{percent(part.units, whole)}"
+        style.--letters="{letters(part)}"
+      >
+        <span class="swatch {part.look}"></span>
+        <strong>{part.name}</strong>" "<span>{part.units.with_commas()}</span>
+      </span>
+    }
+    <span style.flex-grow="{percent(whole - parts.sum(part => part.units), whole)}"></span>
+  </div>
+}
+
+// How many characters wide a part's caption is.
+fn letters(part: Part) -> Int { max(part.name.char_count(), part.units.with_commas().size) }
 
 fn percent(units: Int, whole: Int) -> F64 { F64(units) * 100.0 / F64(whole) }
 
