@@ -17,7 +17,6 @@ fieldset[name=code] { display: contents }
 
 .two-lines { display: grid; justify-items: inherit; line-height: 1.35 }
 .two-lines > small, .account small { color: var(--muted-foreground); font-weight: 400 }
-.two-lines.total { justify-items: end }
 .account { height: auto; padding: .375rem; text-align: start; white-space: normal }
 .account small { display: block }
 .stats { margin-block-end: 1.75rem }

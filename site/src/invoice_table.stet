@@ -40,8 +40,8 @@ pub view InvoiceCell(invoice: InvoiceRow, field: Text) {
     }
     "entered_at" => "{locale.moment_date(invoice.entered_at)}"
     "bill.due_on" => <DueDate due_on={invoice.bill.due_on} is_outstanding={invoice.is_open}/>
-    else => <span class="two-lines total">
-      {words.money(invoice.total)}<CreditedBadge invoice={invoice}/>
+    else => <span class="two-lines">
+      {words.money(invoice.total)}<span><CreditedBadge invoice={invoice}/></span>
     </span>
   }
 }
