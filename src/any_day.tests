@@ -3,34 +3,81 @@
 import calls { Edit, Seen }
 import server/scenarios { Reply, TestClient }
 import ../share/job { Job }
-import ../share/packs { line }
+import ../share/packs { line, Money }
 import ./billing { Standing }
+import ./credits { CreditId }
 import ./deliveries { Count }
 import ./gaps { Gap }
+import ./invoices
 import ./main { play }
 import ./orders { OrderBooks, OrderSheet }
 import ./payables
 import ./people { invited }
-import ./records { Bill }
+import ./records { Bill, CreditNote }
+import ./register
 import ./team { day, receipt, terms }
 
 type Few = Int where 1 <= it <= 4
+type Cut = Int where 0 <= it <= 2
 type Verdict = release | accept | reject | void
 
 type Move =
   | deliver(Few)
   | bill(Few, is_dearer: Bool)
   | decide(Few, Verdict)
+  | credit(Few, units: Cut, half_dollars: Cut)
+  | void_credit(Few, is_latest: Bool)
   | lose_one(Few)
   | resize(Few)
   | close_or_reopen
 
-test "every move is either made or refused with a reason" (moves: [(Bool, Move); 24])
+test "every move is either made or refused with a reason" (moves: [(Bool, Move); 32])
     with scenarios {
   set_time_limit(10m)
+  play_day(moves)
+}
+
+// Moves at random seldom get as far as a release, let alone the voiding of a credit after it.
+type Pair = Int where 1 <= it <= 2
+
+type LateMove =
+  | credit(Pair, units: Cut, half_dollars: Cut)
+  | void_credit(Pair, Bool)
+  | accept
+  | release
+
+test "so is each credit on a day that starts with a released invoice and a held one" (
+  late: [(Bool, LateMove); 16],
+) with scenarios {
+  set_time_limit(10m)
+  var moves: List<(Bool, Move)> = [
+    (false, :deliver(3)),
+    (false, :bill(3, false)),
+    (false, :bill(4, true)),
+    (true, :decide(1, :release)),
+  ]
+  for (is_bo, move) in late {
+    moves.push(
+      (
+        is_bo,
+        match move {
+          :credit(place, units, half_dollars) => :credit(place, units, half_dollars)
+          :void_credit(place, is_latest) => :void_credit(place, is_latest)
+          :accept => :decide(2, :accept)
+          :release => :decide(2, :release)
+        },
+      )
+    )
+  }
+
+  play_day(moves)
+}
+
+fn play_day(moves: [(Bool, Move)]) {
   play(() => {
     pair = ["Ann", "Bo"].map(name => invited(name, Job.all).0)
     number = pair[0].send(Server.orders.place(terms(ordered: line(3, 4, 4.00))))
+    var downloaded = ""
     for turn, (is_bo, move) in moves {
       person = pair[if is_bo { 1 } else { 0 }]
       reply = make(person, move, "N-{turn}", person.send(Server.orders.one(number))) else continue
@@ -38,6 +85,14 @@ test "every move is either made or refused with a reason" (moves: [(Bool, Move);
         or reply.contains(`"kind":"invalid"`)
         or reply.contains("You recorded delivery")
         or reply.contains("You accepted this invoice's price gap")
+
+      // The download only grows, and adds up to what the released invoices now stand at.
+      sheet = person.send(Server.register.as_csv())
+      expect sheet.starts_with(downloaded)
+      downloaded = sheet
+      released = books(person.send(Server.orders.one(number))).invoices
+        .filter(it => it.stages == [:released])
+      expect sum_of_totals(sheet) == released.sum(it => it.total)
     }
 
     // Just what a person's screen offers to release can be released by them.
@@ -54,6 +109,12 @@ test "every move is either made or refused with a reason" (moves: [(Bool, Move);
       }
     }
   })
+}
+
+fn sum_of_totals(sheet: Str) -> Money {
+  rows = sheet.replace("\"", "")
+  rows.lines()[1..]
+    .sum(row => Money.read(row.split(',').list()[7]) else panic("a total is a number"))
 }
 
 fn books(sheet: OrderSheet) -> OrderBooks { sheet.books else panic("a clerk sees the books") }
@@ -80,6 +141,20 @@ fn make(person: TestClient, move: Move, new_number: Str, sheet: OrderSheet) -> R
         net: invoice.matched,
         found: invoice.found,
       })
+    }
+    :credit(place, units, half_dollars) => {
+      note = CreditNote { number: new_number, units, amount: Money.units(half_dollars * 50) }
+      person.post_call(Server.credits.enter((try seen.invoices.get(place - 1)).id, note))
+    }
+    :void_credit(place, is_latest) => {
+      invoice = (try seen.invoices.get(place - 1)).id
+      latest = (try person.send(Server.invoices.one(invoice)).credits.last()).position
+      person.post_call(
+        Server.credits.void(
+          CreditId { invoice, position: if is_latest { latest } else { 0 } },
+          "Typo",
+        )
+      )
     }
     :lose_one(place) => {
       units = (try sheet.deliveries.get(place - 1)).units
