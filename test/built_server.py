@@ -80,6 +80,11 @@ def line(count, size, price):
     return {"packs": {"count": count, "size": size}, "price": price}
 
 
+def standing(invoice):
+    """What a screen that shows this invoice sends with a decision about it."""
+    return {"id": invoice["id"], "net": invoice["matched"], "found": invoice["found"]}
+
+
 def hire(log):
     """Returns an admin who has every job, and a clerk to release what the admin received."""
     admin = eventually(lambda: signed_in("admin@example.com"))

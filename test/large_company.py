@@ -3,11 +3,12 @@
 
 One order is a standing one, with a delivery and an invoice for every day.
 """
-import os, time, timeit
-from built_server import DATE, hire, line, server
+import csv, os, time, timeit
+from built_server import DATE, hire, line, server, standing
 
 ORDERS = int(os.environ.get("ORDERS", 1500))
 REPEATS = int(os.environ.get("REPEATS", 100))
+CREDITS = int(os.environ.get("CREDITS", 100))
 DAYS = 365
 LEFT_OPEN = 200
 
@@ -36,15 +37,15 @@ def work_a_year(admin, clerk):
     for number in range(ORDERS):
         buy(admin, f"Part {number}", 1)
     for invoice in clerk.call("payables/open_invoices")[:-LEFT_OPEN]:
-        clerk.call("payables/release", seen={"id": invoice["id"], "found": invoice["found"]})
+        clerk.call("payables/release", seen=standing(invoice))
 
     assert timed(clerk, "desks/workload")["to_release"] == LEFT_OPEN
     assert len(timed(clerk, "payables/open_invoices")) == LEFT_OPEN
     assert len(timed(clerk, "payables/find_orders", search="milk")["orders"]) == 1
     assert timed(clerk, "orders/list", query={})["total"] == ORDERS + 1
     assert timed(clerk, "invoices/list", query={"search": "milk"})["total"] == DAYS
-    standing = timed(clerk, "orders/one", number=1001)
-    assert [delivery["paid_units"] for delivery in standing["deliveries"]] == [24] * DAYS
+    milk = timed(clerk, "orders/one", number=1001)
+    assert [delivery["paid_units"] for delivery in milk["deliveries"]] == [24] * DAYS
     assert len(timed(clerk, "register/as_csv").splitlines()) == 1 + DAYS + ORDERS - LEFT_OPEN
 
 
@@ -65,6 +66,38 @@ def repeat_the_longest_papers(admin):
             assert (len(warning["newest"]), len(warning["all"])) == (min(count, 10), count)
             seen = {"number": order, **goods}
             admin.call(f"{desk}/{save}", seen=seen, reason=reason, warned_of=warning["all"], **paper)
+
+
+def credit_the_largest_invoice(admin, clerk):
+    """Gives it many credits with the longest text, before and after its release."""
+    largest, units, dollars = line(1_000_000, 10_000, 1_000_000), 10**10, 10**12
+    goods = {"supplier": "Birch", "item": "Gold"}
+    order = {"number": admin.call("orders/place", terms={**goods, "line": largest, "due_on": DATE}), **goods}
+    admin.call("deliveries/record", seen=order, receipt={"note_number": "G", "packs": largest["packs"], "arrived_on": DATE})
+    id = admin.call("payables/enter", seen=order, bill={"number": "G", "line": largest, "due_on": DATE})
+
+    def note(count, units, amount):
+        return {"number": "\ufdfa" * 34 + str(count), "units": units, "amount": amount}
+
+    def take_off_and_void(position, units, amount):
+        timed(clerk, "credits/enter", id=id, note=note(position, units, amount))
+        assert clerk.call("invoices/one", id=id)["invoice"]["total"] == 0
+        timed(clerk, "credits/void", id={"invoice": id, "position": position}, reason="\ufdfa" * 500)
+
+    for count in range(CREDITS):
+        clerk.call("credits/enter", id=id, note=note(count, 1, 100))
+    units, dollars = units - CREDITS, dollars - 100 * CREDITS
+    assert "matched" in timed(clerk, "credits/preview", id=id, units=units - 1, amount=dollars)
+    assert "refused" in clerk.call("credits/preview", id=id, units=10**10, amount=10**12)
+    take_off_and_void(CREDITS, units - 1, dollars)
+    timed(clerk, "payables/release", seen=standing(clerk.call("invoices/one", id=id)["invoice"]))
+
+    for count in range(CREDITS):
+        clerk.call("credits/enter", id=id, note=note(CREDITS + 1 + count, 0, 1))
+    take_off_and_void(2 * CREDITS + 1, 0, dollars - CREDITS)
+    assert len(timed(clerk, "invoices/one", id=id)["credits"]) == 2 * CREDITS + 2
+    rows = [row for row in csv.reader(timed(clerk, "register/as_csv").splitlines()) if row[5] == "Gold"]
+    assert len(rows) == CREDITS + 3 and sum(float(row[7]) for row in rows) == dollars - CREDITS
 
 
 def check_cheap(client, route, ordinary, huge):
@@ -94,3 +127,4 @@ with server() as log:
     work_a_year(admin, clerk)
     send_huge_searches(admin)
     repeat_the_longest_papers(admin)
+    credit_the_largest_invoice(admin, clerk)

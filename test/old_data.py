@@ -6,7 +6,7 @@ admin did the rest. PO-1001 has the notes DN-1 and DN 1, and the invoices below.
 its item and its one note are each a zero-width space.
 """
 import pathlib
-from built_server import DATE, eventually, line, server, signed_in
+from built_server import DATE, eventually, line, server, signed_in, standing
 
 UNSEEN = "\u200b"
 
@@ -55,7 +55,7 @@ def void_the_unseen_invoice(clerk):
 
 
 def try_releasing_own_gap(admin):
-    seen = {"id": invoice_id(3), "found": admin.call("invoices/one", id=invoice_id(3))["invoice"]["found"]}
+    seen = standing(admin.call("invoices/one", id=invoice_id(3))["invoice"])
     assert "another clerk has to release it" in admin.refusal("payables/release", seen=seen)
 
 
