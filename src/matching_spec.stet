@@ -29,12 +29,42 @@ pub spec fn all_unpaid_units(order: Order) -> Int {
   range_list(0, order.deliveries.size).sum(at => unpaid_units(order, at))
 }
 
+// A proof can't tell that the code's own sums return, so these restate them.
+pub spec fn net_units(invoice: Invoice) -> Int {
+  opaque
+
+  claim 0 < result <= 10_000_000_000
+
+  invoice.bill.line.packs.count * invoice.bill.line.packs.size
+    - invoice.credits.sum(it => if it.voided is none { Int(it.note.units) } else { 0 })
+}
+
+// This leaves out the credits that came after its release.
+pub spec fn net_cents(invoice: Invoice) -> Int {
+  opaque
+
+  invoice.bill.line.price.units * invoice.bill.line.packs.count
+    - invoice.credits.sum(it => if it.voided is none { it.note.amount.units } else { 0 })
+}
+
+pub spec fn has_credit(invoice: Invoice) -> Bool {
+  any credit in invoice.credits { credit.voided is none }
+}
+
+pub spec fn open_of(invoice: Invoice) -> Int {
+  if invoice.status is :open { net_units(invoice) } else { 0 }
+}
+
+pub spec fn released_of(invoice: Invoice) -> Int {
+  if invoice.status is :released(_) { net_units(invoice) } else { 0 }
+}
+
 pub spec fn units_released(order: Order) -> Int {
-  order.invoices.sum(invoice => Int(invoice.released_units()))
+  order.invoices.sum(invoice => released_of(invoice))
 }
 
 pub spec fn units_ahead(order: Order, position: Int) -> Int {
-  order.invoices[..position].sum(invoice => Int(invoice.open_units()))
+  order.invoices[..position].sum(invoice => open_of(invoice))
 }
 
 // ## What the queue gives each invoice
@@ -103,9 +133,9 @@ pub spec fn has_agreed_price(order: Order, invoice: Invoice) -> Bool {
 
 // Its net total is what its net units cost on the order, or with a credit, within a cent of that.
 pub spec fn is_at_order_price(order: Order, invoice: Invoice) -> Bool {
-  (net, cent) = (invoice.matched(), order.terms.line.packs.size)
-  difference = net.total.units * cent - net.units * order.terms.line.price.units
-  difference == 0 or (net.is_credited and -cent < difference < cent)
+  cent = order.terms.line.packs.size
+  difference = net_cents(invoice) * cent - net_units(invoice) * order.terms.line.price.units
+  difference == 0 or (has_credit(invoice) and -cent < difference < cent)
 }
 
 // This leaves no choice in any of a Match's figures.
@@ -117,7 +147,7 @@ pub spec fn is_exact_match(order: Order, position: Int, found: Match) -> Bool {
       and found.unordered_units >= 0
       and units_in(found.draws) + found.short_units
         == stretch_start(order, position + 1) - stretch_start(order, position)
-      and units_in(found.draws) + found.short_units + found.unordered_units == invoice.units()
+      and units_in(found.draws) + found.short_units + found.unordered_units == net_units(invoice)
       and found.has_price_gap != has_agreed_price(order, invoice)
     :released(release) => found == Match { draws: release.draws }
     :rejected(_) | :voided(_) => found == Match {}
@@ -139,7 +169,7 @@ pub spec fn is_fully_matched(order: Order, position: Int) -> Bool {
   order.invoices.get(position) is some(invoice)
     and invoice.status is :open
     and has_agreed_price(order, invoice)
-    and units_ahead(order, position) + invoice.units()
+    and units_ahead(order, position) + net_units(invoice)
       <= min(left_on_order(order), all_unpaid_units(order))
 }
 
@@ -161,10 +191,10 @@ pub spec fn may_release(order: Order, position: Int, user_id: Str) -> Bool {
 // leave enough for the invoices ahead of it.
 pub spec fn is_fair_match(order: Order, position: Int, found: Match) -> Bool {
   invoice = order.invoices[position]
-  needed = units_ahead(order, position) + invoice.units()
+  needed = units_ahead(order, position) + net_units(invoice)
   if invoice.status is :open and not found.is_held() {
     has_agreed_price(order, invoice)
-      and units_in(found.draws) == invoice.units()
+      and units_in(found.draws) == net_units(invoice)
       and every draw in found.draws { draw.delivery < order.deliveries.size }
       and every at in 0..order.deliveries.size {
         units_from(found.draws, at) <= unpaid_units(order, at)

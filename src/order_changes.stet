@@ -5,13 +5,14 @@ import ../share/packs { Units }
 import ./access
 import ./matching { Match }
 import ./matching_spec {
-  all_unpaid_units, draws_add_up, is_drawn_on, is_its_share, may_release, share_is_cut_out,
-  share_of, stretch_start, units_ahead, units_from, units_in, unpaid_units,
+  all_unpaid_units, draws_add_up, net_units, has_agreed_price, units_released, is_drawn_on,
+  is_its_share, may_release, share_is_cut_out, share_of, stretch_start, units_ahead, units_from,
+  units_in, unpaid_units,
 }
 import ./order_rules { Actor }
 import ./order_rules_spec {
-  accepts_only, adds_only_credit, come_next, ends_only, follows_rules, is_new_note, may_credit,
-  voids_only_credit, credits_of,
+  accepts_only, adds_only_credit, come_next, ends_only, follows_rules, is_new_note, is_sound,
+  keeps_the_queue, may_credit, release_follows_rules, voids_only_credit, credits_of,
 }
 import ./records {
   Amendment, Bill, Correction, Credit, CreditNote, Decision, Delivery, Invoice, Order, Reason,
@@ -151,6 +152,7 @@ pub fn void(edit order: Order, actor: Actor, position: Size, reason: Reason) {
 pub fn add_credit(edit order: Order, actor: Actor, position: Size, note: CreditNote) {
   proved require actor.is_clerk and stands(order, position)
   claim if succeeds { follows_rules(old order, order, actor) }
+  claim never panics
   claim succeeds == may_credit((old order).invoices[position], note.units, note.amount)
   claim if succeeds {
     adds_only_credit(old order, order, position, Credit { note, entered: actor.stamp })
@@ -267,6 +269,12 @@ pub fn release(edit order: Order, actor: Actor, position: Size) -> Match {
   prove stretch_start(old order, position) == units_ahead(old order, position)
   proof share_is_cut_out(old order, order, position)
   prove come_next(order, position, found.draws)
+  prove net_units(order.invoices[position]) == net_units((old order).invoices[position])
+  prove units_released(order) == units_released(old order) + units_in(found.draws)
+  prove keeps_the_queue(old order, order)
+  prove has_agreed_price(order, order.invoices[position])
+  prove if is_sound(old order) { is_sound(order) }
+  proof release_follows_rules(old order, order, actor, position, found.draws)
   found
 }
 

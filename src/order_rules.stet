@@ -3,8 +3,8 @@
 // itself.
 import ./matching_spec { all_unpaid_units, units_from, unpaid_before, unpaid_units }
 import ./order_rules_spec {
-  adds_only_new_notes, come_next, is_backed_by_deliveries, is_new_note, is_within_order,
-  keeps_the_queue, spends_units_once, uses_deliveries_in_turn,
+  adds_only_new_notes, come_next, has_agreed_prices, is_backed_by_deliveries, is_new_note,
+  is_within_order, keeps_the_queue, spends_units_once, uses_deliveries_in_turn,
 }
 import ./records { Bill, Credit, Delivery, Draw, Invoice, Order, Receipt, Stamp }
 import ./spelling
@@ -60,6 +60,8 @@ fn units_drawn(draws: [Draw], delivery: Int) -> Int {
 }
 
 pub fn pays_only_agreed_prices(order: Order) -> Bool {
+  claim result == has_agreed_prices(order)
+
   order.invoices.all(invoice => {
     if invoice.status is not :released(_) or invoice.accepted_gap is not none { return true }
     (ordered, net) = (order.terms.line, invoice.matched())
@@ -163,13 +165,16 @@ pub fn credits_end_acceptances(was: Order, now: Order) -> Bool {
 
 pub fn credits_take_something_off(was: Order, now: Order) -> Bool {
   all_invoice_changes(was, now, (before, after) => {
-    every at in before.credits.size..after.credits.size {
-      after.credits[at].note.units > 0 or after.credits[at].note.amount > 0
-    }
-      and every at in before.later_credits.size..after.later_credits.size {
-        after.later_credits[at].note.units == 0 and after.later_credits[at].note.amount > 0
-      }
+    take_something_off(after.credits, before.credits.size, may_have_units: true)
+      and take_something_off(after.later_credits, before.later_credits.size, may_have_units: false)
   })
+}
+
+fn take_something_off(credits: [Credit], first_new: Size, may_have_units: Bool) -> Bool {
+  every at, credit in credits {
+    at < first_new
+      or if credit.note.units > 0 { may_have_units } else { credit.note.amount.units > 0 }
+  }
 }
 
 // Only new credits need testing, since one that has stopped counting never will again.

@@ -3,7 +3,8 @@
 // None of this is built or run.
 import ../share/packs { Money, price_gap }
 import ./matching_spec {
-  all_unpaid_units, units_ahead, units_from, units_in, units_released, unpaid_before, unpaid_units,
+  all_unpaid_units, has_agreed_price, net_units, units_ahead, units_from, units_in, units_released,
+  unpaid_before, unpaid_units,
 }
 import ./order_rules { Actor }
 import ./records { Credit, Decision, Delivery, Draw, Invoice, Order, Receipt, Status }
@@ -37,11 +38,17 @@ pub spec fn is_newly_placed(order: Order, actor: Actor) -> Bool {
     and order.invoices.is_empty()
 }
 
-spec fn is_sound(order: Order) -> Bool {
+pub spec fn is_sound(order: Order) -> Bool {
   is_within_order(order)
     and is_backed_by_deliveries(order)
     and spends_units_once(order)
-    and order_rules.pays_only_agreed_prices(order)
+    and has_agreed_prices(order)
+}
+
+pub spec fn has_agreed_prices(order: Order) -> Bool {
+  every invoice in order.invoices {
+    if invoice.status is :released(_) { has_agreed_price(order, invoice) }
+  }
 }
 
 pub spec fn is_within_order(order: Order) -> Bool {
@@ -51,7 +58,7 @@ pub spec fn is_within_order(order: Order) -> Bool {
 pub spec fn is_backed_by_deliveries(order: Order) -> Bool {
   every invoice in order.invoices {
     if invoice.status is :released(release) {
-      units_in(release.draws) == invoice.units()
+      units_in(release.draws) == net_units(invoice)
         and every draw in release.draws { draw.delivery < order.deliveries.size }
     }
   }
@@ -177,6 +184,36 @@ spec fn keeps_the_rest(was: Order, now: Order, position: Int) -> Bool {
     and every at, invoice in was.invoices { at == position or identical(now.invoices[at], invoice) }
 }
 
+// Once a release's units add up, the other rules follow from its changing nothing but one status.
+pub proof fn release_follows_rules(
+  was: Order,
+  now: Order,
+  actor: Actor,
+  position: Size,
+  draws: List<Draw>,
+) {
+  require actor.is_clerk
+    and keeps_the_rest(was, now, position)
+    and was.invoices[position].status is :open
+  require identical(now.invoices[position], Invoice {
+    ..was.invoices[position],
+    status: now.invoices[position].status,
+  })
+
+  require now.invoices[position].status is :released(release)
+    and release.stamp == actor.stamp
+    and release.draws == draws
+  require (if is_sound(was) { is_sound(now) })
+    and keeps_the_queue(was, now)
+    and come_next(now, position, draws)
+  require not was.invoices[position].was_accepted_by(actor.stamp.user_id)
+  require every draw in draws {
+    was.deliveries.get(draw.delivery)?.recorded.user_id != actor.stamp.user_id
+  }
+
+  claim follows_rules(was, now, actor)
+}
+
 // ## Harms that the rules have to prevent between them
 
 // A buyer who was shown an invoice's net figures was shown its gap, however old their screen is.
@@ -202,6 +239,40 @@ pub proof fn nobody_pays_a_gap_alone(was: Order, now: Order, actor: Actor, posit
       and price_gap(now.terms.line, invoice.matched()) != 0 {
     invoice.accepted_gap is some(acceptance) and acceptance.stamp.user_id != release.stamp.user_id
   }
+}
+
+// An acceptance never comes to cover other figures than those that it was given for.
+pub proof fn acceptance_keeps_its_figures(was: Order, now: Order, actor: Actor, position: Size) {
+  require follows_rules(was, now, actor) and position < was.invoices.size
+
+  claim now.invoices.get(position) is some(invoice)
+    and if invoice.accepted_gap is not none {
+      invoice.matched() == was.invoices[position].matched()
+    }
+}
+
+// Nobody can wash off their acceptance with a credit, and then release the invoice themselves.
+pub proof fn acceptors_stay_on_record(
+  was: Order,
+  now: Order,
+  actor: Actor,
+  position: Size,
+  user_id: Str,
+) {
+  require follows_rules(was, now, actor) and position < was.invoices.size
+  require was.invoices[position].was_accepted_by(user_id)
+
+  claim now.invoices.get(position) is some(invoice) and invoice.was_accepted_by(user_id)
+}
+
+// No credit, entered or voided, changes what was paid or frees a unit that paid for it.
+pub proof fn what_was_released_is_final(was: Order, now: Order, actor: Actor, position: Size) {
+  require follows_rules(was, now, actor) and position < was.invoices.size
+  require was.invoices[position].status is :released(_)
+
+  claim now.invoices.get(position) is some(invoice)
+    and invoice.status == was.invoices[position].status
+    and invoice.matched() == was.invoices[position].matched()
 }
 
 // No change makes one truck count twice, even by way of a delivery that was corrected to 0.

@@ -159,6 +159,12 @@ export mutation release(edit db: State, edit tx: Tx, seen: Seen<Standing>) {
       and saved.draws == seen.value.found.draws
   }
 
+  // It's released for the net total that they saw.
+  claim if succeeds {
+    db.order(asked.order)?.invoices.get(asked.position) is some(invoice)
+      and invoice.net_total() == seen.value.net.total
+  }
+
   // No other invoice is released along with it.
   claim if succeeds {
     only_order_changed(old db, db, asked.order, (was, now) => {

@@ -4,8 +4,8 @@ import ../share/packs { Line }
 import ./desks_spec { is_summary_of, needs_work }
 import ./goods { OrderSummary }
 import ./matching_spec {
-  all_units_short, all_unpaid_units, left_on_order, units_ahead, units_paid, units_released,
-  unpaid_units,
+  net_units, all_units_short, all_unpaid_units, left_on_order, units_ahead, units_paid,
+  units_released, unpaid_units,
 }
 import ./records { Order, Terms }
 import ./state { is_ascending, only_deliveries_changed, State }
@@ -26,7 +26,7 @@ pub spec fn look_alike(one: Order, other: Order) -> Bool {
 }
 
 // The proofs would pass with nothing kept secret if `look_alike` asked for too much. So this shows
-// that it allows any price on the order, and any bills for as many units.
+// that it allows any price on the order, and any bills and credits that leave as many units.
 pub proof fn prices_and_bills_are_secret(one: Order, other: Order) {
   require identical(other, Order {
     ..one,
@@ -39,7 +39,7 @@ pub proof fn prices_and_bills_are_secret(one: Order, other: Order) {
     == Terms { ..one.terms, line: Line { ..one.terms.line, price: other.terms.line.price } }
   require other.invoices.size == one.invoices.size
   require every at, invoice in one.invoices {
-    other.invoices[at].units() == invoice.units()
+    net_units(other.invoices[at]) == net_units(invoice)
       and identical(other.invoices[at].status, invoice.status)
   }
 

@@ -7,6 +7,7 @@
 import time
 import unicode
 import ../share/packs { Amount, Line, Money, Net, Packs, Units }
+import ./matching_spec { has_credit, net_cents, net_units }
 
 // A form shows the message that follows each `where`.
 pub type Name = Text
@@ -111,10 +112,7 @@ pub data Invoice {
 // Its net units.
 pub fn Invoice.units(self) -> Units {
   claim never panics
-  claim result > 0
-    and result
-      == @bill.line.packs.count * @bill.line.packs.size
-        - @credits.sum(it => if it.voided is none { Int(it.note.units) } else { 0 })
+  claim result > 0 and result == net_units(self)
 
   @bill.line.units() - @credits.sum(it => it.units())
 }
@@ -122,11 +120,8 @@ pub fn Invoice.units(self) -> Units {
 // The net figures that it's matched on, or was when it was released.
 pub fn Invoice.matched(self) -> Net {
   claim never panics
-  claim result.units == @units()
-  claim result.total.units
-    == @bill.line.price.units * @bill.line.packs.count
-      - @credits.sum(it => if it.voided is none { it.note.amount.units } else { 0 })
-  claim result.is_credited == any credit in @credits { credit.voided is none }
+  claim result.units == net_units(self) and result.total.units == net_cents(self)
+  claim result.is_credited == has_credit(self)
 
   Net {
     units: @units(),
@@ -139,7 +134,7 @@ pub fn Invoice.net_total(self) -> Money {
   claim never panics
   claim result >= 0
     and result.units
-      == @matched().total.units
+      == net_cents(self)
         - @later_credits.sum(it => if it.voided is none { it.note.amount.units } else { 0 })
 
   @matched().total - Money.units(@later_credits.sum(it => it.cents()))
