@@ -218,6 +218,39 @@ test "a clerk sees how an invoice will match, without its acceptance, and enters
   })
 }
 
+test "a clerk enters the credit for a short delivery, and releases the invoice from the same page" {
+  play(() => {
+    team = hired()
+    id = team.invoice_a(delivered: 238)
+    tab = team.clerk.open_tab("/invoices/1001/0")
+    tab.click("Enter credit note")
+    tab.type("Credit note number", "CN-1")
+    type_credit(tab, "2", "4.00")
+    tab.click("Save credit note")
+    tab.click("Release A")
+    expect tab.is_visible("Release $476.00 to Acme?")
+    tab.click("Release for payment")
+    expect team.invoice(id).stages == [:released] and not tab.is_visible("Void credit note CN-1")
+  })
+}
+
+test "the largest credit is shown exactly" {
+  play(() => {
+    team = hired()
+    _ = team.invoice_a(
+      delivered: 1,
+      billed: line(1_000_000, 10_000, 1_000_000),
+      ordered: line(1_000_000, 10_000, 0.01),
+    )
+    tab = team.clerk.open_tab("/invoices/1001/0")
+    expect tab.has_text(css(".suggestion"), "9,999,999,999 units and $1,000,000,000,000.00.")
+    tab.click("Enter credit note")
+    type_credit(tab, "9999999999", "0.01")
+    expect previewed(tab)[0].contains("$999,999,999,999.99 for 1 unit after credits")
+      and previewed(tab)[0].contains("That's $999,999,999,999.99 more")
+  })
+}
+
 test "the form for a released invoice asks only for money, and saves once whatever the network does" {
   play(() => {
     team = hired()

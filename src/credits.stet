@@ -96,7 +96,9 @@ export mutation enter(edit db: State, edit tx: Tx, id: InvoiceId, note: CreditNo
   blanks.check_number(note.number, "number")
   check_not_entered(db, order.terms.supplier, note.number)
   order_changes.add_credit(edit order, db.actor(tx), id.position, note)
+  spec changed = order
   db.save_order(id.order, order)
+  prove db.order(id.order) is some(saved) and identical(saved, changed)
 }
 
 // Refuses if the invoice has been rejected or voided, and says by whom.

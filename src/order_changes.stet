@@ -5,14 +5,14 @@ import ../share/packs { Units }
 import ./access
 import ./matching { Match }
 import ./matching_spec {
-  all_unpaid_units, draws_add_up, net_units, has_agreed_price, units_released, is_drawn_on,
-  is_its_share, may_release, share_is_cut_out, share_of, stretch_start, units_ahead, units_from,
-  units_in, unpaid_units,
+  all_unpaid_units, draws_add_up, has_agreed_price, is_drawn_on, is_its_share, may_release,
+  net_units, share_is_cut_out, share_of, stretch_start, units_ahead, units_from, units_in,
+  units_released, unpaid_units,
 }
 import ./order_rules { Actor }
 import ./order_rules_spec {
-  accepts_only, adds_only_credit, come_next, ends_only, follows_rules, is_new_note, is_sound,
-  keeps_the_queue, may_credit, release_follows_rules, voids_only_credit, credits_of,
+  accepts_only, adds_only_credit, come_next, credits_of, ends_only, follows_rules, is_new_note,
+  is_sound, keeps_the_queue, may_credit, release_follows_rules, voids_only_credit,
 }
 import ./records {
   Amendment, Bill, Correction, Credit, CreditNote, Decision, Delivery, Invoice, Order, Reason,

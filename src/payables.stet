@@ -181,5 +181,7 @@ export mutation release(edit db: State, edit tx: Tx, seen: Seen<Standing>) {
 
   // This comes last, since the other refusals say more about what has changed.
   seen.check_unchanged(Standing { id, net, found })
+  spec changed = order
   db.save_order(id.order, order)
+  prove db.order(id.order) is some(saved) and identical(saved, changed)
 }

@@ -4,7 +4,7 @@ import ../share/packs { Line }
 import ./desks_spec { is_summary_of, needs_work }
 import ./goods { OrderSummary }
 import ./matching_spec {
-  net_units, all_units_short, all_unpaid_units, left_on_order, units_ahead, units_paid,
+  all_units_short, all_unpaid_units, left_on_order, net_units, units_ahead, units_paid,
   units_released, unpaid_units,
 }
 import ./records { Order, Terms }
