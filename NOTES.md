@@ -1,7 +1,7 @@
 # Notes
 
 ## Open questions
-There are none.
+- Should an invoice be restorable after a buyer has given its order another supplier, item or unit price? Rule 15 allows that change while the invoice is voided. Restoring is then refused, since the invoice would come back as another supplier's, for other goods, or with an acceptance of a gap that nobody saw. It can be entered again, or the buyer can change the order back.
 
 ## Rules that always hold
 An invoice's *net* units and total are what it bills, less its credits that haven't been voided. It's matched, paid and counted against its order on those.
@@ -13,21 +13,22 @@ An invoice's *net* units and total are what it bills, less its credits that have
 5. An invoice is released only for its net total, at the order's price or with a buyer's acceptance of exactly those net figures.
 6. Only a buyer can accept a price gap, or reject an invoice.
 7. Whoever recorded a delivery can't release an invoice that relies on it, whatever jobs they have by then.
-8. Only a buyer places or changes an order. Only warehouse staff record or correct a delivery. Only a clerk enters, voids or releases an invoice, or enters or voids a credit. Nobody does so in another's name.
-9. Nothing is erased. What an invoice bills and what a credit is for never change, a delivery's count only goes down, and a released invoice keeps its deliveries, and the figures and credits that it was released with, for good.
+8. Only a buyer places or changes an order. Only warehouse staff record or correct a delivery. Only a clerk enters, voids, restores or releases an invoice, or enters or voids a credit. Nobody does so in another's name.
+9. Nothing is erased. What an invoice bills and what a credit is for never change, a delivery's count only goes down, a voiding stays on record when its invoice is restored, and a released invoice keeps its deliveries, and the figures and credits that it was released with, for good.
 10. Only an admin invites people and gives out jobs.
 11. Buyers and clerks see all orders, deliveries and invoices. Warehouse staff see orders and deliveries, and how many units invoices are waiting for or have used, but no price, invoice or credit. Someone with no job, even an admin, sees none of these.
 12. A delivery note's number can be used once on an order, unless that delivery's count was corrected to 0.
-13. A supplier's invoice number can be used once, unless that invoice was rejected or voided.
+13. A supplier's invoice number can be used once, unless that invoice was rejected or is voided. So an invoice isn't restored while another has its number.
 14. A closed order takes no deliveries.
-15. Once an order has a delivery or an invoice, only its number of packs and its due date can change. Voided invoices and deliveries corrected to 0 don't count.
+15. Once an order has a delivery or an invoice, only its number of packs and its due date can change. Voided invoices and deliveries corrected to 0 don't count. So an invoice is restored only while its order has the supplier, item and unit price that it had at the voiding.
 16. A fully matched invoice isn't held, and any clerk who recorded none of its deliveries and never accepted a gap on it can release it.
 17. Every open invoice is on the clerks' desk, and on the buyers' if it waits for one. Every order with missing units is on the warehouse's.
 18. Whoever accepted a price gap on an invoice can't release it, whatever jobs they have by then, and even if a credit has ended that acceptance.
-19. A possible repeat, of an invoice or a delivery, is never saved without a reason in the name of whoever entered it, even when two people enter theirs at once.
+19. A possible repeat, of an invoice or a delivery, is never saved without a reason in the name of whoever entered it, even when two people enter theirs at once. Nor is an invoice restored as one without a reason in the name of whoever restored it.
 20. Credits never exceed their invoice, even when two are entered at once: they leave at least one unit, and a total of zero or more.
-21. A supplier's credit number can be used once, unless that credit was voided, or its invoice voided or rejected.
+21. A supplier's credit number can be used once, unless that credit was voided, or its invoice was rejected or is voided. So an invoice isn't restored while one of its credits' numbers is in use on another.
 22. No row of the download ever changes its figures.
+23. Only a voided invoice is restored, and only with a reason. Restoring changes no other invoice's record, and no row of the download.
 
 ## Other rules
 - Prices are in dollars and cents for one pack, from $0 to $1,000,000. A line has up to 1,000,000 packs of up to 10,000 units. There's no tax or freight.
@@ -73,8 +74,17 @@ An invoice's *net* units and total are what it bills, less its credits that have
 - Entering or voiding a credit on an open invoice ends its acceptance, which stays in the history. Any gap goes back to the buyers, even one that was accepted before.
 - A credit on a released invoice is for money alone. It lowers the total that lists show, but the invoice stays released, keeps its units, and shows the match that it was released on.
 - Any clerk can void a credit, with a reason, and it then counts for nothing. Units that a later invoice was released with stay there, so that can leave its own invoice short or over the order.
-- A credit that its invoice was released with is final, as are those on a voided or rejected invoice. They don't follow an invoice that's entered again.
+- A credit that its invoice was released with is final, as are those on a rejected invoice, and those on a voided one unless it's restored. They don't follow an invoice that's entered again.
+- A credit on an open invoice shows as "Applied" until it's voided, which can't be undone.
 - The clerk who entered or voided a credit may release its invoice.
 - Desks, their totals, lists, the order's picture and the release step use net figures. An invoice is marked as credited while it has a credit that hasn't been voided.
 - A held invoice's page says which credit to ask for: its short and over-the-order units, and the amount that leaves the rest at the order's price, even if a gap was accepted. That amount is rounded to the nearest cent, with a half rounded up. It's left out if that credit would be refused, or is negative once rounded.
 - A credit's form isn't filled in from that suggestion, so that the clerk types what the supplier sent.
+
+## Restoring
+- Any clerk can restore a voided invoice, any number of times, and may then release it. It's open again under the same link, in its old place in the queue, even on a closed order.
+- It comes back with its credits and any accepted gap, and is matched afresh. A credit that was voided stays so, and whoever accepted a gap on it still can't release it.
+- Open invoices behind it may go short or over the order. Units that another invoice was released with stay there, so the restored one may be short or over the order itself.
+- The histories of an invoice and of its order show each voiding and each restoring, with who, when and why.
+- A restoring is refused if the invoice has been restored and voided again since the screen showed it.
+- An invoice that's being restored is a possible repeat as a new one would be, but only of those that were entered or restored since its voiding. The clerk is warned in the same way, and gives a second reason. The invoice's page and its release step show each such reason, and who gave it.
