@@ -144,7 +144,7 @@ test "an invoice's page lists each credit, and a clerk voids one that isn't fina
     id = team.invoice_a(delivered: 238)
     team.credit(id, "CN-0", 20, 40.00)
     expect rows(team.buyer.open_tab("/invoices/1001/0"), "Credit notes")
-      == ["CN-0 Cal Counts 20 $40.00"]
+      == ["CN-0 Cal Applied 20 $40.00"]
 
     tab = di.open_tab("/invoices/1001/0")
     tab.click("Void credit note CN-0")
@@ -209,7 +209,7 @@ test "a clerk sees how an invoice will match, without its acceptance, and enters
     tab.type("Credit note number", "CN-1")
     tab.click("Save credit note")
     expect checks(tab) == expected
-      and rows(tab, "Credit notes") == ["CN-1 Cal Counts 24 $54.00 Void"]
+      and rows(tab, "Credit notes") == ["CN-1 Cal Applied 24 $54.00 Void"]
 
     team.clerk.send(Server.payables.void(id, "Typo"))
     tab.reload()

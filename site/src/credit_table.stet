@@ -43,7 +43,7 @@ view CreditStatus(credit: CreditRow) {
   } else if credit.is_after_release {
     "After release"
   } else if credit.may_be_voided {
-    "Counts"
+    "Applied"
   } else {
     "Final"
   }
