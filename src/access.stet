@@ -13,7 +13,7 @@ pub table Action  | job: Job   | refusal: Str {
   manage_orders   | :buyer     | "Only a buyer can place or change an order."
   settle_gaps     | :buyer     | "Only a buyer can accept a price gap or reject an invoice."
   receive_goods   | :warehouse | "Only warehouse staff can record or correct a delivery."
-  handle_invoices | :clerk     | "Only a clerk can enter, void or release an invoice."
+  handle_invoices | :clerk     | "Only a clerk can enter, void, restore or release an invoice."
   handle_credits  | :clerk     | "Only a clerk can enter or void a credit note."
 }
 

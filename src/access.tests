@@ -94,6 +94,7 @@ test "the warehouse can't tell a credit's number or amount" with scenarios {
     team = hired()
     id = team.invoice_a(delivered: 237)
     releasing = Server.payables.release(team.seen(id))
+    restoring = Server.payables.restore(team.voided(id), "Oops")
     exact = CreditNote { number: "CN-1", units: 2, amount: 4.00 }
     other = CreditNote { number: "X-2", units: 2, amount: 9.00 }
     _ = worlds.secretly_either(
@@ -103,6 +104,7 @@ test "the warehouse can't tell a credit's number or amount" with scenarios {
       () => team.clerk.post_call(Server.credits.enter(id, other)),
     )
     _ = team.warehouse.post_call(releasing)
+    _ = team.warehouse.post_call(restoring)
   })
 }
 
@@ -151,5 +153,6 @@ fn do_some_work(team: Team, name: Str) {
   team.deliver(number, name, 100)
   team.release(team.bill(number, "{name}-1", line(10, 1, 2.00)))
   _ = team.bill(number, "{name}-2", line(10, 1, 2.00))
+  team.void(team.bill(number, "{name}-4", line(10, 1, 2.00)))
   team.credit(team.bill(number, "{name}-3", line(10, 1, 3.00)), name, 1, 3.00)
 }

@@ -56,8 +56,9 @@ type Unseen = Int where 0 <= it < unseen.size
 // Sends `text` in each field of each mutation, and returns what was refused.
 fn refusals(team: Team, text: Str) -> List<Text> {
   team.deliver(team.order(), "DN-1", 10)
-  ids = [1, 2, 3, 4].map(number => team.bill(1001, "A-{number}", line(1, 1, 3.00)))
+  ids = [1, 2, 3, 4, 5].map(number => team.bill(1001, "A-{number}", line(1, 1, 3.00)))
   team.credit(ids[3], "CN-1", 0, 0.01)
+  team.void(ids[4])
   counted = Seen.of(Count { order: 1001, position: 0, units: 10 })
   [
     refusal(() => { _ = team.order(terms(supplier: text)) }),
@@ -74,6 +75,7 @@ fn refusals(team: Team, text: Str) -> List<Text> {
     refusal(() => { _ = team.bill_anyway(1001, "A 1", line(1, 1, 2.00), text) }),
     refusal(() => team.deliver_anyway(1001, "DN 1", 1, text)),
     refusal(() => team.void_credit(ids[3], 0, text)),
+    refusal(() => team.restore(ids[4], text)),
   ].filter_map(it => it)
 }
 
@@ -100,7 +102,7 @@ test "no supplier, item, number or reason is saved with nothing visible in it" (
       == [
         "supplier: {name}", "supplier: {name}", "item: {name}", "item: {name}",
         "note_number: {number}", "number: {number}", "number: {number}",
-      ] + List.filled(7, Text("reason: Give a reason, in up to 500 characters."))
+      ] + List.filled(8, Text("reason: Give a reason, in up to 500 characters."))
   })
 }
 

@@ -3,7 +3,7 @@
 import ./records { Credit, CreditNote, Invoice, Order, OrderChange, Stamp }
 import ./state { State }
 
-pub type InvoiceStep = entered | accepted | once_accepted | released | rejected | voided
+pub type InvoiceStep = entered | accepted | once_accepted | released | rejected | voided | restored
 
 pub type Deed =
   | placed
@@ -51,6 +51,12 @@ pub fn of_invoice(db: State, invoice: Invoice) -> List<Event> {
   events.append(of_credits(db, number, invoice.credits))
   if invoice.accepted_gap is some(decision) {
     events.push(Event(db, decision.stamp, :handled(number, :accepted), decision.reason))
+  }
+
+  for restoring in invoice.restorings {
+    (voiding, decision) = (restoring.voiding, restoring.decision)
+    events.push(Event(db, voiding.stamp, :handled(number, :voided), voiding.reason))
+    events.push(Event(db, decision.stamp, :handled(number, :restored), decision.reason))
   }
 
   match invoice.status {

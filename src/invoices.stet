@@ -78,6 +78,7 @@ pub data InvoiceSheet {
   suggestion: Suggestion?,
   sources: List<Source>,
   events: List<Event>,
+  times_restored: Int,
 }
 
 export query one(user: User, db: State, id: InvoiceId) -> InvoiceSheet {
@@ -101,6 +102,7 @@ export query one(user: User, db: State, id: InvoiceId) -> InvoiceSheet {
       units: draw.units,
     }),
     events,
+    times_restored: order.invoices[id.position].restorings.size,
   }
 }
 

@@ -44,6 +44,7 @@ claim never uses access.order_to_change except [
   orders.set_closed,
   payables.enter,
   payables.void,
+  payables.restore,
   payables.release,
 ]
 

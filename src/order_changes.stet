@@ -12,11 +12,11 @@ import ./matching_spec {
 import ./order_rules { Actor }
 import ./order_rules_spec {
   accepts_only, adds_only_credit, come_next, credits_of, ends_only, follows_rules, is_new_note,
-  is_sound, keeps_the_queue, may_credit, release_follows_rules, voids_only_credit,
+  is_sound, keeps_the_queue, may_credit, release_follows_rules, restores_only, voids_only_credit,
 }
 import ./records {
   Amendment, Bill, Correction, Credit, CreditNote, Decision, Delivery, Invoice, Order, Reason,
-  Receipt, Release, Terms,
+  Receipt, Release, Restoring, Terms,
 }
 
 // ## By a buyer
@@ -147,6 +147,19 @@ pub fn void(edit order: Order, actor: Actor, position: Size, reason: Reason) {
   }
 
   order.invoices[position].status = :voided(Decision { stamp: actor.stamp, reason })
+}
+
+pub fn restore(edit order: Order, actor: Actor, position: Size, reason: Reason) {
+  proved require actor.is_clerk and order.invoices.get(position)?.status is some(:voided(_))
+  claim if succeeds { follows_rules(old order, order, actor) }
+  claim if succeeds {
+    restores_only(old order, order, position, Decision { stamp: actor.stamp, reason })
+  }
+
+  edit invoice = order.invoices[position]
+  :voided(voiding) = invoice.status else panic("only a voided invoice is restored")
+  invoice.restorings.push(Restoring { voiding, decision: Decision { stamp: actor.stamp, reason } })
+  invoice.status = :open
 }
 
 pub fn add_credit(edit order: Order, actor: Actor, position: Size, note: CreditNote) {

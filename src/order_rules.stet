@@ -6,7 +6,7 @@ import ./order_rules_spec {
   adds_only_new_notes, come_next, has_agreed_prices, is_backed_by_deliveries, is_new_note,
   is_within_order, keeps_the_queue, spends_units_once, uses_deliveries_in_turn,
 }
-import ./records { Bill, Credit, Delivery, Draw, Invoice, Order, Receipt, Stamp }
+import ./records { Bill, Credit, Decision, Delivery, Draw, Invoice, Order, Receipt, Stamp }
 import ./spelling
 
 // Whoever is making a change and when, with the jobs that they had before it.
@@ -294,6 +294,11 @@ fn blank_fields(order: Order) -> List<Text> {
       blank.push("ending {at}")
     }
 
+    // The voiding that each one keeps was tested as an ending, or saved before that test.
+    for turn, restoring in invoice.restorings {
+      if is_blank(restoring.decision.reason) { blank.push("restoring {at}.{turn}") }
+    }
+
     for position, credit in invoice.all_credits() {
       if is_blank(credit.note.number) { blank.push("credit {at}.{position}") }
       if is_blank(credit.voided?.reason) { blank.push("voided credit {at}.{position}") }
@@ -352,13 +357,19 @@ pub fn only_clerks_handle_invoices(was: Order, now: Order, actor: Actor) -> Bool
   }
 
   are_entered_by_clerk and all_invoice_changes(was, now, (before, after) => {
-    if before.status is not :open { return true }
+    if before.status is not :open { return made_restorings(actor, after, before.restorings.size) }
     match after.status {
       :released(release) => actor.is_clerk and actor.signed(release.stamp)
       :voided(voiding) => actor.is_clerk and actor.signed(voiding.stamp)
       :open | :rejected(_) => true
     }
   })
+}
+
+fn made_restorings(actor: Actor, invoice: Invoice, first_new: Size) -> Bool {
+  every at in first_new..invoice.restorings.size {
+    actor.is_clerk and actor.signed(invoice.restorings[at].decision.stamp)
+  }
 }
 
 pub fn only_clerks_handle_credits(was: Order, now: Order, actor: Actor) -> Bool {
@@ -409,14 +420,29 @@ fn keeps_invoice(was: Invoice, now: Invoice) -> Bool {
     return keeps_credits(was.credits, now.credits)
       and now.later_credits.is_empty()
       and keeps_acceptances(was, now)
+      and now.restorings == was.restorings
+  }
+
+  keeps_ending = if was.status is :voided(voiding) and now.status is :open {
+    keeps_voiding(was, now, voiding)
+  } else {
+    now.status == was.status and now.restorings == was.restorings
   }
 
   // Only a released invoice can have later credits.
-  now.status == was.status
+  keeps_ending
     and now.credits == was.credits
     and now.accepted_gap == was.accepted_gap
     and now.ended_acceptances == was.ended_acceptances
     and keeps_credits(was.later_credits, now.later_credits)
+}
+
+// A voiding that's undone joins those that were undone before it.
+fn keeps_voiding(was: Invoice, now: Invoice, voiding: Decision) -> Bool {
+  earlier = was.restorings
+  now.restorings.size == earlier.size + 1
+    and now.restorings[earlier.size].voiding == voiding
+    and every at, restoring in earlier { now.restorings[at] == restoring }
 }
 
 fn keeps_credits(was: [Credit], now: [Credit]) -> Bool {

@@ -142,6 +142,23 @@ pub spec fn ends_only(was: Order, now: Order, position: Int, status: Status) -> 
     and now.invoices[position].status == status
 }
 
+// It's open again, with all that it had, and its voiding is kept beside the decision to undo it.
+pub spec fn restores_only(was: Order, now: Order, position: Int, decision: Decision) -> Bool {
+  opaque
+
+  keeps_the_rest(was, now, position)
+    and was.invoices[position].status is :voided(voiding)
+    and identical(now.invoices[position], Invoice {
+      ..was.invoices[position],
+      status: :open,
+      restorings: now.invoices[position].restorings,
+    })
+    and now.invoices[position].restorings.size == was.invoices[position].restorings.size + 1
+    and now.invoices[position].restorings.last() is some(added)
+    and added.voiding == voiding
+    and added.decision == decision
+}
+
 pub spec fn adds_only_credit(was: Order, now: Order, position: Int, credit: Credit) -> Bool {
   opaque
 

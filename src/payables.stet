@@ -12,7 +12,7 @@ import ./goods { OrderLabel }
 import ./matching { Match }
 import ./matching_spec { may_release }
 import ./order_changes
-import ./order_rules_spec { ends_only }
+import ./order_rules_spec { ends_only, restores_only }
 import ./records { Bill, Decision, Invoice, Order, Reason, Stamp }
 import ./repeats { EarlierInvoice, Warning }
 import ./repeats_spec { is_explained, may_repeat_invoice }
@@ -140,6 +140,46 @@ export mutation void(edit db: State, edit tx: Tx, id: InvoiceId, reason: Reason)
   blanks.check_reason(reason)
   order_changes.void(edit order, db.actor(tx), id.position, reason)
   db.save_order(id.order, order)
+}
+
+// ## Restoring
+
+// The voiding that a clerk means to undo. `times_restored` keeps a late Restore from undoing a newer
+// one.
+pub data Voided { id: InvoiceId, times_restored: Int }
+
+// For an invoice that was voided by mistake.
+export mutation restore(edit db: State, edit tx: Tx, seen: Seen<Voided>, reason: Reason) {
+  // It restores just the invoice that was asked for, from the voiding that they saw.
+  claim if succeeds {
+    decision = Decision { stamp: Stamp { user_id: tx.user_id, at: tx.now }, reason }
+    only_order_changed(old db, db, seen.value.id.order, (was, now) => {
+      restores_only(was, now, seen.value.id.position, decision)
+        and was.invoices.get(seen.value.id.position)?.restorings.size == seen.value.times_restored
+    })
+  }
+
+  id = seen.value.id
+  var order = access.order_to_change(db, tx, :handle_invoices, id.order)
+  invoice = billing.invoice_at(order, id.position)
+  check_voided(db, invoice)
+  seen.check_unchanged(Voided { id, times_restored: invoice.restorings.size })
+  blanks.check_reason(reason)
+  order_changes.restore(edit order, db.actor(tx), id.position, reason)
+  db.save_order(id.order, order)
+}
+
+fn check_voided(db: State, invoice: Invoice) {
+  (done, stamp) = match invoice.status {
+    :voided(_) => return
+    :open => fail calls.invalid("Invoice {invoice.bill.number} is already open.")
+    :released(release) => ("released", release.stamp)
+    :rejected(decision) => ("rejected", decision.stamp)
+  }
+
+  fail calls.invalid(
+    "{db.name_of(stamp.user_id)} has {done} invoice {invoice.bill.number}, and only a voided invoice can be restored."
+  )
 }
 
 // ## Releasing

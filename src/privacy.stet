@@ -15,7 +15,7 @@ import ./gaps { Gap }
 import ./goods { OrderLabel }
 import ./invoices
 import ./orders { Balance }
-import ./payables
+import ./payables { Voided }
 import ./privacy_spec {
   differ_only_in_secrets, is_kept_from, same_deliveries_keep_secrets, same_lacking_rows,
   same_numbers, same_rows_shown, stays_secret,
@@ -249,6 +249,7 @@ pub type OtherMutation =
   | reject(Seen<Standing>, Reason)
   | enter(User, Seen<OrderLabel>, Bill, Reason?, List<InvoiceId>)
   | void(InvoiceId, Reason)
+  | restore(Seen<Voided>, Reason)
   | release(Seen<Standing>)
   | enter_credit(InvoiceId, CreditNote)
   | void_credit(CreditId, Reason)
@@ -263,6 +264,7 @@ fn make(edit db: State, edit tx: Tx, asked: OtherMutation) {
     :enter(user, seen, bill, reason, warned_of) =>
       _ = payables.enter(user, edit db, edit tx, seen, bill, reason, warned_of)
     :void(id, reason) => payables.void(edit db, edit tx, id, reason)
+    :restore(seen, reason) => payables.restore(edit db, edit tx, seen, reason)
     :release(seen) => payables.release(edit db, edit tx, seen)
     :enter_credit(id, note) => credits.enter(edit db, edit tx, id, note)
     :void_credit(id, reason) => credits.void(edit db, edit tx, id, reason)

@@ -85,6 +85,9 @@ pub fn numbers_of(credits: [Credit]) -> List<Text> {
   credits.filter_map(it => if it.voided is none { Text(it.note.number) } else { none })
 }
 
+// A voiding that was undone, and the decision to undo it.
+pub data Restoring { voiding: Decision, decision: Decision }
+
 pub data Invoice {
   bill: Bill,
   entered: Stamp,
@@ -102,6 +105,8 @@ pub data Invoice {
 
   // The acceptances that a credit has ended.
   ended_acceptances: List<Decision> = [],
+
+  restorings: List<Restoring> = [],
 }
   // Credits never exceed their invoice.
   where credits.sum(it => it.units()) < bill.line.units()

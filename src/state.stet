@@ -245,7 +245,7 @@ pub State is saved_state.Stored {
       reader,
       (was, now) => order_rules.only_clerks_handle_invoices(was, now, actor),
     )
-    tx.guard_rule("only a clerk enters, voids or releases an invoice", by_clerk)
+    tx.guard_rule("only a clerk enters, voids, restores or releases an invoice", by_clerk)
 
     credits_by_clerk = all_order_changes(
       before,

@@ -1,8 +1,8 @@
 // These tests break each rule in `State.rules` on purpose. The mutations never do, so nothing else
 // would notice if a rule were weakened or removed. The same works for a rule that you add.
 import ./records {
-  Amendment, Correction, Credit, Decision, Delivery, Invoice, Reason, Status, credit_of, decision,
-  delivery_of, invoice_of, order_of, released_by, stamp,
+  Amendment, Correction, Credit, Decision, Delivery, Invoice, Reason, Restoring, Status, credit_of,
+  decision, delivery_of, invoice_of, order_of, released_by, stamp,
 }
 
 // Returns whether the rules let `user_id` make this edit to an empty State.
@@ -105,8 +105,8 @@ test "only the warehouse records or corrects a delivery, in their own name" {
   }
 }
 
-test "only a clerk enters, voids or releases an invoice, in their own name" {
-  rule = "only a clerk enters, voids or releases an invoice"
+test "only a clerk enters, voids, restores or releases an invoice, in their own name" {
+  rule = "only a clerk enters, voids, restores or releases an invoice"
   for (user_id, signer, broken) in [
     ("cal", "cal", ""),
     ("max", "cal", rule),
@@ -545,4 +545,68 @@ test "a supplier's credit is on one order only" {
   after.save_order(2, order)
   saved_state.run_rules(before, after, edit tx)
   expect tx.broken_rule is some(broken) and "{broken.text()}" == "a supplier's credit counts once"
+}
+
+// ## Restoring
+
+fn restore(edit invoice: Invoice, restoring: Decision = decision("cal")) {
+  :voided(voiding) = invoice.status else panic("it's voided")
+  invoice.restorings.push(Restoring { voiding, decision: restoring })
+  invoice.status = :open
+}
+
+// A-2 has been voided twice, and restored in between.
+fn voided_order() -> Order {
+  var order = credited_order()
+  order.invoices[1].status = :voided(decision("cal"))
+  restore(edit order.invoices[1])
+  order.invoices[1].status = :voided(decision("max"))
+  order
+}
+
+test "only a clerk restores an invoice, in their own name and with a reason" {
+  rule = "only a clerk enters, voids, restores or releases an invoice"
+  for (user_id, restoring, broken) in [
+    ("cal", decision("cal"), ""),
+    ("max", decision("cal"), rule),
+    ("bea", decision("bea"), rule),
+    ("cal", unexplained("cal"), "no name, number or reason is left blank"),
+  ] {
+    expect broken_by(user_id, voided_order(), order => restore(edit order.invoices[1], restoring))
+      == broken
+  }
+}
+
+test "an invoice that an earlier release voided with a blank reason can be restored" {
+  var was = voided_order()
+  was.invoices[1].status = :voided(unexplained("cal"))
+  expect broken_by("cal", was, order => restore(edit order.invoices[1])) == ""
+}
+
+type Slip = no_record | other_voiding | earlier_voiding | acceptance | credit | still_voided
+
+test "an invoice is restored as it was, and each voiding stays on record" {
+  slip = each(Slip.all)
+  expect broken_by("cal", voided_order(), order => {
+    edit invoice = order.invoices[1]
+    restore(edit invoice)
+    match slip {
+      :no_record => invoice.restorings.truncate(1)
+      :other_voiding => invoice.restorings[1].voiding = decision("cal")
+      :earlier_voiding => invoice.restorings[0].voiding = decision("max")
+      :acceptance => invoice.accepted_gap = none
+      :credit => invoice.credits[0].voided = decision("cal")
+      :still_voided => invoice.status = :voided(decision("max"))
+    }
+  }) == "nothing is erased"
+}
+
+test "only a voided invoice is restored" {
+  var was = sample_order()
+  was.invoices[0].status =
+    each(Status.open, released_by("cal", [(0, 10)]), :rejected(decision("cal")))
+  expect broken_by("cal", was, order => {
+    order.invoices[0].status = :voided(decision("cal"))
+    restore(edit order.invoices[0])
+  }) == "nothing is erased"
 }

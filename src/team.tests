@@ -11,7 +11,7 @@ import ./gaps { Gap }
 import ./goods { OrderLabel }
 import ./invoices
 import ./orders
-import ./payables
+import ./payables { Voided }
 import ./people { invited }
 import ./records { Bill, CreditNote, Reason, Receipt, Terms }
 
@@ -102,6 +102,18 @@ pub fn Team.seen(self, id: InvoiceId) -> Seen<Standing> {
 pub fn Team.gap(self, id: InvoiceId) -> Seen<Gap> { Seen.of(Gap { id, net: @invoice(id).matched }) }
 
 pub fn Team.release(self, id: InvoiceId) { @clerk.send(Server.payables.release(@seen(id))) }
+
+pub fn Team.void(self, id: InvoiceId, reason: Str = "Wrong one") {
+  @clerk.send(Server.payables.void(id, reason))
+}
+
+pub fn Team.voided(self, id: InvoiceId) -> Seen<Voided> {
+  Seen.of(Voided { id, times_restored: @clerk.send(Server.invoices.one(id)).times_restored })
+}
+
+pub fn Team.restore(self, id: InvoiceId, reason: Str = "Voided by mistake") {
+  @clerk.send(Server.payables.restore(@voided(id), reason))
+}
 
 // Places an order, records its one delivery and enters invoice A.
 pub fn Team.invoice_a(

@@ -1,0 +1,216 @@
+// Restoring a voided invoice. Unless a test says otherwise, Acme's order is for 10 packs of 24 at
+// $48, invoice A bills the same, and it has all arrived.
+import calls { CallErrorKind, Seen }
+import tasks
+import server/scenarios { anonymous, kill, start }
+import ../share/packs { line }
+import ./account { signed_in }
+import ./billing { InvoiceId }
+import ./deliveries
+import ./gaps
+import ./invoices
+import ./main { play }
+import ./orders
+import ./payables { Voided }
+import ./people { invited }
+import ./register
+import ./team { hired, Team }
+
+with scenarios
+
+fn story(team: Team, id: InvoiceId) -> List<Text> {
+  team.clerk.send(Server.invoices.one(id)).events.filter_map(event => {
+    :handled(_, step) = event.deed else return none
+    "{event.who} {step.name} {event.reason}".trim()
+  })
+}
+
+// The units and the total in each row of the download.
+fn downloaded(team: Team) -> List<Text> {
+  sheet = team.clerk.send(Server.register.as_csv()).replace("\"", "")
+  sheet.lines()[1..].map(row => row.split(',').list()[6..8].join(" "))
+}
+
+test "a clerk restores what another voided, and may go on to release it" {
+  play(() => {
+    (team, (di, _)) = (hired(), invited("Di", [:clerk]))
+    id = team.invoice_a()
+    team.void(id)
+    di.send(Server.payables.restore(team.voided(id), "Voided by mistake"))
+    expect di.send(Server.payables.open_invoices()).map(it => it.id) == [id]
+    expect team.invoice(id).stages == [:ready]
+    expect story(team, id)
+      == ["Cal entered", "Cal voided Wrong one", "Di restored Voided by mistake"]
+
+    di.send(Server.payables.release(team.seen(id)))
+    expect downloaded(team) == ["240 480.00"]
+  })
+}
+
+// Only 200 have arrived. A is for 140 and has been voided, which makes B, for 100, ready.
+fn overtaken(team: Team) -> (InvoiceId, InvoiceId) {
+  a = team.invoice_a(delivered: 200, billed: line(140, 1, 2.00))
+  b = team.bill(1001, "B", line(100, 1, 2.00))
+  team.void(a)
+  expect team.invoice(b).stages == [:ready]
+  (a, b)
+}
+
+test "a restored invoice has its old place in the queue, whatever another screen still shows" {
+  play(() => {
+    team = hired()
+    (a, b) = overtaken(team)
+    stale = Server.payables.release(team.seen(b))
+    team.restore(a)
+    expect team.invoice(a).stages == [:ready] and team.invoice(b).found.short_units == 40
+    expect team.clerk.send(stale) fails e
+      and e.message == "Deliveries don't cover this invoice. It's 40 short."
+  })
+}
+
+test "units that were released meanwhile stay where they are" {
+  play(() => {
+    team = hired()
+    (a, b) = overtaken(team)
+    team.release(b)
+    (released, sheet) =
+      (team.clerk.send(Server.invoices.one(b)), team.clerk.send(Server.register.as_csv()))
+    team.restore(a)
+    found = team.invoice(a).found
+    expect found.draws.map(it => it.units) == [100] and found.short_units == 40
+    expect team.warehouse.send(Server.deliveries.awaited()).map(it => it.short_units) == [40]
+    expect team.clerk.send(Server.invoices.one(b)) == released
+    expect team.clerk.send(Server.register.as_csv()) == sheet
+
+    team.deliver(1001, "DN-2", 40)
+    expect team.invoice(a).stages == [:ready]
+  })
+}
+
+test "an invoice whose order was paid meanwhile comes back over the order, for a buyer" {
+  play(() => {
+    team = hired()
+    id = team.invoice_a()
+    team.void(id)
+    team.release(team.bill(1001, "B", line(10, 24, 48.00)))
+    team.restore(id)
+    expect team.buyer.send(Server.gaps.waiting()).map(it => it.found.unordered_units) == [240]
+  })
+}
+
+test "an invoice comes back with its credits and its acceptance, which still bars whoever gave it" {
+  play(() => {
+    (team, (jo, _)) = (hired(), invited("Jo", [:buyer, :clerk]))
+    id = team.invoice_a(billed: line(10, 24, 54.00))
+    team.credit(id, "CN-1", 0, 40.00)
+    team.credit(id, "CN-2", 0, 5.00)
+    team.void_credit(id, 1)
+    jo.send(Server.gaps.accept(team.gap(id), "Fine"))
+    team.void(id)
+    team.restore(id)
+    expect team.invoice(id).stages == [:ready] and team.invoice(id).total == 500.00
+    expect team.invoice(id).credit_numbers == ["CN-1"]
+    expect team.void_credit(id, 1) fails e and e.message.contains("already voided")
+    expect jo.send(Server.payables.release(team.seen(id))) fails e
+      and e.message.starts_with("You accepted this invoice's price gap")
+
+    if each(true, false) {
+      team.release(id)
+      expect downloaded(team) == ["240 500.00"]
+    } else {
+      team.void_credit(id, 0)
+      expect team.invoice(id).stages == [:price_gap] and team.invoice(id).total == 540.00
+    }
+  })
+}
+
+test "an open, a released or a rejected invoice can't be restored" {
+  play(() => {
+    team = hired()
+    released = team.invoice_a()
+    team.release(released)
+    (open, rejected) =
+      (team.bill(1001, "B", line(1, 1, 2.00)), team.bill(1001, "C", line(1, 1, 3.00)))
+    team.buyer.send(Server.gaps.reject(team.seen(rejected), "Too dear"))
+    before = team.clerk.send(Server.orders.one(1001))
+    for (id, why) in [
+      (open, "Invoice B is already open."),
+      (released, "Cal has released invoice A, and only a voided invoice can be restored."),
+      (rejected, "Bea has rejected invoice C, and only a voided invoice can be restored."),
+      (InvoiceId { order: 1001, position: each(-1, 3) }, "There's no such invoice."),
+    ] {
+      seen = Seen.of(Voided { id, times_restored: 0 })
+      expect team.clerk.send(Server.payables.restore(seen, "Oops")) fails e and e.message == why
+    }
+
+    expect team.clerk.send(Server.orders.one(1001)) == before
+  })
+}
+
+test "only a clerk restores an invoice, and with a reason that can be seen" {
+  play(() => {
+    team = hired()
+    id = team.invoice_a()
+    team.void(id)
+    before = team.clerk.send(Server.orders.one(1001))
+    restoring = Server.payables.restore(team.voided(id), "Oops")
+    for caller in [copy team.buyer, copy team.warehouse, signed_in("admin")] {
+      expect caller.send(restoring) fails e
+        and e.message == "Only a clerk can enter, void, restore or release an invoice."
+    }
+
+    expect anonymous().send(restoring) fails e and e.kind == :signed_out
+    expect team.restore(id, "\u{200b}") fails e and e.field == "reason"
+    expect team.clerk.send(Server.orders.one(1001)) == before
+  })
+}
+
+test "of two clerks who restore an invoice at once, one is told that it's already open" {
+  play(() => {
+    team = hired()
+    pair = [copy team.clerk, invited("Di", [:clerk]).0]
+    id = team.invoice_a()
+    team.void(id)
+    restoring = Server.payables.restore(team.voided(id), "Oops")
+    simulate(only: [], () => {
+      replies = tasks.map_index(2, at => pair[at].post_call(restoring))
+      expect replies.map(it => it.status()).sorted() == [200, 400]
+      expect replies.count(it => it.contains("Invoice A is already open.")) == 1
+    })
+
+    expect story(team, id).size == 3
+  })
+}
+
+test "a restoring and a release that need the same units pay for each once" {
+  play(() => {
+    team = hired()
+    (a, b) = overtaken(team)
+    moves = [Server.payables.restore(team.voided(a), "Oops"), Server.payables.release(team.seen(b))]
+    simulate(only: [], () => {
+      replies = tasks.map_index(2, at => team.clerk.post_call(moves[at]).status())
+      shortages = [a, b].map(id => team.invoice(id).found.short_units)
+      expect (replies == [200, 200] and shortages == [40, 0])
+        or (replies == [200, 400] and shortages == [0, 40])
+    })
+  })
+}
+
+test "an invoice can be voided and restored again, but not from a screen of the earlier voiding" {
+  play(() => {
+    team = hired()
+    id = team.invoice_a()
+    team.void(id, "First")
+    stale = Server.payables.restore(team.voided(id), "Late")
+    team.restore(id, "Second")
+    team.void(id, "Third")
+    expect team.clerk.send(stale) fails e and e.code == "changed_elsewhere"
+    team.restore(id, "Fourth")
+
+    kill()
+    start([])
+    expect team.invoice(id).stages == [:ready]
+    expect story(team, id)[1..]
+      == ["Cal voided First", "Cal restored Second", "Cal voided Third", "Cal restored Fourth"]
+  })
+}
