@@ -6,7 +6,7 @@ import ./order_rules_spec {
   adds_only_new_notes, come_next, has_agreed_prices, is_backed_by_deliveries, is_new_note,
   is_within_order, keeps_the_queue, spends_units_once, uses_deliveries_in_turn,
 }
-import ./records { Bill, Credit, Decision, Delivery, Draw, Invoice, Order, Receipt, Stamp }
+import ./records { Bill, Credit, Decision, Delivery, Draw, Invoice, numbers_of, Order, Receipt, Stamp }
 import ./spelling
 
 // Whoever is making a change and when, with the jobs that they had before it.
@@ -177,10 +177,11 @@ fn take_something_off(credits: [Credit], first_new: Size, may_have_units: Bool) 
   }
 }
 
-// Only new credits need testing, since one that has stopped counting never will again.
+// The credits that have come to count, by being entered or by their invoice being restored.
 pub fn new_credit_numbers(was: Order, now: Order) -> List<Text> {
   var numbers = List<Text>()
   for at, invoice in now.invoices {
+    if is_restored(was, now, at) { numbers.append(numbers_of(invoice.credits)) }
     earlier = was.invoices.get(at)?.all_credits().size else 0
     for position, credit in invoice.all_credits() {
       if position >= earlier { numbers.push(credit.note.number) }
@@ -190,15 +191,17 @@ pub fn new_credit_numbers(was: Order, now: Order) -> List<Text> {
   numbers
 }
 
-pub fn count_credits(order: Order, number: Str) -> Int {
-  key = spelling.key_of(number)
-  order.invoices.sum(invoice => {
-    if not invoice.stands() { return 0 }
-    Int(
-      invoice.all_credits()
-        .count(it => it.voided is none and spelling.key_of(it.note.number) == key)
-    )
-  })
+// How many of an order's credits count under each number's key.
+pub fn count_credits(order: Order) -> Map<Text, Int> {
+  var counts = Map<Text, Int>()
+  for invoice in order.invoices {
+    if not invoice.stands() { continue }
+    for number in numbers_of(invoice.all_credits()) {
+      counts.get_or_insert(spelling.key_of(number), 0) += 1
+    }
+  }
+
+  counts
 }
 
 // ## Paperwork and deals
@@ -225,12 +228,29 @@ pub fn has_alike_note(earlier: [Delivery], note_number: Str) -> Bool {
   earlier.any(it => it.units() > 0 and spelling.alike_key(it.receipt.note_number) == note)
 }
 
+pub fn is_restored(was: Order, now: Order, at: Int) -> Bool {
+  was.invoices.get(at)?.status is some(:voided(_)) and now.invoices.get(at)?.status is some(:open)
+}
+
+// Only these need their numbers tested, since an invoice that stands keeps its number and its
+// supplier.
+pub fn entered_or_restored(was: Order, now: Order) -> List<Int> {
+  var found = List<Int>()
+  for at in 0..now.invoices.size {
+    if at >= was.invoices.size or is_restored(was, now, at) { found.push(at) }
+  }
+
+  found
+}
+
 // The index of invoices compares one order with another, and misses a repeat on the same order.
 pub fn invoices_count_once(was: Order, now: Order) -> Bool {
-  every at in was.invoices.size..now.invoices.size {
+  entered_or_restored(was, now).all(at => {
     number = spelling.key_of(now.invoices[at].bill.number)
-    not now.invoices[..at].any(it => it.stands() and spelling.key_of(it.bill.number) == number)
-  }
+    every other, invoice in now.invoices {
+      other == at or not invoice.stands() or spelling.key_of(invoice.bill.number) != number
+    }
+  })
 }
 
 pub fn may_repeat_one_of(

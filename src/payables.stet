@@ -13,7 +13,7 @@ import ./matching { Match }
 import ./matching_spec { may_release }
 import ./order_changes
 import ./order_rules_spec { ends_only, restores_only }
-import ./records { Bill, Decision, Invoice, Order, Reason, Stamp }
+import ./records { Bill, Decision, Invoice, numbers_of, Order, Reason, Stamp }
 import ./repeats { EarlierInvoice, Warning }
 import ./repeats_spec { is_explained, may_repeat_invoice }
 import ./searches
@@ -165,6 +165,7 @@ export mutation restore(edit db: State, edit tx: Tx, seen: Seen<Voided>, reason:
   check_voided(db, invoice)
   seen.check_unchanged(Voided { id, times_restored: invoice.restorings.size })
   blanks.check_reason(reason)
+  check_numbers_are_free(db, order.terms.supplier, invoice)
   order_changes.restore(edit order, db.actor(tx), id.position, reason)
   db.save_order(id.order, order)
 }
@@ -180,6 +181,24 @@ fn check_voided(db: State, invoice: Invoice) {
   fail calls.invalid(
     "{db.name_of(stamp.user_id)} has {done} invoice {invoice.bill.number}, and only a voided invoice can be restored."
   )
+}
+
+// Voiding it freed its number and its credits', so any of those may have been entered again.
+fn check_numbers_are_free(db: State, supplier: Str, invoice: Invoice) {
+  paper = paper_key(supplier, invoice.bill.number)
+  if db.orders.all_with_key(it => it.invoice, paper).keys().first() is some(order) {
+    fail calls.invalid(
+      "Invoice {invoice.bill.number} from {supplier} has been entered again, on {order_name(order)}, so this one can't be restored."
+    )
+  }
+
+  for number in numbers_of(invoice.credits) {
+    note = paper_key(supplier, number)
+    order = db.orders.all_with_key(it => it.credit, note).keys().first() else continue
+    fail calls.invalid(
+      "Credit note {number} from {supplier} has been entered again, on {order_name(order)}, so this invoice can't be restored."
+    )
+  }
 }
 
 // ## Releasing

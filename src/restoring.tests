@@ -14,7 +14,7 @@ import ./orders
 import ./payables { Voided }
 import ./people { invited }
 import ./register
-import ./team { hired, Team }
+import ./team { bill, hired, Team, terms }
 
 with scenarios
 
@@ -212,5 +212,84 @@ test "an invoice can be voided and restored again, but not from a screen of the 
     expect team.invoice(id).stages == [:ready]
     expect story(team, id)[1..]
       == ["Cal voided First", "Cal restored Second", "Cal voided Third", "Cal restored Fourth"]
+  })
+}
+
+// ## What has happened since the voiding
+
+test "an invoice that has been entered again isn't restored, unless that one has ended too" {
+  play(() => {
+    team = hired()
+    id = team.invoice_a()
+    team.void(id)
+    _ = team.bill(team.order(terms(supplier: "Birch")), "A", line(1, 1, 2.00))
+    order = each(1001, team.order(terms(supplier: "ACME")))
+    again = team.bill(order, "a", line(1, 1, 3.00))
+    why =
+      "Invoice A from Acme has been entered again, on PO-{order}, so this one can't be restored."
+    expect team.restore(id) fails e and e.message == why
+
+    if each(true, false) {
+      team.void(again)
+    } else {
+      team.buyer.send(Server.gaps.reject(team.seen(again), "Too dear"))
+    }
+
+    team.restore(id)
+    expect team.bill(order, "A", line(1, 1, 2.00)) fails e
+      and e.message.ends_with("has already been entered, on PO-1001.")
+  })
+}
+
+test "an invoice that was entered again and paid isn't restored" {
+  play(() => {
+    team = hired()
+    id = team.invoice_a(billed: line(5, 24, 48.00))
+    team.void(id)
+    team.release(team.bill(1001, "A", line(5, 24, 48.00)))
+    expect team.restore(id) fails e and e.message.contains("has been entered again")
+  })
+}
+
+test "an invoice isn't restored with a credit that now counts on another" {
+  play(() => {
+    team = hired()
+    id = team.invoice_a()
+    team.credit(id, "CN-1", 0, 1.00)
+    team.credit(id, "CN-2", 0, 1.00)
+    team.void_credit(id, 0)
+    team.void(id)
+    other = team.bill(each(1001, team.order()), "B", line(10, 1, 2.00))
+    team.credit(other, "CN-1", 0, 1.00)
+    team.credit(other, "cn-2", 0, 1.00)
+    expect team.restore(id) fails e
+      and e.message.starts_with(
+        "Credit note CN-2 from Acme has been entered again, on PO-{other.order}"
+      )
+
+    // Its own CN-1 was voided, so that one is no bar.
+    team.void_credit(other, 1)
+    team.restore(id)
+    expect team.credit(other, "CN-2", 0, 1.00) fails e
+      and e.message.contains("already been entered")
+  })
+}
+
+test "an invoice that's restored and entered again at once counts once" {
+  play(() => {
+    team = hired()
+    id = team.invoice_a()
+    team.void(id)
+    restoring = Server.payables.restore(team.voided(id), "Oops")
+    entering = Server.payables.enter(team.label(1001), bill("A", line(10, 24, 48.00)))
+    simulate(only: [], () => {
+      replies = tasks.map_index(2, at => {
+        if at == 0 { team.clerk.post_call(restoring) } else { team.clerk.post_call(entering) }
+      })
+
+      expect replies.map(it => it.status()).sorted() == [200, 400]
+    })
+
+    expect team.clerk.send(Server.payables.open_invoices()).size == 1
   })
 }

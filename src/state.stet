@@ -391,19 +391,21 @@ pub fn State.actor(self, tx: saved_state.Tx) -> Actor {
   }
 }
 
-// Only new invoices need testing, since one that stands keeps its number and its supplier, and one
-// that doesn't never will again.
 fn new_invoices_are_only_here(after: State, was: Order, now: Order) -> Bool {
-  every at in was.invoices.size..now.invoices.size {
+  order_rules.entered_or_restored(was, now).all(at => {
     paper = paper_key(now.terms.supplier, now.invoices[at].bill.number)
     after.orders.count_by(it => it.invoice, paper) <= 1
-  }
+  })
 }
 
 fn credits_count_once(after: State, was: Order, now: Order) -> Bool {
-  order_rules.new_credit_numbers(was, now).all(number => {
-    order_rules.count_credits(now, number) <= 1
-      and after.orders.count_by(it => it.credit, paper_key(now.terms.supplier, number)) <= 1
+  numbers = order_rules.new_credit_numbers(was, now)
+  if numbers.is_empty() { return true }
+
+  counts = order_rules.count_credits(now)
+  numbers.all(number => {
+    paper = paper_key(now.terms.supplier, number)
+    (counts.get(paper.1) else 0) <= 1 and after.orders.count_by(it => it.credit, paper) <= 1
   })
 }
 

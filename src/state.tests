@@ -610,3 +610,31 @@ test "only a voided invoice is restored" {
     restore(edit order.invoices[0])
   }) == "nothing is erased"
 }
+
+// Returns the rule that a clerk would break by restoring A-2, now that `since` has been entered on
+// its own order, which is 1, or on order 2.
+fn restoring_beside(since: Invoice, number: Int) -> Text {
+  var before = State {}, orders = [voided_order(), Order { ..order_of(30), number: 2 }]
+  orders[number - 1].invoices.push(since)
+  before.jobs.put("cal", [:clerk])
+  for order in orders { before.save_order(order.number, order) }
+
+  var after = copy before, tx = saved_state.fake_tx("cal", Moment.epoch())
+  restore(edit orders[0].invoices[1])
+  after.save_order(1, orders[0])
+  saved_state.run_rules(before, after, edit tx)
+  if tx.broken_rule is some(broken) { "{broken.text()}" } else { "" }
+}
+
+test "an invoice isn't restored while its number, or a credit's, is in use" {
+  again = invoice_of(1, number: "a-2")
+  expect restoring_beside(again, 1) == "an invoice counts once on an order"
+  expect restoring_beside(again, 2) == "a supplier's invoice is on one order only"
+
+  number = each(1, 2)
+  credited = Invoice { ..invoice_of(1), credits: [credit_of(0, 1.00, number: "cn-3")] }
+  expect restoring_beside(credited, number) == "a supplier's credit counts once"
+  for ended in [again, credited] {
+    expect restoring_beside(Invoice { ..ended, status: :voided(decision("cal")) }, number) == ""
+  }
+}
