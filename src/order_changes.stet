@@ -18,6 +18,7 @@ import ./records {
   Amendment, Bill, Correction, Credit, CreditNote, Decision, Delivery, Invoice, Order, Reason,
   Receipt, Release, Restoring, Terms,
 }
+import ./spelling
 
 // ## By a buyer
 
@@ -156,10 +157,23 @@ pub fn restore(edit order: Order, actor: Actor, position: Size, reason: Reason) 
     restores_only(old order, order, position, Decision { stamp: actor.stamp, reason })
   }
 
+  :voided(voiding) = order.invoices[position].status else panic("only a voided one is restored")
+  if changed_term(order.terms_before(voiding.stamp.at), order.terms) is some(term) {
+    fail calls.invalid(
+      "The order's {term} has changed since this invoice was voided, so it can't be restored. If it's still owed, enter it again."
+    )
+  }
+
   edit invoice = order.invoices[position]
-  :voided(voiding) = invoice.status else panic("only a voided invoice is restored")
   invoice.restorings.push(Restoring { voiding, decision: Decision { stamp: actor.stamp, reason } })
   invoice.status = :open
+}
+
+// An invoice takes its supplier and its item from its order, and its gap from the order's price.
+fn changed_term(was: Terms, now: Terms) -> Text? {
+  if spelling.key_of(now.supplier) != spelling.key_of(was.supplier) { return "supplier" }
+  if spelling.key_of(now.item) != spelling.key_of(was.item) { return "item" }
+  if now.line.has_same_unit_price(was.line) { none } else { "unit price" }
 }
 
 pub fn add_credit(edit order: Order, actor: Actor, position: Size, note: CreditNote) {

@@ -4,7 +4,7 @@
 import ./matching_spec { all_unpaid_units, units_from, unpaid_before, unpaid_units }
 import ./order_rules_spec {
   adds_only_new_notes, come_next, has_agreed_prices, is_backed_by_deliveries, is_new_note,
-  is_within_order, keeps_the_queue, spends_units_once, uses_deliveries_in_turn,
+  is_within_order, keeps_the_queue, restores_on_the_same_deal, spends_units_once, uses_deliveries_in_turn,
 }
 import ./records { Bill, Credit, Decision, Delivery, Draw, Invoice, numbers_of, Order, Receipt, Stamp }
 import ./spelling
@@ -282,6 +282,23 @@ pub fn keeps_deal_in_use(was: Order, now: Order) -> Bool {
       and after.item == before.item
       and after.line.packs.size == before.line.packs.size
       and after.line.price == before.line.price)
+}
+
+// An order's deal may change while its invoices are voided, and those were matched on the old one.
+pub fn restoring_keeps_the_deal(was: Order, now: Order) -> Bool {
+  claim result == restores_on_the_same_deal(was, now)
+
+  every at, invoice in was.invoices {
+    match invoice.status {
+      :voided(voiding) if is_restored(was, now, at) => {
+        (before, after) = (was.terms_before(voiding.stamp.at), now.terms)
+        spelling.key_of(after.supplier) == spelling.key_of(before.supplier)
+          and spelling.key_of(after.item) == spelling.key_of(before.item)
+          and after.line.has_same_unit_price(before.line)
+      }
+      else => true
+    }
+  }
 }
 
 // ## Blank text

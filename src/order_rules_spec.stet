@@ -7,7 +7,7 @@ import ./matching_spec {
   unpaid_before, unpaid_units,
 }
 import ./order_rules { Actor }
-import ./records { Credit, Decision, Delivery, Draw, Invoice, Order, Receipt, Status }
+import ./records { Credit, Decision, Delivery, Draw, Invoice, Order, Receipt, Status, Terms }
 import ./spelling
 
 pub spec fn follows_rules(was: Order, now: Order, actor: Actor) -> Bool {
@@ -22,6 +22,7 @@ pub spec fn follows_rules(was: Order, now: Order, actor: Actor) -> Bool {
     and adds_only_new_notes(was, now)
     and order_rules.closed_takes_no_deliveries(was, now)
     and order_rules.keeps_deal_in_use(was, now)
+    and restores_on_the_same_deal(was, now)
     and order_rules.only_buyers_order(was, now, actor)
     and order_rules.only_buyers_settle_gaps(was, now, actor)
     and order_rules.only_the_warehouse_counts(was, now, actor)
@@ -111,6 +112,26 @@ pub spec fn is_new_note(earlier: [Delivery], receipt: Receipt) -> Bool {
 spec fn are_different_notes(one: Receipt, other: Receipt) -> Bool {
   if spelling.key_of(one.note_number) returns note {
     if spelling.key_of(other.note_number) returns other_note { note != other_note }
+  }
+}
+
+pub spec fn restores_on_the_same_deal(was: Order, now: Order) -> Bool {
+  every at, invoice in was.invoices {
+    if invoice.status is :voided(voiding) and now.invoices.get(at)?.status is some(:open) {
+      are_one_deal(was.terms_before(voiding.stamp.at), now.terms)
+    }
+  }
+}
+
+spec fn are_one_deal(one: Terms, other: Terms) -> Bool {
+  are_one_name(one.supplier, other.supplier)
+    and are_one_name(one.item, other.item)
+    and one.line.has_same_unit_price(other.line)
+}
+
+spec fn are_one_name(one: Str, other: Str) -> Bool {
+  if spelling.key_of(one) returns name {
+    if spelling.key_of(other) returns other_name { name == other_name }
   }
 }
 

@@ -221,3 +221,26 @@ pub fn Order.missing_units(self) -> Int { max(0, @wanted_units() - @delivered_un
 pub fn Order.is_in_use(self) -> Bool {
   @delivered_units() > 0 or @invoices.any(invoice => invoice.status is not :voided(_))
 }
+
+// Its terms as they were just before this moment.
+pub fn Order.terms_before(self, moment: Moment) -> Terms {
+  // They're what the first edit since then replaced, or else what it has now.
+  claim every at, amendment in @amendments {
+    if is_edit_since(amendment, moment)
+        and every earlier in 0..at { not is_edit_since(@amendments[earlier], moment) } {
+      amendment.change is :edited(was, _) and result == was
+    }
+  }
+
+  claim result == @terms or any amendment in @amendments { is_edit_since(amendment, moment) }
+
+  for amendment in @amendments {
+    if amendment.stamp.at >= moment and amendment.change is :edited(was, _) { return was }
+  }
+
+  @terms
+}
+
+spec fn is_edit_since(amendment: Amendment, moment: Moment) -> Bool {
+  amendment.change is :edited(_, _) and amendment.stamp.at >= moment
+}

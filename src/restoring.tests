@@ -1,6 +1,6 @@
 // Restoring a voided invoice. Unless a test says otherwise, Acme's order is for 10 packs of 24 at
 // $48, invoice A bills the same, and it has all arrived.
-import calls { CallErrorKind, Seen }
+import calls { Edit, Seen }
 import tasks
 import server/scenarios { anonymous, kill, start }
 import ../share/packs { line }
@@ -13,8 +13,9 @@ import ./main { play }
 import ./orders
 import ./payables { Voided }
 import ./people { invited }
+import ./records { Terms }
 import ./register
-import ./team { bill, hired, Team, terms }
+import ./team { bill, day, hired, Team, terms }
 
 with scenarios
 
@@ -291,5 +292,51 @@ test "an invoice that's restored and entered again at once counts once" {
     })
 
     expect team.clerk.send(Server.payables.open_invoices()).size == 1
+  })
+}
+
+fn amend(team: Team, was: Terms, now: Terms) {
+  _ = team.buyer.send(Server.orders.amend(1001, Edit.of(was, now)))
+}
+
+test "an invoice isn't restored onto another supplier, item or price, until that's changed back" {
+  play(() => {
+    team = hired()
+    id = team.bill(team.order(), "A", line(10, 24, 54.00))
+    team.buyer.send(Server.gaps.accept(team.gap(id), "Fine"))
+    team.void(id)
+    (changed, term) = each(
+      (terms(supplier: "Birch"), "supplier"),
+      (terms("Tape"), "item"),
+      (terms(ordered: line(10, 24, 24.00)), "unit price"),
+      (terms(ordered: line(10, 48, 48.00)), "unit price"),
+    )
+
+    // A later edit mustn't hide that one.
+    later = Terms { ..changed, due_on: day(9) }
+    amend(team, terms(), changed)
+    amend(team, changed, later)
+    expect team.restore(id) fails e
+      and e.message.starts_with("The order's {term} has changed since this invoice was voided")
+
+    amend(team, later, terms())
+    team.restore(id)
+    expect team.invoice(id).stages == [:short] and team.invoice(id).gap == 60.00
+    expect amend(team, terms(), changed) fails e and e.message.contains("only its number of packs")
+  })
+}
+
+test "no other change to an order keeps an invoice from being restored" {
+  play(() => {
+    team = hired()
+    _ = team.order(terms("Tape", "Birch", line(1, 1, 9.00)))
+    amend(team, terms("Tape", "Birch", line(1, 1, 9.00)), terms())
+    id = team.bill(1001, "A", line(10, 24, 48.00))
+    team.void(id)
+    amend(team, terms(), terms("GLOVES", "acme", line(30, 12, 24.00), due_in: 9))
+    balance = team.buyer.send(Server.orders.one(1001)).books?.balance else panic("Bea sees that")
+    team.buyer.send(Server.orders.set_closed(Seen.of(balance), true))
+    team.restore(id)
+    expect team.invoice(id).stages == [:over_order]
   })
 }

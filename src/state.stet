@@ -296,6 +296,9 @@ pub State is saved_state.Stored {
     keeps_deal = all_order_changes(before, after, reader, order_rules.keeps_deal_in_use)
     tx.guard_rule("an order in use keeps its supplier, item, pack size and price", keeps_deal)
 
+    same_deal = all_order_changes(before, after, reader, order_rules.restoring_keeps_the_deal)
+    tx.guard_rule("an invoice is restored only on the deal that it was voided on", same_deal)
+
     is_intact = all_order_changes(before, after, reader, order_rules.nothing_is_erased)
     tx.guard_rule("nothing is erased", is_intact)
 

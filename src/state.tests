@@ -316,22 +316,22 @@ test "a closed order takes no deliveries, but a count can still be corrected" {
 
 type Term = supplier | item | pack_size | price | pack_count | due_date
 
-fn amending(was: Order, term: Term) -> Text {
-  broken_by("bea", was, order => {
-    match term {
-      :supplier => order.terms.supplier = "Other"
-      :item => order.terms.item = "Nuts"
-      :pack_size => order.terms.line.packs.size = 2
-      :price => order.terms.line.price = 2.00
-      :pack_count => order.terms.line.packs.count = 40
-      :due_date => order.terms.due_on = order.terms.due_on.plus_days(1) else panic("that's a date")
-    }
+fn amend(edit order: Order, term: Term) {
+  was = copy order.terms
+  match term {
+    :supplier => order.terms.supplier = "Other"
+    :item => order.terms.item = "Nuts"
+    :pack_size => order.terms.line.packs.size = 2
+    :price => order.terms.line.price = 2.00
+    :pack_count => order.terms.line.packs.count = 40
+    :due_date => order.terms.due_on = order.terms.due_on.plus_days(1) else panic("that's a date")
+  }
 
-    order.amendments.push(Amendment {
-      stamp: stamp("bea"),
-      change: :edited(was.terms, order.terms),
-    })
-  })
+  order.amendments.push(Amendment { stamp: stamp("bea"), change: :edited(was, order.terms) })
+}
+
+fn amending(was: Order, term: Term) -> Text {
+  broken_by("bea", was, order => amend(edit order, term))
 }
 
 test "one delivery, or one invoice that isn't voided, fixes an order's deal" {
@@ -637,4 +637,17 @@ test "an invoice isn't restored while its number, or a credit's, is in use" {
   for ended in [again, credited] {
     expect restoring_beside(Invoice { ..ended, status: :voided(decision("cal")) }, number) == ""
   }
+}
+
+test "an invoice is restored only on the deal that it was voided on" {
+  var was = order_of(30)
+  was.invoices = [Invoice { ..invoice_of(1), status: :voided(decision("cal")) }]
+  term = each(Term.all)
+  amend(edit was, term)
+  expect broken_by("cal", was, order => restore(edit order.invoices[0]))
+    == if term is :pack_count | :due_date {
+      ""
+    } else {
+      "an invoice is restored only on the deal that it was voided on"
+    }
 }
