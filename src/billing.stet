@@ -36,6 +36,7 @@ pub data InvoiceRow {
   stands: Bool,
   own_part: OwnPart?,
   repeat: RepeatReason?,
+  restored_repeats: List<RepeatReason>,  // one for each time that it was restored as a possible repeat
   stages: List<Stage>,  // There are several if it's held up for several reasons.
 }
 
@@ -115,6 +116,10 @@ pub fn invoice_rows(db: State, order: Order, viewer_id: Str) -> List<InvoiceRow>
       repeat: invoice.repeat_reason.map(reason => RepeatReason {
         given_by: db.name_of(invoice.entered.user_id),
         reason,
+      }),
+      restored_repeats: invoice.restorings.filter_map(restoring => RepeatReason {
+        given_by: db.name_of(restoring.decision.stamp.user_id),
+        reason: try restoring.repeat_reason,
       }),
       stages: stages_of(invoice, found),
       found,

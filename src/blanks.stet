@@ -11,8 +11,8 @@ pub fn check_number(text: Str, field: Str) {
   check_visible(text, field, "Enter its number, in up to 40 characters.")
 }
 
-pub fn check_reason(text: Str) {
-  check_visible(text, "reason", "Give a reason, in up to 500 characters.")
+pub fn check_reason(text: Str, field: Str = "reason") {
+  check_visible(text, field, "Give a reason, in up to 500 characters.")
 }
 
 fn check_visible(text: Str, field: Str, message: Str) {

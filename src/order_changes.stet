@@ -11,7 +11,7 @@ import ./matching_spec {
 }
 import ./order_rules { Actor }
 import ./order_rules_spec {
-  accepts_only, adds_only_credit, come_next, credits_of, ends_only, follows_rules, is_new_note,
+  accepts_only, adds_only_credit, are_one_deal, come_next, credits_of, ends_only, follows_rules, is_new_note,
   is_sound, keeps_the_queue, may_credit, release_follows_rules, restores_only, voids_only_credit,
 }
 import ./records {
@@ -150,23 +150,31 @@ pub fn void(edit order: Order, actor: Actor, position: Size, reason: Reason) {
   order.invoices[position].status = :voided(Decision { stamp: actor.stamp, reason })
 }
 
-pub fn restore(edit order: Order, actor: Actor, position: Size, reason: Reason) {
-  proved require actor.is_clerk and order.invoices.get(position)?.status is some(:voided(_))
+pub fn restore(edit order: Order, actor: Actor, position: Size, reason: Reason, repeat_reason: Reason?) {
+  proved require actor.is_clerk
+    and order.invoices.get(position)?.status is some(:voided(ending))
+    and are_one_deal(order.terms_before(ending.stamp.at), order.terms)
   claim if succeeds { follows_rules(old order, order, actor) }
   claim if succeeds {
     restores_only(old order, order, position, Decision { stamp: actor.stamp, reason })
-  }
-
-  :voided(voiding) = order.invoices[position].status else panic("only a voided one is restored")
-  if changed_term(order.terms_before(voiding.stamp.at), order.terms) is some(term) {
-    fail calls.invalid(
-      "The order's {term} has changed since this invoice was voided, so it can't be restored. If it's still owed, enter it again."
-    )
+      and order.invoices[position].restorings.last() is some(added)
+      and identical(added.repeat_reason, repeat_reason)
   }
 
   edit invoice = order.invoices[position]
-  invoice.restorings.push(Restoring { voiding, decision: Decision { stamp: actor.stamp, reason } })
+  :voided(voiding) = invoice.status else panic("only a voided invoice is restored")
+  decision = Decision { stamp: actor.stamp, reason }
+  invoice.restorings.push(Restoring { voiding, decision, repeat_reason })
   invoice.status = :open
+}
+
+pub fn check_same_deal(order: Order, voided_at: Moment) {
+  claim succeeds == are_one_deal(order.terms_before(voided_at), order.terms)
+
+  term = changed_term(order.terms_before(voided_at), order.terms) else return
+  fail calls.invalid(
+    "The order's {term} has changed since this invoice was voided, so it can't be restored. If it's still owed, enter it again."
+  )
 }
 
 // An invoice takes its supplier and its item from its order, and its gap from the order's price.

@@ -334,6 +334,7 @@ fn blank_fields(order: Order) -> List<Text> {
     // The voiding that each one keeps was tested as an ending, or saved before that test.
     for turn, restoring in invoice.restorings {
       if is_blank(restoring.decision.reason) { blank.push("restoring {at}.{turn}") }
+      if is_blank(restoring.repeat_reason) { blank.push("restored repeat {at}.{turn}") }
     }
 
     for position, credit in invoice.all_credits() {

@@ -123,7 +123,7 @@ pub spec fn restores_on_the_same_deal(was: Order, now: Order) -> Bool {
   }
 }
 
-spec fn are_one_deal(one: Terms, other: Terms) -> Bool {
+pub spec fn are_one_deal(one: Terms, other: Terms) -> Bool {
   are_one_name(one.supplier, other.supplier)
     and are_one_name(one.item, other.item)
     and one.line.has_same_unit_price(other.line)

@@ -97,7 +97,7 @@ export mutation enter(
       and added.bill == bill
       and added.entered.user_id == tx.user_id
       and is_explained(added.repeat_reason, reason, warned_of, other => {
-        may_repeat_invoice(old db, was.terms.supplier, bill, other)
+        may_repeat_invoice(old db, was.terms.supplier, bill, none, other)
       })
   }
 
@@ -148,31 +148,68 @@ export mutation void(edit db: State, edit tx: Tx, id: InvoiceId, reason: Reason)
 // one.
 pub data Voided { id: InvoiceId, times_restored: Int }
 
+export query repeats_on_restoring(
+  user: User,
+  db: State,
+  id: InvoiceId,
+) -> Warning<InvoiceId, EarlierInvoice> {
+  viewer = access.viewer_for(db, user, :handle_invoices)
+  order = viewer.order(db, id.order)
+  invoice = billing.invoice_at(order, id.position)
+  repeats.invoice_warning(db, viewer, order.terms.supplier, invoice.bill, since: voided_at(db, invoice))
+}
+
 // For an invoice that was voided by mistake.
-export mutation restore(edit db: State, edit tx: Tx, seen: Seen<Voided>, reason: Reason) {
+export mutation restore(
+  user: User,
+  edit db: State,
+  edit tx: Tx,
+  seen: Seen<Voided>,
+  reason: Reason,
+  repeat_reason: Reason? = none,
+  warned_of: List<InvoiceId> = [],
+) {
   // It restores just the invoice that was asked for, from the voiding that they saw.
+  spec asked = seen.value.id
   claim if succeeds {
     decision = Decision { stamp: Stamp { user_id: tx.user_id, at: tx.now }, reason }
-    only_order_changed(old db, db, seen.value.id.order, (was, now) => {
-      restores_only(was, now, seen.value.id.position, decision)
-        and was.invoices.get(seen.value.id.position)?.restorings.size == seen.value.times_restored
+    only_order_changed(old db, db, asked.order, (was, now) => {
+      restores_only(was, now, asked.position, decision)
+        and was.invoices.get(asked.position)?.restorings.size == seen.value.times_restored
     })
+  }
+
+  // It comes back as a possible repeat only with their reason for that.
+  claim if succeeds {
+    (old db).order(asked.order) is some(was)
+      and was.invoices.get(asked.position) is some(voided)
+      and voided.status is :voided(voiding)
+      and db.order(asked.order)?.invoices.get(asked.position)?.restorings.last() is some(added)
+      and is_explained(added.repeat_reason, repeat_reason, warned_of, other => {
+        may_repeat_invoice(old db, was.terms.supplier, voided.bill, voiding.stamp.at, other)
+      })
   }
 
   id = seen.value.id
   var order = access.order_to_change(db, tx, :handle_invoices, id.order)
   invoice = billing.invoice_at(order, id.position)
-  check_voided(db, invoice)
+  since = voided_at(db, invoice)
   seen.check_unchanged(Voided { id, times_restored: invoice.restorings.size })
   blanks.check_reason(reason)
+  order_changes.check_same_deal(order, since)
   check_numbers_are_free(db, order.terms.supplier, invoice)
-  order_changes.restore(edit order, db.actor(tx), id.position, reason)
+  why_different = repeats.invoice_reason(
+    db, access.viewer(db, user), order.terms.supplier, invoice.bill, repeat_reason, warned_of,
+    since: since, field: "repeat_reason",
+  )
+  order_changes.restore(edit order, db.actor(tx), id.position, reason, why_different)
   db.save_order(id.order, order)
 }
 
-fn check_voided(db: State, invoice: Invoice) {
+// Refuses if the invoice isn't voided.
+fn voided_at(db: State, invoice: Invoice) -> Moment {
   (done, stamp) = match invoice.status {
-    :voided(_) => return
+    :voided(voiding) => return voiding.stamp.at
     :open => fail calls.invalid("Invoice {invoice.bill.number} is already open.")
     :released(release) => ("released", release.stamp)
     :rejected(decision) => ("rejected", decision.stamp)

@@ -158,6 +158,7 @@ pub type OtherQuery =
   | order_to_bill(number: Int)
   | preview(number: Int, line: Line)
   | repeated_invoices(order: Int, bill: Bill)
+  | restored_repeats(InvoiceId)
   | register
   | credit_preview(InvoiceId, Units, Amount)
 
@@ -182,6 +183,7 @@ pub fn other_queries_tell_nothing(
     :preview(number, line) => agree(db, other, it => payables.preview(user, it, number, line))
     :repeated_invoices(order, bill) =>
       agree(db, other, it => payables.possible_repeats(user, it, order, bill))
+    :restored_repeats(id) => agree(db, other, it => payables.repeats_on_restoring(user, it, id))
     :register => agree(db, other, it => register.as_csv(user, it))
     :credit_preview(id, units, amount) =>
       agree(db, other, it => credits.preview(user, it, id, units, amount))
@@ -249,7 +251,7 @@ pub type OtherMutation =
   | reject(Seen<Standing>, Reason)
   | enter(User, Seen<OrderLabel>, Bill, Reason?, List<InvoiceId>)
   | void(InvoiceId, Reason)
-  | restore(Seen<Voided>, Reason)
+  | restore(User, Seen<Voided>, Reason, Reason?, List<InvoiceId>)
   | release(Seen<Standing>)
   | enter_credit(InvoiceId, CreditNote)
   | void_credit(CreditId, Reason)
@@ -264,7 +266,8 @@ fn make(edit db: State, edit tx: Tx, asked: OtherMutation) {
     :enter(user, seen, bill, reason, warned_of) =>
       _ = payables.enter(user, edit db, edit tx, seen, bill, reason, warned_of)
     :void(id, reason) => payables.void(edit db, edit tx, id, reason)
-    :restore(seen, reason) => payables.restore(edit db, edit tx, seen, reason)
+    :restore(user, seen, reason, repeat_reason, warned_of) =>
+      payables.restore(user, edit db, edit tx, seen, reason, repeat_reason, warned_of)
     :release(seen) => payables.release(edit db, edit tx, seen)
     :enter_credit(id, note) => credits.enter(edit db, edit tx, id, note)
     :void_credit(id, reason) => credits.void(edit db, edit tx, id, reason)

@@ -86,7 +86,13 @@ pub fn numbers_of(credits: [Credit]) -> List<Text> {
 }
 
 // A voiding that was undone, and the decision to undo it.
-pub data Restoring { voiding: Decision, decision: Decision }
+pub data Restoring {
+  voiding: Decision,
+  decision: Decision,
+
+  // If it came back as a possible repeat, why whoever restored it took it for a different invoice.
+  repeat_reason: Reason? = none,
+}
 
 pub data Invoice {
   bill: Bill,
@@ -182,6 +188,17 @@ pub fn Invoice.stands(self) -> Bool {
   claim @open_units() + @released_units() == if result { @units() } else { 0 }
 
   @status is :open | :released(_)
+}
+
+// When it was entered, or last restored.
+pub fn Invoice.opened_at(self) -> Moment {
+  claim if @restorings.is_empty() {
+    result == @entered.at
+  } else {
+    result == @restorings[@restorings.size - 1].decision.stamp.at
+  }
+
+  @restorings.last()?.decision.stamp.at else @entered.at
 }
 
 // ## Orders

@@ -14,12 +14,12 @@ import ./spelling
 import ./state { State }
 
 // Returns the reason to save with a paper, which is none unless it's a possible repeat.
-fn reason_to_save<Id: Key + Copy>(earlier: [Id], warned_of: [Id], reason: Reason?) -> Reason? {
+fn reason_to_save<Id: Key + Copy>(earlier: [Id], warned_of: [Id], reason: Reason?, field: Str = "reason") -> Reason? {
   claim if succeeds {
     is_explained(result, reason, warned_of, id => earlier.has(id))
   }
 
-  if reason is some(given) { blanks.check_reason(given) }
+  if reason is some(given) { blanks.check_reason(given, field: field) }
   if earlier.is_empty() { return none }
 
   // A reason covers just what its author was warned of.
@@ -28,7 +28,7 @@ fn reason_to_save<Id: Key + Copy>(earlier: [Id], warned_of: [Id], reason: Reason
     fail calls.invalid("This may be a repeat, so it wasn't saved.").with_code(possible_repeat)
   }
 
-  blanks.check_reason(reason else "")
+  blanks.check_reason(reason else "", field: field)
   reason
 }
 
@@ -45,13 +45,15 @@ fn newest_of<Paper: Copy + Owned>(papers: [Paper], saved_at: fn(Paper) -> Moment
 }
 
 // ## Invoices
+// For one that's being restored, `since` is when it was voided. Those that have stood for longer
+// stood beside it, and so were compared with it then.
 
 pub data EarlierInvoice {
   id: InvoiceId,
   number: Text,
   supplier: Text,
   total: Money,
-  entered_at: Moment,
+  entered_at: Moment,  // or restored
 }
 
 pub EarlierInvoice is fields.Fields
@@ -61,8 +63,9 @@ pub fn invoice_warning(
   viewer: Viewer,
   supplier: Str,
   bill: Bill,
+  since: Moment? = none,
 ) -> Warning<InvoiceId, EarlierInvoice> {
-  earlier = earlier_invoices(db, viewer, supplier, bill)
+  earlier = earlier_invoices(db, viewer, supplier, bill, since)
   Warning { newest: newest_of(earlier, it => it.entered_at), all: earlier.map(it => it.id) }
 }
 
@@ -73,23 +76,25 @@ pub fn invoice_reason(
   bill: Bill,
   reason: Reason?,
   warned_of: [InvoiceId],
+  since: Moment? = none,
+  field: Str = "reason",
 ) -> Reason? {
   claim if succeeds {
-    is_explained(result, reason, warned_of, id => may_repeat_invoice(db, supplier, bill, id))
+    is_explained(result, reason, warned_of, id => may_repeat_invoice(db, supplier, bill, since, id))
   }
 
-  earlier = earlier_invoices(db, viewer, supplier, bill).map(it => it.id)
+  earlier = earlier_invoices(db, viewer, supplier, bill, since).map(it => it.id)
   prove every id: InvoiceId {
-    earlier.has(id) == may_repeat_invoice(db, supplier, bill, id)
+    earlier.has(id) == may_repeat_invoice(db, supplier, bill, since, id)
   }
 
-  reason_to_save(earlier, warned_of, reason)
+  reason_to_save(earlier, warned_of, reason, field: field)
 }
 
-fn earlier_invoices(db: State, viewer: Viewer, supplier: Str, bill: Bill) -> List<EarlierInvoice> {
+fn earlier_invoices(db: State, viewer: Viewer, supplier: Str, bill: Bill, since: Moment?) -> List<EarlierInvoice> {
   claim if succeeds {
     every id: InvoiceId {
-      (any it in result { it.id == id }) == may_repeat_invoice(db, supplier, bill, id)
+      (any it in result { it.id == id }) == may_repeat_invoice(db, supplier, bill, since, id)
     }
   }
 
@@ -98,10 +103,10 @@ fn earlier_invoices(db: State, viewer: Viewer, supplier: Str, bill: Bill) -> Lis
   for done, number in numbers {
     invariant every id: InvoiceId {
       (any it in found { it.id == id })
-        == (numbers[..done].has(id.order) and may_repeat_invoice(db, supplier, bill, id))
+        == (numbers[..done].has(id.order) and may_repeat_invoice(db, supplier, bill, since, id))
     }
 
-    found.append(invoices_like(number, viewer.order(db, number), supplier, bill))
+    found.append(invoices_like(number, viewer.order(db, number), supplier, bill, since))
   }
 
   found
@@ -112,10 +117,11 @@ fn invoices_like(
   order: Order,
   supplier: Str,
   bill: Bill,
+  since: Moment?,
 ) -> List<EarlierInvoice> {
   claim every id: InvoiceId {
     (any it in result { it.id == id })
-      == (id.order == order_number and is_like_invoice(order, id.position, supplier, bill))
+      == (id.order == order_number and is_like_invoice(order, id.position, supplier, bill, since))
   }
 
   number = spelling.alike_key(bill.number)
@@ -123,7 +129,9 @@ fn invoices_like(
   var found = List<EarlierInvoice>()
   for position, invoice in order.invoices {
     total = invoice.bill.line.total()
+    is_recent = since.map(moment => invoice.opened_at() >= moment) else true
     if invoice.stands()
+        and is_recent
         and (is_same_supplier or total == bill.line.total())
         and spelling.alike_key(invoice.bill.number) == number {
       found.push(EarlierInvoice {
@@ -131,7 +139,7 @@ fn invoices_like(
         number: invoice.bill.number,
         supplier: order.terms.supplier,
         total,
-        entered_at: invoice.entered.at,
+        entered_at: invoice.opened_at(),
       })
     }
   }

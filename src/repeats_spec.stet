@@ -6,15 +6,17 @@ import ./repeats { DeliveryId }
 import ./spelling { alike_key, key_of }
 import ./state { State }
 
-pub spec fn may_repeat_invoice(db: State, supplier: Str, bill: Bill, id: InvoiceId) -> Bool {
+// `since` is when the invoice was voided, if it's being restored.
+pub spec fn may_repeat_invoice(db: State, supplier: Str, bill: Bill, since: Moment?, id: InvoiceId) -> Bool {
   opaque
 
-  db.order(id.order) is some(order) and is_like_invoice(order, id.position, supplier, bill)
+  db.order(id.order) is some(order) and is_like_invoice(order, id.position, supplier, bill, since)
 }
 
-pub spec fn is_like_invoice(order: Order, position: Int, supplier: Str, bill: Bill) -> Bool {
+pub spec fn is_like_invoice(order: Order, position: Int, supplier: Str, bill: Bill, since: Moment?) -> Bool {
   order.invoices.get(position) is some(earlier)
     and earlier.status is (:open | :released(_))
+    and (if since is some(voided_at) { earlier.opened_at() >= voided_at })
     and alike_key(earlier.bill.number) == alike_key(bill.number)
     and (key_of(order.terms.supplier) == key_of(supplier)
       or earlier.bill.line.total() == bill.line.total())

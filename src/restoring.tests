@@ -13,7 +13,7 @@ import ./main { play }
 import ./orders
 import ./payables { Voided }
 import ./people { invited }
-import ./records { Terms }
+import ./records { Reason, Terms }
 import ./register
 import ./team { bill, day, hired, Team, terms }
 
@@ -338,5 +338,85 @@ test "no other change to an order keeps an invoice from being restored" {
     team.buyer.send(Server.orders.set_closed(Seen.of(balance), true))
     team.restore(id)
     expect team.invoice(id).stages == [:over_order]
+  })
+}
+
+// ## Possible repeats
+
+fn warned_of(team: Team, id: InvoiceId) -> List<InvoiceId> {
+  team.clerk.send(Server.payables.repeats_on_restoring(id)).all
+}
+
+test "an invoice that may have been retyped is restored only with a reason that covers each one" {
+  play(() => {
+    (team, (di, _)) = (hired(), invited("Di", [:clerk]))
+    id = team.bill(team.order(), "INV-7", line(10, 1, 2.00))
+    team.void(id)
+    retyped = team.bill(each(1001, team.order()), "INV 7", line(11, 1, 2.00))
+    expect team.restore(id) fails e and e.code == "possible_repeat"
+    expect warned_of(team, id) == [retyped]
+
+    seen = team.voided(id)
+    blank = each(none, some(Reason("\u{200b}")))
+    expect di.send(Server.payables.restore(seen, "Oops", blank, [retyped])) fails e
+      and e.field == "repeat_reason"
+
+    // This one has another supplier, but the same total.
+    third = team.bill(team.order(terms(supplier: "Birch")), "inv7", line(10, 1, 2.00))
+    expect di.send(Server.payables.restore(seen, "Oops", "Two trucks", [retyped])) fails e
+      and e.code == "possible_repeat"
+
+    di.send(Server.payables.restore(seen, "Oops", "Three trucks", [retyped, third]))
+    expect team.invoice(id).restored_repeats.map(it => "{it.given_by}: {it.reason}")
+      == ["Di: Three trucks"]
+    expect team.invoice(id).repeat is none
+  })
+}
+
+test "invoices that have stood side by side need no second reason, and none is kept" {
+  play(() => {
+    team = hired()
+    first = team.bill(team.order(), "INV-7", line(10, 1, 2.00))
+    second = team.bill_anyway(1001, "INV 7", line(10, 1, 2.00))
+    id = each(first, second)
+    team.void(id)
+    team.clerk.send(Server.payables.restore(team.voided(id), "Oops", "Unasked"))
+    expect team.invoice(id).restored_repeats.is_empty()
+    expect team.invoice(second).repeat?.reason == "Second shipment"
+  })
+}
+
+test "of two alike invoices that never stood together, the second to be restored is warned" {
+  play(() => {
+    team = hired()
+    _ = team.order()
+    ids = ["INV-7", "INV 7"].map(number => {
+      id = team.bill(1001, number, line(10, 1, 2.00))
+      team.void(id)
+      id
+    })
+
+    restorings = ids.map(id => Server.payables.restore(team.voided(id), "Oops"))
+    simulate(only: [], () => {
+      replies = tasks.map_index(2, at => team.clerk.post_call(restorings[at]))
+      expect replies.map(it => it.status()).sorted() == [200, 400]
+      expect replies.count(it => it.contains("possible_repeat")) == 1
+    })
+  })
+}
+
+test "a reason for a new invoice doesn't cover one that was restored after the warning" {
+  play(() => {
+    team = hired()
+    id = team.bill(team.order(), "INV-7", line(10, 1, 2.00))
+    other = team.bill_anyway(1001, "INV.7", line(10, 1, 2.00))
+    team.void(id)
+    typed = bill("INV 7", line(10, 1, 2.00))
+    warned = team.clerk.send(Server.payables.possible_repeats(1001, typed)).all
+    team.restore(id)
+    expect team.clerk.send(Server.payables.enter(team.label(1001), typed, "New", warned)) fails e
+      and e.code == "possible_repeat"
+    expect team.clerk.send(Server.payables.possible_repeats(1001, typed)).newest.map(it => it.id)
+      == [id, other]
   })
 }

@@ -328,7 +328,8 @@ pub State is saved_state.Stored {
       before,
       after,
       reader,
-      (was, now) => repeated_invoices_have_reasons(after, reader, was, now),
+      (was, now) => repeated_invoices_have_reasons(after, reader, was, now)
+        and restored_repeats_have_reasons(after, reader, was, now),
     )
     tx.guard_rule("a possible repeat of an invoice has a reason", invoices_explained)
 
@@ -423,6 +424,31 @@ fn repeated_invoices_have_reasons(after: State, reader: Reader, was: Order, now:
         earlier, other.terms.supplier, invoice.bill, now.terms.supplier,
       ) {
         return false
+      }
+    }
+  }
+
+  true
+}
+
+fn restored_repeats_have_reasons(after: State, reader: Reader, was: Order, now: Order) -> Bool {
+  for at, invoice in now.invoices {
+    if not order_rules.is_restored(was, now, at) { continue }
+    restoring = invoice.restorings.last() else return false
+    if restoring.repeat_reason is not none { continue }
+    for number in after.orders_with_alike_invoice(invoice.bill.number) {
+      other = after.orders.get(number)?.read(reader) else return false
+      for position, it in other.invoices {
+        if (number != now.number or position != at)
+            and it.opened_at() >= restoring.voiding.stamp.at
+            and order_rules.may_repeat_one_of(
+              other.invoices[position..position + 1],
+              other.terms.supplier,
+              invoice.bill,
+              now.terms.supplier,
+            ) {
+          return false
+        }
       }
     }
   }

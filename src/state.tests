@@ -549,9 +549,13 @@ test "a supplier's credit is on one order only" {
 
 // ## Restoring
 
-fn restore(edit invoice: Invoice, restoring: Decision = decision("cal")) {
+fn restore(
+  edit invoice: Invoice,
+  restoring: Decision = decision("cal"),
+  repeat_reason: Reason? = none,
+) {
   :voided(voiding) = invoice.status else panic("it's voided")
-  invoice.restorings.push(Restoring { voiding, decision: restoring })
+  invoice.restorings.push(Restoring { voiding, decision: restoring, repeat_reason })
   invoice.status = :open
 }
 
@@ -613,14 +617,14 @@ test "only a voided invoice is restored" {
 
 // Returns the rule that a clerk would break by restoring A-2, now that `since` has been entered on
 // its own order, which is 1, or on order 2.
-fn restoring_beside(since: Invoice, number: Int) -> Text {
+fn restoring_beside(since: Invoice, number: Int, reason: Reason? = none) -> Text {
   var before = State {}, orders = [voided_order(), Order { ..order_of(30), number: 2 }]
   orders[number - 1].invoices.push(since)
   before.jobs.put("cal", [:clerk])
   for order in orders { before.save_order(order.number, order) }
 
   var after = copy before, tx = saved_state.fake_tx("cal", Moment.epoch())
-  restore(edit orders[0].invoices[1])
+  restore(edit orders[0].invoices[1], repeat_reason: reason)
   after.save_order(1, orders[0])
   saved_state.run_rules(before, after, edit tx)
   if tx.broken_rule is some(broken) { "{broken.text()}" } else { "" }
@@ -650,4 +654,20 @@ test "an invoice is restored only on the deal that it was voided on" {
     } else {
       "an invoice is restored only on the deal that it was voided on"
     }
+}
+
+test "an invoice is restored as a possible repeat only with a reason" {
+  rule = "a possible repeat of an invoice has a reason"
+  (number, long_ago) = (each(1, 2), Stamp { user_id: "cal", at: Moment.epoch() - 1s })
+  var alike = invoice_of(1, number: "A 2")
+  expect restoring_beside(alike, number) == rule
+  expect restoring_beside(alike, number, reason: "Second shipment") == ""
+  expect restoring_beside(alike, number, reason: unseen)
+    == "no name, number or reason is left blank"
+
+  alike.entered = long_ago
+  expect restoring_beside(alike, number) == ""
+  alike.status = :voided(decision("cal"))
+  restore(edit alike)
+  expect restoring_beside(alike, number) == rule
 }
