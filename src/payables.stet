@@ -194,7 +194,8 @@ export mutation restore(
   var order = access.order_to_change(db, tx, :handle_invoices, id.order)
   invoice = billing.invoice_at(order, id.position)
   since = voided_at(db, invoice)
-  seen.check_unchanged(Voided { id, times_restored: invoice.restorings.size })
+  seen.check_unchanged(Voided { id, times_restored: invoice.restorings.size },
+    message: "This invoice has been restored and voided again since. Close this, and see why in its history.")
   blanks.check_reason(reason)
   order_changes.check_same_deal(order, since)
   check_numbers_are_free(db, order.terms.supplier, invoice)

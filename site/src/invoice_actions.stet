@@ -17,7 +17,7 @@ pub fn standing_of(invoice: InvoiceRow) -> Standing {
 // The last step before any release, which names any credits, and gives the reason for each possible
 // repeat.
 pub fn confirm_release(invoices: List<InvoiceRow>, question: Text, outcome: Text) -> Bool {
-  var paragraphs = invoices.filter_map(it => words.possible_repeat(it.bill.number, try it.repeat))
+  var paragraphs = invoices.flat_map(words.possible_repeats)
   paragraphs.append(invoices.filter_map(words.credited))
   paragraphs.push(outcome)
   await dialog.confirm(question, detail: paragraphs.join("\n\n"), accept: "Release for payment")

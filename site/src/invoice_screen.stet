@@ -12,6 +12,7 @@ import ./invoice_parts { CreditedBadge, is_with_buyer, StageBadges }
 import ./layout { Shell }
 import ./match_checks { MatchChecks }
 import ./order_parts { Stat }
+import ./restore_form { RestoreButton }
 import ./timeline { Timeline }
 import ./today { days_late }
 import ./words
@@ -36,6 +37,9 @@ view InvoiceScreen(order: Int, position: Int) at "/invoices/{order}/{position}" 
       if @profile.may.has(:handle_invoices) and @invoice.is_open {
         <VoidButton invoice={@invoice}/>
       }
+      if @profile.may.has(:handle_invoices) {
+        <RestoreButton invoice={@invoice} times_restored={@sheet.times_restored}/>
+      }
       if @profile.may.has(:handle_credits) and @invoice.stands {
         <CreditButton invoice={@invoice}/>
       }
@@ -58,8 +62,8 @@ view InvoiceScreen(order: Int, position: Int) at "/invoices/{order}/{position}" 
       }
     </p>
   }
-  if @invoice.repeat is some(repeat) {
-    <p class="alert warning">{words.possible_repeat(@invoice.bill.number, repeat)}</p>
+  for at, sentence in words.possible_repeats(@invoice) key at {
+    <p class="alert warning">{sentence}</p>
   }
   <InvoiceStats invoice={@invoice}/>
   if @invoice.stands {

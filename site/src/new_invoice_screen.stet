@@ -3,9 +3,9 @@ import calls
 import editing { Draft }
 import router
 import text_search
-import extra/data_table { column, Query }
+import extra/data_table { Query }
 import widgets/combobox { Combobox }
-import ../../share/names { named_order, order_name }
+import ../../share/names { named_order }
 import ../../share/packs { Line }
 import ../../share/refusals { possible_repeat }
 import ../../src/billing { InvoiceId }
@@ -18,7 +18,7 @@ import ./layout { Shell }
 import ./line_fields { LineFields }
 import ./match_checks { MatchChecks }
 import ./order_parts { TwoLines }
-import ./repeat_warning { RepeatWarning }
+import ./repeat_warning { EarlierInvoices, RepeatWarning }
 import ./words
 
 view PickOrderScreen(edit search: Text = "") at "/payables/new" in Shell {
@@ -141,29 +141,6 @@ view NewInvoiceScreen(number: Int) at "/payables/new/{number}" in Shell {
       }
     </aside>
   </div>
-}
-
-view EarlierInvoices(invoices: List<EarlierInvoice>) {
-  live columns = [
-    column("number", "Invoice", sortable: false, cell_class: "wrap"),
-    column("supplier", "Supplier", sortable: false, cell_class: "wrap"),
-    column("order", "Order", has_data: false),
-    column("total", "Total", sortable: false, numeric: true),
-  ]
-  live table = data_table.table(invoices, it => "{it.id.order}/{it.id.position}", @columns)
-
-  <data_table.Table table={@table} label="Earlier invoices">
-    view cell(invoice, field) {
-      match field {
-        "number" => <a class="row-link" href={invoice_address(invoice.id)} target="_blank">
-          {invoice.number}
-        </a>
-        "supplier" => "{invoice.supplier}"
-        "order" => "{order_name(invoice.id.order)}"
-        else => "{words.money(invoice.total)}"
-      }
-    }
-  </data_table.Table>
 }
 
 view Preview(order: BillableOrder, billed: Line) {

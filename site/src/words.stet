@@ -38,8 +38,15 @@ pub fn due(day: time.Date, is_late: Bool) -> Text {
   if is_late { "Was due {locale.date(day)}" } else { "Due {locale.date(day)}" }
 }
 
-pub fn possible_repeat(number: Str, repeat: RepeatReason) -> Text {
-  "Invoice {number} was a possible repeat. {repeat.given_by} gave this reason for entering it: “{repeat.reason}”"
+// A sentence for each reason that was given for taking it for a different invoice.
+pub fn possible_repeats(invoice: InvoiceRow) -> List<Text> {
+  var sentences = List<Text>()
+  if invoice.repeat is some(repeat) { sentences.push(possible_repeat(invoice, repeat, "entering")) }
+  sentences + invoice.restored_repeats.map(repeat => possible_repeat(invoice, repeat, "restoring"))
+}
+
+fn possible_repeat(invoice: InvoiceRow, repeat: RepeatReason, doing: Str) -> Text {
+  "Invoice {invoice.bill.number} was a possible repeat. {repeat.given_by} gave this reason for {doing} it: “{repeat.reason}”"
 }
 
 pub fn order_title(label: OrderLabel) -> Text {
