@@ -4,14 +4,14 @@ import calls { Edit, Seen }
 import server/scenarios { Reply, TestClient }
 import ../share/job { Job }
 import ../share/packs { line, Money }
-import ./billing { Standing }
+import ./billing { InvoiceRow, Standing }
 import ./credits { CreditId }
 import ./deliveries { Count }
 import ./gaps { Gap }
 import ./invoices
 import ./main { play }
 import ./orders { OrderBooks, OrderSheet }
-import ./payables
+import ./payables { Voided }
 import ./people { invited }
 import ./records { Bill, CreditNote }
 import ./register
@@ -27,6 +27,8 @@ type Move =
   | decide(Few, Verdict)
   | credit(Few, units: Cut, half_dollars: Cut)
   | void_credit(Few, is_latest: Bool)
+  | restore(Few)
+  | retype(Few, is_exact: Bool)
   | lose_one(Few)
   | resize(Few)
   | close_or_reopen
@@ -73,11 +75,43 @@ test "so is each credit on a day that starts with a released invoice and a held 
   play_day(moves)
 }
 
+// Nor do they often restore an invoice once something has happened behind its back.
+type UndoMove = void | restore | release | accept | credit | retype(is_exact: Bool)
+
+test "so is each restoring on a day that starts with a voided invoice and one behind it" (
+  undos: [(Bool, Few, UndoMove); 16],
+) with scenarios {
+  set_time_limit(10m)
+  var moves: List<(Bool, Move)> = [
+    (false, :deliver(3)),
+    (false, :bill(4, false)),
+    (false, :bill(3, false)),
+    (true, :decide(1, :void)),
+  ]
+  for (is_bo, place, undo) in undos {
+    moves.push(
+      (
+        is_bo,
+        match undo {
+          :void => :decide(place, :void)
+          :restore => :restore(place)
+          :release => :decide(place, :release)
+          :accept => :decide(place, :accept)
+          :credit => :credit(place, 1, 1)
+          :retype(is_exact) => :retype(place, is_exact)
+        },
+      )
+    )
+  }
+
+  play_day(moves)
+}
+
 fn play_day(moves: [(Bool, Move)]) {
   play(() => {
     pair = ["Ann", "Bo"].map(name => invited(name, Job.all).0)
     number = pair[0].send(Server.orders.place(terms(ordered: line(3, 4, 4.00))))
-    var downloaded = ""
+    var downloaded = "", paid = List<InvoiceRow>()
     for turn, (is_bo, move) in moves {
       person = pair[if is_bo { 1 } else { 0 }]
       reply = make(person, move, "N-{turn}", person.send(Server.orders.one(number))) else continue
@@ -89,10 +123,16 @@ fn play_day(moves: [(Bool, Move)]) {
       // The download only grows, and adds up to what the released invoices now stand at.
       sheet = person.send(Server.register.as_csv())
       expect sheet.starts_with(downloaded)
-      downloaded = sheet
-      released = books(person.send(Server.orders.one(number))).invoices
-        .filter(it => it.stages == [:released])
+      all = books(pair[0].send(Server.orders.one(number))).invoices
+      released = all.filter(it => it.stages == [:released])
       expect sum_of_totals(sheet) == released.sum(it => it.total)
+
+      // Restoring changes nothing that was paid, and no number ever counts twice.
+      if move is :restore(_) { expect sheet == downloaded and released == paid }
+      numbers = all.filter(it => it.stands).map(it => it.bill.number)
+      expect Set.of(numbers).size == numbers.size
+      downloaded = sheet
+      paid = released
     }
 
     // Just what a person's screen offers to release can be released by them.
@@ -155,6 +195,16 @@ fn make(person: TestClient, move: Move, new_number: Str, sheet: OrderSheet) -> R
           "Typo",
         )
       )
+    }
+    :restore(place) => {
+      id = (try seen.invoices.get(place - 1)).id
+      voided = Voided { id, times_restored: person.send(Server.invoices.one(id)).times_restored }
+      person.post_call(Server.payables.restore(Seen.of(voided), "Oops"))
+    }
+    :retype(place, is_exact) => {
+      first = (try seen.invoices.get(place - 1)).bill
+      again = Bill { ..first, number: if is_exact { first.number } else { "{first.number}." } }
+      person.post_call(Server.payables.enter(order, again))
     }
     :lose_one(place) => {
       units = (try sheet.deliveries.get(place - 1)).units
