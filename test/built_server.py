@@ -9,24 +9,35 @@ DATE = "2020-01-31"
 @contextlib.contextmanager
 def server(data=None):
     """Runs it on what's in the archive `data`, or else on nothing, and yields the path of its log."""
+    with unpacked(data) as folder, running_in(folder) as log:
+        yield log
+
+
+@contextlib.contextmanager
+def unpacked(data):
     with tempfile.TemporaryDirectory() as folder:
         if data:
             shutil.unpack_archive(data, pathlib.Path(folder, "data"))
-        log = pathlib.Path(folder, "log")
-        settings = {
-            "PORT": str(PORT),
-            "SMTP": "log",
-            "ADMIN_EMAIL": "admin@example.com",
-            "ADMIN_PASSWORD": PASSWORD,
-        }
-        with log.open("w") as output:
-            program = os.path.abspath(os.environ["PROGRAM"])
-            process = subprocess.Popen([program], cwd=folder, env=settings, stdout=output, stderr=output)
-        try:
-            yield log
-        finally:
-            process.terminate()
-            process.wait()
+        yield folder
+
+
+@contextlib.contextmanager
+def running_in(folder):
+    log = pathlib.Path(folder, "log")
+    settings = {
+        "PORT": str(PORT),
+        "SMTP": "log",
+        "ADMIN_EMAIL": "admin@example.com",
+        "ADMIN_PASSWORD": PASSWORD,
+    }
+    with log.open("w") as output:
+        program = os.path.abspath(os.environ["PROGRAM"])
+        process = subprocess.Popen([program], cwd=folder, env=settings, stdout=output, stderr=output)
+    try:
+        yield log
+    finally:
+        process.terminate()
+        process.wait()
 
 
 class Refusal(Exception):

@@ -3,12 +3,13 @@
 
 One order is a standing one, with a delivery and an invoice for every day.
 """
-import csv, os, time, timeit
+import csv, functools, os, time, timeit
 from built_server import DATE, hire, line, server, standing
 
 ORDERS = int(os.environ.get("ORDERS", 1500))
 REPEATS = int(os.environ.get("REPEATS", 100))
 CREDITS = int(os.environ.get("CREDITS", 100))
+RESTORINGS = int(os.environ.get("RESTORINGS", 20))
 DAYS = 365
 LEFT_OPEN = 200
 
@@ -68,8 +69,27 @@ def repeat_the_longest_papers(admin):
             admin.call(f"{desk}/{save}", seen=seen, reason=reason, warned_of=warning["all"], **paper)
 
 
+def restore_the_longest_repeat(admin):
+    """Restores an invoice that many others have come to look like while it was voided."""
+    name, number, reason = "\ufdfa" * 96, "\ufdfa" * 39 + "7", "\ufdfa" * 500
+    bill = {"number": number, "line": line(1_000_000, 10_000, 1_000_000), "due_on": DATE}
+    ids = []
+    for count in range(1 + REPEATS):
+        goods = {"supplier": f"{name}{count}", "item": name}
+        order = admin.call("orders/place", terms={**goods, "line": bill["line"], "due_on": DATE})
+        seen = {"number": order, **goods}
+        ids.append(admin.call("payables/enter", seen=seen, bill=bill, reason=reason, warned_of=ids))
+        if count == 0:
+            admin.call("payables/void", id=ids[0], reason=reason)
+
+    warning = timed(admin, "payables/repeats_on_restoring", id=ids[0])
+    assert warning["all"] == ids[1:]
+    seen = {"id": ids[0], "times_restored": 0}
+    timed(admin, "payables/restore", seen=seen, reason=reason, repeat_reason=reason, warned_of=warning["all"])
+
+
 def credit_the_largest_invoice(admin, clerk):
-    """Gives it many credits with the longest text, before and after its release."""
+    """Gives it many credits with the longest text, before and after its release, and many voidings."""
     largest, units, dollars = line(1_000_000, 10_000, 1_000_000), 10**10, 10**12
     goods = {"supplier": "Birch", "item": "Gold"}
     order = {"number": admin.call("orders/place", terms={**goods, "line": largest, "due_on": DATE}), **goods}
@@ -90,6 +110,10 @@ def credit_the_largest_invoice(admin, clerk):
     assert "matched" in timed(clerk, "credits/preview", id=id, units=units - 1, amount=dollars)
     assert "refused" in clerk.call("credits/preview", id=id, units=10**10, amount=10**12)
     take_off_and_void(CREDITS, units - 1, dollars)
+    for count in range(RESTORINGS):
+        clerk.call("payables/void", id=id, reason="\ufdfa" * 500)
+        call = functools.partial(timed, clerk) if count == RESTORINGS - 1 else clerk.call
+        call("payables/restore", seen={"id": id, "times_restored": count}, reason="\ufdfa" * 500)
     timed(clerk, "payables/release", seen=standing(clerk.call("invoices/one", id=id)["invoice"]))
 
     for count in range(CREDITS):
@@ -127,4 +151,5 @@ with server() as log:
     work_a_year(admin, clerk)
     send_huge_searches(admin)
     repeat_the_longest_papers(admin)
+    restore_the_longest_repeat(admin)
     credit_the_largest_invoice(admin, clerk)
