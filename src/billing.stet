@@ -36,7 +36,8 @@ pub data InvoiceRow {
   stands: Bool,
   own_part: OwnPart?,
   repeat: RepeatReason?,
-  restored_repeats: List<RepeatReason>,  // one for each time that it was restored as a possible repeat
+  // one for each time that it was restored as a possible repeat
+  restored_repeats: List<RepeatReason>,
   stages: List<Stage>,  // There are several if it's held up for several reasons.
 }
 

@@ -31,7 +31,8 @@ export query waiting(user: User, db: State) -> List<InvoiceRow> {
 }
 
 // What a buyer goes by when they accept a gap. The order's price can't change while the invoice is
-// open (`only_credits_move_a_gap`), and its deliveries don't matter.
+// open (`only_credits_move_a_gap`) or by way of a voiding (`restoring_moves_no_gap`), and its
+// deliveries don't matter.
 pub data Gap { id: InvoiceId, net: Net }
 
 export mutation accept(edit db: State, edit tx: Tx, seen: Seen<Gap>, reason: Reason) {

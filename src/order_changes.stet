@@ -11,8 +11,9 @@ import ./matching_spec {
 }
 import ./order_rules { Actor }
 import ./order_rules_spec {
-  accepts_only, adds_only_credit, are_one_deal, come_next, credits_of, ends_only, follows_rules, is_new_note,
-  is_sound, keeps_the_queue, may_credit, release_follows_rules, restores_only, voids_only_credit,
+  accepts_only, adds_only_credit, are_one_deal, come_next, credits_of, ends_only, follows_rules,
+  is_new_note, is_sound, keeps_the_queue, may_credit, release_follows_rules, restores_only,
+  terms_just_before, voids_only_credit,
 }
 import ./records {
   Amendment, Bill, Correction, Credit, CreditNote, Decision, Delivery, Invoice, Order, Reason,
@@ -150,10 +151,16 @@ pub fn void(edit order: Order, actor: Actor, position: Size, reason: Reason) {
   order.invoices[position].status = :voided(Decision { stamp: actor.stamp, reason })
 }
 
-pub fn restore(edit order: Order, actor: Actor, position: Size, reason: Reason, repeat_reason: Reason?) {
+pub fn restore(
+  edit order: Order,
+  actor: Actor,
+  position: Size,
+  reason: Reason,
+  repeat_reason: Reason?,
+) {
   proved require actor.is_clerk
     and order.invoices.get(position)?.status is some(:voided(ending))
-    and are_one_deal(order.terms_before(ending.stamp.at), order.terms)
+    and are_one_deal(terms_just_before(order, ending.stamp.at), order.terms)
   claim if succeeds { follows_rules(old order, order, actor) }
   claim if succeeds {
     restores_only(old order, order, position, Decision { stamp: actor.stamp, reason })
@@ -169,7 +176,7 @@ pub fn restore(edit order: Order, actor: Actor, position: Size, reason: Reason, 
 }
 
 pub fn check_same_deal(order: Order, voided_at: Moment) {
-  claim succeeds == are_one_deal(order.terms_before(voided_at), order.terms)
+  claim succeeds == are_one_deal(terms_just_before(order, voided_at), order.terms)
 
   term = changed_term(order.terms_before(voided_at), order.terms) else return
   fail calls.invalid(

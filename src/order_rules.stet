@@ -4,9 +4,12 @@
 import ./matching_spec { all_unpaid_units, units_from, unpaid_before, unpaid_units }
 import ./order_rules_spec {
   adds_only_new_notes, come_next, has_agreed_prices, is_backed_by_deliveries, is_new_note,
-  is_within_order, keeps_the_queue, restores_on_the_same_deal, spends_units_once, uses_deliveries_in_turn,
+  is_within_order, keeps_the_queue, restores_on_the_same_deal, spends_units_once,
+  uses_deliveries_in_turn,
 }
-import ./records { Bill, Credit, Decision, Delivery, Draw, Invoice, numbers_of, Order, Receipt, Stamp }
+import ./records {
+  Bill, Credit, Decision, Delivery, Draw, Invoice, numbers_of, Order, Receipt, Stamp,
+}
 import ./spelling
 
 // Whoever is making a change and when, with the jobs that they had before it.

@@ -1,7 +1,7 @@
 // The rules of order_rules.stet, gathered for the proof that no mutation breaks them. Those that
 // add things up or compare names are restated, since a proof can't tell that such code returns.
 // None of this is built or run.
-import ../share/packs { Money, price_gap }
+import ../share/packs { Line, Money, Net, price_gap }
 import ./matching_spec {
   all_unpaid_units, has_agreed_price, net_units, units_ahead, units_from, units_in, units_released,
   unpaid_before, unpaid_units,
@@ -118,9 +118,17 @@ spec fn are_different_notes(one: Receipt, other: Receipt) -> Bool {
 pub spec fn restores_on_the_same_deal(was: Order, now: Order) -> Bool {
   every at, invoice in was.invoices {
     if invoice.status is :voided(voiding) and now.invoices.get(at)?.status is some(:open) {
-      are_one_deal(was.terms_before(voiding.stamp.at), now.terms)
+      are_one_deal(terms_just_before(was, voiding.stamp.at), now.terms)
     }
   }
+}
+
+// They're what the first edit since then replaced, or else what the order has now.
+pub spec fn terms_just_before(order: Order, moment: Moment) -> Terms {
+  opaque
+
+  first = order.amendments.first_where(it => it.stamp.at >= moment and it.change is :edited(_, _))
+  if first?.change is some(:edited(was, _)) { was } else { order.terms }
 }
 
 pub spec fn are_one_deal(one: Terms, other: Terms) -> Bool {
@@ -303,7 +311,7 @@ pub proof fn acceptors_stay_on_record(
   claim now.invoices.get(position) is some(invoice) and invoice.was_accepted_by(user_id)
 }
 
-// No credit, entered or voided, changes what was paid or frees a unit that paid for it.
+// No credit, and no restored invoice, changes what was paid or frees a unit that paid for it.
 pub proof fn what_was_released_is_final(was: Order, now: Order, actor: Actor, position: Size) {
   require follows_rules(was, now, actor) and position < was.invoices.size
   require was.invoices[position].status is :released(_)
@@ -311,6 +319,57 @@ pub proof fn what_was_released_is_final(was: Order, now: Order, actor: Actor, po
   claim now.invoices.get(position) is some(invoice)
     and invoice.status == was.invoices[position].status
     and invoice.matched() == was.invoices[position].matched()
+}
+
+proof fn one_unit_price_gives_one_gap(one: Line, other: Line, net: Net) {
+  require one.has_same_unit_price(other)
+
+  claim price_gap(one, net) == price_gap(other, net)
+}
+
+// Voiding an invoice and restoring it can't stretch its acceptance over another gap.
+pub proof fn restoring_moves_no_gap(was: Order, now: Order, actor: Actor, position: Size) {
+  require follows_rules(was, now, actor) and position < was.invoices.size
+
+  spec before = was.invoices[position]
+  claim now.invoices.get(position) is some(invoice)
+    and if before.status is :voided(voiding) and invoice.status is :open {
+      invoice.accepted_gap == before.accepted_gap
+        and invoice.matched() == before.matched()
+        and price_gap(now.terms.line, invoice.matched())
+          == price_gap(terms_just_before(was, voiding.stamp.at).line, before.matched())
+    }
+
+  if before.status is :voided(voiding) and now.invoices[position].status is :open {
+    one_unit_price_gives_one_gap(
+      terms_just_before(was, voiding.stamp.at).line,
+      now.terms.line,
+      before.matched(),
+    )
+  }
+}
+
+// No voiding is ever lost, and none is undone but by a clerk in their own name.
+pub proof fn voidings_stay_on_record(was: Order, now: Order, actor: Actor, position: Size) {
+  require follows_rules(was, now, actor) and position < was.invoices.size
+
+  spec before = was.invoices[position]
+  claim now.invoices.get(position) is some(invoice)
+    and every at, earlier in before.restorings { invoice.restorings.get(at) == earlier }
+    and if before.status is :voided(voiding) and invoice.status != before.status {
+      invoice.restorings.last() is some(added)
+        and added.voiding == voiding
+        and added.decision.stamp == actor.stamp
+        and actor.is_clerk
+    }
+}
+
+// No clerk can overrule a buyer.
+pub proof fn rejections_stand(was: Order, now: Order, actor: Actor, position: Size) {
+  require follows_rules(was, now, actor) and position < was.invoices.size
+  require was.invoices[position].status is :rejected(_)
+
+  claim now.invoices.get(position)?.status == was.invoices[position].status
 }
 
 // No change makes one truck count twice, even by way of a delivery that was corrected to 0.

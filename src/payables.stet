@@ -144,8 +144,8 @@ export mutation void(edit db: State, edit tx: Tx, id: InvoiceId, reason: Reason)
 
 // ## Restoring
 
-// The voiding that a clerk means to undo. `times_restored` keeps a late Restore from undoing a newer
-// one.
+// The voiding that a clerk means to undo. `times_restored` keeps a late Restore from undoing a
+// newer one.
 pub data Voided { id: InvoiceId, times_restored: Int }
 
 export query repeats_on_restoring(
@@ -156,7 +156,13 @@ export query repeats_on_restoring(
   viewer = access.viewer_for(db, user, :handle_invoices)
   order = viewer.order(db, id.order)
   invoice = billing.invoice_at(order, id.position)
-  repeats.invoice_warning(db, viewer, order.terms.supplier, invoice.bill, since: voided_at(db, invoice))
+  repeats.invoice_warning(
+    db,
+    viewer,
+    order.terms.supplier,
+    invoice.bill,
+    since: voided_at(db, invoice),
+  )
 }
 
 // For an invoice that was voided by mistake.
@@ -194,14 +200,22 @@ export mutation restore(
   var order = access.order_to_change(db, tx, :handle_invoices, id.order)
   invoice = billing.invoice_at(order, id.position)
   since = voided_at(db, invoice)
-  seen.check_unchanged(Voided { id, times_restored: invoice.restorings.size },
-    message: "This invoice has been restored and voided again since. Close this, and see why in its history.")
+  seen.check_unchanged(
+    Voided { id, times_restored: invoice.restorings.size },
+    message: "This invoice has been restored and voided again since. Close this, and see why in its history.",
+  )
   blanks.check_reason(reason)
   order_changes.check_same_deal(order, since)
   check_numbers_are_free(db, order.terms.supplier, invoice)
   why_different = repeats.invoice_reason(
-    db, access.viewer(db, user), order.terms.supplier, invoice.bill, repeat_reason, warned_of,
-    since: since, field: "repeat_reason",
+    db,
+    access.viewer(db, user),
+    order.terms.supplier,
+    invoice.bill,
+    repeat_reason,
+    warned_of,
+    since: since,
+    field: "repeat_reason",
   )
   order_changes.restore(edit order, db.actor(tx), id.position, reason, why_different)
   db.save_order(id.order, order)

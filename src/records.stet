@@ -8,6 +8,7 @@ import time
 import unicode
 import ../share/packs { Amount, Line, Money, Net, Packs, Units }
 import ./matching_spec { has_credit, net_cents, net_units }
+import ./order_rules_spec { terms_just_before }
 
 // A form shows the message that follows each `where`.
 pub type Name = Text
@@ -241,23 +242,11 @@ pub fn Order.is_in_use(self) -> Bool {
 
 // Its terms as they were just before this moment.
 pub fn Order.terms_before(self, moment: Moment) -> Terms {
-  // They're what the first edit since then replaced, or else what it has now.
-  claim every at, amendment in @amendments {
-    if is_edit_since(amendment, moment)
-        and every earlier in 0..at { not is_edit_since(@amendments[earlier], moment) } {
-      amendment.change is :edited(was, _) and result == was
-    }
-  }
-
-  claim result == @terms or any amendment in @amendments { is_edit_since(amendment, moment) }
+  claim result == terms_just_before(self, moment)
 
   for amendment in @amendments {
     if amendment.stamp.at >= moment and amendment.change is :edited(was, _) { return was }
   }
 
   @terms
-}
-
-spec fn is_edit_since(amendment: Amendment, moment: Moment) -> Bool {
-  amendment.change is :edited(_, _) and amendment.stamp.at >= moment
 }

@@ -14,7 +14,12 @@ import ./spelling
 import ./state { State }
 
 // Returns the reason to save with a paper, which is none unless it's a possible repeat.
-fn reason_to_save<Id: Key + Copy>(earlier: [Id], warned_of: [Id], reason: Reason?, field: Str = "reason") -> Reason? {
+fn reason_to_save<Id: Key + Copy>(
+  earlier: [Id],
+  warned_of: [Id],
+  reason: Reason?,
+  field: Str = "reason",
+) -> Reason? {
   claim if succeeds {
     is_explained(result, reason, warned_of, id => earlier.has(id))
   }
@@ -91,7 +96,13 @@ pub fn invoice_reason(
   reason_to_save(earlier, warned_of, reason, field: field)
 }
 
-fn earlier_invoices(db: State, viewer: Viewer, supplier: Str, bill: Bill, since: Moment?) -> List<EarlierInvoice> {
+fn earlier_invoices(
+  db: State,
+  viewer: Viewer,
+  supplier: Str,
+  bill: Bill,
+  since: Moment?,
+) -> List<EarlierInvoice> {
   claim if succeeds {
     every id: InvoiceId {
       (any it in result { it.id == id }) == may_repeat_invoice(db, supplier, bill, since, id)

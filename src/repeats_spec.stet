@@ -7,13 +7,25 @@ import ./spelling { alike_key, key_of }
 import ./state { State }
 
 // `since` is when the invoice was voided, if it's being restored.
-pub spec fn may_repeat_invoice(db: State, supplier: Str, bill: Bill, since: Moment?, id: InvoiceId) -> Bool {
+pub spec fn may_repeat_invoice(
+  db: State,
+  supplier: Str,
+  bill: Bill,
+  since: Moment?,
+  id: InvoiceId,
+) -> Bool {
   opaque
 
   db.order(id.order) is some(order) and is_like_invoice(order, id.position, supplier, bill, since)
 }
 
-pub spec fn is_like_invoice(order: Order, position: Int, supplier: Str, bill: Bill, since: Moment?) -> Bool {
+pub spec fn is_like_invoice(
+  order: Order,
+  position: Int,
+  supplier: Str,
+  bill: Bill,
+  since: Moment?,
+) -> Bool {
   order.invoices.get(position) is some(earlier)
     and earlier.status is (:open | :released(_))
     and (if since is some(voided_at) { earlier.opened_at() >= voided_at })

@@ -6,7 +6,14 @@ import ./invoice_parts { invoice_address }
 import ./words
 
 // `children` lists the newest of the earlier papers, and `more` counts the rest.
-pub view RepeatWarning(paper: Str, more: Int, is_renewed: Bool, done: Str = "saved", field: HtmlName = "reason", children: view()) {
+pub view RepeatWarning(
+  paper: Str,
+  more: Int,
+  is_renewed: Bool,
+  done: Str = "saved",
+  field: HtmlName = "reason",
+  children: view(),
+) {
   <div class="stack">
     <p class="alert warning" role="alert">
       "This {paper} hasn't been {done}, since it may repeat one that's listed below."

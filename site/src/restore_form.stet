@@ -33,8 +33,10 @@ view RestoreDialog(number: Str, voided: Voided, on.close) {
   var is_warned_again = false
 
   fn restore(reason: Reason, repeat_reason: Reason? = none) {
+    // allow(unchecked-edit): it's as it was when they pressed Restore, and no refresh changes it.
+    seen = Seen.of(voided)
     await Server.payables.restore(
-      Seen.of(voided),
+      seen,
       reason,
       repeat_reason: repeat_reason,
       warned_of: @warning?.all else [],
@@ -56,6 +58,7 @@ view RestoreDialog(number: Str, voided: Voided, on.close) {
     about="It goes back to its old place in the queue, with its credits and any accepted gap. Open invoices behind it may go short."
     on.close={on.close()}
   >
+    // allow(unchecked-edit): both reasons start blank, and replace nothing.
     <form on.submit={await restore(form)}>
       <ReasonField/>
       if @warning is some(warning) {
