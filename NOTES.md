@@ -43,7 +43,7 @@ An invoice's *net* units and total are what it bills, less its credits that have
 - Two numbers are alike if they're the same in that way once everything but their letters and digits is left out. An accent is part of its letter, a sign such as № counts as the letters that it's made of, and all numbers with no letter or digit are alike.
 - A new invoice is a possible repeat of an open or released one, on any order, if their numbers are alike and they have the same supplier or the same billed total, which is the one that the warning shows.
 - A new delivery is a possible repeat of one whose note's number is alike, on any order with the same supplier and item, including its own. Items are compared as suppliers' names are. Deliveries corrected to 0 don't count.
-- Whoever enters a possible repeat is shown the newest ten that it may repeat, and how many more there are. Their reason covers all of those, but none that was entered after the warning, which brings another. No reason gets round rule 12 or 13.
+- Whoever enters a possible repeat is shown the newest ten that it may repeat, with a restored invoice as new as its restoring, and how many more there are. Their reason covers all of those, but none that was entered or restored after the warning, which brings another. No reason gets round rule 12 or 13.
 - A reason is kept only if the paper is still a possible repeat when it's saved.
 - An invoice's page shows that reason and who gave it, and so does the step that confirms its release, alone or in a selection. A delivery's reason is on its order's page.
 - A supplier, an item, a number or a reason with nothing visible in it is refused as blank. One that's already saved stays, and its order can still be amended. Tables list an invoice with such a number as "(no number)".
