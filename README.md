@@ -16,69 +16,84 @@ Open http://127.0.0.1:8081, sign in, and invite people on the People screen. `st
 `stet test` runs the tests, and `stet prove` the proofs. The tests and `--watch` need Node 22.15 or later, and `stet test --scripts` also needs Python 3. After changing a saved type, run `stet accept`.
 
 ## What's proved
+These are about the server. A *mutation* is a request that changes something. An invoice is *open* until it's released, rejected or voided, and its *gap* is how far its net total is from what its net units cost on the order.
+
 For every mutation, and checked again on every save:
 - Every unit on a released invoice comes from a delivery, and no unit pays for two invoices, whatever credits are entered or voided.
 - An order's released invoices never add up to more net units than were ordered.
-- No invoice is released unless enough ordered and delivered units are left for those ahead of it. It takes the units that come next after theirs, and skips no delivery.
-- An invoice is released only if its net total is what its net units cost on the order, or a buyer has accepted exactly those net figures. While it has a credit, less than a cent's difference is allowed.
-- Entering or voiding a credit on an open invoice ends its acceptance, which stays on record.
+- An invoice is released only if enough ordered and delivered units are left for the open invoices ahead of it. It takes the units that come next after theirs. A voided invoice holds no units, so another can be paid with them before it's restored.
+- An invoice is released only if it has no gap, or a buyer has accepted exactly its net figures. While it has a credit, less than a cent isn't a gap.
+- Entering or voiding a credit on an open invoice ends any acceptance of its gap, which stays on record.
 - A credit takes something off, and after release only money.
 - Whoever recorded a delivery can't release an invoice that has units from it.
-- Whoever ever accepted a price gap on an invoice can't release it, so it takes two accounts to pay a gap.
+- Whoever ever accepted a gap on an invoice can't release it, so it takes two accounts to pay a gap.
 - A delivery note counts once on an order, and a closed order takes no deliveries.
-- An order in use keeps its supplier, item, pack size and price. So only a credit can change an open invoice's gap, and nothing a released one's.
-- Only a voided invoice is restored, so a release and a rejection stand. It comes back with the credits and the acceptance that it had, and each voiding and restoring stays on record.
-- An invoice is restored only if its order has the supplier, item and unit price that the order's history shows for the time of the voiding, so it has the same gap. That an edit is put in that history is only tested.
-- Only buyers change orders and settle gaps, only the warehouse records and corrects deliveries, and only clerks enter, void, restore and release invoices, or enter and void credits, each in their own name. Only an admin gives out jobs.
-- No order, delivery, invoice or credit is removed, an order keeps its number, and a delivery's count never goes up. What an invoice bills, what a credit is for, a release and a possible repeat's reason never change. Nor do the credits that an invoice was released or rejected with, or a voided one's until it's restored.
+- An order keeps its supplier, item, pack size and price while it has delivered units or an invoice that isn't voided. So only a credit can change an open invoice's gap, and nothing a released one's.
+- A released or rejected invoice stays so. But a rejected invoice's number is free, so it can be entered again, or a voided invoice with that number restored, and then be paid.
+- A restored invoice has the credits and the acceptance that it had. Each voiding and restoring stays on record.
+- An invoice is restored only if its order's history shows the same supplier, item and unit price at the voiding as now. That each edit is put in that history is only tested.
+- Only buyers change orders and settle gaps, and only the warehouse records and corrects deliveries. Only clerks enter, void, restore and release invoices, or enter and void credits. Each acts in their own name, and only an admin gives out jobs.
+- No order, delivery, invoice or credit is removed, an order keeps its number, and a delivery's count never goes up.
+- These never change: an invoice's number and billed figures, a credit's number and figures, a release, and a possible repeat's reason. Nor do the credits that an invoice was released or rejected with, or a voided one's until it's restored.
 
 For matching and releasing:
-- Each open invoice gets exactly its share of each delivery, with invoices taken in the order entered and deliveries in the order recorded. None is short of goods while a delivered unit lies unused.
-- An open invoice's drawn, short and unordered units add up to its net units. It's fully matched if its price is agreed and enough was ordered and delivered for it and those ahead of it. Then it isn't held, and otherwise it is.
-- A clerk whose screen is up to date isn't refused the release of a fully matched invoice, unless they recorded one of its deliveries or ever accepted a gap on it. It's saved with the deliveries and the net total that they saw.
-- An acceptance, a rejection or a release is saved only if it was sent with the invoice's present net figures.
+- Delivered units go to open invoices in the order those were entered, from the deliveries that were recorded first. No invoice is short while one of its order's delivered units lies unused.
+- Each of an open invoice's net units is counted once, as delivered, short or over the order.
+- An open invoice is ready if its price is agreed, and enough was ordered and delivered for it and the open invoices ahead of it. Otherwise it's held.
+- Any clerk can release a ready invoice, unless they recorded one of its deliveries or ever accepted a gap on it.
+- An acceptance, a rejection or a release is saved only if it was sent with the invoice's present net figures. A release also needs its present deliveries, and is saved with those.
 - Accepting a gap, rejecting, voiding, restoring and releasing each change just the invoice that was asked for.
 - A restoring is saved with the reason that was given, and only if it was sent for the invoice's latest voiding.
-- A price gap is right to within a cent, and is zero only if the unit prices are equal, or the invoice has a credit and is out by less than a cent.
-- An invoice, a delivery or a correction that's accepted is saved as it was typed.
-- The helpers that the rules share with the code have their own claims: how many units a line or a corrected delivery has, an invoice's net figures, who has accepted it, which invoices count as open or released, and who the caller is and what jobs they have.
+- A gap is right to within a cent. It's zero only if the unit prices are equal, or the invoice has a credit and is out by less than a cent.
+- An invoice, a delivery or a correction is saved just as it was sent.
+- The rules and the code count in the same way, so that counting is proved too: the units in packs and in a corrected delivery, an invoice's net figures, who has accepted it, whether it's open or released, and who the caller is and what jobs they have.
 
 For credits:
-- A credit is refused for its figures just when both are zero, it would leave no unit or a total below zero, or it has units and comes after release. That credits don't exceed their invoice is also checked whenever one is changed.
-- A credit is saved as it was typed, on just the invoice that was asked for, and voiding changes just the credit that was asked for.
-- Given an invoice's net figures and its match, the credit to ask for has its short and over-the-order units, is rounded to the nearest cent with a half rounded up, and would leave no gap. There's none just when the invoice isn't held, or that credit would be refused for its figures or be negative. That the page is given the right one is only tested.
+- A credit's figures are refused in just three cases: both are zero, they'd leave no unit or a total below zero, or they take units off a released invoice. That credits don't exceed their invoice is also checked whenever one is changed.
+- A credit is saved just as it was sent, on the invoice that was asked for. Voiding one changes no other credit.
+- The credit to ask a supplier for has a held invoice's short and over-the-order units, and an amount that would leave no gap, to the nearest cent with a half rounded up. It's left out only if its figures would be refused or be negative. That each invoice's page is given the right one is only tested.
 
-For entering or restoring an invoice, and recording a delivery:
-- A possible repeat, of a paper on any order, is saved only with the reason that was given, in the name of whoever entered it. Their request has to list every paper that it may repeat, so one that came after their warning stops it.
+For possible repeats, of invoices and of deliveries:
+- A possible repeat, of a paper on any order, is saved only with a reason, in the name of whoever entered it. Their request has to list every paper that it may repeat, so one that came after their warning stops it.
 - A paper that isn't a possible repeat is never marked as one.
-- Both hold for restoring an invoice too, which may repeat those that were entered or restored since its voiding.
+- Both hold for restoring an invoice too, but it's compared only with those that were entered or restored since its voiding.
 
 For what the server sends to the desks:
-- Clerks get every open invoice, with its match, marked as ready or with what holds it up. Buyers get every open one that has an unaccepted gap or is over its order.
-- Each of those comes with its own supplier, net figures and gap, its reason if it was entered as a possible repeat, and its order's price. An invoice that's opened comes with just the deliveries that it has units from, and how many.
+- Clerks get every open invoice, marked as ready or with what holds it up. Buyers get every open one that has an unaccepted gap or is over its order.
+- Each of those comes with its own supplier, net figures and gap, its order's price, and its reason if it was entered as a possible repeat.
+- An invoice's page gets just the deliveries that it has units from, and how many from each.
 - The warehouse gets every order with missing units, and how many. An invoice is never short of more than its order is missing.
 - A desk is refused only to those who lack its job.
 
-For someone who is neither a buyer nor a clerk (src/privacy.stet):
-- No reply or refusal from today's queries and mutations about orders, deliveries, invoices and credits depends on a price. Nor does one depend on an invoice or a credit, beyond how many units of each delivery have been paid for and how many an order's invoices are short.
+For someone who is neither a buyer nor a clerk:
+- Nothing that they're told about orders, deliveries, invoices or credits depends on a price, even in a refusal. All that they learn of invoices and credits is how many of each delivery's units have been paid for, and how many units an order's invoices are short.
 
 ## Where the proofs stop
 - They cover calls that end in a reply or a refusal. That no call panics, as by an overflow, is only tested. They take Stet's store at its word, including its indexes.
-- A new mutation is held to the rules without being listed. The proof about prices covers only the calls that src/privacy.stet names. A new mutation can't be handed a whole order until it's listed in src/main.stet, but any query can search the indexes of invoices' and credits' numbers. The proof also leaves out the routes for people and signing in, the notice that something has changed, a save that the store itself refuses, and how long a reply takes.
-- Rules about how an order changes aren't rechecked on orders that were saved earlier. Those are checked at a new release's start only for their number, and that they paid for ordered and received units, once, at an agreed price. So two look-alike invoices or notes that an earlier release took both still count, and aren't marked. An invoice that one person accepted and released then stays released.
-- What has happened since a voiding goes by the times that were saved. If the server's clock is set back by over a minute, an order's edit or an alike invoice can seem to be from before the voiding, and then doesn't stop a restoring.
+- Which spellings of a name or a number count as the same, or as alike, is only tested. The rules about delivery notes, possible repeats and restoring all rest on that.
+- Where a request is proved to go through, a check on saving could still refuse it, if that check is one of those that are only tested.
+- Nothing proves that a clerk saw a possible repeat's reason before releasing it. REVIEWS.md has cases where they don't.
+- What has happened since a voiding goes by the times that were saved. If the server's clock is set back by over a minute, an order's edit or an alike invoice can be missed. An invoice can then be restored, and paid, with another supplier or a gap that no buyer saw.
+- Rules about how an order changes aren't rechecked on what an earlier version saved. At a new version's start, each order is checked only for its number, and that it paid for ordered and received units, once, at an agreed price. So two look-alike invoices or notes that an earlier version took both still count, and aren't marked. An invoice that one person accepted and released then stays released.
+- The proof about prices covers only the calls that src/privacy.stet names. It leaves out the routes for people and signing in, the notice that something has changed, a save that the store itself refuses, and how long a reply takes.
+- A new mutation is held to the first list of rules without being named anywhere. It can't be handed a whole order until it's listed in src/main.stet, but any query can search the indexes of invoices' and credits' numbers.
 
 ## What's only tested
-- That a supplier's invoice or credit can't count twice, by being entered or restored. This is also checked on every save.
-- That a new mutation can't save a possible repeat without a reason. This is also checked on every save.
-- That a restored repeat's reason reaches the page, which papers a warning shows, which invoices are marked as credited, an invoice's list of credits, and how a credit's form says that it would match.
-- That each new supplier, item, number and reason has something visible in it. This is also checked on every save.
-- That a fair request other than a release or a desk is accepted, and that an order is saved as it was typed.
-- That the checks on every save refuse a bad change, and which spellings of a name or a number count as the same, or as alike.
+These are also checked on every save:
+- That a supplier's invoice or credit can't count twice, by being entered or restored.
+- That a new mutation can't save a possible repeat without a reason.
+- That each new supplier, item, number and reason has something visible in it.
+
+These have only their tests:
+- The download, including its totals, and that restoring changes none of its rows.
+- Everything on the page, and the histories.
+- That a desk has nothing extra and nothing twice, the order of its rows, the counts in the navigation, and the lists and searches.
+- That the page is sent a restored repeat's reason, the right papers for a warning, an invoice's credits and its mark as credited, whether it's for another clerk to release, and how a new invoice or credit would match.
+- That a fair request goes through, other than a release or a request for a desk.
+- That the checks on every save refuse a bad change.
 - That no other route tells the warehouse a price, and that someone with no job sees no order. These tests find new routes by themselves, but try each on only a few orders.
-- The order of a desk's rows, that the buyers' has nothing extra, the counts in the navigation, and the lists and searches.
-- What closing and amending an order save, accounts, races, lost replies, crashes and starting on an earlier release's data.
-- Everything on the page, the histories, and the spreadsheet, including that restoring changes none of its rows.
+- What placing, amending and closing an order save.
+- Accounts, races, lost replies, crashes and starting on an earlier version's data.
 
 ## Reading the code
 Start with src/records.stet for what's saved, and src/matching.stet for how units are shared out. src/order_changes.stet has each change to an order, src/order_rules.stet the rules that src/state.stet holds them to, src/credits.stet credit notes, src/repeats.stet what a new paper may repeat, and src/access.stet who may see what. The files that end in _spec.stet define what the claims say, and aren't run. The screens are in site/src/, and share/ has what both sides use.
