@@ -1,0 +1,53 @@
+// The step that confirms a release. Unless a test says otherwise, Acme's order is for 10 packs of
+// 24 at $48, and it has all arrived.
+import test_tabs { BrowserTab, css }
+import server/scenarios { wait }
+import ../share/packs { line }
+import ./main { play }
+import ./people { invited }
+import ./team { hired, rows }
+
+with scenarios, test_tabs
+
+fn confirmation(tab: BrowserTab) -> Text { tab.texts(css("dialog")).join(" ") }
+
+test "a selection is confirmed as the desk shows it, and not as it was when it was ticked" {
+  play(() => {
+    (team, (di, _)) = (hired(), invited("Di", [:clerk]))
+    team.deliver(team.order(), "DN-1", 240)
+    id = team.bill(1001, "S-1", line(10, 24, 48.00))
+    was_credited = each(true, false)
+    if was_credited { team.credit(id, "CN-S", 40, 80.00) }
+    tab = di.open_tab("/payables")
+    tab.click(css("tbody input"))
+    if was_credited { team.void_credit(id, 0) } else { team.credit(id, "CN-S", 40, 80.00) }
+    wait(30s)
+
+    total = if was_credited { "$480.00" } else { "$400.00" }
+    expect rows(tab, "Ready to release")[0].contains(total)
+    tab.click("Release selected")
+    expect tab.is_visible("Release 1 invoice for {total}?")
+    expect confirmation(tab).contains("CN-S") != was_credited
+    tab.click("Release for payment")
+    expect team.invoice(id).stages == [:released]
+    expect team.invoice(id).total == if was_credited { 480.00 } else { 400.00 }
+  })
+}
+
+test "an invoice that changes while a selection is being confirmed is refused by itself" {
+  play(() => {
+    team = hired()
+    changed = team.invoice_a(billed: line(5, 24, 48.00))
+    team.deliver(team.order(), "DN-2", 240)
+    other = team.bill(1002, "B", line(5, 24, 48.00))
+    tab = team.clerk.open_tab("/payables")
+    tab.click(css("thead input"))
+    tab.click("Release selected")
+    team.credit(changed, "CN-1", 10, 20.00)
+    wait(30s)
+    expect tab.is_visible("Release 2 invoices for $480.00?")
+    tab.click("Release for payment")
+    expect tab.has_text(css(".toast[data-kind=error]"), "has changed")
+    expect [changed, other].map(id => team.invoice(id).stages[0]) == [:ready, :released]
+  })
+}
