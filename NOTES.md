@@ -35,6 +35,7 @@ An invoice's *net* units and total are what it bills, less its credits that have
 - An invoice's gap is its net total less its net units at the order's price. It's rounded away from zero, so it never shows as $0.00. Its two unit prices are shown to as many places as it takes to tell them apart, but a credited invoice shows its net total and units in place of its own.
 - A buyer gives a reason for accepting a gap, and accepts it for that invoice alone.
 - An acceptance, a rejection or a release is refused if the screen showed other net figures.
+- The confirmation of "Release selected" gives the ticked invoices as the desk shows them when the button is pressed. One that changes after that is refused by itself, and the rest are released.
 - Any buyer may settle any gap and change any order, so that work doesn't wait for someone's holiday.
 - More may be delivered than was ordered. The surplus pays for nothing unless a buyer raises the order.
 - An invoice for more than is left of the order goes to a buyer, who raises the order or rejects the invoice. The warehouse isn't asked for those units.

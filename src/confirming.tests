@@ -51,3 +51,18 @@ test "an invoice that changes while a selection is being confirmed is refused by
     expect [changed, other].map(id => team.invoice(id).stages[0]) == [:ready, :released]
   })
 }
+
+test "a selection has the ticked invoices from every page of the desk" {
+  play(() => {
+    team = hired()
+    team.deliver(team.order(), "DN-1", 240)
+    for number in 1..=30 { _ = team.bill(1001, "A-{number}", line(1, 1, 2.00)) }
+
+    tab = team.clerk.open_tab("/payables")
+    tab.click("Select A-1")
+    tab.click("Next page")
+    tab.click("Select A-30")
+    tab.click("Release selected")
+    expect tab.is_visible("Release 2 invoices for $4.00?")
+  })
+}

@@ -63,7 +63,7 @@ fn total_of(invoices: [InvoiceRow]) -> Text { words.money(invoices.sum(invoice =
 view ReadySection(invoices: List<InvoiceRow>) {
   live columns = invoice_columns(["bill.number", "label.item", "bill.due_on", "total", "actions"])
   live table = data_table.table(invoices, row_id, @columns, selectable: true)
-  live chosen = @table.rows_when_selected().filter(invoice => invoice.own_part is none)
+  live chosen = @table.selected_rows().filter(invoice => invoice.own_part is none)
 
   <section>
     <header>
@@ -109,7 +109,7 @@ fn release_all(invoices: List<InvoiceRow>) -> Bool {
 
   var released = 0
   for invoice in invoices {
-    // allow(unchecked-edit): these are the rows as they were when they were ticked.
+    // allow(unchecked-edit): these are the rows as the confirmation gave them.
     await Server.payables.release(Seen.of(standing_of(invoice))) catch refusal {
       toasts.show("{invoice.bill.number}: {refusal.message}", kind: :error, duration: 0s)
       if refusal.kind is :unreachable | :uncertain | :signed_out { break }
