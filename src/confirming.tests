@@ -3,9 +3,10 @@
 import test_tabs { BrowserTab, css }
 import server/scenarios { wait }
 import ../share/packs { line }
+import ./billing { InvoiceId }
 import ./main { play }
 import ./people { invited }
-import ./team { hired, rows }
+import ./team { hired, rows, Team }
 
 with scenarios, test_tabs
 
@@ -64,5 +65,84 @@ test "a selection has the ticked invoices from every page of the desk" {
     tab.click("Select A-30")
     tab.click("Release selected")
     expect tab.is_visible("Release 2 invoices for $4.00?")
+  })
+}
+
+// ## Possible repeats
+
+const two_trucks = "Cal gave this reason for restoring it: “Two trucks”"
+
+fn half_billed(team: Team) -> InvoiceId {
+  team.deliver(team.order(), "DN-1", 240)
+  team.bill(1001, "INV-7", line(5, 24, 48.00))
+}
+
+fn restore_beside_a_paid_twin(team: Team, id: InvoiceId) {
+  team.void(id)
+  team.release(team.bill(1001, "INV 7", line(5, 24, 48.00)))
+  team.restore_anyway(id)
+}
+
+test "a selection gives a reason that came while its tab was hidden" {
+  play(() => {
+    team = hired()
+    id = half_billed(team)
+    tab = invited("Di", [:clerk]).0.open_tab("/payables")
+    tab.click("Select INV-7")
+    tab.hide()
+    restore_beside_a_paid_twin(team, id)
+    tab.show()
+    wait(30s)
+    tab.click("Release selected")
+    expect tab.is_visible("Release 1 invoice for $240.00?")
+    expect confirmation(tab).contains(two_trucks)
+    tab.click("Release for payment")
+    expect team.invoice(id).stages == [:released]
+  })
+}
+
+test "a reason that comes while a selection is being confirmed stops just its own invoice" {
+  play(() => {
+    team = hired()
+    id = half_billed(team)
+    team.deliver(team.order(), "DN-2", 240)
+    other = team.bill(1002, "OTHER", line(5, 24, 48.00))
+    tab = invited("Di", [:clerk]).0.open_tab("/payables")
+    tab.click(css("thead input"))
+    tab.click("Release selected")
+    restore_beside_a_paid_twin(team, id)
+    wait(30s)
+    expect not confirmation(tab).contains("Two trucks")
+    tab.click("Release for payment")
+    expect team.invoice(id).stages == [:ready] and team.invoice(other).stages == [:released]
+    expect tab.has_text(css(".toast[data-kind=error]"), "has changed")
+
+    tab.click("Select INV-7")
+    tab.click("Release selected")
+    expect confirmation(tab).contains(two_trucks)
+    tab.click("Release for payment")
+    expect team.invoice(id).stages == [:released]
+  })
+}
+
+test "a reason that came while the tab was offline stops a release, until it has been shown" {
+  play(() => {
+    team = hired()
+    id = half_billed(team)
+    tab = invited("Di", [:clerk]).0.open_tab(each("/payables", "/invoices/1001/0"))
+    tab.set_network(:offline)
+    restore_beside_a_paid_twin(team, id)
+    tab.click("Release INV-7")
+    tab.set_network(:ok)
+    wait(each(0s, 1m))
+    expect not confirmation(tab).contains("Two trucks")
+    tab.click("Release for payment")
+    expect team.invoice(id).stages == [:ready] and tab.has_text(css("body"), "has changed")
+
+    wait(30s)
+    tab.click("Release INV-7")
+    expect confirmation(tab).contains(two_trucks)
+    tab.click("Release for payment")
+    expect team.invoice(id).stages == [:released]
   })
 }

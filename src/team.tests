@@ -115,6 +115,12 @@ pub fn Team.restore(self, id: InvoiceId, reason: Str = "Voided by mistake") {
   @clerk.send(Server.payables.restore(@voided(id), reason))
 }
 
+// Reads the warning, and answers it with a reason.
+pub fn Team.restore_anyway(self, id: InvoiceId, reason: Str = "Two trucks") {
+  warning = @clerk.send(Server.payables.repeats_on_restoring(id))
+  @clerk.send(Server.payables.restore(@voided(id), "Oops", Reason(reason), warning.all))
+}
+
 // Places an order, records its one delivery and enters invoice A.
 pub fn Team.invoice_a(
   self,
