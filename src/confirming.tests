@@ -146,3 +146,76 @@ test "a reason that came while the tab was offline stops a release, until it has
     expect team.invoice(id).stages == [:released]
   })
 }
+
+// ## Whatever happens meanwhile
+
+type Way = selection | row | page
+type Happening = credit | void_credit | restoring | restoring_as_repeat
+
+data Round {
+  way: Way,
+  is_offline: Bool,
+  before_pressing: [Happening?; 2],
+  before_confirming: Happening?,
+}
+
+// What an invoice's confirmation has to give, as the test works it out. It bills $240, and each
+// credit takes off $2.
+data Facts { credits: List<Int> = [], credits_entered: Int = 0, reasons: Int = 0 }
+
+fn happen(team: Team, id: InvoiceId, edit facts: Facts, happening: Happening?) {
+  match (happening else return) {
+    :credit => {
+      team.credit(id, "CN-{id.order}-{facts.credits_entered}", 1, 2.00)
+      facts.credits.push(facts.credits_entered)
+      facts.credits_entered += 1
+    }
+    :void_credit => if facts.credits.pop() is some(latest) { team.void_credit(id, latest) }
+    :restoring => {
+      team.void(id)
+      team.restore(id)
+    }
+    :restoring_as_repeat => {
+      team.void(id)
+      facts.reasons += 1
+      _ = team.bill_anyway(id.order, "INV{".".repeat(facts.reasons)}{id.order}", line(1, 1, 9.00))
+      team.restore_anyway(id)
+    }
+  }
+}
+
+fn play_round(team: Team, tab: BrowserTab, round: Round) {
+  order = team.order()
+  team.deliver(order, "DN-{order}", 240)
+  id = team.bill(order, "INV-{order}", line(5, 24, 48.00))
+  if round.way is :page { tab.visit("/invoices/{order}/0") } else { tab.visit("/payables") }
+  if round.way is :selection { tab.click("Select INV-{order}") }
+
+  var facts = Facts {}
+  if round.is_offline { tab.set_network(:offline) }
+  for happening in round.before_pressing { happen(team, id, edit facts, happening) }
+
+  wait(15s)
+  tab.click(if round.way is :selection { "Release selected" } else { "Release INV-{order}" })
+  tab.set_network(:ok)
+  happen(team, id, edit facts, round.before_confirming)
+
+  // A confirmation goes with its button, if the page hears of a voiding.
+  wait(15s)
+  gave_it_all = tab.count(css("dialog h2"), showing: "${240 - 2 * facts.credits.size}.00") == 1
+    and confirmation(tab).split_text(two_trucks).list().size == facts.reasons + 1
+  if tab.is_visible("Release for payment") { tab.click("Release for payment") }
+  expect team.invoice(id).stages == [if gave_it_all { :released } else { :ready }]
+}
+
+test "an invoice is released just if its confirmation gave its present total and every reason" (
+  rounds: [Round; 8],
+) {
+  set_time_limit(10m)
+  play(() => {
+    team = hired()
+    _ = team.invoice_a()  // This keeps the desk's button there while another invoice is voided.
+    tab = invited("Di", [:clerk]).0.open_tab("/payables")
+    for round in rounds { play_round(team, tab, round) }
+  })
+}
