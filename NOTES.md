@@ -21,7 +21,7 @@ An invoice's *net* units and total are what it bills, less its credits that have
 13. A supplier's invoice number can be used once, unless that invoice was rejected or is voided. So an invoice isn't restored while another has its number.
 14. A closed order takes no deliveries.
 15. Once an order has a delivery or an invoice, only its number of packs and its due date can change. Voided invoices and deliveries corrected to 0 don't count. So an invoice is restored only while its order has the supplier, item and unit price that it had at the voiding.
-16. A fully matched invoice isn't held, and any clerk who recorded none of its deliveries and never accepted a gap on it can release it.
+16. A fully matched invoice isn't held, and any clerk who recorded none of its deliveries and never accepted a gap on it can release it from an up-to-date screen.
 17. Every open invoice is on the clerks' desk, and on the buyers' if it waits for one. Every order with missing units is on the warehouse's.
 18. Whoever accepted a price gap on an invoice can't release it, whatever jobs they have by then, and even if a credit has ended that acceptance.
 19. A possible repeat, of an invoice or a delivery, is never saved without a reason in the name of whoever entered it, even when two people enter theirs at once. Nor is an invoice restored as one without a reason in the name of whoever restored it.
@@ -29,13 +29,14 @@ An invoice's *net* units and total are what it bills, less its credits that have
 21. A supplier's credit number can be used once, unless that credit was voided, or its invoice was rejected or is voided. So an invoice isn't restored while one of its credits' numbers is in use on another.
 22. No row of the download ever changes its figures.
 23. Only a voided invoice is restored, and only with a reason. Restoring changes no other invoice's record, and no row of the download.
+24. No invoice is released unless its confirmation gave its present net total, and every possible-repeat reason that it has, with who gave each. Otherwise that release is refused because the invoice has changed.
 
 ## Other rules
 - Prices are in dollars and cents for one pack, from $0 to $1,000,000. A line has up to 1,000,000 packs of up to 10,000 units. There's no tax or freight.
 - An invoice's gap is its net total less its net units at the order's price. It's rounded away from zero, so it never shows as $0.00. Its two unit prices are shown to as many places as it takes to tell them apart, but a credited invoice shows its net total and units in place of its own.
 - A buyer gives a reason for accepting a gap, and accepts it for that invoice alone.
 - An acceptance, a rejection or a release is refused if the screen showed other net figures.
-- The confirmation of "Release selected" gives the ticked invoices as the desk shows them when the button is pressed. One that changes after that is refused by itself, and the rest are released.
+- A release's confirmation gives its invoice, or the ticked ones, as the screen shows them when the button is pressed. One that changes after that is refused by itself, and the rest are released.
 - Any buyer may settle any gap and change any order, so that work doesn't wait for someone's holiday.
 - More may be delivered than was ordered. The surplus pays for nothing unless a buyer raises the order.
 - An invoice for more than is left of the order goes to a buyer, who raises the order or rejects the invoice. The warehouse isn't asked for those units.

@@ -12,7 +12,7 @@ import ./state { State }
 
 pub data InvoiceId { order: Int, position: Int }
 
-// What an invoice bills never changes, so this is all that a decision about it depends on.
+// What an invoice bills never changes, so these are all the figures that a decision depends on.
 pub data Standing { id: InvoiceId, net: Net, found: Match }
 
 pub type Stage = ready | price_gap | over_order | short | released | rejected | voided

@@ -7,6 +7,7 @@ import ./billing { InvoiceId }
 import ./main { play }
 import ./people { invited }
 import ./team { hired, rows, Team }
+import ./payables
 
 with scenarios, test_tabs
 
@@ -144,6 +145,26 @@ test "a reason that came while the tab was offline stops a release, until it has
     expect confirmation(tab).contains(two_trucks)
     tab.click("Release for payment")
     expect team.invoice(id).stages == [:released]
+  })
+}
+
+test "every reason has to have been shown, even one that's the same as the last" {
+  play(() => {
+    team = hired()
+    _ = half_billed(team)
+    id = team.bill_anyway(1001, "INV7", line(1, 1, 2.00))
+    for twin in ["INV 7", "INV.7"] {
+      team.void(id)
+      _ = team.bill_anyway(1001, twin, line(1, 1, 2.00))
+      team.restore_anyway(id)
+    }
+
+    for shown in [-1, 0, 1, 2, 4] {
+      expect team.clerk.send(Server.payables.release(team.seen(id), shown)) fails e
+        and e.code == "changed_elsewhere"
+    }
+
+    team.clerk.send(Server.payables.release(team.seen(id), 3))
   })
 }
 

@@ -255,7 +255,8 @@ fn check_numbers_are_free(db: State, supplier: Str, invoice: Invoice) {
 
 // ## Releasing
 
-export mutation release(edit db: State, edit tx: Tx, seen: Seen<Standing>) {
+// `reasons_shown` is how many possible-repeat reasons the clerk's confirmation gave.
+export mutation release(edit db: State, edit tx: Tx, seen: Seen<Standing>, reasons_shown: Int = 0) {
   // Any clerk whose screen is up to date can release a fully matched invoice, unless they recorded
   // one of its deliveries or ever accepted a gap on it. Nobody else can.
   spec asked = seen.value.id
@@ -264,7 +265,8 @@ export mutation release(edit db: State, edit tx: Tx, seen: Seen<Standing>) {
       and (old db).order(asked.order) is some(was)
       and may_release(was, asked.position, tx.user_id)
       and seen.value.net == was.invoices[asked.position].matched()
-      and seen.value.found == matching.match_invoices(was)[asked.position])
+      and seen.value.found == matching.match_invoices(was)[asked.position]
+      and reasons_shown == was.invoices[asked.position].repeat_reason_count())
   claim if succeeds {
     db.order(asked.order)?.invoices.get(asked.position)?.status is some(:released(saved))
       and saved.draws == seen.value.found.draws
@@ -274,6 +276,13 @@ export mutation release(edit db: State, edit tx: Tx, seen: Seen<Standing>) {
   claim if succeeds {
     db.order(asked.order)?.invoices.get(asked.position) is some(invoice)
       and invoice.net_total() == seen.value.net.total
+  }
+
+  // A possible repeat is never released by someone who was given no reason for it.
+  claim if succeeds and reasons_shown == 0 {
+    (old db).order(asked.order)?.invoices.get(asked.position) is some(invoice)
+      and invoice.repeat_reason is none
+      and every restoring in invoice.restorings { restoring.repeat_reason is none }
   }
 
   // No other invoice is released along with it.
@@ -288,10 +297,12 @@ export mutation release(edit db: State, edit tx: Tx, seen: Seen<Standing>) {
   var order = access.order_to_change(db, tx, :handle_invoices, id.order)
   billing.check_open(db, order, id.position)
   net = order.invoices[id.position].matched()
+  reason_count = order.invoices[id.position].repeat_reason_count()
   found = order_changes.release(edit order, db.actor(tx), id.position)
 
-  // This comes last, since the other refusals say more about what has changed.
+  // These come last, since the other refusals say more about what has changed.
   seen.check_unchanged(Standing { id, net, found })
+  Seen.of(reasons_shown).check_unchanged(reason_count)
   spec changed = order
   db.save_order(id.order, order)
   prove db.order(id.order) is some(saved) and identical(saved, changed)

@@ -252,7 +252,7 @@ pub type OtherMutation =
   | enter(User, Seen<OrderLabel>, Bill, Reason?, List<InvoiceId>)
   | void(InvoiceId, Reason)
   | restore(User, Seen<Voided>, Reason, Reason?, List<InvoiceId>)
-  | release(Seen<Standing>)
+  | release(Seen<Standing>, Int)
   | enter_credit(InvoiceId, CreditNote)
   | void_credit(CreditId, Reason)
 
@@ -268,7 +268,7 @@ fn make(edit db: State, edit tx: Tx, asked: OtherMutation) {
     :void(id, reason) => payables.void(edit db, edit tx, id, reason)
     :restore(user, seen, reason, repeat_reason, warned_of) =>
       payables.restore(user, edit db, edit tx, seen, reason, repeat_reason, warned_of)
-    :release(seen) => payables.release(edit db, edit tx, seen)
+    :release(seen, reasons_shown) => payables.release(edit db, edit tx, seen, reasons_shown)
     :enter_credit(id, note) => credits.enter(edit db, edit tx, id, note)
     :void_credit(id, reason) => credits.void(edit db, edit tx, id, reason)
   }

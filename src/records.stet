@@ -191,6 +191,16 @@ pub fn Invoice.stands(self) -> Bool {
   @status is :open | :released(_)
 }
 
+// How many reasons it has had for being a possible repeat. None is ever changed or removed, so
+// whoever was shown this many was shown them all.
+pub fn Invoice.repeat_reason_count(self) -> Int {
+  claim result
+    == ([@repeat_reason] + @restorings.map(it => it.repeat_reason)).count(it => it is not none)
+
+  on_restoring = @restorings.count(it => it.repeat_reason is not none)
+  if @repeat_reason is none { on_restoring } else { on_restoring + 1 }
+}
+
 // When it was entered, or last restored.
 pub fn Invoice.opened_at(self) -> Moment {
   claim if @restorings.is_empty() {

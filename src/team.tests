@@ -101,7 +101,14 @@ pub fn Team.seen(self, id: InvoiceId) -> Seen<Standing> {
 
 pub fn Team.gap(self, id: InvoiceId) -> Seen<Gap> { Seen.of(Gap { id, net: @invoice(id).matched }) }
 
-pub fn Team.release(self, id: InvoiceId) { @clerk.send(Server.payables.release(@seen(id))) }
+// How many possible-repeat reasons a confirmation of this row gives.
+pub fn reasons_of(invoice: InvoiceRow) -> Int {
+  invoice.restored_repeats.size + if invoice.repeat is none { 0 } else { 1 }
+}
+
+pub fn Team.release(self, id: InvoiceId) {
+  @clerk.send(Server.payables.release(@seen(id), reasons_of(@invoice(id))))
+}
 
 pub fn Team.void(self, id: InvoiceId, reason: Str = "Wrong one") {
   @clerk.send(Server.payables.void(id, reason))

@@ -1,5 +1,5 @@
 // The buttons that move an invoice on.
-import calls
+import calls { Seen }
 import widgets/dialog
 import widgets/toasts
 import ../../src/billing { InvoiceRow, Standing }
@@ -10,7 +10,7 @@ import ./words
 
 // A decision passes the invoice as the person saw it, and is refused if their screen was out of
 // date.
-pub fn standing_of(invoice: InvoiceRow) -> Standing {
+fn standing_of(invoice: InvoiceRow) -> Standing {
   Standing { id: invoice.id, net: invoice.matched, found: invoice.found }
 }
 
@@ -23,21 +23,25 @@ pub fn confirm_release(invoices: List<InvoiceRow>, question: Text, outcome: Text
   await dialog.confirm(question, detail: paragraphs.join("\n\n"), accept: "Release for payment")
 }
 
-pub view ReleaseButton(invoice: InvoiceRow, ...button) {
-  live decision = calls.deciding_on(standing_of(invoice))
+// Pass this the very row that `confirm_release` was given, and not a newer one. The server then
+// refuses it if the invoice has other figures or more reasons by now.
+pub fn release_as_confirmed(invoice: InvoiceRow) {
+  // allow(unchecked-edit): it's as the confirmation gave it, and no refresh changes that.
+  seen = Seen.of(standing_of(invoice))
+  await Server.payables.release(seen, reasons_shown: words.possible_repeats(invoice).size)
+}
 
-  <button
-    aria-label="Release {invoice.bill.number}"
-    on.click={
-      question = "Release {words.money(invoice.total)} to {invoice.label.supplier}?"
-      outcome = "Invoice {invoice.bill.number} will be passed for payment. This can't be undone."
-      if await confirm_release([invoice], question, outcome) {
-        await Server.payables.release(@decision.seen)
-        toasts.show("Invoice {invoice.bill.number} released", kind: :success)
-      }
-    }
-    ...
-  >
+fn release_one(invoice: InvoiceRow) {
+  question = "Release {words.money(invoice.total)} to {invoice.label.supplier}?"
+  outcome = "Invoice {invoice.bill.number} will be passed for payment. This can't be undone."
+  if await confirm_release([invoice], question, outcome) {
+    await release_as_confirmed(invoice)
+    toasts.show("Invoice {invoice.bill.number} released", kind: :success)
+  }
+}
+
+pub view ReleaseButton(invoice: InvoiceRow, ...button) {
+  <button aria-label="Release {invoice.bill.number}" on.click={await release_one(invoice)} ...>
     "Release"
   </button>
 }

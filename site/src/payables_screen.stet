@@ -1,12 +1,11 @@
 // The clerks' desk: what can be released now, and who has the rest.
-import calls { Seen }
 import icons { Icon }
 import extra/data_table
 import widgets/toasts
 import ../../src/access { OwnPart }
 import ../../src/billing { InvoiceRow }
 import ../../src/payables
-import ./invoice_actions { confirm_release, ReleaseButton, standing_of }
+import ./invoice_actions { confirm_release, release_as_confirmed, ReleaseButton }
 import ./invoice_parts { is_with_buyer }
 import ./invoice_table { invoice_columns, InvoiceCell, InvoiceTable, row_id }
 import ./layout { Shell }
@@ -109,8 +108,7 @@ fn release_all(invoices: List<InvoiceRow>) -> Bool {
 
   var released = 0
   for invoice in invoices {
-    // allow(unchecked-edit): these are the rows as the confirmation gave them.
-    await Server.payables.release(Seen.of(standing_of(invoice))) catch refusal {
+    await release_as_confirmed(invoice) catch refusal {
       toasts.show("{invoice.bill.number}: {refusal.message}", kind: :error, duration: 0s)
       if refusal.kind is :unreachable | :uncertain | :signed_out { break }
       continue
