@@ -1,7 +1,7 @@
 // Two people who each have every job do things at random, through the real server. A mutation that
 // misses a check would be stopped by `State.rules` with a 500, which this notices.
 import calls { Edit, Seen }
-import server/scenarios { Reply, TestClient }
+import server/scenarios { move_clock, Reply, TestClient }
 import ../share/job { Job }
 import ../share/packs { line, Money }
 import ./billing { InvoiceRow, Standing }
@@ -32,6 +32,7 @@ type Move =
   | lose_one(Few)
   | resize(Few)
   | close_or_reopen
+  | set_clock_back
 
 test "every move is either made or refused with a reason" (moves: [(Bool, Move); 32])
     with scenarios {
@@ -47,6 +48,7 @@ type LateMove =
   | void_credit(Pair, Bool)
   | accept
   | release
+  | set_clock_back
 
 test "so is each credit on a day that starts with a released invoice and a held one" (
   late: [(Bool, LateMove); 16],
@@ -67,6 +69,7 @@ test "so is each credit on a day that starts with a released invoice and a held 
           :void_credit(place, is_latest) => :void_credit(place, is_latest)
           :accept => :decide(2, :accept)
           :release => :decide(2, :release)
+          :set_clock_back => :set_clock_back
         },
       )
     )
@@ -159,7 +162,7 @@ fn sum_of_totals(sheet: Str) -> Money {
 
 fn books(sheet: OrderSheet) -> OrderBooks { sheet.books else panic("a clerk sees the books") }
 
-// Returns none if the move is about a record that isn't there.
+// Returns none if the move makes no call, as when it's about a record that isn't there.
 fn make(person: TestClient, move: Move, new_number: Str, sheet: OrderSheet) -> Reply? {
   (order, seen) = (Seen.of(sheet.summary.label), books(sheet))
   number = sheet.summary.label.number
@@ -216,6 +219,10 @@ fn make(person: TestClient, move: Move, new_number: Str, sheet: OrderSheet) -> R
     )
     :close_or_reopen =>
       person.post_call(Server.orders.set_closed(Seen.of(seen.balance), not seen.balance.is_closed))
+    :set_clock_back => {
+      move_clock(-10m)
+      none
+    }
   }
 }
 
