@@ -20,7 +20,7 @@ An invoice's *net* units and total are what it bills, less its credits that have
 12. A delivery note's number can be used once on an order, unless that delivery's count was corrected to 0.
 13. A supplier's invoice number can be used once, unless that invoice was rejected or is voided. So an invoice isn't restored while another has its number.
 14. A closed order takes no deliveries.
-15. Once an order has a delivery or an invoice, only its number of packs and its due date can change. Voided invoices and deliveries corrected to 0 don't count. So an invoice is restored only while its order has the supplier, item and unit price that it had at the voiding.
+15. Once an order has a delivery or an invoice, only its number of packs and its due date can change. Voided invoices and deliveries corrected to 0 don't count. So an invoice is restored only while its order has the supplier, item and unit price that it had at the voiding, whatever the clock says.
 16. A fully matched invoice isn't held, and any clerk who recorded none of its deliveries and never accepted a gap on it can release it from an up-to-date screen.
 17. Every open invoice is on the clerks' desk, and on the buyers' if it waits for one. Every order with missing units is on the warehouse's.
 18. Whoever accepted a price gap on an invoice can't release it, whatever jobs they have by then, and even if a credit has ended that acceptance.
@@ -30,6 +30,7 @@ An invoice's *net* units and total are what it bills, less its credits that have
 22. No row of the download ever changes its figures.
 23. Only a voided invoice is restored, and only with a reason. Restoring changes no other invoice's record, and no row of the download.
 24. No invoice is released unless its confirmation gave its present net total, and every possible-repeat reason that it has, with who gave each. Otherwise that release is refused because the invoice has changed.
+25. A new row of the download always comes last.
 
 ## Other rules
 - Prices are in dollars and cents for one pack, from $0 to $1,000,000. A line has up to 1,000,000 packs of up to 10,000 units. There's no tax or freight.
@@ -56,8 +57,9 @@ An invoice's *net* units and total are what it bills, less its credits that have
 - A delivery can't be dated in the future. An order or an invoice may be due on a day that has passed, and then shows as late.
 - A delivery's count can be corrected downward, with a reason, but not below what released invoices took from it. Extra units are recorded as a new delivery. A correction can leave an invoice short after a later one was released.
 - A buyer can close an order that's still missing units, and reopen it. A closed order counts as being for just what has arrived.
+- What counts as "since the voiding", and the order of the download, of histories and of the invoices in a warning, go by which was saved first. Times show what the clock said. Among records from before the server kept that order, their times decide, and all of those come first.
 - The download lists every invoice that was ever released, oldest release first, with times in UTC. An apostrophe before an invoice's or a credit's number keeps a spreadsheet from changing it. A release's row has the net units and total that were released, and those credits' numbers.
-- A credit after release adds a row to the download, in time order, with 0 units, a negative total, and no due date or deliveries. Voiding it adds the opposite row, with the time and the clerk of the voiding.
+- A credit after release adds a row to the download, with 0 units, a negative total, and no due date or deliveries. Voiding it adds the opposite row, with the time and the clerk of the voiding.
 - An invoice that's held up for both a buyer and the warehouse counts in both totals on the clerks' desk.
 - One person may have several jobs.
 - A clerk may void the invoice ahead of another, or correct their own delivery to 0 if they're in the warehouse too, and then release what has moved to other people's deliveries. The reason is on record. The voided invoice can be entered again.

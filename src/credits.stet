@@ -82,7 +82,7 @@ export query preview(
 export mutation enter(edit db: State, edit tx: Tx, id: InvoiceId, note: CreditNote) {
   // It saves just what was typed, on just the invoice that was asked for.
   claim if succeeds {
-    credit = Credit { note, entered: Stamp { user_id: tx.user_id, at: tx.now } }
+    credit = Credit { note, entered: (old db).stamp(tx) }
     only_order_changed(
       old db,
       db,
@@ -122,7 +122,7 @@ pub data CreditId { invoice: InvoiceId, position: Int }
 export mutation void(edit db: State, edit tx: Tx, id: CreditId, reason: Reason) {
   // It voids just the credit that was asked for.
   claim if succeeds {
-    decision = Decision { stamp: Stamp { user_id: tx.user_id, at: tx.now }, reason }
+    decision = Decision { stamp: (old db).stamp(tx), reason }
     only_order_changed(old db, db, id.invoice.order, (was, now) => {
       voids_only_credit(was, now, id.invoice.position, id.position, decision)
     })

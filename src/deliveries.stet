@@ -57,11 +57,7 @@ export mutation record(
       and identical(
         now.deliveries,
         was.deliveries + [
-          Delivery {
-            receipt,
-            recorded: Stamp { user_id: tx.user_id, at: tx.now },
-            repeat_reason: added.repeat_reason,
-          },
+          Delivery { receipt, recorded: (old db).stamp(tx), repeat_reason: added.repeat_reason },
         ],
       )
   }
@@ -126,7 +122,7 @@ export mutation correct(
 ) {
   // It saves just what was typed, on just that delivery.
   claim if succeeds and (old db).order(seen.value.order) is some(was) {
-    decision = Decision { stamp: Stamp { user_id: tx.user_id, at: tx.now }, reason }
+    decision = Decision { stamp: (old db).stamp(tx), reason }
     only_deliveries_changed(old db, db, seen.value.order)
       and db.order(seen.value.order) is some(now)
       and is_corrected(was.deliveries, now.deliveries, seen.value.position, Correction {

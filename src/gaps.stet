@@ -38,7 +38,7 @@ pub data Gap { id: InvoiceId, net: Net }
 export mutation accept(edit db: State, edit tx: Tx, seen: Seen<Gap>, reason: Reason) {
   // It accepts the gap on just the invoice that was asked for, at the net figures that they saw.
   claim if succeeds {
-    decision = Decision { stamp: Stamp { user_id: tx.user_id, at: tx.now }, reason }
+    decision = Decision { stamp: (old db).stamp(tx), reason }
     only_order_changed(old db, db, seen.value.id.order, (was, now) => {
       accepts_only(was, now, seen.value.id.position, decision)
         and was.invoices.get(seen.value.id.position)?.matched() == seen.value.net
@@ -66,7 +66,7 @@ export mutation accept(edit db: State, edit tx: Tx, seen: Seen<Gap>, reason: Rea
 export mutation reject(edit db: State, edit tx: Tx, seen: Seen<Standing>, reason: Reason) {
   // It rejects just the invoice that was asked for, at the net figures that they saw.
   claim if succeeds {
-    decision = Decision { stamp: Stamp { user_id: tx.user_id, at: tx.now }, reason }
+    decision = Decision { stamp: (old db).stamp(tx), reason }
     only_order_changed(old db, db, seen.value.id.order, (was, now) => {
       ends_only(was, now, seen.value.id.position, :rejected(decision))
         and was.invoices.get(seen.value.id.position)?.matched() == seen.value.net

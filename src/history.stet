@@ -14,10 +14,11 @@ pub type Deed =
   | credited(invoice_number: Text, note: CreditNote)
   | voided_credit(invoice_number: Text, credit_number: Text)
 
-pub data Event { at: Moment, who: Text, deed: Deed, reason: Text }
+// `turn` and `at` are its stamp's.
+pub data Event { turn: Int, at: Moment, who: Text, deed: Deed, reason: Text }
 
 fn Event.new(db: State, stamp: Stamp, take deed: Deed, reason: Str = "") -> Event {
-  Event { at: stamp.at, who: db.name_of(stamp.user_id), deed, reason }
+  Event { turn: stamp.turn, at: stamp.at, who: db.name_of(stamp.user_id), deed, reason }
 }
 
 // The oldest comes first.
@@ -38,7 +39,7 @@ pub fn of_order(db: State, order: Order) -> List<Event> {
 
   for invoice in order.invoices { events.append(of_invoice(db, invoice)) }
 
-  events.sorted_by(event => event.at)
+  events.sorted_by(event => (event.turn, event.at))
 }
 
 pub fn of_invoice(db: State, invoice: Invoice) -> List<Event> {
@@ -69,7 +70,7 @@ pub fn of_invoice(db: State, invoice: Invoice) -> List<Event> {
   }
 
   events.append(of_credits(db, number, invoice.later_credits))
-  events.sorted_by(event => event.at)
+  events.sorted_by(event => (event.turn, event.at))
 }
 
 fn of_credits(db: State, invoice_number: Str, credits: [Credit]) -> List<Event> {

@@ -17,7 +17,7 @@ import ./order_rules_spec {
 }
 import ./records {
   Amendment, Bill, Correction, Credit, CreditNote, Decision, Delivery, Invoice, Order, Reason,
-  Receipt, Release, Restoring, Terms,
+  Receipt, Release, Restoring, Stamp, Terms,
 }
 import ./spelling
 
@@ -160,7 +160,7 @@ pub fn restore(
 ) {
   proved require actor.is_clerk
     and order.invoices.get(position)?.status is some(:voided(ending))
-    and are_one_deal(terms_just_before(order, ending.stamp.at), order.terms)
+    and are_one_deal(terms_just_before(order, ending.stamp), order.terms)
   claim if succeeds { follows_rules(old order, order, actor) }
   claim if succeeds {
     restores_only(old order, order, position, Decision { stamp: actor.stamp, reason })
@@ -175,10 +175,10 @@ pub fn restore(
   invoice.status = :open
 }
 
-pub fn check_same_deal(order: Order, voided_at: Moment) {
-  claim succeeds == are_one_deal(terms_just_before(order, voided_at), order.terms)
+pub fn check_same_deal(order: Order, voiding: Stamp) {
+  claim succeeds == are_one_deal(terms_just_before(order, voiding), order.terms)
 
-  term = changed_term(order.terms_before(voided_at), order.terms) else return
+  term = changed_term(order.terms_before(voiding), order.terms) else return
   fail calls.invalid(
     "The order's {term} has changed since this invoice was voided, so it can't be restored. If it's still owed, enter it again."
   )

@@ -294,7 +294,7 @@ pub fn restoring_keeps_the_deal(was: Order, now: Order) -> Bool {
   every at, invoice in was.invoices {
     match invoice.status {
       :voided(voiding) if is_restored(was, now, at) => {
-        (before, after) = (was.terms_before(voiding.stamp.at), now.terms)
+        (before, after) = (was.terms_before(voiding.stamp), now.terms)
         spelling.key_of(after.supplier) == spelling.key_of(before.supplier)
           and spelling.key_of(after.item) == spelling.key_of(before.item)
           and after.line.has_same_unit_price(before.line)

@@ -7,7 +7,7 @@ import ./matching_spec {
   unpaid_before, unpaid_units,
 }
 import ./order_rules { Actor }
-import ./records { Credit, Decision, Delivery, Draw, Invoice, Order, Receipt, Status, Terms }
+import ./records { Credit, Decision, Delivery, Draw, Invoice, Order, Receipt, Stamp, Status, Terms }
 import ./spelling
 
 pub spec fn follows_rules(was: Order, now: Order, actor: Actor) -> Bool {
@@ -118,16 +118,17 @@ spec fn are_different_notes(one: Receipt, other: Receipt) -> Bool {
 pub spec fn restores_on_the_same_deal(was: Order, now: Order) -> Bool {
   every at, invoice in was.invoices {
     if invoice.status is :voided(voiding) and now.invoices.get(at)?.status is some(:open) {
-      are_one_deal(terms_just_before(was, voiding.stamp.at), now.terms)
+      are_one_deal(terms_just_before(was, voiding.stamp), now.terms)
     }
   }
 }
 
 // They're what the first edit since then replaced, or else what the order has now.
-pub spec fn terms_just_before(order: Order, moment: Moment) -> Terms {
+pub spec fn terms_just_before(order: Order, stamp: Stamp) -> Terms {
   opaque
 
-  first = order.amendments.first_where(it => it.stamp.at >= moment and it.change is :edited(_, _))
+  first =
+    order.amendments.first_where(it => it.stamp.is_since(stamp) and it.change is :edited(_, _))
   if first?.change is some(:edited(was, _)) { was } else { order.terms }
 }
 
@@ -337,12 +338,12 @@ pub proof fn restoring_moves_no_gap(was: Order, now: Order, actor: Actor, positi
       invoice.accepted_gap == before.accepted_gap
         and invoice.matched() == before.matched()
         and price_gap(now.terms.line, invoice.matched())
-          == price_gap(terms_just_before(was, voiding.stamp.at).line, before.matched())
+          == price_gap(terms_just_before(was, voiding.stamp).line, before.matched())
     }
 
   if before.status is :voided(voiding) and now.invoices[position].status is :open {
     one_unit_price_gives_one_gap(
-      terms_just_before(was, voiding.stamp.at).line,
+      terms_just_before(was, voiding.stamp).line,
       now.terms.line,
       before.matched(),
     )

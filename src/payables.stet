@@ -129,7 +129,7 @@ fn check_not_entered(db: State, supplier: Str, bill: Bill) {
 export mutation void(edit db: State, edit tx: Tx, id: InvoiceId, reason: Reason) {
   // It voids just the invoice that was asked for.
   claim if succeeds {
-    decision = Decision { stamp: Stamp { user_id: tx.user_id, at: tx.now }, reason }
+    decision = Decision { stamp: (old db).stamp(tx), reason }
     only_order_changed(old db, db, id.order, (was, now) => {
       ends_only(was, now, id.position, :voided(decision))
     })
@@ -161,7 +161,7 @@ export query repeats_on_restoring(
     viewer,
     order.terms.supplier,
     invoice.bill,
-    since: voided_at(db, invoice),
+    since: voiding_of(db, invoice),
   )
 }
 
@@ -178,7 +178,7 @@ export mutation restore(
   // It restores just the invoice that was asked for, from the voiding that they saw.
   spec asked = seen.value.id
   claim if succeeds {
-    decision = Decision { stamp: Stamp { user_id: tx.user_id, at: tx.now }, reason }
+    decision = Decision { stamp: (old db).stamp(tx), reason }
     only_order_changed(old db, db, asked.order, (was, now) => {
       restores_only(was, now, asked.position, decision)
         and was.invoices.get(asked.position)?.restorings.size == seen.value.times_restored
@@ -192,14 +192,14 @@ export mutation restore(
       and voided.status is :voided(voiding)
       and db.order(asked.order)?.invoices.get(asked.position)?.restorings.last() is some(added)
       and is_explained(added.repeat_reason, repeat_reason, warned_of, other => {
-        may_repeat_invoice(old db, was.terms.supplier, voided.bill, voiding.stamp.at, other)
+        may_repeat_invoice(old db, was.terms.supplier, voided.bill, voiding.stamp, other)
       })
   }
 
   id = seen.value.id
   var order = access.order_to_change(db, tx, :handle_invoices, id.order)
   invoice = billing.invoice_at(order, id.position)
-  since = voided_at(db, invoice)
+  since = voiding_of(db, invoice)
   seen.check_unchanged(
     Voided { id, times_restored: invoice.restorings.size },
     message: "This invoice has been restored and voided again since. Close this, and see why in its history.",
@@ -222,9 +222,9 @@ export mutation restore(
 }
 
 // Refuses if the invoice isn't voided.
-fn voided_at(db: State, invoice: Invoice) -> Moment {
+fn voiding_of(db: State, invoice: Invoice) -> Stamp {
   (done, stamp) = match invoice.status {
-    :voided(voiding) => return voiding.stamp.at
+    :voided(voiding) => return voiding.stamp
     :open => fail calls.invalid("Invoice {invoice.bill.number} is already open.")
     :released(release) => ("released", release.stamp)
     :rejected(decision) => ("rejected", decision.stamp)

@@ -23,8 +23,21 @@ pub type Reason = Text
   where not unicode.trim(it).is_empty() and it.char_count() <= 500,
     "Give a reason, in up to 500 characters."
 
-// Who did something, and when.
-pub data Stamp { user_id: Text, at: Moment }
+// Who did something, and when. `at` is what the clock said, which may since have been set back, so
+// `turn` numbers the changes as they're saved. It's 0 in those from before there were turns.
+pub data Stamp { user_id: Text, at: Moment, turn: Int = 0 }
+
+// Sorting by this puts stamps in the order that they were saved.
+pub fn Stamp.place(self) -> (Int, Moment) { (@turn, @at) }
+
+// Two old stamps with one time may have been saved in either order, and each counts as the later.
+pub fn Stamp.is_since(self, other: Stamp) -> Bool {
+  // Between two turns, no clock has a say.
+  claim result == if @turn == other.turn { @at >= other.at } else { @turn > other.turn }
+
+  @place() >= other.place()
+}
+
 pub data Decision { stamp: Stamp, reason: Reason }
 
 // ## Deliveries
@@ -201,15 +214,15 @@ pub fn Invoice.repeat_reason_count(self) -> Int {
   if @repeat_reason is none { on_restoring } else { on_restoring + 1 }
 }
 
-// When it was entered, or last restored.
-pub fn Invoice.opened_at(self) -> Moment {
+// The stamp of its entering, or of its latest restoring.
+pub fn Invoice.opened(self) -> Stamp {
   claim if @restorings.is_empty() {
-    result == @entered.at
+    result == @entered
   } else {
-    result == @restorings[@restorings.size - 1].decision.stamp.at
+    result == @restorings[@restorings.size - 1].decision.stamp
   }
 
-  @restorings.last()?.decision.stamp.at else @entered.at
+  @restorings.last()?.decision.stamp else @entered
 }
 
 // ## Orders
@@ -250,12 +263,12 @@ pub fn Order.is_in_use(self) -> Bool {
   @delivered_units() > 0 or @invoices.any(invoice => invoice.status is not :voided(_))
 }
 
-// Its terms as they were just before this moment.
-pub fn Order.terms_before(self, moment: Moment) -> Terms {
-  claim result == terms_just_before(self, moment)
+// Its terms as they were just before the change that has this stamp.
+pub fn Order.terms_before(self, stamp: Stamp) -> Terms {
+  claim result == terms_just_before(self, stamp)
 
   for amendment in @amendments {
-    if amendment.stamp.at >= moment and amendment.change is :edited(was, _) { return was }
+    if amendment.stamp.is_since(stamp) and amendment.change is :edited(was, _) { return was }
   }
 
   @terms

@@ -4,7 +4,7 @@ import ../share/packs { line, Price }
 
 const day = time.date(Moment.epoch())
 
-pub fn stamp(user_id: Str) -> Stamp { Stamp { user_id, at: Moment.epoch() } }
+pub fn stamp(user_id: Str) -> Stamp { Stamp { user_id, at: Moment.epoch(), turn: 1 } }
 pub fn decision(user_id: Str) -> Decision { Decision { stamp: stamp(user_id), reason: "Agreed" } }
 
 pub fn order_of(units: Int, buyer: Str = "bea") -> Order {
@@ -68,4 +68,25 @@ test "an invoice's net figures leave out its voided credits, and its match those
   invoice.later_credits.push(credit_of(0, 6.50))
   expect invoice.matched() == Net { units: 7, total: 6.50, is_credited: true }
   expect invoice.net_total() == 0
+}
+
+fn old_stamp(minutes: Int) -> Stamp { Stamp { user_id: "bea", at: Moment.epoch() + 1m * minutes } }
+
+test "an old edit is since an old voiding by its time, and a new edit whatever its time" {
+  var order = order_of(20)
+  was = copy order.terms
+  order.terms.supplier = "Birch"
+  for (edited, supplier) in [
+    (old_stamp(9), "Birch"),
+    (old_stamp(10), "Acme"),
+    (old_stamp(11), "Acme"),
+    (Stamp { ..old_stamp(0), turn: 1 }, "Acme"),
+  ] {
+    order.amendments = [Amendment { stamp: edited, change: :edited(was, order.terms) }]
+    expect order.terms_before(old_stamp(10)).supplier == supplier
+  }
+
+  // Nor is an old edit ever since a new voiding.
+  order.amendments[0].stamp = old_stamp(10)
+  expect order.terms_before(Stamp { ..old_stamp(0), turn: 1 }).supplier == "Birch"
 }

@@ -32,16 +32,16 @@ data Entry {
   credit_notes: Text,
 }
 
-// They're in time order, so what's new since the last download is at the end.
+// They're in the order saved, so what's new since the last download is at the end.
 export query as_csv(user: User, db: State) -> Text {
   viewer = access.money_viewer(db, user)
-  var rows = List<(Moment, List<Text>)>()
+  var rows = List<(Stamp, List<Text>)>()
   for number in db.orders.all().keys() {
     order = viewer.order(db, number)
     for invoice in order.invoices {
       :released(release) = invoice.status else continue
       for entry in entries(order, invoice, release) {
-        rows.push((entry.stamp.at, cells(db, order, invoice, entry)))
+        rows.push((entry.stamp, cells(db, order, invoice, entry)))
       }
     }
   }
@@ -51,7 +51,7 @@ export query as_csv(user: User, db: State) -> Text {
     :codes,
   ])
   sheet.write_row(headings)
-  for (_, row) in rows.sorted_by(it => it.0) { sheet.write_row(row) }
+  for (_, row) in rows.sorted_by(it => it.0.place()) { sheet.write_row(row) }
 
   // Without this mark, Excel garbles accented letters.
   "\u{feff}{sheet.take_text()}"

@@ -8,7 +8,7 @@ import ./access { Viewer }
 import ./billing { InvoiceId }
 import ./blanks
 import ./goods { DeliveryRow, OrderLabel }
-import ./records { Bill, Order, Reason }
+import ./records { Bill, Order, Reason, Stamp }
 import ./repeats_spec { is_explained, is_like_invoice, may_repeat_delivery, may_repeat_invoice }
 import ./spelling
 import ./state { State }
@@ -43,22 +43,25 @@ const most_shown = 10
 pub data Warning<Id, Paper> { newest: List<Paper>, all: List<Id> }
 
 // The newest come first, so that a second warning shows what has been entered since the first.
-fn newest_of<Paper: Copy + Owned>(papers: [Paper], saved_at: fn(Paper) -> Moment) -> List<Paper> {
-  var newest = papers.sorted_by(saved_at).reversed()
+fn newest_of<Paper: Copy + Owned, Place: Ordered>(
+  papers: [Paper],
+  place: fn(Paper) -> Place,
+) -> List<Paper> {
+  var newest = papers.sorted_by(place).reversed()
   newest.truncate(most_shown)
   newest
 }
 
 // ## Invoices
-// For one that's being restored, `since` is when it was voided. Those that have stood for longer
-// stood beside it, and so were compared with it then.
+// For one that's being restored, `since` is the stamp of its voiding. Those that have stood for
+// longer stood beside it, and so were compared with it then.
 
 pub data EarlierInvoice {
   id: InvoiceId,
   number: Text,
   supplier: Text,
   total: Money,
-  entered_at: Moment,  // or restored
+  opened: (Int, Moment),  // the place of its entering, or of its latest restoring
 }
 
 pub EarlierInvoice is fields.Fields
@@ -68,10 +71,10 @@ pub fn invoice_warning(
   viewer: Viewer,
   supplier: Str,
   bill: Bill,
-  since: Moment? = none,
+  since: Stamp? = none,
 ) -> Warning<InvoiceId, EarlierInvoice> {
   earlier = earlier_invoices(db, viewer, supplier, bill, since)
-  Warning { newest: newest_of(earlier, it => it.entered_at), all: earlier.map(it => it.id) }
+  Warning { newest: newest_of(earlier, it => it.opened), all: earlier.map(it => it.id) }
 }
 
 pub fn invoice_reason(
@@ -81,7 +84,7 @@ pub fn invoice_reason(
   bill: Bill,
   reason: Reason?,
   warned_of: [InvoiceId],
-  since: Moment? = none,
+  since: Stamp? = none,
   field: Str = "reason",
 ) -> Reason? {
   claim if succeeds {
@@ -101,7 +104,7 @@ fn earlier_invoices(
   viewer: Viewer,
   supplier: Str,
   bill: Bill,
-  since: Moment?,
+  since: Stamp?,
 ) -> List<EarlierInvoice> {
   claim if succeeds {
     every id: InvoiceId {
@@ -128,7 +131,7 @@ fn invoices_like(
   order: Order,
   supplier: Str,
   bill: Bill,
-  since: Moment?,
+  since: Stamp?,
 ) -> List<EarlierInvoice> {
   claim every id: InvoiceId {
     (any it in result { it.id == id })
@@ -140,7 +143,7 @@ fn invoices_like(
   var found = List<EarlierInvoice>()
   for position, invoice in order.invoices {
     total = invoice.bill.line.total()
-    is_recent = since.map(moment => invoice.opened_at() >= moment) else true
+    is_recent = since.map(voiding => invoice.opened().is_since(voiding)) else true
     if invoice.stands()
         and is_recent
         and (is_same_supplier or total == bill.line.total())
@@ -150,7 +153,7 @@ fn invoices_like(
         number: invoice.bill.number,
         supplier: order.terms.supplier,
         total,
-        entered_at: invoice.opened_at(),
+        opened: invoice.opened().place(),
       })
     }
   }

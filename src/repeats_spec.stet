@@ -1,17 +1,17 @@
 // What makes a paper a possible repeat, for the claims. None of this is built or run.
 import ./billing { InvoiceId }
 import ./goods { OrderLabel }
-import ./records { Bill, Delivery, Invoice, Order, Reason }
+import ./records { Bill, Delivery, Invoice, Order, Reason, Stamp }
 import ./repeats { DeliveryId }
 import ./spelling { alike_key, key_of }
 import ./state { State }
 
-// `since` is when the invoice was voided, if it's being restored.
+// `since` is the stamp of the invoice's voiding, if it's being restored.
 pub spec fn may_repeat_invoice(
   db: State,
   supplier: Str,
   bill: Bill,
-  since: Moment?,
+  since: Stamp?,
   id: InvoiceId,
 ) -> Bool {
   opaque
@@ -24,11 +24,11 @@ pub spec fn is_like_invoice(
   position: Int,
   supplier: Str,
   bill: Bill,
-  since: Moment?,
+  since: Stamp?,
 ) -> Bool {
   order.invoices.get(position) is some(earlier)
     and earlier.status is (:open | :released(_))
-    and (if since is some(voided_at) { earlier.opened_at() >= voided_at })
+    and (if since is some(voiding) { earlier.opened().is_since(voiding) })
     and alike_key(earlier.bill.number) == alike_key(bill.number)
     and (key_of(order.terms.supplier) == key_of(supplier)
       or earlier.bill.line.total() == bill.line.total())

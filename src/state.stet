@@ -24,7 +24,13 @@ pub type State {
 
   // By number. An order has prices and invoices, so only access.stet can look inside one.
   pub orders: store.Table<Int, Private<Order>, store.InMemory, OrderIndexes> = store.Table(),
+
+  // The turn of the next change to an order, for its stamps.
+  pub readonly next_turn: Turn = 1,
 }
+
+// Each comes after the stamps that have no turn, which count as 0.
+pub type Turn = Int where it >= 1
 
 // `is_active` lets the desks skip the orders that need nothing more, which in time are nearly all.
 // `invoice` isn't unique, or the server wouldn't start once two saved spellings came to count as
@@ -201,10 +207,21 @@ pub State is saved_state.Stored {
   keeps_jobs = true
   staff_role = Role.admin.rank()  // The lowest rank for an export that takes `Staff`.
 
+  // This is part of every change, so no mutation can leave its turn for another to share.
+  fn add_to_change(before: State, edit after: State, edit _tx: saved_state.Tx) {
+    spec turn = (old after).next_turn
+    claim after.next_turn >= turn
+    claim every number: Int {
+      identical(after.orders.row(number), before.orders.row(number)) or after.next_turn > turn
+    }
+
+    if not after.orders.all_changes(before.orders, (_, _, _) => false) { after.next_turn += 1 }
+  }
+
   // This runs after every change, whichever mutation made it. If a rule is broken, nothing is
   // saved.
   fn rules(before: State, after: State, edit tx: saved_state.Tx) {
-    State { names, jobs, orders } = after
+    State { names, jobs, orders, next_turn: _ } = after
     is_admin = roles.is_admin(tx.role)
 
     only_own_name = names.all_changes(before.names, (member_id, _, _) => member_id == tx.user_id)
@@ -377,10 +394,24 @@ pub State is saved_state.Stored {
   }
 }
 
+// What this change signs its work with.
+pub fn State.stamp(self, tx: saved_state.Tx) -> Stamp {
+  claim result.user_id == tx.user_id and result.at == tx.now and result.turn == @next_turn
+
+  // It comes after whatever was saved before it, with a turn or without, at any time at all.
+  claim every earlier: Stamp {
+    if earlier.turn == 0 or earlier.turn < @next_turn {
+      result.is_since(earlier) and not earlier.is_since(result)
+    }
+  }
+
+  Stamp { user_id: tx.user_id, at: tx.now, turn: @next_turn }
+}
+
 pub fn State.actor(self, tx: saved_state.Tx) -> Actor {
   // The rules and the code share this too. It's the caller, with just the jobs that they were
   // given.
-  claim result.stamp.user_id == tx.user_id and result.stamp.at == tx.now
+  claim result.stamp == @stamp(tx)
   spec given = @jobs.row(tx.user_id) else []
   claim result.is_buyer == given.has(:buyer)
   claim result.is_warehouse == given.has(:warehouse)
@@ -388,7 +419,7 @@ pub fn State.actor(self, tx: saved_state.Tx) -> Actor {
 
   id = tx.user_id
   Actor {
-    stamp: Stamp { user_id: id, at: tx.now },
+    stamp: @stamp(tx),
     is_buyer: @has_job(id, :buyer),
     is_warehouse: @has_job(id, :warehouse),
     is_clerk: @has_job(id, :clerk),
@@ -440,7 +471,7 @@ fn restored_repeats_have_reasons(after: State, reader: Reader, was: Order, now: 
       other = after.orders.get(number)?.read(reader) else return false
       for position, it in other.invoices {
         if (number != now.number or position != at)
-            and it.opened_at() >= restoring.voiding.stamp.at
+            and it.opened().is_since(restoring.voiding.stamp)
             and order_rules.may_repeat_one_of(
               other.invoices[position..position + 1],
               other.terms.supplier,

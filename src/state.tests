@@ -658,14 +658,14 @@ test "an invoice is restored only on the deal that it was voided on" {
 
 test "an invoice is restored as a possible repeat only with a reason" {
   rule = "a possible repeat of an invoice has a reason"
-  (number, long_ago) = (each(1, 2), Stamp { user_id: "cal", at: Moment.epoch() - 1s })
+  (number, earlier_turn) = (each(1, 2), Stamp { user_id: "cal", at: Moment.epoch() + 1h })
   var alike = invoice_of(1, number: "A 2")
   expect restoring_beside(alike, number) == rule
   expect restoring_beside(alike, number, reason: "Second shipment") == ""
   expect restoring_beside(alike, number, reason: unseen)
     == "no name, number or reason is left blank"
 
-  alike.entered = long_ago
+  alike.entered = earlier_turn
   expect restoring_beside(alike, number) == ""
   alike.status = :voided(decision("cal"))
   restore(edit alike)
