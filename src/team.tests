@@ -101,6 +101,8 @@ pub fn Team.seen(self, id: InvoiceId) -> Seen<Standing> {
 
 pub fn Team.gap(self, id: InvoiceId) -> Seen<Gap> { Seen.of(Gap { id, net: @invoice(id).matched }) }
 
+pub fn Team.reject(self, id: InvoiceId) { @buyer.send(Server.gaps.reject(@seen(id), "Too dear")) }
+
 // How many possible-repeat reasons a confirmation of this row gives.
 pub fn reasons_of(invoice: InvoiceRow) -> Int {
   invoice.restored_repeats.size + if invoice.repeat is none { 0 } else { 1 }
