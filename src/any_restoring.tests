@@ -1,5 +1,6 @@
-// Invoices are entered, voided and restored at random, while the clock jumps about. What's expected
-// of each restoring is worked out from the order of the moves, and from no time at all.
+// Invoices are entered, voided, rejected and restored at random, while the clock jumps about.
+// What's expected of each restoring is worked out from the order of the moves, and from no time at
+// all.
 import calls { Edit }
 import server/scenarios { move_clock }
 import ../share/packs { line }
@@ -22,9 +23,14 @@ table Number | typed: Str {
 }
 
 // A place counts back from the newest of the invoices that the move could be made on.
-type Move = enter(Supplier, Number) | void(Place) | restore(Place) | switch_deal(Place)
+type Move =
+  | enter(Supplier, Number)
+  | void(Place)
+  | reject(Place)
+  | restore(Place)
+  | switch_deal(Place)
 
-type Fate = open | voided
+type Fate = open | voided | rejected
 
 // Each invoice has an order to itself, whose deal can change while it's voided.
 data Paper {
@@ -51,8 +57,11 @@ fn pick(papers: [Paper], fate: Fate, place: Place) -> Int? {
 
 // Returns whether it was restored.
 fn try_restoring(team: Team, papers: [Paper], paper: Paper) -> Bool {
+  later = papers.filter(it => it.since > paper.since and it.is_like(paper))
   refusal = if paper.is_on_another_deal {
     "has changed since this invoice was voided"
+  } else if later.first_where(it => it.fate is :rejected) is some(rejected) {
+    "Bea rejected invoice {rejected.number.typed}, on PO-{rejected.id.order}"
   } else if is_taken(papers, paper.supplier, paper.number) {
     "has been entered again"
   } else {
@@ -64,7 +73,7 @@ fn try_restoring(team: Team, papers: [Paper], paper: Paper) -> Bool {
     return false
   }
 
-  repeats = papers.filter(it => it.fate is :open and it.since > paper.since and it.is_like(paper))
+  repeats = later.filter(it => it.fate is :open)
   warning = team.clerk.send(Server.payables.repeats_on_restoring(paper.id))
   expect warning.all == repeats.map(it => it.id)
   if not repeats.is_empty() {
@@ -89,6 +98,11 @@ fn make(team: Team, edit papers: List<Paper>, turn: Int, move: Move) {
       at = pick(papers, :open, place) else return
       team.void(papers[at].id)
       papers[at] = Paper { ..papers[at], fate: :voided, since: turn }
+    }
+    :reject(place) => {
+      at = pick(papers, :open, place) else return
+      team.reject(papers[at].id)
+      papers[at] = Paper { ..papers[at], fate: :rejected, since: turn }
     }
     :restore(place) => {
       at = pick(papers, :voided, place) else return

@@ -15,7 +15,7 @@ import ./order_changes
 import ./order_rules_spec { ends_only, restores_only }
 import ./records { Bill, Decision, Invoice, numbers_of, Order, Reason, Stamp }
 import ./repeats { EarlierInvoice, Warning }
-import ./repeats_spec { is_explained, may_repeat_invoice }
+import ./repeats_spec { is_explained, is_later_rejection, may_repeat_invoice }
 import ./searches
 import ./state { paper_key, only_order_changed, State }
 
@@ -194,6 +194,16 @@ export mutation restore(
       and is_explained(added.repeat_reason, repeat_reason, warned_of, other => {
         may_repeat_invoice(old db, was.terms.supplier, voided.bill, voiding.stamp, other)
       })
+  }
+
+  // It never overrides a buyer's later rejection, on any order and whatever reason is given.
+  claim if succeeds {
+    (old db).order(asked.order) is some(was)
+      and was.invoices.get(asked.position) is some(voided)
+      and voided.status is :voided(voiding)
+      and every other: InvoiceId {
+        not is_later_rejection(old db, was.terms.supplier, voided.bill.number, voiding.stamp, other)
+      }
   }
 
   id = seen.value.id

@@ -34,6 +34,23 @@ pub spec fn is_like_invoice(
       or earlier.bill.line.total() == bill.line.total())
 }
 
+// Whether `id` is this supplier's, has this number or an alike one, and was rejected after the
+// voiding.
+pub spec fn is_later_rejection(
+  db: State,
+  supplier: Str,
+  number: Str,
+  voiding: Stamp,
+  id: InvoiceId,
+) -> Bool {
+  db.order(id.order) is some(order)
+    and key_of(order.terms.supplier) == key_of(supplier)
+    and order.invoices.get(id.position) is some(other)
+    and other.status is :rejected(rejection)
+    and rejection.stamp.is_since(voiding)
+    and alike_key(other.bill.number) == alike_key(number)
+}
+
 pub spec fn may_repeat_delivery(
   db: State,
   label: OrderLabel,
