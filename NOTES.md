@@ -31,6 +31,7 @@ An invoice's *net* units and total are what it bills, less its credits that have
 23. Only a voided invoice is restored, and only with a reason. Restoring changes no other invoice's record, and no row of the download.
 24. No invoice is released unless its confirmation gave its present net total, and every possible-repeat reason that it has, with who gave each. Otherwise that release is refused because the invoice has changed.
 25. A new row of the download always comes last.
+26. Restoring never overrides a buyer's later rejection, whatever the clock says. It's refused if, since the voiding, an invoice from the same supplier with the same or an alike number has been rejected, on any order.
 
 ## Other rules
 - Prices are in dollars and cents for one pack, from $0 to $1,000,000. A line has up to 1,000,000 packs of up to 10,000 units. There's no tax or freight.
@@ -90,5 +91,6 @@ An invoice's *net* units and total are what it bills, less its credits that have
 - It comes back with its credits and any accepted gap, and is matched afresh. A credit that was voided stays so, and whoever accepted a gap on it still can't release it.
 - Open invoices behind it may go short or over the order. Units that another invoice was released with stay there, so the restored one may be short or over the order itself.
 - The histories of an invoice and of its order show each voiding and each restoring, with who, when and why.
+- A refusal under rule 26 names the rejected invoice and the buyer who rejected it, and no reason gets round it. The invoice can still be entered again, and is then matched afresh.
 - A restoring is refused if the invoice has been restored and voided again since the screen showed it.
 - An invoice that's being restored is a possible repeat as a new one would be, but only of those that were entered or restored since its voiding. The clerk is warned in the same way, and gives a second reason. The invoice's page and its release step show each such reason, and who gave it.

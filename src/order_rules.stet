@@ -271,6 +271,15 @@ pub fn may_repeat_one_of(
   })
 }
 
+pub fn has_rejection_since(order: Order, voiding: Stamp, bill: Bill, supplier: Str) -> Bool {
+  number = spelling.alike_key(bill.number)
+  spelling.key_of(order.terms.supplier) == spelling.key_of(supplier) and order.invoices.any(it => {
+    it.status is :rejected(rejection)
+      and rejection.stamp.is_since(voiding)
+      and spelling.alike_key(it.bill.number) == number
+  })
+}
+
 pub fn closed_takes_no_deliveries(was: Order, now: Order) -> Bool {
   not was.is_closed or now.deliveries.size <= was.deliveries.size
 }

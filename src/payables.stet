@@ -4,7 +4,7 @@ import extra/data_table { Query }
 import server/backend { Tx, User }
 import ../share/names { named_order, order_name }
 import ../share/packs { Line }
-import ./access
+import ./access { Viewer }
 import ./billing { InvoiceId, InvoiceRow, Standing }
 import ./blanks
 import ./desks_spec { lists_open_invoices }
@@ -17,6 +17,7 @@ import ./records { Bill, Decision, Invoice, numbers_of, Order, Reason, Stamp }
 import ./repeats { EarlierInvoice, Warning }
 import ./repeats_spec { is_explained, is_later_rejection, may_repeat_invoice }
 import ./searches
+import ./spelling
 import ./state { paper_key, only_order_changed, State }
 
 export query open_invoices(user: User, db: State) -> List<InvoiceRow> {
@@ -216,10 +217,12 @@ export mutation restore(
   )
   blanks.check_reason(reason)
   order_changes.check_same_deal(order, since)
+  viewer = access.viewer(db, user)
+  check_not_rejected(db, viewer, order.terms.supplier, invoice.bill.number, since)
   check_numbers_are_free(db, order.terms.supplier, invoice)
   why_different = repeats.invoice_reason(
     db,
-    access.viewer(db, user),
+    viewer,
     order.terms.supplier,
     invoice.bill,
     repeat_reason,
@@ -243,6 +246,27 @@ fn voiding_of(db: State, invoice: Invoice) -> Stamp {
   fail calls.invalid(
     "{db.name_of(stamp.user_id)} has {done} invoice {invoice.bill.number}, and only a voided invoice can be restored."
   )
+}
+
+// It would come back with any acceptance that it had, though a buyer has turned it down since.
+fn check_not_rejected(db: State, viewer: Viewer, supplier: Str, number: Str, voiding: Stamp) {
+  claim if succeeds {
+    every id: InvoiceId { not is_later_rejection(db, supplier, number, voiding, id) }
+  }
+
+  for order_number in db.orders_with_alike_invoice(number) {
+    order = viewer.order(db, order_number)
+    if spelling.key_of(order.terms.supplier) != spelling.key_of(supplier) { continue }
+    for other in order.invoices {
+      if other.status is :rejected(rejection)
+          and rejection.stamp.is_since(voiding)
+          and spelling.alike_key(other.bill.number) == spelling.alike_key(number) {
+        fail calls.invalid(
+          "{db.name_of(rejection.stamp.user_id)} rejected invoice {other.bill.number}, on {order_name(order_number)}, after this one was voided, so it can't be restored. If it's still owed, enter it again."
+        )
+      }
+    }
+  }
 }
 
 // Voiding it freed its number and its credits', so any of those may have been entered again.

@@ -86,7 +86,9 @@ pub spec fn is_explained<Id: Equal>(
 // ## The indexes
 
 pub spec fn has_invoice(invoices: [Invoice], key: Text) -> Bool {
-  any invoice in invoices { invoice.stands() and alike_key(invoice.bill.number) == key }
+  any invoice in invoices {
+    invoice.status is not :voided(_) and alike_key(invoice.bill.number) == key
+  }
 }
 
 pub spec fn has_note(deliveries: [Delivery], key: Text) -> Bool {

@@ -218,7 +218,7 @@ test "an invoice can be voided and restored again, but not from a screen of the 
 
 // ## What has happened since the voiding
 
-test "an invoice that has been entered again isn't restored, unless that one has ended too" {
+test "an invoice that has been entered again isn't restored, unless that one is voided too" {
   play(() => {
     team = hired()
     id = team.invoice_a()
@@ -230,12 +230,13 @@ test "an invoice that has been entered again isn't restored, unless that one has
       "Invoice A from Acme has been entered again, on PO-{order}, so this one can't be restored."
     expect team.restore(id) fails e and e.message == why
 
-    if each(true, false) {
-      team.void(again)
-    } else {
-      team.buyer.send(Server.gaps.reject(team.seen(again), "Too dear"))
+    if each(false, true) {
+      team.reject(again)
+      expect team.restore(id) fails e and e.message.starts_with("Bea rejected invoice a,")
+      return
     }
 
+    team.void(again)
     team.restore(id)
     expect team.bill(order, "A", line(1, 1, 2.00)) fails e
       and e.message.ends_with("has already been entered, on PO-1001.")

@@ -34,7 +34,7 @@ pub type Turn = Int where it >= 1
 
 // `is_active` lets the desks skip the orders that need nothing more, which in time are nearly all.
 // `invoice` isn't unique, or the server wouldn't start once two saved spellings came to count as
-// one.
+// one. Only `alike_invoice` has rejected invoices too.
 pub data OrderIndexes {
   is_active: store.Index<Bool>,
   invoice: store.Index<(Text, Text)>,
@@ -83,9 +83,12 @@ pub OrderIndexes is store.Indexes<Int, Private<Order>> {
           == ((old @alike_invoice).has(key) or has_invoice(order.invoices[..done], key))
       }
 
+      if invoice.status is not :voided(_) {
+        @alike_invoice.add(spelling.alike_key(invoice.bill.number))
+      }
+
       if invoice.stands() {
         @invoice.add((supplier, spelling.key_of(invoice.bill.number)))
-        @alike_invoice.add(spelling.alike_key(invoice.bill.number))
         for credit in invoice.all_credits() {
           if credit.voided is none { @credit.add((supplier, spelling.key_of(credit.note.number))) }
         }
@@ -350,6 +353,14 @@ pub State is saved_state.Stored {
     )
     tx.guard_rule("a possible repeat of an invoice has a reason", invoices_explained)
 
+    respects_buyers = all_order_changes(
+      before,
+      after,
+      reader,
+      (was, now) => restorings_respect_rejections(after, reader, was, now),
+    )
+    tx.guard_rule("restoring doesn't override a later rejection", respects_buyers)
+
     deliveries_explained = all_order_changes(
       before,
       after,
@@ -480,6 +491,21 @@ fn restored_repeats_have_reasons(after: State, reader: Reader, was: Order, now: 
             ) {
           return false
         }
+      }
+    }
+  }
+
+  true
+}
+
+fn restorings_respect_rejections(after: State, reader: Reader, was: Order, now: Order) -> Bool {
+  for at, invoice in now.invoices {
+    if not order_rules.is_restored(was, now, at) { continue }
+    voiding = invoice.restorings.last()?.voiding.stamp else return false
+    for number in after.orders_with_alike_invoice(invoice.bill.number) {
+      other = after.orders.get(number)?.read(reader) else return false
+      if order_rules.has_rejection_since(other, voiding, invoice.bill, now.terms.supplier) {
+        return false
       }
     }
   }

@@ -671,3 +671,14 @@ test "an invoice is restored as a possible repeat only with a reason" {
   restore(edit alike)
   expect restoring_beside(alike, number) == rule
 }
+
+test "an invoice isn't restored once one with its number, or an alike one, has been rejected" {
+  (number, rejection) = (each(1, 2), decision("bea"))
+  rejected = Invoice { ..invoice_of(1, number: each("A-2", "A 2")), status: :rejected(rejection) }
+  expect restoring_beside(rejected, number, reason: "Second shipment")
+    == "restoring doesn't override a later rejection"
+
+  earlier = Decision { ..rejection, stamp: Stamp { user_id: "bea", at: Moment.epoch() + 1h } }
+  expect restoring_beside(Invoice { ..rejected, status: :rejected(earlier) }, number) == ""
+  expect restoring_beside(Invoice { ..invoice_of(1), status: rejected.status }, number) == ""
+}
