@@ -240,3 +240,37 @@ test "an invoice is released just if its confirmation gave its present total and
     for round in rounds { play_round(team, tab, round) }
   })
 }
+
+// ## A long confirmation
+
+// Whether the question, and the first five lines below it, show with nothing over them.
+fn shows_its_top(tab: BrowserTab) -> Bool {
+  (frame, question) = (tab.bounding_box(css("dialog")), tab.bounding_box(css("dialog h2")))
+  (detail, buttons) = (tab.bounding_box(css("dialog p")), tab.bounding_box(css(".confirm-buttons")))
+  0.0 <= frame.y <= question.y
+    and detail.y + min(detail.height, 110.0) <= min(buttons.y, frame.y + frame.height)
+}
+
+test "a long confirmation opens at its total and its possible repeat, on a phone too" {
+  set_time_limit(5m)
+  play(() => {
+    (team, four) = (hired(), line(4, 1, 2.00))
+    team.deliver(team.order(), "DN-1", 240)
+    team.release(team.bill(1001, "INV-7", four))
+    _ = team.bill_anyway(1001, "INV 7", four)
+    for number in 1..=20 {
+      team.credit(team.bill(1001, "A-{number}", four), "CN-{number}", 1, 2.00)
+    }
+
+    tab = team.clerk.open_tab("/payables")
+    tab.click(css("thead input"))
+    tab.resize(each(1280, 390), 800)
+    tab.click("Release selected")
+    expect shows_its_top(tab)
+    expect confirmation(tab).starts_with(
+      "Release 21 invoices for $128.00? Invoice INV 7 was a possible repeat. Cal gave this reason for entering it: “Second shipment” Invoice A-1 billed"
+    )
+    tab.click("Release for payment")
+    expect tab.is_visible("21 invoices released")
+  })
+}
