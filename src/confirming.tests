@@ -274,3 +274,44 @@ test "a long confirmation opens at its total and its possible repeat, on a phone
     expect tab.is_visible("21 invoices released")
   })
 }
+
+fn is_in_reach(tab: BrowserTab, button: Str) -> Bool {
+  (frame, box) = (tab.bounding_box(css("dialog")), tab.bounding_box(button))
+  tab.is_focused(button) and frame.y <= box.y and box.y + box.height <= frame.y + frame.height
+}
+
+test "each way to release opens at its top in any window, and can be read to its end and answered" {
+  set_time_limit(5m)
+  play(() => {
+    team = hired()
+    id = half_billed(team)
+    for dots in 1..=each(1, 6) {
+      team.void(id)
+      _ = team.bill_anyway(1001, "INV{".".repeat(dots)}7", line(1, 1, 9.00))
+      team.restore_anyway(id, "Two trucks came. ".repeat(29))
+    }
+
+    for (address, button) in [
+      ("/payables", "Release selected"),
+      ("/payables", "Release INV-7"),
+      ("/invoices/1001/0", "Release INV-7"),
+    ] {
+      tab = team.clerk.open_tab(address)
+      if address == "/payables" { tab.click("Select INV-7") }
+      for (width, height) in [(1280, 800), (390, 800), (320, 480), (800, 360)] {
+        tab.resize(width, height)
+        tab.click(button)
+        expect shows_its_top(tab) and is_in_reach(tab, "Cancel")
+
+        tab.scroll_by(css("dialog"), 0.0, 100_000.0)
+        detail = tab.bounding_box(css("dialog p"))
+        expect detail.y + detail.height <= tab.bounding_box(css(".confirm-buttons")).y
+        tab.press("tab")
+        expect is_in_reach(tab, "Release for payment")
+        tab.press("escape")
+      }
+
+      tab.close()
+    }
+  })
+}
