@@ -39,6 +39,7 @@ An invoice's *net* units and total are what it bills, less its credits that have
 - A buyer gives a reason for accepting a gap, and accepts it for that invoice alone.
 - An acceptance, a rejection or a release is refused if the screen showed other net figures.
 - A release's confirmation gives its invoice, or the ticked ones, as the screen shows them when the button is pressed. One that changes after that is refused by itself, and the rest are released.
+- However long it is, and on a phone too, a confirmation opens showing its question and total, with the possible repeats next and the credits after those. Its buttons stay in sight while it scrolls.
 - Any buyer may settle any gap and change any order, so that work doesn't wait for someone's holiday.
 - More may be delivered than was ordered. The surplus pays for nothing unless a buyer raises the order.
 - An invoice for more than is left of the order goes to a buyer, who raises the order or rejects the invoice. The warehouse isn't asked for those units.

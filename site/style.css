@@ -24,6 +24,10 @@ fieldset[name=code] { display: contents }
 .badges { display: flex; flex-wrap: wrap; gap: .25rem }
 /* These quote people's reasons, which may have a long link in them. */
 .alert, dialog p, .reason { white-space: pre-line; overflow-wrap: anywhere }
+/* A question opens with the focus on a button, and would scroll to its end if that were out of sight. */
+dialog.confirm { padding-block-end: 0; container-type: scroll-state }
+.confirm-buttons { position: sticky; inset-block-end: 0; margin: 0; padding-block: .5rem 1.5rem; background: inherit }
+@container scroll-state(scrollable: bottom) { .confirm-buttons { box-shadow: 0 -.5rem .5rem -.5rem color-mix(in srgb, var(--muted-foreground), transparent) } }
 .form-dialog { width: 34rem }
 .form-dialog > hgroup { margin-block-end: 1.25rem }
 .side-by-side { display: grid; grid-auto-flow: column; grid-auto-columns: minmax(0, 1fr); gap: .75rem; align-items: start }
