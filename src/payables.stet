@@ -254,7 +254,12 @@ fn check_not_rejected(db: State, viewer: Viewer, supplier: Str, number: Str, voi
     every id: InvoiceId { not is_later_rejection(db, supplier, number, voiding, id) }
   }
 
-  for order_number in db.orders_with_alike_invoice(number) {
+  orders = db.orders_with_alike_invoice(number)
+  for done, order_number in orders {
+    invariant every id: InvoiceId {
+      not (orders[..done].has(id.order) and is_later_rejection(db, supplier, number, voiding, id))
+    }
+
     order = viewer.order(db, order_number)
     if spelling.key_of(order.terms.supplier) != spelling.key_of(supplier) { continue }
     for other in order.invoices {

@@ -4,8 +4,8 @@ import ../share/packs { Line }
 import ./desks_spec { is_summary_of, needs_work }
 import ./goods { OrderSummary }
 import ./matching_spec {
-  all_units_short, all_unpaid_units, left_on_order, net_units, units_ahead, units_paid,
-  units_released, unpaid_units,
+  all_units_short, all_unpaid_units, left_on_order, net_units, units_ahead, units_delivered,
+  units_paid, units_released, unpaid_units,
 }
 import ./records { Order, Terms }
 import ./state { is_ascending, only_deliveries_changed, State }
@@ -20,9 +20,24 @@ pub spec fn look_alike(one: Order, other: Order) -> Bool {
     and one.terms.line.packs == other.terms.line.packs
     and one.terms.due_on == other.terms.due_on
     and one.is_closed == other.is_closed
-    and identical(one.deliveries, other.deliveries)
+    and have_same_deliveries(one, other)
     and every at: Int { units_paid(one, at) == units_paid(other, at) }
     and all_units_short(one) == all_units_short(other)
+}
+
+// Their turns may differ, since those count the changes to invoices too.
+pub spec fn have_same_deliveries(one: Order, other: Order) -> Bool {
+  claim if result { units_delivered(one) == units_delivered(other) }
+
+  one.deliveries.size == other.deliveries.size and every at, delivery in one.deliveries {
+    twin = other.deliveries[at]
+    delivery.receipt == twin.receipt
+      and delivery.recorded.user_id == twin.recorded.user_id
+      and delivery.recorded.at == twin.recorded.at
+      and delivery.repeat_reason == twin.repeat_reason
+      and delivery.units() == twin.units()
+      and delivery.corrections.last()?.decision.reason == twin.corrections.last()?.decision.reason
+  }
 }
 
 // The proofs would pass with nothing kept secret if `look_alike` asked for too much. So this shows
@@ -183,7 +198,9 @@ pub proof fn same_deliveries_keep_secrets(
   require differ_only_in_secrets(was, twin_was)
   require only_deliveries_changed(was, now, number)
     and only_deliveries_changed(twin_was, twin_now, number)
-  require identical(now.order(number)?.deliveries, twin_now.order(number)?.deliveries)
+  require now.order(number) is some(one)
+    and twin_now.order(number) is some(other)
+    and have_same_deliveries(one, other)
 
   claim stays_secret(was, twin_was, now, twin_now)
 

@@ -212,12 +212,6 @@ pub State is saved_state.Stored {
 
   // This is part of every change, so no mutation can leave its turn for another to share.
   fn add_to_change(before: State, edit after: State, edit _tx: saved_state.Tx) {
-    spec turn = (old after).next_turn
-    claim after.next_turn >= turn
-    claim every number: Int {
-      identical(after.orders.row(number), before.orders.row(number)) or after.next_turn > turn
-    }
-
     if not after.orders.all_changes(before.orders, (_, _, _) => false) { after.next_turn += 1 }
   }
 
@@ -326,6 +320,7 @@ pub State is saved_state.Stored {
     // `stet prove` shows that, for any that's added later too.
     if not tx.skips_proof {
       proved require orders_follow_rules(before, after, reader, actor)
+      proved require uses_up_its_turn(before, after)
     }
 
     // That proof leaves these out.
@@ -554,5 +549,13 @@ spec fn orders_follow_rules(before: State, after: State, reader: Reader, actor: 
         } else {
           now.number == number and is_newly_placed(now, actor)
         })
+  }
+}
+
+// So whatever a later change stamps comes after all that this one did.
+spec fn uses_up_its_turn(before: State, after: State) -> Bool {
+  after.next_turn >= before.next_turn and every number: Int {
+    identical(before.orders.row(number), after.orders.row(number))
+      or after.next_turn > before.next_turn
   }
 }
