@@ -87,6 +87,15 @@ def restore_the_longest_repeat(admin):
     seen = {"id": ids[0], "times_restored": 0}
     timed(admin, "payables/restore", seen=seen, reason=reason, repeat_reason=reason, warned_of=warning["all"])
 
+    # A rejection is found behind all of those.
+    admin.call("payables/void", id=ids[0], reason=reason)
+    goods = {"supplier": f"{name}0", "item": name}
+    order = admin.call("orders/place", terms={**goods, "line": line(1, 1, 1), "due_on": DATE})
+    copy = admin.call("payables/enter", seen={"number": order, **goods}, bill=bill, reason=reason, warned_of=ids)
+    admin.call("gaps/reject", seen=standing(admin.call("invoices/one", id=copy)["invoice"]), reason=reason)
+    seen = {"id": ids[0], "times_restored": 1}
+    assert f"rejected invoice {number}, on PO-{order}" in admin.refusal("payables/restore", seen=seen, reason=reason)
+
 
 def credit_the_largest_invoice(admin, clerk):
     """Gives it many credits with the longest text, before and after its release, and many voidings."""
