@@ -272,11 +272,11 @@ pub fn may_repeat_one_of(
 }
 
 pub fn has_rejection_since(order: Order, voiding: Stamp, bill: Bill, supplier: Str) -> Bool {
-  number = spelling.alike_key(bill.number)
-  spelling.key_of(order.terms.supplier) == spelling.key_of(supplier) and order.invoices.any(it => {
+  order.invoices.any(it => {
     it.status is :rejected(rejection)
       and rejection.stamp.is_since(voiding)
-      and spelling.alike_key(it.bill.number) == number
+      and spelling.key_of(order.terms.supplier) == spelling.key_of(supplier)
+      and spelling.alike_key(it.bill.number) == spelling.alike_key(bill.number)
   })
 }
 

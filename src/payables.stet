@@ -261,15 +261,19 @@ fn check_not_rejected(db: State, viewer: Viewer, supplier: Str, number: Str, voi
     }
 
     order = viewer.order(db, order_number)
-    if spelling.key_of(order.terms.supplier) != spelling.key_of(supplier) { continue }
     for other in order.invoices {
       if other.status is :rejected(rejection)
           and rejection.stamp.is_since(voiding)
+          and spelling.key_of(order.terms.supplier) == spelling.key_of(supplier)
           and spelling.alike_key(other.bill.number) == spelling.alike_key(number) {
         fail calls.invalid(
           "{db.name_of(rejection.stamp.user_id)} rejected invoice {other.bill.number}, on {order_name(order_number)}, after this one was voided, so it can't be restored. If it's still owed, enter it again."
         )
       }
+    }
+
+    prove every id: InvoiceId {
+      id.order != order_number or not is_later_rejection(db, supplier, number, voiding, id)
     }
   }
 }
