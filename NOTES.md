@@ -1,7 +1,7 @@
 # Notes
 
 ## Open questions
-- Should an invoice be restorable after a buyer has given its order another supplier, item or unit price? Rule 15 allows that change while the invoice is voided. Restoring is then refused, since the invoice would come back as another supplier's, for other goods, or with an acceptance of a gap that nobody saw. It can be entered again, or the buyer can change the order back.
+None.
 
 ## Rules that always hold
 An invoice's *net* units and total are what it bills, less its credits that haven't been voided. It's matched, paid and counted against its order on those.
@@ -44,7 +44,7 @@ An invoice's *net* units and total are what it bills, less its credits that have
 - More may be delivered than was ordered. The surplus pays for nothing unless a buyer raises the order.
 - An invoice for more than is left of the order goes to a buyer, who raises the order or rejects the invoice. The warehouse isn't asked for those units.
 - A buyer can reject only an invoice that's waiting for a buyer. A clerk can void any that's still open. Both give a reason, and a corrected invoice joins the back of the queue.
-- Two suppliers' names, or two invoices', notes' or credits' numbers, are the same if they differ only in capitals, invisible marks, ligatures, wide or raised letters, the kind of dash or apostrophe, or the kind and length of a space.
+- Two suppliers' names, or two invoices', notes' or credits' numbers, are the same if they differ only in capitals, invisible marks, ligatures, wide or raised letters, the kind of dash or apostrophe, or the kind and length of a space. A few rare dashes and apostrophes, such as U+2043 and U+201B, do make two differ.
 - Two numbers are alike if they're the same in that way once everything but their letters and digits is left out. An accent is part of its letter, a sign such as № counts as the letters that it's made of, and all numbers with no letter or digit are alike.
 - A new invoice is a possible repeat of an open or released one, on any order, if their numbers are alike and they have the same supplier or the same billed total, which is the one that the warning shows.
 - A new delivery is a possible repeat of one whose note's number is alike, on any order with the same supplier and item, including its own. Items are compared as suppliers' names are. Deliveries corrected to 0 don't count.
@@ -56,10 +56,10 @@ An invoice's *net* units and total are what it bills, less its credits that have
 - A clerk who searches for an order by its number is offered that order first.
 - Only the first 1,000 bytes of a search count.
 - An invoice that covers several orders is entered once for each, as 881/1 and 881/2.
-- A delivery can't be dated in the future. An order or an invoice may be due on a day that has passed, and then shows as late.
+- A delivery may be dated any day that has begun somewhere on earth, which may be the warehouse's tomorrow, but none later. An order or an invoice may be due on a day that has passed, and then shows as late.
 - A delivery's count can be corrected downward, with a reason, but not below what released invoices took from it. Extra units are recorded as a new delivery. A correction can leave an invoice short after a later one was released.
 - A buyer can close an order that's still missing units, and reopen it. A closed order counts as being for just what has arrived.
-- What counts as "since the voiding", and the order of the download, of histories and of the invoices in a warning, go by which was saved first. Times show what the clock said. Among records from before the server kept that order, their times decide, and all of those come first.
+- What counts as "since the voiding", and the order of the download, of histories and of the invoices in a warning, go by which was saved first. Times show what the clock said. Among records from before the server kept that order, their times decide, and all of those come first. A warning's deliveries and the lists' "Entered" column go by the clock.
 - The download lists every invoice that was ever released, oldest release first, with times in UTC. An apostrophe before an invoice's or a credit's number keeps a spreadsheet from changing it. A release's row has the net units and total that were released, and those credits' numbers.
 - A credit after release adds a row to the download, with 0 units, a negative total, and no due date or deliveries. Voiding it adds the opposite row, with the time and the clerk of the voiding.
 - An invoice that's held up for both a buyer and the warehouse counts in both totals on the clerks' desk.
@@ -92,6 +92,6 @@ An invoice's *net* units and total are what it bills, less its credits that have
 - It comes back with its credits and any accepted gap, and is matched afresh. A credit that was voided stays so, and whoever accepted a gap on it still can't release it.
 - Open invoices behind it may go short or over the order. Units that another invoice was released with stay there, so the restored one may be short or over the order itself.
 - The histories of an invoice and of its order show each voiding and each restoring, with who, when and why.
-- A refusal under rule 26 names the rejected invoice and the buyer who rejected it, and no reason gets round it. The invoice can still be entered again, and is then matched afresh.
+- A refusal for a later rejection names the rejected invoice and the buyer who rejected it, and no reason gets round it. The invoice can still be entered again, and is then matched afresh.
 - A restoring is refused if the invoice has been restored and voided again since the screen showed it.
 - An invoice that's being restored is a possible repeat as a new one would be, but only of those that were entered or restored since its voiding. The clerk is warned in the same way, and gives a second reason. The invoice's page and its release step show each such reason, and who gave it.

@@ -2,18 +2,18 @@
 
 A payables desk that pays only for what was ordered and received. Buyers place orders, the warehouse records deliveries and clerks enter invoices, each in their own pack size. Tally matches them in single units, sends price gaps to the buyers and shortages to the warehouse, and shows clerks what they can release and the deliveries behind it. NOTES.md has the rules.
 
-An invoice or a delivery note that may repeat an earlier one, as INV 7 may repeat INV-7, is saved only with a reason. That goes by the letters and digits in its number, so INV-007, or a Cyrillic A for a Latin one, isn't noticed.
+An invoice or a delivery note that may repeat an earlier one, as INV 7 may repeat INV-7, is saved only with a reason. That goes by the letters and digits in its number, so INV-007, or a Cyrillic A for a Latin one, isn't noticed. A few rare dashes and apostrophes make two numbers differ too.
 
 A clerk enters a supplier's credit note on its invoice's page, which also says what to ask for if the invoice is held. The invoice is then matched and paid on its *net* units and total, which are what it bills less its credits. A credit after release is for money alone, and gets its own row in the download. A credit's number counts once for its supplier, but numbers that are only alike, such as CN 1 and CN-1, aren't noticed.
 
-A clerk restores a voided invoice from its page. It's open again in its old place in the queue, with its credits and any accepted gap. That's refused while its number or one of its credits' is in use again, or its order has another supplier, item or unit price than at the voiding. If an invoice with an alike number has come meanwhile, the clerk is warned, and says why the two differ.
+A clerk restores a voided invoice from its page. It's open again in its old place in the queue, with its credits and any accepted gap. That's refused while its number or one of its credits' is in use again, or its order has another supplier, item or unit price than at the voiding. It's also refused once a buyer has rejected one of that supplier's invoices with the same or an alike number since the voiding. If an invoice with an alike number has come meanwhile, the clerk is warned, and says why the two differ.
 
 ## Starting it
     ADMIN_EMAIL=you@example.com ADMIN_PASSWORD=a-long-password stet run --watch
 
 Open http://127.0.0.1:8081, sign in, and invite people on the People screen. `stet run` prints their links in place of mailing them. It takes two accounts to pay an invoice, since whoever records its delivery or accepts its price gap can't release it. The rules go by accounts, and an admin can invite anyone, so admins have to be trusted not to hold two. Any admin can demote or disable another.
 
-`stet test` runs the tests, and `stet prove` the proofs. The tests and `--watch` need Node 22.15 or later, and `stet test --scripts` also needs Python 3. After changing a saved type, run `stet accept`.
+`stet test` runs the tests, and `stet prove` the proofs. The tests and `--watch` need Node 22.15 or later, the tests of a long confirmation need Chromium, and `stet test --scripts` also needs Python 3. After changing a saved type, run `stet accept`.
 
 ## What's proved
 These are about the server. A *mutation* is a request that changes something. An invoice is *open* until it's released, rejected or voided, and its *gap* is how far its net total is from what its net units cost on the order.
@@ -29,7 +29,7 @@ For every mutation, and checked again on every save:
 - Whoever ever accepted a gap on an invoice can't release it, so it takes two accounts to pay a gap.
 - A delivery note counts once on an order, and a closed order takes no deliveries.
 - An order keeps its supplier, item, pack size and price while it has delivered units or an invoice that isn't voided. So only a credit can change an open invoice's gap, and nothing a released one's.
-- A released or rejected invoice stays so. But a rejected invoice's number is free, so it can be entered again, or a voided invoice with that number restored, and then be paid.
+- A released or rejected invoice stays so. But a rejected invoice's number is free, so it can be entered again, matched afresh and paid.
 - A restored invoice has the credits and the acceptance that it had. Each voiding and restoring stays on record.
 - An invoice is restored only if its order's history shows the same supplier, item and unit price at the voiding as now. That each edit is put in that history is only tested.
 - Only buyers change orders and settle gaps, and only the warehouse records and corrects deliveries. Only clerks enter, void, restore and release invoices, or enter and void credits. Each acts in their own name, and only an admin gives out jobs.
@@ -40,13 +40,18 @@ For matching and releasing:
 - Delivered units go to open invoices in the order those were entered, from the deliveries that were recorded first. No invoice is short while one of its order's delivered units lies unused.
 - Each of an open invoice's net units is counted once, as delivered, short or over the order.
 - An open invoice is ready if its price is agreed, and enough was ordered and delivered for it and the open invoices ahead of it. Otherwise it's held.
-- Any clerk can release a ready invoice, unless they recorded one of its deliveries or ever accepted a gap on it.
+- Any clerk whose screen is up to date can release a ready invoice, unless they recorded one of its deliveries or ever accepted a gap on it.
 - An acceptance, a rejection or a release is saved only if it was sent with the invoice's present net figures. A release also needs its present deliveries, and is saved with those.
+- A release is saved only if it was sent with the number of possible-repeat reasons that the invoice has. That the page sends just the total and the reasons that its confirmation gave is only tested.
 - Accepting a gap, rejecting, voiding, restoring and releasing each change just the invoice that was asked for.
 - A restoring is saved with the reason that was given, and only if it was sent for the invoice's latest voiding.
+- A restoring is never saved if, since that voiding, a buyer has rejected an invoice with an alike number from the same supplier, on any order.
 - A gap is right to within a cent. It's zero only if the unit prices are equal, or the invoice has a credit and is out by less than a cent.
 - An invoice, a delivery or a correction is saved just as it was sent.
 - The rules and the code count in the same way, so that counting is proved too: the units in packs and in a corrected delivery, an invoice's net figures, who has accepted it, whether it's open or released, and who the caller is and what jobs they have.
+
+For the order of saving, which is what "since the voiding" goes by:
+- Each change to an order takes a numbered turn, and no later change gets that turn or an earlier one. So it counts as after everything that was saved before it, whatever the clock says.
 
 For credits:
 - A credit's figures are refused in just three cases: both are zero, they'd leave no unit or a total below zero, or they take units off a released invoice. That credits don't exceed their invoice is also checked whenever one is changed.
@@ -72,8 +77,7 @@ For someone who is neither a buyer nor a clerk:
 - They cover calls that end in a reply or a refusal. That no call panics, as by an overflow, is only tested. They take Stet's store at its word, including its indexes.
 - Which spellings of a name or a number count as the same, or as alike, is only tested. The rules about delivery notes, possible repeats and restoring all rest on that.
 - Where a request is proved to go through, a check on saving could still refuse it, if that check is one of those that are only tested.
-- Nothing proves that a clerk saw a possible repeat's reason before releasing it. REVIEWS.md has cases where they don't.
-- What has happened since a voiding goes by the times that were saved. If the server's clock is set back by over a minute, an order's edit or an alike invoice can be missed. An invoice can then be restored, and paid, with another supplier or a gap that no buyer saw.
+- Among records from before there were turns, the saved times decide what came first. If the clock was set back then, a restoring can still miss an edit, a rejection or an alike invoice from those days.
 - Rules about how an order changes aren't rechecked on what an earlier version saved. At a new version's start, each order is checked only for its number, and that it paid for ordered and received units, once, at an agreed price. So two look-alike invoices or notes that an earlier version took both still count, and aren't marked. An invoice that one person accepted and released then stays released.
 - The proof about prices covers only the calls that src/privacy.stet names. It leaves out the routes for people and signing in, the notice that something has changed, a save that the store itself refuses, and how long a reply takes.
 - A new mutation is held to the first list of rules without being named anywhere. It can't be handed a whole order until it's listed in src/main.stet, but any query can search the indexes of invoices' and credits' numbers.
@@ -81,11 +85,11 @@ For someone who is neither a buyer nor a clerk:
 ## What's only tested
 These are also checked on every save:
 - That a supplier's invoice or credit can't count twice, by being entered or restored.
-- That a new mutation can't save a possible repeat without a reason.
+- That a new mutation can't save a possible repeat without a reason, or restore an invoice over a later rejection.
 - That each new supplier, item, number and reason has something visible in it.
 
 These have only their tests:
-- The download, including its totals, and that restoring changes none of its rows.
+- The download, including its totals, that a new row comes last, and that restoring changes none of its rows.
 - Everything on the page, and the histories.
 - That a desk has nothing extra and nothing twice, the order of its rows, the counts in the navigation, and the lists and searches.
 - That the page is sent a restored repeat's reason, the right papers for a warning, an invoice's credits and its mark as credited, whether it's for another clerk to release, and how a new invoice or credit would match.
