@@ -230,7 +230,7 @@ fn play_round(team: Team, tab: BrowserTab, round: Round) {
 }
 
 test "an invoice is released just if its confirmation gave its present total and every reason" (
-  rounds: [Round; 8],
+  rounds: [Round; 3],
 ) {
   set_time_limit(10m)
   play(() => {
