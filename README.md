@@ -11,9 +11,22 @@ A clerk restores a voided invoice from its page. It's open again in its old plac
 ## Starting it
     ADMIN_EMAIL=you@example.com ADMIN_PASSWORD=a-long-password stet run --watch
 
-Open http://127.0.0.1:8081, sign in, and invite people on the People screen. `stet run` prints their links in place of mailing them. It takes two accounts to pay an invoice, since whoever records its delivery or accepts its price gap can't release it. The rules go by accounts, and an admin can invite anyone, so admins have to be trusted not to hold two. Any admin can demote or disable another.
+Open http://127.0.0.1:8081, sign in, and invite people on the People screen. `stet run` prints their links in place of mailing them. It takes two accounts to pay an invoice, since whoever records its delivery or accepts its price gap can't release it. Any admin can demote or disable another.
 
 `stet test` runs the tests, and `stet prove` the proofs. The tests and `--watch` need Node 22.15 or later, the tests of a long confirmation need Chromium, and `stet test --scripts` also needs Python 3. After changing a saved type, run `stet accept`.
+
+## What Tally doesn't catch
+Each of these can cost you or a supplier money, so someone has to watch for it.
+- Numbers are compared by their letters and digits, so INV-007 brings no warning beside INV-7, and nor does a Cyrillic A for a Latin one.
+- "Acme Inc" and "Acme, Inc." are two suppliers, so one delivery note or credit can count under each with no warning, as can an invoice whose total differs.
+- Credits whose numbers are only alike, such as CN 1 and CN-1, both come off an invoice with no warning.
+- Credits stay on the invoice that they were entered on, so a copy that's entered again, or an original that's restored, is paid without the other's.
+- Restoring warns only of invoices that came since the voiding, so one that was voided as a duplicate of an older invoice comes back with no new warning.
+- The clerk who releases an invoice isn't told if one of its deliveries was a possible repeat, since only the order's page says so.
+- An invoice that's credited in full after its release keeps its units, so no delivery is left to pay the supplier's replacement for it.
+- Someone who is both a buyer and a clerk can pay more with nobody else's agreement, by raising the order's packs, or its price while it has no delivery and only voided invoices.
+- A clerk can void the invoice ahead of another, or correct their own delivery to 0 if they're in the warehouse too, and then release what has moved to other people's deliveries. They can restore the voided invoice or enter it again afterwards, and only the history shows what they did.
+- The rules go by accounts, and an admin can invite anyone, so admins have to be trusted not to hold two.
 
 ## What's proved
 These are about the server. A *mutation* is a request that changes something. An invoice is *open* until it's released, rejected or voided, and its *gap* is how far its net total is from what its net units cost on the order.
