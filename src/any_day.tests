@@ -15,7 +15,7 @@ import ./payables { Voided }
 import ./people { invited }
 import ./records { Bill, CreditNote }
 import ./register
-import ./team { day, receipt, terms }
+import ./team { day, download_rows, receipt, terms }
 
 type Few = Int where 1 <= it <= 4
 type Cut = Int where 0 <= it <= 2
@@ -128,7 +128,8 @@ fn play_day(moves: [(Bool, Move)]) {
       expect sheet.starts_with(downloaded)
       all = books(pair[0].send(Server.orders.one(number))).invoices
       released = all.filter(it => it.stages == [:released])
-      expect sum_of_totals(sheet) == released.sum(it => it.total)
+      totals = download_rows(sheet).map(it => Money.read(it.total) else panic("that's a number"))
+      expect totals.sum() == released.sum(it => it.total)
 
       // Restoring changes nothing that was paid, and no number ever counts twice.
       if move is :restore(_) { expect sheet == downloaded and released == paid }
@@ -152,12 +153,6 @@ fn play_day(moves: [(Bool, Move)]) {
       }
     }
   })
-}
-
-fn sum_of_totals(sheet: Str) -> Money {
-  rows = sheet.replace("\"", "")
-  rows.lines()[1..]
-    .sum(row => Money.read(row.split(',').list()[7]) else panic("a total is a number"))
 }
 
 fn books(sheet: OrderSheet) -> OrderBooks { sheet.books else panic("a clerk sees the books") }

@@ -1,12 +1,11 @@
 // Invoices are entered, voided, rejected and restored at random, while the clock jumps about.
 // What's expected of each restoring is worked out from the order of the moves, and from no time at
 // all.
-import calls { Edit }
+import calls
 import server/scenarios { move_clock }
 import ../share/packs { line }
 import ./billing { InvoiceId }
 import ./main { play }
-import ./orders
 import ./payables
 import ./team { hired, Team, terms }
 
@@ -113,8 +112,8 @@ fn make(team: Team, edit papers: List<Paper>, turn: Int, move: Move) {
     :switch_deal(place) => {
       edit paper = papers[pick(papers, :voided, place) else return]
       (own, other) = (terms(supplier: paper.supplier.name), terms(supplier: "Cedar"))
-      change = if paper.is_on_another_deal { Edit.of(other, own) } else { Edit.of(own, other) }
-      _ = team.buyer.send(Server.orders.amend(paper.id.order, change))
+      (was, now) = if paper.is_on_another_deal { (other, own) } else { (own, other) }
+      team.amend(paper.id.order, was, now)
       paper.is_on_another_deal = not paper.is_on_another_deal
     }
   }

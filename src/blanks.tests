@@ -7,9 +7,7 @@ import ../share/packs { line }
 import ./deliveries { Count }
 import ./gaps
 import ./main { play }
-import ./orders
 import ./payables
-import ./records { Terms }
 import ./team { hired, Team, terms, type_line }
 
 with scenarios
@@ -62,14 +60,14 @@ fn refusals(team: Team, text: Str) -> List<Text> {
   counted = Seen.of(Count { order: 1001, position: 0, units: 10 })
   [
     refusal(() => { _ = team.order(terms(supplier: text)) }),
-    refusal(() => amend(team, terms(supplier: text))),
+    refusal(() => team.amend(team.order(), terms(), terms(supplier: text))),
     refusal(() => { _ = team.order(terms(item: text)) }),
-    refusal(() => amend(team, terms(item: text))),
+    refusal(() => team.amend(team.order(), terms(), terms(item: text))),
     refusal(() => team.deliver(1001, text, 1)),
     refusal(() => { _ = team.bill(1001, text, line(1, 1, 2.00)) }),
     refusal(() => team.credit(ids[3], text, 0, 0.01)),
     refusal(() => team.warehouse.send(Server.deliveries.correct(counted, 9, text))),
-    refusal(() => team.buyer.send(Server.gaps.accept(team.gap(ids[0]), text))),
+    refusal(() => team.accept(ids[0], text)),
     refusal(() => team.buyer.send(Server.gaps.reject(team.seen(ids[1]), text))),
     refusal(() => team.clerk.send(Server.payables.void(ids[2], text))),
     refusal(() => { _ = team.bill_anyway(1001, "A 1", line(1, 1, 2.00), text) }),
@@ -77,10 +75,6 @@ fn refusals(team: Team, text: Str) -> List<Text> {
     refusal(() => team.void_credit(ids[3], 0, text)),
     refusal(() => team.restore(ids[4], text)),
   ].filter_map(it => it)
-}
-
-fn amend(team: Team, changed: Terms) {
-  _ = team.buyer.send(Server.orders.amend(team.order(), Edit.of(terms(), changed)))
 }
 
 fn refusal(call: fn() fails CallError) -> Text? {

@@ -5,7 +5,6 @@ import server/scenarios
 import ../share/packs { line, Packs }
 import ./deliveries { Count }
 import ./desks { Workload }
-import ./gaps
 import ./main { play }
 import ./people { invited }
 import ./records { Receipt }
@@ -40,7 +39,7 @@ pub fn busy_team() -> Team {
   film = team.order(terms("Stretch film, 500 mm roll", "Nordpack", line(30, 6, 77.40), 0))
   arrive(team, film, "7802", Packs { count: 30, size: 6 }, days_ago: 3)
   dearer = team.bill(film, "2027-0342", line(180, 1, 13.15), 19)
-  team.buyer.send(Server.gaps.accept(team.gap(dearer), "Resin surcharge, agreed by phone"))
+  team.accept(dearer, "Resin surcharge, agreed by phone")
 
   toner = team.order(terms("Toner cartridge, black", "Oakline Office", line(6, 4, 236.00), 1))
   arrive(

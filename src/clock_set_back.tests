@@ -1,15 +1,13 @@
 // The server's clock is set back. Unless a test says otherwise, Acme's order is for 10 packs of 24
 // at $48.
-import calls { Edit }
+import calls
 import server/scenarios { kill, move_clock, start }
 import ../share/packs { line }
-import ./gaps
 import ./invoices
 import ./main { play }
 import ./orders
 import ./payables
-import ./register
-import ./team { bill, hired, Team, terms }
+import ./team { bill, hired, terms }
 
 with scenarios
 
@@ -20,25 +18,16 @@ fn maybe_restart() {
   }
 }
 
-// The invoice and the total in each row of the download.
-fn downloaded(team: Team) -> List<Text> {
-  sheet = team.clerk.send(Server.register.as_csv()).replace("\"", "")
-  sheet.lines()[1..].map(row => {
-    cells = row.split(',').list()
-    "{cells[3]} {cells[7]}"
-  })
-}
-
 test "an invoice isn't restored onto a deal that was made after its voiding" {
   play(() => {
     team = hired()
     id = team.bill(team.order(), "A", line(10, 24, 54.00))
-    team.buyer.send(Server.gaps.accept(team.gap(id), "Fine"))
+    team.accept(id)
     team.void(id)
     move_clock(-10m)
     maybe_restart()
     birch = terms(supplier: "Birch", ordered: line(10, 24, 24.00))
-    _ = team.buyer.send(Server.orders.amend(1001, Edit.of(terms(), birch)))
+    team.amend(1001, terms(), birch)
     team.deliver(1001, "DN-1", 240)
     maybe_restart()
     expect team.restore(id) fails e
@@ -61,7 +50,8 @@ test "new rows come last in the download, and a restoring is warned of a new inv
     team.credit(first, "CN-1", 0, 10.00)
     twin = team.bill(team.order(), "INV 7", line(10, 24, 48.00))
     maybe_restart()
-    expect downloaded(team) == ["FIRST 240.00", "SECOND 240.00", "FIRST -10.00"]
+    expect team.downloaded().map(it => "{it.invoice} {it.total}")
+      == ["FIRST 240.00", "SECOND 240.00", "FIRST -10.00"]
 
     expect team.clerk.send(Server.payables.repeats_on_restoring(id)).all == [twin]
     expect team.restore(id) fails e and e.code == "possible_repeat"

@@ -4,7 +4,6 @@ import test_tabs { BrowserTab, css }
 import extra/data_table { Query }
 import server/scenarios
 import ../share/packs { line }
-import ./gaps
 import ./invoices
 import ./main { play }
 import ./payables
@@ -186,7 +185,7 @@ test "a clerk sees how an invoice will match, without its acceptance, and enters
   play(() => {
     team = hired()
     id = team.invoice_a(delivered: 210, billed: line(10, 24, 54.00))
-    team.buyer.send(Server.gaps.accept(team.gap(id), "Fine"))
+    team.accept(id)
     expect not team.buyer.open_tab("/invoices/1001/0").is_visible("Enter credit note")
 
     tab = team.clerk.open_tab("/invoices/1001/0")

@@ -54,8 +54,7 @@ test "a credit may be rounded either way to a whole cent" {
     if amount == 0.82 {
       expect team.invoice(id).stages == [:price_gap] and team.invoice(id).gap == 0.02
     } else {
-      expect team.buyer.send(Server.gaps.accept(team.gap(id), "Fine")) fails e
-        and e.message.contains("no gap to accept")
+      expect team.accept(id) fails e and e.message.contains("no gap to accept")
       team.release(id)
     }
   })
@@ -71,7 +70,7 @@ test "a credit ends an acceptance, and whoever gave that still can't release the
     expect team.buyer.send(Server.gaps.waiting()).map(it => (it.gap, it.total)) == [(54.00, 486.00)]
     expect team.buyer.send(at_sixty) fails e and e.code == "changed_elsewhere"
 
-    team.buyer.send(Server.gaps.accept(team.gap(id), "Still fine"))
+    team.accept(id, "Still fine")
     expect jo.send(Server.payables.release(team.seen(id))) fails e
       and e.message.starts_with("You accepted")
     team.release(id)
@@ -87,7 +86,7 @@ test "a rejection or a release from before a credit is refused, though the match
     team.credit(dearer, "CN-1", 0, 1.00)
     expect team.buyer.send(rejecting) fails e and e.code == "changed_elsewhere"
 
-    team.buyer.send(Server.gaps.accept(team.gap(dearer), "Fine"))
+    team.accept(dearer)
     releasing = Server.payables.release(team.seen(dearer))
     team.credit(dearer, "CN-2", 0, 59.00)
     expect team.clerk.send(releasing) fails e and e.code == "changed_elsewhere"
@@ -251,9 +250,9 @@ test "voiding a credit ends an acceptance too, and doesn't bring back an earlier
   play(() => {
     team = hired()
     id = team.invoice_a(billed: line(10, 24, 54.00))
-    team.buyer.send(Server.gaps.accept(team.gap(id), "Fine"))
+    team.accept(id)
     team.credit(id, "CN-1", 24, 54.00)
-    team.buyer.send(Server.gaps.accept(team.gap(id), "Still fine"))
+    team.accept(id, "Still fine")
     team.void_credit(id, 0)
     expect team.buyer.send(Server.gaps.waiting()).map(it => (it.gap, it.total)) == [(60.00, 540.00)]
   })
@@ -362,7 +361,7 @@ test "a suggestion goes by the net figures, and isn't made for an invoice that's
     expect team.clerk.send(Server.invoices.one(id)).suggestion
       == Suggestion { units: 6, amount: 71.00 }
     team.deliver(1001, "DN-2", 10)
-    team.buyer.send(Server.gaps.accept(team.gap(id), "Fine"))
+    team.accept(id)
     expect team.clerk.send(Server.invoices.one(id)).suggestion is none
   })
 }

@@ -1,4 +1,4 @@
-import calls { Edit, Seen }
+import calls { Seen }
 import test_tabs { css }
 import server/scenarios { kill, start, wait }
 import ../share/packs { line }
@@ -6,7 +6,6 @@ import ./account { joined }
 import ./deliveries { Count }
 import ./gaps
 import ./main { play }
-import ./orders
 import ./payables
 import ./team { hired, Team, terms }
 
@@ -62,7 +61,7 @@ test "a finished order comes back to the desks when there's more to do, even aft
     expect on_desks(team) == (0, 0, 0)
 
     raised = terms(ordered: line(11, 24, 48.00))
-    _ = team.buyer.send(Server.orders.amend(1001, Edit.of(terms(), raised)))
+    team.amend(1001, terms(), raised)
     expect on_desks(team) == (0, 0, 24)
   })
 }

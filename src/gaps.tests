@@ -107,8 +107,7 @@ test "a rejected invoice passes its units on, and its number can be used again" 
     tab.click("Reject invoice")
     expect team.invoice(wrong).stages == [:rejected] and team.invoice(next).stages == [:ready]
     expect team.invoice(team.bill(1001, "A-1", line(5, 12, 24.00))).found.short_units == 50
-    expect team.buyer.send(Server.gaps.accept(team.gap(wrong), "Fine")) fails e
-      and e.message == "Bea has already rejected invoice A-1."
+    expect team.accept(wrong) fails e and e.message == "Bea has already rejected invoice A-1."
   })
 }
 
@@ -135,15 +134,13 @@ test "a gap is settled once, and only for that invoice" {
     (id, later) =
       (team.bill(team.order(), "A-1", line(1, 1, 3.00)), team.bill(1001, "A-2", line(1, 1, 3.00)))
     rejecting = Server.gaps.reject(team.seen(id), "No")
-    team.buyer.send(Server.gaps.accept(team.gap(id), "Fine"))
-    expect team.buyer.send(Server.gaps.accept(team.gap(id), "Again")) fails e
-      and e.message == "Bea has already accepted this price."
+    team.accept(id)
+    expect team.accept(id, "Again") fails e and e.message == "Bea has already accepted this price."
     expect team.buyer.send(rejecting) fails e and e.message.contains("isn't waiting for a buyer")
     expect team.invoice(later).found.has_price_gap
 
     exact = team.bill(1001, "A-3", line(1, 1, 2.00))
-    expect team.buyer.send(Server.gaps.accept(team.gap(exact), "Fine")) fails e
-      and e.message.contains("no gap to accept")
+    expect team.accept(exact) fails e and e.message.contains("no gap to accept")
   })
 }
 

@@ -1,11 +1,9 @@
-import calls { Edit, Seen }
+import calls { Seen }
 import test_tabs { css }
 import server/scenarios
 import ../share/packs { line }
 import ./deliveries { Count }
-import ./gaps
 import ./main { play }
-import ./orders
 import ./payables
 import ./team { hired, terms }
 
@@ -14,13 +12,11 @@ test "an order's history says who did what and why, in order" with scenarios, te
     team = hired()
     id = team.bill(team.order(), "A-1", line(5, 12, 25.20))
     team.deliver(1001, "DN-1", 70)
-    team.buyer.send(Server.gaps.accept(team.gap(id), "New price list"))
+    team.accept(id, "New price list")
     counted = Seen.of(Count { order: 1001, position: 0, units: 70 })
     team.warehouse.send(Server.deliveries.correct(counted, 60, "Torn"))
     team.release(id)
-    _ = team.buyer.send(
-      Server.orders.amend(1001, Edit.of(terms(), terms(ordered: line(5, 24, 48.00))))
-    )
+    team.amend(1001, terms(), terms(ordered: line(5, 24, 48.00)))
     team.clerk.send(Server.payables.void(team.bill(1001, "A-2", line(1, 1, 2.00)), "Typo"))
 
     tab = team.clerk.open_tab("/orders/1001")
@@ -46,11 +42,11 @@ test "an invoice's history keeps each credit, and the acceptances that they ende
   play(() => {
     team = hired()
     id = team.invoice_a(billed: line(10, 24, 54.00))
-    team.buyer.send(Server.gaps.accept(team.gap(id), "First"))
+    team.accept(id, "First")
     team.credit(id, "CN-1", 24, 54.00)
-    team.buyer.send(Server.gaps.accept(team.gap(id), "Second"))
+    team.accept(id, "Second")
     team.void_credit(id, 0, "Withdrawn")
-    team.buyer.send(Server.gaps.accept(team.gap(id), "Third"))
+    team.accept(id, "Third")
     team.release(id)
     team.credit(id, "CN-2", 0, 1.00)
 

@@ -8,7 +8,6 @@ import ./billing { InvoiceId }
 import ./gaps
 import ./main { play }
 import ./payables
-import ./register
 import ./team { hired, Team, terms }
 
 with scenarios
@@ -18,7 +17,7 @@ const dear = line(10, 24, 54.00)
 fn accepted_and_voided(team: Team) -> InvoiceId {
   team.deliver(team.order(), "DN-1", 240)
   id = team.bill(1001, "INV-7", dear)
-  team.buyer.send(Server.gaps.accept(team.gap(id), "Fine"))
+  team.accept(id)
   team.void(id)
   id
 }
@@ -37,7 +36,7 @@ test "an invoice isn't restored once its copy has been rejected, but can be ente
     start([])
     expect team.restore_anyway(id) fails e and e.message == why
     expect team.invoice(id).stages == [:voided]
-    expect team.clerk.send(Server.register.as_csv()).lines().size == 1
+    expect team.downloaded().is_empty()
 
     third = team.bill(1001, "INV-7", dear)
     expect team.buyer.send(Server.gaps.waiting()).map(it => (it.id, it.gap)) == [(third, 60.00)]

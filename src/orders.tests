@@ -112,14 +112,14 @@ test "an order's deal can change only until something is recorded against it" {
       terms(ordered: line(10, 12, 48.00)),
       terms(ordered: line(10, 24, 50.00)),
     )
-    _ = team.buyer.send(Server.orders.amend(team.order(), Edit.of(terms(), other)))
+    team.amend(team.order(), terms(), other)
     if each(true, false) {
       team.deliver(1001, "DN-1", 1)
     } else {
       _ = team.bill(1001, "A-1", line(1, 1, 2.00))
     }
 
-    expect team.buyer.send(Server.orders.amend(1001, Edit.of(other, terms()))) fails e
+    expect team.amend(1001, other, terms()) fails e
       and e.message.contains("only its number of packs")
   })
 }
@@ -128,7 +128,7 @@ test "a delivery isn't recorded on an order that has become one for other goods"
   play(() => {
     team = hired()
     recording = Server.deliveries.record(team.label(team.order()), receipt("DN-1", 5))
-    _ = team.buyer.send(Server.orders.amend(1001, Edit.of(terms(), terms("Tape"))))
+    team.amend(1001, terms(), terms("Tape"))
     expect team.warehouse.send(recording) fails e and e.code == "changed_elsewhere"
   })
 }

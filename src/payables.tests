@@ -7,7 +7,7 @@ import ./gaps { Gap }
 import ./invoices
 import ./main { play }
 import ./people { invited }
-import ./team { checks, hired, receipt, rows, stats, terms, type_line }
+import ./team { checks, hired, receipt, rows, stats, Team, terms, type_line }
 
 with scenarios
 
@@ -260,8 +260,8 @@ test "whoever accepted a gap can't release that invoice, even after changing job
     own = team.bill(1001, "A-1", line(10, 1, 2_000.00))
     (exact, settled) =
       (team.bill(1001, "A-2", line(10, 1, 2.00)), team.bill(1001, "A-3", line(10, 1, 3.00)))
-    jo.send(Server.gaps.accept(team.gap(own), "Fine"))
-    team.buyer.send(Server.gaps.accept(team.gap(settled), "Fine"))
+    Team { ..team, buyer: jo }.accept(own)
+    team.accept(settled)
     signed_in("admin").send(Server.people.set_job(jo_id, :buyer, each(true, false)))
 
     expect jo.send(Server.payables.release(team.seen(own))) fails e
@@ -329,8 +329,8 @@ test "whoever accepted a gap is told that another clerk has to release it" with 
   play(() => {
     (team, (jo, _)) = (hired(), invited("Jo", [:buyer, :clerk]))
     team.deliver(team.order(), "DN-1", 20)
-    jo.send(Server.gaps.accept(team.gap(team.bill(1001, "A-1", line(10, 1, 3.00))), "Fine"))
-    team.buyer.send(Server.gaps.accept(team.gap(team.bill(1001, "A-2", line(10, 1, 4.00))), "Fine"))
+    Team { ..team, buyer: jo }.accept(team.bill(1001, "A-1", line(10, 1, 3.00)))
+    team.accept(team.bill(1001, "A-2", line(10, 1, 4.00)))
 
     tab = jo.open_tab("/invoices/1001/0")
     expect tab.texts(css(".alert"))

@@ -4,7 +4,7 @@ import ../share/packs { line }
 import ./credits { CreditId }
 import ./main { play }
 import ./people { invited }
-import ./team { hired, Team, terms }
+import ./team { hired, terms }
 
 test "the register has just the released invoices, in the order of release"
     with scenarios, test_tabs {
@@ -32,12 +32,6 @@ test "the register has just the released invoices, in the order of release"
   })
 }
 
-// Each row's time, and the rest of it.
-fn downloaded(team: Team) -> List<(Text, Text)> {
-  lines = team.clerk.send(Server.register.as_csv()).replace("\"", "").lines().map(it => Text(it))
-  lines[1..].map(row => (Text(row.cut(',').0), Text(row.cut(',').1 else "")))
-}
-
 test "a release's row has its net figures, and the credits that it was released with"
     with scenarios {
   play(() => {
@@ -48,11 +42,11 @@ test "a release's row has its net figures, and the credits that it was released 
     is_split = each(false, true)
     team.credit(id, "CN-1", 2, if is_split { 3.00 } else { 4.00 })
     if is_split { team.credit(id, "007", 0, 1.00) }
-    expect downloaded(team).is_empty()
+    expect team.downloaded().is_empty()
 
     team.release(id)
     numbers = if is_split { "'CN-1 and 007" } else { "'CN-1" }
-    expect downloaded(team).map(it => it.1)
+    expect team.downloaded().map(it => it.after_time)
       == ["Cal,Acme,A,PO-1001,Gloves,238,476.00,2027-03-31,238 from DN-1,{numbers}"]
   })
 }
@@ -62,10 +56,10 @@ test "a credit after release adds a row, and voiding it adds the opposite one" w
     (team, (di, _)) = (hired(), invited("Di", [:clerk]))
     id = team.invoice_a()
     team.release(id)
-    released = downloaded(team)
+    released = team.downloaded()
     scenarios.wait(1h)
     team.credit(id, "CN-2", 0, 48.00)
-    credited = downloaded(team)
+    credited = team.downloaded()
 
     scenarios.wait(1h)
     team.deliver(team.order(terms("Tape", "Birch")), "DN-2", 5)
@@ -73,9 +67,9 @@ test "a credit after release adds a row, and voiding it adds the opposite one" w
     scenarios.wait(1h)
     di.send(Server.credits.void(CreditId { invoice: id, position: 0 }, "Typo"))
 
-    rows = downloaded(team)
+    rows = team.downloaded()
     expect rows[..1] == released and rows[..2] == credited
-    expect rows.map(((time, rest)) => "{time[..13]} {rest}") == [
+    expect rows.map(it => "{it.time[..13]} {it.after_time}") == [
       "2027-03-01T09 Cal,Acme,A,PO-1001,Gloves,240,480.00,2027-03-31,240 from DN-1,",
       "2027-03-01T10 Cal,Acme,A,PO-1001,Gloves,0,-48.00,,,'CN-2",
       "2027-03-01T11 Cal,Birch,B,PO-1002,Tape,5,10.00,2027-03-31,5 from DN-2,",

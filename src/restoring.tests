@@ -1,6 +1,6 @@
 // Restoring a voided invoice. Unless a test says otherwise, Acme's order is for 10 packs of 24 at
 // $48, invoice A bills the same, and it has all arrived.
-import calls { Edit, Seen }
+import calls { Seen }
 import tasks
 import server/scenarios { anonymous, kill, start }
 import ../share/packs { line }
@@ -26,12 +26,6 @@ fn story(team: Team, id: InvoiceId) -> List<Text> {
   })
 }
 
-// The units and the total in each row of the download.
-fn downloaded(team: Team) -> List<Text> {
-  sheet = team.clerk.send(Server.register.as_csv()).replace("\"", "")
-  sheet.lines()[1..].map(row => row.split(',').list()[6..8].join(" "))
-}
-
 test "a clerk restores what another voided, and may go on to release it" {
   play(() => {
     (team, (di, _)) = (hired(), invited("Di", [:clerk]))
@@ -44,7 +38,7 @@ test "a clerk restores what another voided, and may go on to release it" {
       == ["Cal entered", "Cal voided Wrong one", "Di restored Voided by mistake"]
 
     di.send(Server.payables.release(team.seen(id)))
-    expect downloaded(team) == ["240 480.00"]
+    expect team.downloaded().map(it => "{it.units} {it.total}") == ["240 480.00"]
   })
 }
 
@@ -106,7 +100,7 @@ test "an invoice comes back with its credits and its acceptance, which still bar
     team.credit(id, "CN-1", 0, 40.00)
     team.credit(id, "CN-2", 0, 5.00)
     team.void_credit(id, 1)
-    jo.send(Server.gaps.accept(team.gap(id), "Fine"))
+    Team { ..team, buyer: jo }.accept(id)
     team.void(id)
     team.restore(id)
     expect team.invoice(id).stages == [:ready] and team.invoice(id).total == 500.00
@@ -117,7 +111,7 @@ test "an invoice comes back with its credits and its acceptance, which still bar
 
     if each(true, false) {
       team.release(id)
-      expect downloaded(team) == ["240 500.00"]
+      expect team.downloaded().map(it => "{it.units} {it.total}") == ["240 500.00"]
     } else {
       team.void_credit(id, 0)
       expect team.invoice(id).stages == [:price_gap] and team.invoice(id).total == 540.00
@@ -132,7 +126,7 @@ test "an open, a released or a rejected invoice can't be restored" {
     team.release(released)
     (open, rejected) =
       (team.bill(1001, "B", line(1, 1, 2.00)), team.bill(1001, "C", line(1, 1, 3.00)))
-    team.buyer.send(Server.gaps.reject(team.seen(rejected), "Too dear"))
+    team.reject(rejected)
     before = team.clerk.send(Server.orders.one(1001))
     for (id, why) in [
       (open, "Invoice B is already open."),
@@ -296,15 +290,11 @@ test "an invoice that's restored and entered again at once counts once" {
   })
 }
 
-fn amend(team: Team, was: Terms, now: Terms) {
-  _ = team.buyer.send(Server.orders.amend(1001, Edit.of(was, now)))
-}
-
 test "an invoice isn't restored onto another supplier, item or price, until that's changed back" {
   play(() => {
     team = hired()
     id = team.bill(team.order(), "A", line(10, 24, 54.00))
-    team.buyer.send(Server.gaps.accept(team.gap(id), "Fine"))
+    team.accept(id)
     team.void(id)
     (changed, term) = each(
       (terms(supplier: "Birch"), "supplier"),
@@ -315,15 +305,16 @@ test "an invoice isn't restored onto another supplier, item or price, until that
 
     // A later edit mustn't hide that one.
     later = Terms { ..changed, due_on: day(9) }
-    amend(team, terms(), changed)
-    amend(team, changed, later)
+    team.amend(1001, terms(), changed)
+    team.amend(1001, changed, later)
     expect team.restore(id) fails e
       and e.message.starts_with("The order's {term} has changed since this invoice was voided")
 
-    amend(team, later, terms())
+    team.amend(1001, later, terms())
     team.restore(id)
     expect team.invoice(id).stages == [:short] and team.invoice(id).gap == 60.00
-    expect amend(team, terms(), changed) fails e and e.message.contains("only its number of packs")
+    expect team.amend(1001, terms(), changed) fails e
+      and e.message.contains("only its number of packs")
   })
 }
 
@@ -331,10 +322,10 @@ test "no other change to an order keeps an invoice from being restored" {
   play(() => {
     team = hired()
     _ = team.order(terms("Tape", "Birch", line(1, 1, 9.00)))
-    amend(team, terms("Tape", "Birch", line(1, 1, 9.00)), terms())
+    team.amend(1001, terms("Tape", "Birch", line(1, 1, 9.00)), terms())
     id = team.bill(1001, "A", line(10, 24, 48.00))
     team.void(id)
-    amend(team, terms(), terms("GLOVES", "acme", line(30, 12, 24.00), due_in: 9))
+    team.amend(1001, terms(), terms("GLOVES", "acme", line(30, 12, 24.00), due_in: 9))
     balance = team.buyer.send(Server.orders.one(1001)).books?.balance else panic("Bea sees that")
     team.buyer.send(Server.orders.set_closed(Seen.of(balance), true))
     team.restore(id)

@@ -3,7 +3,6 @@
 import test_tabs { BrowserTab, css }
 import server/scenarios
 import ../share/packs { line }
-import ./gaps
 import ./main { play }
 import ./people { invited }
 import ./team { hired, rows, stats }
@@ -55,7 +54,7 @@ test "a restored invoice's credits are applied again, and it can be voided and r
     team.credit(id, "CN-1", 0, 40.00)
     team.credit(id, "CN-2", 0, 5.00)
     team.void_credit(id, 1)
-    team.buyer.send(Server.gaps.accept(team.gap(id), "Fine"))
+    team.accept(id)
     tab = team.clerk.open_tab("/invoices/1001/0")
     for turn in 1..=2 {
       tab.click("Void A")

@@ -1,5 +1,5 @@
 // The people and the paperwork that scenes are made from.
-import calls { Seen }
+import calls { Edit, Seen }
 import test_tabs { BrowserTab, css }
 import time
 import server/scenarios { TestClient }
@@ -14,6 +14,7 @@ import ./orders
 import ./payables { Voided }
 import ./people { invited }
 import ./records { Bill, CreditNote, Reason, Receipt, Terms }
+import ./register
 
 pub data Team { buyer: TestClient, warehouse: TestClient, clerk: TestClient }
 
@@ -42,6 +43,10 @@ pub fn terms(
 
 pub fn Team.order(self, ordered: Terms = terms()) -> Int {
   @buyer.send(Server.orders.place(ordered))
+}
+
+pub fn Team.amend(self, number: Int, was: Terms, now: Terms) {
+  _ = @buyer.send(Server.orders.amend(number, Edit.of(was, now)))
 }
 
 pub fn Team.label(self, number: Int) -> Seen<OrderLabel> {
@@ -101,6 +106,10 @@ pub fn Team.seen(self, id: InvoiceId) -> Seen<Standing> {
 
 pub fn Team.gap(self, id: InvoiceId) -> Seen<Gap> { Seen.of(Gap { id, net: @invoice(id).matched }) }
 
+pub fn Team.accept(self, id: InvoiceId, reason: Str = "Fine") {
+  @buyer.send(Server.gaps.accept(@gap(id), reason))
+}
+
 pub fn Team.reject(self, id: InvoiceId) { @buyer.send(Server.gaps.reject(@seen(id), "Too dear")) }
 
 // How many possible-repeat reasons a confirmation of this row gives.
@@ -148,6 +157,30 @@ pub fn Team.credit(self, id: InvoiceId, number: Str, units: Units, amount: Amoun
 
 pub fn Team.void_credit(self, invoice: InvoiceId, position: Int, reason: Str = "Typo") {
   @clerk.send(Server.credits.void(CreditId { invoice, position }, reason))
+}
+
+// ## The download
+
+// `after_time` is all of the row but its first cell.
+pub data DownloadRow { time: Text, invoice: Text, units: Text, total: Text, after_time: Text }
+
+// The writer may quote any cell, and no test puts a comma or a quote in one.
+pub fn download_rows(sheet: Str) -> List<DownloadRow> {
+  unquoted = sheet.replace("\"", "")
+  unquoted.lines()[1..].map(row => {
+    cells = row.split(',').list()
+    DownloadRow {
+      time: cells[0],
+      invoice: cells[3],
+      units: cells[6],
+      total: cells[7],
+      after_time: cells[1..].join(","),
+    }
+  })
+}
+
+pub fn Team.downloaded(self) -> List<DownloadRow> {
+  download_rows(@clerk.send(Server.register.as_csv()))
 }
 
 // ## On the page
