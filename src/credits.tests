@@ -212,6 +212,19 @@ test "a supplier's credit number is taken until its invoice is voided or rejecte
   })
 }
 
+test "a credit's number is the same with a common dash, but not with a rare one or a space" {
+  play(() => {
+    team = hired()
+    id = team.invoice_a()
+    team.credit(id, "CN-1", 0, 10.00)
+    expect team.credit(id, "CN\u{2010}1", 0, 10.00) fails e
+      and e.message == "That credit note from Acme has already been entered, on PO-1001."
+    team.credit(id, "CN\u{2043}1", 0, 10.00)
+    team.credit(id, "CN 1", 0, 10.00)
+    expect team.invoice(id).total == 450.00
+  })
+}
+
 test "a possible repeat of a credited invoice goes by what that billed" {
   play(() => {
     team = hired()

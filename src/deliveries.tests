@@ -2,7 +2,7 @@ import test_tabs { css }
 import server/scenarios { wait }
 import ../share/packs { line }
 import ./main { play }
-import ./team { hired, receipt, rows, stats, terms, type_delivery }
+import ./team { day, hired, receipt, rows, stats, terms, type_delivery }
 import ./orders
 
 with scenarios
@@ -53,6 +53,26 @@ test "a delivery can't be recorded twice, or before it has come" with test_tabs 
     tab.type("Arrived on", "2027-02-20")
     tab.click("Save delivery")
     expect rows(tab, "Deliveries").size == 2
+  })
+}
+
+test "a delivery may be dated tomorrow once that day has begun somewhere, at 10:00 UTC" {
+  play(() => {
+    team = hired()
+    order = team.label(team.order())
+    [tomorrow, day_after] = [1, 2].map(offset => {
+      Server.deliveries.record(order, Receipt { ..receipt("DN-1", 1), arrived_on: day(offset) })
+    }) else panic("there are two")
+
+    too_soon = "That day hasn't come yet. Record the delivery when it arrives."
+    wait(58m)
+    expect team.warehouse.send(tomorrow) fails e and e.message == too_soon
+    wait(3m)
+    expect team.warehouse.send(day_after) fails e and e.message == too_soon
+    team.warehouse.send(tomorrow)
+    saved = team.warehouse.send(Server.orders.one(1001)).deliveries
+    expect saved.map(it => "{it.receipt.arrived_on} {"{it.recorded_at}"[..16]}")
+      == ["2027-03-02 2027-03-01T10:01"]
   })
 }
 

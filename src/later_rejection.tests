@@ -44,6 +44,18 @@ test "an invoice isn't restored once its copy has been rejected, but can be ente
   })
 }
 
+test "a rejection is given as the reason, even if the number is in use again too" {
+  play(() => {
+    team = hired()
+    id = team.bill(team.order(), "R-1", line(10, 24, 48.00))
+    team.void(id)
+    team.reject(team.bill(1001, "R-1", dear))
+    _ = team.bill(team.order(), "R-1", line(10, 24, 48.00))
+    expect team.restore(id) fails e
+      and e.message.starts_with("Bea rejected invoice R-1, on PO-1001")
+  })
+}
+
 test "an earlier rejection, or another supplier's, doesn't stop a restoring" {
   play(() => {
     team = hired()

@@ -88,6 +88,21 @@ test "an order's number never leads to another order, whatever else matches or h
   })
 }
 
+test "the picker offers the newest ten that aren't fully billed, and any by its number"
+    with test_tabs {
+  play(() => {
+    team = hired()
+    for _ in 0..12 { _ = team.order() }
+    _ = team.bill(1012, "A", terms().line)
+
+    tab = team.clerk.open_tab("/payables/new")
+    (search, offered) =
+      each(("acme gloves", List.filled_by(10, at => 1011 - at)), ("1001", [1001]), ("1012", [1012]))
+    tab.type("Find the order", search)
+    expect tab.texts(css("[role=option]")).map(it => Text(it.cut(' ').0)) == offered.map(order_name)
+  })
+}
+
 test "a search that was pasted with a no-break space finds its order" with test_tabs {
   play(() => {
     team = hired()

@@ -155,3 +155,21 @@ test "the warehouse is warned again of a note that came while they wrote their r
     expect tab.is_visible("Delivery recorded on PO-1001")
   })
 }
+
+test "someone who mends the note's number needs no reason, and it isn't marked" with test_tabs {
+  play(() => {
+    team = hired()
+    team.deliver(team.order(), "DN-5", 120)
+    tab = team.warehouse.open_tab("/receiving")
+    tab.click("Record a delivery on PO-1001")
+    type_delivery(tab, "DN 5", "5", "24")
+    tab.click("Save delivery")
+    expect rows(tab, "Earlier deliveries") == ["DN-5 PO-1001 Wes 120"]
+
+    tab.type("Delivery note number", "DN-6")
+    tab.click("Save delivery")
+    tab.visit("/orders/1001")
+    expect rows(tab, "Deliveries")[1].starts_with("DN-6 Mar 1, 2027 Wes 5 packs of 24 120")
+    expect not tab.screen().contains("Possible repeat")
+  })
+}

@@ -333,6 +333,39 @@ test "no other change to an order keeps an invoice from being restored" {
   })
 }
 
+test "of several things that stop a restoring, the deal is given first and a repeat last" {
+  play(() => {
+    team = hired()
+    id = team.bill(team.order(), "INV-7", line(10, 24, 48.00))
+    team.credit(id, "CN-1", 0, 10.00)
+    team.void(id)
+    again = team.bill(team.order(), "INV-7", line(1, 24, 48.00))
+    alike = team.bill_anyway(1002, "INV 7", line(1, 24, 48.00))
+    team.credit(alike, "CN-1", 0, 10.00)
+    dearer = terms(ordered: line(10, 24, 50.00))
+    nails = Terms { ..dearer, item: "Nails" }
+    team.amend(1001, terms(), nails)
+    expect team.restore(id) fails e and e.message.starts_with("The order's item has changed")
+
+    team.amend(1001, nails, dearer)
+    expect team.restore(id) fails e and e.message.starts_with("The order's unit price has changed")
+
+    team.amend(1001, dearer, terms())
+    expect team.restore(id) fails e
+      and e.message
+        == "Invoice INV-7 from Acme has been entered again, on PO-1002, so this one can't be restored."
+
+    team.void(again)
+    expect team.restore(id) fails e
+      and e.message
+        == "Credit note CN-1 from Acme has been entered again, on PO-1002, so this invoice can't be restored."
+
+    team.void_credit(alike, 0)
+    expect team.restore(id) fails e and e.code == "possible_repeat"
+    expect warned_of(team, id) == [alike]
+  })
+}
+
 // ## Possible repeats
 
 fn warned_of(team: Team, id: InvoiceId) -> List<InvoiceId> {

@@ -3,9 +3,10 @@
 import test_tabs { BrowserTab, css }
 import server/scenarios
 import ../share/packs { line }
+import ./billing { InvoiceId }
 import ./main { play }
 import ./people { invited }
-import ./team { hired, rows, stats }
+import ./team { hired, rows, stats, Team }
 
 with scenarios, test_tabs
 
@@ -143,5 +144,63 @@ test "a clerk is warned of what a restored invoice may repeat, and whoever relea
     desk.click(css("thead input"))
     desk.click(each("Release INV-7", "Release selected"))
     expect desk.has_text(css("dialog"), why)
+  })
+}
+
+const why_different = "Why is this a different invoice?"
+const one_unit = line(1, 1, 2.00)
+
+fn voided_inv_7(team: Team) -> InvoiceId {
+  team.deliver(team.order(), "DN-1", 240)
+  id = team.bill(1001, "INV-7", one_unit)
+  team.void(id)
+  id
+}
+
+test "a restoring's warning lists the newest ten, and is given again if another comes" {
+  play(() => {
+    team = hired()
+    id = voided_inv_7(team)
+    for dots in 1..=12 {
+      _ = team.bill_anyway(1001, "INV{".".repeat(dots)}7", one_unit)
+    }
+
+    tab = team.clerk.open_tab("/invoices/1001/0")
+    restore(tab, "INV-7")
+    has_changed = "This list has changed. Check it again before you save."
+    expect rows(tab, "Earlier invoices").size == 10 and tab.is_visible("And 2 more.")
+    expect not tab.is_visible(has_changed)
+
+    tab.type(why_different, "Two trucks")
+    _ = team.bill_anyway(1001, "INV 7", one_unit)
+    tab.click("Restore invoice")
+    shown = rows(tab, "Earlier invoices")
+    expect shown.size == 10 and shown[0] == "INV 7 Acme PO-1001 $2.00"
+    expect tab.is_visible("And 3 more.") and tab.is_visible(has_changed)
+
+    tab.click("Restore invoice")
+    expect team.invoice(id).stages == [:ready]
+    expect story(tab)[2] == "Cal restored invoice INV-7: Voided by mistake"
+    expect tab.is_visible(
+      "Invoice INV-7 was a possible repeat. Cal gave this reason for restoring it: “Two trucks”"
+    )
+  })
+}
+
+test "a warning stays when what it lists is voided, but the reason for it isn't kept" {
+  play(() => {
+    team = hired()
+    id = voided_inv_7(team)
+    alike = team.bill(1001, "INV 7", one_unit)
+    tab = team.clerk.open_tab("/invoices/1001/0")
+    restore(tab, "INV-7")
+    tab.type(why_different, "Two trucks")
+    team.void(alike)
+    scenarios.wait(15s)
+    expect rows(tab, "Earlier invoices") == ["INV 7 Acme PO-1001 $2.00"]
+
+    tab.click("Restore invoice")
+    expect tab.is_visible("Ready to release") and not tab.screen().contains("possible repeat")
+    expect team.invoice(id).restored_repeats.is_empty()
   })
 }
