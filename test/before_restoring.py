@@ -6,15 +6,14 @@ for 10 packs of 24 at $48, and has an invoice that Cal voided. A's goods have ar
 accepted, and its order's price was halved after the voiding. C was entered again.
 """
 import pathlib
-from built_server import eventually, running_in, signed_in, unpacked
+from built_server import eventually, invoice_id, running_in, signed_in, unpacked
 
-A, B, C = ({"order": order, "position": 0} for order in [1001, 1002, 1003])
+A, B, C = (invoice_id(order, 0) for order in [1001, 1002, 1003])
 
 
 def check_a(clerk):
-    sheet = clerk.call("invoices/one", id=A)
-    assert sheet["invoice"]["stages"] == ["ready"]
-    assert [event["reason"] for event in sheet["events"]] == ["", "Wrong one", "Mistake", "Again", "Sorry"]
+    assert clerk.invoice(A)["stages"] == ["ready"]
+    assert clerk.reasons(A) == ["", "Wrong one", "Mistake", "Again", "Sorry"]
 
 
 with unpacked(pathlib.Path(__file__).with_suffix(".zip")) as folder:

@@ -1,5 +1,5 @@
 """Starts the built server and calls it, for the scripts beside this."""
-import contextlib, http.client, json, os, pathlib, re, shutil, subprocess, tempfile, time
+import contextlib, csv, http.client, json, os, pathlib, re, shutil, subprocess, tempfile, time
 
 PORT = int(os.environ["PORT"])
 PASSWORD = "a-long-password"
@@ -69,6 +69,20 @@ class Client:
             return refusal.args[1]
         raise AssertionError(f"{route} wasn't refused")
 
+    def sheet(self, id):
+        """All that an invoice's page is sent."""
+        return self.call("invoices/one", id=id)
+
+    def invoice(self, id):
+        return self.sheet(id)["invoice"]
+
+    def reasons(self, id):
+        """The reason for each step of an invoice's history."""
+        return [event["reason"] for event in self.sheet(id)["events"]]
+
+    def download(self):
+        return download_rows(self.call("register/as_csv"))
+
 
 def signed_in(email):
     client = Client()
@@ -89,6 +103,15 @@ def eventually(attempt):
 
 def line(count, size, price):
     return {"packs": {"count": count, "size": size}, "price": price}
+
+
+def invoice_id(order, position):
+    return {"order": order, "position": position}
+
+
+def download_rows(text):
+    """Each row below the headings, as a list of cells."""
+    return list(csv.reader(text.splitlines()))[1:]
 
 
 def standing(invoice):

@@ -1,10 +1,16 @@
 #!/usr/bin/env python3
-"""Fills the built server with a large company's year, and checks what each screen is sent.
+"""Tries the built server on a large company's data, with the longest text and with huge searches.
 
-One order is a standing one, with a delivery and an invoice for every day.
+It first fills the server with a year's work, and checks what each screen is sent. One order is a
+standing one, with a delivery and an invoice for every day. On top of that data, it then:
+- sends huge searches, filters and sorts, which mustn't take much longer than ordinary ones;
+- enters and restores many possible repeats, whose names, numbers and reasons are as long as can be;
+- credits, voids and restores the largest possible invoice many times, with such text too.
+
+ORDERS, REPEATS, CREDITS and RESTORINGS in the environment set the sizes.
 """
-import csv, functools, os, time, timeit
-from built_server import DATE, hire, line, server, standing
+import functools, os, time, timeit
+from built_server import DATE, download_rows, hire, line, server, standing
 
 ORDERS = int(os.environ.get("ORDERS", 1500))
 REPEATS = int(os.environ.get("REPEATS", 100))
@@ -19,7 +25,8 @@ def buy(admin, item, batches):
     terms = {"supplier": "Acme", "item": item, "line": line(batches, 24, 48), "due_on": DATE}
     order = {"number": admin.call("orders/place", terms=terms), "supplier": "Acme", "item": item}
     for batch in range(batches):
-        number = f"{order['number']}-{batch}"
+        # The padding keeps 1001-10 from being a possible repeat of 10011-0.
+        number = f"{order['number']}-{batch:03}"
         receipt = {"note_number": number, "packs": {"count": 4, "size": 6}, "arrived_on": DATE}
         admin.call("deliveries/record", seen=order, receipt=receipt)
         bill = {"number": number, "line": line(2, 12, 24), "due_on": DATE}
@@ -92,7 +99,7 @@ def restore_the_longest_repeat(admin):
     goods = {"supplier": f"{name}0", "item": name}
     order = admin.call("orders/place", terms={**goods, "line": line(1, 1, 1), "due_on": DATE})
     copy = admin.call("payables/enter", seen={"number": order, **goods}, bill=bill, reason=reason, warned_of=ids)
-    admin.call("gaps/reject", seen=standing(admin.call("invoices/one", id=copy)["invoice"]), reason=reason)
+    admin.call("gaps/reject", seen=standing(admin.invoice(copy)), reason=reason)
     seen = {"id": ids[0], "times_restored": 1}
     assert f"rejected invoice {number}, on PO-{order}" in admin.refusal("payables/restore", seen=seen, reason=reason)
 
@@ -110,7 +117,7 @@ def credit_the_largest_invoice(admin, clerk):
 
     def take_off_and_void(position, units, amount):
         timed(clerk, "credits/enter", id=id, note=note(position, units, amount))
-        assert clerk.call("invoices/one", id=id)["invoice"]["total"] == 0
+        assert clerk.invoice(id)["total"] == 0
         timed(clerk, "credits/void", id={"invoice": id, "position": position}, reason="\ufdfa" * 500)
 
     for count in range(CREDITS):
@@ -123,13 +130,13 @@ def credit_the_largest_invoice(admin, clerk):
         clerk.call("payables/void", id=id, reason="\ufdfa" * 500)
         call = functools.partial(timed, clerk) if count == RESTORINGS - 1 else clerk.call
         call("payables/restore", seen={"id": id, "times_restored": count}, reason="\ufdfa" * 500)
-    timed(clerk, "payables/release", seen=standing(clerk.call("invoices/one", id=id)["invoice"]))
+    timed(clerk, "payables/release", seen=standing(clerk.invoice(id)))
 
     for count in range(CREDITS):
         clerk.call("credits/enter", id=id, note=note(CREDITS + 1 + count, 0, 1))
     take_off_and_void(2 * CREDITS + 1, 0, dollars - CREDITS)
     assert len(timed(clerk, "invoices/one", id=id)["credits"]) == 2 * CREDITS + 2
-    rows = [row for row in csv.reader(timed(clerk, "register/as_csv").splitlines()) if row[5] == "Gold"]
+    rows = [row for row in download_rows(timed(clerk, "register/as_csv")) if row[5] == "Gold"]
     assert len(rows) == CREDITS + 3 and sum(float(row[7]) for row in rows) == dollars - CREDITS
 
 

@@ -1,12 +1,13 @@
 #!/usr/bin/env python3
-"""Starts the built server on data that today's rules would have refused, and works on it.
+"""Starts the built server on data from before possible repeats were warned of, and works on it.
 
-old_data.zip is a store that the release of saved/0002 wrote. Cal recorded its deliveries, and the
-admin did the rest. PO-1001 has the notes DN-1 and DN 1, and the invoices below. PO-1002's supplier,
-its item and its one note are each a zero-width space.
+old_data.zip is a store that the release of saved/0002 wrote. That release also took text with
+nothing visible in it, and let one person accept a gap and release it. Cal recorded the deliveries,
+and the admin did the rest. PO-1001 has the notes DN-1 and DN 1, and the invoices below. PO-1002's
+supplier, its item and its one note are each a zero-width space.
 """
 import pathlib
-from built_server import DATE, eventually, line, server, signed_in, standing
+from built_server import DATE, eventually, invoice_id, line, server, signed_in, standing
 
 UNSEEN = "\u200b"
 
@@ -20,17 +21,13 @@ INVOICES = [
 ]
 
 
-def invoice_id(position):
-    return {"order": 1001, "position": position}
-
-
 def read_it_back(clerk):
     for position, (number, price, stage, reasons) in enumerate(INVOICES):
-        sheet = clerk.call("invoices/one", id=invoice_id(position))
-        assert sheet["invoice"]["bill"] == {"number": number, "line": line(10, 1, price), "due_on": DATE}
-        assert sheet["invoice"]["stages"] == [stage]
-        assert [event["reason"] for event in sheet["events"]] == reasons
-        assert len({event["who"] for event in sheet["events"]}) == 1
+        id = invoice_id(1001, position)
+        assert clerk.invoice(id)["bill"] == {"number": number, "line": line(10, 1, price), "due_on": DATE}
+        assert clerk.invoice(id)["stages"] == [stage]
+        assert clerk.reasons(id) == reasons
+        assert len({event["who"] for event in clerk.sheet(id)["events"]}) == 1
 
     for order, notes in [(1001, ["DN-1", "DN 1"]), (1002, [UNSEEN])]:
         rows = clerk.call("orders/one", number=order)["deliveries"]
@@ -50,12 +47,12 @@ def find_what_new_papers_repeat(clerk):
 def void_the_unseen_invoice(clerk):
     links = [row["link_text"] for row in clerk.call("payables/open_invoices")]
     assert links == ["INV 7", "INV-9", "(no number)"]
-    clerk.call("payables/void", id=invoice_id(4), reason="It has no number")
-    assert clerk.call("invoices/one", id=invoice_id(4))["invoice"]["stages"] == ["voided"]
+    clerk.call("payables/void", id=invoice_id(1001, 4), reason="It has no number")
+    assert clerk.invoice(invoice_id(1001, 4))["stages"] == ["voided"]
 
 
 def try_releasing_own_gap(admin):
-    seen = standing(admin.call("invoices/one", id=invoice_id(3))["invoice"])
+    seen = standing(admin.invoice(invoice_id(1001, 3)))
     assert "another clerk has to release it" in admin.refusal("payables/release", seen=seen)
 
 
@@ -65,7 +62,7 @@ def raise_the_unseen_order(buyer):
     assert buyer.call("orders/amend", number=1002, change={"was": was, "now": now}) == now
 
 
-with server(pathlib.Path(__file__).with_suffix(".zip")):
+with server(pathlib.Path(__file__).with_name("old_data.zip")):
     admin, cal = eventually(lambda: signed_in("admin@example.com")), signed_in("cal@example.com")
     read_it_back(cal)
     find_what_new_papers_repeat(cal)
