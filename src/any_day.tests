@@ -115,9 +115,9 @@ fn play_day(moves: [(Bool, Move)]) {
     pair = ["Ann", "Bo"].map(name => invited(name, Job.all).0)
     number = pair[0].send(Server.orders.place(terms(ordered: line(3, 4, 4.00))))
     var downloaded = "", paid = List<InvoiceRow>()
-    for turn, (is_bo, move) in moves {
+    for step, (is_bo, move) in moves {
       person = pair[if is_bo { 1 } else { 0 }]
-      reply = make(person, move, "N-{turn}", person.send(Server.orders.one(number))) else continue
+      reply = make(person, move, "N-{step}", person.send(Server.orders.one(number))) else continue
       expect reply.status() == 200
         or reply.contains(`"kind":"invalid"`)
         or reply.contains("You recorded delivery")

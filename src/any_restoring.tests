@@ -83,7 +83,7 @@ fn try_restoring(team: Team, papers: [Paper], paper: Paper) -> Bool {
   true
 }
 
-fn make(team: Team, edit papers: List<Paper>, turn: Int, move: Move) {
+fn make(team: Team, edit papers: List<Paper>, step: Int, move: Move) {
   match move {
     :enter(supplier, number) => {
       if is_taken(papers, supplier, number) { return }
@@ -91,22 +91,22 @@ fn make(team: Team, edit papers: List<Paper>, turn: Int, move: Move) {
       // No two suppliers bill the same total, which would make a possible repeat too.
       billed = line(1 + Int(supplier), 1, 3.00)
       id = team.bill_anyway(team.order(terms(supplier: supplier.name)), number.typed, billed)
-      papers.push(Paper { id, supplier, number, since: turn })
+      papers.push(Paper { id, supplier, number, since: step })
     }
     :void(place) => {
       at = pick(papers, :open, place) else return
       team.void(papers[at].id)
-      papers[at] = Paper { ..papers[at], fate: :voided, since: turn }
+      papers[at] = Paper { ..papers[at], fate: :voided, since: step }
     }
     :reject(place) => {
       at = pick(papers, :open, place) else return
       team.reject(papers[at].id)
-      papers[at] = Paper { ..papers[at], fate: :rejected, since: turn }
+      papers[at] = Paper { ..papers[at], fate: :rejected, since: step }
     }
     :restore(place) => {
       at = pick(papers, :voided, place) else return
       if try_restoring(team, papers, papers[at]) {
-        papers[at] = Paper { ..papers[at], fate: :open, since: turn }
+        papers[at] = Paper { ..papers[at], fate: :open, since: step }
       }
     }
     :switch_deal(place) => {
@@ -126,13 +126,13 @@ test "a restoring goes by what was saved since its voiding, whatever the clock s
   play(() => {
     team = hired()
     var papers = List<Paper>()
-    for turn, number in [Number.dash, Number.space] {
-      make(team, edit papers, turn - 2, :enter(:acme, number))
+    for step, number in [Number.dash, Number.space] {
+      make(team, edit papers, step - 2, :enter(:acme, number))
     }
 
-    for turn, (jump, move) in moves {
+    for step, (jump, move) in moves {
       move_clock(10m * jump)
-      make(team, edit papers, turn, move)
+      make(team, edit papers, step, move)
     }
   })
 }

@@ -17,71 +17,91 @@ pub type Deed =
 // `turn` and `at` are its stamp's.
 pub data Event { turn: Int, at: Moment, who: Text, deed: Deed, reason: Text }
 
-fn Event.new(db: State, stamp: Stamp, take deed: Deed, reason: Str = "") -> Event {
-  Event { turn: stamp.turn, at: stamp.at, who: db.name_of(stamp.user_id), deed, reason }
+// An event before its stamp is taken apart for the page.
+data Entry { stamp: Stamp, deed: Deed, reason: Text }
+
+fn Entry.new(stamp: Stamp, take deed: Deed, reason: Str = "") -> Entry {
+  Entry { stamp, deed, reason }
 }
 
-// The oldest comes first.
-pub fn of_order(db: State, order: Order) -> List<Event> {
-  var events: List<Event> = [Event(db, order.placed, :placed)]
+pub fn of_order(db: State, order: Order) -> List<Event> { oldest_first(db, order_entries(order)) }
+
+pub fn of_invoice(db: State, invoice: Invoice) -> List<Event> {
+  oldest_first(db, invoice_entries(invoice))
+}
+
+fn oldest_first(db: State, take entries: List<Entry>) -> List<Event> {
+  entries.sort_by(entry => entry.stamp.place())
+  var events = List<Event>()
+  for entry in take entries {
+    Entry { stamp, deed, reason } = take entry
+    who = db.name_of(stamp.user_id)
+    events.push(Event { turn: stamp.turn, at: stamp.at, who, deed, reason })
+  }
+
+  events
+}
+
+fn order_entries(order: Order) -> List<Entry> {
+  var entries: List<Entry> = [Entry(order.placed, :placed)]
   for amendment in order.amendments {
-    events.push(Event(db, amendment.stamp, :amended(amendment.change)))
+    entries.push(Entry(amendment.stamp, :amended(amendment.change)))
   }
 
   for delivery in order.deliveries {
     note = delivery.receipt.note_number
-    events.push(Event(db, delivery.recorded, :recorded(note, delivery.receipt.packs.units())))
+    entries.push(Entry(delivery.recorded, :recorded(note, delivery.receipt.packs.units())))
     for correction in delivery.corrections {
       decision = correction.decision
-      events.push(Event(db, decision.stamp, :corrected(note, correction.units), decision.reason))
+      entries.push(Entry(decision.stamp, :corrected(note, correction.units), decision.reason))
     }
   }
 
-  for invoice in order.invoices { events.append(of_invoice(db, invoice)) }
+  for invoice in order.invoices { entries.append(invoice_entries(invoice)) }
 
-  events.sorted_by(event => (event.turn, event.at))
+  entries
 }
 
-pub fn of_invoice(db: State, invoice: Invoice) -> List<Event> {
+fn invoice_entries(invoice: Invoice) -> List<Entry> {
   number = invoice.bill.number
-  var events: List<Event> = [Event(db, invoice.entered, :handled(number, :entered))]
+  var entries: List<Entry> = [Entry(invoice.entered, :handled(number, :entered))]
   for decision in invoice.ended_acceptances {
-    events.push(Event(db, decision.stamp, :handled(number, :once_accepted), decision.reason))
+    entries.push(Entry(decision.stamp, :handled(number, :once_accepted), decision.reason))
   }
 
-  events.append(of_credits(db, number, invoice.credits))
+  entries.append(credit_entries(number, invoice.credits))
   if invoice.accepted_gap is some(decision) {
-    events.push(Event(db, decision.stamp, :handled(number, :accepted), decision.reason))
+    entries.push(Entry(decision.stamp, :handled(number, :accepted), decision.reason))
   }
 
   for restoring in invoice.restorings {
     (voiding, decision) = (restoring.voiding, restoring.decision)
-    events.push(Event(db, voiding.stamp, :handled(number, :voided), voiding.reason))
-    events.push(Event(db, decision.stamp, :handled(number, :restored), decision.reason))
+    entries.push(Entry(voiding.stamp, :handled(number, :voided), voiding.reason))
+    entries.push(Entry(decision.stamp, :handled(number, :restored), decision.reason))
   }
 
   match invoice.status {
     :open => {}
-    :released(release) => events.push(Event(db, release.stamp, :handled(number, :released)))
+    :released(release) => entries.push(Entry(release.stamp, :handled(number, :released)))
     :rejected(decision) =>
-      events.push(Event(db, decision.stamp, :handled(number, :rejected), decision.reason))
+      entries.push(Entry(decision.stamp, :handled(number, :rejected), decision.reason))
     :voided(decision) =>
-      events.push(Event(db, decision.stamp, :handled(number, :voided), decision.reason))
+      entries.push(Entry(decision.stamp, :handled(number, :voided), decision.reason))
   }
 
-  events.append(of_credits(db, number, invoice.later_credits))
-  events.sorted_by(event => (event.turn, event.at))
+  entries.append(credit_entries(number, invoice.later_credits))
+  entries
 }
 
-fn of_credits(db: State, invoice_number: Str, credits: [Credit]) -> List<Event> {
-  var events = List<Event>()
+fn credit_entries(invoice_number: Str, credits: [Credit]) -> List<Entry> {
+  var entries = List<Entry>()
   for credit in credits {
-    events.push(Event(db, credit.entered, :credited(invoice_number, credit.note)))
+    entries.push(Entry(credit.entered, :credited(invoice_number, credit.note)))
     if credit.voided is some(decision) {
       deed = Deed.voided_credit(invoice_number, credit.note.number)
-      events.push(Event(db, decision.stamp, deed, decision.reason))
+      entries.push(Entry(decision.stamp, deed, decision.reason))
     }
   }
 
-  events
+  entries
 }

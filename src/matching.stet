@@ -4,8 +4,9 @@
 import ../share/packs { price_gap, Units }
 import ./matching_spec {
   all_units_from, all_units_short, all_unpaid_units, is_drawn, is_exact_match, is_fair_match,
-  is_fully_matched, is_in_turn, is_left_after, is_used_up, left_on_order, released_from,
-  stretch_start, units_ahead, units_from, units_in, units_paid, units_released, unpaid_units,
+  is_fully_matched, is_first_come_first_served, is_left_after, is_used_up, left_on_order,
+  released_from, stretch_start, units_ahead, units_from, units_in, units_paid, units_released,
+  unpaid_units,
 }
 import ./records { Draw, Invoice, Order }
 
@@ -73,7 +74,7 @@ pub fn match_invoices(order: Order) -> List<Match> {
   // This is the shortage that the warehouse is shown.
   claim result.sum(found => found.short_units) == all_units_short(order)
 
-  claim is_in_turn(order, result)
+  claim is_first_come_first_served(order, result)
   claim every position, found in result { is_fair_match(order, position, found) }
 
   var stock = unpaid_stock(order)
@@ -93,7 +94,7 @@ pub fn match_invoices(order: Order) -> List<Match> {
         and (if found.unordered_units > 0 { unbilled == 0 })
     }
 
-    invariant is_in_turn(order, matches)
+    invariant is_first_come_first_served(order, matches)
     invariant every at, left in stock { left <= unpaid_units(order, at) }
     invariant unbilled == 0
       or unbilled + units_ahead(order, position) <= order.terms.line.units() - units_released(order)

@@ -205,7 +205,7 @@ pub spec fn is_fair_match(order: Order, position: Int, found: Match) -> Bool {
 }
 
 // An open invoice gets nothing while one ahead of it lacks anything.
-pub spec fn is_in_turn(order: Order, matches: [Match]) -> Bool {
+pub spec fn is_first_come_first_served(order: Order, matches: [Match]) -> Bool {
   every later, found in matches {
     every earlier in 0..later {
       if order.invoices[later].status is :open and lacks_units(matches[earlier]) {

@@ -31,7 +31,7 @@ pub fn amend(edit order: Order, actor: Actor, terms: Terms) {
   proved require actor.is_buyer
   claim if succeeds { follows_rules(old order, order, actor) }
 
-  if order.is_in_use() and not is_same_deal(order.terms, terms) {
+  if order.is_in_use() and not keeps_locked_terms(order.terms, terms) {
     fail calls.invalid(
       "This order has a delivery or an invoice, so only its number of packs and its due date can change."
     )
@@ -48,7 +48,8 @@ pub fn amend(edit order: Order, actor: Actor, terms: Terms) {
   order.terms = terms
 }
 
-fn is_same_deal(was: Terms, now: Terms) -> Bool {
+// An order in use keeps these exactly, down to their spelling and the size of a pack.
+fn keeps_locked_terms(was: Terms, now: Terms) -> Bool {
   now.supplier == was.supplier
     and now.item == was.item
     and now.line.packs.size == was.line.packs.size
@@ -175,6 +176,8 @@ pub fn restore(
   invoice.status = :open
 }
 
+// An order's *deal* is its supplier, its item and its price for one unit, however the names are
+// spelled and the units are packed.
 pub fn check_same_deal(order: Order, voiding: Stamp) {
   claim succeeds == are_one_deal(terms_just_before(order, voiding), order.terms)
 

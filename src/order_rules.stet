@@ -5,7 +5,7 @@ import ./matching_spec { all_unpaid_units, units_from, unpaid_before, unpaid_uni
 import ./order_rules_spec {
   adds_only_new_notes, come_next, has_agreed_prices, is_backed_by_deliveries, is_new_note,
   is_within_order, keeps_the_queue, restores_on_the_same_deal, spends_units_once,
-  uses_deliveries_in_turn,
+  uses_earliest_deliveries,
 }
 import ./records {
   Bill, Credit, Decision, Delivery, Draw, Invoice, numbers_of, Order, Receipt, Stamp,
@@ -110,7 +110,7 @@ fn covers_those_ahead(order: Order, position: Int) -> Bool {
 // could pick others, a clerk could get round having recorded its delivery, or pass theirs to
 // another.
 pub fn no_delivery_is_skipped(was: Order, now: Order) -> Bool {
-  claim result == uses_deliveries_in_turn(was, now)
+  claim result == uses_earliest_deliveries(was, now)
 
   every at, invoice in now.invoices {
     match invoice.status {
@@ -207,7 +207,7 @@ pub fn count_credits(order: Order) -> Map<Text, Int> {
   counts
 }
 
-// ## Paperwork and deals
+// ## Paperwork and terms
 
 // Only new deliveries need testing, since an earlier one keeps its note and its count never goes
 // up.
@@ -284,8 +284,9 @@ pub fn closed_takes_no_deliveries(was: Order, now: Order) -> Bool {
   not was.is_closed or now.deliveries.size <= was.deliveries.size
 }
 
-// This doesn't call `Order.is_in_use`, which is what the mutation goes by.
-pub fn keeps_deal_in_use(was: Order, now: Order) -> Bool {
+// The locked terms stay exactly as they were typed. This doesn't call `Order.is_in_use`, which is
+// what the mutation goes by.
+pub fn locks_terms_in_use(was: Order, now: Order) -> Bool {
   is_unused = was.deliveries.all(delivery => delivery.units() == 0)
     and was.invoices.all(invoice => invoice.status is :voided(_))
   (before, after) = (was.terms, now.terms)
@@ -296,7 +297,8 @@ pub fn keeps_deal_in_use(was: Order, now: Order) -> Bool {
       and after.line.price == before.line.price)
 }
 
-// An order's deal may change while its invoices are voided, and those were matched on the old one.
+// An order's terms aren't locked while its invoices are voided, and those were matched on the deal
+// that it had. That's looser than its locked terms, and allows other spellings and pack sizes.
 pub fn restoring_keeps_the_deal(was: Order, now: Order) -> Bool {
   claim result == restores_on_the_same_deal(was, now)
 
@@ -330,8 +332,8 @@ fn blank_fields(order: Order) -> List<Text> {
   for at, delivery in order.deliveries {
     if is_blank(delivery.receipt.note_number) { blank.push("note {at}") }
     if is_blank(delivery.repeat_reason) { blank.push("repeated note {at}") }
-    for turn, correction in delivery.corrections {
-      if is_blank(correction.decision.reason) { blank.push("correction {at}.{turn}") }
+    for position, correction in delivery.corrections {
+      if is_blank(correction.decision.reason) { blank.push("correction {at}.{position}") }
     }
   }
 
@@ -344,9 +346,9 @@ fn blank_fields(order: Order) -> List<Text> {
     }
 
     // The voiding that each one keeps was tested as an ending, or saved before that test.
-    for turn, restoring in invoice.restorings {
-      if is_blank(restoring.decision.reason) { blank.push("restoring {at}.{turn}") }
-      if is_blank(restoring.repeat_reason) { blank.push("restored repeat {at}.{turn}") }
+    for position, restoring in invoice.restorings {
+      if is_blank(restoring.decision.reason) { blank.push("restoring {at}.{position}") }
+      if is_blank(restoring.repeat_reason) { blank.push("restored repeat {at}.{position}") }
     }
 
     for position, credit in invoice.all_credits() {

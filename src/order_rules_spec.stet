@@ -16,12 +16,12 @@ pub spec fn follows_rules(was: Order, now: Order, actor: Actor) -> Bool {
   (if is_sound(was) { is_sound(now) })
     and now.number == was.number
     and keeps_the_queue(was, now)
-    and uses_deliveries_in_turn(was, now)
+    and uses_earliest_deliveries(was, now)
     and order_rules.recorder_does_not_release(was, now, actor)
     and order_rules.acceptor_does_not_release(was, now, actor)
     and adds_only_new_notes(was, now)
     and order_rules.closed_takes_no_deliveries(was, now)
-    and order_rules.keeps_deal_in_use(was, now)
+    and order_rules.locks_terms_in_use(was, now)
     and restores_on_the_same_deal(was, now)
     and order_rules.only_buyers_order(was, now, actor)
     and order_rules.only_buyers_settle_gaps(was, now, actor)
@@ -78,7 +78,7 @@ pub spec fn keeps_the_queue(was: Order, now: Order) -> Bool {
   }
 }
 
-pub spec fn uses_deliveries_in_turn(was: Order, now: Order) -> Bool {
+pub spec fn uses_earliest_deliveries(was: Order, now: Order) -> Bool {
   every at, invoice in now.invoices {
     if invoice.status is :released(release) and (was.invoices.get(at)?.status else :open) is :open {
       come_next(now, at, release.draws)

@@ -103,7 +103,7 @@ test "raising an order lets a surplus be paid for, and it can't then be lowered 
   })
 }
 
-test "an order's deal can change only until something is recorded against it" {
+test "an order's terms can all change only until something is recorded against it" {
   play(() => {
     team = hired()
     other = each(

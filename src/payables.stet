@@ -254,7 +254,7 @@ fn check_not_rejected(db: State, viewer: Viewer, supplier: Str, number: Str, voi
     every id: InvoiceId { not is_later_rejection(db, supplier, number, voiding, id) }
   }
 
-  orders = db.orders_with_alike_invoice(number)
+  orders = db.orders_with_alike_unvoided_invoice(number)
   for done, order_number in orders {
     invariant every id: InvoiceId {
       not (orders[..done].has(id.order) and is_later_rejection(db, supplier, number, voiding, id))

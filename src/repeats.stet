@@ -112,7 +112,7 @@ fn earlier_invoices(
     }
   }
 
-  numbers = db.orders_with_alike_invoice(bill.number)
+  numbers = db.orders_with_alike_unvoided_invoice(bill.number)
   var found = List<EarlierInvoice>()
   for done, number in numbers {
     invariant every id: InvoiceId {

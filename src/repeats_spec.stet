@@ -85,7 +85,8 @@ pub spec fn is_explained<Id: Equal>(
 
 // ## The indexes
 
-pub spec fn has_invoice(invoices: [Invoice], key: Text) -> Bool {
+// A rejected one counts, since it may stop a restoring.
+pub spec fn has_unvoided_invoice(invoices: [Invoice], key: Text) -> Bool {
   any invoice in invoices {
     invoice.status is not :voided(_) and alike_key(invoice.bill.number) == key
   }

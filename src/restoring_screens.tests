@@ -57,11 +57,11 @@ test "a restored invoice's credits are applied again, and it can be voided and r
     team.void_credit(id, 1)
     team.accept(id)
     tab = team.clerk.open_tab("/invoices/1001/0")
-    for turn in 1..=2 {
+    for round in 1..=2 {
       tab.click("Void A")
-      tab.type("Reason", "Slip {turn}")
+      tab.type("Reason", "Slip {round}")
       tab.click("Void invoice")
-      restore(tab, reason: "Undo {turn}")
+      restore(tab, reason: "Undo {round}")
     }
 
     expect tab.is_visible("Ready to release") and stats(tab)[0].starts_with("Net total $500.00")

@@ -9,7 +9,7 @@ import ./desks_spec { needs_work }
 import ./order_rules { Actor }
 import ./order_rules_spec { follows_rules, is_newly_placed }
 import ./records { Order, Stamp }
-import ./repeats_spec { has_invoice, has_note, has_note_key }
+import ./repeats_spec { has_unvoided_invoice, has_note, has_note_key }
 import ./roles { Role }
 import ./spelling
 
@@ -53,7 +53,7 @@ pub OrderIndexes is store.Indexes<Int, Private<Order>> {
     claim every key: Text {
       @alike_invoice.has(key)
         == ((old @alike_invoice).has(key)
-          or has_invoice(stored.read_for_index(old @invoice).invoices, key))
+          or has_unvoided_invoice(stored.read_for_index(old @invoice).invoices, key))
     }
 
     claim every key: (Text, Text, Text) {
@@ -80,7 +80,7 @@ pub OrderIndexes is store.Indexes<Int, Private<Order>> {
     for done, invoice in order.invoices {
       invariant every key: Text {
         @alike_invoice.has(key)
-          == ((old @alike_invoice).has(key) or has_invoice(order.invoices[..done], key))
+          == ((old @alike_invoice).has(key) or has_unvoided_invoice(order.invoices[..done], key))
       }
 
       if invoice.status is not :voided(_) {
@@ -145,10 +145,11 @@ pub fn State.active_orders(self) -> List<Int> {
   @orders.all_with_key(it => it.is_active, true).keys()
 }
 
-pub fn State.orders_with_alike_invoice(self, number: Str) -> List<Int> {
+// It may be open, released or rejected.
+pub fn State.orders_with_alike_unvoided_invoice(self, number: Str) -> List<Int> {
   claim every at: Int {
     if @order(at) is some(order) {
-      result.has(at) == has_invoice(order.invoices, spelling.alike_key(number))
+      result.has(at) == has_unvoided_invoice(order.invoices, spelling.alike_key(number))
     }
   }
 
@@ -307,8 +308,8 @@ pub State is saved_state.Stored {
     stays_closed = all_order_changes(before, after, reader, order_rules.closed_takes_no_deliveries)
     tx.guard_rule("a closed order takes no deliveries", stays_closed)
 
-    keeps_deal = all_order_changes(before, after, reader, order_rules.keeps_deal_in_use)
-    tx.guard_rule("an order in use keeps its supplier, item, pack size and price", keeps_deal)
+    is_locked = all_order_changes(before, after, reader, order_rules.locks_terms_in_use)
+    tx.guard_rule("an order in use keeps its supplier, item, pack size and price", is_locked)
 
     same_deal = all_order_changes(before, after, reader, order_rules.restoring_keeps_the_deal)
     tx.guard_rule("an invoice is restored only on the deal that it was voided on", same_deal)
@@ -454,7 +455,7 @@ fn repeated_invoices_have_reasons(after: State, reader: Reader, was: Order, now:
   for at in was.invoices.size..now.invoices.size {
     invoice = now.invoices[at]
     if invoice.repeat_reason is not none { continue }
-    for number in after.orders_with_alike_invoice(invoice.bill.number) {
+    for number in after.orders_with_alike_unvoided_invoice(invoice.bill.number) {
       other = after.orders.get(number)?.read(reader) else return false
       earlier = other.invoices[..if number == now.number { at } else { other.invoices.size }]
       if order_rules.may_repeat_one_of(
@@ -473,7 +474,7 @@ fn restored_repeats_have_reasons(after: State, reader: Reader, was: Order, now: 
     if not order_rules.is_restored(was, now, at) { continue }
     restoring = invoice.restorings.last() else return false
     if restoring.repeat_reason is not none { continue }
-    for number in after.orders_with_alike_invoice(invoice.bill.number) {
+    for number in after.orders_with_alike_unvoided_invoice(invoice.bill.number) {
       other = after.orders.get(number)?.read(reader) else return false
       for position, it in other.invoices {
         if (number != now.number or position != at)
@@ -497,7 +498,7 @@ fn restorings_respect_rejections(after: State, reader: Reader, was: Order, now: 
   for at, invoice in now.invoices {
     if not order_rules.is_restored(was, now, at) { continue }
     voiding = invoice.restorings.last()?.voiding.stamp else return false
-    for number in after.orders_with_alike_invoice(invoice.bill.number) {
+    for number in after.orders_with_alike_unvoided_invoice(invoice.bill.number) {
       other = after.orders.get(number)?.read(reader) else return false
       if order_rules.has_rejection_since(other, voiding, invoice.bill, now.terms.supplier) {
         return false

@@ -334,7 +334,7 @@ fn amending(was: Order, term: Term) -> Text {
   broken_by("bea", was, order => amend(edit order, term))
 }
 
-test "one delivery, or one invoice that isn't voided, fixes an order's deal" {
+test "one delivery, or one invoice that isn't voided, locks an order's terms" {
   rule = "an order in use keeps its supplier, item, pack size and price"
   term = each(Term.supplier, Term.item, Term.pack_size, Term.price)
   var order = order_of(30)
