@@ -47,19 +47,36 @@ pub fn invoice_at(order: Order, position: Int) -> Invoice {
   order.invoices.get(position) else fail calls.not_found("There's no such invoice.")
 }
 
-// Refuses if someone has already dealt with the invoice, and says who.
-pub fn check_open(db: State, order: Order, position: Int) {
-  invoice = invoice_at(order, position)
+// Who ended an invoice and how, in the words of a refusal.
+pub data Ending { who: Text, done: Text }
+
+// Returns none if it's open.
+pub fn ending_of(db: State, invoice: Invoice) -> Ending? {
   (done, stamp) = match invoice.status {
-    :open => return
+    :open => return none
     :released(release) => ("released", release.stamp)
     :rejected(decision) => ("rejected", decision.stamp)
     :voided(decision) => ("voided", decision.stamp)
   }
 
-  fail calls.invalid(
-    "{db.name_of(stamp.user_id)} has already {done} invoice {invoice.bill.number}."
-  )
+  Ending { who: db.name_of(stamp.user_id), done }
+}
+
+pub fn check_open(db: State, order: Order, position: Int) {
+  invoice = invoice_at(order, position)
+  if ending_of(db, invoice) is some(ending) { fail too_late(invoice, ending) }
+}
+
+// Refuses if the invoice has been rejected or voided.
+pub fn check_stands(db: State, order: Order, position: Int) {
+  invoice = invoice_at(order, position)
+  if not invoice.stands() and ending_of(db, invoice) is some(ending) {
+    fail too_late(invoice, ending)
+  }
+}
+
+fn too_late(invoice: Invoice, ending: Ending) -> calls.CallError {
+  calls.invalid("{ending.who} has already {ending.done} invoice {invoice.bill.number}.")
 }
 
 // The most urgent come first.

@@ -10,8 +10,8 @@ import ./matching { Match }
 import ./order_changes
 import ./order_rules { Actor }
 import ./order_rules_spec { adds_only_credit, voids_only_credit }
-import ./records { Credit, CreditNote, Decision, Order, Reason, Stamp }
-import ./state { only_order_changed, paper_key, State }
+import ./records { Credit, CreditNote, Decision, Reason, trial_stamp }
+import ./state { only_order_changed, State }
 
 pub data Suggestion { units: Units, amount: Amount }
 
@@ -64,7 +64,7 @@ export query preview(
   amount: Amount,
 ) -> Preview {
   var order = access.viewer_for(db, user, :handle_credits).order(db, id.order)
-  clerk = Actor { stamp: order.placed, is_buyer: false, is_warehouse: false, is_clerk: true }
+  clerk = Actor { stamp: trial_stamp, is_buyer: false, is_warehouse: false, is_clerk: true }
   {
     billing.check_open(db, order, id.position)
     order_changes.add_credit(edit order, clerk, id.position, CreditNote {
@@ -92,7 +92,7 @@ export mutation enter(edit db: State, edit tx: Tx, id: InvoiceId, note: CreditNo
   }
 
   var order = access.order_to_change(db, tx, :handle_credits, id.order)
-  check_stands(db, order, id.position)
+  billing.check_stands(db, order, id.position)
   blanks.check_number(note.number, "number")
   check_not_entered(db, order.terms.supplier, note.number)
   order_changes.add_credit(edit order, db.actor(tx), id.position, note)
@@ -101,14 +101,8 @@ export mutation enter(edit db: State, edit tx: Tx, id: InvoiceId, note: CreditNo
   prove db.order(id.order) is some(saved) and identical(saved, changed)
 }
 
-// Refuses if the invoice has been rejected or voided, and says by whom.
-fn check_stands(db: State, order: Order, position: Int) {
-  if not billing.invoice_at(order, position).stands() { billing.check_open(db, order, position) }
-}
-
 fn check_not_entered(db: State, supplier: Str, number: Str) {
-  entered_on = db.orders.all_with_key(it => it.credit, paper_key(supplier, number)).keys()
-  order = entered_on.first() else return
+  order = db.order_using_credit_number(supplier, number) else return
   fail calls.invalid(
     "That credit note from {supplier} has already been entered, on {order_name(order)}.",
     field: "number",
@@ -129,7 +123,7 @@ export mutation void(edit db: State, edit tx: Tx, id: CreditId, reason: Reason) 
   }
 
   var order = access.order_to_change(db, tx, :handle_credits, id.invoice.order)
-  check_stands(db, order, id.invoice.position)
+  billing.check_stands(db, order, id.invoice.position)
   credit = order.invoices[id.invoice.position].all_credits().get(id.position)
     else fail calls.not_found("There's no such credit note.")
   if credit.voided is some(earlier) {

@@ -17,9 +17,8 @@ import ./order_rules_spec {
 }
 import ./records {
   Amendment, Bill, Correction, Credit, CreditNote, Decision, Delivery, Invoice, Order, Reason,
-  Receipt, Release, Restoring, Stamp, Terms,
+  Receipt, Release, Restoring, Terms,
 }
-import ./spelling
 
 // ## By a buyer
 
@@ -174,24 +173,6 @@ pub fn restore(
   decision = Decision { stamp: actor.stamp, reason }
   invoice.restorings.push(Restoring { voiding, decision, repeat_reason })
   invoice.status = :open
-}
-
-// An order's *deal* is its supplier, its item and its price for one unit, however the names are
-// spelled and the units are packed.
-pub fn check_same_deal(order: Order, voiding: Stamp) {
-  claim succeeds == are_one_deal(terms_just_before(order, voiding), order.terms)
-
-  term = changed_term(order.terms_before(voiding), order.terms) else return
-  fail calls.invalid(
-    "The order's {term} has changed since this invoice was voided, so it can't be restored. If it's still owed, enter it again."
-  )
-}
-
-// An invoice takes its supplier and its item from its order, and its gap from the order's price.
-fn changed_term(was: Terms, now: Terms) -> Text? {
-  if spelling.key_of(now.supplier) != spelling.key_of(was.supplier) { return "supplier" }
-  if spelling.key_of(now.item) != spelling.key_of(was.item) { return "item" }
-  if now.line.has_same_unit_price(was.line) { none } else { "unit price" }
 }
 
 pub fn add_credit(edit order: Order, actor: Actor, position: Size, note: CreditNote) {

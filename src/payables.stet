@@ -4,7 +4,7 @@ import extra/data_table { Query }
 import server/backend { Tx, User }
 import ../share/names { named_order, order_name }
 import ../share/packs { Line }
-import ./access { Viewer }
+import ./access
 import ./billing { InvoiceId, InvoiceRow, Standing }
 import ./blanks
 import ./desks_spec { lists_open_invoices }
@@ -13,12 +13,12 @@ import ./matching { Match }
 import ./matching_spec { may_release }
 import ./order_changes
 import ./order_rules_spec { ends_only, restores_only }
-import ./records { Bill, Decision, Invoice, numbers_of, Order, Reason, Stamp }
+import ./records { Bill, Decision, Invoice, Order, Reason, trial_stamp }
 import ./repeats { EarlierInvoice, Warning }
 import ./repeats_spec { is_explained, is_later_rejection, may_repeat_invoice }
+import ./restoring
 import ./searches
-import ./spelling
-import ./state { paper_key, only_order_changed, State }
+import ./state { only_order_changed, State }
 
 export query open_invoices(user: User, db: State) -> List<InvoiceRow> {
   claim succeeds == db.has_job(user.id, :clerk)
@@ -68,7 +68,7 @@ export query order_to_bill(user: User, db: State, number: Int) -> BillableOrder 
 export query preview(user: User, db: State, number: Int, line: Line) -> Match {
   var order = access.viewer_for(db, user, :handle_invoices).order(db, number)
   trial = Bill { number: "trial", line, due_on: order.terms.due_on }
-  order.invoices.push(Invoice { bill: trial, entered: order.placed })
+  order.invoices.push(Invoice { bill: trial, entered: trial_stamp })
   matching.match_invoices(order)[order.invoices.size - 1]
 }
 
@@ -118,8 +118,7 @@ export mutation enter(
 }
 
 fn check_not_entered(db: State, supplier: Str, bill: Bill) {
-  entered_on = db.orders.all_with_key(it => it.invoice, paper_key(supplier, bill.number)).keys()
-  number = entered_on.first() else return
+  number = db.order_using_invoice_number(supplier, bill.number) else return
   fail calls.invalid(
     "That invoice from {supplier} has already been entered, on {order_name(number)}.",
     field: "number",
@@ -162,7 +161,7 @@ export query repeats_on_restoring(
     viewer,
     order.terms.supplier,
     invoice.bill,
-    since: voiding_of(db, invoice),
+    since: restoring.voiding_of(db, invoice),
   )
 }
 
@@ -210,16 +209,16 @@ export mutation restore(
   id = seen.value.id
   var order = access.order_to_change(db, tx, :handle_invoices, id.order)
   invoice = billing.invoice_at(order, id.position)
-  since = voiding_of(db, invoice)
+  since = restoring.voiding_of(db, invoice)
   seen.check_unchanged(
     Voided { id, times_restored: invoice.restorings.size },
     message: "This invoice has been restored and voided again since. Close this, and see why in its history.",
   )
   blanks.check_reason(reason)
-  order_changes.check_same_deal(order, since)
   viewer = access.viewer(db, user)
-  check_not_rejected(db, viewer, order.terms.supplier, invoice.bill.number, since)
-  check_numbers_are_free(db, order.terms.supplier, invoice)
+  restoring.check_may_restore(db, viewer, order, invoice, since)
+
+  // This comes last, so that nobody is asked to explain a repeat that couldn't be restored anyway.
   why_different = repeats.invoice_reason(
     db,
     viewer,
@@ -232,68 +231,6 @@ export mutation restore(
   )
   order_changes.restore(edit order, db.actor(tx), id.position, reason, why_different)
   db.save_order(id.order, order)
-}
-
-// Refuses if the invoice isn't voided.
-fn voiding_of(db: State, invoice: Invoice) -> Stamp {
-  (done, stamp) = match invoice.status {
-    :voided(voiding) => return voiding.stamp
-    :open => fail calls.invalid("Invoice {invoice.bill.number} is already open.")
-    :released(release) => ("released", release.stamp)
-    :rejected(decision) => ("rejected", decision.stamp)
-  }
-
-  fail calls.invalid(
-    "{db.name_of(stamp.user_id)} has {done} invoice {invoice.bill.number}, and only a voided invoice can be restored."
-  )
-}
-
-// It would come back with any acceptance that it had, though a buyer has turned it down since.
-fn check_not_rejected(db: State, viewer: Viewer, supplier: Str, number: Str, voiding: Stamp) {
-  claim if succeeds {
-    every id: InvoiceId { not is_later_rejection(db, supplier, number, voiding, id) }
-  }
-
-  orders = db.orders_with_alike_unvoided_invoice(number)
-  for done, order_number in orders {
-    invariant every id: InvoiceId {
-      not (orders[..done].has(id.order) and is_later_rejection(db, supplier, number, voiding, id))
-    }
-
-    order = viewer.order(db, order_number)
-    for other in order.invoices {
-      if other.status is :rejected(rejection)
-          and rejection.stamp.is_since(voiding)
-          and spelling.key_of(order.terms.supplier) == spelling.key_of(supplier)
-          and spelling.alike_key(other.bill.number) == spelling.alike_key(number) {
-        fail calls.invalid(
-          "{db.name_of(rejection.stamp.user_id)} rejected invoice {other.bill.number}, on {order_name(order_number)}, after this one was voided, so it can't be restored. If it's still owed, enter it again."
-        )
-      }
-    }
-
-    prove every id: InvoiceId {
-      id.order != order_number or not is_later_rejection(db, supplier, number, voiding, id)
-    }
-  }
-}
-
-// Voiding it freed its number and its credits', so any of those may have been entered again.
-fn check_numbers_are_free(db: State, supplier: Str, invoice: Invoice) {
-  paper = paper_key(supplier, invoice.bill.number)
-  if db.orders.all_with_key(it => it.invoice, paper).keys().first() is some(order) {
-    fail calls.invalid(
-      "Invoice {invoice.bill.number} from {supplier} has been entered again, on {order_name(order)}, so this one can't be restored."
-    )
-  }
-
-  for number in numbers_of(invoice.credits) {
-    note = paper_key(supplier, number)
-    order = db.orders.all_with_key(it => it.credit, note).keys().first() else continue
-    fail calls.invalid(
-      "Credit note {number} from {supplier} has been entered again, on {order_name(order)}, so this invoice can't be restored."
-    )
-  }
 }
 
 // ## Releasing
@@ -325,7 +262,7 @@ export mutation release(edit db: State, edit tx: Tx, seen: Seen<Standing>, reaso
   claim if succeeds and reasons_shown == 0 {
     (old db).order(asked.order)?.invoices.get(asked.position) is some(invoice)
       and invoice.repeat_reason is none
-      and every restoring in invoice.restorings { restoring.repeat_reason is none }
+      and every earlier in invoice.restorings { earlier.repeat_reason is none }
   }
 
   // No other invoice is released along with it.

@@ -38,6 +38,10 @@ pub fn Stamp.is_since(self, other: Stamp) -> Bool {
   @place() >= other.place()
 }
 
+// For a preview, which tries a change on a copy of an order. That copy is never saved and matching
+// reads no stamp, so it doesn't matter who or when this says.
+pub const trial_stamp = Stamp { user_id: "", at: Moment.epoch() }
+
 pub data Decision { stamp: Stamp, reason: Reason }
 
 // ## Deliveries

@@ -145,6 +145,14 @@ pub fn State.active_orders(self) -> List<Int> {
   @orders.all_with_key(it => it.is_active, true).keys()
 }
 
+pub fn State.order_using_invoice_number(self, supplier: Str, number: Str) -> Int? {
+  @orders.all_with_key(it => it.invoice, paper_key(supplier, number)).keys().first()
+}
+
+pub fn State.order_using_credit_number(self, supplier: Str, number: Str) -> Int? {
+  @orders.all_with_key(it => it.credit, paper_key(supplier, number)).keys().first()
+}
+
 // It may be open, released or rejected.
 pub fn State.orders_with_alike_unvoided_invoice(self, number: Str) -> List<Int> {
   claim every at: Int {
