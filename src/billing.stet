@@ -5,6 +5,7 @@ import ../share/packs { Line, Money, Net, price_gap }
 import ./access { OwnPart, Viewer }
 import ./desks_spec { is_row_of, lists_open_invoices, lists_open_of, shows_holds }
 import ./goods { OrderLabel }
+import ./indexes
 import ./matching { Match }
 import ./records { Bill, Invoice, numbers_of, Order }
 import ./spelling
@@ -87,7 +88,7 @@ pub fn open_invoices(db: State, viewer: Viewer) -> List<InvoiceRow> {
   }
 
   var open = List<InvoiceRow>()
-  active = db.active_orders()
+  active = indexes.active_orders(db)
   for done, number in active {
     invariant every row in open { row.is_open }
     invariant every earlier in active[..done] {

@@ -6,6 +6,7 @@ import ../share/packs { Amount, Line, Money, Net, price_gap, Units }
 import ./access
 import ./billing { InvoiceId }
 import ./blanks
+import ./indexes
 import ./matching { Match }
 import ./order_changes
 import ./order_rules { Actor }
@@ -102,7 +103,7 @@ export mutation enter(edit db: State, edit tx: Tx, id: InvoiceId, note: CreditNo
 }
 
 fn check_not_entered(db: State, supplier: Str, number: Str) {
-  order = db.order_using_credit_number(supplier, number) else return
+  order = indexes.order_using_credit_number(db, supplier, number) else return
   fail calls.invalid(
     "That credit note from {supplier} has already been entered, on {order_name(order)}.",
     field: "number",

@@ -8,6 +8,7 @@ import ./access
 import ./blanks
 import ./desks_spec { lists_missing_goods }
 import ./goods { OrderLabel, OrderSummary }
+import ./indexes
 import ./order_changes
 import ./records { Correction, Decision, Delivery, Order, Reason, Receipt, Stamp }
 import ./repeats { DeliveryId, EarlierDelivery, Warning }
@@ -24,7 +25,7 @@ export query awaited(user: User, db: State) -> List<OrderSummary> {
   }
 
   viewer = access.viewer_for(db, user, :receive_goods)
-  active = viewer.summaries(db, db.active_orders())
+  active = viewer.summaries(db, indexes.active_orders(db))
   prove lists_missing_goods(db, active)
   missing = active.filter(order => order.missing_units > 0)
   missing.sorted_by(order => (order.short_units == 0, order.due_on))

@@ -2,6 +2,7 @@
 import server/backend { User }
 import ./access
 import ./billing
+import ./indexes
 import ./state { State }
 
 // A desk that isn't theirs has 0.
@@ -22,7 +23,7 @@ export query workload(user: User, db: State) -> Workload {
 
   if may.has(:receive_goods) {
     waiting.shortages =
-      viewer.summaries(db, db.active_orders()).count(order => order.short_units > 0)
+      viewer.summaries(db, indexes.active_orders(db)).count(order => order.short_units > 0)
   }
 
   waiting

@@ -9,6 +9,7 @@ import ./billing { InvoiceId, InvoiceRow, Standing }
 import ./blanks
 import ./desks_spec { lists_open_invoices }
 import ./goods { OrderLabel }
+import ./indexes
 import ./matching { Match }
 import ./matching_spec { may_release }
 import ./order_changes
@@ -118,7 +119,7 @@ export mutation enter(
 }
 
 fn check_not_entered(db: State, supplier: Str, bill: Bill) {
-  number = db.order_using_invoice_number(supplier, bill.number) else return
+  number = indexes.order_using_invoice_number(db, supplier, bill.number) else return
   fail calls.invalid(
     "That invoice from {supplier} has already been entered, on {order_name(number)}.",
     field: "number",

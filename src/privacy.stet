@@ -13,6 +13,7 @@ import ./deliveries { Count }
 import ./desks
 import ./gaps { Gap }
 import ./goods { OrderLabel }
+import ./indexes
 import ./invoices
 import ./orders { Balance }
 import ./payables { Voided }
@@ -84,7 +85,7 @@ pub fn desk_tells_nothing(user: User, db: State, other: State) -> ProofOnly<Bool
 
   // These steps show that both runs keep the same rows, though they may start from others.
   if outcome(() => access.viewer(db, user)) is :replied(viewer) {
-    (numbers, twin_numbers) = (db.active_orders(), other.active_orders())
+    (numbers, twin_numbers) = (indexes.active_orders(db), indexes.active_orders(other))
     rows = viewer.summaries(db, numbers) catch _ { return proof_only(false) }
     twin_rows = viewer.summaries(other, twin_numbers) catch _ { return proof_only(false) }
     proof same_lacking_rows(db, numbers, rows, other, twin_numbers, twin_rows)
@@ -112,8 +113,8 @@ fn find_same_repeats(
   proved require differ_only_in_secrets(db, other)
   claim result
 
-  numbers = db.orders_with_alike_note(label.supplier, label.item, note)
-  twin_numbers = other.orders_with_alike_note(label.supplier, label.item, note)
+  numbers = indexes.orders_with_alike_note(db, label.supplier, label.item, note)
+  twin_numbers = indexes.orders_with_alike_note(other, label.supplier, label.item, note)
   proof same_numbers(numbers, twin_numbers)
   rows = viewer.deliveries_of(db, numbers) catch _ { return proof_only(false) }
   twin_rows = viewer.deliveries_of(other, twin_numbers) catch _ { return proof_only(false) }

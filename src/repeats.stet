@@ -8,6 +8,7 @@ import ./access { Viewer }
 import ./billing { InvoiceId }
 import ./blanks
 import ./goods { DeliveryRow, OrderLabel }
+import ./indexes
 import ./records { Bill, Order, Reason, Stamp }
 import ./repeats_spec { is_explained, is_like_invoice, may_repeat_delivery, may_repeat_invoice }
 import ./spelling
@@ -112,7 +113,7 @@ fn earlier_invoices(
     }
   }
 
-  numbers = db.orders_with_alike_unvoided_invoice(bill.number)
+  numbers = indexes.orders_with_alike_unvoided_invoice(db, bill.number)
   var found = List<EarlierInvoice>()
   for done, number in numbers {
     invariant every id: InvoiceId {
@@ -215,7 +216,7 @@ pub fn earlier_deliveries(
     (any it in result { it.id == id }) == may_repeat_delivery(db, label, note_number, id)
   }
 
-  numbers = db.orders_with_alike_note(label.supplier, label.item, note_number)
+  numbers = indexes.orders_with_alike_note(db, label.supplier, label.item, note_number)
   deliveries_like(numbers, viewer.deliveries_of(db, numbers), note_number)
 }
 

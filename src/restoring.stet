@@ -3,6 +3,7 @@ import calls
 import ../share/names { order_name }
 import ./access { Viewer }
 import ./billing { InvoiceId }
+import ./indexes
 import ./order_rules_spec { are_one_deal, terms_just_before }
 import ./records { Invoice, numbers_of, Order, Stamp, Terms }
 import ./repeats_spec { is_later_rejection }
@@ -66,7 +67,7 @@ fn check_not_rejected(db: State, viewer: Viewer, supplier: Str, number: Str, voi
     every id: InvoiceId { not is_later_rejection(db, supplier, number, voiding, id) }
   }
 
-  orders = db.orders_with_alike_unvoided_invoice(number)
+  orders = indexes.orders_with_alike_unvoided_invoice(db, number)
   for done, order_number in orders {
     invariant every id: InvoiceId {
       not (orders[..done].has(id.order) and is_later_rejection(db, supplier, number, voiding, id))
@@ -91,7 +92,7 @@ fn check_not_rejected(db: State, viewer: Viewer, supplier: Str, number: Str, voi
 }
 
 fn check_number_is_free(db: State, supplier: Str, invoice: Invoice) {
-  order = db.order_using_invoice_number(supplier, invoice.bill.number) else return
+  order = indexes.order_using_invoice_number(db, supplier, invoice.bill.number) else return
   fail calls.invalid(
     "Invoice {invoice.bill.number} from {supplier} has been entered again, on {order_name(order)}, so this one can't be restored."
   )
@@ -99,7 +100,7 @@ fn check_number_is_free(db: State, supplier: Str, invoice: Invoice) {
 
 fn check_credit_numbers_are_free(db: State, supplier: Str, invoice: Invoice) {
   for number in numbers_of(invoice.credits) {
-    order = db.order_using_credit_number(supplier, number) else continue
+    order = indexes.order_using_credit_number(db, supplier, number) else continue
     fail calls.invalid(
       "Credit note {number} from {supplier} has been entered again, on {order_name(order)}, so this invoice can't be restored."
     )

@@ -5,13 +5,11 @@ import server/private_rows { Private, Reader }
 import server/saved_state
 import server/store
 import ../share/job { Job }
-import ./desks_spec { needs_work }
+import ./indexes { OrderIndexes, paper_key }
 import ./order_rules { Actor }
 import ./order_rules_spec { follows_rules, is_newly_placed }
 import ./records { Order, Stamp }
-import ./repeats_spec { has_unvoided_invoice, has_note, has_note_key }
 import ./roles { Role }
-import ./spelling
 
 // A form shows the message that follows each `where`.
 pub type UserName = Text
@@ -31,75 +29,6 @@ pub type State {
 
 // Each comes after the stamps that have no turn, which count as 0.
 pub type Turn = Int where it >= 1
-
-// `is_active` lets the desks skip the orders that need nothing more, which in time are nearly all.
-// `invoice` isn't unique, or the server wouldn't start once two saved spellings came to count as
-// one. Only `alike_invoice` has rejected invoices too.
-pub data OrderIndexes {
-  is_active: store.Index<Bool>,
-  invoice: store.Index<(Text, Text)>,
-  alike_invoice: store.Index<Text>,
-  alike_note: store.Index<(Text, Text, Text)>,
-  credit: store.Index<(Text, Text)>,
-}
-
-pub OrderIndexes is store.Indexes<Int, Private<Order>> {
-  fn add_keys(edit self, _number: Int, stored: Private<Order>) {
-    claim every flag: Bool {
-      @is_active.has(flag)
-        == ((old @is_active).has(flag) or flag == needs_work(stored.read_for_index(old @invoice)))
-    }
-
-    claim every key: Text {
-      @alike_invoice.has(key)
-        == ((old @alike_invoice).has(key)
-          or has_unvoided_invoice(stored.read_for_index(old @invoice).invoices, key))
-    }
-
-    claim every key: (Text, Text, Text) {
-      @alike_note.has(key)
-        == ((old @alike_note).has(key) or has_note_key(stored.read_for_index(old @invoice), key))
-    }
-
-    order = stored.read_for_index(@invoice)
-    @is_active.add(order.missing_units() > 0 or order.open_units() > 0)
-    supplier = spelling.key_of(order.terms.supplier)
-    item = spelling.key_of(order.terms.item)
-    for done, delivery in order.deliveries {
-      invariant every key: (Text, Text, Text) {
-        @alike_note.has(key)
-          == ((old @alike_note).has(key)
-            or (key.0 == supplier and key.1 == item and has_note(order.deliveries[..done], key.2)))
-      }
-
-      if delivery.units() > 0 {
-        @alike_note.add((supplier, item, spelling.alike_key(delivery.receipt.note_number)))
-      }
-    }
-
-    for done, invoice in order.invoices {
-      invariant every key: Text {
-        @alike_invoice.has(key)
-          == ((old @alike_invoice).has(key) or has_unvoided_invoice(order.invoices[..done], key))
-      }
-
-      if invoice.status is not :voided(_) {
-        @alike_invoice.add(spelling.alike_key(invoice.bill.number))
-      }
-
-      if invoice.stands() {
-        @invoice.add((supplier, spelling.key_of(invoice.bill.number)))
-        for credit in invoice.all_credits() {
-          if credit.voided is none { @credit.add((supplier, spelling.key_of(credit.note.number))) }
-        }
-      }
-    }
-  }
-}
-
-pub fn paper_key(supplier: Str, number: Str) -> (Text, Text) {
-  (spelling.key_of(supplier), spelling.key_of(number))
-}
 
 // The owner of every order.
 pub const company = "company"
@@ -132,47 +61,6 @@ pub spec fn is_ascending(numbers: [Int]) -> Bool {
   every later, number in numbers {
     every earlier in 0..later { numbers[earlier] < number }
   }
-}
-
-pub fn State.active_orders(self) -> List<Int> {
-  claim is_ascending(result)
-  claim every number: Int {
-    if @order(number) is some(order) { result.has(number) == needs_work(order) }
-  }
-
-  claim every number in result { @orders.row(number) is not none }
-
-  @orders.all_with_key(it => it.is_active, true).keys()
-}
-
-pub fn State.order_using_invoice_number(self, supplier: Str, number: Str) -> Int? {
-  @orders.all_with_key(it => it.invoice, paper_key(supplier, number)).keys().first()
-}
-
-pub fn State.order_using_credit_number(self, supplier: Str, number: Str) -> Int? {
-  @orders.all_with_key(it => it.credit, paper_key(supplier, number)).keys().first()
-}
-
-// It may be open, released or rejected.
-pub fn State.orders_with_alike_unvoided_invoice(self, number: Str) -> List<Int> {
-  claim every at: Int {
-    if @order(at) is some(order) {
-      result.has(at) == has_unvoided_invoice(order.invoices, spelling.alike_key(number))
-    }
-  }
-
-  @orders.all_with_key(it => it.alike_invoice, spelling.alike_key(number)).keys()
-}
-
-pub fn State.orders_with_alike_note(self, supplier: Str, item: Str, note_number: Str) -> List<Int> {
-  spec wanted = (spelling.key_of(supplier), spelling.key_of(item), spelling.alike_key(note_number))
-  claim is_ascending(result) and every number in result { @orders.row(number) is not none }
-  claim every number: Int {
-    if @order(number) is some(order) { result.has(number) == has_note_key(order, wanted) }
-  }
-
-  key = (spelling.key_of(supplier), spelling.key_of(item), spelling.alike_key(note_number))
-  @orders.all_with_key(it => it.alike_note, key).keys()
 }
 
 pub fn State.save_order(edit self, number: Int, take order: Order) {
@@ -463,7 +351,7 @@ fn repeated_invoices_have_reasons(after: State, reader: Reader, was: Order, now:
   for at in was.invoices.size..now.invoices.size {
     invoice = now.invoices[at]
     if invoice.repeat_reason is not none { continue }
-    for number in after.orders_with_alike_unvoided_invoice(invoice.bill.number) {
+    for number in indexes.orders_with_alike_unvoided_invoice(after, invoice.bill.number) {
       other = after.orders.get(number)?.read(reader) else return false
       earlier = other.invoices[..if number == now.number { at } else { other.invoices.size }]
       if order_rules.may_repeat_one_of(
@@ -482,7 +370,7 @@ fn restored_repeats_have_reasons(after: State, reader: Reader, was: Order, now: 
     if not order_rules.is_restored(was, now, at) { continue }
     restoring = invoice.restorings.last() else return false
     if restoring.repeat_reason is not none { continue }
-    for number in after.orders_with_alike_unvoided_invoice(invoice.bill.number) {
+    for number in indexes.orders_with_alike_unvoided_invoice(after, invoice.bill.number) {
       other = after.orders.get(number)?.read(reader) else return false
       for position, it in other.invoices {
         if (number != now.number or position != at)
@@ -506,7 +394,7 @@ fn restorings_respect_rejections(after: State, reader: Reader, was: Order, now: 
   for at, invoice in now.invoices {
     if not order_rules.is_restored(was, now, at) { continue }
     voiding = invoice.restorings.last()?.voiding.stamp else return false
-    for number in after.orders_with_alike_unvoided_invoice(invoice.bill.number) {
+    for number in indexes.orders_with_alike_unvoided_invoice(after, invoice.bill.number) {
       other = after.orders.get(number)?.read(reader) else return false
       if order_rules.has_rejection_since(other, voiding, invoice.bill, now.terms.supplier) {
         return false
@@ -521,7 +409,7 @@ fn repeated_deliveries_have_reasons(after: State, was: Order, now: Order) -> Boo
   for at in was.deliveries.size..now.deliveries.size {
     if now.deliveries[at].repeat_reason is not none { continue }
     note = now.deliveries[at].receipt.note_number
-    found_on = after.orders_with_alike_note(now.terms.supplier, now.terms.item, note)
+    found_on = indexes.orders_with_alike_note(after, now.terms.supplier, now.terms.item, note)
     if found_on.any(number => number != now.number)
         or order_rules.has_alike_note(now.deliveries[..at], note) {
       return false
