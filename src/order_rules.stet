@@ -7,9 +7,7 @@ import ./order_rules_spec {
   is_within_order, keeps_the_queue, restores_on_the_same_deal, spends_units_once,
   uses_earliest_deliveries,
 }
-import ./records {
-  Bill, Credit, Decision, Delivery, Draw, Invoice, numbers_of, Order, Receipt, Stamp,
-}
+import ./records { Credit, Decision, Delivery, Draw, Invoice, Order, Receipt, Stamp }
 import ./spelling
 
 // Whoever is making a change and when, with the jobs that they had before it.
@@ -180,33 +178,6 @@ fn take_something_off(credits: [Credit], first_new: Size, may_have_units: Bool) 
   }
 }
 
-// The credits that have come to count, by being entered or by their invoice being restored.
-pub fn new_credit_numbers(was: Order, now: Order) -> List<Text> {
-  var numbers = List<Text>()
-  for at, invoice in now.invoices {
-    if is_restored(was, now, at) { numbers.append(numbers_of(invoice.credits)) }
-    earlier = was.invoices.get(at)?.all_credits().size else 0
-    for position, credit in invoice.all_credits() {
-      if position >= earlier { numbers.push(credit.note.number) }
-    }
-  }
-
-  numbers
-}
-
-// How many of an order's credits count under each number's key.
-pub fn count_credits(order: Order) -> Map<Text, Int> {
-  var counts = Map<Text, Int>()
-  for invoice in order.invoices {
-    if not invoice.stands() { continue }
-    for number in numbers_of(invoice.all_credits()) {
-      counts.get_or_insert(spelling.key_of(number), 0) += 1
-    }
-  }
-
-  counts
-}
-
 // ## Paperwork and terms
 
 // Only new deliveries need testing, since an earlier one keeps its note and its count never goes
@@ -226,58 +197,8 @@ fn repeats_a_note(earlier: [Delivery], receipt: Receipt) -> Bool {
   earlier.any(it => it.units() > 0 and spelling.key_of(it.receipt.note_number) == note)
 }
 
-pub fn has_alike_note(earlier: [Delivery], note_number: Str) -> Bool {
-  note = spelling.alike_key(note_number)
-  earlier.any(it => it.units() > 0 and spelling.alike_key(it.receipt.note_number) == note)
-}
-
 pub fn is_restored(was: Order, now: Order, at: Int) -> Bool {
   was.invoices.get(at)?.status is some(:voided(_)) and now.invoices.get(at)?.status is some(:open)
-}
-
-// Only these need their numbers tested, since an invoice that stands keeps its number and its
-// supplier.
-pub fn entered_or_restored(was: Order, now: Order) -> List<Int> {
-  var found = List<Int>()
-  for at in 0..now.invoices.size {
-    if at >= was.invoices.size or is_restored(was, now, at) { found.push(at) }
-  }
-
-  found
-}
-
-// The index of invoices compares one order with another, and misses a repeat on the same order.
-pub fn invoices_count_once(was: Order, now: Order) -> Bool {
-  entered_or_restored(was, now).all(at => {
-    number = spelling.key_of(now.invoices[at].bill.number)
-    every other, invoice in now.invoices {
-      other == at or not invoice.stands() or spelling.key_of(invoice.bill.number) != number
-    }
-  })
-}
-
-pub fn may_repeat_one_of(
-  earlier: [Invoice],
-  their_supplier: Str,
-  bill: Bill,
-  supplier: Str,
-) -> Bool {
-  number = spelling.alike_key(bill.number)
-  is_same_supplier = spelling.key_of(their_supplier) == spelling.key_of(supplier)
-  earlier.any(it => {
-    it.stands()
-      and (is_same_supplier or it.bill.line.total() == bill.line.total())
-      and spelling.alike_key(it.bill.number) == number
-  })
-}
-
-pub fn has_rejection_since(order: Order, voiding: Stamp, bill: Bill, supplier: Str) -> Bool {
-  order.invoices.any(it => {
-    it.status is :rejected(rejection)
-      and rejection.stamp.is_since(voiding)
-      and spelling.key_of(order.terms.supplier) == spelling.key_of(supplier)
-      and spelling.alike_key(it.bill.number) == spelling.alike_key(bill.number)
-  })
 }
 
 pub fn closed_takes_no_deliveries(was: Order, now: Order) -> Bool {

@@ -5,7 +5,8 @@ import server/private_rows { Private, Reader }
 import server/saved_state
 import server/store
 import ../share/job { Job }
-import ./indexes { OrderIndexes, paper_key }
+import ./cross_order_rules
+import ./indexes { OrderIndexes }
 import ./order_rules { Actor }
 import ./order_rules_spec { follows_rules, is_newly_placed }
 import ./records { Order, Stamp }
@@ -221,27 +222,30 @@ pub State is saved_state.Stored {
     }
 
     // That proof leaves these out.
-    are_new = all_order_changes(before, after, reader, order_rules.invoices_count_once)
+    are_new = all_order_changes(before, after, reader, cross_order_rules.invoices_count_once)
     tx.guard_rule("an invoice counts once on an order", are_new)
 
     are_on_one_order = all_order_changes(
       before,
       after,
       reader,
-      (was, now) => new_invoices_are_only_here(after, was, now),
+      (was, now) => cross_order_rules.invoices_are_on_one_order(after, was, now),
     )
     tx.guard_rule("a supplier's invoice is on one order only", are_on_one_order)
 
-    credits_are_new =
-      all_order_changes(before, after, reader, (was, now) => credits_count_once(after, was, now))
+    credits_are_new = all_order_changes(
+      before,
+      after,
+      reader,
+      (was, now) => cross_order_rules.credits_count_once(after, was, now),
+    )
     tx.guard_rule("a supplier's credit counts once", credits_are_new)
 
     invoices_explained = all_order_changes(
       before,
       after,
       reader,
-      (was, now) => repeated_invoices_have_reasons(after, reader, was, now)
-        and restored_repeats_have_reasons(after, reader, was, now),
+      (was, now) => cross_order_rules.repeated_invoices_have_reasons(after, reader, was, now),
     )
     tx.guard_rule("a possible repeat of an invoice has a reason", invoices_explained)
 
@@ -249,7 +253,7 @@ pub State is saved_state.Stored {
       before,
       after,
       reader,
-      (was, now) => restorings_respect_rejections(after, reader, was, now),
+      (was, now) => cross_order_rules.restorings_respect_rejections(after, reader, was, now),
     )
     tx.guard_rule("restoring doesn't override a later rejection", respects_buyers)
 
@@ -257,7 +261,7 @@ pub State is saved_state.Stored {
       before,
       after,
       reader,
-      (was, now) => repeated_deliveries_have_reasons(after, was, now),
+      (was, now) => cross_order_rules.repeated_deliveries_have_reasons(after, was, now),
     )
     tx.guard_rule("a possible repeat of a delivery has a reason", deliveries_explained)
 
@@ -327,96 +331,6 @@ pub fn State.actor(self, tx: saved_state.Tx) -> Actor {
     is_warehouse: @has_job(id, :warehouse),
     is_clerk: @has_job(id, :clerk),
   }
-}
-
-fn new_invoices_are_only_here(after: State, was: Order, now: Order) -> Bool {
-  order_rules.entered_or_restored(was, now).all(at => {
-    paper = paper_key(now.terms.supplier, now.invoices[at].bill.number)
-    after.orders.count_by(it => it.invoice, paper) <= 1
-  })
-}
-
-fn credits_count_once(after: State, was: Order, now: Order) -> Bool {
-  numbers = order_rules.new_credit_numbers(was, now)
-  if numbers.is_empty() { return true }
-
-  counts = order_rules.count_credits(now)
-  numbers.all(number => {
-    paper = paper_key(now.terms.supplier, number)
-    (counts.get(paper.1) else 0) <= 1 and after.orders.count_by(it => it.credit, paper) <= 1
-  })
-}
-
-fn repeated_invoices_have_reasons(after: State, reader: Reader, was: Order, now: Order) -> Bool {
-  for at in was.invoices.size..now.invoices.size {
-    invoice = now.invoices[at]
-    if invoice.repeat_reason is not none { continue }
-    for number in indexes.orders_with_alike_unvoided_invoice(after, invoice.bill.number) {
-      other = after.orders.get(number)?.read(reader) else return false
-      earlier = other.invoices[..if number == now.number { at } else { other.invoices.size }]
-      if order_rules.may_repeat_one_of(
-        earlier, other.terms.supplier, invoice.bill, now.terms.supplier,
-      ) {
-        return false
-      }
-    }
-  }
-
-  true
-}
-
-fn restored_repeats_have_reasons(after: State, reader: Reader, was: Order, now: Order) -> Bool {
-  for at, invoice in now.invoices {
-    if not order_rules.is_restored(was, now, at) { continue }
-    restoring = invoice.restorings.last() else return false
-    if restoring.repeat_reason is not none { continue }
-    for number in indexes.orders_with_alike_unvoided_invoice(after, invoice.bill.number) {
-      other = after.orders.get(number)?.read(reader) else return false
-      for position, it in other.invoices {
-        if (number != now.number or position != at)
-            and it.opened().is_since(restoring.voiding.stamp)
-            and order_rules.may_repeat_one_of(
-              other.invoices[position..position + 1],
-              other.terms.supplier,
-              invoice.bill,
-              now.terms.supplier,
-            ) {
-          return false
-        }
-      }
-    }
-  }
-
-  true
-}
-
-fn restorings_respect_rejections(after: State, reader: Reader, was: Order, now: Order) -> Bool {
-  for at, invoice in now.invoices {
-    if not order_rules.is_restored(was, now, at) { continue }
-    voiding = invoice.restorings.last()?.voiding.stamp else return false
-    for number in indexes.orders_with_alike_unvoided_invoice(after, invoice.bill.number) {
-      other = after.orders.get(number)?.read(reader) else return false
-      if order_rules.has_rejection_since(other, voiding, invoice.bill, now.terms.supplier) {
-        return false
-      }
-    }
-  }
-
-  true
-}
-
-fn repeated_deliveries_have_reasons(after: State, was: Order, now: Order) -> Bool {
-  for at in was.deliveries.size..now.deliveries.size {
-    if now.deliveries[at].repeat_reason is not none { continue }
-    note = now.deliveries[at].receipt.note_number
-    found_on = indexes.orders_with_alike_note(after, now.terms.supplier, now.terms.item, note)
-    if found_on.any(number => number != now.number)
-        or order_rules.has_alike_note(now.deliveries[..at], note) {
-      return false
-    }
-  }
-
-  true
 }
 
 // Tests `rule` on each order that changed, as it was and as it is. A new order is compared with an
