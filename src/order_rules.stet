@@ -1,6 +1,6 @@
-// The rules about an order, which state.stet holds every change to. `was` and `now` are the order
-// before and after one. Nothing here calls matching.stet, so that a mistake there can't excuse
-// itself.
+// The rules about an order, which store_rules.stet holds every change to. `was` and `now` are the
+// order before and after one. Nothing here calls matching.stet, so that a mistake there can't
+// excuse itself.
 import ./matching_spec { all_unpaid_units, units_from, unpaid_before, unpaid_units }
 import ./order_rules_spec {
   adds_only_new_notes, come_next, has_agreed_prices, is_backed_by_deliveries, is_new_note,
