@@ -4,14 +4,13 @@ import editing { Draft }
 import extra/data_table { column }
 import widgets/toasts
 import ../../share/names { order_name }
-import ../../share/refusals { possible_repeat }
 import ../../src/deliveries { Count }
 import ../../src/goods { DeliveryRow, OrderSummary }
 import ../../src/records { Receipt }
-import ../../src/repeats { DeliveryId, EarlierDelivery, Warning }
+import ../../src/repeats { DeliveryId, EarlierDelivery }
 import ./forms { Field, FormDialog, FormFooter, ReasonField }
 import ./line_fields { PackInputs }
-import ./repeat_warning { RepeatWarning }
+import ./repeat_warning { pass_on_unless_repeat, RepeatWarning, Warned }
 import ./today
 import ./words
 
@@ -22,9 +21,7 @@ pub view RecordDeliveryDialog(order: OrderSummary, on.close) {
   var draft = Draft<Receipt>.blank()
     .preset((edit new) => if today.today is some(day) { new.arrived_on.set(day) })
 
-  // This doesn't follow the server, or a reason would cover a note that came while it was typed.
-  var warning: Warning<DeliveryId, EarlierDelivery>? = none
-  var is_warned_again = false
+  var warned = Warned<DeliveryId, EarlierDelivery> {}
 
   <FormDialog
     title="Record a delivery"
@@ -38,13 +35,10 @@ pub view RecordDeliveryDialog(order: OrderSummary, on.close) {
         await Server.deliveries.record(
           @decision.seen,
           form,
-          warned_of: @warning?.all else [],
+          warned_of: @warned.ids(),
         ) catch refusal {
-          if refusal.code != possible_repeat { fail refusal }
-          found = await Server.deliveries.possible_repeats(order.label.number, form)
-          if found.all.is_empty() { fail refusal }
-          @is_warned_again = @warning is not none
-          @warning = found
+          pass_on_unless_repeat(refusal)
+          @warned.show(await Server.deliveries.possible_repeats(order.label.number, form), refusal)
           return
         }
 
@@ -70,15 +64,7 @@ pub view RecordDeliveryDialog(order: OrderSummary, on.close) {
           <span class="muted">"{words.units(order.missing_units)} still to come."</span>
         }
       </output>
-      if @warning is some(warning) {
-        <RepeatWarning
-          paper="delivery"
-          more={warning.all.size - warning.newest.size}
-          is_renewed={@is_warned_again}
-        >
-          <EarlierDeliveries deliveries={warning.newest}/>
-        </RepeatWarning>
-      }
+      <RepeatWarning warned={@warned} paper="delivery" list={EarlierDeliveries}/>
       <FormFooter submit="Save delivery" on.close={on.close()}/>
     </form>
   </FormDialog>

@@ -7,18 +7,17 @@ import extra/data_table { Query }
 import widgets/combobox { Combobox }
 import ../../share/names { named_order }
 import ../../share/packs { Line }
-import ../../share/refusals { possible_repeat }
 import ../../src/billing { InvoiceId }
 import ../../src/payables { BillableOrder }
 import ../../src/records { Bill }
-import ../../src/repeats { EarlierInvoice, Warning }
+import ../../src/repeats { EarlierInvoice }
 import ./forms { Field, FormFooter }
 import ./invoice_parts { invoice_address }
 import ./layout { Shell }
 import ./line_fields { LineFields }
 import ./match_checks { MatchChecks }
 import ./order_parts { TwoLines }
-import ./repeat_warning { EarlierInvoices, RepeatWarning }
+import ./repeat_warning { EarlierInvoices, pass_on_unless_repeat, RepeatWarning, Warned }
 import ./words
 
 view PickOrderScreen(edit search: Text = "") at "/payables/new" in Shell {
@@ -73,10 +72,7 @@ view NewInvoiceScreen(number: Int) at "/payables/new/{number}" in Shell {
   // Nothing is copied from the order, or an invoice would match without anyone having read it.
   var draft = Draft<Bill>.blank()
 
-  // This doesn't follow the server, or a reason would cover an invoice that came while it was
-  // typed.
-  var warning: Warning<InvoiceId, EarlierInvoice>? = none
-  var is_warned_again = false
+  var warned = Warned<InvoiceId, EarlierInvoice> {}
 
   <title>"Enter an invoice"</title>
   <header>
@@ -93,13 +89,10 @@ view NewInvoiceScreen(number: Int) at "/payables/new/{number}" in Shell {
         id = await Server.payables.enter(
           @decision.seen,
           form,
-          warned_of: @warning?.all else [],
+          warned_of: @warned.ids(),
         ) catch refusal {
-          if refusal.code != possible_repeat { fail refusal }
-          found = await Server.payables.possible_repeats(number, form)
-          if found.all.is_empty() { fail refusal }
-          @is_warned_again = @warning is not none
-          @warning = found
+          pass_on_unless_repeat(refusal)
+          @warned.show(await Server.payables.possible_repeats(number, form), refusal)
           return
         }
 
@@ -121,15 +114,7 @@ view NewInvoiceScreen(number: Int) at "/payables/new/{number}" in Shell {
         <Field label="Payment due" type="date" value={edit @draft.due_on} required/>
       </div>
       <LineFields line={edit @draft.line}/>
-      if @warning is some(warning) {
-        <RepeatWarning
-          paper="invoice"
-          more={warning.all.size - warning.newest.size}
-          is_renewed={@is_warned_again}
-        >
-          <EarlierInvoices invoices={warning.newest}/>
-        </RepeatWarning>
-      }
+      <RepeatWarning warned={@warned} paper="invoice" list={EarlierInvoices}/>
       <FormFooter submit="Save invoice" on.close={router.push("/payables")}/>
     </form>
     <aside class="stack" aria-label="How it will match">

@@ -1,13 +1,12 @@
 // A clerk undoes an invoice's voiding.
 import calls { Seen }
 import widgets/toasts
-import ../../share/refusals { possible_repeat }
 import ../../src/billing { InvoiceId, InvoiceRow }
 import ../../src/payables { Voided }
 import ../../src/records { Reason }
-import ../../src/repeats { EarlierInvoice, Warning }
+import ../../src/repeats { EarlierInvoice }
 import ./forms { FormDialog, FormFooter, ReasonField }
-import ./repeat_warning { EarlierInvoices, RepeatWarning }
+import ./repeat_warning { EarlierInvoices, pass_on_unless_repeat, RepeatWarning, Warned }
 
 // The form stays if another clerk gets there first, so that this one is told.
 pub view RestoreButton(invoice: InvoiceRow, times_restored: Int) {
@@ -27,10 +26,7 @@ pub view RestoreButton(invoice: InvoiceRow, times_restored: Int) {
 }
 
 view RestoreDialog(number: Str, voided: Voided, on.close) {
-  // This doesn't follow the server, or a reason would cover an invoice that came while it was
-  // typed.
-  var warning: Warning<InvoiceId, EarlierInvoice>? = none
-  var is_warned_again = false
+  var warned = Warned<InvoiceId, EarlierInvoice> {}
 
   fn restore(reason: Reason, repeat_reason: Reason? = none) {
     // allow(unchecked-edit): it's as it was when they pressed Restore, and no refresh changes it.
@@ -39,13 +35,10 @@ view RestoreDialog(number: Str, voided: Voided, on.close) {
       seen,
       reason,
       repeat_reason: repeat_reason,
-      warned_of: @warning?.all else [],
+      warned_of: @warned.ids(),
     ) catch refusal {
-      if refusal.code != possible_repeat { fail refusal }
-      found = await Server.payables.repeats_on_restoring(voided.id)
-      if found.all.is_empty() { fail refusal }
-      @is_warned_again = @warning is not none
-      @warning = found
+      pass_on_unless_repeat(refusal)
+      @warned.show(await Server.payables.repeats_on_restoring(voided.id), refusal)
       return
     }
 
@@ -61,17 +54,13 @@ view RestoreDialog(number: Str, voided: Voided, on.close) {
     // allow(unchecked-edit): both reasons start blank, and replace nothing.
     <form on.submit={await restore(form)}>
       <ReasonField/>
-      if @warning is some(warning) {
-        <RepeatWarning
-          paper="invoice"
-          more={warning.all.size - warning.newest.size}
-          is_renewed={@is_warned_again}
-          done="restored"
-          field="repeat_reason"
-        >
-          <EarlierInvoices invoices={warning.newest}/>
-        </RepeatWarning>
-      }
+      <RepeatWarning
+        warned={@warned}
+        paper="invoice"
+        done="restored"
+        field="repeat_reason"
+        list={EarlierInvoices}
+      />
       <FormFooter submit="Restore invoice" on.close={on.close()}/>
     </form>
   </FormDialog>
